@@ -1,0 +1,103 @@
+// What the hosts have entered: who is coming, and who knows whom. All else is worked out from this.
+import json { Json }
+import unicode
+
+// A friendship goes both ways, so it's kept just once, with its names in order.
+data Friendship { first: Text, second: Text }
+Friendship is Json
+
+fn between(a: Str, b: Str) -> Friendship {
+  if a < b { Friendship { first: a, second: b } } else { Friendship { first: b, second: a } }
+}
+
+pub type Party { guests: Set<Text>, friendships: Set<Friendship> }
+Party is Json
+
+pub fn Party.new() -> Party {
+  claim every a: Text, b: Text { not result.are_friends(a, b) }
+
+  Party { guests: Set(), friendships: Set() }
+}
+
+pub fn Party.has(self, name: Str) -> Bool { @guests.has(name) }
+
+pub fn Party.guest_count(self) -> Size { @guests.size }
+
+pub fn Party.friendship_count(self) -> Size { @friendships.size }
+
+pub fn Party.are_friends(self, a: Str, b: Str) -> Bool {
+  a != b and @friendships.has(between(a, b))
+}
+
+// The names are sorted, so nothing that's worked out depends on the order they were typed in.
+pub fn Party.names(self) -> List<Text> {
+  var names = List<Text>()
+  for name in @guests { names.push(name) }
+  names.sorted_by(name => (unicode.name_key(name), name))
+}
+
+// How the list spells this name, so that "ana" is the Ana who's already on it.
+pub fn Party.spelling(self, typed: Str) -> Text {
+  if @has(typed) { return typed }
+  key = unicode.name_key(typed)
+  for name in @guests {
+    if unicode.name_key(name) == key { return name }
+  }
+
+  typed
+}
+
+// Adds a guest who isn't on the list yet, and returns the name as the list spells it.
+pub fn Party.invite(edit self, typed: Str) -> Text {
+  claim @has(result)
+  claim identical(@friendships, old @friendships)
+
+  name = @spelling(typed)
+  @guests.add(name)
+  name
+}
+
+spec fn is_same_pair(a: Str, b: Str, x: Str, y: Str) -> Bool {
+  (a == x and b == y) or (a == y and b == x)
+}
+
+// Does nothing unless these are two different guests.
+pub fn Party.befriend(edit self, a: Str, b: Str) {
+  claim if a != b and @has(a) and @has(b) { @are_friends(a, b) }
+  claim every x: Text, y: Text {
+    is_same_pair(a, b, x, y) or @are_friends(x, y) == (old self).are_friends(x, y)
+  }
+
+  if a != b and @has(a) and @has(b) { @friendships.add(between(a, b)) }
+}
+
+pub fn Party.unfriend(edit self, a: Str, b: Str) {
+  claim every x: Text, y: Text {
+    @are_friends(x, y) == ((old self).are_friends(x, y) and not is_same_pair(a, b, x, y))
+  }
+
+  _ = @friendships.swap_remove(between(a, b))
+}
+
+pub fn Party.remove(edit self, name: Str) {
+  claim not @has(name)
+  claim every x: Text, y: Text {
+    @are_friends(x, y) == ((old self).are_friends(x, y) and x != name and y != name)
+  }
+
+  _ = @guests.swap_remove(name)
+  @friendships.retain(pair => pair.first != name and pair.second != name)
+}
+
+pub fn Party.friends_of(self, name: Str) -> List<Text> {
+  @names().filter(other => @are_friends(name, other))
+}
+
+// If another guest has the new name, the two become one, which is how a misspelling is mended.
+pub fn Party.rename(edit self, name: Str, typed: Str) {
+  if not @has(name) { return }
+  friends = @friends_of(name)
+  @remove(name)
+  new_name = @invite(typed)
+  for friend in friends { @befriend(new_name, friend) }
+}

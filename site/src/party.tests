@@ -1,0 +1,40 @@
+fn party_of(pairs: [(Str, Str)]) -> Party {
+  var party = Party()
+  for (a, b) in pairs {
+    first = party.invite(a)
+    second = party.invite(b)
+    party.befriend(first, second)
+  }
+
+  party
+}
+
+test "a name is one guest however it's capitalized, and a friendship counts once" {
+  party = party_of([("Zoë", "ben"), ("Ben", "ZOË"), ("Ana", "ana")])
+  expect party.names() == ["Ana", "ben", "Zoë"]
+  expect party.friendship_count() == 1
+  expect party.are_friends("ben", "Zoë") and party.are_friends("Zoë", "ben")
+}
+
+test "a guest who's removed and invited again has no friends left over" {
+  var party = party_of([("Ana", "Ben"), ("Ben", "Cleo"), ("Ana", "Cleo")])
+  party.remove("Ben")
+  party.befriend("Ben", "Ana")
+  _ = party.invite("Ben")
+  expect party.friends_of("Ben").is_empty()
+  expect party.friendship_count() == 1
+}
+
+test "a renamed guest keeps their friends" {
+  var party = party_of([("Ana", "ben")])
+  party.rename("ben", "Ben")
+  expect party.friends_of("Ana") == ["Ben"]
+}
+
+test "renaming a guest to another's name merges the two" {
+  var party = party_of([("Ana", "Bem"), ("Ben", "Cleo"), ("Bem", "Ben")])
+  party.rename("Bem", "ben")
+  expect party.names() == ["Ana", "Ben", "Cleo"]
+  expect party.friends_of("Ben") == ["Ana", "Cleo"]
+  expect party.friendship_count() == 2
+}
