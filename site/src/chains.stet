@@ -1,6 +1,8 @@
 // Chains of introductions: the shortest way from one guest to another, from friend to friend.
 import ./web { Guest, Web }
 
+part proofs/chains
+
 // Each guest in it knows the next.
 pub spec fn is_chain(web: Web, chain: [Guest], from: Guest, to: Guest) -> Bool {
   chain.size > 0
@@ -9,8 +11,11 @@ pub spec fn is_chain(web: Web, chain: [Guest], from: Guest, to: Guest) -> Bool {
     and every i in 1..chain.size { web.knows(chain[i - 1], chain[i]) }
 }
 
+// A list of any length at all, so that two of them can always be joined.
+pub spec data Route { guests: List<Guest> }
+
 pub spec fn are_connected(web: Web, from: Guest, to: Guest) -> Bool {
-  any chain: [Guest] { is_chain(web, chain, from, to) }
+  any route: Route { is_chain(web, route.guests, from, to) }
 }
 
 // A number of introductions, or none if no number would do.
@@ -111,6 +116,7 @@ pub fn shortest_chain(web: Web, from: Guest, to: Guest) -> List<Guest>? {
     no_chain_is_shorter(web, distances, other, from, to)
   }
 
+  proof reached_means_connected(web, to, distances, from)
   if distances[from] is none { return none }
   walk_back(web, distances, from, to)
 }
@@ -130,20 +136,4 @@ fn walk_back(web: Web, distances: [Distance], from: Guest, origin: Guest) -> Lis
   }
 
   chain
-}
-
-// Going back from the chain's end, each guest is at most one step further than the last.
-pub proof fn no_chain_is_shorter(
-  web: Web,
-  distances: [Distance],
-  chain: [Guest],
-  from: Guest,
-  origin: Guest,
-) {
-  require are_distances(web, origin, distances) and is_chain(web, chain, from, origin)
-  claim from < web.size() and is_within(distances[from], chain.size - 1)
-
-  if chain.size > 1 {
-    no_chain_is_shorter(web, distances, chain[1..], chain[1], origin)
-  }
 }
