@@ -77,3 +77,26 @@ pub proof fn reached_means_connected(web: Web, origin: Guest, distances: [Distan
     friend_connects(web, guest, nearer, origin)
   }
 }
+
+pub proof fn reaches_whole_island(
+  web: Web,
+  origin: Guest,
+  distances: [Distance],
+  a: Guest,
+  b: Guest,
+) {
+  require are_distances(web, origin, distances)
+  require a < web.size() and b < web.size() and distances[a] is not none
+  claim are_connected(web, a, b) == (distances[b] is not none)
+  claim are_connected(web, b, a) == (distances[b] is not none)
+
+  reached_means_connected(web, origin, distances, a)
+  reached_means_connected(web, origin, distances, b)
+  if are_connected(web, a, b) { connects_both_ways(web, a, b) }
+  if are_connected(web, b, a) { connects_through(web, b, a, origin) }
+  if distances[b] is not none {
+    connects_both_ways(web, b, origin)
+    connects_through(web, a, origin, b)
+    connects_both_ways(web, a, b)
+  }
+}
