@@ -42,3 +42,8 @@ pub fn Web.without(self, absent: Guest) -> Web {
 
   Web { friends: everyone(@size()).map(a => @friends[a].filter(b => a != absent and b != absent)) }
 }
+
+pub fn Web.cut(edit self, link: Link) {
+  @friends[link.a].retain(friend => friend != link.b)
+  @friends[link.b].retain(friend => friend != link.a)
+}
