@@ -1,0 +1,152 @@
+// The three sentences in which the hosts say who knows whom:
+//
+//     Ana knows Ben and Cleo
+//     Ana, Ben and Cleo know each other
+//     Ana, Ben, Cleo
+//
+// The last one only invites them, so that pasting a plain guest list never invents a friendship.
+import unicode
+import ./party { Party }
+
+pub table Mistake | advice: Str {
+  no_name         | "Type a name, or a sentence such as “Ana knows Ben”."
+  no_subject      | "Put a name before “knows”."
+  no_friend       | "Say who it is that they know."
+  too_few         | "It takes two or more to know each other."
+  two_verbs       | "Use “knows” just once in each sentence."
+  vague           | "Name each person, since only those you name are linked."
+  negative        | "Only say who does know whom. Everyone else is a stranger."
+}
+
+pub data Sentence { names: List<Text>, friendships: List<(Text, Text)> = [] }
+
+type Word = verb | separator | negation | part_of_name
+
+table kind_of(word: Str) -> Word {
+  "knows" or "know" => :verb
+  "," or "and" or "&" or "+" or "all" or "both" or "also" => :separator
+  "not" or "doesn't" or "doesn’t" or "don't" or "don’t" => :negation
+  else              => :part_of_name
+}
+
+type Phrase = each_other | nobody | everybody | someone
+
+table meaning_of(name: Str) -> Phrase {
+  "each other" or "eachother" or "one another" => :each_other
+  "nobody" or "no one"                         => :nobody
+  "everybody" or "everyone"                    => :everybody
+  else                                         => :someone
+}
+
+fn is_word(word: Str, kind: Word) -> Bool { kind_of(without_full_stop(word).lower_ascii()) == kind }
+
+fn without_full_stop(text: Str) -> Str { text.trim_end_chars(ascii_set(". ")) }
+
+// It's invisible, and comes along with text that's pasted from some files.
+const byte_order_mark = '\u{feff}'
+
+fn words_of(line: Str) -> List<Text> {
+  var spaced = ""
+  for char in line.chars {
+    if char is ',' | ';' | '\t' {
+      spaced.add(" , ")
+    } else {
+      spaced.push_char(if char.is_space() or char == byte_order_mark { ' ' } else { char })
+    }
+  }
+
+  spaced.words().list().map(word => Text(word))
+}
+
+fn names_in(words: [Text]) -> List<Text> {
+  var runs: List<List<Text>> = [[]]
+  for word in words {
+    if is_word(word, :separator) { runs.push([]) } else { runs[runs.size - 1].push(word) }
+  }
+
+  names =
+    runs.map(run => Text(without_full_stop(run.join(" ")))).filter(name => not name.is_empty())
+  if names.any(name => meaning_of(name.lower_ascii()) != :someone) { fail Mistake.vague }
+  names
+}
+
+pub fn read_sentence(line: Str) -> Sentence {
+  words = words_of(line)
+  if words.any(word => is_word(word, :negation)) { fail Mistake.negative }
+  if words.count(word => is_word(word, :verb)) > 1 { fail Mistake.two_verbs }
+  verb = words.find_where(word => is_word(word, :verb)) else {
+    names = names_in(words)
+    if names.is_empty() { fail Mistake.no_name }
+    return Sentence { names }
+  }
+
+  subjects = names_in(words[..verb])
+  if subjects.is_empty() { fail Mistake.no_subject }
+  rest = words[verb + 1..]
+  match meaning_of(without_full_stop(rest.join(" ")).lower_ascii()) {
+    :each_other => all_acquainted(subjects)
+    :nobody => Sentence { names: subjects }
+    else => acquainted_with(subjects, names_in(rest))
+  }
+}
+
+fn all_acquainted(names: [Text]) -> Sentence {
+  if names.size < 2 { fail Mistake.too_few }
+  var friendships = List<(Text, Text)>()
+  for position, name in names {
+    for other in names[position + 1..] { friendships.push((name, other)) }
+  }
+
+  Sentence { names, friendships }
+}
+
+fn acquainted_with(subjects: [Text], friends: [Text]) -> Sentence {
+  if friends.is_empty() { fail Mistake.no_friend }
+  friendships = subjects.flat_map(subject => friends.map(friend => (subject, friend)))
+  Sentence { names: subjects + friends, friendships }
+}
+
+// Gives none unless the text is one name that a sentence could hold.
+pub fn read_name(text: Str) -> Text? {
+  sentence = read_sentence(text) catch _ { return none }
+  [name] = sentence.names else return none
+  name
+}
+
+pub fn Sentence.add_to(self, edit party: Party) {
+  for name in @names { _ = party.invite(name) }
+  for (a, b) in @friendships { party.befriend(party.spelling(a), party.spelling(b)) }
+}
+
+pub data BadLine { number: Size, text: Text, mistake: Mistake }
+
+// Reads a whole list, which has a sentence on each line.
+pub fn read_party(text: Str) -> Party {
+  var party = Party()
+  for position, line in text.lines() {
+    if unicode.trim(line).is_empty() { continue }
+    sentence = read_sentence(line) catch mistake {
+      fail BadLine { number: position + 1, text: line, mistake }
+    }
+
+    sentence.add_to(edit party)
+  }
+
+  party
+}
+
+// Each friendship is written once, so that deleting it there really does end it.
+pub fn write_party(party: Party) -> Text {
+  names = party.names()
+  var text = ""
+  for position, name in names {
+    later_friends = names[position..].filter(other => party.are_friends(name, other))
+    if not later_friends.is_empty() {
+      text.add("{name} knows {later_friends.join(", ")}\n")
+    } else if not names.any(other => party.are_friends(name, other)) {
+      text.add("{name}\n")
+    }
+  }
+
+  text
+}
