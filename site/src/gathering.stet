@@ -1,0 +1,78 @@
+// All that's worked out once for a party: its circles, and who holds them together.
+import ./circles { Cutting }
+import ./indispensable { is_indispensable, separates }
+import ./partition { Partition, islands_of }
+import ./party { Party }
+import ./traffic { routes_by_link }
+import ./web { Guest, Link, Web, everyone }
+
+pub type Gathering {
+  pub readonly names: List<Text>,
+  pub readonly web: Web,
+  pub readonly cutting: Cutting,
+  pub readonly indispensable: List<Guest>,
+}
+  claim every guest in 0..@web.size() {
+    @indispensable.has(guest) == any a: Guest, b: Guest { separates(@web, guest, a, b) }
+  }
+
+pub fn Gathering.new(take names: List<Text>, take web: Web, take cutting: Cutting) -> Gathering {
+  indispensable = everyone(web.size()).filter(guest => is_indispensable(web, guest))
+  Gathering { names, web, cutting, indispensable }
+}
+
+// Does all the cutting in one go, so it's for small parties.
+pub fn Gathering.of(party: Party) -> Gathering {
+  names = party.names()
+  web = Web(party, names)
+  Gathering(names, web, Cutting.finished(web))
+}
+
+pub fn Gathering.find(self, name: Str?) -> Guest? { @names.find(try name) }
+
+pub fn Gathering.names_of(self, guests: [Guest]) -> List<Text> {
+  guests.map(guest => @names[guest])
+}
+
+// A circle is named after whoever has the most friends in it.
+pub fn Gathering.title_of(self, members: [Guest]) -> Text {
+  heart = members.min_by(guest => -Int(@web.friends[guest].count(friend => members.has(friend))))
+  "{@names[heart else panic("a circle is empty")]}’s circle"
+}
+
+const most_bridges = 4
+
+// Of the guests who aren't indispensable, the few whose links to other circles carry the most
+// routes.
+pub fn Gathering.bridges(self, circles: Partition) -> List<Guest> {
+  var ranked = List<(Int, Guest)>()
+  for guest, row in routes_by_link(@web, everyone(@web.size())) {
+    var crossing = 0.0
+    for position, friend in @web.friends[guest] {
+      if not circles.holds(Link { a: guest, b: friend }) { crossing += row[position] }
+    }
+
+    // Thousandths are compared, so that rounding doesn't decide a tie.
+    if crossing > 0.0 and not @indispensable.has(guest) {
+      ranked.push((-(crossing * 1000.0).round().to_int_clamped(), guest))
+    }
+  }
+
+  ranked.sort()
+  ranked.truncate(most_bridges)
+  ranked.map(((_, guest)) => guest)
+}
+
+// What becomes of those who were connected to a guest, once that guest is gone. The largest group
+// is said to stay, and any others drift from it, largest first.
+pub data Absence { guest: Guest, staying: List<Guest>, drifting: List<List<Guest>> }
+
+pub fn Gathering.absence_of(self, guest: Guest) -> Absence {
+  groups = islands_of(@web.without(guest)).groups
+    .filter(members => members.any(member => @web.knows(guest, member)))
+    .sorted_by(members => -Int(members.size))
+  if groups.is_empty() { return Absence { guest, staying: [], drifting: [] } }
+  Absence { guest, staying: groups[0], drifting: groups[1..] }
+}
+
+pub fn Absence.cut_off(self) -> Int { @drifting.sum(members => Int(members.size)) }
