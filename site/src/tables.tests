@@ -1,0 +1,43 @@
+import ./clusters { clusters_of }
+import ./gathering { Gathering }
+import ./party { Party }
+
+const canvas = Canvas { width: 1000.0, height: 600.0 }
+
+type OneOfMany = Size where it < 24
+
+fn check_is_clear(seating: Seating, clusters: [Cluster]) {
+  for b, place in seating.places {
+    expect 0.0 < place.x < canvas.width and 0.0 < place.y < canvas.height
+    expect seating.places[..b].all(
+      other => other.distance_to(place) > 0.9 * elbow_room * seating.scale
+    )
+  }
+
+  // Nobody appears to sit at a table that isn't their own.
+  for cluster in clusters {
+    table = table_round(cluster.members.map(guest => seating.places[guest]), seating.scale)
+    for guest, place in seating.places {
+      expect (place.distance_to(table.center) < table.radius) == cluster.members.has(guest)
+    }
+  }
+}
+
+test "everyone has room, at their own table" (
+  pairs: List<(OneOfMany, OneOfMany)>,
+  lifted: OneOfMany,
+) {
+  set_time_limit(120s)
+  var party = Party()
+  for guest in 0..24 { _ = party.invite("{guest}") }
+  for (a, b) in pairs { party.befriend("{a}", "{b}") }
+  gathering = Gathering.of(party)
+  circles = gathering.cutting.stages[gathering.cutting.best_stage()].circles
+
+  together = clusters_of(circles, none)
+  before = seat_at_tables(gathering.web, together, canvas)
+  check_is_clear(before, together)
+
+  apart = clusters_of(circles, gathering.absence_of(lifted))
+  check_is_clear(seat_at_tables(gathering.web, apart, canvas, before: before), apart)
+}
