@@ -7,7 +7,9 @@ pub const golden_angle = 2.399963229728653
 
 pub data Point { x: F64 = 0.0, y: F64 = 0.0 }
 
-pub fn polar(radius: F64, angle: F64) -> Point { Point { x: radius * angle.cos(), y: radius * angle.sin() } }
+pub fn polar(radius: F64, angle: F64) -> Point {
+  Point { x: radius * angle.cos(), y: radius * angle.sin() }
+}
 
 // Points with positions from 0 up fill a disc evenly, a little over `spacing` apart.
 pub fn sunflower(position: Size, spacing: F64) -> Point {
@@ -27,7 +29,9 @@ pub fn Point.distance_to(self, other: Point) -> F64 {
   (across * across + down * down).sqrt()
 }
 
-pub fn Point.toward(self, other: Point, share: F64) -> Point { @plus(other.minus(self).times(share)) }
+pub fn Point.toward(self, other: Point, share: F64) -> Point {
+  @plus(other.minus(self).times(share))
+}
 
 // The point as SVG writes it in a path.
 pub fn Point.svg(self) -> Text { "{@x.to_fixed(1)} {@y.to_fixed(1)}" }
@@ -35,5 +39,7 @@ pub fn Point.svg(self) -> Text { "{@x.to_fixed(1)} {@y.to_fixed(1)}" }
 pub fn middle_of(points: [Point]) -> Point {
   require not points.is_empty()
 
-  Point { x: points.sum(point => point.x), y: points.sum(point => point.y) }.times(1.0 / F64(points.size))
+  Point { x: points.sum(point => point.x), y: points.sum(point => point.y) }.times(
+    1.0 / F64(points.size)
+  )
 }

@@ -1,0 +1,41 @@
+main {
+  display: grid;
+  grid-template: "header stage" auto "panel stage" minmax(0, 1fr) / 23.5rem minmax(0, 1fr);
+  height: 100dvh;
+  min-height: 34rem;
+}
+
+header { grid-area: header; padding: 1.5rem 1.5rem 0.75rem; background: var(--paper) }
+h1 { font-size: 1.9rem; font-weight: 400; line-height: 1.1; letter-spacing: -0.01em }
+h1 em { color: var(--primary-text) }
+header p { margin-top: 0.5rem; color: var(--muted-foreground) }
+
+aside {
+  grid-area: panel;
+  display: flex;
+  flex-direction: column;
+  gap: 1.25rem;
+  padding: 0.5rem 1.5rem 1.5rem;
+  overflow-y: auto;
+  background: var(--paper);
+}
+
+.stage {
+  grid-area: stage;
+  display: flex;
+  flex-direction: column;
+  color: var(--starlight);
+  background: radial-gradient(ellipse at 50% 42%, #2b1f45, var(--night) 72%);
+}
+
+.frame { position: relative; flex: 1; min-height: 0 }
+
+@media (max-width: 900px) {
+  main { grid-template: "header" "stage" "panel" / minmax(0, 1fr); height: auto }
+  header, aside { padding: 1.25rem 1rem }
+  .frame { flex: none; aspect-ratio: 1040 / 680 }
+}
+
+@media (max-width: 639px) {
+  .frame { aspect-ratio: 480 / 680 }
+}

@@ -1,0 +1,4 @@
+// The party that the page is about.
+import ./sample { sample_party }
+
+pub live party = sample_party()
