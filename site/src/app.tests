@@ -8,6 +8,8 @@ test "a first visit shows the sample, in its circles, with its indispensable gue
   expect tab.count(css(".friendship")) == 88
   expect tab.count(css(".friendship.crossing")) == 9
   expect tab.count(css(".round-table")) == 6
+  expect tab.texts(css(".circle-title")).sorted()
+    == ["Abby", "Bea", "Elsa", "Hannah", "Nonna", "Tom"].map(name => "{name}’s circle")
   expect tab.texts(css(".guest.indispensable")) == ["Priya", "Rosa", "Ruth"]
   expect tab.texts(css(".guest.bridge")) == ["Marco", "Noor", "Sam", "Tom"]
 }

@@ -5,6 +5,8 @@
   stroke: oklch(78% 0.12 var(--hue) / 0.35);
 }
 
+.circle-title { font-family: var(--font-heading); font-style: italic; fill: oklch(82% 0.1 var(--hue)) }
+
 .friendship { fill: none; stroke: oklch(78% 0.12 var(--hue) / 0.42); stroke-width: 1.2 }
 .friendship.crossing { stroke: rgb(240 232 255 / 0.55) }
 

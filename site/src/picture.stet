@@ -1,4 +1,5 @@
 // The picture of the party.
+import ./clusters { Cluster }
 import ./findings
 import ./hues { hue_of }
 import ./scene
@@ -20,15 +21,24 @@ pub view Picture() {
 
 view Tables() {
   for position, cluster in findings.shown_clusters key position {
-    table = table_round(cluster.members.map(guest => scene.places[guest]), scene.seating.scale)
-    <circle
-      class="round-table"
-      cx={table.center.x}
-      cy={table.center.y}
-      r={table.radius}
-      style.--hue={hue_of(cluster.circle)}
-    />
+    <RoundTable number={position} cluster={cluster}/>
   }
+}
+
+view RoundTable(number: Size, cluster: Cluster) {
+  live title = findings.found.title_of(findings.shown_circles.groups[cluster.circle])
+  live disc = table_round(cluster.members.map(guest => scene.places[guest]), scene.seating.scale)
+  live title_radius = @disc.radius + 6.0 * scene.seating.scale
+
+  <g transform="translate({@disc.center.svg()})" style.--hue={hue_of(cluster.circle)}>
+    <circle class="round-table" r={@disc.radius}/>
+    if cluster.members.size > 1 {
+      <path id="rim-{number}" d="M{-@title_radius} 0 A1 1 0 0 1 {@title_radius} 0" fill="none"/>
+      <text class="circle-title" font-size={17.0 * scene.seating.scale} text-anchor="middle">
+        <textPath href="#rim-{number}" startOffset="50%">{@title}</textPath>
+      </text>
+    }
+  </g>
 }
 
 view Links() {
@@ -39,7 +49,7 @@ view Links() {
       <path
         class="friendship"
         class.crossing={not findings.shown_circles.holds(link)}
-        d="M{scene.places[link.a].svg()} L{scene.places[link.b].svg()}"
+        d={scene.curve_between(link.a, link.b).svg()}
         style.--hue={hue_of(findings.shown_circles.group_of[link.a])}
       />
     }
@@ -61,6 +71,8 @@ view GuestDot(guest: Guest, name: Str) {
     if @is_indispensable { <circle class="halo" r={@radius + 12.0}/> }
     <circle class="rim" r={@radius + 3.5}/>
     <circle class="dot" r={@radius}/>
-    <text y="23" text-anchor="middle">{name}</text>
+    <text y={if scene.named_above.has(guest) { -22 } else { 22 }} text-anchor="middle">
+      {name}
+    </text>
   </g>
 }

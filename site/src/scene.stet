@@ -1,8 +1,10 @@
 // Where the guests are drawn, and how they get there.
+import ./curves { Curve, bend_around }
 import ./findings
 import ./packing { Canvas }
-import ./point { Point, full_turn, sunflower }
+import ./point { Point, full_turn, middle_of, sunflower }
 import ./tables { seat_at_tables }
+import ./web { Guest, Link }
 
 pub var canvas = canvas_for(Window.size().0)
 
@@ -23,6 +25,29 @@ task follow_window {
 }
 
 pub live seating = seat_at_tables(findings.found.web, findings.shown_clusters, @canvas)
+
+// Names go above the guests on a table's far side, where there are fewer links to cross.
+pub live named_above = Set.of(findings.shown_clusters.flat_map(cluster => {
+  middle = middle_of(cluster.members.map(guest => @seating.places[guest]))
+  cluster.members.filter(
+    guest => cluster.members.size <= tables.most_in_one_ring
+      and @seating.places[guest].y < middle.y - 30.0 * @seating.scale
+  )
+}))
+
+live bends = {
+  seats = @seating.places
+  crossing = findings.found.web.links().filter(link => not findings.shown_circles.holds(link))
+  Map.of(
+    crossing,
+    link => (link, bend_around(seats, seats[link.a], seats[link.b], 20.0 * @seating.scale)),
+  )
+}
+
+pub fn curve_between(a: Guest, b: Guest) -> Curve {
+  if a > b { return curve_between(b, a).reversed() }
+  Curve { from: @places[a], to: @places[b], bend: @bends.get(Link { a, b }) else 0.0 }
+}
 
 // Where each guest has got to, on the way to their place in the seating.
 var reached = Map<Text, Point>()

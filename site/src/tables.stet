@@ -6,7 +6,7 @@ import ./web { Guest, Web }
 
 // The distance between neighbors, and from the outermost of them to the table's edge.
 pub const elbow_room = 62.0
-pub const table_margin = 36.0
+pub const table_margin = 38.0
 
 // Where each guest is drawn. `scale` is how much the whole picture was enlarged to fill the canvas.
 pub data Seating { places: List<Point>, scale: F64 }
@@ -52,7 +52,7 @@ pub fn seat_at_tables(
   Seating { places: places.map(place => fitting.apply(place)), scale: fitting.scale }
 }
 
-const most_in_one_ring = 10
+pub const most_in_one_ring = 10
 
 // The seats' positions from the middle of their table.
 fn seats(count: Size) -> List<Point> {
