@@ -8,6 +8,7 @@
   --radius: 10px;
   --night: #191329;
   --starlight: #f4eefb;
+  --dusk: #bfb3d6;
   --gold: #ffd479;
   --paper: #fbf7f0;
 }

@@ -30,7 +30,21 @@ aside {
 
 .frame { position: relative; flex: 1; min-height: 0 }
 
+/* Its height is fixed, so that the picture doesn't shift under the pointer as chains come and go. */
+.stage footer {
+  display: grid;
+  align-content: safe center;
+  gap: 0.5rem;
+  height: 8.25rem;
+  padding: 0.5rem 1rem;
+  overflow-y: auto;
+  text-align: center;
+  border-top: 1px solid rgb(255 255 255 / 0.08);
+  background: rgb(0 0 0 / 0.18);
+}
+
 @media (max-width: 900px) {
+  .stage footer { height: auto; min-height: 8.25rem; padding-block: 1rem }
   main { grid-template: "header" "stage" "panel" / minmax(0, 1fr); height: auto }
   header, aside { padding: 1.25rem 1rem }
   .frame { flex: none; aspect-ratio: 1040 / 680 }

@@ -1,8 +1,10 @@
 import extra/zoomable { Zoomable }
+import ./introduction { Introduction }
 import ./picture { Picture }
+import ./pointing
 
 view Page() {
-  <main>
+  <main on.keydown.escape={pointing.clear()}>
     <header class="light">
       <h1>"Who Can " <em>"Introduce"</em> " Us"</h1>
       <p>"Say who already knows whom, and see the few guests who hold your wedding together."</p>
@@ -11,6 +13,7 @@ view Page() {
       <div class="frame">
         <Zoomable label="Picture" fills={true}><Picture/></Zoomable>
       </div>
+      <footer><Introduction/></footer>
     </section>
     <aside class="light"></aside>
   </main>

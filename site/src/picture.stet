@@ -1,10 +1,11 @@
 // The picture of the party.
 import ./clusters { Cluster }
 import ./findings
+import ./guest_dot { GuestDot }
 import ./hues { hue_of }
+import ./links { Links, LitChain }
 import ./scene
 import ./tables { table_round }
-import ./web { Guest }
 
 pub view Picture() {
   <svg
@@ -13,8 +14,14 @@ pub view Picture() {
     role="group"
     aria-label="The guests and their friendships"
   >
+    <radialGradient id="glow">
+      <stop offset="25%" stop-color="#ffd479" stop-opacity="0.75"/>
+      <stop offset="55%" stop-color="#ffd479" stop-opacity="0.25"/>
+      <stop offset="100%" stop-color="#ffd479" stop-opacity="0"/>
+    </radialGradient>
     <Tables/>
     <Links/>
+    <LitChain/>
     for guest, name in findings.found.names key name { <GuestDot guest={guest} name={name}/> }
   </svg>
 }
@@ -38,41 +45,5 @@ view RoundTable(number: Size, cluster: Cluster) {
         <textPath href="#rim-{number}" startOffset="50%">{@title}</textPath>
       </text>
     }
-  </g>
-}
-
-view Links() {
-  live links = findings.found.web.links()
-
-  <g class="links">
-    for position, link in @links key position {
-      <path
-        class="friendship"
-        class.crossing={not findings.shown_circles.holds(link)}
-        d={scene.curve_between(link.a, link.b).svg()}
-        style.--hue={hue_of(findings.shown_circles.group_of[link.a])}
-      />
-    }
-  </g>
-}
-
-view GuestDot(guest: Guest, name: Str) {
-  live is_indispensable = findings.found.indispensable.has(guest)
-  live radius = min(4.0 + 1.7 * F64(findings.found.web.friends[guest].size).sqrt(), 11.0)
-
-  <g
-    class="guest"
-    class.indispensable={@is_indispensable}
-    class.bridge={findings.bridges.has(guest)}
-    transform="translate({scene.places[guest].svg()}) scale({scene.seating.scale})"
-    style.--hue={hue_of(findings.shown_circles.group_of[guest])}
-    aria-label={name}
-  >
-    if @is_indispensable { <circle class="halo" r={@radius + 12.0}/> }
-    <circle class="rim" r={@radius + 3.5}/>
-    <circle class="dot" r={@radius}/>
-    <text y={if scene.named_above.has(guest) { -22 } else { 22 }} text-anchor="middle">
-      {name}
-    </text>
   </g>
 }

@@ -1,0 +1,25 @@
+.guest { cursor: pointer; transition: opacity 0.3s }
+.guest.faded { opacity: 0.5 }
+
+.reach { fill: transparent }
+.halo { pointer-events: none }
+.dot { fill: oklch(78% 0.14 var(--hue)); transition: fill 0.5s }
+.lit .dot { stroke: white; stroke-width: 3 }
+
+.rim { fill: none; stroke-width: 1.5 }
+.bridge .rim { stroke: var(--starlight) }
+.indispensable .rim { stroke: var(--gold); stroke-width: 3 }
+
+text {
+  font-size: 14px;
+  dominant-baseline: central;
+  fill: var(--starlight);
+  stroke: var(--night);
+  stroke-opacity: 0.75;
+  stroke-width: 3;
+  stroke-linejoin: round;
+  paint-order: stroke;
+}
+
+.lit text { font-weight: 700; stroke-opacity: 1; stroke-width: 4 }
+.indispensable text { fill: var(--gold); font-weight: 700 }

@@ -1,0 +1,15 @@
+.name-tag {
+  display: inline-block;
+  min-height: 0;
+  max-width: 100%;
+  padding: 0.15rem 0.6rem;
+  border: 0;
+  border-radius: 1rem;
+  box-shadow: none;
+  font-weight: 500;
+  line-height: 1.5;
+  white-space: normal;
+  overflow-wrap: anywhere;
+  color: light-dark(oklch(35% 0.09 var(--hue)), oklch(92% 0.06 var(--hue)));
+  background: light-dark(oklch(91% 0.05 var(--hue)), oklch(37% 0.07 var(--hue)));
+}

@@ -1,0 +1,27 @@
+// Steps and questions that the page tests share.
+import test_tabs { BrowserTab, css, open_tab, wait }
+
+// Opens the page, and waits for the guests to reach their places.
+pub fn open_still() -> BrowserTab {
+  tab = open_tab("/")
+  tab.set_frame_rate(4)
+  wait(2s)
+  tab
+}
+
+pub fn dot(name: Str) -> Text { css(".guest[data-name='{name}'] .dot") }
+
+pub fn rest_on(tab: BrowserTab, name: Str) {
+  tab.hover(dot(name))
+  wait(400ms)
+}
+
+// Where a guest is drawn, as "x y".
+pub fn place_of(tab: BrowserTab, name: Str) -> Text {
+  transform = tab.attribute(css(".guest[data-name='{name}']"), "transform") else never
+  transform.cut(')').0.replace("translate(", "")
+}
+
+pub fn chain_shown(tab: BrowserTab) -> Text { tab.texts(css(".chain .name-tag")).join(" ") }
+
+pub fn text_of(tab: BrowserTab, selector: Str) -> Text { tab.texts(css(selector)).join(" | ") }

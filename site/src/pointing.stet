@@ -1,0 +1,62 @@
+// Which two guests are to be introduced. They're the last two that the pointer rested on, and
+// whoever it's over just now stands in as the second.
+import ./chains { shortest_chain }
+import ./findings
+import ./web { Guest }
+
+// A name is empty until someone is chosen.
+pub data Pair { from: Text = "", to: Text = "" }
+
+fn Pair.then(self, name: Str) -> Pair {
+  latest = if @to.is_empty() { @from } else { @to }
+  if latest.is_empty() { return Pair { from: name } }
+  if latest == name { self } else { Pair { from: latest, to: name } }
+}
+
+var chosen = Pair {}
+var hovered: Text? = none
+
+fn if_invited(name: Str) -> Text {
+  if findings.found.names.has(name) { name } else { "" }
+}
+
+live settled = Pair { from: if_invited(@chosen.from), to: if_invited(@chosen.to) }
+
+pub live pair = if @hovered is some(name) and findings.found.names.has(name) {
+  @settled.then(name)
+} else {
+  @settled
+}
+
+pub live ends = [@pair.from, @pair.to].filter_map(name => findings.found.find(name))
+
+// It's empty unless two guests are chosen and a chain joins them.
+pub live chain: List<Guest> = if @ends is [from, to] {
+  shortest_chain(findings.found.web, from, to) else []
+} else {
+  []
+}
+
+// Passing over a guest on the way to another takes less time than this.
+const resting_time = 300ms
+
+task notice_rest {
+  restart on @hovered
+
+  name = copy (@hovered else return)
+  await sleep(resting_time)
+  choose(name)
+}
+
+pub fn hover(name: Str) { @hovered = name }
+
+pub fn leave() { @hovered = none }
+
+pub fn choose(name: Str) { @chosen = @settled.then(name) }
+
+pub fn choose_pair(take both: Pair) {
+  @chosen = both
+  @hovered = none
+}
+
+pub fn clear() { choose_pair(Pair {}) }
