@@ -30,6 +30,22 @@ aside {
 
 .frame { position: relative; flex: 1; min-height: 0 }
 
+.welcome { position: absolute; inset: 0; display: grid; place-content: center; gap: 0.5rem; padding: 2rem; text-align: center }
+.welcome h2 { font-size: 2rem; font-style: italic; font-weight: 400; color: var(--gold) }
+.welcome p { color: var(--dusk) }
+
+.working {
+  position: absolute;
+  inset: 50% auto auto 50%;
+  translate: -50% -50%;
+  display: flex;
+  align-items: center;
+  gap: 0.6rem;
+  padding: 0.75rem 1.25rem;
+  border-radius: 2rem;
+  background: var(--night);
+}
+
 /* Its height is fixed, so that the picture doesn't shift under the pointer as chains come and go. */
 .stage footer {
   display: grid;

@@ -10,6 +10,8 @@
   line-height: 1.5;
   white-space: normal;
   overflow-wrap: anywhere;
-  color: light-dark(oklch(35% 0.09 var(--hue)), oklch(92% 0.06 var(--hue)));
-  background: light-dark(oklch(91% 0.05 var(--hue)), oklch(37% 0.07 var(--hue)));
+  color: oklch(35% 0.09 var(--hue));
+  background: oklch(91% 0.05 var(--hue));
 }
+
+:global(.dark) .name-tag { color: oklch(92% 0.06 var(--hue)); background: oklch(37% 0.07 var(--hue)) }

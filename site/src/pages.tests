@@ -25,3 +25,21 @@ pub fn place_of(tab: BrowserTab, name: Str) -> Text {
 pub fn chain_shown(tab: BrowserTab) -> Text { tab.texts(css(".chain .name-tag")).join(" ") }
 
 pub fn text_of(tab: BrowserTab, selector: Str) -> Text { tab.texts(css(selector)).join(" | ") }
+
+pub fn enter(tab: BrowserTab, sentences: Str) {
+  tab.type("Who knows whom?", sentences)
+  tab.press_in("Who knows whom?", "enter")
+}
+
+pub fn open_with(sentences: Str) -> BrowserTab {
+  tab = open_still()
+  tab.click("Start your own")
+  enter(tab, sentences)
+  wait(2s)
+  tab
+}
+
+pub fn pick_pair(tab: BrowserTab, from: Str, to: Str) {
+  tab.type("First guest", from)
+  tab.type("Second guest", to)
+}

@@ -11,7 +11,7 @@ fn between(a: Str, b: Str) -> Friendship {
 }
 
 pub type Party { guests: Set<Text>, friendships: Set<Friendship> }
-Party is Json
+pub Party is Json
 
 pub fn Party.new() -> Party {
   claim every a: Text, b: Text { not result.are_friends(a, b) }

@@ -121,8 +121,8 @@ pub fn Sentence.add_to(self, edit party: Party) {
 pub data BadLine { number: Size, text: Text, mistake: Mistake }
 
 // Reads a whole list, which has a sentence on each line.
-pub fn read_party(text: Str) -> Party {
-  var party = Party()
+pub fn read_party(text: Str, take onto: Party = Party()) -> Party {
+  var party = onto
   for position, line in text.lines() {
     if unicode.trim(line).is_empty() { continue }
     sentence = read_sentence(line) catch mistake {

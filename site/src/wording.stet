@@ -1,4 +1,5 @@
 // Puts the findings into sentences.
+import ./party { Party }
 
 pub fn listed(names: [Text]) -> Text {
   if names.size < 2 { return names.join("") }
@@ -11,5 +12,26 @@ pub fn describe_chain(names: [Text]) -> Text {
     [a, b] => "{a} and {b} already know each other."
     [_, friend, _] => "2 steps: {friend} knows them both."
     else => "{names.size - 1} steps, through {names.size - 2} go-betweens. No chain is shorter."
+  }
+}
+
+const most_names_listed = 8
+
+// The newcomers are named, so that a misspelling is noticed before it becomes a guest.
+pub fn describe_additions(before: Party, after: Party) -> Text {
+  newcomers = after.names().filter(name => not before.has(name))
+  invited = if newcomers.size > most_names_listed {
+    "{newcomers.size} guests"
+  } else {
+    listed(newcomers)
+  }
+
+  added = after.friendship_count() - before.friendship_count()
+  friendships = added.with_noun("friendship", "friendships")
+  match (added, newcomers.size) {
+    (0, 0) => "That’s on the list already."
+    (0, _) => "Invites {invited}."
+    (_, 0) => "Adds {friendships}."
+    else => "Adds {friendships}, and invites {invited}."
   }
 }

@@ -1,0 +1,92 @@
+import test_tabs { css, open_tab, role, wait }
+import ./pages { chain_shown, enter, open_still, open_with, pick_pair, text_of }
+
+with test_tabs
+
+test "the hosts start their own list, and it's there when they come back" {
+  tab = open_still()
+  tab.click("Start your own")
+  expect tab.is_visible("Nobody’s here yet") and tab.is_focused("Who knows whom?")
+  enter(tab, "Ana knows Ben")
+  tab.type("Who knows whom?", "ana, ben, Cleo and Dev know each other")
+  expect text_of(tab, "#sentence-hint") == "Adds 5 friendships, and invites Cleo and Dev."
+  tab.click("Add")
+  tab.click("Add")
+  tab.type("Who knows whom?", "Ben knows Ana")
+  expect text_of(tab, "#sentence-hint") == "That’s on the list already."
+
+  tab.reload()
+  expect text_of(tab, ".tally") == "4 guests, 6 friendships"
+  expect text_of(tab, ".guest") == "Ana | Ben | Cleo | Dev"
+}
+
+test "half a sentence is kept for mending, and adds nobody" {
+  tab = open_with("Ana")
+  enter(tab, "Ben knows Cleo\nDev knows")
+  expect text_of(tab, ".refused") == "Line 2: Say who it is that they know."
+  expect tab.value("Who knows whom?") == "Ben knows Cleo\nDev knows"
+  expect text_of(tab, ".tally") == "1 guest, 0 friendships"
+}
+
+test "the chain follows each change, undo and redo, even while the guests are moving" {
+  tab = open_with("Ben knows Cleo\nDev knows Eve")
+  pick_pair(tab, "Ben", "Eve")
+  expect text_of(tab, ".verdict").starts_with("No chain of friends joins Ben to Eve.")
+  enter(tab, "Ana knows Cleo and Dev")
+  expect chain_shown(tab) == "Ben Cleo Ana Dev Eve"
+  wait(600ms)
+  tab.click("Undo")
+  expect chain_shown(tab) == ""
+  wait(600ms)
+  tab.click("Redo")
+  expect chain_shown(tab) == "Ben Cleo Ana Dev Eve" and tab.is_disabled("Redo")
+}
+
+test "the list is edited as text, and downloaded" {
+  tab = open_with("Ben knows Ana and Cleo")
+  tab.click("List")
+  tab.click("Edit as text")
+  expect tab.value("Sentences") == "Ana knows Ben\nBen knows Cleo\n"
+  tab.type("Sentences", "Ana\nknows Dev")
+  tab.click("Save")
+  expect tab.is_visible("Line 2, “knows Dev”: Put a name before “knows”.")
+  tab.type("Sentences", "Ana\nEve knows Dev")
+  tab.click("Save")
+  tab.click("List")
+  tab.click("Download")
+  expect tab.downloads().map(file => file.text()) == ["Ana\nDev knows Eve\n"]
+}
+
+test "the hosts' own list is replaced only if they agree" {
+  tab = open_with("Ana")
+  for (answer, guests) in [("Cancel", 1), ("Replace", 40)] {
+    tab.click("List")
+    tab.click("Load the sample")
+    tab.click(answer)
+    expect tab.count(css(".guest")) == guests
+  }
+
+  tab.click("Undo")
+  expect text_of(tab, ".guest") == "Ana"
+}
+
+test "two hosts in two tabs add to one list, and neither can undo the other's work" {
+  first = open_with("Ana knows Ben")
+  second = open_still()
+  first.type("Who knows whom?", "Dev knows Ana")
+  enter(second, "Cleo knows Ben")
+  expect first.is_disabled("Undo")
+
+  second.click("List")
+  second.click("Edit as text")
+  first.click("Add")
+  expect text_of(first, ".tally") == "4 guests, 3 friendships"
+  expect second.is_visible("Another tab has changed the list. Saving replaces that.")
+}
+
+test "a saved list that can't be read is reported" {
+  tab = open_still()
+  tab.store(:local, "party", "[")
+  tab.reload()
+  expect text_of(tab, ".sample").starts_with("Your saved list couldn’t be read.")
+}

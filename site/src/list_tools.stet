@@ -1,0 +1,111 @@
+// What can be done to the list as a whole.
+import browser
+import icons { Icon }
+import extra/code_view
+import widgets/dialog
+import widgets/menus
+import ./guest_list
+import ./party { Party }
+import ./sample { sample_party }
+import ./sentences { read_party, write_party }
+
+pub view ListTools() {
+  var is_editing = false
+  live guests = guest_list.party.guest_count().with_noun("guest", "guests")
+  live friendships = guest_list.party.friendship_count().with_noun("friendship", "friendships")
+
+  <div class="tools">
+    <p class="tally">"{@guests}, {@friendships}"</p>
+    <button
+      class="ghost icon"
+      aria-label="Undo"
+      data-tip="Undo"
+      disabled={not guest_list.can_undo}
+      on.click={guest_list.undo_change()}
+    >
+      <Icon name={icons.undo_2}/>
+    </button>
+    <button
+      class="ghost icon"
+      aria-label="Redo"
+      data-tip="Redo"
+      disabled={not guest_list.can_redo}
+      on.click={guest_list.redo_change()}
+    >
+      <Icon name={icons.redo_2}/>
+    </button>
+    <menus.Menu class="ghost">
+      view label() { "List" <Icon name={icons.chevron_down}/> }
+      <menus.MenuItem on.click={@is_editing = true}>"Edit as text"</menus.MenuItem>
+      <menus.MenuItem
+        on.click={Files.download(File([write_party(guest_list.party)], "guests.txt"))}
+      >
+        "Download"
+      </menus.MenuItem>
+      <menus.MenuItem on.click={swap_for(sample_party())}>"Load the sample"</menus.MenuItem>
+      <menus.MenuItem on.click={swap_for(Party())}>"Start an empty list"</menus.MenuItem>
+    </menus.Menu>
+  </div>
+  if guest_list.is_sample {
+    <p class="sample">
+      if guest_list.is_unreadable { "Your saved list couldn’t be read. " }
+      "This is a sample wedding. "
+      <button class="link" on.click={swap_for(Party())}>"Start your own"</button>
+    </p>
+  }
+  if @is_editing { <TextEditor on.close={@is_editing = false}/> }
+}
+
+// The history doesn't outlast a reload, so this asks before it drops the hosts' own work.
+action swap_for(next: Party) {
+  skip if running
+
+  if not guest_list.is_sample and guest_list.party.guest_count() > 0 {
+    detail = "You can undo this until you close or reload the page."
+    if not await dialog.confirm(
+      "Replace your list?",
+      detail: detail,
+      accept: "Replace",
+      is_destructive: true,
+    ) {
+      return
+    }
+  }
+
+  guest_list.replace_with(next)
+  Window.focus("sentence")
+}
+
+view TextEditor(on.close) {
+  var opened_with = guest_list.party
+  var text = write_party(guest_list.party)
+  var problem = ""
+
+  fn save() {
+    edited = read_party(@text) catch line {
+      @problem = "Line {line.number}, “{line.text}”: {line.mistake.advice}"
+      return
+    }
+
+    guest_list.replace_with(edited)
+    on.close()
+  }
+
+  <dialog.AlertDialog aria-label="Edit the list as text" on.close={on.close()}>
+    <form on.submit={save()}>
+      <h2>"The whole list"</h2>
+      <p class="muted">"Put one sentence on each line. A name by itself invites that guest."</p>
+      <code_view.CodeField aria-label="Sentences" value={edit @text}/>
+      if not @problem.is_empty() { <p class="alert danger" role="alert">{@problem}</p> }
+      if guest_list.party != @opened_with {
+        <p class="alert warning" role="alert">
+          "Another tab has changed the list. Saving replaces that."
+        </p>
+      }
+      <footer>
+        <button type="button" on.click={on.close()}>"Cancel"</button>
+        <button class="primary">"Save"</button>
+      </footer>
+    </form>
+  </dialog.AlertDialog>
+}

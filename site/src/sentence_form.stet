@@ -1,0 +1,55 @@
+// The field in which the hosts type who knows whom.
+import ./guest_list
+import ./party { Party }
+import ./sentences { BadLine, read_party }
+import ./wording { describe_additions }
+
+type Reading = understood(Party) | mistaken(BadLine)
+
+fn read_draft(draft: Str, current: Party) -> Reading {
+  :understood(read_party(draft, onto: current) catch line { return :mistaken(line) })
+}
+
+pub view SentenceForm() {
+  var draft = ""
+  var was_refused = false
+  live reading = read_draft(@draft, guest_list.party)
+
+  fn add() {
+    :understood(next) = copy @reading else {
+      @was_refused = true
+      return
+    }
+
+    guest_list.replace_with(next)
+    @draft = ""
+    Window.focus("sentence")
+  }
+
+  <form on.submit={add()}>
+    <label for="sentence">"Who knows whom?"</label>
+    <div class="entry">
+      // It's a textarea so that a pasted list keeps its lines.
+      <textarea
+        id="sentence"
+        rows="1"
+        placeholder="Ana knows Ben and Cleo"
+        spellcheck="false"
+        aria-describedby="sentence-hint"
+        aria-invalid={@was_refused}
+        value={edit @draft}
+        on.input={@was_refused = false}
+        on.keydown.enter.prevent={add()}
+      ></textarea>
+      <button class="primary">"Add"</button>
+    </div>
+    <p id="sentence-hint" role="status" class.refused={@was_refused}>
+      match @reading {
+        _ if @draft.is_blank() => "For a whole group: “Ana, Ben and Cleo know each other”."
+        :understood(next) => "{describe_additions(guest_list.party, next)}"
+        :mistaken(line) if @draft.has('\n') => "Line {line.number}: {line.mistake.advice}"
+        :mistaken(line) => "{line.mistake.advice}"
+      }
+    </p>
+  </form>
+}
