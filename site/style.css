@@ -14,3 +14,5 @@
 }
 
 body { background: var(--paper) }
+p, h1, h2, h3 { margin: 0 }
+h2 { font-family: var(--font-heading) }

@@ -28,6 +28,18 @@ aside {
   background: radial-gradient(ellipse at 50% 42%, #2b1f45, var(--night) 72%);
 }
 
+.banner {
+  display: flex;
+  align-items: center;
+  justify-content: center;
+  gap: 0.75rem;
+  min-height: 2.5rem;
+  padding: 0 1rem;
+  text-align: center;
+}
+
+.banner :global(p) { font: 1.15rem var(--font-heading); color: var(--gold) }
+
 .frame { position: relative; flex: 1; min-height: 0 }
 
 .welcome { position: absolute; inset: 0; display: grid; place-content: center; gap: 0.5rem; padding: 2rem; text-align: center }

@@ -3,18 +3,28 @@ import widgets/dialog
 import widgets/tooltips
 import ./findings
 import ./introduction { Introduction }
+import ./lifting { AbsenceBanner }
 import ./list_tools { ListTools }
+import ./overview { Overview }
 import ./picture { Picture }
 import ./pointing
 import ./sentence_form { SentenceForm }
 
+fn let_go() {
+  pointing.clear()
+  findings.put_back()
+}
+
 view Page() {
-  <main on.keydown.escape={pointing.clear()}>
+  <main on.keydown.escape={let_go()}>
     <header class="light">
       <h1>"Who Can " <em>"Introduce"</em> " Us"</h1>
       <p>"Say who already knows whom, and see the few guests who hold your wedding together."</p>
     </header>
-    <section class="stage dark" aria-label="The web of friendships">
+    <section id="stage" class="stage dark" aria-label="The web of friendships">
+      <div class="banner">
+        if findings.absence is some(absence) { <AbsenceBanner absence={absence}/> }
+      </div>
       <div class="frame">
         <Zoomable label="Picture" fills={true}><Picture/></Zoomable>
         if findings.is_working {
@@ -31,6 +41,7 @@ view Page() {
     </section>
     <aside class="light">
       <div><SentenceForm/><ListTools/></div>
+      <Overview/>
     </aside>
     <dialog.ConfirmDialog/>
     <tooltips.Tooltips/>

@@ -1,6 +1,6 @@
 // What has been worked out about the party, and which of it is on show.
 import ./circles { Cutting }
-import ./clusters { clusters_of }
+import ./clusters { Cluster, clusters_of }
 import ./gathering { Gathering }
 import ./guest_list
 import ./party { Party }
@@ -27,8 +27,26 @@ task find_circles {
 
   @found = Gathering(names, friendships, cutting)
   @is_working = false
+  if @lifted is none { put_back() }
 }
 
 pub live shown_circles = @found.cutting.stages[@found.cutting.best_stage()].circles
-pub live shown_clusters = clusters_of(@shown_circles, none)
+pub live shown_clusters = clusters_of(@shown_circles, @absence)
 pub live bridges = @found.bridges(@shown_circles)
+
+pub fn caption_of(cluster: Cluster) -> Text {
+  if cluster.fate is :drifts(_) { return "adrift" }
+  if cluster.members.size == 1 { return "" }
+  @found.title_of(@shown_circles.groups[cluster.circle])
+}
+
+// Lifting a guest out only asks "what if?", and leaves the list as it is.
+var lifted_name: Text? = none
+
+pub live lifted = @found.find(@lifted_name)
+pub live absence = @lifted.map(guest => @found.absence_of(guest))
+pub live those_present = if @lifted is some(guest) { @found.web.without(guest) } else { @found.web }
+
+pub fn lift(name: Str) { @lifted_name = name }
+
+pub fn put_back() { @lifted_name = none }

@@ -5,6 +5,8 @@
 .halo { pointer-events: none }
 .dot { fill: oklch(78% 0.14 var(--hue)); transition: fill 0.5s }
 .lit .dot { stroke: white; stroke-width: 3 }
+.lifted .dot { fill: var(--night); stroke: var(--starlight); stroke-width: 1.5; stroke-dasharray: 3 3 }
+.adrift text { font-style: italic }
 
 .rim { fill: none; stroke-width: 1.5 }
 .bridge .rim { stroke: var(--starlight) }

@@ -1,4 +1,5 @@
 // One guest in the picture.
+import ./clusters { fate_of }
 import ./findings
 import ./hues { hue_of }
 import ./pointing
@@ -14,6 +15,8 @@ pub view GuestDot(guest: Guest, name: Str) {
     class="guest"
     class.indispensable={@is_indispensable}
     class.bridge={findings.bridges.has(guest)}
+    class.lifted={findings.lifted == guest}
+    class.adrift={fate_of(guest, findings.absence) is :drifts(_)}
     class.lit={@is_lit}
     class.faded={pointing.ends.size == 2 and not @is_lit}
     transform="translate({scene.places[guest].svg()}) scale({scene.seating.scale})"

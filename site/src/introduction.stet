@@ -27,11 +27,20 @@ pub view Introduction() {
       for guest in pointing.chain { <li><NameTag guest={guest}/></li> }
     </ol>
   }
-  <p class="verdict" role="status">{@verdict}</p>
+  <p class="verdict" role="status">
+    if findings.lifted is some(absent)
+        and pointing.ends.size == 2
+        and not pointing.ends.has(absent) {
+      "Without {findings.found.names[absent]}: "
+    }
+    {@verdict}
+  </p>
 }
 
 live verdict: Text = match findings.found.names_of(pointing.ends) {
   [] => "Rest the pointer on one guest and then on another, or tap them, to light the way between."
+  _ if findings.lifted is some(absent) and pointing.ends.has(absent) =>
+    "{findings.found.names[absent]} is lifted out, and can’t meet anyone just now."
   [one] => "Now point at someone {one} should meet."
   [a, b] if pointing.chain.is_empty() =>
     "No chain of friends joins {a} to {b}. You’ll have to introduce them yourselves."

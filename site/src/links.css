@@ -6,6 +6,7 @@ path { fill: none; pointer-events: none }
 .friendship { stroke: oklch(78% 0.12 var(--hue) / 0.42); stroke-width: 1.2 }
 .friendship.crossing { stroke: rgb(240 232 255 / 0.5) }
 .friendship.lit { stroke: var(--starlight); stroke-width: 2 }
+.friendship.severed { stroke: rgb(240 232 255 / 0.35); stroke-dasharray: 2 6 }
 
 .lit-chain { filter: drop-shadow(0 0 5px var(--gold)) }
 .step { stroke: var(--gold); stroke-width: 3.2; stroke-linejoin: round; stroke-dasharray: 1 }

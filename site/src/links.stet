@@ -12,7 +12,8 @@ pub view Links() {
       <path
         class="friendship"
         class.crossing={not findings.shown_circles.holds(link)}
-        class.lit={pointing.ends is [one] and (one == link.a or one == link.b)}
+        class.lit={pointing.ends is [one] and link.touches(one)}
+        class.severed={link.touches(findings.lifted)}
         d={scene.curve_between(link.a, link.b).svg()}
         style.--hue={hue_of(findings.shown_circles.group_of[link.a])}
       />

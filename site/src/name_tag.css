@@ -15,3 +15,5 @@
 }
 
 :global(.dark) .name-tag { color: oklch(92% 0.06 var(--hue)); background: oklch(37% 0.07 var(--hue)) }
+
+.name-tags { display: flex; flex-wrap: wrap; gap: 0.3rem }

@@ -8,3 +8,9 @@ pub view NameTag(guest: Guest) {
     {findings.found.names[guest]}
   </span>
 }
+
+pub view NameTags(guests: [Guest]) {
+  <div class="name-tags">
+    for guest in guests { <NameTag guest={guest}/> }
+  </div>
+}

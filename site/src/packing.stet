@@ -89,7 +89,7 @@ fn clutter(discs: [Disc], bonds: [Bond], canvas: Canvas) -> F64 {
 // How to enlarge the discs, and then move them, so that they're in the middle of the canvas.
 pub data Fit { scale: F64 = 1.0, shift: Point = Point {} }
 
-const margin = 26.0
+const margin = 32.0
 const largest_scale = 1.5
 
 pub fn fit(discs: [Disc], canvas: Canvas) -> Fit {

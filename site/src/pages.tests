@@ -1,5 +1,6 @@
 // Steps and questions that the page tests share.
 import test_tabs { BrowserTab, css, open_tab, wait }
+import ./point { Point }
 
 // Opens the page, and waits for the guests to reach their places.
 pub fn open_still() -> BrowserTab {
@@ -20,6 +21,11 @@ pub fn rest_on(tab: BrowserTab, name: Str) {
 pub fn place_of(tab: BrowserTab, name: Str) -> Text {
   transform = tab.attribute(css(".guest[data-name='{name}']"), "transform") else never
   transform.cut(')').0.replace("translate(", "")
+}
+
+pub fn point_of(tab: BrowserTab, name: Str) -> Point {
+  [x, y] = place_of(tab, name).words().list().filter_map(word => word.to_float()) else never
+  Point { x, y }
 }
 
 pub fn chain_shown(tab: BrowserTab) -> Text { tab.texts(css(".chain .name-tag")).join(" ") }

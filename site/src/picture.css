@@ -6,3 +6,5 @@
 }
 
 .circle-title { font-family: var(--font-heading); font-style: italic; fill: oklch(82% 0.1 var(--hue)) }
+
+.adrift { fill-opacity: 0.4; stroke: oklch(82% 0.12 var(--hue)); stroke-width: 1.5; stroke-dasharray: 6 7 }

@@ -28,18 +28,18 @@ pub view Picture() {
 
 view Tables() {
   for position, cluster in findings.shown_clusters key position {
-    <RoundTable number={position} cluster={cluster}/>
+    if cluster.fate is not :lifted { <RoundTable number={position} cluster={cluster}/> }
   }
 }
 
 view RoundTable(number: Size, cluster: Cluster) {
-  live title = findings.found.title_of(findings.shown_circles.groups[cluster.circle])
+  live title = findings.caption_of(cluster)
   live disc = table_round(cluster.members.map(guest => scene.places[guest]), scene.seating.scale)
   live title_radius = @disc.radius + 6.0 * scene.seating.scale
 
   <g transform="translate({@disc.center.svg()})" style.--hue={hue_of(cluster.circle)}>
-    <circle class="round-table" r={@disc.radius}/>
-    if cluster.members.size > 1 {
+    <circle class="round-table" class.adrift={cluster.fate is :drifts(_)} r={@disc.radius}/>
+    if not @title.is_empty() {
       <path id="rim-{number}" d="M{-@title_radius} 0 A1 1 0 0 1 {@title_radius} 0" fill="none"/>
       <text class="circle-title" font-size={17.0 * scene.seating.scale} text-anchor="middle">
         <textPath href="#rim-{number}" startOffset="50%">{@title}</textPath>

@@ -32,7 +32,7 @@ pub live ends = [@pair.from, @pair.to].filter_map(name => findings.found.find(na
 
 // It's empty unless two guests are chosen and a chain joins them.
 pub live chain: List<Guest> = if @ends is [from, to] {
-  shortest_chain(findings.found.web, from, to) else []
+  shortest_chain(findings.those_present, from, to) else []
 } else {
   []
 }

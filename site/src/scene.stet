@@ -1,4 +1,5 @@
 // Where the guests are drawn, and how they get there.
+import ./clusters { clusters_of }
 import ./curves { Curve, bend_around }
 import ./findings
 import ./packing { Canvas }
@@ -24,7 +25,14 @@ task follow_window {
   }
 }
 
-pub live seating = seat_at_tables(findings.found.web, findings.shown_clusters, @canvas)
+live usual_clusters = clusters_of(findings.shown_circles, none)
+live usual_seating = seat_at_tables(findings.found.web, @usual_clusters, @canvas)
+
+pub live seating = if findings.shown_clusters == @usual_clusters {
+  @usual_seating
+} else {
+  seat_at_tables(findings.found.web, findings.shown_clusters, @canvas, before: @usual_seating)
+}
 
 // Names go above the guests on a table's far side, where there are fewer links to cross.
 pub live named_above = Set.of(findings.shown_clusters.flat_map(cluster => {
@@ -37,7 +45,8 @@ pub live named_above = Set.of(findings.shown_clusters.flat_map(cluster => {
 
 live bends = {
   seats = @seating.places
-  crossing = findings.found.web.links().filter(link => not findings.shown_circles.holds(link))
+  crossing = findings.found.web.links()
+    .filter(link => not findings.shown_circles.holds(link) or link.touches(findings.lifted))
   Map.of(
     crossing,
     link => (link, bend_around(seats, seats[link.a], seats[link.b], 20.0 * @seating.scale)),

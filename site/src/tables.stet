@@ -39,8 +39,8 @@ pub fn seat_at_tables(
 
   var places = List.filled(web.size(), Point {})
   for table, cluster in clusters {
-    for seat, offset in seats(cluster.members.size) {
-      places[cluster.members[seat]] = discs[table].center.plus(offset)
+    for position, offset in first_seats(cluster.members, before) {
+      places[cluster.members[position]] = discs[table].center.plus(offset)
     }
   }
 
@@ -64,6 +64,20 @@ fn seats(count: Size) -> List<Point> {
   step = full_turn / F64(count)
   radius = elbow_room / 2.0 / (step / 2.0).sin()
   List.filled_by(count, seat => polar(radius, F64(seat) * step - 1.3))
+}
+
+// Each guest takes the free seat that's most like the one they had before.
+fn first_seats(members: [Guest], before: Seating?) -> List<Point> {
+  var free = seats(members.size), taken = List<Point>()
+  earlier = before else return free
+  middle = middle_of(members.map(guest => earlier.places[guest]))
+  for guest in members {
+    wanted = earlier.places[guest].minus(middle).times(1.0 / earlier.scale)
+    free.sort_by(seat => seat.distance_to(wanted))
+    taken.push(free.remove(0))
+  }
+
+  taken
 }
 
 fn table_radius(count: Size) -> F64 { table_round(seats(count), 1.0).radius }

@@ -6,6 +6,8 @@ pub type Guest = Size
 
 pub data Link { a: Guest, b: Guest }
 
+pub fn Link.touches(self, guest: Guest?) -> Bool { guest == @a or guest == @b }
+
 // Each guest's friends. A friend is always another guest, and the friendship is always returned.
 pub type Web { pub readonly friends: List<List<Guest>> }
   claim every a in 0..@friends.size {

@@ -1,4 +1,5 @@
 // Puts the findings into sentences.
+import ./gathering { Absence }
 import ./party { Party }
 
 pub fn listed(names: [Text]) -> Text {
@@ -13,6 +14,14 @@ pub fn describe_chain(names: [Text]) -> Text {
     [_, friend, _] => "2 steps: {friend} knows them both."
     else => "{names.size - 1} steps, through {names.size - 2} go-betweens. No chain is shorter."
   }
+}
+
+pub fn describe_absence(name: Str, absence: Absence) -> Text {
+  if absence.drifting.is_empty() { return "Without {name}, nobody drifts away." }
+  drift = absence.cut_off().with_noun("guest drifts", "guests drift")
+  others = absence.staying.size.with_noun("other", "others")
+  groups = if absence.drifting.size > 1 { ", in {absence.drifting.size} groups" } else { "" }
+  "Without {name}, {drift} away from {others}{groups}."
 }
 
 const most_names_listed = 8

@@ -1,0 +1,19 @@
+section { display: grid; gap: 0.3rem; padding-top: 1rem; border-top: 1px solid var(--border) }
+h2 { display: flex; align-items: center; gap: 0.55rem; font-size: 1.25rem; font-weight: 400 }
+p, small { font-size: 0.8rem; color: var(--muted-foreground) }
+ul { margin: 0; padding: 0; list-style: none }
+
+.mark { width: 0.9rem; height: 0.9rem; border: 1.5px solid var(--foreground); border-radius: 50% }
+.mark.gold { border-color: #c98f14; background: var(--gold); box-shadow: 0 0 8px 2px var(--gold) }
+
+.key-guest {
+  display: grid;
+  grid-template-columns: fit-content(40%) 1fr auto;
+  align-items: center;
+  gap: 0.5rem;
+  margin: 0.35rem 0 0;
+  overflow-wrap: anywhere;
+}
+
+.circle { display: grid; gap: 0.3rem; margin-top: 0.5rem }
+h3 { font: italic 1.05rem var(--font-heading); overflow-wrap: anywhere }

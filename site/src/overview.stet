@@ -1,0 +1,83 @@
+// The panel's lists of who holds the party together, and of who's in which circle.
+import ./findings
+import ./lifting { DriftingGroups, LiftButton }
+import ./name_tag { NameTag, NameTags }
+import ./web { Guest }
+import ./wording { listed }
+
+pub view Overview() {
+  if findings.found.names.is_empty() { return }
+  <Indispensable/>
+  if not findings.bridges.is_empty() { <Bridges/> }
+  <Circles/>
+}
+
+view Indispensable() {
+  live ranked = findings.found.indispensable
+    .map(guest => (guest, findings.found.absence_of(guest).cut_off()))
+    .sorted_by(((_, cut_off)) => -cut_off)
+
+  <section id="indispensable">
+    <h2><span class="mark gold"></span>"Indispensable"</h2>
+    <p>
+      if @ranked.is_empty() {
+        "Nobody. No one guest’s absence would part any others."
+      } else {
+        "Without one of these, some guests can’t reach the rest."
+      }
+    </p>
+    <ul>
+      for (guest, cut_off) in @ranked key guest {
+        <KeyGuest guest={guest} note="keeps {cut_off.with_noun("guest", "guests")} in touch"/>
+      }
+    </ul>
+  </section>
+}
+
+view Bridges() {
+  <section id="bridges">
+    <h2><span class="mark"></span>"Bridges"</h2>
+    <p>"Of the others, these carry the most routes between circles."</p>
+    <ul>
+      for guest in findings.bridges {
+        <KeyGuest guest={guest} note="knows {listed(friends_elsewhere(guest))}"/>
+      }
+    </ul>
+  </section>
+}
+
+fn friends_elsewhere(guest: Guest) -> List<Text> {
+  circle_of = findings.shown_circles.group_of
+  findings.found.names_of(
+    findings.found.web.friends[guest].filter(friend => circle_of[friend] != circle_of[guest])
+  )
+}
+
+view KeyGuest(guest: Guest, note: Str) {
+  <li class="key-guest">
+    <NameTag guest={guest}/>
+    <small>{note}</small>
+    <LiftButton guest={guest}/>
+    <DriftingGroups guest={guest}/>
+  </li>
+}
+
+view Circles() {
+  live largest_first = findings.shown_circles.groups.sorted_by(members => -Int(members.size))
+  live alone =
+    @largest_first.filter(members => members.size == 1).map(members => members[0]).sorted()
+
+  <section id="circles">
+    <h2>"Circles of friends"</h2>
+    for members in @largest_first key members[0] {
+      if members.size == 1 { continue }
+      <div class="circle">
+        <h3>{findings.found.title_of(members)} <small>" · {members.size}"</small></h3>
+        <NameTags guests={members}/>
+      </div>
+    }
+    if not @alone.is_empty() {
+      <div class="circle"><h3>"Each in a circle of one"</h3><NameTags guests={@alone}/></div>
+    }
+  </section>
+}
