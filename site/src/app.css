@@ -21,6 +21,13 @@ aside {
 }
 
 .stage {
+  --background: var(--night);
+  --card: #463865;
+  --popover: #463865;
+  --muted: #2b2140;
+  --secondary: #2f2447;
+  --accent: #463865;
+  --muted-foreground: var(--dusk);
   grid-area: stage;
   display: flex;
   flex-direction: column;

@@ -2,6 +2,7 @@ import extra/zoomable { Zoomable }
 import widgets/dialog
 import widgets/tooltips
 import ./findings
+import ./guest_card { GuestCard }
 import ./introduction { Introduction }
 import ./lifting { AbsenceBanner }
 import ./list_tools { ListTools }
@@ -9,6 +10,7 @@ import ./overview { Overview }
 import ./picture { Picture }
 import ./pointing
 import ./sentence_form { SentenceForm }
+import ./toolbar { Toolbar }
 
 fn let_go() {
   pointing.clear()
@@ -22,6 +24,7 @@ view Page() {
       <p>"Say who already knows whom, and see the few guests who hold your wedding together."</p>
     </header>
     <section id="stage" class="stage dark" aria-label="The web of friendships">
+      <Toolbar/>
       <div class="banner">
         if findings.absence is some(absence) { <AbsenceBanner absence={absence}/> }
       </div>
@@ -41,7 +44,12 @@ view Page() {
     </section>
     <aside class="light">
       <div><SentenceForm/><ListTools/></div>
-      <Overview/>
+      if pointing.on_card is some(guest) {
+        name = findings.found.names[guest]
+        <GuestCard key={name} guest={guest} name={name}/>
+      } else {
+        <Overview/>
+      }
     </aside>
     <dialog.ConfirmDialog/>
     <tooltips.Tooltips/>

@@ -23,5 +23,6 @@ text {
   paint-order: stroke;
 }
 
+text.long { font-size: 11.5px }
 .lit text { font-weight: 700; stroke-opacity: 1; stroke-width: 4 }
 .indispensable text { fill: var(--gold); font-weight: 700 }

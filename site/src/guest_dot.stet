@@ -2,6 +2,7 @@
 import ./clusters { fate_of }
 import ./findings
 import ./hues { hue_of }
+import ./labels { Label, shortened, stacked }
 import ./pointing
 import ./scene
 import ./web { Guest }
@@ -24,7 +25,10 @@ pub view GuestDot(guest: Guest, name: Str) {
     data-name={name}
     on.pointerenter={if not event.touch { pointing.hover(name) }}
     on.pointerleave={pointing.leave()}
-    on.click={pointing.choose(name)}
+    on.click={
+      pointing.choose(name)
+      pointing.open_card(name)
+    }
   >
     if @is_indispensable {
       <circle class="halo" r={@radius + 24.0} fill="url(#glow)"/>
@@ -32,8 +36,25 @@ pub view GuestDot(guest: Guest, name: Str) {
     <circle class="reach" r="16"/>
     <circle class="rim" r={@radius + 3.5}/>
     <circle class="dot" r={@radius}/>
-    <text y={if scene.named_above.has(guest) { -22 } else { 22 }} text-anchor="middle">
-      {name}
-    </text>
+    <Name name={name} label={scene.label_for(guest)}/>
   </g>
+}
+
+view Name(name: Str, label: Label) {
+  live lines: List<Text> = if label.anchor is :middle { stacked(name) } else { [shortened(name)] }
+
+  <text
+    class.long={label.anchor is :middle and name.char_count() > 9}
+    transform="rotate({label.degrees}) translate({label.offset.svg()})"
+    text-anchor={label.anchor.name}
+  >
+    if @lines is [first, second] {
+      <tspan x="0" y={if label.offset.y < 0.0 { -10 } else { -2 }}>
+        "{first} "
+      </tspan>
+      <tspan x="0" dy="12">{second}</tspan>
+    } else {
+      "{@lines[0]}"
+    }
+  </text>
 }

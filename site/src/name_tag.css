@@ -14,6 +14,7 @@
   background: oklch(91% 0.05 var(--hue));
 }
 
+.name-tag:hover { box-shadow: 0 0 0 1.5px oklch(70% 0.12 var(--hue)) }
 :global(.dark) .name-tag { color: oklch(92% 0.06 var(--hue)); background: oklch(37% 0.07 var(--hue)) }
 
 .name-tags { display: flex; flex-wrap: wrap; gap: 0.3rem }

@@ -1,12 +1,22 @@
 import ./findings
 import ./hues { hue_of }
+import ./pointing
 import ./web { Guest }
 
-// A guest's name, in the color of their circle.
+// A guest's name, in the color of their circle. It opens their card.
 pub view NameTag(guest: Guest) {
-  <span class="name-tag" style.--hue={hue_of(findings.shown_circles.group_of[guest])}>
-    {findings.found.names[guest]}
-  </span>
+  live name = findings.found.names[guest]
+
+  <button
+    class="name-tag"
+    style.--hue={hue_of(findings.shown_circles.group_of[guest])}
+    on.click={
+      pointing.open_card(@name)
+      Window.focus("guest-card")
+    }
+  >
+    {@name}
+  </button>
 }
 
 pub view NameTags(guests: [Guest]) {

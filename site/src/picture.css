@@ -5,6 +5,12 @@
   stroke: oklch(78% 0.12 var(--hue) / 0.35);
 }
 
-.circle-title { font-family: var(--font-heading); font-style: italic; fill: oklch(82% 0.1 var(--hue)) }
+.picture :global(.circle-title) { font-family: var(--font-heading); font-style: italic; fill: oklch(82% 0.1 var(--hue)) }
 
 .adrift { fill-opacity: 0.4; stroke: oklch(82% 0.12 var(--hue)); stroke-width: 1.5; stroke-dasharray: 6 7 }
+
+@media (prefers-reduced-motion: no-preference) {
+  .backdrops { animation: fade-in 0.7s 0.2s backwards }
+}
+
+@keyframes fade-in { from { opacity: 0 } }

@@ -4,6 +4,7 @@ import ./findings
 import ./guest_dot { GuestDot }
 import ./hues { hue_of }
 import ./links { Links, LitChain }
+import ./ring_arcs { RingArc }
 import ./scene
 import ./tables { table_round }
 
@@ -19,17 +20,24 @@ pub view Picture() {
       <stop offset="55%" stop-color="#ffd479" stop-opacity="0.25"/>
       <stop offset="100%" stop-color="#ffd479" stop-opacity="0"/>
     </radialGradient>
-    <Tables/>
+    <Backdrops/>
     <Links/>
     <LitChain/>
     for guest, name in findings.found.names key name { <GuestDot guest={guest} name={name}/> }
   </svg>
 }
 
-view Tables() {
-  for position, cluster in findings.shown_clusters key position {
-    if cluster.fate is not :lifted { <RoundTable number={position} cluster={cluster}/> }
-  }
+// The key fades the backdrops in afresh for each shape.
+view Backdrops() {
+  <g class="backdrops" key={scene.shape.name}>
+    for position, cluster in findings.shown_clusters key position {
+      if cluster.fate is :lifted { continue }
+      match scene.shape {
+        :web => <RoundTable number={position} cluster={cluster}/>
+        :ring => <RingArc number={position} cluster={cluster}/>
+      }
+    }
+  </g>
 }
 
 view RoundTable(number: Size, cluster: Cluster) {

@@ -60,3 +60,12 @@ pub fn choose_pair(take both: Pair) {
 }
 
 pub fn clear() { choose_pair(Pair {}) }
+
+var card_name: Text? = none
+
+// The guest whose card is open.
+pub live on_card = findings.found.find(@card_name)
+
+pub fn open_card(name: Str) { @card_name = name }
+
+pub fn close_card() { @card_name = none }

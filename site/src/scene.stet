@@ -2,10 +2,18 @@
 import ./clusters { clusters_of }
 import ./curves { Curve, bend_around }
 import ./findings
+import ./labels { Label, room_for }
 import ./packing { Canvas }
 import ./point { Point, full_turn, middle_of, sunflower }
-import ./tables { seat_at_tables }
+import ./ring { Ring }
+import ./tables { Seating, seat_at_tables }
 import ./web { Guest, Link }
+
+pub type Shape = web | ring
+
+pub var shape = Shape.web
+
+pub fn fold_into(next: Shape) { @shape = next }
 
 pub var canvas = canvas_for(Window.size().0)
 
@@ -28,35 +36,49 @@ task follow_window {
 live usual_clusters = clusters_of(findings.shown_circles, none)
 live usual_seating = seat_at_tables(findings.found.web, @usual_clusters, @canvas)
 
-pub live seating = if findings.shown_clusters == @usual_clusters {
+live at_tables = if findings.shown_clusters == @usual_clusters {
   @usual_seating
 } else {
   seat_at_tables(findings.found.web, findings.shown_clusters, @canvas, before: @usual_seating)
 }
 
-// Names go above the guests on a table's far side, where there are fewer links to cross.
-pub live named_above = Set.of(findings.shown_clusters.flat_map(cluster => {
-  middle = middle_of(cluster.members.map(guest => @seating.places[guest]))
-  cluster.members.filter(
-    guest => cluster.members.size <= tables.most_in_one_ring
-      and @seating.places[guest].y < middle.y - 30.0 * @seating.scale
-  )
-}))
+live name_room = room_for(findings.found.names)
+pub live as_ring = Ring(findings.shown_clusters, @canvas, @name_room)
 
+pub live seating = match @shape {
+  :web => @at_tables
+  :ring => @as_ring.seating()
+}
+
+live far_side = Set.of(findings.shown_clusters.flat_map(cluster => @at_tables.far_side_of(cluster)))
+
+pub fn label_for(guest: Guest) -> Label {
+  match @shape {
+    :web => Label {
+      offset: Point { y: if @far_side.has(guest) { -22.0 } else { 22.0 } },
+      anchor: :middle,
+    }
+    :ring => @as_ring.label(guest)
+  }
+}
+
+// Links within a table are straight, so these are just for those that leave one.
 live bends = {
-  seats = @seating.places
-  crossing = findings.found.web.links()
+  Seating { places: seats, scale } = @at_tables
+  leaving = findings.found.web.links()
     .filter(link => not findings.shown_circles.holds(link) or link.touches(findings.lifted))
-  Map.of(
-    crossing,
-    link => (link, bend_around(seats, seats[link.a], seats[link.b], 20.0 * @seating.scale)),
-  )
+  Map.of(leaving, link => (link, bend_around(seats, seats[link.a], seats[link.b], 20.0 * scale)))
 }
 
 pub fn curve_between(a: Guest, b: Guest) -> Curve {
   if a > b { return curve_between(b, a).reversed() }
-  Curve { from: @places[a], to: @places[b], bend: @bends.get(Link { a, b }) else 0.0 }
+  (from, to) = (@places[a], @places[b])
+  in_web = @bends.get(Link { a, b }) else 0.0
+  Curve { from, to, bend: in_web + (@as_ring.bend(from, to) - in_web) * @roundness }
 }
+
+// This goes from 0 to 1 as the links take on the ring's curves.
+var roundness = 0.0
 
 // Where each guest has got to, on the way to their place in the seating.
 var reached = Map<Text, Point>()
@@ -73,34 +95,38 @@ pub live places = {
 
 const flight_ms = 1000.0
 
+data Start { places: List<Point>, roundness: F64 }
+
 task fly {
   restart on @seating, findings.found.names
 
-  starts = copy @places
+  start = Start { places: @places, roundness: @roundness }
   if not Window.matches_media("(prefers-reduced-motion: reduce)") {
     began = await Window.next_frame()
     loop {
       progress = (await Window.next_frame() - began) / flight_ms
       if progress >= 1.0 { break }
-      move_guests(starts, progress)
+      move_guests(start, progress)
     }
   }
 
-  move_guests(starts, 1.0)
+  move_guests(start, 1.0)
 }
 
-fn move_guests(starts: [Point], progress: F64) {
+fn move_guests(start: Start, progress: F64) {
+  eased = 1.0 - (1.0 - progress).powi(3)
+  @roundness = start.roundness * (1.0 - eased) + if @shape is :ring { eased } else { 0.0 }
+
   var moved = Map<Text, Point>()
   for guest, name in findings.found.names {
-    moved[name] = swirl(starts[guest], @seating.places[guest], progress)
+    moved[name] = swirl(start.places[guest], @seating.places[guest], eased)
   }
 
   @reached = moved
 }
 
 // Everyone swings out to the same side of the straight line, so that the crowd seems to turn.
-fn swirl(from: Point, to: Point, progress: F64) -> Point {
-  eased = 1.0 - (1.0 - progress).powi(3)
-  swing = to.minus(from).quarter_turn().times(0.3 * (eased * full_turn / 2.0).sin())
-  from.toward(to, eased).plus(swing)
+fn swirl(from: Point, to: Point, share: F64) -> Point {
+  swing = to.minus(from).quarter_turn().times(0.3 * (share * full_turn / 2.0).sin())
+  from.toward(to, share).plus(swing)
 }

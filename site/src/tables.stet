@@ -52,7 +52,14 @@ pub fn seat_at_tables(
   Seating { places: places.map(place => fitting.apply(place)), scale: fitting.scale }
 }
 
-pub const most_in_one_ring = 10
+const most_in_one_ring = 10
+
+// The guests whose names are best put above them, clear of the links across their table.
+pub fn Seating.far_side_of(self, cluster: Cluster) -> List<Guest> {
+  if cluster.members.size > most_in_one_ring { return [] }
+  middle = middle_of(cluster.members.map(guest => @places[guest]))
+  cluster.members.filter(guest => @places[guest].y < middle.y - 15.0 * @scale)
+}
 
 // The seats' positions from the middle of their table.
 fn seats(count: Size) -> List<Point> {

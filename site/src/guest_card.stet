@@ -1,0 +1,104 @@
+// The panel's card for one guest, where their name and friends can be changed.
+import icons { Icon }
+import unicode
+import widgets/combobox { Option }
+import ./findings
+import ./guest_list
+import ./lifting { DriftingGroups, LiftButton }
+import ./pointing
+import ./sentences { read_name }
+import ./web { Guest }
+
+pub view GuestCard(guest: Guest, name: Str) {
+  live circle = findings.shown_circles.groups[findings.shown_circles.group_of[guest]]
+
+  fn remove() {
+    var next = copy guest_list.party
+    next.remove(name)
+    guest_list.replace_with(next)
+    pointing.close_card()
+  }
+
+  <section id="guest-card" tabindex="-1" aria-label="About {name}">
+    <button class="ghost small back" on.click={pointing.close_card()}>
+      <Icon name={icons.arrow_left}/>"All guests"
+    </button>
+    <header>
+      <h2>{name}</h2>
+      <LiftButton guest={guest}/>
+    </header>
+    <p class="standing">
+      if @circle.size == 1 {
+        "In a circle of one."
+      } else {
+        "One of {@circle.size} in {findings.found.title_of(@circle)}."
+      }
+      if findings.found.indispensable.has(guest) { <strong>" Indispensable."</strong> }
+    </p>
+    <DriftingGroups guest={guest}/>
+    <Friends name={name}/>
+    <Rename name={name}/>
+    <button class="link danger" on.click={remove()}>"Remove from the list"</button>
+  </section>
+}
+
+fn as_options(names: [Text]) -> List<Option> {
+  names.map(name => Option { value: name, label: name })
+}
+
+view Friends(name: Str) {
+  var search = ""
+  live friends = guest_list.party.friends_of(name)
+  live matches = guest_list.party.names()
+    .filter(other => other != name and unicode.name_key(other).contains(unicode.name_key(@search)))
+
+  fn set_friends(chosen: [Option]) {
+    var next = copy guest_list.party
+    for friend in @friends { next.unfriend(name, friend) }
+    for friend in chosen { next.befriend(name, friend.value) }
+    guest_list.replace_with(next)
+  }
+
+  <div class="labeled">
+    <label for="friends">"Knows"</label>
+    <combobox.MultiSelect
+      id="friends"
+      placeholder="Add a friend"
+      chosen={as_options(@friends)}
+      options={as_options(@matches)}
+      no_options="No other guest has that name."
+      on.search={@search = value}
+      on.change={set_friends(value)}
+    />
+  </div>
+}
+
+view Rename(name: Str) {
+  var typed: Text = name
+  live new_name = read_name(@typed)
+  live spelling = guest_list.party.spelling(@new_name else name)
+  live is_merge = @spelling != name and guest_list.party.has(@spelling)
+
+  fn rename() {
+    wanted = copy (@new_name else return)
+    var next = copy guest_list.party
+    next.rename(name, wanted)
+    guest_list.replace_with(next)
+    pointing.open_card(next.spelling(wanted))
+  }
+
+  <form class="labeled" on.submit={rename()}>
+    <label for="new-name">"Name"</label>
+    <div class="entry">
+      <input id="new-name" autocomplete="off" value={edit @typed}/>
+      <button disabled={@new_name is none or @new_name == name}>
+        if @is_merge { "Merge" } else { "Rename" }
+      </button>
+    </div>
+    if @new_name is none {
+      <small>"Type one name, with no comma, “and” or “knows” in it."</small>
+    } else if @is_merge {
+      <small>"{@spelling} is on the list already. The two will become one guest."</small>
+    }
+  </form>
+}

@@ -1,0 +1,52 @@
+import test_tabs { css, role }
+import ./pages { chain_shown, dot, enter, open_with, pick_pair, text_of }
+
+with test_tabs
+
+test "a guest's friends are changed on their card" {
+  tab = open_with("Ben knows Ana and Cleo")
+  tab.click(dot("Ben"))
+  expect text_of(tab, ".standing") == "One of 3 in Ben’s circle. Indispensable."
+
+  tab.click("All guests")
+  tab.click(css("#circles .name-tag", text: "Ana"))
+  expect text_of(tab, ".standing") == "One of 3 in Ben’s circle."
+  tab.type("Knows", "cl")
+  tab.click(css("[role=option]", text: "Cleo"))
+  expect text_of(tab, ".tally") == "3 guests, 3 friendships"
+  expect text_of(tab, ".guest.indispensable") == ""
+  tab.click(css(".chip:first-child .chip-remove"))
+  expect text_of(tab, ".guest.indispensable") == "Cleo"
+}
+
+test "a misspelled guest is merged with the real one" {
+  tab = open_with("Ana knows Ben\nBem knows Cleo")
+  tab.click(dot("Bem"))
+  tab.type("Name", "Ben and Bo")
+  expect tab.is_disabled("Rename")
+  tab.type("Name", "ben")
+  tab.click("Merge")
+  expect text_of(tab, "#guest-card h2") == "Ben"
+  pick_pair(tab, "Ana", "Cleo")
+  expect chain_shown(tab) == "Ana Ben Cleo"
+}
+
+test "a name that was half typed doesn't carry over to the next guest" {
+  tab = open_with("Ana knows Ben")
+  tab.click(dot("Ana"))
+  tab.type("Name", "Anast")
+  tab.click(dot("Ben"))
+  expect tab.value("Name") == "Ben"
+}
+
+test "a guest can be removed while they're lifted out and half of a pair" {
+  tab = open_with("Ben knows Ana and Cleo")
+  tab.click(dot("Ana"))
+  tab.click(dot("Cleo"))
+  tab.click("Lift out Cleo")
+  tab.click("Remove from the list")
+  expect text_of(tab, ".guest") == "Ana | Ben" and text_of(tab, ".banner p") == ""
+  expect text_of(tab, ".verdict") == "Now point at someone Ana should meet."
+  enter(tab, "Cleo")
+  expect tab.count(css(".guest.lifted")) == 0
+}

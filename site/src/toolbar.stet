@@ -1,0 +1,18 @@
+// The controls above the picture.
+import icons { Icon }
+import ./scene { Shape }
+
+pub view Toolbar() {
+  <div class="toolbar">
+    <div class="segmented" role="group" aria-label="Shape">
+      for shape in Shape.all {
+        <button aria-pressed={scene.shape == shape} on.click={scene.fold_into(shape)}>
+          match shape {
+            :web => { <Icon name={icons.waypoints}/> "Web" }
+            :ring => { <Icon name={icons.circle_dashed}/> "Ring" }
+          }
+        </button>
+      }
+    </div>
+  </div>
+}
