@@ -9,15 +9,17 @@ pub type Fate = stays | lifted | drifts(Size)
 
 pub data Cluster { members: List<Guest>, circle: Size, fate: Fate }
 
-// Those that stay come first, then the lifted guest, and then each drifting group.
+// Those that stay come first, then the lifted guest, and then each drifting group. Within each of
+// those, the largest circle is first.
 pub fn clusters_of(circles: Partition, absence: Absence?) -> List<Cluster> {
   var fates: List<Fate> = [:stays, :lifted]
   for group in 0..(absence?.drifting.size else 0) { fates.push(:drifts(group)) }
 
+  order = circles.largest_first()
   var clusters = List<Cluster>()
   for fate in fates {
-    for circle, whole in circles.groups {
-      members = whole.filter(guest => fate_of(guest, absence) == fate)
+    for circle in order {
+      members = circles.groups[circle].filter(guest => fate_of(guest, absence) == fate)
       if not members.is_empty() { clusters.push(Cluster { members, circle, fate }) }
     }
   }

@@ -15,7 +15,7 @@ test "a guest's friends are changed on their card" {
   tab.click(css("[role=option]", text: "Cleo"))
   expect text_of(tab, ".tally") == "3 guests, 3 friendships"
   expect text_of(tab, ".guest.indispensable") == ""
-  tab.click(css(".chip:first-child .chip-remove"))
+  tab.click("Remove: Ben")
   expect text_of(tab, ".guest.indispensable") == "Cleo"
 }
 

@@ -10,7 +10,8 @@ import ./web { Guest }
 pub view GuestDot(guest: Guest, name: Str) {
   live is_indispensable = findings.found.indispensable.has(guest)
   live is_lit = pointing.ends.has(guest) or pointing.chain.has(guest)
-  live radius = min(4.0 + 1.7 * F64(findings.found.web.friends[guest].size).sqrt(), 10.0)
+  live popularity = F64(findings.found.web.friends[guest].size).sqrt()
+  live radius = if scene.shape is :grid { 3.5 } else { min(4.0 + 1.7 * @popularity, 10.0) }
 
   <g
     class="guest"
@@ -23,7 +24,7 @@ pub view GuestDot(guest: Guest, name: Str) {
     transform="translate({scene.places[guest].svg()}) scale({scene.seating.scale})"
     style.--hue={hue_of(findings.shown_circles.group_of[guest])}
     data-name={name}
-    on.pointerenter={if not event.touch { pointing.hover(name) }}
+    on.pointerenter={if not event.touch { pointing.hover(:guest(name)) }}
     on.pointerleave={pointing.leave()}
     on.click={
       pointing.choose(name)
@@ -31,9 +32,9 @@ pub view GuestDot(guest: Guest, name: Str) {
     }
   >
     if @is_indispensable {
-      <circle class="halo" r={@radius + 24.0} fill="url(#glow)"/>
+      <circle class="halo" r={4.0 * @radius + 4.0} fill="url(#glow)"/>
     }
-    <circle class="reach" r="16"/>
+    <circle class="reach" r={@radius + if scene.shape is :web { 10.0 } else { 5.0 }}/>
     <circle class="rim" r={@radius + 3.5}/>
     <circle class="dot" r={@radius}/>
     <Name name={name} label={scene.label_for(guest)}/>

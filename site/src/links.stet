@@ -25,9 +25,16 @@ pub view Links() {
 pub view LitChain() {
   <g class="lit-chain" key={pointing.chain.map(guest => "{guest}").join(" ")}>
     for step in 1..pointing.chain.size {
+      (from, to) = (pointing.chain[step - 1], pointing.chain[step])
       <path
         class="step"
-        d={scene.curve_between(pointing.chain[step - 1], pointing.chain[step]).svg()}
+        d={
+          if scene.shape is :grid {
+            scene.as_grid.step_svg(from, to)
+          } else {
+            scene.curve_between(from, to).svg()
+          }
+        }
         pathLength="1"
         style.animation-delay="{(step - 1) * 70}ms"
       />

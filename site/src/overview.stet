@@ -63,9 +63,9 @@ view KeyGuest(guest: Guest, note: Str) {
 }
 
 view Circles() {
-  live largest_first = findings.shown_circles.groups.sorted_by(members => -Int(members.size))
-  live alone =
-    @largest_first.filter(members => members.size == 1).map(members => members[0]).sorted()
+  live largest_first =
+    findings.shown_circles.largest_first().map(circle => findings.shown_circles.groups[circle])
+  live alone = @largest_first.filter(members => members.size == 1).map(members => members[0])
 
   <section id="circles">
     <h2>"Circles of friends"</h2>

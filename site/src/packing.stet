@@ -7,6 +7,8 @@ pub data Canvas { width: F64, height: F64 }
 
 pub fn Canvas.middle(self) -> Point { Point { x: @width / 2.0, y: @height / 2.0 } }
 
+pub fn Canvas.is_wide(self) -> Bool { @width > @height }
+
 pub data Disc { center: Point, radius: F64, fate: Fate = :stays }
 
 // The positions of two discs that have a friendship between them.

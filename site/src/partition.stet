@@ -28,6 +28,13 @@ pub fn Partition.count(self) -> Size { @groups.size }
 
 pub fn Partition.holds(self, link: Link) -> Bool { @group_of[link.a] == @group_of[link.b] }
 
+// The groups' numbers. Of two that are the same size, the one with the earlier guest comes first.
+pub fn Partition.largest_first(self) -> List<Size> {
+  List
+    .filled_by(@count(), group => Size(group))
+    .sorted_by(group => (-Int(@groups[group].size), @groups[group]))
+}
+
 // Moves some guests to a new group at the end. The other groups keep their numbers.
 pub fn Partition.with_group(self, leavers: [Guest]) -> Partition {
   group_of = List.filled_by(@group_of.size, guest => if leavers.has(guest) {

@@ -1,6 +1,7 @@
 // The picture of the party.
 import ./clusters { Cluster }
 import ./findings
+import ./grid_squares { GridBlock, GridSquares }
 import ./guest_dot { GuestDot }
 import ./hues { hue_of }
 import ./links { Links, LitChain }
@@ -21,7 +22,7 @@ pub view Picture() {
       <stop offset="100%" stop-color="#ffd479" stop-opacity="0"/>
     </radialGradient>
     <Backdrops/>
-    <Links/>
+    if scene.shape is not :grid { <Links/> }
     <LitChain/>
     for guest, name in findings.found.names key name { <GuestDot guest={guest} name={name}/> }
   </svg>
@@ -35,8 +36,10 @@ view Backdrops() {
       match scene.shape {
         :web => <RoundTable number={position} cluster={cluster}/>
         :ring => <RingArc number={position} cluster={cluster}/>
+        :grid => <GridBlock cluster={cluster}/>
       }
     }
+    if scene.shape is :grid { <GridSquares/> }
   </g>
 }
 

@@ -13,19 +13,27 @@ fn Pair.then(self, name: Str) -> Pair {
   if latest == name { self } else { Pair { from: latest, to: name } }
 }
 
+// A square of the grid stands for two guests at once.
+pub type Target = guest(Text) | square(Pair)
+
 var chosen = Pair {}
-var hovered: Text? = none
+var hovered: Target? = none
+
+// A guest may have left the list since they were pointed at.
+fn still_invited(both: Pair) -> Pair {
+  Pair { from: if_invited(both.from), to: if_invited(both.to) }
+}
 
 fn if_invited(name: Str) -> Text {
   if findings.found.names.has(name) { name } else { "" }
 }
 
-live settled = Pair { from: if_invited(@chosen.from), to: if_invited(@chosen.to) }
+live settled = still_invited(@chosen)
 
-pub live pair = if @hovered is some(name) and findings.found.names.has(name) {
-  @settled.then(name)
-} else {
-  @settled
+pub live pair = match @hovered {
+  some(:guest(name)) => still_invited(@settled.then(name))
+  some(:square(both)) => still_invited(both)
+  none => @settled
 }
 
 pub live ends = [@pair.from, @pair.to].filter_map(name => findings.found.find(name))
@@ -43,12 +51,12 @@ const resting_time = 300ms
 task notice_rest {
   restart on @hovered
 
-  name = copy (@hovered else return)
+  if @hovered is none { return }
   await sleep(resting_time)
-  choose(name)
+  @chosen = @pair
 }
 
-pub fn hover(name: Str) { @hovered = name }
+pub fn hover(take target: Target) { @hovered = target }
 
 pub fn leave() { @hovered = none }
 

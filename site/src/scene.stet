@@ -2,6 +2,7 @@
 import ./clusters { clusters_of }
 import ./curves { Curve, bend_around }
 import ./findings
+import ./grid { Grid }
 import ./labels { Label, room_for }
 import ./packing { Canvas }
 import ./point { Point, full_turn, middle_of, sunflower }
@@ -9,7 +10,7 @@ import ./ring { Ring }
 import ./tables { Seating, seat_at_tables }
 import ./web { Guest, Link }
 
-pub type Shape = web | ring
+pub type Shape = web | ring | grid
 
 pub var shape = Shape.web
 
@@ -44,10 +45,12 @@ live at_tables = if findings.shown_clusters == @usual_clusters {
 
 live name_room = room_for(findings.found.names)
 pub live as_ring = Ring(findings.shown_clusters, @canvas, @name_room)
+pub live as_grid = Grid(findings.shown_clusters, @canvas, @name_room)
 
 pub live seating = match @shape {
   :web => @at_tables
   :ring => @as_ring.seating()
+  :grid => @as_grid.seating()
 }
 
 live far_side = Set.of(findings.shown_clusters.flat_map(cluster => @at_tables.far_side_of(cluster)))
@@ -59,6 +62,7 @@ pub fn label_for(guest: Guest) -> Label {
       anchor: :middle,
     }
     :ring => @as_ring.label(guest)
+    :grid => Label { offset: Point { x: -12.0 }, anchor: :end }
   }
 }
 

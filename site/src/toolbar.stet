@@ -10,6 +10,7 @@ pub view Toolbar() {
           match shape {
             :web => { <Icon name={icons.waypoints}/> "Web" }
             :ring => { <Icon name={icons.circle_dashed}/> "Ring" }
+            :grid => { <Icon name={icons.grid_3x3}/> "Grid" }
           }
         </button>
       }
