@@ -9,12 +9,14 @@ import ./list_tools { ListTools }
 import ./overview { Overview }
 import ./picture { Picture }
 import ./pointing
+import ./replay { CutBanner }
 import ./sentence_form { SentenceForm }
 import ./toolbar { Toolbar }
 
 fn let_go() {
   pointing.clear()
   findings.put_back()
+  findings.stop_replay()
 }
 
 view Page() {
@@ -27,6 +29,7 @@ view Page() {
       <Toolbar/>
       <div class="banner">
         if findings.absence is some(absence) { <AbsenceBanner absence={absence}/> }
+        if findings.next_cut is some(cut) { <CutBanner cut={cut}/> }
       </div>
       <div class="frame">
         <Zoomable label="Picture" fills={true}><Picture/></Zoomable>

@@ -70,6 +70,11 @@ pub fn Cutting.best_stage(self) -> Size {
   best
 }
 
+// The position of the stage that had been reached after this many cuts.
+pub fn Cutting.stage_after(self, cuts_made: Size) -> Size {
+  @stages.find_last_where(stage => stage.cuts_made <= cuts_made) else never
+}
+
 // People who all know one another are a circle already, so they're never cut apart.
 fn next_cut_in(members: [Guest], whole: Web, remaining: Web) -> Cut? {
   if members.all(a => members.all(b => a == b or whole.knows(a, b))) { return none }

@@ -4,7 +4,7 @@ import ./clusters { Cluster, clusters_of }
 import ./gathering { Gathering }
 import ./guest_list
 import ./party { Party }
-import ./web { Web }
+import ./web { Link, Web }
 
 // This is replaced whole, so while a large party is being cut it's still about the one before. The
 // page's other vars therefore know guests by name, and never by position.
@@ -27,10 +27,55 @@ task find_circles {
 
   @found = Gathering(names, friendships, cutting)
   @is_working = false
+  show_best()
   if @lifted is none { put_back() }
 }
 
-pub live shown_circles = @found.cutting.stages[@found.cutting.best_stage()].circles
+pub live best_stage = @found.cutting.best_stage()
+pub live best_circles = @found.cutting.stages[@best_stage].circles
+pub live cuts_needed = @found.cutting.stages[@best_stage].cuts_made
+
+// How far along the cutting is shown. The numbers count cuts.
+type Progress = at_best | held(Size) | replaying(Size)
+
+var progress = Progress.at_best
+
+pub live is_replaying = @progress is :replaying(_)
+
+pub live cuts_made = match @progress {
+  :at_best => @cuts_needed
+  :held(count) | :replaying(count) => count
+}
+
+pub live next_cut = if @is_replaying { @found.cutting.cuts.get(@cuts_made) } else { none }
+
+pub fn show_best() { @progress = :at_best }
+
+pub fn show_stage(stage: Size) { @progress = :held(@found.cutting.stages[stage].cuts_made) }
+
+pub fn start_replay() {
+  put_back()
+  @progress = :replaying(0)
+}
+
+pub fn stop_replay() {
+  if @is_replaying { show_best() }
+}
+
+task replay_cuts {
+  run while @is_replaying
+
+  while @cuts_made < @cuts_needed {
+    // A long replay goes faster.
+    await sleep(Duration.from_ms((30_000 / @cuts_needed).clamp(300, 1800)))
+    @progress = :replaying(@cuts_made + 1)
+  }
+
+  show_best()
+}
+
+pub live shown_stage = @found.cutting.stage_after(@cuts_made)
+pub live shown_circles = @found.cutting.stages[@shown_stage].circles
 pub live shown_clusters = clusters_of(@shown_circles, @absence)
 pub live bridges = @found.bridges(@shown_circles)
 
@@ -47,6 +92,18 @@ pub live lifted = @found.find(@lifted_name)
 pub live absence = @lifted.map(guest => @found.absence_of(guest))
 pub live those_present = if @lifted is some(guest) { @found.web.without(guest) } else { @found.web }
 
-pub fn lift(name: Str) { @lifted_name = name }
+pub fn lift(name: Str) {
+  stop_replay()
+  @lifted_name = name
+}
 
 pub fn put_back() { @lifted_name = none }
+
+live replayed_links =
+  Set.of(@found.cutting.cuts[..if @is_replaying { @cuts_made } else { 0 }].map(cut => cut.link))
+
+// Whether a link is drawn as broken, because its guest is lifted out or the replay has cut it.
+pub fn is_severed(link: Link) -> Bool {
+  link.touches(@lifted)
+    or @replayed_links.has(Link { a: min(link.a, link.b), b: max(link.a, link.b) })
+}

@@ -101,7 +101,7 @@ view Square(link: Link) {
   <rect
     class="square"
     class.crossing={not findings.shown_circles.holds(link)}
-    class.severed={link.touches(findings.lifted)}
+    class.severed={findings.is_severed(link)}
     style.--hue={hue_of(findings.shown_circles.group_of[link.a])}
     transform="translate({corner.svg()}) scale({@board.square})"
     x="0.08"

@@ -8,6 +8,8 @@ path { fill: none; pointer-events: none }
 .friendship.lit { stroke: var(--starlight); stroke-width: 2 }
 .friendship.severed { stroke: rgb(240 232 255 / 0.35); stroke-dasharray: 2 6 }
 
+.snip { stroke: white; stroke-width: 4; stroke-dasharray: 9 5; filter: drop-shadow(0 0 6px #ff5c7a) }
+
 .lit-chain { filter: drop-shadow(0 0 5px var(--gold)) }
 .step { stroke: var(--gold); stroke-width: 3.2; stroke-linejoin: round; stroke-dasharray: 1 }
 

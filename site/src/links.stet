@@ -3,6 +3,7 @@ import ./findings
 import ./hues { hue_of }
 import ./pointing
 import ./scene
+import ./web { Guest, Link }
 
 pub view Links() {
   live links = findings.found.web.links()
@@ -13,7 +14,7 @@ pub view Links() {
         class="friendship"
         class.crossing={not findings.shown_circles.holds(link)}
         class.lit={pointing.ends is [one] and link.touches(one)}
-        class.severed={link.touches(findings.lifted)}
+        class.severed={findings.is_severed(link)}
         d={scene.curve_between(link.a, link.b).svg()}
         style.--hue={hue_of(findings.shown_circles.group_of[link.a])}
       />
@@ -25,19 +26,25 @@ pub view Links() {
 pub view LitChain() {
   <g class="lit-chain" key={pointing.chain.map(guest => "{guest}").join(" ")}>
     for step in 1..pointing.chain.size {
-      (from, to) = (pointing.chain[step - 1], pointing.chain[step])
       <path
         class="step"
-        d={
-          if scene.shape is :grid {
-            scene.as_grid.step_svg(from, to)
-          } else {
-            scene.curve_between(from, to).svg()
-          }
-        }
+        d={path_between(pointing.chain[step - 1], pointing.chain[step])}
         pathLength="1"
         style.animation-delay="{(step - 1) * 70}ms"
       />
     }
   </g>
+}
+
+// The link that the replay is about to cut.
+pub view Snip(link: Link) {
+  <path class="snip" d={path_between(link.a, link.b)}/>
+}
+
+fn path_between(from: Guest, to: Guest) -> Text {
+  if scene.shape is :grid {
+    scene.as_grid.step_svg(from, to)
+  } else {
+    scene.curve_between(from, to).svg()
+  }
 }

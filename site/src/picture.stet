@@ -4,7 +4,7 @@ import ./findings
 import ./grid_squares { GridBlock, GridSquares }
 import ./guest_dot { GuestDot }
 import ./hues { hue_of }
-import ./links { Links, LitChain }
+import ./links { Links, LitChain, Snip }
 import ./ring_arcs { RingArc }
 import ./scene
 import ./tables { table_round }
@@ -24,6 +24,7 @@ pub view Picture() {
     <Backdrops/>
     if scene.shape is not :grid { <Links/> }
     <LitChain/>
+    if findings.next_cut is some(cut) { <Snip link={cut.link}/> }
     for guest, name in findings.found.names key name { <GuestDot guest={guest} name={name}/> }
   </svg>
 }

@@ -34,7 +34,7 @@ task follow_window {
   }
 }
 
-live usual_clusters = clusters_of(findings.shown_circles, none)
+live usual_clusters = clusters_of(findings.best_circles, none)
 live usual_seating = seat_at_tables(findings.found.web, @usual_clusters, @canvas)
 
 live at_tables = if findings.shown_clusters == @usual_clusters {

@@ -8,5 +8,6 @@
 }
 
 @media (max-width: 639px) {
-  .toolbar { justify-content: center }
+  .toolbar { justify-content: center; column-gap: 0.4rem; padding-inline: 0.25rem }
+  .toolbar :global(.slider) { order: 1 }
 }

@@ -1,5 +1,6 @@
 // The controls above the picture.
 import icons { Icon }
+import ./replay { CircleSlider, ReplayButton }
 import ./scene { Shape }
 
 pub view Toolbar() {
@@ -15,5 +16,7 @@ pub view Toolbar() {
         </button>
       }
     </div>
+    <CircleSlider/>
+    <ReplayButton/>
   </div>
 }
