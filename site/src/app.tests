@@ -1,4 +1,5 @@
-import test_tabs { css, open_tab, wait }
+import test_tabs { css, open_blank_tab, open_tab, wait }
+import ./pages { chain_shown, dot, enter, open_still, pick_pair, place_of, text_of }
 
 with test_tabs
 
@@ -12,4 +13,63 @@ test "a first visit shows the sample, in its circles, with its indispensable gue
     == ["Abby", "Bea", "Elsa", "Hannah", "Nonna", "Tom"].map(name => "{name}’s circle")
   expect tab.texts(css(".guest.indispensable")) == ["Priya", "Rosa", "Ruth"]
   expect tab.texts(css(".guest.bridge")) == ["Marco", "Noor", "Sam", "Tom"]
+}
+
+// Thirty tables of ten stand in a row, and the last guest of each knows the first of the next.
+fn large_party() -> Text {
+  var text = ""
+  for table in 0..30 {
+    text.add("{List.filled_by(10, seat => "G{table}-{seat}").join(", ")} know each other\n")
+    if table > 0 { text.add("G{table - 1}-9 knows G{table}-0\n") }
+  }
+
+  text
+}
+
+test "a party of 300 is worked out, and no chain is shown while it's out of date" {
+  set_time_limit(300s)
+  tab = open_still()
+  tab.click("Start your own")
+  enter(tab, large_party())
+  wait(2s)
+  expect text_of(tab, ".tally") == "300 guests, 1,379 friendships"
+  expect text_of(tab, ".count") == "30 circles"
+  expect tab.count(css(".guest.indispensable")) == 58
+  pick_pair(tab, "G0-0", "G29-9")
+  expect text_of(tab, ".verdict").starts_with("59 steps")
+
+  enter(tab, "G0-1 knows G29-9")
+  expect tab.is_visible("Finding the circles…") and chain_shown(tab) == ""
+  wait(2s)
+  expect chain_shown(tab) == "G0-0 G0-1 G29-9"
+  expect tab.count(css(".guest.indispensable")) == 0
+}
+
+test "on a phone the page fits, and two taps light a chain" {
+  set_time_limit(120s)
+  tab = open_blank_tab()
+  tab.add_touch_screen()
+  tab.resize(360, 740)
+  tab.visit("/")
+  wait(2s)
+  tab.tap(dot("Tom"))
+  wait(1s)
+  tab.tap(dot("Nonna"))
+  expect chain_shown(tab) == "Tom Marco Nonna"
+  expect not tab.overflows_horizontally(css("html"))
+}
+
+test "for someone who asks for less motion, the guests go straight to their places" {
+  set_time_limit(120s)
+  tab = open_blank_tab()
+  tab.set_reduced_motion(true)
+  tab.visit("/")
+  at_first = place_of(tab, "Tom")
+  wait(2s)
+  expect place_of(tab, "Tom") == at_first
+}
+
+test "no run of clicks and keys breaks the page" {
+  set_time_limit(120s)
+  open_still().run_random_steps(100)
 }

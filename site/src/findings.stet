@@ -11,16 +11,19 @@ import ./web { Link, Web }
 pub var found = Gathering.of(Party())
 pub var is_working = false
 
+// With more friendships than this, the wait is long enough to notice.
+const many_friendships = 400
+
 task find_circles {
   restart on guest_list.party
 
+  if guest_list.party.friendship_count() > many_friendships { await let_page_draw() }
   names = guest_list.party.names()
   friendships = Web(guest_list.party, names)
   var cutting = Cutting(friendships), last_pause = Clock.monotonic()
   while cutting.cut_once() {
     if Clock.monotonic() - last_pause > 40ms {
-      @is_working = true
-      await sleep(1ms)
+      await let_page_draw()
       last_pause = Clock.monotonic()
     }
   }
@@ -29,6 +32,11 @@ task find_circles {
   @is_working = false
   show_best()
   if @lifted is none { put_back() }
+}
+
+fn let_page_draw() {
+  @is_working = true
+  await sleep(1ms)
 }
 
 pub live best_stage = @found.cutting.best_stage()

@@ -13,6 +13,13 @@ pub view GuestDot(guest: Guest, name: Str) {
   live popularity = F64(findings.found.web.friends[guest].size).sqrt()
   live radius = if scene.shape is :grid { 3.5 } else { min(4.0 + 1.7 * @popularity, 10.0) }
 
+  // In a large party's web the names are tiny, so those that are lit are enlarged.
+  live boost = if @is_lit and scene.shape is :web {
+    (0.9 / scene.seating.scale).clamp(1.0, 1.6)
+  } else {
+    1.0
+  }
+
   <g
     class="guest"
     class.indispensable={@is_indispensable}
@@ -21,7 +28,7 @@ pub view GuestDot(guest: Guest, name: Str) {
     class.adrift={fate_of(guest, findings.absence) is :drifts(_)}
     class.lit={@is_lit}
     class.faded={pointing.ends.size == 2 and not @is_lit}
-    transform="translate({scene.places[guest].svg()}) scale({scene.seating.scale})"
+    transform="translate({scene.places[guest].svg()}) scale({@boost * scene.seating.scale})"
     style.--hue={hue_of(findings.shown_circles.group_of[guest])}
     data-name={name}
     on.pointerenter={if not event.touch { pointing.hover(:guest(name)) }}

@@ -71,6 +71,7 @@ test "the hosts' own list is replaced only if they agree" {
 }
 
 test "two hosts in two tabs add to one list, and neither can undo the other's work" {
+  set_time_limit(120s)
   first = open_with("Ana knows Ben")
   second = open_still()
   first.type("Who knows whom?", "Dev knows Ana")

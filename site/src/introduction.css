@@ -3,11 +3,11 @@
   flex-wrap: wrap;
   align-items: center;
   justify-content: center;
-  gap: 0.5rem;
-  font: 1.2rem var(--font-heading);
+  gap: 0.4rem;
+  font: clamp(1rem, 4vw, 1.2rem) var(--font-heading);
 }
 
-.ask select { width: clamp(6.6rem, 14vw, 9rem); font: 0.9rem var(--font-sans); background-color: #2b2140 }
+.ask select { width: clamp(6rem, 14vw, 9rem); font: 0.9rem var(--font-sans); background-color: #2b2140 }
 .ask button { font-family: var(--font-sans) }
 
 .chain { display: flex; flex-wrap: wrap; justify-content: center; gap: 0.3rem 0; margin: 0; padding: 0; list-style: none }

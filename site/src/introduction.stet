@@ -1,4 +1,5 @@
 // The bar under the picture, which spells out the chain between two guests.
+import icons { Icon }
 import ./findings
 import ./name_tag { NameTag }
 import ./pointing { Pair }
@@ -19,7 +20,15 @@ pub view Introduction() {
       on.pick={pointing.choose_pair(Pair { ..pointing.pair, to: value })}
     />
     if not pointing.ends.is_empty() {
-      <button class="ghost small" on.click={pointing.clear()}>"Clear"</button>
+      <button
+        class="ghost small icon"
+        aria-label="Clear"
+        data-tip="Clear"
+        data-tip-keys="Esc"
+        on.click={pointing.clear()}
+      >
+        <Icon name={icons.x}/>
+      </button>
     }
   </div>
   if pointing.chain.size > 1 {
@@ -38,6 +47,8 @@ pub view Introduction() {
 }
 
 live verdict: Text = match findings.found.names_of(pointing.ends) {
+  _ if findings.is_working => "One moment…"
+  _ if findings.found.names.size < 2 => "Add some guests, and you can ask who would introduce them."
   [] => "Rest the pointer on one guest and then on another, or tap them, to light the way between."
   _ if findings.lifted is some(absent) and pointing.ends.has(absent) =>
     "{findings.found.names[absent]} is lifted out, and can’t meet anyone just now."

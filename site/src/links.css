@@ -3,7 +3,7 @@ path { fill: none; pointer-events: none }
 .links { transition: opacity 0.3s }
 .links.faded { opacity: 0.45 }
 
-.friendship { stroke: oklch(78% 0.12 var(--hue) / 0.42); stroke-width: 1.2 }
+.friendship { stroke: oklch(78% 0.12 var(--hue) / 0.42) }
 .friendship.crossing { stroke: rgb(240 232 255 / 0.5) }
 .friendship.lit { stroke: var(--starlight); stroke-width: 2 }
 .friendship.severed { stroke: rgb(240 232 255 / 0.35); stroke-dasharray: 2 6 }

@@ -8,12 +8,14 @@ ul { margin: 0; padding: 0; list-style: none }
 
 .key-guest {
   display: grid;
-  grid-template-columns: fit-content(40%) 1fr auto;
+  grid-template-columns: minmax(0, 1fr) auto;
   align-items: center;
   gap: 0.5rem;
   margin: 0.35rem 0 0;
   overflow-wrap: anywhere;
 }
+
+.who { display: flex; flex-wrap: wrap; align-items: center; gap: 0.1rem 0.5rem }
 
 .circle { display: grid; gap: 0.3rem; margin-top: 0.5rem }
 h3 { font: italic 1.05rem var(--font-heading); overflow-wrap: anywhere }

@@ -3,7 +3,7 @@ import ./findings
 import ./lifting { DriftingGroups, LiftButton }
 import ./name_tag { NameTag, NameTags }
 import ./web { Guest }
-import ./wording { listed }
+import ./wording { briefly_listed }
 
 pub view Overview() {
   if findings.found.names.is_empty() { return }
@@ -23,7 +23,7 @@ view Indispensable() {
       if @ranked.is_empty() {
         "Nobody. No one guest’s absence would part any others."
       } else {
-        "Without one of these, some guests can’t reach the rest."
+        "Lose one, and some guests can’t reach the rest."
       }
     </p>
     <ul>
@@ -40,7 +40,7 @@ view Bridges() {
     <p>"Of the others, these carry the most routes between circles."</p>
     <ul>
       for guest in findings.bridges {
-        <KeyGuest guest={guest} note="knows {listed(friends_elsewhere(guest))}"/>
+        <KeyGuest guest={guest} note="knows {briefly_listed(friends_elsewhere(guest))}"/>
       }
     </ul>
   </section>
@@ -55,8 +55,7 @@ fn friends_elsewhere(guest: Guest) -> List<Text> {
 
 view KeyGuest(guest: Guest, note: Str) {
   <li class="key-guest">
-    <NameTag guest={guest}/>
-    <small>{note}</small>
+    <div class="who"><NameTag guest={guest}/><small>{note}</small></div>
     <LiftButton guest={guest}/>
     <DriftingGroups guest={guest}/>
   </li>

@@ -15,16 +15,14 @@ pub data Disc { center: Point, radius: F64, fate: Fate = :stays }
 pub type Bond = (Size, Size)
 
 const rounds = 160
-
-// In the last rounds nothing pulls, so that the discs end up clear of each other.
-const quiet_rounds = 40
+const most_quiet_rounds = 1000
 
 // Lets the discs settle from where they are.
 pub fn settle(edit discs: List<Disc>, bonds: [Bond], canvas: Canvas) {
   // The pull to the middle is weaker along the canvas's long side, so the discs take its shape.
   shape = canvas.width / canvas.height
-  for round in 0..rounds + quiet_rounds {
-    heat = F64(max(rounds - round, 0)) / F64(rounds)
+  for round in 0..rounds {
+    heat = F64(rounds - round) / F64(rounds)
     for edit disc in discs {
       disc.center.x *= 1.0 - 0.04 * heat / (shape * shape)
       disc.center.y *= 1.0 - 0.04 * heat * shape * shape
@@ -35,7 +33,12 @@ pub fn settle(edit discs: List<Disc>, bonds: [Bond], canvas: Canvas) {
       move_apart(edit discs, a, b, pull.times(-1.0))
     }
 
-    separate(edit discs)
+    _ = separate(edit discs)
+  }
+
+  // Nothing pulls in the last rounds, so that the discs end up clear of each other.
+  for _ in 0..most_quiet_rounds {
+    if separate(edit discs) < 1.0 { return }
   }
 }
 
@@ -44,12 +47,15 @@ fn move_apart(edit discs: List<Disc>, a: Size, b: Size, step: Point) {
   discs[b].center = discs[b].center.plus(step)
 }
 
-fn separate(edit discs: List<Disc>) {
+// Returns the worst overlap that it found.
+fn separate(edit discs: List<Disc>) -> F64 {
+  var worst = 0.0
   for b in 0..discs.size {
     for a in 0..b {
       distance = discs[a].center.distance_to(discs[b].center)
       overlap = discs[a].radius + discs[b].radius + gap(discs[a].fate, discs[b].fate) - distance
       if overlap <= 0.0 { continue }
+      worst = max(worst, overlap)
       direction = if distance < 0.01 {
         polar(1.0, F64(a + b) * golden_angle)
       } else {
@@ -59,6 +65,8 @@ fn separate(edit discs: List<Disc>) {
       move_apart(edit discs, a, b, direction.times(overlap / 2.0))
     }
   }
+
+  worst
 }
 
 fn gap(a: Fate, b: Fate) -> F64 {

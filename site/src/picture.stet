@@ -49,11 +49,14 @@ view RoundTable(number: Size, cluster: Cluster) {
   live disc = table_round(cluster.members.map(guest => scene.places[guest]), scene.seating.scale)
   live title_radius = @disc.radius + 6.0 * scene.seating.scale
 
+  // A long title is shrunk until it fits over the top of its table.
+  live title_size = min(17.0 * scene.seating.scale, 5.0 * @title_radius / F64(@title.char_count()))
+
   <g transform="translate({@disc.center.svg()})" style.--hue={hue_of(cluster.circle)}>
     <circle class="round-table" class.adrift={cluster.fate is :drifts(_)} r={@disc.radius}/>
     if not @title.is_empty() {
       <path id="rim-{number}" d="M{-@title_radius} 0 A1 1 0 0 1 {@title_radius} 0" fill="none"/>
-      <text class="circle-title" font-size={17.0 * scene.seating.scale} text-anchor="middle">
+      <text class="circle-title" font-size={@title_size} text-anchor="middle">
         <textPath href="#rim-{number}" startOffset="50%">{@title}</textPath>
       </text>
     }

@@ -38,8 +38,9 @@ pub live pair = match @hovered {
 
 pub live ends = [@pair.from, @pair.to].filter_map(name => findings.found.find(name))
 
-// It's empty unless two guests are chosen and a chain joins them.
-pub live chain: List<Guest> = if @ends is [from, to] {
+// It's empty unless two guests are chosen and a chain joins them. It's also empty while the
+// findings are out of date, since it might use a friendship that has just been removed.
+pub live chain: List<Guest> = if not findings.is_working and @ends is [from, to] {
   shortest_chain(findings.those_present, from, to) else []
 } else {
   []

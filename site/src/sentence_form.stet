@@ -45,7 +45,7 @@ pub view SentenceForm() {
     </div>
     <p id="sentence-hint" role="status" class.refused={@was_refused}>
       match @reading {
-        _ if @draft.is_blank() => "For a whole group: “Ana, Ben and Cleo know each other”."
+        _ if @draft.is_blank() => "For a group: “Ana, Ben and Cleo know each other”."
         :understood(next) => "{describe_additions(guest_list.party, next)}"
         :mistaken(line) if @draft.has('\n') => "Line {line.number}: {line.mistake.advice}"
         :mistaken(line) => "{line.mistake.advice}"

@@ -41,3 +41,20 @@ test "everyone has room, at their own table" (
   apart = clusters_of(circles, gathering.absence_of(lifted))
   check_is_clear(seat_at_tables(gathering.web, apart, canvas, before: before), apart)
 }
+
+test "a crowd of tables that all pull on each other still ends up clear" {
+  set_time_limit(120s)
+  var party = Party()
+  for guest in 0..200 { _ = party.invite(guest.zero_pad(3)) }
+  for guest in 0..200 {
+    party.befriend(guest.zero_pad(3), (guest * 37 % 200).zero_pad(3))
+  }
+
+  clusters = List.filled_by(25, circle => Cluster {
+    members: List.filled_by(8, seat => 8 * circle + seat),
+    circle,
+    fate: :stays,
+  })
+
+  check_is_clear(seat_at_tables(Web(party, party.names()), clusters, canvas), clusters)
+}

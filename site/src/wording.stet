@@ -2,10 +2,17 @@
 import ./gathering { Absence }
 import ./party { Party }
 
-pub fn listed(names: [Text]) -> Text {
+fn listed(names: [Text]) -> Text {
   if names.size < 2 { return names.join("") }
   "{names[..names.size - 1].join(", ")} and {names[names.size - 1]}"
 }
+
+pub fn briefly_listed(names: [Text]) -> Text {
+  if names.size <= 3 { listed(names) } else { "{names[0]}, {names[1]} and {names.size - 2} more" }
+}
+
+expect briefly_listed(["A", "B", "C"]) == "A, B and C"
+expect briefly_listed(["A", "B", "C", "D"]) == "A, B and 2 more"
 
 pub fn describe_chain(names: [Text]) -> Text {
   match names {
