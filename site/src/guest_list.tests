@@ -1,5 +1,5 @@
 import test_tabs { css, open_tab, role, wait }
-import ./pages { chain_shown, enter, open_still, open_with, pick_pair, text_of }
+import ./pages { chain_shown, dot, enter, open_still, open_with, pick_pair, text_of }
 
 with test_tabs
 
@@ -51,6 +51,7 @@ test "the list is edited as text, and downloaded" {
   tab.click("Save")
   expect tab.is_visible("Line 2, “knows Dev”: Put a name before “knows”.")
   tab.type("Sentences", "Ana\nEve knows Dev")
+  tab.press("escape")
   tab.click("Save")
   tab.click("List")
   tab.click("Download")
@@ -90,4 +91,12 @@ test "a saved list that can't be read is reported" {
   tab.store(:local, "party", "[")
   tab.reload()
   expect text_of(tab, ".sample").starts_with("Your saved list couldn’t be read.")
+}
+
+test "a new list starts with nobody chosen, even if it shares a name with the last" {
+  tab = open_still()
+  tab.click(dot("Tom"))
+  tab.click("Start your own")
+  enter(tab, "Tom knows Ana")
+  expect tab.value("First guest") == "" and tab.is_visible("Circles of friends")
 }

@@ -6,6 +6,7 @@ import widgets/dialog
 import widgets/menus
 import ./guest_list
 import ./party { Party }
+import ./pointing
 import ./sample { sample_party }
 import ./sentences { read_party, write_party }
 
@@ -73,6 +74,8 @@ action swap_for(next: Party) {
   }
 
   guest_list.replace_with(next)
+  pointing.clear()
+  pointing.close_card()
   Window.focus("sentence")
 }
 
@@ -91,7 +94,8 @@ view TextEditor(on.close) {
     on.close()
   }
 
-  <dialog.AlertDialog aria-label="Edit the list as text" on.close={on.close()}>
+  // Escape is also how the keyboard leaves the field, so it mustn't throw away what was typed.
+  <dialog.AlertDialog aria-label="Edit the list as text" on.close={if @text == write_party(@opened_with) { on.close() }}>
     <form on.submit={save()}>
       <h2>"The whole list"</h2>
       <p class="muted">"Put one sentence on each line. A name by itself invites that guest."</p>
