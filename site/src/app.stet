@@ -20,8 +20,8 @@ fn let_go() {
 }
 
 view Page() {
-  <main on.keydown.escape={let_go()}>
-    <header class="light">
+  <main class="light" on.keydown.escape={let_go()}>
+    <header>
       <h1>"Who Can " <em>"Introduce"</em> " Us"</h1>
       <p>"Say who already knows whom, and see the few guests who hold your wedding together."</p>
     </header>
@@ -45,7 +45,7 @@ view Page() {
       </div>
       <footer><Introduction/></footer>
     </section>
-    <aside class="light">
+    <aside>
       <div><SentenceForm/><ListTools/></div>
       if pointing.on_card is some(guest) {
         name = findings.found.names[guest]

@@ -3,8 +3,13 @@ import ./pages { chain_shown, open_still, open_with, pick_pair, point_of, text_o
 
 with test_tabs
 
-fn distance(tab: BrowserTab, a: Str, b: Str) -> F64 {
-  point_of(tab, a).distance_to(point_of(tab, b))
+// How near Ruth's three neighbors come to anyone else but her.
+fn neighbors_gap(tab: BrowserTab) -> F64 {
+  neighbors: List<Text> = ["Hazel", "June", "Otto"]
+  others = tab.texts(css(".guest")).filter(name => name != "Ruth" and not neighbors.has(name))
+  (near, far) =
+    (neighbors.map(name => point_of(tab, name)), others.map(name => point_of(tab, name)))
+  near.flat_map(a => far.map(b => a.distance_to(b))).min() else never
 }
 
 test "the panel says who holds the sample together, and lists each guest in one circle" {
@@ -21,7 +26,7 @@ test "the panel says who holds the sample together, and lists each guest in one 
 test "lifting out Ruth sets her neighbors adrift, until she's put back" {
   tab = open_still()
   pick_pair(tab, "June", "Liam")
-  together = distance(tab, "Otto", "Joe")
+  together = neighbors_gap(tab)
   tab.click("Lift out Ruth")
   wait(2s)
   expect text_of(tab, ".banner p") == "Without Ruth, 3 guests drift away from 36 others."
@@ -29,13 +34,13 @@ test "lifting out Ruth sets her neighbors adrift, until she's put back" {
   expect text_of(tab, ".drifting p") == "To keep them close, introduce Hazel to Abby."
   expect text_of(tab, ".guest.adrift") == "Hazel | June | Otto"
   expect tab.count(css(".friendship.severed")) == 5
-  expect distance(tab, "Otto", "Joe") > 1.5 * together
+  expect neighbors_gap(tab) > 2.0 * together
   expect text_of(tab, ".verdict")
     .starts_with("Without Ruth: No chain of friends joins June to Liam.")
 
   tab.click("Put back")
   wait(2s)
-  expect distance(tab, "Otto", "Joe") == together
+  expect neighbors_gap(tab) == together
   expect chain_shown(tab) == "June Hazel Ruth Abby Theo Hannah Liam"
 }
 

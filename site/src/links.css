@@ -6,7 +6,7 @@ path { fill: none; pointer-events: none }
 .friendship { stroke: oklch(78% 0.12 var(--hue) / 0.42) }
 .friendship.crossing { stroke: rgb(240 232 255 / 0.5) }
 .friendship.lit { stroke: var(--starlight); stroke-width: 2 }
-.friendship.severed { stroke: rgb(240 232 255 / 0.35); stroke-dasharray: 2 6 }
+.friendship.severed { stroke: rgb(240 232 255 / 0.5); stroke-dasharray: 2 5 }
 
 .snip { stroke: white; stroke-width: 4; stroke-dasharray: 9 5; filter: drop-shadow(0 0 6px #ff5c7a) }
 

@@ -95,7 +95,11 @@ view TextEditor(on.close) {
   }
 
   // Escape is also how the keyboard leaves the field, so it mustn't throw away what was typed.
-  <dialog.AlertDialog aria-label="Edit the list as text" on.close={if @text == write_party(@opened_with) { on.close() }}>
+  <dialog.AlertDialog
+    class="editor"
+    aria-label="Edit the list as text"
+    on.close={if @text == write_party(@opened_with) { on.close() }}
+  >
     <form on.submit={save()}>
       <h2>"The whole list"</h2>
       <p class="muted">"Put one sentence on each line. A name by itself invites that guest."</p>

@@ -76,7 +76,9 @@ fn gap(a: Fate, b: Fate) -> F64 {
 // Settles the discs from several scattered starts, and keeps the clearest outcome.
 pub fn pack(discs: [Disc], bonds: [Bond], canvas: Canvas) -> List<Disc> {
   var dice = random.new(1), attempts = List<List<Disc>>()
-  for _ in 0..(if discs.size > 30 { 1 } else { 24 }) {
+
+  // An attempt's work grows with the square of the number of discs, so fewer discs get more tries.
+  for _ in 0..(6000 / (discs.size * discs.size + 1)).clamp(1, 150) {
     var attempt = List<Disc>()
     for disc in discs {
       center = Point { x: canvas.width * dice.float(), y: canvas.height * dice.float() }
@@ -90,10 +92,20 @@ pub fn pack(discs: [Disc], bonds: [Bond], canvas: Canvas) -> List<Disc> {
   attempts.min_by(attempt => clutter(attempt, bonds, canvas)) else never
 }
 
-// Long links are hard to follow, and so is a picture that has to be shrunk.
+// Links are hard to follow if they're long or cross another disc, or if the picture has to be
+// shrunk.
 fn clutter(discs: [Disc], bonds: [Bond], canvas: Canvas) -> F64 {
   length = bonds.sum(((a, b)) => discs[a].center.distance_to(discs[b].center))
-  (length + 500.0) / fit(discs, canvas).scale
+  obstacles = bonds.sum(bond => obstacles_on(bond, discs))
+  (length + 500.0 * F64(obstacles + 1)) / fit(discs, canvas).scale
+}
+
+fn obstacles_on(bond: Bond, discs: [Disc]) -> Size {
+  (from, to) = (discs[bond.0], discs[bond.1])
+  halfway = from.center.toward(to.center, 0.5)
+  discs.count(
+    disc => disc != from and disc != to and disc.center.distance_to(halfway) < disc.radius + margin
+  )
 }
 
 // How to enlarge the discs, and then move them, so that they're in the middle of the canvas.
