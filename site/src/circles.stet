@@ -23,6 +23,8 @@ pub type Cutting {
   claim @stages.size > 0 and every stage in @stages { stage.circles.group_of.size == @whole.size() }
 
 pub fn Cutting.new(web: Web) -> Cutting {
+  claim result.whole == web
+
   circles = islands_of(web)
   Cutting {
     whole: web,
@@ -35,6 +37,8 @@ pub fn Cutting.new(web: Web) -> Cutting {
 
 // Returns false if there's nothing left to cut.
 pub fn Cutting.cut_once(edit self) -> Bool {
+  claim @whole == old @whole
+
   cut = busiest_of(@busiest.filter_map(candidate => candidate)) else return false
   @remaining.cut(cut.link)
   @cuts.push(cut)

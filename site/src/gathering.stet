@@ -12,6 +12,7 @@ pub type Gathering {
   pub readonly cutting: Cutting,
   pub readonly indispensable: List<Guest>,
 }
+  // Just those guests are marked whose removal would disconnect two others.
   claim every guest in 0..@web.size() {
     @indispensable.has(guest) == any a: Guest, b: Guest { separates(@web, guest, a, b) }
   }
