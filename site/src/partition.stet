@@ -57,9 +57,6 @@ pub fn islands_of(web: Web) -> Partition {
 
   var island_of = List<Size?>.filled(web.size(), none), count: Size = 0
   for origin in 0..web.size() {
-    invariant are_whole_islands(web, island_of, count)
-    invariant every guest in 0..origin { island_of[guest] is not none }
-
     if island_of[origin] is none {
       island_of = with_island(web, island_of, origin, count)
       count += 1

@@ -1,7 +1,7 @@
 // What must never happen to the hosts, put from their side. Each of these follows a party all the
 // way from the list to an answer, so it would catch two modules whose own claims didn't fit
 // together.
-import ./chains { Route, are_connected, shortest_chain }
+import ./chains { shortest_chain }
 import ./indispensable { is_indispensable }
 import ./party { Party }
 import ./web { Guest, Web }
@@ -28,8 +28,6 @@ pub proof fn friends_are_never_given_a_go_between(web: Web, from: Guest, to: Gue
   claim shortest_chain(web, from, to) == some([from, to])
 
   prove chains.is_chain(web, [from, to], from, to)
-
-  chains.route_connects(web, Route { guests: [from, to] }, from, to)
 }
 
 pub proof fn a_guest_with_one_friend_is_never_indispensable(web: Web, guest: Guest) {

@@ -94,9 +94,4 @@ pub proof fn reaches_whole_island(
   reached_means_connected(web, origin, distances, b)
   if are_connected(web, a, b) { connects_both_ways(web, a, b) }
   if are_connected(web, b, a) { connects_through(web, b, a, origin) }
-  if distances[b] is not none {
-    connects_both_ways(web, b, origin)
-    connects_through(web, a, origin, b)
-    connects_both_ways(web, a, b)
-  }
 }

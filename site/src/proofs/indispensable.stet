@@ -48,16 +48,16 @@ proof fn goes_around(
   claim are_connected(web.without(guest), if a == guest { origin } else { a }, b)
 
   rest = web.without(guest)
-  if chain.size == 1 {
-    chains.route_connects(rest, Route { guests: [a] }, a, b)
-    return
-  }
+  if chain.size == 1 { return }
 
   next = chain[1]
   goes_around(web, guest, origin, distances, chain[1..], next, b)
   if a == guest {
+    // The next guest is one of the absent guest's friends, so the origin reaches them.
     chains.reached_means_connected(rest, origin, distances, next)
     chains.connects_both_ways(rest, next, origin)
+
+    // From there, the rest of the chain leads on to its end.
     chains.connects_through(rest, origin, next, b)
   } else if next == guest {
     chains.reached_means_connected(rest, origin, distances, a)
