@@ -1,5 +1,5 @@
 import test_tabs { css, open_blank_tab, open_tab, wait }
-import ./pages { chain_shown, dot, enter, open_still, pick_pair, place_of, text_of }
+import ./pages { chain_shown, dot, enter, open_still, open_with, pick_pair, place_of, text_of }
 
 with test_tabs
 
@@ -13,6 +13,19 @@ test "a first visit shows the sample, in its circles, with its indispensable gue
     == ["Abby", "Bea", "Elsa", "Hannah", "Nonna", "Tom"].map(name => "{name}’s circle")
   expect tab.texts(css(".guest.indispensable")) == ["Priya", "Rosa", "Ruth"]
   expect tab.texts(css(".guest.bridge")) == ["Marco", "Noor", "Sam", "Tom"]
+}
+
+test "the lines that are drawn join just the guests who know each other" {
+  tab = open_with("Ana knows Cleo\nBen knows Cleo and Dev\nEve")
+  names = Map.of(tab.texts(css(".guest")), name => (place_of(tab, name), name))
+  var joined = List<Text>()
+  for line in 1..=tab.count(css(".friendship")) {
+    path = tab.attribute(css(".friendship:nth-of-type({line})"), "d") else never
+    [x1, y1, _, _, x2, y2] = path[1..].words().list() else never
+    joined.push(["{x1} {y1}", "{x2} {y2}"].filter_map(place => names.get(place)).join(" "))
+  }
+
+  expect joined == ["Ana Cleo", "Ben Cleo", "Ben Dev"]
 }
 
 // Thirty tables of ten stand in a row, and the last guest of each knows the first of the next.

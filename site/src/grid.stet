@@ -57,3 +57,8 @@ pub fn Grid.seating(self) -> Seating {
 pub fn Grid.step_svg(self, from: Guest, to: Guest) -> Text {
   "M{@middle_of(from, from).svg()} L{@middle_of(from, to).svg()} L{@middle_of(to, to).svg()}"
 }
+
+test "a step of a chain turns at its friendship's square" {
+  grid = Grid { order: [2, 0, 1], row_of: [1, 2, 0], corner: Point {}, square: 10.0, scale: 1.0 }
+  expect grid.step_svg(2, 1) == "M5.0 5.0 L25.0 5.0 L25.0 25.0"
+}

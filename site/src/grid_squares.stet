@@ -54,6 +54,7 @@ pub view GridSquares() {
   }
   <rect
     class="surface"
+    role="presentation"
     x={@board.corner.x}
     y={@board.corner.y}
     width={@side}

@@ -22,6 +22,7 @@ pub view GuestDot(guest: Guest, name: Str) {
 
   <g
     class="guest"
+    role="presentation"
     class.indispensable={@is_indispensable}
     class.bridge={findings.bridges.has(guest)}
     class.lifted={findings.lifted == guest}

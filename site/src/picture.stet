@@ -1,4 +1,5 @@
-// The picture of the party.
+// The picture of the party. It's for the pointer, and the keyboard does the same things with the
+// pickers below it and the names in the panel.
 import ./clusters { Cluster }
 import ./findings
 import ./grid_squares { GridBlock, GridSquares }
@@ -13,7 +14,7 @@ pub view Picture() {
   <svg
     class="picture"
     viewBox="0 0 {scene.canvas.width} {scene.canvas.height}"
-    role="group"
+    role="img"
     aria-label="The guests and their friendships"
   >
     <radialGradient id="glow">
