@@ -15,6 +15,13 @@ test "a first visit shows the sample, in its circles, with its indispensable gue
   expect tab.texts(css(".guest.bridge")) == ["Marco", "Noor", "Sam", "Tom"]
 }
 
+test "guests have the same color just when they're in the same circle" {
+  tab = open_with("Ana knows Cleo\nBen knows Dev")
+  colors = tab.texts(css(".guest")).map(name => tab.attribute(css("[data-name={name}]"), "style"))
+  [ana, ben, cleo, dev] = colors else never
+  expect ana == cleo and ben == dev and ana != ben
+}
+
 test "the lines that are drawn join just the guests who know each other" {
   tab = open_with("Ana knows Cleo\nBen knows Cleo and Dev\nEve")
   names = Map.of(tab.texts(css(".guest")), name => (place_of(tab, name), name))

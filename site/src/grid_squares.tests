@@ -36,3 +36,12 @@ test "pointing at a square lights the chain from its row to its column" {
   expect chain_shown(tab) == "C E B D"
   expect tab.count(css(".step")) == 3
 }
+
+test "lifting a guest out fades their squares, and outlines the block that drifts" {
+  tab = open_with(two_circles)
+  tab.click("Grid")
+  tab.click("Lift out E")
+  wait(2s)
+  expect tab.count(css(".square.severed")) == 2 * 3 and tab.count(css(".block.adrift")) == 1
+  expect tab.texts(css(".guest")).sorted_by(name => point_of(tab, name).y).join("") == "BDFEAC"
+}

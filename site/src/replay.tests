@@ -1,5 +1,5 @@
 import test_tabs { css, wait }
-import ./pages { chain_shown, enter, open_still, open_with, pick_pair, text_of }
+import ./pages { chain_shown, enter, open_still, open_with, pick_pair, place_of, text_of }
 
 with test_tabs
 
@@ -11,6 +11,8 @@ test "the cuts are replayed one at a time, and end at the circles that fit best"
   wait(2s)
   expect text_of(tab, ".banner p") == "Cut 2 of 9: Dev–Gia carries 351 shortest routes."
   expect tab.count(css(".friendship.severed")) == 1 and tab.count(css(".snip")) == 1
+  snip = tab.attribute(css(".snip"), "d") else never
+  expect snip.starts_with("M{place_of(tab, "Dev")} ") and snip.ends_with(" {place_of(tab, "Gia")}")
   wait(2s)
   expect tab.count(css(".round-table")) == 2
 
@@ -49,4 +51,11 @@ test "wherever the slider is, each guest is in one circle" {
   expect text_of(tab, ".circle:last-child .name-tag") == "Priya"
   tab.click("Reset")
   expect text_of(tab, ".count") == "6 circles" and tab.value("Number of circles") == "5"
+}
+
+test "a change to the list brings back the circles that fit best" {
+  tab = open_still()
+  tab.type("Number of circles", "1")
+  enter(tab, "Ravi knows Finn")
+  expect text_of(tab, ".count") == "6 circles" and tab.is_visible("best fit")
 }

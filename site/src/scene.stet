@@ -5,7 +5,7 @@ import ./findings
 import ./grid { Grid }
 import ./labels { Label, room_for }
 import ./packing { Canvas }
-import ./point { Point, full_turn, middle_of, sunflower }
+import ./point { Point, full_turn, sunflower }
 import ./ring { Ring }
 import ./tables { Seating, seat_at_tables }
 import ./web { Guest, Link }
