@@ -1,4 +1,4 @@
-import test_tabs { css, open_tab, role, wait }
+import test_tabs { css, wait }
 import ./pages { chain_shown, dot, enter, open_still, open_with, pick_pair, text_of }
 
 with test_tabs
