@@ -50,3 +50,22 @@ test "a guest can be removed while they're lifted out and half of a pair" {
   enter(tab, "Cleo")
   expect tab.count(css(".guest.lifted")) == 0
 }
+
+test "real names that look like words are kept, but a guest can't be renamed to a phrase" {
+  tab = open_with("Mai Her knows Anna Friend, Chris Wells and Jan van der Berg")
+  guests = "Anna Friend | Chris Wells | Jan van der Berg | Mai Her"
+  expect text_of(tab, ".guest") == guests
+  tab.click(css("#circles .name-tag", text: "Chris Wells"))
+  tab.type("Name", "Chris from work")
+  expect tab.is_disabled("Rename")
+  tab.press_in("Name", "enter")
+  expect tab.value("Name") == "Chris from work"
+  expect text_of(tab, "#guest-card form small")
+    == "“Chris from work” doesn’t look like a name. Use just names, as in “Ana knows Ben and Cleo”."
+
+  tab.click("List")
+  tab.click("Edit as text")
+  tab.click("Save")
+  expect tab.count(css(".editor")) == 0
+  expect text_of(tab, ".guest") == guests and text_of(tab, ".tally") == "4 guests, 3 friendships"
+}

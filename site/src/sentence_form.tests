@@ -1,0 +1,58 @@
+import test_tabs { wait }
+import ./pages { chain_shown, enter, open_with, pick_pair, text_of }
+
+with test_tabs
+
+test "a sentence that would invent a guest is refused, and kept for mending" {
+  tab = open_with("")
+  for (sentence, phantom) in [
+    ("Ana, Ben and Cleo know each other from work", "each other from work"),
+    ("Ana and Ben are friends", "Ben are friends"),
+    ("Ana is married to Ben", "Ana is married to Ben"),
+    ("Ana knows Ben (from school)", "Ben (from school)"),
+    ("Ana knows Ben too", "Ben too"),
+    ("Ana doesnt know Ben", "Ana doesnt"),
+  ] {
+    enter(tab, sentence)
+    expect text_of(tab, ".tally") == "0 guests, 0 friendships"
+    expect tab.value("Who knows whom?") == sentence
+    expect text_of(tab, ".refused")
+      == "“{phantom}” doesn’t look like a name. Use just names, as in “Ana knows Ben and Cleo”."
+  }
+}
+
+test "a group can already know each other, with an exclamation mark" {
+  tab = open_with("Ana, Ben and Cleo already know each other!")
+  expect text_of(tab, ".tally") == "3 guests, 3 friendships"
+  expect text_of(tab, ".guest.indispensable") == ""
+  pick_pair(tab, "Ana", "Ben")
+  expect text_of(tab, ".verdict") == "Ana and Ben already know each other."
+}
+
+test "the Ana who already knows Ben is the Ana on the list" {
+  tab = open_with("Ana knows Cleo")
+  enter(tab, "Ana already knows Ben")
+  wait(2s)
+  expect text_of(tab, ".tally") == "3 guests, 2 friendships"
+  expect text_of(tab, ".guest.indispensable") == "Ana"
+  pick_pair(tab, "Ben", "Cleo")
+  expect chain_shown(tab) == "Ben Ana Cleo"
+}
+
+test "one line that would invent a guest stops them all, whether pasted or edited as text" {
+  lines = "Cleo knows Dev\nAna knows Ben and his wife"
+  tab = open_with(lines)
+  expect text_of(tab, ".tally") == "0 guests, 0 friendships"
+  expect text_of(tab, ".refused").starts_with("Line 2: “his wife” doesn’t look like a name.")
+  expect tab.value("Who knows whom?") == lines
+
+  tab.click("List")
+  tab.click("Edit as text")
+  tab.type("Sentences", lines)
+  tab.click("Save")
+  expect text_of(tab, ".editor .alert")
+    .starts_with("Line 2, “Ana knows Ben and his wife”: “his wife” doesn’t look like a name.")
+  expect tab.value("Sentences") == lines
+  tab.click("Cancel")
+  expect text_of(tab, ".tally") == "0 guests, 0 friendships"
+}
