@@ -50,3 +50,85 @@ test "whatever was entered reads back the same once it's written" (lines: List<L
 
   expect read_party(write_party(party)) == party
 }
+
+// The tests below begin with who a host means, and word it in the ways that hosts do.
+const real_names: List<Text> = [
+  "Ana",
+  "ben",
+  "Mai Her",
+  "Anna Friend",
+  "Tom Already",
+  "chris wells",
+  "Jan van der Berg",
+  "Anaïs",
+  "Ra’is O'Neil",
+  "Simone Another",
+]
+
+const stray_words: List<Text> = [
+  "each other", "Each Other", "one another", "ONE ANOTHER", "already", "is", "are", "was", "were",
+  "knew", "met", "friend", "friends", "from", "with", "too", "well", "never", "doesnt", "dont",
+  "his", "her", "their",
+]
+
+fn pick(choices: [Text], number: u8) -> Text { choices[number % choices.size] }
+
+type Form = invitation | knows | know_each_other
+
+data Meant { form: Form, first: u8, second: u8, more: List<u8>, says_already: Bool, ending: u8 }
+
+fn Meant.names(self) -> List<Text> {
+  ([@first, @second] + @more).map(number => pick(real_names, number))
+}
+
+fn Meant.worded(self, names: [Text]) -> Text {
+  already = if @says_already { "already " } else { "" }
+  others = names[1..].join(", ")
+  sentence = match @form {
+    :invitation => "{names[0]} and {others}"
+    :knows => "{names[0]} {already}knows {others}"
+    :know_each_other => "{names[0]} and {others} {already}know each other"
+  }
+
+  sentence + pick(["", ".", "!", " !!"], @ending)
+}
+
+test "the list gets just the guests and friendships that were meant" (lines: List<Meant>) {
+  var meant = Party()
+  for line in lines {
+    names = line.names()
+    for position, name in names {
+      _ = meant.invite(name)
+      match line.form {
+        :invitation => {}
+        :knows => meant.befriend(names[0], name)
+        :know_each_other => for earlier in names[..position] { meant.befriend(earlier, name) }
+      }
+    }
+  }
+
+  expect read_party(lines.map(line => line.worded(line.names())).join("\n")) == meant
+  expect read_party(write_party(meant)) == meant
+}
+
+fn phrases_with(stray: Str, name: Str) -> List<Text> {
+  [
+    "{stray} {name}",
+    "{name} {stray} work",
+    "{name} ({stray} work)",
+    "{name}—{stray}?",
+    "{name} '{stray}'",
+    "{name} {stray}’s wife",
+    "“{stray}”",
+  ]
+}
+
+test "a stray word in any name refuses the text" (sound: List<Meant>, line: Meant, place: u8) {
+  earlier = sound.map(other => "{other.worded(other.names())}\n").join("")
+  var names = line.names()
+  position = place % names.size
+  for phrase in stray_words.flat_map(stray => phrases_with(stray, names[position])) {
+    names[position] = phrase
+    expect read_party(earlier + line.worded(names)) fails BadLine { .. }
+  }
+}
