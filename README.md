@@ -21,6 +21,18 @@ It opens on a sample wedding. Press **Start your own**, and type or paste senten
 | `Ana, Ben and Cleo know each other` | all three friendships |
 | `Ana, Ben, Cleo` | three guests, and no friendships |
 
+A lower-case "already" just before "knows" or "know" is passed over. A "!" that closes a line or a name
+counts as a full stop, and is dropped.
+
+Otherwise, **a line is refused if a name in it would hold** "each other" or "one another" in any case,
+or one of these whole words in lower case: already, is, are, was, were, knew, met, friend, friends,
+from, with, too, well, never, doesnt, dont, his, her, their. Punctuation round the word makes no
+difference, but a capital does, so Mai Her and Anna Friend are welcome. The refusal quotes the would-be
+name and keeps your text, and none of its lines is added. Edit as text and renaming follow the same rule.
+
+The page understands no more English than that. `Ana likes Ben` or `Ben From Work` still invites one
+guest of that name, so read the preview before you add.
+
 - **Rest the pointer on one guest and then on another** to light a chain of introductions. You can
   also tap them, or pick their names under the picture. Escape clears it.
 - **Web, Ring and Grid** are three views of the same party. In the grid, point at any square to
@@ -48,6 +60,8 @@ always finishes, and never panics, is only tested.
 These are **only tested**:
 
 - Turning sentences into friendships, listing the names, renaming, merging, saving and undo.
+- Which lines are refused, that text with such a line changes nothing, and that whatever is accepted
+  reads back the same through Edit as text.
 - Which links are cut. The counts of routes and each cut are compared with a slow model on generated
   parties, and the circles with the known answer for Zachary's karate club.
 - Which guests are bridges, and all three layouts.
@@ -58,6 +72,8 @@ These are **only tested**:
 
 - Friendship goes both ways. Names that differ only in case are one guest, so two Sams need an initial.
   A name can't hold a comma, or a word that the sentences use, such as "and" or "knows".
+- A hyphen parts words, so "Ben-from-work" is refused. An apostrophe inside a word starts no new one,
+  so "friend's wife" is refused, and Ra'is isn't.
 - The circles come from Girvan and Newman's method. Equally short routes share their count, a tie
   goes by the alphabet, and a circle whose members all know one another isn't cut further. The page
   starts at the stage with the highest modularity, which it calls the best fit.
@@ -76,7 +92,7 @@ It's all in site/src, and the first two rows have no vars or views.
 
 | | Files |
 |-|-|
-| The rules | `party`, `sentences`, `web`, `chains`, `indispensable`, `partition`, `traffic`, `circles`, `gathering` and `promises`, with lemmas in proofs/ |
+| The rules | `party`, `sentences`, `stray_words`, `web`, `chains`, `indispensable`, `partition`, `traffic`, `circles`, `gathering` and `promises`, with lemmas in proofs/ |
 | Layout and words | `point`, `curves`, `clusters`, `packing`, `tables`, `ring`, `grid`, `labels`, `hues`, `wording`, `sample` |
 | State | `guest_list`, `findings`, `pointing`, `scene` |
 | Views | `app`, and the other files that have a style sheet beside them |

@@ -6,7 +6,7 @@ import ./findings
 import ./guest_list
 import ./lifting { DriftingGroups, LiftButton }
 import ./pointing
-import ./sentences { read_name }
+import ./sentences { advice_on_name, read_name }
 import ./web { Guest }
 
 pub view GuestCard(guest: Guest, name: Str) {
@@ -96,7 +96,7 @@ view Rename(name: Str) {
       </button>
     </div>
     if @new_name is none {
-      <small>"Type one name, with no comma, “and” or “knows” in it."</small>
+      <small>{advice_on_name(@typed)}</small>
     } else if @is_merge {
       <small>"{@spelling} is on the list already. The two will become one guest."</small>
     }

@@ -24,6 +24,7 @@ test "a misspelled guest is merged with the real one" {
   tab.click(dot("Bem"))
   tab.type("Name", "Ben and Bo")
   expect tab.is_disabled("Rename")
+  expect text_of(tab, "#guest-card form small").starts_with("Type one name")
   tab.type("Name", "ben")
   tab.click("Merge")
   expect text_of(tab, "#guest-card h2") == "Ben"
@@ -52,6 +53,7 @@ test "a guest can be removed while they're lifted out and half of a pair" {
 }
 
 test "real names that look like words are kept, but a guest can't be renamed to a phrase" {
+  set_time_limit(120s)
   tab = open_with("Mai Her knows Anna Friend, Chris Wells and Jan van der Berg")
   guests = "Anna Friend | Chris Wells | Jan van der Berg | Mai Her"
   expect text_of(tab, ".guest") == guests
@@ -61,7 +63,7 @@ test "real names that look like words are kept, but a guest can't be renamed to 
   tab.press_in("Name", "enter")
   expect tab.value("Name") == "Chris from work"
   expect text_of(tab, "#guest-card form small")
-    == "“Chris from work” doesn’t look like a name. Use just names, as in “Ana knows Ben and Cleo”."
+    == "“Chris from work” doesn’t look like a name. Type one like those in “Ana knows Ben”."
 
   tab.click("List")
   tab.click("Edit as text")

@@ -86,7 +86,7 @@ view TextEditor(on.close) {
 
   fn save() {
     edited = read_party(@text) catch line {
-      @problem = "Line {line.number}, “{line.text}”: {line.mistake.advice}"
+      @problem = "Line {line.number}, “{line.text}”: {line.mistake.advice()}"
       return
     }
 

@@ -47,8 +47,8 @@ pub view SentenceForm() {
       match @reading {
         _ if @draft.is_blank() => "For a group: “Ana, Ben and Cleo know each other”."
         :understood(next) => "{describe_additions(guest_list.party, next)}"
-        :mistaken(line) if @draft.has('\n') => "Line {line.number}: {line.mistake.advice}"
-        :mistaken(line) => "{line.mistake.advice}"
+        :mistaken(line) if @draft.has('\n') => "Line {line.number}: {line.mistake.advice()}"
+        :mistaken(line) => "{line.mistake.advice()}"
       }
     </p>
   </form>

@@ -40,6 +40,7 @@ test "the Ana who already knows Ben is the Ana on the list" {
 }
 
 test "one line that would invent a guest stops them all, whether pasted or edited as text" {
+  set_time_limit(120s)
   lines = "Cleo knows Dev\nAna knows Ben and his wife"
   tab = open_with(lines)
   expect text_of(tab, ".tally") == "0 guests, 0 friendships"

@@ -7,15 +7,30 @@
 // The last one only invites them, so that pasting a plain guest list never invents a friendship.
 import unicode
 import ./party { Party }
+import ./stray_words { has_stray_words }
 
-pub table Mistake | advice: Str {
-  no_name         | "Type a name, or a sentence such as “Ana knows Ben”."
-  no_subject      | "Put a name before “knows”."
-  no_friend       | "Say who it is that they know."
-  too_few         | "It takes two or more to know each other."
-  two_verbs       | "Use “knows” just once in each sentence."
-  vague           | "Name each person, since only those you name are linked."
-  negative        | "Only say who does know whom. Everyone else is a stranger."
+pub type Mistake =
+  | no_name
+  | no_subject
+  | no_friend
+  | too_few
+  | two_verbs
+  | vague
+  | negative
+  | not_a_name(Text)
+
+pub fn Mistake.advice(self) -> Text {
+  match self {
+    :no_name => "Type a name, or a sentence such as “Ana knows Ben”."
+    :no_subject => "Put a name before “knows”."
+    :no_friend => "Say who it is that they know."
+    :too_few => "It takes two or more to know each other."
+    :two_verbs => "Use “knows” just once in each sentence."
+    :vague => "Name each person, since only those you name are linked."
+    :negative => "Only say who does know whom. Everyone else is a stranger."
+    :not_a_name(phrase) =>
+      "“{phrase}” doesn’t look like a name. Use just names, as in “Ana knows Ben and Cleo”."
+  }
 }
 
 pub data Sentence { names: List<Text>, friendships: List<(Text, Text)> = [] }
@@ -40,7 +55,8 @@ table meaning_of(name: Str) -> Phrase {
 
 fn is_word(word: Str, kind: Word) -> Bool { kind_of(without_full_stop(word).lower_ascii()) == kind }
 
-fn without_full_stop(text: Str) -> Str { text.trim_end_chars(ascii_set(". ")) }
+// "!" counts as one. No name keeps either, since any name may end a line once the list is written.
+fn without_full_stop(text: Str) -> Str { text.trim_end_chars(ascii_set(".! ")) }
 
 // It's invisible, and comes along with text that's pasted from some files.
 const byte_order_mark = '\u{feff}'
@@ -66,6 +82,10 @@ fn names_in(words: [Text]) -> List<Text> {
 
   names =
     runs.map(run => Text(without_full_stop(run.join(" ")))).filter(name => not name.is_empty())
+  if names.first_where(name => has_stray_words(name)) is some(phrase) {
+    fail Mistake.not_a_name(phrase)
+  }
+
   if names.any(name => meaning_of(name.lower_ascii()) != :someone) { fail Mistake.vague }
   names
 }
@@ -80,7 +100,9 @@ pub fn read_sentence(line: Str) -> Sentence {
     return Sentence { names }
   }
 
-  subjects = names_in(words[..verb])
+  // With a capital, "Already" is the end of someone's name.
+  subjects_end = if words[..verb].last() == "already" { verb - 1 } else { verb }
+  subjects = names_in(words[..subjects_end])
   if subjects.is_empty() { fail Mistake.no_subject }
   rest = words[verb + 1..]
   match meaning_of(without_full_stop(rest.join(" ")).lower_ascii()) {
@@ -111,6 +133,17 @@ pub fn read_name(text: Str) -> Text? {
   sentence = read_sentence(text) catch _ { return none }
   [name] = sentence.names else return none
   name
+}
+
+// What to tell someone whose text `read_name` has refused.
+pub fn advice_on_name(text: Str) -> Text {
+  _ = read_sentence(text) catch mistake {
+    if mistake is :not_a_name(phrase) {
+      return "“{phrase}” doesn’t look like a name. Type one like those in “Ana knows Ben”."
+    }
+  }
+
+  "Type one name, with no comma, “and” or “knows” in it."
 }
 
 pub fn Sentence.add_to(self, edit party: Party) {

@@ -6,14 +6,23 @@ expect tidied("Ana, Ben and Cleo all know each other.") == "Ana knows Ben, Cleo\
 expect tidied("Ana, Ben\tCleo\r\n\r\nDev knows nobody") == "Ana\nBen\nCleo\nDev\n"
 expect tidied("Ana KNOWS Sandy Knowles\nsandy knowles knows ana") == "Ana knows Sandy Knowles\n"
 expect tidied("Ana knows Ana") == "Ana\n"
+expect tidied("Ana and Ben both already know Cleo") == "Ana knows Cleo\nBen knows Cleo\n"
+expect tidied("Ana and Ana!") == "Ana\n"
+expect tidied("Zoë! already knows Ben") == "Ben knows Zoë\n"
 
 expect read_sentence(" , ") fails Mistake.no_name
 expect read_sentence("knows Ben") fails Mistake.no_subject
+expect read_sentence("already knows Ben") fails Mistake.no_subject
 expect read_sentence("Ana knows") fails Mistake.no_friend
 expect read_sentence("Ana know each other") fails Mistake.too_few
 expect read_sentence("Ana knows Ben. Ben knows Cleo.") fails Mistake.two_verbs
 expect read_sentence("Ana knows everyone") fails Mistake.vague
 expect read_sentence("Ana doesn’t know Ben") fails Mistake.negative
+expect read_sentence("Ana knows Ben and each other") fails Mistake.not_a_name("each other")
+expect read_sentence("each other Ana knows Ana") fails Mistake.not_a_name("each other Ana")
+expect read_sentence("Ana knows Ben already") fails Mistake.not_a_name("Ben already")
+expect read_sentence("already, Ana") fails Mistake.not_a_name("already")
+expect read_sentence("Ana already already knows Ben") fails Mistake.not_a_name("Ana already")
 expect read_party("Ana\n\nBen knows") fails BadLine { number: 3, .. }
 
 expect read_name(" Dr. Ana  Ruiz ") == "Dr. Ana Ruiz"
@@ -39,6 +48,10 @@ const pieces: List<Text> = [
   "one",
   "\u{a0}",
   "\u{feff}",
+  "already",
+  "Already",
+  "!",
+  "Zoë!",
 ]
 
 test "whatever was entered reads back the same once it's written" (lines: List<List<u8>>) {
@@ -65,7 +78,7 @@ const real_names: List<Text> = [
   "Simone Another",
 ]
 
-const stray_words: List<Text> = [
+const strays: List<Text> = [
   "each other", "Each Other", "one another", "ONE ANOTHER", "already", "is", "are", "was", "were",
   "knew", "met", "friend", "friends", "from", "with", "too", "well", "never", "doesnt", "dont",
   "his", "her", "their",
@@ -75,11 +88,11 @@ fn pick(choices: [Text], number: u8) -> Text { choices[number % choices.size] }
 
 type Form = invitation | knows | know_each_other
 
-data Meant { form: Form, first: u8, second: u8, more: List<u8>, says_already: Bool, ending: u8 }
+type Guests = List<u8> where 2 <= it.size <= 5
+data Meant { form: Form, guests: Guests, says_already: Bool, ending: u8 }
+type Lines = List<Meant> where it.size <= 6
 
-fn Meant.names(self) -> List<Text> {
-  ([@first, @second] + @more).map(number => pick(real_names, number))
-}
+fn Meant.names(self) -> List<Text> { @guests.map(number => pick(real_names, number)) }
 
 fn Meant.worded(self, names: [Text]) -> Text {
   already = if @says_already { "already " } else { "" }
@@ -93,7 +106,7 @@ fn Meant.worded(self, names: [Text]) -> Text {
   sentence + pick(["", ".", "!", " !!"], @ending)
 }
 
-test "the list gets just the guests and friendships that were meant" (lines: List<Meant>) {
+test "the list gets just the guests and friendships that were meant" (lines: Lines) {
   var meant = Party()
   for line in lines {
     names = line.names()
@@ -123,12 +136,23 @@ fn phrases_with(stray: Str, name: Str) -> List<Text> {
   ]
 }
 
-test "a stray word in any name refuses the text" (sound: List<Meant>, line: Meant, place: u8) {
-  earlier = sound.map(other => "{other.worded(other.names())}\n").join("")
-  var names = line.names()
-  position = place % names.size
-  for phrase in stray_words.flat_map(stray => phrases_with(stray, names[position])) {
+test "a stray word in any name refuses the text" (
+  sound: Meant,
+  line: Meant,
+  place: u8,
+  setting: u8,
+) {
+  first_line = sound.worded(sound.names())
+  for stray in strays {
+    var names = line.names()
+    position = place % names.size
+    phrase = pick(phrases_with(stray, names[position]), setting)
     names[position] = phrase
-    expect read_party(earlier + line.worded(names)) fails BadLine { .. }
+    text = line.worded(names)
+    expect read_party("{first_line}\n{text}") fails BadLine {
+      number: 2,
+      text,
+      mistake: :not_a_name(phrase),
+    }
   }
 }
