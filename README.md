@@ -74,6 +74,9 @@ These are **only tested**:
   A name can't hold a comma, or a word that the sentences use, such as "and" or "knows".
 - A hyphen parts words, so "Ben-from-work" is refused. An apostrophe inside a word starts no new one,
   so "friend's wife" is refused, and Ra'is isn't.
+- A saved list opens unchanged, even with a name that would be refused, and that guest's card can
+  rename, merge or remove them. Edit as text refuses a line with such a name until it's mended. It reads
+  a saved `Ana already knows Ben!` as Ana and Ben, but only once you've changed some of the text.
 - The circles come from Girvan and Newman's method. Equally short routes share their count, a tie
   goes by the alphabet, and a circle whose members all know one another isn't cut further. The page
   starts at the stage with the highest modularity, which it calls the best fit.

@@ -1,4 +1,4 @@
-import test_tabs { css, wait }
+import test_tabs { BrowserTab, css, wait }
 import ./pages { chain_shown, dot, enter, open_still, open_with, pick_pair, text_of }
 
 with test_tabs
@@ -99,4 +99,42 @@ test "a new list starts with nobody chosen, even if it shares a name with the la
   tab.click("Start your own")
   enter(tab, "Tom knows Ana")
   expect tab.value("First guest") == "" and tab.is_visible("Circles of friends")
+}
+
+// No sentence gives such names now, but a saved list may have them.
+fn open_with_saved_friends(first: Str, second: Str) -> BrowserTab {
+  tab = open_still()
+  template =
+    `{"guests":["Ana","FIRST","SECOND"],"friendships":[{"first":"FIRST","second":"SECOND"}]}`
+  tab.store(:local, "party", template.replace("FIRST", first).replace("SECOND", second))
+  tab.reload()
+  wait(2s)
+  tab
+}
+
+test "a saved phantom is still there, and can be renamed, merged or removed" {
+  tab = open_with_saved_friends("Cleo", "his wife")
+  for (typed, button, guests, tally) in [
+    ("Eve", "Rename", "Ana | Cleo | Eve", "3 guests, 1 friendship"),
+    ("Ana", "Merge", "Ana | Cleo", "2 guests, 1 friendship"),
+    ("his wife", "Remove from the list", "Ana | Cleo", "2 guests, 0 friendships"),
+  ] {
+    expect text_of(tab, ".guest") == "Ana | Cleo | his wife"
+    tab.click(css("#circles .name-tag", text: "his wife"))
+    tab.type("Name", typed)
+    tab.click(button)
+    expect text_of(tab, ".guest") == guests and text_of(tab, ".tally") == tally
+    if tab.is_visible("All guests") { tab.click("All guests") }
+    tab.click("Undo")
+  }
+}
+
+test "saving untouched text keeps the saved names that a sentence would shorten" {
+  set_time_limit(120s)
+  tab = open_with_saved_friends("Ana already", "Ben!")
+  tab.click("List")
+  tab.click("Edit as text")
+  tab.click("Save")
+  expect tab.count(css(".editor")) == 0
+  expect text_of(tab, ".guest") == "Ana | Ana already | Ben!"
 }

@@ -83,6 +83,7 @@ view TextEditor(on.close) {
   var opened_with = guest_list.party
   var text = write_party(guest_list.party)
   var problem = ""
+  live opened_text = write_party(@opened_with)
 
   fn save() {
     edited = read_party(@text) catch line {
@@ -90,7 +91,8 @@ view TextEditor(on.close) {
       return
     }
 
-    guest_list.replace_with(edited)
+    // A saved list may have a name that doesn't read back the same, such as "Ben!".
+    guest_list.replace_with(if @text == @opened_text { @opened_with } else { edited })
     on.close()
   }
 
@@ -98,7 +100,7 @@ view TextEditor(on.close) {
   <dialog.AlertDialog
     class="editor"
     aria-label="Edit the list as text"
-    on.close={if @text == write_party(@opened_with) { on.close() }}
+    on.close={if @text == @opened_text { on.close() }}
   >
     <form on.submit={save()}>
       <h2>"The whole list"</h2>
