@@ -57,3 +57,11 @@ test "one line that would invent a guest stops them all, whether pasted or edite
   tab.click("Cancel")
   expect text_of(tab, ".tally") == "0 guests, 0 friendships"
 }
+
+test "the preview names all ten newcomers before any is added" {
+  tab = open_with("")
+  names = "Ana, Ben, Cleo, Dev, Eve, Finn, Gia, Hal, Ida and Joe"
+  tab.type("Who knows whom?", "{names} know each other")
+  expect text_of(tab, "#sentence-hint") == "Adds 45 friendships, and invites {names}."
+  expect text_of(tab, ".tally") == "0 guests, 0 friendships"
+}
