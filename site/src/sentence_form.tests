@@ -1,4 +1,4 @@
-import test_tabs { wait }
+import test_tabs { css, wait }
 import ./pages { chain_shown, enter, open_with, pick_pair, text_of }
 
 with test_tabs
@@ -64,4 +64,22 @@ test "the preview names all ten newcomers before any is added" {
   tab.type("Who knows whom?", "{names} know each other")
   expect text_of(tab, "#sentence-hint") == "Adds 45 friendships, and invites {names}."
   expect text_of(tab, ".tally") == "0 guests, 0 friendships"
+}
+
+test "a preview of 300 newcomers fits in the window with Add, even on a phone" {
+  set_time_limit(120s)
+  tab = open_with("")
+  names = List.filled_by(300, number => "Guest Number {number.zero_pad(3)}")
+  tab.paste("Who knows whom?", names.join("\n"))
+  expect text_of(tab, "#sentence-hint") == "Invites {names[..299].join(", ")} and {names[299]}."
+  for (width, height) in [(1280, 720), (360, 740)] {
+    tab.resize(width, height)
+    preview = tab.bounding_box(css("#sentence-hint"))
+    expect preview.y + preview.height - tab.bounding_box("Add").y < F64(height)
+    expect not tab.overflows_horizontally(css("html"))
+  }
+
+  // The keyboard has to reach it to scroll it.
+  tab.press_in("Add", "tab")
+  expect tab.is_focused(css("#sentence-hint"))
 }

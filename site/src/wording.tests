@@ -1,0 +1,11 @@
+test "the preview names just the newcomers, however many" (invited: u8, new: u8) {
+  var before = Party()
+  for number in 0..invited % 10 { _ = before.invite("Old{number}") }
+  newcomers = List.filled_by(new, number => "New{number.zero_pad(3)}")
+  var after = copy before
+  for name in newcomers { _ = after.invite(name) }
+
+  words = describe_additions(before, after).replace(",", "").replace(".", "").words().list()
+  named = words.filter(word => word.starts_with("New") or word.starts_with("Old"))
+  expect named.join(" ") == newcomers.join(" ")
+}
