@@ -31,7 +31,8 @@ difference, but a capital does, so Mai Her and Anna Friend are welcome. The refu
 name and keeps your text, and none of its lines is added. Edit as text and renaming follow the same rule.
 
 The page understands no more English than that. `Ana likes Ben` or `Ben From Work` still invites one
-guest of that name, so read the preview before you add.
+guest of that name, so read the preview before you add. It names every newcomer, and scrolls if there
+are many.
 
 - **Rest the pointer on one guest and then on another** to light a chain of introductions. You can
   also tap them, or pick their names under the picture. Escape clears it.

@@ -43,7 +43,13 @@ pub view SentenceForm() {
       ></textarea>
       <button class="primary">"Add"</button>
     </div>
-    <p id="sentence-hint" role="status" class.refused={@was_refused}>
+    // A long preview scrolls, so the keyboard has to be able to reach it.
+    <p
+      id="sentence-hint"
+      role="status"
+      tabindex={if @draft.is_blank() { -1 } else { 0 }}
+      class.refused={@was_refused}
+    >
       match @reading {
         _ if @draft.is_blank() => "For a group: “Ana, Ben and Cleo know each other”."
         :understood(next) => "{describe_additions(guest_list.party, next)}"

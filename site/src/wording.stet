@@ -31,17 +31,10 @@ pub fn describe_absence(name: Str, absence: Absence) -> Text {
   "Without {name}, {drift} away from {others}{groups}."
 }
 
-const most_names_listed = 8
-
 // The newcomers are named, so that a misspelling is noticed before it becomes a guest.
 pub fn describe_additions(before: Party, after: Party) -> Text {
   newcomers = after.names().filter(name => not before.has(name))
-  invited = if newcomers.size > most_names_listed {
-    "{newcomers.size} guests"
-  } else {
-    listed(newcomers)
-  }
-
+  invited = listed(newcomers)
   added = after.friendship_count() - before.friendship_count()
   friendships = added.with_noun("friendship", "friendships")
   match (added, newcomers.size) {
