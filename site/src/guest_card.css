@@ -10,3 +10,4 @@ h2 { font-size: 1.8rem; font-weight: 400; overflow-wrap: anywhere }
 label { font-weight: 600 }
 .entry { display: flex; gap: 0.5rem }
 .entry input { flex: 1; min-width: 0 }
+small { overflow-wrap: anywhere }
