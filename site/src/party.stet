@@ -29,8 +29,18 @@ pub fn Party.are_friends(self, a: Str, b: Str) -> Bool {
   a != b and @friendships.has(between(a, b))
 }
 
+pub spec fn lists_each_guest_once(party: Party, names: [Text]) -> Bool {
+  names.size == party.guest_count()
+    and (every name: Text { names.has(name) == party.has(name) })
+    and every later in 0..names.size {
+      every earlier in 0..later { names[earlier] != names[later] }
+    }
+}
+
 // The names are sorted, so nothing that's worked out depends on the order they were typed in.
 pub fn Party.names(self) -> List<Text> {
+  claim lists_each_guest_once(self, result)
+
   var names = List<Text>()
   for name in @guests { names.push(name) }
   names.sorted_by(name => (unicode.name_key(name), name))
