@@ -93,6 +93,26 @@ test "a saved list that can't be read is reported" {
   expect text_of(tab, ".sample").starts_with("Your saved list couldn’t be read.")
 }
 
+test "a saved friendship with someone who isn't invited never becomes a real one" {
+  tab = open_still()
+  damaged = `{"guests":["Ana"],"friendships":[{"first":"Ana","second":"Ben"}]}`
+  tab.store(:local, "party", damaged)
+  tab.reload()
+  expect text_of(tab, ".sample").starts_with("Your saved list couldn’t be read.")
+
+  tab.click("Start your own")
+  enter(tab, "Ana, Ben")
+  expect text_of(tab, ".tally") == "2 guests, 0 friendships"
+  expect tab.stored(:local, "party.unread") == damaged
+}
+
+// The last two come in one order as UTF-8, and in the other as JavaScript's UTF-16.
+test "a list with names from all over Unicode is there after a reload" {
+  tab = open_with("ana, Zoë, 美咲, ﾕｷ and 𠮷田 know each other")
+  tab.reload()
+  expect text_of(tab, ".tally") == "5 guests, 10 friendships"
+}
+
 test "a new list starts with nobody chosen, even if it shares a name with the last" {
   tab = open_still()
   tab.click(dot("Tom"))

@@ -11,9 +11,15 @@ fn between(a: Str, b: Str) -> Friendship {
 }
 
 pub type Party { guests: Set<Text>, friendships: Set<Friendship> }
+  // A friendship joins two different guests. A saved list is tested against this as it's read.
+  claim every pair in @friendships {
+    pair.first < pair.second and @guests.has(pair.first) and @guests.has(pair.second)
+  }
+
 pub Party is Json
 
 pub fn Party.new() -> Party {
+  claim every name: Text { not result.has(name) }
   claim every a: Text, b: Text { not result.are_friends(a, b) }
 
   Party { guests: Set(), friendships: Set() }
@@ -26,6 +32,8 @@ pub fn Party.guest_count(self) -> Size { @guests.size }
 pub fn Party.friendship_count(self) -> Size { @friendships.size }
 
 pub fn Party.are_friends(self, a: Str, b: Str) -> Bool {
+  claim if result { @has(a) and @has(b) }
+
   a != b and @friendships.has(between(a, b))
 }
 

@@ -38,3 +38,16 @@ test "renaming a guest to another's name merges the two" {
   expect party.friends_of("Ben") == ["Ana", "Cleo"]
   expect party.friendship_count() == 2
 }
+
+fn saved_with(first: Str, second: Str) -> Party? {
+  template = `{"guests":["Ana","Ben"],"friendships":[{"first":"FIRST","second":"SECOND"}]}`
+  json.try_decode<Party>(template.replace("FIRST", first).replace("SECOND", second))
+}
+
+test "a saved friendship has to join two different guests, in order" {
+  expect saved_with("Ana", "Ben") == party_of([("Ana", "Ben")])
+  expect saved_with("Ana", "Cleo") is none
+  expect saved_with("Abe", "Ben") is none
+  expect saved_with("Ana", "Ana") is none
+  expect saved_with("Ben", "Ana") is none
+}
