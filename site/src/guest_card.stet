@@ -82,9 +82,9 @@ view Rename(name: Str) {
   fn rename() {
     wanted = copy (@new_name else return)
     var next = copy guest_list.party
-    next.rename(name, wanted)
+    renamed = next.rename(name, wanted)
     guest_list.replace_with(next)
-    pointing.open_card(next.spelling(wanted))
+    pointing.open_card(renamed)
   }
 
   <form class="labeled" on.submit={rename()}>

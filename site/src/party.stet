@@ -54,8 +54,13 @@ pub fn Party.names(self) -> List<Text> {
   names.sorted_by(name => (unicode.name_key(name), name))
 }
 
+pub spec fn is_same_name(a: Str, b: Str) -> Bool { unicode.name_key(a) == unicode.name_key(b) }
+
 // How the list spells this name, so that "ana" is the Ana who's already on it.
 pub fn Party.spelling(self, typed: Str) -> Text {
+  claim result == typed or (not @has(typed) and @has(result) and is_same_name(result, typed))
+  claim @has(result) or every name in @guests { not is_same_name(name, typed) }
+
   if @has(typed) { return typed }
   key = unicode.name_key(typed)
   for name in @guests {
@@ -67,7 +72,8 @@ pub fn Party.spelling(self, typed: Str) -> Text {
 
 // Adds a guest who isn't on the list yet, and returns the name as the list spells it.
 pub fn Party.invite(edit self, typed: Str) -> Text {
-  claim @has(result)
+  claim @has(result) and result == (old self).spelling(typed)
+  claim every x: Text { @has(x) == ((old self).has(x) or x == result) }
   claim identical(@friendships, old @friendships)
 
   name = @spelling(typed)
@@ -81,6 +87,7 @@ spec fn is_same_pair(a: Str, b: Str, x: Str, y: Str) -> Bool {
 
 // Does nothing unless these are two different guests.
 pub fn Party.befriend(edit self, a: Str, b: Str) {
+  claim identical(@guests, old @guests)
   claim if a != b and @has(a) and @has(b) { @are_friends(a, b) }
   claim every x: Text, y: Text {
     is_same_pair(a, b, x, y) or @are_friends(x, y) == (old self).are_friends(x, y)
@@ -89,7 +96,34 @@ pub fn Party.befriend(edit self, a: Str, b: Str) {
   if a != b and @has(a) and @has(b) { @friendships.add(between(a, b)) }
 }
 
+fn Party.befriend_all(edit self, name: Str, friends: [Text]) {
+  claim identical(@guests, old @guests)
+  claim has_gained(old self, self, name, friends)
+
+  for done, friend in friends {
+    invariant identical(@guests, old @guests)
+    invariant has_gained(old self, self, name, friends[..done])
+
+    @befriend(name, friend)
+  }
+}
+
+// One of these two different guests has the name, and the other is among the friends.
+spec fn joins(party: Party, name: Str, friends: [Text], x: Text, y: Text) -> Bool {
+  x != y
+    and party.has(x)
+    and party.has(y)
+    and ((x == name and friends.has(y)) or (y == name and friends.has(x)))
+}
+
+spec fn has_gained(before: Party, after: Party, name: Str, friends: [Text]) -> Bool {
+  every x: Text, y: Text {
+    after.are_friends(x, y) == (before.are_friends(x, y) or joins(before, name, friends, x, y))
+  }
+}
+
 pub fn Party.unfriend(edit self, a: Str, b: Str) {
+  claim identical(@guests, old @guests)
   claim every x: Text, y: Text {
     @are_friends(x, y) == ((old self).are_friends(x, y) and not is_same_pair(a, b, x, y))
   }
@@ -98,7 +132,7 @@ pub fn Party.unfriend(edit self, a: Str, b: Str) {
 }
 
 pub fn Party.remove(edit self, name: Str) {
-  claim not @has(name)
+  claim every x: Text { @has(x) == ((old self).has(x) and x != name) }
   claim every x: Text, y: Text {
     @are_friends(x, y) == ((old self).are_friends(x, y) and x != name and y != name)
   }
@@ -108,14 +142,40 @@ pub fn Party.remove(edit self, name: Str) {
 }
 
 pub fn Party.friends_of(self, name: Str) -> List<Text> {
+  claim every other: Text { result.has(other) == @are_friends(name, other) }
+
   @names().filter(other => @are_friends(name, other))
 }
 
 // If another guest has the new name, the two become one, which is how a misspelling is mended.
-pub fn Party.rename(edit self, name: Str, typed: Str) {
-  if not @has(name) { return }
+// Returns the name that the guest now goes by.
+pub fn Party.rename(edit self, name: Str, typed: Str) -> Text {
+  spec before = old self
+  claim if not before.has(name) { identical(self, before) }
+
+  // They take the name that was typed, unless another guest has it already.
+  claim if before.has(name) and result != typed {
+    result != name and before.has(result) and is_same_name(result, typed)
+  }
+
+  claim if before.has(name) {
+    every x: Text { @has(x) == (x == result or (before.has(x) and x != name)) }
+  }
+
+  // Their friendships go with them, and no other is made or lost.
+  claim every x: Text, y: Text {
+    if x != y and @has(x) and @has(y) {
+      @are_friends(x, y)
+        == (before.are_friends(x, y)
+          or (x == result and before.are_friends(name, y))
+          or (y == result and before.are_friends(name, x)))
+    }
+  }
+
+  if not @has(name) { return name }
   friends = @friends_of(name)
   @remove(name)
   new_name = @invite(typed)
-  for friend in friends { @befriend(new_name, friend) }
+  @befriend_all(new_name, friends)
+  new_name
 }

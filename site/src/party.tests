@@ -27,13 +27,13 @@ test "a guest who's removed and invited again has no friends left over" {
 
 test "a renamed guest keeps their friends" {
   var party = party_of([("Ana", "ben")])
-  party.rename("ben", "Ben")
+  expect party.rename("ben", "Ben") == "Ben"
   expect party.friends_of("Ana") == ["Ben"]
 }
 
 test "renaming a guest to another's name merges the two" {
   var party = party_of([("Ana", "Bem"), ("Ben", "Cleo"), ("Bem", "Ben")])
-  party.rename("Bem", "ben")
+  expect party.rename("Bem", "ben") == "Ben"
   expect party.names() == ["Ana", "Ben", "Cleo"]
   expect party.friends_of("Ben") == ["Ana", "Cleo"]
   expect party.friendship_count() == 2
