@@ -54,8 +54,7 @@ view Friends(name: Str) {
 
   fn set_friends(chosen: [Option]) {
     var next = copy guest_list.party
-    for friend in @friends { next.unfriend(name, friend) }
-    for friend in chosen { next.befriend(name, friend.value) }
+    next.set_friends(name, chosen.map(option => option.value))
     guest_list.replace_with(next)
   }
 

@@ -25,6 +25,12 @@ test "a guest who's removed and invited again has no friends left over" {
   expect party.friendship_count() == 1
 }
 
+test "setting a guest's friends replaces theirs alone, and invites nobody" {
+  var party = party_of([("Ana", "Ben"), ("Ben", "Cleo")])
+  party.set_friends("Ana", ["Cleo", "Ana", "Dev"])
+  expect party == party_of([("Ana", "Cleo"), ("Ben", "Cleo")])
+}
+
 test "a renamed guest keeps their friends" {
   var party = party_of([("Ana", "ben")])
   expect party.rename("ben", "Ben") == "Ben"
