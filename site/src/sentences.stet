@@ -6,7 +6,7 @@
 //
 // The last one only invites them, so that pasting a plain guest list never invents a friendship.
 import unicode
-import ./party { Party }
+import ./party { Party, is_same_name }
 import ./stray_words { has_stray_words }
 
 pub type Mistake =
@@ -33,7 +33,9 @@ pub fn Mistake.advice(self) -> Text {
   }
 }
 
-pub data Sentence { names: List<Text>, friendships: List<(Text, Text)> = [] }
+pub type Sentence { names: List<Text>, friendships: List<(Text, Text)> = [] }
+  // Everyone whom it links is also invited.
+  claim every pair in @friendships { @names.has(pair.0) and @names.has(pair.1) }
 
 type Word = verb | separator | negation | part_of_name
 
@@ -146,9 +148,100 @@ pub fn advice_on_name(text: Str) -> Text {
   "Type one name, with no comma, “and” or “knows” in it."
 }
 
+// The sentence says that these two know each other, though it may spell them in another case.
+spec fn Sentence.links(self, x: Text, y: Text) -> Bool {
+  any pair in @friendships {
+    (is_same_name(x, pair.0) and is_same_name(y, pair.1))
+      or (is_same_name(x, pair.1) and is_same_name(y, pair.0))
+  }
+}
+
+spec fn is_invited(party: Party, name: Text) -> Bool {
+  any x: Text { party.has(x) and is_same_name(x, name) }
+}
+
+spec fn are_linked(party: Party, a: Text, b: Text) -> Bool {
+  is_same_name(a, b) or any x: Text, y: Text {
+    party.are_friends(x, y) and is_same_name(x, a) and is_same_name(y, b)
+  }
+}
+
+spec fn Sentence.is_true_of(self, party: Party) -> Bool {
+  (every name in @names { is_invited(party, name) })
+    and every pair in @friendships { are_linked(party, pair.0, pair.1) }
+}
+
+spec fn loses_nothing(before: Party, after: Party) -> Bool {
+  (every x: Text {
+    if before.has(x) { after.has(x) }
+  })
+    and every x: Text, y: Text {
+      if before.are_friends(x, y) { after.are_friends(x, y) }
+    }
+}
+
+// The party gains all that the sentence says, and nothing else.
 pub fn Sentence.add_to(self, edit party: Party) {
-  for name in @names { _ = party.invite(name) }
-  for (a, b) in @friendships { party.befriend(party.spelling(a), party.spelling(b)) }
+  claim @is_true_of(party) and loses_nothing(old party, party)
+  claim every x: Text {
+    if party.has(x) { (old party).has(x) or @names.has(x) }
+  }
+
+  claim every x: Text, y: Text {
+    if party.are_friends(x, y) { (old party).are_friends(x, y) or @links(x, y) }
+  }
+
+  @invite_to(edit party)
+  @befriend_in(edit party)
+}
+
+fn Sentence.invite_to(self, edit party: Party) {
+  claim every name in @names { is_invited(party, name) }
+  claim every x: Text {
+    if (old party).has(x) { party.has(x) }
+  }
+
+  claim every x: Text {
+    if party.has(x) { (old party).has(x) or @names.has(x) }
+  }
+
+  claim every x: Text, y: Text { party.are_friends(x, y) == (old party).are_friends(x, y) }
+
+  for done, name in @names {
+    invariant every i in 0..done { is_invited(party, @names[i]) }
+    invariant every x: Text {
+      if (old party).has(x) { party.has(x) }
+    }
+
+    invariant every x: Text {
+      if party.has(x) { (old party).has(x) or @names.has(x) }
+    }
+
+    invariant every x: Text, y: Text { party.are_friends(x, y) == (old party).are_friends(x, y) }
+
+    _ = party.invite(name)
+  }
+}
+
+fn Sentence.befriend_in(self, edit party: Party) {
+  proved require every name in @names { is_invited(party, name) }
+  claim every pair in @friendships { are_linked(party, pair.0, pair.1) }
+  claim every x: Text { party.has(x) == (old party).has(x) }
+  claim loses_nothing(old party, party)
+  claim every x: Text, y: Text {
+    if party.are_friends(x, y) { (old party).are_friends(x, y) or @links(x, y) }
+  }
+
+  for done, (a, b) in @friendships {
+    invariant every i in 0..done { are_linked(party, @friendships[i].0, @friendships[i].1) }
+    invariant every x: Text { party.has(x) == (old party).has(x) }
+    invariant loses_nothing(old party, party)
+    invariant every x: Text, y: Text {
+      if party.are_friends(x, y) { (old party).are_friends(x, y) or @links(x, y) }
+    }
+
+    party.befriend(party.spelling(a), party.spelling(b))
+  }
 }
 
 pub data BadLine { number: Size, text: Text, mistake: Mistake }
