@@ -93,6 +93,11 @@ fn names_in(words: [Text]) -> List<Text> {
 }
 
 pub fn read_sentence(line: Str) -> Sentence {
+  // A plain guest list never invents a friendship.
+  claim if succeeds and not result.friendships.is_empty() {
+    any word in words_of(line) { is_word(word, :verb) }
+  }
+
   words = words_of(line)
   if words.any(word => is_word(word, :negation)) { fail Mistake.negative }
   if words.count(word => is_word(word, :verb)) > 1 { fail Mistake.two_verbs }
@@ -115,16 +120,37 @@ pub fn read_sentence(line: Str) -> Sentence {
 }
 
 fn all_acquainted(names: [Text]) -> Sentence {
+  claim succeeds == (names.size >= 2)
+  claim if succeeds {
+    result.names == names and every later in 0..names.size {
+      every earlier in 0..later { result.friendships.has((names[earlier], names[later])) }
+    }
+  }
+
   if names.size < 2 { fail Mistake.too_few }
   var friendships = List<(Text, Text)>()
   for position, name in names {
-    for other in names[position + 1..] { friendships.push((name, other)) }
+    invariant every pair in friendships { names.has(pair.0) and names.has(pair.1) }
+    invariant every i in 0..position {
+      every j in i + 1..names.size { friendships.has((names[i], names[j])) }
+    }
+
+    friendships.append(names[position + 1..].map(other => (name, other)))
   }
 
   Sentence { names, friendships }
 }
 
 fn acquainted_with(subjects: [Text], friends: [Text]) -> Sentence {
+  claim succeeds == (friends.size > 0)
+
+  // "Ana knows Ben and Cleo" says nothing about whether Ben knows Cleo.
+  claim if succeeds {
+    result.names == subjects + friends and every a: Text, b: Text {
+      result.friendships.has((a, b)) == (subjects.has(a) and friends.has(b))
+    }
+  }
+
   if friends.is_empty() { fail Mistake.no_friend }
   friendships = subjects.flat_map(subject => friends.map(friend => (subject, friend)))
   Sentence { names: subjects + friends, friendships }
@@ -246,10 +272,55 @@ fn Sentence.befriend_in(self, edit party: Party) {
 
 pub data BadLine { number: Size, text: Text, mistake: Mistake }
 
+spec fn line_names(line: Str, x: Text) -> Bool {
+  if read_sentence(line) returns sentence { sentence.names.has(x) } else { false }
+}
+
+spec fn line_links(line: Str, x: Text, y: Text) -> Bool {
+  if read_sentence(line) returns sentence { sentence.links(x, y) } else { false }
+}
+
+spec fn is_understood(line: Str) -> Bool {
+  unicode.trim(line).is_empty() or read_sentence(line) succeeds
+}
+
+spec fn is_taken_in(line: Str, party: Party) -> Bool {
+  unicode.trim(line).is_empty()
+    or if read_sentence(line) returns sentence { sentence.is_true_of(party) } else { false }
+}
+
+spec fn invents_nothing(lines: [Str], before: Party, after: Party) -> Bool {
+  guests_were_named = every x: Text {
+    if after.has(x) {
+      before.has(x) or any line in lines { line_names(line, x) }
+    }
+  }
+
+  guests_were_named and every x: Text, y: Text {
+    if after.are_friends(x, y) {
+      before.are_friends(x, y) or any line in lines { line_links(line, x, y) }
+    }
+  }
+}
+
 // Reads a whole list, which has a sentence on each line.
 pub fn read_party(text: Str, take onto: Party = Party()) -> Party {
+  spec lines = text.lines()
+  claim if fails {
+    any line in lines { not is_understood(line) }
+  }
+
+  claim if succeeds {
+    loses_nothing(old onto, result)
+      and invents_nothing(lines, old onto, result)
+      and every line in lines { is_taken_in(line, result) }
+  }
+
   var party = onto
   for position, line in text.lines() {
+    invariant loses_nothing(old onto, party) and invents_nothing(lines, old onto, party)
+    invariant every i in 0..position { is_taken_in(lines[i], party) }
+
     if unicode.trim(line).is_empty() { continue }
     sentence = read_sentence(line) catch mistake {
       fail BadLine { number: position + 1, text: line, mistake }
