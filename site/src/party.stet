@@ -56,6 +56,11 @@ pub fn Party.names(self) -> List<Text> {
 
 pub spec fn is_same_name(a: Str, b: Str) -> Bool { unicode.name_key(a) == unicode.name_key(b) }
 
+// This isn't a claim of the type, since a list has to stay readable if Unicode's cases change.
+pub spec fn Party.has_no_doubles(self) -> Bool {
+  every x: Text, y: Text { if @has(x) and @has(y) and is_same_name(x, y) { x == y } }
+}
+
 // How the list spells this name, so that "ana" is the Ana who's already on it.
 pub fn Party.spelling(self, typed: Str) -> Text {
   claim result == typed or (not @has(typed) and @has(result) and is_same_name(result, typed))
@@ -74,6 +79,7 @@ pub fn Party.spelling(self, typed: Str) -> Text {
 pub fn Party.invite(edit self, typed: Str) -> Text {
   claim @has(result) and result == (old self).spelling(typed)
   claim every x: Text { @has(x) == ((old self).has(x) or x == result) }
+  claim if (old self).has_no_doubles() { @has_no_doubles() }
   claim identical(@friendships, old @friendships)
 
   name = @spelling(typed)
@@ -171,6 +177,7 @@ pub fn Party.set_friends(edit self, name: Str, friends: [Text]) {
 pub fn Party.rename(edit self, name: Str, typed: Str) -> Text {
   spec before = old self
   claim if not before.has(name) { identical(self, before) }
+  claim if before.has_no_doubles() { @has_no_doubles() }
 
   // They take the name that was typed, unless another guest has it already.
   claim if before.has(name) and result != typed {

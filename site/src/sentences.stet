@@ -209,6 +209,7 @@ spec fn loses_nothing(before: Party, after: Party) -> Bool {
 // The party gains all that the sentence says, and nothing else.
 pub fn Sentence.add_to(self, edit party: Party) {
   claim @is_true_of(party) and loses_nothing(old party, party)
+  claim if (old party).has_no_doubles() { party.has_no_doubles() }
   claim every x: Text {
     if party.has(x) { (old party).has(x) or @names.has(x) }
   }
@@ -223,6 +224,7 @@ pub fn Sentence.add_to(self, edit party: Party) {
 
 fn Sentence.invite_to(self, edit party: Party) {
   claim every name in @names { is_invited(party, name) }
+  claim if (old party).has_no_doubles() { party.has_no_doubles() }
   claim every x: Text {
     if (old party).has(x) { party.has(x) }
   }
@@ -235,6 +237,7 @@ fn Sentence.invite_to(self, edit party: Party) {
 
   for done, name in @names {
     invariant every i in 0..done { is_invited(party, @names[i]) }
+    invariant if (old party).has_no_doubles() { party.has_no_doubles() }
     invariant every x: Text {
       if (old party).has(x) { party.has(x) }
     }
@@ -310,6 +313,8 @@ pub fn read_party(text: Str, take onto: Party = Party()) -> Party {
     any line in lines { not is_understood(line) }
   }
 
+  claim if succeeds and (old onto).has_no_doubles() { result.has_no_doubles() }
+
   claim if succeeds {
     loses_nothing(old onto, result)
       and invents_nothing(lines, old onto, result)
@@ -320,6 +325,7 @@ pub fn read_party(text: Str, take onto: Party = Party()) -> Party {
   for position, line in text.lines() {
     invariant loses_nothing(old onto, party) and invents_nothing(lines, old onto, party)
     invariant every i in 0..position { is_taken_in(lines[i], party) }
+    invariant if (old onto).has_no_doubles() { party.has_no_doubles() }
 
     if unicode.trim(line).is_empty() { continue }
     sentence = read_sentence(line) catch mistake {
