@@ -12,7 +12,7 @@ pub data Stage { cuts_made: Size, circles: Partition, fit: Int }
 
 // A large party takes seconds, so this makes one cut at a time and the page can draw in between.
 pub type Cutting {
-  whole: Web,
+  pub readonly whole: Web,
   remaining: Web,
   // Each circle's busiest link. A cut changes no other circle's routes, so theirs are kept.
   busiest: List<Cut?>,
@@ -56,8 +56,11 @@ pub fn Cutting.cut_once(edit self) -> Bool {
   true
 }
 
-pub fn Cutting.finished(web: Web) -> Cutting {
-  var cutting = Cutting(web)
+// Makes whatever cuts are left.
+pub fn Cutting.finished(take self) -> Cutting {
+  claim result.whole == old @whole
+
+  var cutting = self
   while cutting.cut_once() {}
   cutting
 }

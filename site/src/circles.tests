@@ -1,7 +1,7 @@
 import ./models { OneOfFew, all_traffic, few, web_of }
 
 fn best_circles(web: Web) -> List<List<Guest>> {
-  cutting = Cutting.finished(web)
+  cutting = Cutting(web).finished()
   cutting.stages[cutting.best_stage()].circles.groups
 }
 
@@ -14,7 +14,7 @@ expect best_circles(web_of(4, [(0, 1), (1, 2), (2, 3), (3, 0)])) == [[0, 1, 2, 3
 
 test "two triangles part at the link between them, and are cut no further" {
   web = web_of(6, [(0, 1), (1, 2), (2, 0), (2, 3), (3, 4), (4, 5), (5, 3)])
-  cutting = Cutting.finished(web)
+  cutting = Cutting(web).finished()
   expect cutting.cuts == [Cut { link: Link { a: 2, b: 3 }, routes: 9.0 }]
   expect cutting.stages.map(stage => stage.fit) == [0, 2 * (6 * 14 - 7 * 7)]
   expect best_circles(web) == [[0, 1, 2], [3, 4, 5]]
@@ -22,7 +22,7 @@ test "two triangles part at the link between them, and are cut no further" {
 
 test "each cut is the busiest, and the circles are the pieces" (pairs: List<(OneOfFew, OneOfFew)>) {
   whole = web_of(few, pairs)
-  cutting = Cutting.finished(whole)
+  cutting = Cutting(whole).finished()
   var remaining = copy whole
   for made, cut in cutting.cuts {
     traffic = all_traffic(remaining)

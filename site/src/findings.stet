@@ -1,15 +1,17 @@
 // What has been worked out about the party, and which of it is on show.
-import ./circles { Cutting }
 import ./clusters { Cluster, clusters_of }
-import ./gathering { Gathering }
+import ./gathering { Gathering, Inquiry }
 import ./guest_list
 import ./party { Party }
-import ./web { Link, Web }
+import ./web { Link }
 
 // This is replaced whole, so while a large party is being cut it's still about the one before. The
 // page's other vars therefore know guests by name, and never by position.
 pub var found = Gathering.of(Party())
 pub var is_working = false
+
+// Unless the page says that it's working, what it shows is about the list as it is now.
+tested claim @is_working or @found.party == guest_list.party
 
 // With more friendships than this, the wait is long enough to notice.
 const many_friendships = 400
@@ -18,17 +20,15 @@ task find_circles {
   restart on guest_list.party
 
   if guest_list.party.friendship_count() > many_friendships { await let_page_draw() }
-  names = guest_list.party.names()
-  friendships = Web(guest_list.party, names)
-  var cutting = Cutting(friendships), last_pause = Clock.monotonic()
-  while cutting.cut_once() {
+  var inquiry = Inquiry(guest_list.party), last_pause = Clock.monotonic()
+  while inquiry.cut_once() {
     if Clock.monotonic() - last_pause > 40ms {
       await let_page_draw()
       last_pause = Clock.monotonic()
     }
   }
 
-  @found = Gathering(names, friendships, cutting)
+  @found = inquiry.finished()
   @is_working = false
   show_best()
   if @lifted is none { put_back() }

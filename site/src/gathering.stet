@@ -2,34 +2,62 @@
 import ./circles { Cutting }
 import ./indispensable { is_indispensable, separates }
 import ./partition { Partition, islands_of }
-import ./party { Party }
+import ./party { Party, lists_each_guest_once }
 import ./traffic { routes_by_link }
 import ./web { Guest, Link, Web, everyone }
 
 pub type Gathering {
+  pub readonly party: Party,
   pub readonly names: List<Text>,
   pub readonly web: Web,
   pub readonly cutting: Cutting,
   pub readonly indispensable: List<Guest>,
 }
+  // The names, the web and the circles are all of this one party.
+  claim lists_each_guest_once(@party, @names) and @web.is_of(@party, @names)
+  claim @cutting.whole == @web
   // Just those guests are marked whose removal would disconnect two others.
   claim every guest in 0..@web.size() {
     @indispensable.has(guest) == any a: Guest, b: Guest { separates(@web, guest, a, b) }
   }
+  claim every guest in @indispensable { guest < @names.size }
 
-pub fn Gathering.new(take names: List<Text>, take web: Web, take cutting: Cutting) -> Gathering {
+// A party that's still being cut. Every Gathering is made from one of these.
+pub type Inquiry { party: Party, names: List<Text>, cutting: Cutting }
+  claim lists_each_guest_once(@party, @names) and @cutting.whole.is_of(@party, @names)
+
+pub fn Inquiry.new(party: Party) -> Inquiry {
+  claim identical(result.party, party)
+
+  names = party.names()
+  Inquiry { party, names, cutting: Cutting(Web(party, names)) }
+}
+
+// Returns false if there's nothing left to cut.
+pub fn Inquiry.cut_once(edit self) -> Bool {
+  claim identical(@party, old @party)
+
+  @cutting.cut_once()
+}
+
+pub fn Inquiry.finished(take self) -> Gathering {
+  claim identical(result.party, old @party)
+
+  Inquiry { party, names, cutting } = take self
+  web = cutting.whole
   indispensable = everyone(web.size()).filter(guest => is_indispensable(web, guest))
-  Gathering { names, web, cutting, indispensable }
+  Gathering { party, names, web, cutting: cutting.finished(), indispensable }
 }
 
 // Does all the cutting in one go, so it's for small parties.
-pub fn Gathering.of(party: Party) -> Gathering {
-  names = party.names()
-  web = Web(party, names)
-  Gathering(names, web, Cutting.finished(web))
-}
+pub fn Gathering.of(party: Party) -> Gathering { Inquiry(party).finished() }
 
-pub fn Gathering.find(self, name: Str?) -> Guest? { @names.find(try name) }
+pub fn Gathering.find(self, name: Str?) -> Guest? {
+  claim (result is not none) == (name is some(known) and @party.has(known))
+  claim if result is some(guest) { guest < @names.size and name == @names[guest] }
+
+  @names.find(try name)
+}
 
 pub fn Gathering.names_of(self, guests: [Guest]) -> List<Text> {
   guests.map(guest => @names[guest])

@@ -58,7 +58,9 @@ pub spec fn is_same_name(a: Str, b: Str) -> Bool { unicode.name_key(a) == unicod
 
 // This isn't a claim of the type, since a list has to stay readable if Unicode's cases change.
 pub spec fn Party.has_no_doubles(self) -> Bool {
-  every x: Text, y: Text { if @has(x) and @has(y) and is_same_name(x, y) { x == y } }
+  every x: Text, y: Text {
+    if @has(x) and @has(y) and is_same_name(x, y) { x == y }
+  }
 }
 
 // How the list spells this name, so that "ana" is the Ana who's already on it.

@@ -16,11 +16,14 @@ pub type Web { pub readonly friends: List<List<Guest>> }
 
 pub fn everyone(count: Size) -> List<Guest> { List.filled_by(count, guest => guest) }
 
-pub fn Web.new(party: Party, names: [Text]) -> Web {
-  claim result.size() == names.size
-  claim every a in 0..names.size {
-    every b in 0..names.size { result.knows(a, b) == party.are_friends(names[a], names[b]) }
+pub spec fn Web.is_of(self, party: Party, names: [Text]) -> Bool {
+  @size() == names.size and every a in 0..names.size {
+    every b in 0..names.size { @knows(a, b) == party.are_friends(names[a], names[b]) }
   }
+}
+
+pub fn Web.new(party: Party, names: [Text]) -> Web {
+  claim result.is_of(party, names)
 
   guests = everyone(names.size)
   Web { friends: guests.map(a => guests.filter(b => party.are_friends(names[a], names[b]))) }
