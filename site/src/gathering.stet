@@ -1,10 +1,13 @@
 // All that's worked out once for a party: its circles, and who holds them together.
+import ./chains { Route, are_connected, is_chain }
 import ./circles { Cutting }
 import ./indispensable { is_indispensable, separates }
 import ./partition { Partition, islands_of }
 import ./party { Party, lists_each_guest_once }
 import ./traffic { routes_by_link }
 import ./web { Guest, Link, Web, everyone }
+
+part proofs/gathering
 
 pub type Gathering {
   pub readonly party: Party,
@@ -96,12 +99,69 @@ pub fn Gathering.bridges(self, circles: Partition) -> List<Guest> {
 // is said to stay, and any others drift from it, largest first.
 pub data Absence { guest: Guest, staying: List<Guest>, drifting: List<List<Guest>> }
 
+spec fn Absence.groups(self) -> [List<Guest>] {
+  if @staying.is_empty() { [] } else { [@staying] + @drifting }
+}
+
+// These all keep in touch with one another, and with nobody else. None is listed twice.
+spec fn is_island(web: Web, members: [Guest]) -> Bool {
+  (every i in 1..members.size { members[i - 1] < members[i] }) and every a in members {
+    a < web.size() and every b in 0..web.size() { members.has(b) == are_connected(web, a, b) }
+  }
+}
+
+spec fn are_left_behind(web: Web, guest: Guest, groups: [List<Guest>]) -> Bool {
+  are_islands = every members in groups {
+    is_island(web.without(guest), members) and any member in members { web.knows(guest, member) }
+  }
+
+  hold_those_connected = every other in 0..web.size() {
+    (any members in groups { members.has(other) })
+      == (other != guest and are_connected(web, other, guest))
+  }
+
+  are_apart = every later in 0..groups.size {
+    every earlier in 0..later {
+      every member in groups[earlier] { not groups[later].has(member) }
+    }
+  }
+
+  are_largest_first = every i in 1..groups.size { groups[i - 1].size >= groups[i].size }
+  are_islands and hold_those_connected and are_apart and are_largest_first
+}
+
 pub fn Gathering.absence_of(self, guest: Guest) -> Absence {
-  groups = islands_of(@web.without(guest)).groups
-    .filter(members => members.any(member => @web.knows(guest, member)))
-    .sorted_by(members => -Int(members.size))
+  require guest < @web.size()
+  claim result.guest == guest and are_left_behind(@web, guest, result.groups())
+
+  // The gold marks and the lifting never disagree.
+  claim result.drifting.is_empty() == not @indispensable.has(guest)
+
+  groups = groups_left_by(@web, guest)
+  proof two_groups_are_separated(@web, guest, groups)
   if groups.is_empty() { return Absence { guest, staying: [], drifting: [] } }
   Absence { guest, staying: groups[0], drifting: groups[1..] }
 }
 
-pub fn Absence.cut_off(self) -> Int { @drifting.sum(members => Int(members.size)) }
+fn groups_left_by(web: Web, guest: Guest) -> List<List<Guest>> {
+  proved require guest < web.size()
+  claim are_left_behind(web, guest, result)
+
+  islands = islands_of(web.without(guest))
+  prove every other in 0..web.size() {
+    (other != guest and are_connected(web, other, guest))
+      == any member in islands.groups[islands.group_of[other]] { web.knows(guest, member) }
+  } by {
+    connected_through_a_friend(web, guest, other)
+  }
+
+  islands.groups
+    .filter(members => members.any(member => web.knows(guest, member)))
+    .sorted_by(members => -Int(members.size))
+}
+
+pub fn Absence.cut_off(self) -> Int {
+  claim result == @drifting.flat_map(members => members).size
+
+  @drifting.sum(members => Int(members.size))
+}

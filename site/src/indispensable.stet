@@ -27,6 +27,10 @@ pub fn is_indispensable(web: Web, guest: Guest) -> Bool {
     return true
   }
 
-  proof nobody_is_separated(web, guest, origin, distances)
+  prove every friend in friends { are_connected(rest, friend, origin) } by {
+    chains.reached_means_connected(rest, origin, distances, friend)
+  }
+
+  proof nobody_is_separated(web, guest, origin)
   false
 }

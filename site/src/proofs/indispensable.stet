@@ -18,9 +18,9 @@ proof fn stranded_friend_is_separated(
   chains.reached_means_connected(web.without(guest), origin, distances, stranded)
 }
 
-proof fn nobody_is_separated(web: Web, guest: Guest, origin: Guest, distances: [Distance]) {
-  require guest < web.size() and are_distances(web.without(guest), origin, distances)
-  require every friend in web.friends[guest] { distances[friend] is not none }
+pub proof fn nobody_is_separated(web: Web, guest: Guest, origin: Guest) {
+  require guest < web.size()
+  require every friend in web.friends[guest] { are_connected(web.without(guest), friend, origin) }
   claim every a: Guest, b: Guest { not separates(web, guest, a, b) }
 
   prove every a: Guest, b: Guest, route: Route {
@@ -28,22 +28,14 @@ proof fn nobody_is_separated(web: Web, guest: Guest, origin: Guest, distances: [
       are_connected(web.without(guest), a, b)
     }
   } by {
-    goes_around(web, guest, origin, distances, route.guests, a, b)
+    goes_around(web, guest, origin, route.guests, a, b)
   }
 }
 
 // Wherever a chain meets the guest, it can go by way of the origin instead.
-proof fn goes_around(
-  web: Web,
-  guest: Guest,
-  origin: Guest,
-  distances: [Distance],
-  chain: [Guest],
-  a: Guest,
-  b: Guest,
-) {
-  require guest < web.size() and are_distances(web.without(guest), origin, distances)
-  require every friend in web.friends[guest] { distances[friend] is not none }
+proof fn goes_around(web: Web, guest: Guest, origin: Guest, chain: [Guest], a: Guest, b: Guest) {
+  require guest < web.size()
+  require every friend in web.friends[guest] { are_connected(web.without(guest), friend, origin) }
   require is_chain(web, chain, a, b) and b != guest
   claim are_connected(web.without(guest), if a == guest { origin } else { a }, b)
 
@@ -51,16 +43,14 @@ proof fn goes_around(
   if chain.size == 1 { return }
 
   next = chain[1]
-  goes_around(web, guest, origin, distances, chain[1..], next, b)
+  goes_around(web, guest, origin, chain[1..], next, b)
   if a == guest {
     // The next guest is one of the absent guest's friends, so the origin reaches them.
-    chains.reached_means_connected(rest, origin, distances, next)
     chains.connects_both_ways(rest, next, origin)
 
     // From there, the rest of the chain leads on to its end.
     chains.connects_through(rest, origin, next, b)
   } else if next == guest {
-    chains.reached_means_connected(rest, origin, distances, a)
     chains.connects_through(rest, a, origin, b)
   } else {
     chains.friend_connects(rest, a, next, b)
