@@ -98,7 +98,6 @@ var lifted_name: Text? = none
 
 pub live lifted = @found.find(@lifted_name)
 pub live absence = @lifted.map(guest => @found.absence_of(guest))
-pub live those_present = if @lifted is some(guest) { @found.web.without(guest) } else { @found.web }
 
 pub fn lift(name: Str) {
   stop_replay()

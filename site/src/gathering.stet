@@ -1,5 +1,5 @@
 // All that's worked out once for a party: its circles, and who holds them together.
-import ./chains { Route, are_connected, is_chain }
+import ./chains { Route, are_connected, is_chain, shortest_chain }
 import ./circles { Cutting }
 import ./indispensable { is_indispensable, separates }
 import ./partition { Partition, islands_of }
@@ -63,7 +63,17 @@ pub fn Gathering.find(self, name: Str?) -> Guest? {
 }
 
 pub fn Gathering.names_of(self, guests: [Guest]) -> List<Text> {
+  claim result.size == guests.size and every i, guest in guests { @names.get(guest) == result[i] }
+
   guests.map(guest => @names[guest])
+}
+
+// The chain that the page lights. `brief` says what it is, in terms of the list.
+pub fn Gathering.chain(self, from: Guest, to: Guest, lifted: Guest?) -> List<Guest>? {
+  require from < @web.size() and to < @web.size()
+
+  absent = lifted else return shortest_chain(@web, from, to)
+  shortest_chain(@web.without(absent), from, to)
 }
 
 // A circle is named after whoever has the most friends in it.

@@ -1,6 +1,5 @@
 // Which two guests are to be introduced. They're the last two that the pointer rested on, and
 // whoever it's over just now stands in as the second.
-import ./chains { shortest_chain }
 import ./findings
 import ./web { Guest }
 
@@ -41,7 +40,7 @@ pub live ends = [@pair.from, @pair.to].filter_map(name => findings.found.find(na
 // It's empty unless two guests are chosen and a chain joins them. It's also empty while the
 // findings are out of date, since it might use a friendship that has just been removed.
 pub live chain: List<Guest> = if not findings.is_working and @ends is [from, to] {
-  shortest_chain(findings.those_present, from, to) else []
+  findings.found.chain(from, to, findings.lifted) else []
 } else {
   []
 }
