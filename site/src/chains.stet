@@ -53,10 +53,16 @@ pub spec fn are_distances(web: Web, origin: Guest, distances: [Distance]) -> Boo
     and every guest in 0..web.size() { is_explored(web, distances, guest) }
 }
 
+spec fn count_unreached(distances: [Distance]) -> Int {
+  distances.count(distance => distance is none)
+}
+
 // A breadth-first search, which meets the origin's friends, then their friends, and so on.
 pub fn distances_from(web: Web, origin: Guest) -> List<Distance> {
   require origin < web.size()
   claim are_distances(web, origin, result)
+  claim never panics
+  claim terminates
 
   var distances = List<Distance>.filled(web.size(), none)
   distances[origin] = 0
@@ -66,6 +72,10 @@ pub fn distances_from(web: Web, origin: Guest) -> List<Distance> {
     invariant every guest in wave { guest < web.size() and distances[guest] == steps }
     invariant every distance in distances { distance is none or is_within(distance, steps) }
     invariant every guest in 0..web.size() { wave.has(guest) or is_explored(web, distances, guest) }
+
+    // Each wave reaches someone new, so there are no more waves than guests.
+    invariant wave.is_empty() or steps + count_unreached(distances) <= web.size()
+    decreases web.size() + 1 - steps
 
     wave = next_wave(web, wave, edit distances, steps + 1)
     steps += 1
@@ -78,6 +88,7 @@ pub fn distances_from(web: Web, origin: Guest) -> List<Distance> {
 fn next_wave(web: Web, wave: [Guest], edit distances: List<Distance>, steps: Int) -> List<Guest> {
   proved require distances.size == web.size() and every guest in wave { guest < web.size() }
   claim distances.size == web.size() and every guest in result { guest < web.size() }
+  claim count_unreached(distances) + result.size == count_unreached(old distances)
   claim every guest in 0..web.size() {
     distances[guest] == if result.has(guest) { some(steps) } else { (old distances)[guest] }
   }
@@ -101,6 +112,8 @@ fn next_wave(web: Web, wave: [Guest], edit distances: List<Distance>, steps: Int
 // The chain has both its ends in it. Of several that are as short, it's the first in the alphabet.
 pub fn shortest_chain(web: Web, from: Guest, to: Guest) -> List<Guest>? {
   require from < web.size() and to < web.size()
+  claim never panics
+  claim terminates
   claim (result is none) == not are_connected(web, from, to)
   claim if result is some(chain) { is_chain(web, chain, from, to) }
   claim if result is some(chain) {
@@ -130,6 +143,7 @@ fn walk_back(web: Web, distances: [Distance], from: Guest, origin: Guest) -> Lis
   while distances[guest] is some(steps) and steps > 0 {
     invariant guest < web.size() and is_chain(web, chain, from, guest)
     invariant distances[guest] is some(left) and distances[from] == left + chain.size - 1
+    decreases distances[guest] else 0
 
     guest = web.friends[guest].first_where(friend => distances[friend] == steps - 1) else never
     chain.push(guest)

@@ -71,6 +71,8 @@ pub fn Gathering.names_of(self, guests: [Guest]) -> List<Text> {
 // The chain that the page lights. `brief` says what it is, in terms of the list.
 pub fn Gathering.chain(self, from: Guest, to: Guest, lifted: Guest?) -> List<Guest>? {
   require from < @web.size() and to < @web.size()
+  claim never panics
+  claim terminates
 
   absent = lifted else return shortest_chain(@web, from, to)
   shortest_chain(@web.without(absent), from, to)
@@ -142,6 +144,8 @@ spec fn are_left_behind(web: Web, guest: Guest, groups: [List<Guest>]) -> Bool {
 
 pub fn Gathering.absence_of(self, guest: Guest) -> Absence {
   require guest < @web.size()
+  claim never panics
+  claim terminates
   claim result.guest == guest and are_left_behind(@web, guest, result.groups())
 
   // The gold marks and the lifting never disagree.

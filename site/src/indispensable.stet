@@ -16,6 +16,8 @@ pub spec fn separates(web: Web, guest: Guest, a: Guest, b: Guest) -> Bool {
 // ask whether their friends can all still reach one another.
 pub fn is_indispensable(web: Web, guest: Guest) -> Bool {
   require guest < web.size()
+  claim never panics
+  claim terminates
   claim result == any a: Guest, b: Guest { separates(web, guest, a, b) }
 
   rest = web.without(guest)

@@ -57,6 +57,8 @@ pub fn islands_of(web: Web) -> Partition {
 
   var island_of = List<Size?>.filled(web.size(), none), count: Size = 0
   for origin in 0..web.size() {
+    invariant count <= origin and every guest in 0..origin { island_of.get(guest) is some(some(_)) }
+
     if island_of[origin] is none {
       island_of = with_island(web, island_of, origin, count)
       count += 1
