@@ -1,6 +1,6 @@
 // Finds the circles of friends by Girvan and Newman's method. The link that carries the most
 // shortest routes is cut, the routes are counted again, and so on, and the web falls into pieces.
-import ./chains { distances_from }
+import ./chains { are_connected, distances_from }
 import ./partition { Partition, islands_of }
 import ./traffic { routes_by_link }
 import ./web { Guest, Link, Web }
@@ -21,6 +21,16 @@ pub type Cutting {
 }
   // No stage leaves a guest out.
   claim @stages.size > 0 and every stage in @stages { stage.circles.group_of.size == @whole.size() }
+  claim every stage in @stages { joins_no_strangers(stage.circles, @whole) }
+
+// Nobody shares a circle with someone to whom they couldn't be introduced.
+spec fn joins_no_strangers(circles: Partition, web: Web) -> Bool {
+  every a in 0..circles.group_of.size {
+    every b in 0..circles.group_of.size {
+      if circles.group_of[a] == circles.group_of[b] { are_connected(web, a, b) }
+    }
+  }
+}
 
 pub fn Cutting.new(web: Web) -> Cutting {
   claim result.whole == web
@@ -69,6 +79,15 @@ fn Cutting.latest_circles(self) -> read Partition { @stages[@stages.size - 1].ci
 
 // The position of the stage that fits best. Of equals, it's the one with the fewest circles.
 pub fn Cutting.best_stage(self) -> Size {
+  claim result < @stages.size
+  claim every position, stage in @stages {
+    if position < result {
+      stage.fit < @stages[result].fit
+    } else {
+      stage.fit <= @stages[result].fit
+    }
+  }
+
   var best: Size = 0
   for position, stage in @stages {
     if stage.fit > @stages[best].fit { best = position }
@@ -109,6 +128,8 @@ fn busiest_of(candidates: [Cut]) -> Cut? {
 
 // Those who left the circle when this link was cut, which is nobody if it's still in one piece.
 fn smaller_side(members: [Guest], link: Link, remaining: Web) -> List<Guest> {
+  claim result.is_empty() or partition.are_some_of(result, members)
+
   distances = distances_from(remaining, link.a)
   near = members.filter(guest => distances[guest] is not none)
   far = members.filter(guest => distances[guest] is none)

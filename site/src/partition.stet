@@ -14,9 +14,12 @@ pub type Partition { pub readonly groups: List<List<Guest>>, pub readonly group_
       members[i] < @group_of.size and (i == 0 or members[i - 1] < members[i])
     }
   }
+  // No group is empty, so each can be counted, and named after someone.
+  claim every members in @groups { members.size > 0 }
 
 fn Partition.of(take group_of: List<Size>, count: Size) -> Partition {
   proved require every group in group_of { group < count }
+  proved require every group in 0..count { group_of.has(group) }
   claim result.group_of == group_of and result.groups.size == count
 
   guests = everyone(group_of.size)
@@ -35,13 +38,31 @@ pub fn Partition.largest_first(self) -> List<Size> {
     .sorted_by(group => (-Int(@groups[group].size), @groups[group]))
 }
 
+// At least one of the members, but not all.
+pub spec fn are_some_of(leavers: [Guest], members: [Guest]) -> Bool {
+  leavers.size > 0
+    and (every guest in leavers { members.has(guest) })
+    and any guest in members { not leavers.has(guest) }
+}
+
 // Moves some guests to a new group at the end. The other groups keep their numbers.
 pub fn Partition.with_group(self, leavers: [Guest]) -> Partition {
+  proved require any members in @groups { are_some_of(leavers, members) }
+  claim result.group_of.size == @group_of.size and every guest, group in @group_of {
+    result.group_of[guest] == if leavers.has(guest) { @count() } else { group }
+  }
+
   group_of = List.filled_by(@group_of.size, guest => if leavers.has(guest) {
     @count()
   } else {
     @group_of[guest]
   })
+
+  prove group_of[leavers[0]] == @count()
+  prove every members in @groups { not leavers.has(members[0]) or are_some_of(leavers, members) }
+  prove every group, members in @groups {
+    any guest in members { group_of[guest] == group }
+  }
 
   Partition.of(group_of, @count() + 1)
 }
@@ -58,6 +79,7 @@ pub fn islands_of(web: Web) -> Partition {
   var island_of = List<Size?>.filled(web.size(), none), count: Size = 0
   for origin in 0..web.size() {
     invariant count <= origin and every guest in 0..origin { island_of.get(guest) is some(some(_)) }
+    invariant every island in 0..count { island_of.has(island) }
 
     if island_of[origin] is none {
       island_of = with_island(web, island_of, origin, count)
@@ -81,8 +103,10 @@ spec fn are_whole_islands(web: Web, island_of: [Size?], count: Int) -> Bool {
 fn with_island(web: Web, island_of: [Size?], origin: Guest, island: Size) -> List<Size?> {
   proved require are_whole_islands(web, island_of, island)
   proved require origin < web.size() and island_of[origin] is none
-  claim are_whole_islands(web, result, island + 1) and result[origin] is not none
-  claim every guest in 0..web.size() { island_of[guest] is none or result[guest] is not none }
+  claim are_whole_islands(web, result, island + 1) and result[origin] == island
+  claim every guest in 0..web.size() {
+    island_of[guest] is none or result[guest] == island_of[guest]
+  }
 
   distances = distances_from(web, origin)
   prove every a: Guest, b: Guest {
