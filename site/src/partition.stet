@@ -33,6 +33,9 @@ pub fn Partition.holds(self, link: Link) -> Bool { @group_of[link.a] == @group_o
 
 // The groups' numbers. Of two that are the same size, the one with the earlier guest comes first.
 pub fn Partition.largest_first(self) -> List<Size> {
+  claim result.all_distinct(group => group)
+  claim every group: Size { result.has(group) == (group < @count()) }
+
   List
     .filled_by(@count(), group => Size(group))
     .sorted_by(group => (-Int(@groups[group].size), @groups[group]))

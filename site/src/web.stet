@@ -35,7 +35,22 @@ pub fn Web.knows(self, a: Guest, b: Guest) -> Bool { a < @size() and @friends[a]
 
 // Each friendship once, with its earlier guest first.
 pub fn Web.links(self) -> List<Link> {
-  everyone(@size()).flat_map(a => @friends[a].filter(b => a < b).map(b => Link { a, b }))
+  claim every link: Link {
+    result.has(link) == (link.a < link.b and @knows(link.a, link.b))
+  }
+
+  guests = everyone(@size())
+  prove every link: Link {
+    if link.a < link.b and @knows(link.a, link.b) {
+      guests[link.a] == link.a and @links_from(link.a).has(link)
+    }
+  }
+
+  guests.flat_map(a => @links_from(a))
+}
+
+fn Web.links_from(self, a: Guest) -> List<Link> {
+  @friends[a].filter(b => a < b).map(b => Link { a, b })
 }
 
 // The guest keeps their position, so that the others do too, but no longer knows anyone.
