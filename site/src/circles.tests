@@ -21,7 +21,20 @@ test "two triangles part at the link between them, and are cut no further" {
 }
 
 test "each cut is the busiest, and the circles are the pieces" (pairs: List<(OneOfFew, OneOfFew)>) {
-  whole = web_of(few, pairs)
+  check_cuts(web_of(few, pairs))
+}
+
+// Every link of a cube carries as much as any other, but thirds and sixths don't add up exactly.
+test "rounding doesn't decide a tie" {
+  var edges = List<(OneOfFew, OneOfFew)>()
+  for corner in 0..8 {
+    for axis in [1, 2, 4] { edges.push((corner, corner ^ axis)) }
+  }
+
+  check_cuts(web_of(8, edges))
+}
+
+fn check_cuts(whole: Web) {
   cutting = Cutting(whole).finished()
   var remaining = copy whole
   for made, cut in cutting.cuts {
@@ -29,6 +42,9 @@ test "each cut is the busiest, and the circles are the pieces" (pairs: List<(One
     allowed = may_be_cut(whole, remaining)
     expect allowed.has(cut.link) and cut.routes.is_near(traffic[cut.link.a][cut.link.b], 1e-9)
     expect allowed.all(link => traffic[link.a][link.b] <= cut.routes + 1e-9)
+
+    // The links are listed by the alphabet, which settles a tie.
+    expect allowed.first_where(link => traffic[link.a][link.b] > cut.routes - 1e-9) == cut.link
 
     remaining.cut(cut.link)
     stage = cutting.stages.last_where(it => it.cuts_made <= made + 1) else never

@@ -1,3 +1,4 @@
+import ./models { OneOfFew, all_traffic, few, party_of }
 import ./sample { sample_party }
 import ./sentences { read_party }
 
@@ -42,6 +43,25 @@ test "bridges have friends in other circles, and the busiest comes first" {
 
   sample = Gathering.of(sample_party())
   expect sample.names_of(sample.bridges(best_circles(sample))) == ["Marco", "Tom", "Noor", "Sam"]
+}
+
+test "the plain model picks the same bridges, at every stage" (pairs: List<(OneOfFew, OneOfFew)>) {
+  gathering = Gathering.of(party_of(few, pairs))
+  traffic = all_traffic(gathering.web)
+  for stage in gathering.cutting.stages {
+    circle_of = stage.circles.group_of
+    var crossing = List.filled(few, 0.0)
+    for a in 0..few {
+      for b in 0..few {
+        if circle_of[a] != circle_of[b] { crossing[a] += traffic[a][b] }
+      }
+    }
+
+    ranked = everyone(few)
+      .filter(guest => crossing[guest] > 0.0 and not gathering.indispensable.has(guest))
+      .sorted_by(guest => -(crossing[guest] * 1000.0).round().to_int_clamped())
+    expect gathering.bridges(stage.circles) == ranked[..min(4, ranked.size)]
+  }
 }
 
 // Zachary's karate club is the example in Girvan and Newman's paper.

@@ -6,10 +6,16 @@ import ./web { Guest, Web }
 pub const few = 9
 pub type OneOfFew = Size where it < few
 
-pub fn web_of(size: Size, pairs: [(OneOfFew, OneOfFew)]) -> Web {
+// Each guest's name is their position.
+pub fn party_of(size: Size, pairs: [(OneOfFew, OneOfFew)]) -> Party {
   var party = Party()
   for guest in 0..size { _ = party.invite("{guest}") }
   for (a, b) in pairs { party.befriend("{a}", "{b}") }
+  party
+}
+
+pub fn web_of(size: Size, pairs: [(OneOfFew, OneOfFew)]) -> Web {
+  party = party_of(size, pairs)
   Web(party, party.names())
 }
 
