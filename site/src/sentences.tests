@@ -1,3 +1,5 @@
+import json
+
 fn tidied(text: Str) -> Text { write_party(read_party(text)) }
 
 expect tidied("Ana knows Ben, Cleo, and Aunt  Dee.") == "Ana knows Aunt Dee, Ben, Cleo\n"
@@ -24,6 +26,27 @@ expect read_sentence("Ana knows Ben already") fails Mistake.not_a_name("Ben alre
 expect read_sentence("already, Ana") fails Mistake.not_a_name("already")
 expect read_sentence("Ana already already knows Ben") fails Mistake.not_a_name("Ana already")
 expect read_party("Ana\n\nBen knows") fails BadLine { number: 3, .. }
+
+test "no way of saying no makes a friendship" {
+  negation = each("does not", "do NOT", "doesn't", "doesn’t", "don't", "Don’t")
+  expect read_sentence("Ana {negation} know Ben") fails Mistake.negative
+}
+
+test "every separator parts two names" {
+  separator = each(",", ";", "\t", " and ", " AND ", " & ", " + ", " and also ")
+  expect tidied("Ana{separator}Ben") == "Ana\nBen\n"
+}
+
+test "a word for nobody, everybody or each other is never a guest" {
+  for nobody in ["nobody", "No one"] { expect tidied("Ana knows {nobody}") == "Ana\n" }
+  for everybody in ["everyone", "Everybody"] {
+    expect read_sentence("Ana knows {everybody}") fails Mistake.vague
+  }
+
+  for each_other in ["each other", "eachother", "One Another"] {
+    expect tidied("Ana and Ben know {each_other}") == "Ana knows Ben\n"
+  }
+}
 
 expect read_name(" Dr. Ana  Ruiz ") == "Dr. Ana Ruiz"
 expect read_name("Ana \u{feff} .") == "Ana"
@@ -62,6 +85,25 @@ test "whatever was entered reads back the same once it's written" (lines: List<L
   }
 
   expect read_party(write_party(party)) == party
+}
+
+// These are run together without spaces, so that odd characters end up inside words.
+const scraps: List<Text> = [
+  "Ana", "ANA", "e\u{301}", "é", "and", "knows", "not", "no", "one", "already", ".", "!", "&", "'",
+  " ", "\n", "\r", "\u{b}", "\u{85}", "\u{200b}", "\u{2028}", "\u{feff}", "\u{0}", "\"", "\\",
+]
+
+type Scraps = List<u8> where it.size <= 5
+
+test "any name that renaming accepts survives Edit as text, and saving" (names: List<Scraps>) {
+  var party = read_party("Ana knows Ben\nBen knows Cleo\nDev")
+  for turn, numbers in names {
+    name = read_name(numbers.map(number => pick(scraps, number)).join("")) else continue
+    guest = party.names()[turn % party.guest_count()]
+    _ = party.rename(guest, name)
+    expect read_party(write_party(party)) == party
+    expect json.try_decode<Party>(json.encode(party)) == party
+  }
 }
 
 // The tests below begin with who a host means, and word it in the ways that hosts do.
