@@ -1,0 +1,88 @@
+// No claim says what a view draws, so these read the page back and compare it with the plain model.
+import json
+import test_tabs { BrowserTab, css, open_blank_tab }
+import ./models { OneOfFew, all_distances, few, party_of, unreachable, web_of }
+import ./pages { pick_pair }
+import ./web { Guest, Web, everyone }
+
+with test_tabs
+
+// More friendships than this would seldom leave anyone indispensable.
+type Sparse = List<(OneOfFew, OneOfFew)> where it.size <= 14
+
+fn guests_in(tab: BrowserTab, selector: Str) -> List<Guest> {
+  tab.texts(css(selector)).map(name => Guest(name.to_int() else never))
+}
+
+test "the page keeps the brief's rules, whoever is lifted out" (
+  pairs: Sparse,
+  absent: OneOfFew,
+  from: OneOfFew,
+  to: OneOfFew,
+) {
+  set_time_limit(300s)
+  tab = open_blank_tab()
+  tab.store(:local, "party", json.encode(party_of(few, pairs)))
+  tab.visit("/")
+  web = web_of(few, pairs)
+  check_marks(tab, web)
+  pick_pair(tab, "{from}", "{to}")
+  check_chain(tab, all_distances(web), from, to)
+  expect guests_in(tab, "#circles .name-tag").sorted() == everyone(few)
+
+  tab.click(css("#circles .name-tag", text: "{absent}"))
+  tab.click("Lift out {absent}")
+  check_chain(tab, all_distances(web, absent: absent), from, to)
+  check_drifting(tab, web, absent)
+}
+
+// The groups that the guest's friends are in without them, largest first.
+fn groups_around(web: Web, absent: Guest) -> List<List<Guest>> {
+  steps = all_distances(web, absent: absent)
+  groups = web.friends[absent].map(
+    friend => everyone(few).filter(other => steps[friend][other] < unreachable)
+  )
+  Set.of(groups).keys().sorted_by(members => (-Int(members.size), members[0]))
+}
+
+fn check_marks(tab: BrowserTab, web: Web) {
+  var needed = List<(Guest, Int)>()
+  for guest in 0..few {
+    groups = groups_around(web, guest)
+    if groups.size > 1 {
+      needed.push((guest, groups[1..].sum(members => Int(members.size))))
+    }
+  }
+
+  expect guests_in(tab, ".guest.indispensable") == needed.map(((guest, _)) => guest)
+  needed.sort_by(((_, count)) => -count)
+  expect guests_in(tab, "#indispensable .name-tag") == needed.map(((guest, _)) => guest)
+  expect tab.texts(css("#indispensable small"))
+    == needed.map(((_, count)) => "keeps {count.with_noun("guest", "guests")} in touch")
+}
+
+fn check_chain(tab: BrowserTab, steps: [List<Int>], from: Guest, to: Guest) {
+  chain = guests_in(tab, ".chain .name-tag")
+  if from == to or steps[from][to] == unreachable {
+    expect chain.is_empty()
+    return
+  }
+
+  expect chain.first() == from and chain.last() == to and chain.size - 1 == steps[from][to]
+  for i in 1..chain.size { expect steps[chain[i - 1]][chain[i]] == 1 }
+}
+
+fn check_drifting(tab: BrowserTab, web: Web, absent: Guest) {
+  groups = groups_around(web, absent)
+  friends =
+    groups.map(members => members.first_where(member => web.knows(absent, member)) else never)
+  var adrift = List<Guest>(), advice = List<Text>()
+  for group in 1..groups.size {
+    adrift.extend(groups[group])
+    advice.push("To keep them close, introduce {friends[group]} to {friends[0]}.")
+  }
+
+  expect guests_in(tab, ".drifting .name-tag") == adrift
+  expect guests_in(tab, ".guest.adrift") == adrift.sorted()
+  expect tab.texts(css(".drifting p")) == advice
+}
