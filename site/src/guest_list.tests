@@ -42,6 +42,34 @@ test "the chain follows each change, undo and redo, even while the guests are mo
   expect chain_shown(tab) == "Ben Cleo Ana Dev Eve" and tab.is_disabled("Redo")
 }
 
+test "the last 100 changes can be undone, and an undo is saved" {
+  set_time_limit(120s)
+  tab = open_with("G0")
+  tab.click(dot("G0"))
+  for number in 1..=101 {
+    tab.type("Name", "G{number}")
+    tab.click("Rename")
+  }
+
+  for _ in 0..100 { tab.click("Undo") }
+  expect tab.is_disabled("Undo")
+  tab.reload()
+  expect text_of(tab, ".guest") == "G1"
+}
+
+test "work on a large party is dropped if the list changes before it's done" {
+  set_time_limit(120s)
+  tab = open_with("Ben knows Ana and Cleo")
+  pick_pair(tab, "Ana", "Cleo")
+  crowd = List.filled_by(28, number => "G{number}").join(", ")
+  enter(tab, "Ana, Cleo, {crowd} know each other")
+  expect tab.is_visible("Finding the circles…")
+  tab.click("Undo")
+  wait(2s)
+  expect not tab.is_visible("Finding the circles…")
+  expect chain_shown(tab) == "Ana Ben Cleo" and text_of(tab, ".guest.indispensable") == "Ben"
+}
+
 test "the list is edited as text, and downloaded" {
   tab = open_with("Ben knows Ana and Cleo")
   tab.click("List")

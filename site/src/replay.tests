@@ -53,6 +53,15 @@ test "wherever the slider is, each guest is in one circle" {
   expect text_of(tab, ".count") == "6 circles" and tab.value("Number of circles") == "5"
 }
 
+test "the bridges and a guest's card follow the slider" {
+  tab = open_still()
+  expect tab.count(css(".guest.bridge")) == 4
+  tab.type("Number of circles", "0")
+  expect tab.count(css(".guest.bridge")) == 0
+  tab.click(css("#circles .name-tag", text: "Tom"))
+  expect text_of(tab, ".standing").starts_with("One of 40 in ")
+}
+
 test "a change to the list brings back the circles that fit best" {
   tab = open_still()
   tab.type("Number of circles", "1")
