@@ -9,6 +9,8 @@ import unicode
 import ./party { Party, is_same_name }
 import ./stray_words { has_stray_words }
 
+part proofs/sentences
+
 pub type Mistake =
   | no_name
   | no_subject
@@ -332,7 +334,11 @@ pub fn read_party(text: Str, take onto: Party = Party()) -> Party {
       fail BadLine { number: position + 1, text: line, mistake }
     }
 
+    spec before = party
     sentence.add_to(edit party)
+    prove every i in 0..position { is_taken_in(lines[i], party) } by {
+      stays_taken_in(lines[i], before, party)
+    }
   }
 
   party
