@@ -123,7 +123,6 @@ pub proof fn a_guest_is_marked_just_if_two_others_need_them(found: Gathering, gu
       separates(found.web, guest, position_of(found, a), position_of(found, b))
     }
   } by {
-    held_together_are_guests(found.party, name, a, b)
     in_touch_means_connected(found, none, position_of(found, a), position_of(found, b))
     in_touch_means_connected(found, guest, position_of(found, a), position_of(found, b))
   }

@@ -109,7 +109,6 @@ fn Party.befriend_all(edit self, name: Str, friends: [Text]) {
   claim has_gained(old self, self, name, friends)
 
   for done, friend in friends {
-    invariant identical(@guests, old @guests)
     invariant has_gained(old self, self, name, friends[..done])
 
     @befriend(name, friend)

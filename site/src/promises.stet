@@ -26,8 +26,6 @@ pub proof fn no_chain_relies_on_an_absent_guest(web: Web, absent: Guest, from: G
 pub proof fn friends_are_never_given_a_go_between(web: Web, from: Guest, to: Guest) {
   require web.knows(from, to)
   claim shortest_chain(web, from, to) == some([from, to])
-
-  prove chains.is_chain(web, [from, to], from, to)
 }
 
 pub proof fn a_guest_with_one_friend_is_never_indispensable(web: Web, guest: Guest) {

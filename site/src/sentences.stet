@@ -132,7 +132,6 @@ fn all_acquainted(names: [Text]) -> Sentence {
   if names.size < 2 { fail Mistake.too_few }
   var friendships = List<(Text, Text)>()
   for position, name in names {
-    invariant every pair in friendships { names.has(pair.0) and names.has(pair.1) }
     invariant every i in 0..position {
       every j in i + 1..names.size { friendships.has((names[i], names[j])) }
     }
@@ -237,21 +236,7 @@ fn Sentence.invite_to(self, edit party: Party) {
 
   claim every x: Text, y: Text { party.are_friends(x, y) == (old party).are_friends(x, y) }
 
-  for done, name in @names {
-    invariant every i in 0..done { is_invited(party, @names[i]) }
-    invariant if (old party).has_no_doubles() { party.has_no_doubles() }
-    invariant every x: Text {
-      if (old party).has(x) { party.has(x) }
-    }
-
-    invariant every x: Text {
-      if party.has(x) { (old party).has(x) or @names.has(x) }
-    }
-
-    invariant every x: Text, y: Text { party.are_friends(x, y) == (old party).are_friends(x, y) }
-
-    _ = party.invite(name)
-  }
+  for name in @names { _ = party.invite(name) }
 }
 
 fn Sentence.befriend_in(self, edit party: Party) {
@@ -267,9 +252,6 @@ fn Sentence.befriend_in(self, edit party: Party) {
     invariant every i in 0..done { are_linked(party, @friendships[i].0, @friendships[i].1) }
     invariant every x: Text { party.has(x) == (old party).has(x) }
     invariant loses_nothing(old party, party)
-    invariant every x: Text, y: Text {
-      if party.are_friends(x, y) { (old party).are_friends(x, y) or @links(x, y) }
-    }
 
     party.befriend(party.spelling(a), party.spelling(b))
   }

@@ -73,6 +73,8 @@ proof fn in_touch_means_connected(found: Gathering, lifted: Guest?, a: Guest, b:
     }
   } by {
     chain_in_positions(found, lifted, way.names, a, b)
+
+    // Those positions are the route that connects the two.
     chains.route_connects(web, Route { guests: as_positions(found, way.names) }, a, b)
   }
 }
@@ -81,17 +83,4 @@ proof fn in_touch_means_connected(found: Gathering, lifted: Guest?, a: Guest, b:
 proof fn separated_are_guests(web: Web, guest: Guest, a: Guest, b: Guest) {
   require separates(web, guest, a, b)
   claim a < web.size() and b < web.size()
-
-  if a == b {
-    chains.route_connects(web.without(guest), Route { guests: [a] }, a, b)
-  }
-}
-
-proof fn held_together_are_guests(party: Party, name: Text, a: Text, b: Text) {
-  require holds_together(party, name, a, b)
-  claim party.has(a) and party.has(b)
-
-  if a == b {
-    way_keeps_in_touch(party, name, Introductions { names: [a] }, a, b)
-  }
 }
