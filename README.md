@@ -46,28 +46,50 @@ are many.
 
 ## The rules, and how they're checked
 
-These are **proved** for every party. The proofs are about the answers that the code gives. That it
-always finishes, and never panics, is only tested.
+### Proved, for every party
+
+The brief's three rules are proved in terms of the names and friendships on the list (`brief`):
 
 - **A chain uses only friendships on the list, and has the fewest possible steps.** No chain is given
-  only when none exists, and none runs through a guest who's lifted out (`chains`, `web`, `promises`).
-- **Each guest is in exactly one circle,** at every stage of the cutting (`partition`, `circles`).
+  only when none exists, and none runs through a guest who's lifted out.
+- **Each guest is in exactly one circle,** at every stage of the cutting.
 - **A guest is indispensable if, and only if, removing them disconnects two other people who were
-  connected before** (`indispensable`, `gathering`).
-- When a guest is lifted out, two others are in the same group just when a chain still joins them
-  (`partition`). Choosing which of those groups to call adrift is only tested.
-- Adding or ending a friendship changes no other, and removing a guest ends only theirs (`party`).
+  connected before.**
 
-These are **only tested**:
+These are proved too. Each proof stops somewhere, and what lies beyond it is only tested.
 
-- Turning sentences into friendships, listing the names, renaming, merging, saving and undo.
-- Which lines are refused, that text with such a line changes nothing, and that whatever is accepted
-  reads back the same through Edit as text.
-- Which links are cut. The counts of routes and each cut are compared with a slow model on generated
-  parties, and the circles with the known answer for Zachary's karate club.
-- Which guests are bridges, and all three layouts.
-- That the page gives the proved code the right party, and draws what it answers. Page tests read
-  back the lines, squares, lists and figures, and try a phone, two tabs and a party of 300.
+| Proved | Only tested |
+|-|-|
+| A friendship joins two different guests, and the names list each guest once (`party`). | The names' order, saving and undo. |
+| Adding or ending a friendship changes no other. Removing a guest, or setting their friends, changes only theirs (`party`). | That a card acts on its own guest. |
+| A guest who's renamed or merged takes their friendships along, and no other is made or lost. Two who are merged lose only the one between them (`party`). | Which names are accepted. |
+| Text that's accepted adds every guest and friendship that its lines were read as, adds no other, and loses none. A line with no "knows" or "know" adds no friendship (`sentences`). | Reading a line: its words, its names, its form and whether it's refused. That refused text changes nothing, and that a list reads back the same through Edit as text. |
+| No text or renaming gives a list two names that differ only in case, if it had none (`party`, `sentences`). | Which names those are, which Stet's Unicode library decides. |
+| The names, links, circles and gold marks are all of one party (`gathering`, `web`). | That it's the list as it is now, unless the page says "Finding the circles…". The page tests check that after each event. |
+| No circle is empty, or holds two guests whom no chain joins. The best fit is the first stage with the highest score (`partition`, `circles`). | Which links are cut, when the cutting stops, that the circles are the pieces left, and each stage's score. |
+| When a guest is lifted out, just those who were connected to them are put in groups, and two share a group just when a chain still joins them. A largest group stays, and the count of those kept in touch is everyone in the others. Someone drifts just when that guest is indispensable (`gathering`). | Which of two equal groups stays, and the advice on whom to introduce. |
+| The layouts are given each guest in exactly one cluster, with those of their circle who stay or drift with them (`clusters`). | All three layouts. |
+
+Finding a chain, who's indispensable and who drifts is proved to finish without a panic, given enough
+memory. The other proofs are about the answers that the code gives, so that the cutting and the
+reading of text always finish, and never panic, is only tested.
+
+### Checked as the page runs
+
+A saved list is checked each time it's read. If a friendship in it doesn't join two different guests,
+in the order that the page writes them, the page says that the list couldn't be read and shows the
+sample. The page itself never saves such a list. At the next save, the damaged text is kept in the
+browser's storage under `party.unread`.
+
+### How the rest is tested
+
+- The counts of routes, each cut, its ties and the choice of bridges are compared with a slow model on
+  generated parties, and the circles with the known answer for Zachary's karate club.
+- Generated sentences are compared with what was meant, and names with odd characters are written out
+  and read back.
+- No proof says what the page asks the proved code, or what it draws. On generated parties, page tests
+  compare the chain, the gold marks, the counts and who drifts with a slow model. Others read back the
+  lines, squares, lists and figures, and try a phone, two tabs and a party of 300.
 
 ## What was decided where the brief is silent
 
@@ -75,9 +97,9 @@ These are **only tested**:
   A name can't hold a comma, or a word that the sentences use, such as "and" or "knows".
 - A hyphen parts words, so "Ben-from-work" is refused. An apostrophe inside a word starts no new one,
   so "friend's wife" is refused, and Ra'is isn't.
-- A saved list opens unchanged, even with a name that would be refused, and that guest's card can
-  rename, merge or remove them. Edit as text refuses a line with such a name until it's mended. It reads
-  a saved `Ana already knows Ben!` as Ana and Ben, but only once you've changed some of the text.
+- A list that the page saved opens unchanged, even with a name that would be refused, and that guest's
+  card can rename, merge or remove them. Edit as text refuses a line with such a name until it's mended.
+  It reads a saved `Ana already knows Ben!` as Ana and Ben, but only once you've changed some of the text.
 - The circles come from Girvan and Newman's method. Equally short routes share their count, a tie
   goes by the alphabet, and a circle whose members all know one another isn't cut further. The page
   starts at the stage with the highest modularity, which it calls the best fit.
@@ -96,7 +118,7 @@ It's all in site/src, and the first two rows have no vars or views.
 
 | | Files |
 |-|-|
-| The rules | `party`, `sentences`, `stray_words`, `web`, `chains`, `indispensable`, `partition`, `traffic`, `circles`, `gathering` and `promises`, with lemmas in proofs/ |
+| The rules | `party`, `sentences`, `stray_words`, `web`, `chains`, `indispensable`, `partition`, `traffic`, `circles`, `gathering`, `brief` and `promises`, with lemmas in proofs/ |
 | Layout and words | `point`, `curves`, `clusters`, `packing`, `tables`, `ring`, `grid`, `labels`, `hues`, `wording`, `sample` |
 | State | `guest_list`, `findings`, `pointing`, `scene` |
 | Views | `app`, and the other files that have a style sheet beside them |
