@@ -1,8 +1,8 @@
 // No claim says what a view draws, so these read the page back and compare it with the plain model.
 import json
-import test_tabs { BrowserTab, css, open_blank_tab }
+import test_tabs { BrowserTab, css, open_blank_tab, wait }
 import ./models { OneOfFew, all_distances, few, party_of, unreachable, web_of }
-import ./pages { pick_pair }
+import ./pages { enter, open_with, pick_pair, text_of }
 import ./web { Guest, Web, everyone }
 
 with test_tabs
@@ -85,4 +85,23 @@ fn check_drifting(tab: BrowserTab, web: Web, absent: Guest) {
   expect guests_in(tab, ".drifting .name-tag") == adrift
   expect guests_in(tab, ".guest.adrift") == adrift.sorted()
   expect tab.texts(css(".drifting p")) == advice
+}
+
+// They have enough friendships that the page draws itself before it has worked out each change.
+fn crowd() -> Text {
+  "{List.filled_by(29, number => "G{number}").join(", ")} know each other"
+}
+
+test "a guest who's no longer needed isn't marked while the circles are being found" {
+  set_time_limit(120s)
+  tab = open_with("Ben knows Ana and Cleo")
+  tab.click("Lift out Ben")
+  expect text_of(tab, ".guest.indispensable") == "Ben" and text_of(tab, ".guest.adrift") == "Cleo"
+
+  enter(tab, "Ana knows Cleo\n{crowd()}")
+  expect tab.is_visible("Finding the circles…")
+  expect text_of(tab, ".guest.indispensable") == "" and text_of(tab, ".guest.adrift") == ""
+  expect text_of(tab, "#indispensable p") == "One moment…" and text_of(tab, ".banner p") == ""
+  wait(2s)
+  expect text_of(tab, ".banner p") == "Without Ben, nobody drifts away."
 }
