@@ -3,6 +3,7 @@ import json
 import test_tabs { BrowserTab, css, open_blank_tab, wait }
 import ./models { OneOfFew, all_distances, few, party_of, unreachable, web_of }
 import ./pages { enter, open_with, pick_pair, text_of }
+import ./sentences { read_party }
 import ./web { Guest, Web, everyone }
 
 with test_tabs
@@ -104,4 +105,33 @@ test "a guest who's no longer needed isn't marked while the circles are being fo
   expect text_of(tab, "#indispensable p") == "One moment…" and text_of(tab, ".banner p") == ""
   wait(2s)
   expect text_of(tab, ".banner p") == "Without Ben, nobody drifts away."
+}
+
+test "whatever the page marks in mid-work is true of the list as it is now" (
+  before: Sparse,
+  after: Sparse,
+  absent: OneOfFew,
+) {
+  set_time_limit(300s)
+  tab = open_blank_tab()
+  tab.store(:local, "party", json.encode(party_of(few, before)))
+  tab.visit("/")
+  pick_pair(tab, "0", "1")
+  tab.click(css("#circles .name-tag", text: "{absent}"))
+  tab.click("Lift out {absent}")
+  tab.store(:local, "party", json.encode(read_party(crowd(), onto: party_of(few, after))))
+  expect tab.is_visible("Finding the circles…")
+
+  web = web_of(few, after)
+  if tab.count(css(".chain")) > 0 { check_chain(tab, all_distances(web, absent: absent), 0, 1) }
+  if tab.count(css(".banner p, .drifting, .adrift")) > 0 { check_drifting(tab, web, absent) }
+  if tab.count(css(".standing strong")) > 0 { expect groups_around(web, absent).size > 1 }
+
+  tab.click("All guests")
+  expect tab.is_visible("Finding the circles…")
+  has_marks = tab.count(css(".guest.indispensable, #indispensable li")) > 0
+  if has_marks or text_of(tab, "#indispensable > p") != "One moment…" { check_marks(tab, web) }
+  for bridge in guests_in(tab, ".guest.bridge, #bridges .name-tag") {
+    expect groups_around(web, bridge).size == 1
+  }
 }
