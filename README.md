@@ -109,8 +109,11 @@ browser's storage under `party.unread`.
   other guests whose links between circles carry the most routes.
 - Lifting a guest out doesn't change the list, so the circles and the gold marks still describe the
   whole party. Of those who were connected to that guest, the largest group stays and the rest drift.
-- There's no limit on guests. In one trial, 300 guests with about 1,000 friendships took 1.3 seconds,
-  and at that size you have to zoom in to read the names.
+- There's no limit on guests, but the circles are found afresh after each change. In Chromium, 150
+  guests with 1,200 friendships took under a second, 300 with 3,300 took 10 seconds, and 600 with 6,500
+  took 50. At such sizes you have to zoom in to read the names.
+- While the page says "Finding the circles…", it still draws the last list's guests, links and circles.
+  It shows no chain, gold mark, bridge or drifting group until it has finished.
 
 ## The code
 

@@ -3,7 +3,7 @@ import ./clusters { Cluster, clusters_of }
 import ./gathering { Gathering, Inquiry }
 import ./guest_list
 import ./party { Party }
-import ./web { Link }
+import ./web { Guest, Link }
 
 // This is replaced whole, so while a large party is being cut it's still about the one before. The
 // page's other vars therefore know guests by name, and never by position.
@@ -85,7 +85,11 @@ task replay_cuts {
 pub live shown_stage = @found.cutting.stage_after(@cuts_made)
 pub live shown_circles = @found.cutting.stages[@shown_stage].circles
 pub live shown_clusters = clusters_of(@shown_circles, @absence)
-pub live bridges = @found.bridges(@shown_circles)
+
+// Nobody is marked, or said to drift, while `found` is out of date, since it may no longer be true.
+pub live indispensable: List<Guest> = if @is_working { [] } else { @found.indispensable }
+pub live bridges: List<Guest> = if @is_working { [] } else { @found.bridges(@shown_circles) }
+pub live absence = if @is_working { none } else { @lifted.map(guest => @found.absence_of(guest)) }
 
 pub fn caption_of(cluster: Cluster) -> Text {
   if cluster.fate is :drifts(_) { return "adrift" }
@@ -97,7 +101,6 @@ pub fn caption_of(cluster: Cluster) -> Text {
 var lifted_name: Text? = none
 
 pub live lifted = @found.find(@lifted_name)
-pub live absence = @lifted.map(guest => @found.absence_of(guest))
 
 pub fn lift(name: Str) {
   stop_replay()

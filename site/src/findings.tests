@@ -125,13 +125,12 @@ test "whatever the page marks in mid-work is true of the list as it is now" (
   web = web_of(few, after)
   if tab.count(css(".chain")) > 0 { check_chain(tab, all_distances(web, absent: absent), 0, 1) }
   if tab.count(css(".banner p, .drifting, .adrift")) > 0 { check_drifting(tab, web, absent) }
-  if tab.count(css(".standing strong")) > 0 { expect groups_around(web, absent).size > 1 }
+  expect tab.count(css(".standing strong")) == 0 or groups_around(web, absent).size > 1
 
   tab.click("All guests")
   expect tab.is_visible("Finding the circles…")
   has_marks = tab.count(css(".guest.indispensable, #indispensable li")) > 0
   if has_marks or text_of(tab, "#indispensable > p") != "One moment…" { check_marks(tab, web) }
-  for bridge in guests_in(tab, ".guest.bridge, #bridges .name-tag") {
-    expect groups_around(web, bridge).size == 1
-  }
+  ringed = guests_in(tab, ".guest.bridge, #bridges .name-tag")
+  expect ringed.all(bridge => groups_around(web, bridge).size == 1)
 }

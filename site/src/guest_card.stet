@@ -33,7 +33,7 @@ pub view GuestCard(guest: Guest, name: Str) {
       } else {
         "One of {@circle.size} in {findings.found.title_of(@circle)}."
       }
-      if findings.found.indispensable.has(guest) { <strong>" Indispensable."</strong> }
+      if findings.indispensable.has(guest) { <strong>" Indispensable."</strong> }
     </p>
     <DriftingGroups guest={guest}/>
     <Friends name={name}/>

@@ -8,7 +8,7 @@ import ./scene
 import ./web { Guest }
 
 pub view GuestDot(guest: Guest, name: Str) {
-  live is_indispensable = findings.found.indispensable.has(guest)
+  live is_indispensable = findings.indispensable.has(guest)
   live is_lit = pointing.ends.has(guest) or pointing.chain.has(guest)
   live popularity = F64(findings.found.web.friends[guest].size).sqrt()
   live radius = if scene.shape is :grid { 3.5 } else { min(4.0 + 1.7 * @popularity, 10.0) }

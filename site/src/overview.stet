@@ -13,14 +13,16 @@ pub view Overview() {
 }
 
 view Indispensable() {
-  live ranked = findings.found.indispensable
+  live ranked = findings.indispensable
     .map(guest => (guest, findings.found.absence_of(guest).cut_off()))
     .sorted_by(((_, cut_off)) => -cut_off)
 
   <section id="indispensable">
     <h2><span class="mark gold"></span>"Indispensable"</h2>
     <p>
-      if @ranked.is_empty() {
+      if findings.is_working {
+        "One moment…"
+      } else if @ranked.is_empty() {
         "Nobody. No one guest’s absence would part any others."
       } else {
         "Lose one, and some guests can’t reach the rest."
