@@ -1,5 +1,7 @@
+import json
 import test_tabs { BrowserTab, css, wait }
 import ./pages { chain_shown, dot, enter, open_still, open_with, pick_pair, text_of }
+import ./sentences { read_party }
 
 with test_tabs
 
@@ -112,6 +114,19 @@ test "two hosts in two tabs add to one list, and neither can undo the other's wo
   first.click("Add")
   expect text_of(first, ".tally") == "4 guests, 3 friendships"
   expect second.is_visible("Another tab has changed the list. Saving replaces that.")
+}
+
+// A tab that's frozen misses a save like this, and so does one whose own last save failed.
+fn save_unheard(tab: BrowserTab, list: Party) {
+  tab.store(:local, "party", json.encode(list), is_heard: false)
+}
+
+test "a tab that missed another's save doesn't erase it" {
+  tab = open_with("Ana knows Ben")
+  save_unheard(tab, read_party("Ana knows Ben and Cleo"))
+  enter(tab, "Dev")
+  tab.reload()
+  expect text_of(tab, ".guest") == "Ana | Ben | Cleo | Dev"
 }
 
 test "a saved list that can't be read is reported" {
