@@ -1,7 +1,7 @@
 import json
-import test_tabs { BrowserTab, css, wait }
+import test_tabs { BrowserTab, css, open_tab, wait }
 import ./pages { chain_shown, dot, enter, open_still, open_with, pick_pair, text_of }
-import ./sentences { read_party }
+import ./sentences { read_party, write_party }
 
 with test_tabs
 
@@ -127,6 +127,51 @@ test "a tab that missed another's save doesn't erase it" {
   enter(tab, "Dev")
   tab.reload()
   expect text_of(tab, ".guest") == "Ana | Ben | Cleo | Dev"
+}
+
+type Step = add | remove | rename | befriend | unfriend | undo | redo | edit_text | empty_and_undo
+
+fn take_step(tab: BrowserTab, step: Step) {
+  match step {
+    :add => enter(tab, "Eve knows dev")
+    :remove => tab.click("Remove from the list")
+    :rename => {
+      tab.type("Name", "Anna")
+      tab.click("Rename")
+    }
+    :befriend => {
+      tab.type("Knows", "cl")
+      tab.click(css("[role=option]", text: "Cleo"))
+    }
+    :unfriend => tab.click("Remove: Ben")
+    :undo => if tab.is_enabled("Undo") { tab.click("Undo") }
+    :redo => if tab.is_enabled("Redo") { tab.click("Redo") }
+    :edit_text => for button in ["List", "Edit as text", "Save"] { tab.click(button) }
+    :empty_and_undo => for button in ["List", "Start an empty list", "Replace", "Undo"] {
+      tab.click(button)
+    }
+  }
+}
+
+test "every change gives the same list, whether or not the tab had heard of the last save" {
+  set_time_limit(300s)
+  step = each(Step.all)
+  var saved_lists = List<Text>()
+  for is_heard in [true, false] {
+    tab = open_tab("/", browser: "heard {is_heard}")
+    tab.click("Start your own")
+    for sentence in ["Ana knows Ben", "Cleo", "Zed"] { enter(tab, sentence) }
+    tab.click("Undo")
+    tab.click(css("#circles .name-tag", text: "Ana"))
+
+    theirs = read_party("Ana knows Ben and Dev\nCleo knows Dev")
+    tab.store(:local, "party", json.encode(theirs), is_heard: is_heard)
+    take_step(tab, step)
+    saved_lists.push(write_party(json.decode<Party>(tab.stored(:local, "party") else never)))
+  }
+
+  expect saved_lists[1] == saved_lists[0]
+  expect saved_lists[1].contains("Cleo knows Dev")
 }
 
 test "a saved list that can't be read is reported" {
