@@ -13,9 +13,7 @@ pub view GuestCard(guest: Guest, name: Str) {
   live circle = findings.shown_circles.groups[findings.shown_circles.group_of[guest]]
 
   fn remove() {
-    var next = copy guest_list.party
-    next.remove(name)
-    guest_list.replace_with(next)
+    guest_list.remove(name)
     pointing.close_card()
   }
 
@@ -52,12 +50,6 @@ view Friends(name: Str) {
   live matches = guest_list.party.names()
     .filter(other => other != name and unicode.name_key(other).contains(unicode.name_key(@search)))
 
-  fn set_friends(chosen: [Option]) {
-    var next = copy guest_list.party
-    next.set_friends(name, chosen.map(option => option.value))
-    guest_list.replace_with(next)
-  }
-
   <div class="labeled">
     <label for="friends">"Knows"</label>
     <combobox.MultiSelect
@@ -67,7 +59,7 @@ view Friends(name: Str) {
       options={as_options(@matches)}
       no_options="No other guest has that name."
       on.search={@search = value}
-      on.change={set_friends(value)}
+      on.change={guest_list.set_friends(name, value.map(option => option.value))}
     />
   </div>
 }
@@ -80,9 +72,7 @@ view Rename(name: Str) {
 
   fn rename() {
     wanted = copy (@new_name else return)
-    var next = copy guest_list.party
-    renamed = next.rename(name, wanted)
-    guest_list.replace_with(next)
+    renamed = guest_list.rename(name, wanted)
     pointing.open_card(renamed)
   }
 

@@ -168,6 +168,8 @@ test "every change gives the same list, whether or not the tab had heard of the 
     tab.store(:local, "party", json.encode(theirs), is_heard: is_heard)
     take_step(tab, step)
     saved_lists.push(write_party(json.decode<Party>(tab.stored(:local, "party") else never)))
+    while tab.is_enabled("Undo") { tab.click("Undo") }
+    expect text_of(tab, ".tally") == "4 guests, 3 friendships"
   }
 
   expect saved_lists[1] == saved_lists[0]

@@ -92,8 +92,8 @@ view TextEditor(on.close) {
     }
 
     // A saved list may have a name that doesn't read back the same, such as "Ben!".
-    guest_list.replace_with(if @text == @opened_text { @opened_with } else { edited })
-    on.close()
+    next = if @text == @opened_text { @opened_with } else { edited }
+    if guest_list.replace_seen_with(next) { on.close() }
   }
 
   // Escape is also how the keyboard leaves the field, so it mustn't throw away what was typed.

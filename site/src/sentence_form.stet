@@ -16,12 +16,11 @@ pub view SentenceForm() {
   live reading = read_draft(@draft, guest_list.party)
 
   fn add() {
-    :understood(next) = copy @reading else {
+    guest_list.add(@draft) catch BadLine(_) {
       @was_refused = true
       return
     }
 
-    guest_list.replace_with(next)
     @draft = ""
     Window.focus("sentence")
   }
