@@ -176,6 +176,12 @@ test "every change gives the same list, whether or not the tab had heard of the 
   expect saved_lists[1].contains("Cleo knows Dev")
 }
 
+// A test can't kill its browser, but only this area is written to the disk at once.
+test "the list is saved where it outlasts a crash" {
+  tab = open_with("Ana knows Ben")
+  expect tab.stored(:unsent, "party") == json.encode(read_party("Ana knows Ben"))
+}
+
 test "a saved list that can't be read is reported" {
   tab = open_still()
   tab.store(:local, "party", "[")
