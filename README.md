@@ -97,6 +97,9 @@ browser's storage under `party.unread`.
   A name can't hold a comma, or a word that the sentences use, such as "and" or "knows".
 - A hyphen parts words, so "Ben-from-work" is refused. An apostrophe inside a word starts no new one,
   so "friend's wife" is refused, and Ra'is isn't.
+- Each change is made to the newest saved list, in Stet's storage area `:unsent`, which outlasts a crash.
+  Until the first change, the page shows any list that an earlier version left in `:local`. That copy is
+  never changed or erased, so it's what an earlier version would show.
 - A list that the page saved opens unchanged, even with a name that would be refused, and that guest's
   card can rename, merge or remove them. Edit as text refuses a line with such a name until it's mended.
   It reads a saved `Ana already knows Ben!` as Ana and Ben, but only once you've changed some of the text.

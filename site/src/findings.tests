@@ -23,7 +23,7 @@ test "the page keeps the brief's rules, whoever is lifted out" (
 ) {
   set_time_limit(300s)
   tab = open_blank_tab()
-  tab.store(:local, "party", json.encode(party_of(few, pairs)))
+  tab.store(:unsent, "party", json.encode(party_of(few, pairs)))
   tab.visit("/")
   web = web_of(few, pairs)
   check_marks(tab, web)
@@ -114,12 +114,12 @@ test "whatever the page marks in mid-work is true of the list as it is now" (
 ) {
   set_time_limit(300s)
   tab = open_blank_tab()
-  tab.store(:local, "party", json.encode(party_of(few, before)))
+  tab.store(:unsent, "party", json.encode(party_of(few, before)))
   tab.visit("/")
   pick_pair(tab, "0", "1")
   tab.click(css("#circles .name-tag", text: "{absent}"))
   tab.click("Lift out {absent}")
-  tab.store(:local, "party", json.encode(read_party(crowd(), onto: party_of(few, after))))
+  tab.store(:unsent, "party", json.encode(read_party(crowd(), onto: party_of(few, after))))
   expect tab.is_visible("Finding the circles…")
 
   web = web_of(few, after)

@@ -9,12 +9,17 @@ var history = History<Party>.new(max_steps: 100)
 
 live sample = sample_party()
 
-// An undo would erase what another tab has done, so its change ends the history here.
-live saved = storage.slot("party", @sample, on.outside_change: @history.clear())
+// Earlier versions of the page saved the list here. It's used until the first change, and only
+// read.
+live older = storage.slot("party", @sample)
+
+// This area outlasts a crash. An undo would erase what another tab has done, so its change ends the
+// history here.
+live saved = storage.slot("party", @older.value, area: :unsent, on.outside_change: @history.clear())
 
 pub live party = @saved.value
 pub live is_sample = @party == @sample
-pub live is_unreadable = @saved.is_unreadable
+pub live is_unreadable = @saved.is_unreadable or (@saved.found is none and @older.is_unreadable)
 pub live can_undo = @history.can_undo()
 pub live can_redo = @history.can_redo()
 

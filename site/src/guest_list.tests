@@ -1,5 +1,5 @@
 import json
-import test_tabs { BrowserTab, css, open_tab, wait }
+import test_tabs { BrowserTab, css, open_blank_tab, open_tab, wait }
 import ./pages { chain_shown, dot, enter, open_still, open_with, pick_pair, text_of }
 import ./sentences { read_party, write_party }
 
@@ -118,7 +118,7 @@ test "two hosts in two tabs add to one list, and neither can undo the other's wo
 
 // A tab that's frozen misses a save like this, and so does one whose own last save failed.
 fn save_unheard(tab: BrowserTab, list: Party) {
-  tab.store(:local, "party", json.encode(list), is_heard: false)
+  tab.store(:unsent, "party", json.encode(list), is_heard: false)
 }
 
 test "a tab that missed another's save doesn't erase it" {
@@ -165,9 +165,9 @@ test "every change gives the same list, whether or not the tab had heard of the 
     tab.click(css("#circles .name-tag", text: "Ana"))
 
     theirs = read_party("Ana knows Ben and Dev\nCleo knows Dev")
-    tab.store(:local, "party", json.encode(theirs), is_heard: is_heard)
+    tab.store(:unsent, "party", json.encode(theirs), is_heard: is_heard)
     take_step(tab, step)
-    saved_lists.push(write_party(json.decode<Party>(tab.stored(:local, "party") else never)))
+    saved_lists.push(write_party(json.decode<Party>(tab.stored(:unsent, "party") else never)))
     while tab.is_enabled("Undo") { tab.click("Undo") }
     expect text_of(tab, ".tally") == "4 guests, 3 friendships"
   }
@@ -184,22 +184,50 @@ test "the list is saved where it outlasts a crash" {
 
 test "a saved list that can't be read is reported" {
   tab = open_still()
-  tab.store(:local, "party", "[")
+  tab.store(:unsent, "party", "[")
   tab.reload()
   expect text_of(tab, ".sample").starts_with("Your saved list couldn’t be read.")
+}
+
+fn open_after_earlier_version(saved_text: Str) -> BrowserTab {
+  tab = open_blank_tab()
+  tab.store(:local, "party", saved_text)
+  tab.visit("/")
+  tab
+}
+
+test "a list that an earlier version saved is carried on, and doesn't come back once replaced" {
+  tab = open_after_earlier_version(
+    `{"guests":["Ana","Ben"],"friendships":[{"first":"Ana","second":"Ben"}]}`
+  )
+  expect text_of(tab, ".tally") == "2 guests, 1 friendship"
+  enter(tab, "Cleo knows Ben")
+  tab.reload()
+  expect text_of(tab, ".tally") == "3 guests, 2 friendships"
+  for button in ["List", "Start an empty list", "Replace"] { tab.click(button) }
+  tab.reload()
+  expect text_of(tab, ".tally") == "0 guests, 0 friendships"
+}
+
+test "an earlier version's list that can't be read is reported, and kept" {
+  tab = open_after_earlier_version("[")
+  expect text_of(tab, ".sample").starts_with("Your saved list couldn’t be read.")
+  for button in ["Start your own", "Undo"] { tab.click(button) }
+  expect text_of(tab, ".sample").starts_with("This is a sample wedding.")
+  expect tab.stored(:local, "party") == "["
 }
 
 test "a saved friendship with someone who isn't invited never becomes a real one" {
   tab = open_still()
   damaged = `{"guests":["Ana"],"friendships":[{"first":"Ana","second":"Ben"}]}`
-  tab.store(:local, "party", damaged)
+  tab.store(:unsent, "party", damaged)
   tab.reload()
   expect text_of(tab, ".sample").starts_with("Your saved list couldn’t be read.")
 
   tab.click("Start your own")
   enter(tab, "Ana, Ben")
   expect text_of(tab, ".tally") == "2 guests, 0 friendships"
-  expect tab.stored(:local, "party.unread") == damaged
+  expect tab.stored(:unsent, "party.unread") == damaged
 }
 
 // The last two come in one order as UTF-8, and in the other as JavaScript's UTF-16.
@@ -222,7 +250,7 @@ fn open_with_saved_friends(first: Str, second: Str) -> BrowserTab {
   tab = open_still()
   template =
     `{"guests":["Ana","FIRST","SECOND"],"friendships":[{"first":"FIRST","second":"SECOND"}]}`
-  tab.store(:local, "party", template.replace("FIRST", first).replace("SECOND", second))
+  tab.store(:unsent, "party", template.replace("FIRST", first).replace("SECOND", second))
   tab.reload()
   wait(2s)
   tab
