@@ -182,6 +182,40 @@ test "the list is saved where it outlasts a crash" {
   expect tab.stored(:unsent, "party") == json.encode(read_party("Ana knows Ben"))
 }
 
+fn asks_before_reload(tab: BrowserTab) -> Bool {
+  tab.reload()
+  tab.browser_messages() == ["Leave site?"]
+}
+
+test "the browser asks before it drops sentences that weren't added" {
+  is_added = each(false, true)
+  tab = open_with("Ana")
+  tab.type("Who knows whom?", "Ben knows Cleo")
+  if is_added { tab.click("Add") }
+  expect asks_before_reload(tab) == not is_added
+}
+
+test "the browser asks before it drops edited text" {
+  set_time_limit(120s)
+  is_edited = each(true, false)
+  tab = open_with("Ana")
+  tab.click("List")
+  tab.click("Edit as text")
+  if is_edited { tab.type("Sentences", "Ana knows Ben") }
+  expect asks_before_reload(tab) == is_edited
+}
+
+test "the browser asks before it drops changes that couldn't be saved" {
+  stays_full = each(true, false)
+  tab = open_with("Ana")
+  tab.set_storage_full(true)
+  enter(tab, "Ben")
+  tab.set_storage_full(stays_full)
+  enter(tab, "Cleo")
+  expect asks_before_reload(tab) == stays_full
+  expect text_of(tab, ".guest") == if stays_full { "Ana" } else { "Ana | Ben | Cleo" }
+}
+
 test "a saved list that can't be read is reported" {
   tab = open_still()
   tab.store(:unsent, "party", "[")
