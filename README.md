@@ -42,7 +42,8 @@ are many.
 - **Watch the cuts** replays how the circles were found, and the slider stops sooner or later.
 - **Click a name** to lift that guest out, change their friends, rename, merge or remove them.
 - **List** edits or downloads the whole list as text. The last 100 changes can be undone until you
-  reload, or change the list in another tab.
+  reload, or change the list in another tab. The browser asks before you leave with sentences that
+  aren't added, text that isn't saved or changes that it couldn't store.
 
 ## The rules, and how they're checked
 

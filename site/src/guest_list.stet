@@ -20,6 +20,7 @@ live saved = storage.slot("party", @older.value, area: :unsent, on.outside_chang
 pub live party = @saved.value
 pub live is_sample = @party == @sample
 pub live is_unreadable = @saved.is_unreadable or (@saved.found is none and @older.is_unreadable)
+pub live is_unsaved = @saved.has_failed
 pub live can_undo = @history.can_undo()
 pub live can_redo = @history.can_redo()
 

@@ -5,6 +5,7 @@ import extra/code_view
 import widgets/dialog
 import widgets/menus
 import ./guest_list
+import ./leaving { AskBeforeLeaving }
 import ./party { Party }
 import ./pointing
 import ./sample { sample_party }
@@ -54,6 +55,7 @@ pub view ListTools() {
       <button class="link" on.click={swap_for(Party())}>"Start your own"</button>
     </p>
   }
+  if guest_list.is_unsaved { <AskBeforeLeaving/> }
   if @is_editing { <TextEditor on.close={@is_editing = false}/> }
 }
 
@@ -95,6 +97,8 @@ view TextEditor(on.close) {
     next = if @text == @opened_text { @opened_with } else { edited }
     if guest_list.replace_seen_with(next) { on.close() }
   }
+
+  if @text != @opened_text { <AskBeforeLeaving/> }
 
   // Escape is also how the keyboard leaves the field, so it mustn't throw away what was typed.
   <dialog.AlertDialog

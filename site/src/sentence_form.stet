@@ -1,5 +1,6 @@
 // The field in which the hosts type who knows whom.
 import ./guest_list
+import ./leaving { AskBeforeLeaving }
 import ./party { Party }
 import ./sentences { BadLine, read_party }
 import ./wording { describe_additions }
@@ -25,6 +26,7 @@ pub view SentenceForm() {
     Window.focus("sentence")
   }
 
+  if not @draft.is_blank() { <AskBeforeLeaving/> }
   <form on.submit={add()}>
     <label for="sentence">"Who knows whom?"</label>
     <div class="entry">
