@@ -316,3 +316,18 @@ test "saving untouched text keeps the saved names that a sentence would shorten"
   expect tab.count(css(".editor")) == 0
   expect text_of(tab, ".guest") == "Ana | Ana already | Ben!"
 }
+
+test "hosts who type into the sample are told that its friendships are still there" {
+  tab = open_still()
+  enter(tab, "Ana knows Tom\nBen knows Sam")
+  tab.reload()
+  pick_pair(tab, "Ana", "Ben")
+  expect chain_shown(tab) == "Ana Tom Noor Sam Ben"
+  expect text_of(tab, ".sample")
+    == "This list still has 88 made-up friendships from the sample. Start your own"
+
+  tab.click("Start your own")
+  tab.click("Replace")
+  enter(tab, "Ana knows Tom\nTom knows Noor")
+  expect text_of(tab, ".sample") == ""
+}
