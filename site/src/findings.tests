@@ -1,8 +1,8 @@
 // No claim says what a view draws, so these read the page back and compare it with the plain model.
 import json
-import test_tabs { BrowserTab, css, open_blank_tab, wait }
+import test_tabs { BrowserTab, css, wait }
 import ./models { OneOfFew, all_distances, few, party_of, unreachable, web_of }
-import ./pages { enter, open_with, pick_pair, text_of }
+import ./pages { enter, open_on, open_with, pick_pair, text_of }
 import ./sentences { read_party }
 import ./web { Guest, Web, everyone }
 
@@ -22,9 +22,7 @@ test "the page keeps the brief's rules, whoever is lifted out" (
   to: OneOfFew,
 ) {
   set_time_limit(300s)
-  tab = open_blank_tab()
-  tab.store(:unsent, "party", json.encode(party_of(few, pairs)))
-  tab.visit("/")
+  tab = open_on(party_of(few, pairs))
   web = web_of(few, pairs)
   check_marks(tab, web)
   pick_pair(tab, "{from}", "{to}")
@@ -113,9 +111,7 @@ test "whatever the page marks in mid-work is true of the list as it is now" (
   absent: OneOfFew,
 ) {
   set_time_limit(300s)
-  tab = open_blank_tab()
-  tab.store(:unsent, "party", json.encode(party_of(few, before)))
-  tab.visit("/")
+  tab = open_on(party_of(few, before))
   pick_pair(tab, "0", "1")
   tab.click(css("#circles .name-tag", text: "{absent}"))
   tab.click("Lift out {absent}")

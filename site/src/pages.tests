@@ -1,5 +1,7 @@
 // Steps and questions that the page tests share.
-import test_tabs { BrowserTab, css, open_tab, wait }
+import json
+import test_tabs { BrowserTab, css, open_blank_tab, open_tab, wait }
+import ./party { Party }
 import ./point { Point }
 
 // Opens the page, and waits for the guests to reach their places.
@@ -7,6 +9,15 @@ pub fn open_still() -> BrowserTab {
   tab = open_tab("/")
   tab.set_frame_rate(4)
   wait(2s)
+  tab
+}
+
+// A test can't write to :unsent before the page has loaded, so this leaves the list where an
+// earlier version would have.
+pub fn open_on(list: Party) -> BrowserTab {
+  tab = open_blank_tab()
+  tab.store(:local, "party", json.encode(list))
+  tab.visit("/")
   tab
 }
 
