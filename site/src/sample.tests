@@ -1,0 +1,24 @@
+import test_tabs { css }
+import ./pages { open_on }
+
+type Change = remove(u8) | rename(u8) | befriend(u8) | unfriend_all(u8)
+type Changes = List<Change> where it.size <= 8
+
+fn pick(party: Party, number: u8) -> Text { party.names()[number % party.guest_count()] }
+
+test "however the sample has been played with, the page says that it's there" (changes: Changes)
+    with test_tabs {
+  set_time_limit(300s)
+  var party = sample_party()
+  for turn, change in changes {
+    match change {
+      :remove(number) => party.remove(pick(party, number))
+      :rename(number) => _ = party.rename(pick(party, number), "New{turn}")
+      :befriend(number) => party = read_party("New{turn} knows {pick(party, number)}", onto: party)
+      :unfriend_all(number) => party.set_friends(pick(party, number), [])
+    }
+  }
+
+  tab = open_on(party)
+  expect tab.count(css(".sample"), showing: "sample") == 1
+}
