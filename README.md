@@ -98,6 +98,8 @@ browser's storage under `party.unread`.
   A name can't hold a comma, or a word that the sentences use, such as "and" or "knows".
 - A hyphen parts words, so "Ben-from-work" is refused. An apostrophe inside a word starts no new one,
   so "friend's wife" is refused, and Ra'is isn't.
+- What's typed while the sample shows is added to the sample. The page goes on saying so for as long as
+  ten or more of the sample's friendships are on the list.
 - Each change is made to the newest saved list, in Stet's storage area `:unsent`, which outlasts a crash.
   Until the first change, the page shows any list that an earlier version left in `:local`. That copy is
   never changed or erased, so it's what an earlier version would show.

@@ -8,7 +8,7 @@ import ./guest_list
 import ./leaving { AskBeforeLeaving }
 import ./party { Party }
 import ./pointing
-import ./sample { sample_party }
+import ./sample { made_up_friendships, sample_party }
 import ./sentences { read_party, write_party }
 
 pub view ListTools() {
@@ -48,10 +48,14 @@ pub view ListTools() {
       <menus.MenuItem on.click={swap_for(Party())}>"Start an empty list"</menus.MenuItem>
     </menus.Menu>
   </div>
-  if guest_list.is_sample {
+  if made_up_friendships(guest_list.party) is some(count) {
     <p class="sample">
       if guest_list.is_unreadable { "Your saved list couldn’t be read. " }
-      "This is a sample wedding. "
+      if guest_list.is_sample {
+        "This is a sample wedding. "
+      } else {
+        "This list still has {count} made-up friendships from the sample. "
+      }
       <button class="link" on.click={swap_for(Party())}>"Start your own"</button>
     </p>
   }

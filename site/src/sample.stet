@@ -1,6 +1,7 @@
 // The party that a first visitor sees.
 import ./party { Party }
 import ./sentences { read_party }
+import ./web { Web }
 
 const sample_text = """
   Priya, Tom, Mei and Jonas know each other
@@ -42,4 +43,15 @@ const sample_text = """
 
 pub fn sample_party() -> Party {
   read_party(sample_text) catch _ { panic("the sample has a mistake in it") }
+}
+
+// A real wedding may share a few friendships with the sample, but not this many.
+const beyond_coincidence = 10
+
+// How many of the sample's made-up friendships are on a list, if the list grew out of the sample.
+pub fn made_up_friendships(list: Party) -> Size? {
+  sample = sample_party()
+  names = sample.names()
+  shared = Web(sample, names).links().count(link => list.are_friends(names[link.a], names[link.b]))
+  if shared >= beyond_coincidence { shared } else { none }
 }

@@ -1,6 +1,12 @@
 import test_tabs { css }
 import ./pages { open_on }
 
+const nine_shared =
+  "Priya, Tom, Mei and Jonas know each other\nOtto, Hazel and June know each other"
+
+expect made_up_friendships(read_party(nine_shared)) is none
+expect made_up_friendships(read_party("{nine_shared}\nTom knows Marco and Ana")) == 10
+
 type Change = remove(u8) | rename(u8) | befriend(u8) | unfriend_all(u8)
 type Changes = List<Change> where it.size <= 8
 
