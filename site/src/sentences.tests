@@ -52,6 +52,12 @@ expect read_name(" Dr. Ana  Ruiz ") == "Dr. Ana Ruiz"
 expect read_name("Ana \u{feff} .") == "Ana"
 expect read_name("Ana and Ben") is none
 
+test "what can't be seen in pasted text makes no second guest, and refuses no line" {
+  expect tidied("Ana knows Ben\n\u{200e}Ben knows Cleo\n\u{200b}")
+    == "Ana knows Ben\nBen knows Cleo\n"
+  expect tidied("Ana and Ben know each other\t") == "Ana knows Ben\n"
+}
+
 // These make awkward names as well as sound sentences.
 const pieces: List<Text> = [
   "Ana",
