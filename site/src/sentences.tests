@@ -172,6 +172,26 @@ test "the list gets just the guests and friendships that were meant" (lines: Lin
   expect read_party(write_party(meant)) == meant
 }
 
+const invisibles: List<Text> = [
+  "\u{ad}", "\u{61c}", "\u{200b}", "\u{200e}", "\u{200f}", "\u{202a}", "\u{202c}", "\u{202e}",
+  "\u{2060}", "\u{2068}", "\u{2069}", "\u{feff}",
+]
+
+test "two texts that look the same give the same list" (lines: Lines, hidden: List<(u8, u8)>) {
+  plain = lines.map(line => line.worded(line.names())).join("\n\n")
+  var pasted = ""
+  for (position, char) in unicode.char_indices(plain) {
+    for (place, mark) in hidden {
+      if place % plain.size == position { pasted.add(pick(invisibles, mark)) }
+    }
+
+    if char == '\n' { pasted.add("\t ") }
+    pasted.push_char(char)
+  }
+
+  expect read_party(pasted) == read_party(plain)
+}
+
 fn phrases_with(stray: Str, name: Str) -> List<Text> {
   [
     "{stray} {name}",
