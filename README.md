@@ -96,6 +96,7 @@ browser's storage under `party.unread`.
 
 - Friendship goes both ways. Names that differ only in case are one guest, so two Sams need an initial.
   A name can't hold a comma, or a word that the sentences use, such as "and" or "knows".
+- Invisible marks in pasted text, such as soft hyphens and marks of direction, are dropped.
 - A hyphen parts words, so "Ben-from-work" is refused. An apostrophe inside a word starts no new one,
   so "friend's wife" is refused, and Ra'is isn't.
 - What's typed while the sample shows is added to the sample. The page goes on saying so for as long as

@@ -62,16 +62,24 @@ fn is_word(word: Str, kind: Word) -> Bool { kind_of(without_full_stop(word).lowe
 // "!" counts as one. No name keeps either, since any name may end a line once the list is written.
 fn without_full_stop(text: Str) -> Str { text.trim_end_chars(ascii_set(".! ")) }
 
-// It's invisible, and comes along with text that's pasted from some files.
-const byte_order_mark = '\u{feff}'
+// These come along with pasted text, and mark its direction or where it may be broken. Joiners and
+// variation selectors aren't among them, since they change how a name looks.
+fn is_invisible_mark(char: Char) -> Bool {
+  char is '\u{ad}' | '\u{61c}' | '\u{200b}' | '\u{200e}' | '\u{200f}' | '\u{feff}'
+    or char is '\u{202a}'..='\u{202e}' | '\u{2060}'..='\u{2069}'
+}
+
+fn trimmed(line: Str) -> Str {
+  unicode.trim_where(line, char => char.is_space() or is_invisible_mark(char))
+}
 
 fn words_of(line: Str) -> List<Text> {
   var spaced = ""
-  for char in line.chars {
+  for char in trimmed(line).chars {
     if char is ',' | ';' | '\t' {
       spaced.add(" , ")
-    } else {
-      spaced.push_char(if char.is_space() or char == byte_order_mark { ' ' } else { char })
+    } else if not is_invisible_mark(char) {
+      spaced.push_char(if char.is_space() { ' ' } else { char })
     }
   }
 
@@ -268,11 +276,11 @@ spec fn line_links(line: Str, x: Text, y: Text) -> Bool {
 }
 
 spec fn is_understood(line: Str) -> Bool {
-  unicode.trim(line).is_empty() or read_sentence(line) succeeds
+  trimmed(line).is_empty() or read_sentence(line) succeeds
 }
 
 spec fn is_taken_in(line: Str, party: Party) -> Bool {
-  unicode.trim(line).is_empty()
+  trimmed(line).is_empty()
     or if read_sentence(line) returns sentence { sentence.is_true_of(party) } else { false }
 }
 
@@ -311,7 +319,7 @@ pub fn read_party(text: Str, take onto: Party = Party()) -> Party {
     invariant every i in 0..position { is_taken_in(lines[i], party) }
     invariant if (old onto).has_no_doubles() { party.has_no_doubles() }
 
-    if unicode.trim(line).is_empty() { continue }
+    if trimmed(line).is_empty() { continue }
     sentence = read_sentence(line) catch mistake {
       fail BadLine { number: position + 1, text: line, mistake }
     }
