@@ -58,6 +58,18 @@ test "what can't be seen in pasted text makes no second guest, and refuses no li
   expect tidied("Ana and Ben know each other\t") == "Ana knows Ben\n"
 }
 
+test "Anna Both isn't taken for Anna" {
+  expect tidied("Anna knows Cleo\nAnna Both knows Ben") == "Anna knows Cleo\nAnna Both knows Ben\n"
+  expect read_name("Anna Both") == "Anna Both"
+  for text in [
+    "Both Ana and Ben know Cleo",
+    "Ana, Also Ben know Cleo",
+    "Ana AND Ben BOTH know Cleo",
+  ] {
+    expect tidied(text) == "Ana knows Cleo\nBen knows Cleo\n"
+  }
+}
+
 // These make awkward names as well as sound sentences.
 const pieces: List<Text> = [
   "Ana",
