@@ -93,6 +93,7 @@ const pieces: List<Text> = [
   "Already",
   "!",
   "Zoë!",
+  "Both",
 ]
 
 test "whatever was entered reads back the same once it's written" (lines: List<List<u8>>) {
@@ -202,6 +203,17 @@ test "two texts that look the same give the same list" (lines: Lines, hidden: Li
   }
 
   expect read_party(pasted) == read_party(plain)
+}
+
+test "with a capital, any word that's refused or passed over can be a surname" (
+  line: Meant,
+  place: u8,
+) {
+  for word in strays.filter(stray => not stray.has(' ')) + ["all", "both", "also"] {
+    var names = line.names()
+    names[place % names.size] = "Ana {word[..1].upper_ascii()}{word[1..]}"
+    expect read_sentence(line.worded(names)).names == names
+  }
 }
 
 fn phrases_with(stray: Str, name: Str) -> List<Text> {
