@@ -95,7 +95,8 @@ browser's storage under `party.unread`.
 ## What was decided where the brief is silent
 
 - Friendship goes both ways. Names that differ only in case are one guest, so two Sams need an initial.
-  A name can't hold a comma, or a word that the sentences use, such as "and" or "knows".
+  A name can't hold a comma, or a word that the sentences use, such as "and" or "knows". But "All",
+  "Both" and "Also", written just so, are surnames when they follow a name, as in Anna Both.
 - Invisible marks in pasted text, such as soft hyphens and marks of direction, are dropped.
 - A hyphen parts words, so "Ben-from-work" is refused. An apostrophe inside a word starts no new one,
   so "friend's wife" is refused, and Ra'is isn't.

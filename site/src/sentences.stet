@@ -89,7 +89,12 @@ fn words_of(line: Str) -> List<Text> {
 fn names_in(words: [Text]) -> List<Text> {
   var runs: List<List<Text>> = [[]]
   for word in words {
-    if is_word(word, :separator) { runs.push([]) } else { runs[runs.size - 1].push(word) }
+    is_surname = without_full_stop(word) is "All" | "Both" | "Also" and runs[runs.size - 1].size > 0
+    if is_word(word, :separator) and not is_surname {
+      runs.push([])
+    } else {
+      runs[runs.size - 1].push(word)
+    }
   }
 
   names =
