@@ -19,6 +19,9 @@ expect read_sentence("Ana knows") fails Mistake.no_friend
 expect read_sentence("Ana know each other") fails Mistake.too_few
 expect read_sentence("Ana knows Ben. Ben knows Cleo.") fails Mistake.two_verbs
 expect read_sentence("Ana knows everyone") fails Mistake.vague
+expect read_sentence("Ana knows no-one") fails Mistake.vague
+expect read_sentence("Ana knows nobody else") fails Mistake.vague
+expect read_sentence("Ana knows Ben (not Cleo, Dev and Eve)") fails Mistake.negative
 expect read_sentence("Ana doesn’t know Ben") fails Mistake.negative
 expect read_sentence("Ana knows Ben and each other") fails Mistake.not_a_name("each other")
 expect read_sentence("each other Ana knows Ana") fails Mistake.not_a_name("each other Ana")
