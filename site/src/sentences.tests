@@ -140,6 +140,8 @@ const real_names: List<Text> = [
   "Anaïs",
   "Ra’is O'Neil",
   "Simone Another",
+  "Bruno One",
+  "Don Knott",
 ]
 
 const strays: List<Text> = [
@@ -249,5 +251,21 @@ test "a stray word in any name refuses the text" (
       text,
       mistake: :not_a_name(phrase),
     }
+  }
+}
+
+test "a word for no, nobody or everybody refuses its line, in any name" (
+  line: Meant,
+  place: u8,
+  setting: u8,
+) {
+  settings: List<Text> = ["WORD else", "Ben (WORD Cleo)", "*WORD*", "almost WORD?"]
+  vague: List<Text> = ["nobody", "no one", "No-one", "everyone", "EVERYBODY"]
+  for word in vague + ["not", "NOT", "don't", "doesn’t"] {
+    var names = line.names()
+    names[place % names.size] = pick(settings, setting).replace("WORD", word)
+    mistake: Mistake = if vague.has(word) { :vague } else { :negative }
+    text = line.worded(names)
+    expect read_party(text) fails BadLine { number: 1, text, mistake }
   }
 }
