@@ -30,6 +30,9 @@ from, with, too, well, never, doesnt, dont, his, her, their. Punctuation round t
 difference, but a capital does, so Mai Her and Anna Friend are welcome. The refusal quotes the would-be
 name and keeps your text, and none of its lines is added. Edit as text and renaming follow the same rule.
 
+A line is also refused if it says "not", "don't" or "doesn't", or if a name would hold "nobody", "no one",
+"everybody" or "everyone". But `Ana knows nobody` just invites Ana.
+
 The page understands no more English than that. `Ana likes Ben` or `Ben From Work` still invites one
 guest of that name, so read the preview before you add. It names every newcomer, and scrolls if there
 are many.

@@ -7,7 +7,7 @@
 // The last one only invites them, so that pasting a plain guest list never invents a friendship.
 import unicode
 import ./party { Party, is_same_name }
-import ./stray_words { has_stray_words }
+import ./stray_words { bare_words, has_stray_words, unpunctuated }
 
 part proofs/sentences
 
@@ -86,6 +86,12 @@ fn words_of(line: Str) -> List<Text> {
   spaced.words().list().map(word => Text(word))
 }
 
+fn is_vague(name: Str) -> Bool {
+  words = bare_words(name.lower_ascii())
+  pairs = List.filled_by(max(words.size - 1, 0), i => "{words[i]} {words[i + 1]}")
+  (words + pairs).any(phrase => meaning_of(phrase) != :someone)
+}
+
 fn names_in(words: [Text]) -> List<Text> {
   var runs: List<List<Text>> = [[]]
   for word in words {
@@ -103,7 +109,7 @@ fn names_in(words: [Text]) -> List<Text> {
     fail Mistake.not_a_name(phrase)
   }
 
-  if names.any(name => meaning_of(name.lower_ascii()) != :someone) { fail Mistake.vague }
+  if names.any(name => is_vague(name)) { fail Mistake.vague }
   names
 }
 
@@ -114,7 +120,7 @@ pub fn read_sentence(line: Str) -> Sentence {
   }
 
   words = words_of(line)
-  if words.any(word => is_word(word, :negation)) { fail Mistake.negative }
+  if words.any(word => is_word(unpunctuated(word), :negation)) { fail Mistake.negative }
   if words.count(word => is_word(word, :verb)) > 1 { fail Mistake.two_verbs }
   verb = words.find_where(word => is_word(word, :verb)) else {
     names = names_in(words)

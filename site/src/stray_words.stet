@@ -15,6 +15,8 @@ pub fn has_stray_words(name: Str) -> Bool {
     or in_any_case.contains(" one another ")
 }
 
+pub fn unpunctuated(word: Str) -> Str { unicode.trim_where(word, char => not unicode.is_word_char(char)) }
+
 fn is_apostrophe(char: Char) -> Bool { char is '\'' | '’' }
 
 fn parts_words(char: Char) -> Bool {
@@ -22,9 +24,9 @@ fn parts_words(char: Char) -> Bool {
 }
 
 // An apostrophe inside a word starts no new one, so "friend’s" holds "friend", but "Ra’is" no "is".
-fn bare_words(name: Str) -> List<Text> {
+pub fn bare_words(name: Str) -> List<Text> {
   unicode.split_where(name, parts_words)
-    .map(part => unicode.trim_where(part, char => not unicode.is_word_char(char)))
+    .map(part => unpunctuated(part))
     .filter(word => not word.is_empty())
     .map(word => Text(unicode.split_where(word, is_apostrophe)[0]))
 }
