@@ -79,6 +79,18 @@ test "on a phone the page fits, and two taps light a chain" {
   expect not tab.overflows_horizontally(css("html"))
 }
 
+test "a very long name is wrapped wherever a phone shows it" {
+  set_time_limit(120s)
+  long = "wolfgang_wolfeschlegelsteinhausenbergerdorff@example.com"
+  tab = open_with("{long}, Ana and Ben know each other\n{long}, Cleo and Dev know each other")
+  tab.resize(360, 740)
+  pick_pair(tab, "Ana", "Cleo")
+  for button in ["Lift out {long}", "Watch the cuts", css("#circles .name-tag", text: long)] {
+    tab.click(button)
+    expect not tab.overflows_horizontally(css("html, aside, .stage footer"))
+  }
+}
+
 test "for someone who asks for less motion, the guests go straight to their places" {
   set_time_limit(120s)
   tab = open_blank_tab()

@@ -15,7 +15,9 @@ pub fn has_stray_words(name: Str) -> Bool {
     or in_any_case.contains(" one another ")
 }
 
-pub fn unpunctuated(word: Str) -> Str { unicode.trim_where(word, char => not unicode.is_word_char(char)) }
+pub fn unpunctuated(word: Str) -> Str {
+  unicode.trim_where(word, char => not unicode.is_word_char(char))
+}
 
 fn is_apostrophe(char: Char) -> Bool { char is '\'' | '’' }
 
