@@ -5,6 +5,9 @@ main {
   min-height: 34rem;
 }
 
+/* Any sentence may have a long name in it. */
+main :global(p) { overflow-wrap: anywhere }
+
 header { grid-area: header; padding: 1.5rem 1.5rem 0.75rem; background: var(--paper) }
 h1 { font-size: 1.9rem; font-weight: 400; line-height: 1.1; letter-spacing: -0.01em }
 h1 em { color: var(--primary-text) }
