@@ -160,16 +160,16 @@ test "every change gives the same list, whether or not the tab had heard of the 
   for is_heard in [true, false] {
     tab = open_tab("/", browser: "heard {is_heard}")
     tab.click("Start your own")
-    for sentence in ["Ana knows Ben", "Cleo", "Zed"] { enter(tab, sentence) }
+    for sentence in ["Ana knows Ben and Flo", "Cleo", "Zed"] { enter(tab, sentence) }
     tab.click("Undo")
     tab.click(css("#circles .name-tag", text: "Ana"))
 
-    theirs = read_party("Ana knows Ben and Dev\nCleo knows Dev")
+    theirs = read_party("Ana knows Ben and Dev\nCleo knows Dev\nFlo")
     tab.store(:unsent, "party", json.encode(theirs), is_heard: is_heard)
     take_step(tab, step)
     saved_lists.push(write_party(json.decode<Party>(tab.stored(:unsent, "party") else never)))
     while tab.is_enabled("Undo") { tab.click("Undo") }
-    expect text_of(tab, ".tally") == "4 guests, 3 friendships"
+    expect text_of(tab, ".tally") == "5 guests, 3 friendships"
   }
 
   expect saved_lists[1] == saved_lists[0]
