@@ -65,7 +65,7 @@ These are proved too. Each proof stops somewhere, and what lies beyond it is onl
 | Proved | Only tested |
 |-|-|
 | A friendship joins two different guests, and the names list each guest once (`party`). | The names' order, saving and undo. |
-| Adding or ending a friendship changes no other. Removing a guest, or setting their friends, changes only theirs (`party`). | That a card acts on its own guest. |
+| Adding or ending a friendship changes no other. Removing a guest changes only theirs (`party`). | That a card acts on its own guest, and on the friend who was picked. |
 | A guest who's renamed or merged takes their friendships along, and no other is made or lost. Two who are merged lose only the one between them (`party`). | Which names are accepted. |
 | Text that's accepted adds every guest and friendship that its lines were read as, adds no other, and loses none. A line with no "knows" or "know" adds no friendship (`sentences`). | Reading a line: its words, its names, its form and whether it's refused. That refused text changes nothing, and that a list reads back the same through Edit as text. |
 | No text or renaming gives a list two names that differ only in case, if it had none (`party`, `sentences`). | Which names those are, which Stet's Unicode library decides. |

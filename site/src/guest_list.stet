@@ -42,12 +42,12 @@ pub fn remove(name: Str) { change(list => list.remove(name)) }
 
 pub fn rename(name: Str, typed: Str) -> Text { change(list => list.rename(name, typed)) }
 
-// A friend whom this tab hasn't seen yet is kept too.
+// Only the friendships that differ from those on show are made or ended.
 pub fn set_friends(name: Str, friends: [Text]) {
   seen = @party.friends_of(name)
   change(list => {
-    unseen = list.friends_of(name).filter(friend => not seen.has(friend))
-    list.set_friends(name, friends + unseen)
+    for added in friends.filter(friend => not seen.has(friend)) { list.befriend(name, added) }
+    for dropped in seen.filter(friend => not friends.has(friend)) { list.unfriend(name, dropped) }
   })
 }
 

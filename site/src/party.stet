@@ -138,17 +138,13 @@ pub fn Party.unfriend(edit self, a: Str, b: Str) {
   _ = @friendships.swap_remove(between(a, b))
 }
 
-fn Party.unfriend_all(edit self, name: Str) {
-  @friendships.retain(pair => pair.first != name and pair.second != name)
-}
-
 pub fn Party.remove(edit self, name: Str) {
   claim every x: Text { @has(x) == ((old self).has(x) and x != name) }
   claim every x: Text, y: Text {
     @are_friends(x, y) == ((old self).are_friends(x, y) and x != name and y != name)
   }
 
-  @unfriend_all(name)
+  @friendships.retain(pair => pair.first != name and pair.second != name)
   _ = @guests.swap_remove(name)
 }
 
@@ -156,21 +152,6 @@ pub fn Party.friends_of(self, name: Str) -> List<Text> {
   claim every other: Text { result.has(other) == @are_friends(name, other) }
 
   @names().filter(other => @are_friends(name, other))
-}
-
-// Afterwards the guest knows just those of the friends who are other guests.
-pub fn Party.set_friends(edit self, name: Str, friends: [Text]) {
-  claim identical(@guests, old @guests)
-  claim every x: Text {
-    @are_friends(name, x) == (friends.has(x) and x != name and @has(name) and @has(x))
-  }
-
-  claim every x: Text, y: Text {
-    x == name or y == name or @are_friends(x, y) == (old self).are_friends(x, y)
-  }
-
-  @unfriend_all(name)
-  @befriend_all(name, friends)
 }
 
 // If another guest has the new name, the two become one, which is how a misspelling is mended.

@@ -25,9 +25,10 @@ test "a guest who's removed and invited again has no friends left over" {
   expect party.friendship_count() == 1
 }
 
-test "setting a guest's friends replaces theirs alone, and invites nobody" {
+test "changing a guest's friends changes theirs alone, and invites nobody" {
   var party = party_of([("Ana", "Ben"), ("Ben", "Cleo")])
-  party.set_friends("Ana", ["Cleo", "Ana", "Dev"])
+  party.unfriend("Ben", "Ana")
+  for friend in ["Cleo", "Ana", "Dev"] { party.befriend("Ana", friend) }
   expect party == party_of([("Ana", "Cleo"), ("Ben", "Cleo")])
 }
 

@@ -21,7 +21,10 @@ test "however the sample has been played with, the page says that it's there" (c
       :remove(number) => party.remove(pick(party, number))
       :rename(number) => _ = party.rename(pick(party, number), "New{turn}")
       :befriend(number) => party = read_party("New{turn} knows {pick(party, number)}", onto: party)
-      :unfriend_all(number) => party.set_friends(pick(party, number), [])
+      :unfriend_all(number) => {
+        name = pick(party, number)
+        for friend in party.friends_of(name) { party.unfriend(name, friend) }
+      }
     }
   }
 
