@@ -11,6 +11,20 @@ been tried in Chromium. There's no server, and the list stays in your browser.
     stet prove          # proves the claims
     stet release        # writes the site to site/dist
 
+## Open questions for the owner
+
+- **Should the first sentence replace the sample?** It's added to it, so a visitor can play, but a
+  chain can then use made-up friendships. A notice says so while ten or more of them are left.
+- **Should the page refuse more English?** `Ana and Eve didn't know Ben` links Ana to Ben, and invites
+  "Eve didn't". `Eve + 1` invites "1", `John Smith, Jr.` invites "Jr", and `Ben?` isn't Ben. Only the
+  preview warns of these.
+- **Which names are one guest?** O'Neil and O’Neil are two, and Strauß and Strauss are one. Names are
+  sorted by their characters' codes, so Émile comes after Zoë.
+- **Should deleting a line in Edit as text uninvite anyone?** It does if no other line names them.
+  Giving each guest a line of their own would stop that, and make the text longer.
+- **Is the wait acceptable for a large party?** There's no chain or gold mark until the circles are
+  found, which can take 10 seconds for 300 guests. They could be worked out first.
+
 ## Using it
 
 It opens on a sample wedding. Press **Start your own**, and type or paste sentences, one to a line:
@@ -52,7 +66,8 @@ are many.
 
 ### Proved, for every party
 
-The brief's three rules are proved in terms of the names and friendships on the list (`brief`):
+The brief's three rules are proved in terms of the names and friendships on the list (`brief`). That
+includes any that came from the sample, or from a line that was misread.
 
 - **A chain uses only friendships on the list, and has the fewest possible steps.** No chain is given
   only when none exists, and none runs through a guest who's lifted out.
@@ -69,7 +84,7 @@ These are proved too. Each proof stops somewhere, and what lies beyond it is onl
 | A guest who's renamed or merged takes their friendships along, and no other is made or lost. Two who are merged lose only the one between them (`party`). | Which names are accepted. |
 | Text that's accepted adds every guest and friendship that its lines were read as, adds no other, and loses none. A line with no "knows" or "know" adds no friendship (`sentences`). | Reading a line: its words, its names, its form and whether it's refused. That refused text changes nothing, and that a list reads back the same through Edit as text. |
 | No text or renaming gives a list two names that differ only in case, if it had none (`party`, `sentences`). | Which names those are, which Stet's Unicode library decides. |
-| The names, links, circles and gold marks are all of one party (`gathering`, `web`). | That it's the list as it is now, unless the page says "Finding the circles…". The page tests check that after each event. |
+| The names, links, circles and gold marks are all of one party (`gathering`, `web`). | That it's the list as it is now, unless the page says "Finding the circles…". The page tests check that after each event. That no chain or mark shows meanwhile. |
 | No circle is empty, or holds two guests whom no chain joins. The best fit is the first stage with the highest score (`partition`, `circles`). | Which links are cut, when the cutting stops, that the circles are the pieces left, and each stage's score. |
 | When a guest is lifted out, just those who were connected to them are put in groups, and two share a group just when a chain still joins them. A largest group stays, and the count of those kept in touch is everyone in the others. Someone drifts just when that guest is indispensable (`gathering`). | Which of two equal groups stays, and the advice on whom to introduce. |
 | The layouts are given each guest in exactly one cluster, with those of their circle who stay or drift with them (`clusters`). | All three layouts. |
@@ -83,7 +98,7 @@ reading of text always finish, and never panic, is only tested.
 A saved list is checked each time it's read. If a friendship in it doesn't join two different guests,
 in the order that the page writes them, the page says that the list couldn't be read and shows the
 sample. The page itself never saves such a list. At the next save, the damaged text is kept in the
-browser's storage under `party.unread`.
+browser's storage under `party.unread`, or stays where it is if an earlier version saved it.
 
 ### How the rest is tested
 
@@ -94,6 +109,9 @@ browser's storage under `party.unread`.
 - No proof says what the page asks the proved code, or what it draws. On generated parties, page tests
   compare the chain, the gold marks, the counts and who drifts with a slow model. Others read back the
   lines, squares, lists and figures, and try a phone, two tabs and a party of 300.
+- Each way of changing the list is tried in a tab that has missed another's save.
+- Two things have only been tried by hand, in Chromium: that the list outlasts a killed browser, and
+  that "Finding the circles…" shows when 400 friendships or fewer are slow to cut.
 
 ## What was decided where the brief is silent
 
@@ -103,8 +121,6 @@ browser's storage under `party.unread`.
 - Invisible marks in pasted text, such as soft hyphens and marks of direction, are dropped.
 - A hyphen parts words, so "Ben-from-work" is refused. An apostrophe inside a word starts no new one,
   so "friend's wife" is refused, and Ra'is isn't.
-- What's typed while the sample shows is added to the sample. The page goes on saying so for as long as
-  ten or more of the sample's friendships are on the list.
 - Each change is made to the newest saved list, in Stet's storage area `:unsent`, which outlasts a crash.
   Until the first change, the page shows any list that an earlier version left in `:local`. That copy is
   never changed or erased, so it's what an earlier version would show.
@@ -135,7 +151,7 @@ It's all in site/src, and the first two rows have no vars or views.
 | The rules | `party`, `sentences`, `stray_words`, `web`, `chains`, `indispensable`, `partition`, `traffic`, `circles`, `gathering`, `brief` and `promises`, with lemmas in proofs/ |
 | Layout and words | `point`, `curves`, `clusters`, `packing`, `tables`, `ring`, `grid`, `labels`, `hues`, `wording`, `sample` |
 | State | `guest_list`, `findings`, `pointing`, `scene` |
-| Views | `app`, and the other files that have a style sheet beside them |
+| Views | `app`, `leaving`, and the other files that have a style sheet beside them |
 
 The page uses Stet's look, icons, zoomable, undo, code_view, dialog, menus, tooltips and combobox's
 MultiSelect. It leaves out these parts:
