@@ -3,59 +3,73 @@ import storage
 import extra/undo { History }
 import ./party { Party }
 import ./sample { sample_party }
-import ./sentences { read_party }
+import ./saved_list { SavedList }
 
-var history = History<Party>.new(max_steps: 100)
-
-live sample = sample_party()
+var history = History<SavedList>.new(max_steps: 100)
 
 // Earlier versions of the page saved the list here. It's used until the first change, and only
 // read.
-live older = storage.slot("party", @sample)
+live older = storage.slot("party", sample_party())
 
 // This area outlasts a crash. An undo would erase what another tab has done, so its change ends the
 // history here.
-live saved = storage.slot("party", @older.value, area: :unsent, on.outside_change: @history.clear())
+live saved = storage.slot(
+  "party",
+  SavedList.unmarked(@older.value),
+  area: :unsent,
+  on.outside_change: @history.clear(),
+)
 
-pub live party = @saved.value
-pub live is_sample = @party == @sample
+pub live current = @saved.value
+pub live party: Party = @current.party()
+pub live is_sample = @current.is_sample()
 pub live is_unreadable = @saved.is_unreadable or (@saved.found is none and @older.is_unreadable)
 pub live is_unsaved = @saved.has_failed
 pub live can_undo = @history.can_undo()
 pub live can_redo = @history.can_redo()
 
-// Changes the list that's saved, which is newer than `party` if this tab has missed a save.
-fn change<R: Owned, E>(make_change: pure fn(edit Party) -> R fails E) -> R fails E {
+// Changes the list that's saved, which is newer than `current` if this tab has missed a save.
+fn change<R: Owned, E>(make_change: pure fn(edit SavedList) -> R fails E) -> R fails E {
   (before, outcome) = @saved.change(newest => {
     untouched = copy newest
     (untouched, make_change(edit newest))
   })
 
-  if before != @party { @history.record(before) }
+  if before != @current { @history.record(before) }
   outcome
 }
 
+// What's done on a guest's card leaves the sample the sample, and the hosts' own list their own.
+fn change_on_card<R: Owned>(make_change: pure fn(edit Party) -> R) -> R {
+  change(list => {
+    var changed = copy list.party()
+    outcome = make_change(edit changed)
+    list = SavedList(changed, is_sample: list.is_sample())
+    outcome
+  })
+}
+
 // Fails, and changes nothing, if a line is refused.
-pub fn add(text: Str) { change(list => list = read_party(text, onto: copy list)) }
+pub fn add(text: Str) { change(list => list = list.with_text(text)) }
 
-pub fn remove(name: Str) { change(list => list.remove(name)) }
+pub fn remove(name: Str) { change_on_card(list => list.remove(name)) }
 
-pub fn rename(name: Str, typed: Str) -> Text { change(list => list.rename(name, typed)) }
+pub fn rename(name: Str, typed: Str) -> Text { change_on_card(list => list.rename(name, typed)) }
 
 // Only the friendships that differ from those on show are made or ended.
 pub fn set_friends(name: Str, friends: [Text]) {
   seen = @party.friends_of(name)
-  change(list => {
+  change_on_card(list => {
     for added in friends.filter(friend => not seen.has(friend)) { list.befriend(name, added) }
     for dropped in seen.filter(friend => not friends.has(friend)) { list.unfriend(name, dropped) }
   })
 }
 
-pub fn replace_with(next: Party) { change(list => list = copy next) }
+pub fn replace_with(next: SavedList) { change(list => list = copy next) }
 
 // Returns false, and shows the newer list instead, if this tab has missed a save.
-fn save_over_seen(next: Party) -> Bool {
-  seen = copy @party
+fn save_over_seen(next: SavedList) -> Bool {
+  seen = copy @current
   @saved.change(newest => {
     if newest != seen { return false }
     newest = copy next
@@ -64,8 +78,8 @@ fn save_over_seen(next: Party) -> Bool {
 }
 
 // For an edited copy of the list. Returns false if `save_over_seen` refuses it.
-pub fn replace_seen_with(next: Party) -> Bool {
-  seen = copy @party
+pub fn replace_seen_with(next: SavedList) -> Bool {
+  seen = copy @current
   if next == seen { return true }
   if not save_over_seen(next) { return false }
   @history.record(seen)
@@ -73,11 +87,11 @@ pub fn replace_seen_with(next: Party) -> Bool {
 }
 
 pub fn undo_change() {
-  var earlier = copy @party
+  var earlier = copy @current
   if @history.undo(edit earlier) { _ = save_over_seen(earlier) }
 }
 
 pub fn redo_change() {
-  var later = copy @party
+  var later = copy @current
   if @history.redo(edit later) { _ = save_over_seen(later) }
 }

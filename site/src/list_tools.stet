@@ -8,7 +8,8 @@ import ./guest_list
 import ./leaving { AskBeforeLeaving }
 import ./party { Party }
 import ./pointing
-import ./sample { made_up_friendships, sample_party }
+import ./sample { made_up_friendships }
+import ./saved_list { SavedList }
 import ./sentences { read_party, write_party }
 
 pub view ListTools() {
@@ -44,8 +45,8 @@ pub view ListTools() {
       >
         "Download"
       </menus.MenuItem>
-      <menus.MenuItem on.click={swap_for(sample_party())}>"Load the sample"</menus.MenuItem>
-      <menus.MenuItem on.click={swap_for(Party())}>"Start an empty list"</menus.MenuItem>
+      <menus.MenuItem on.click={swap_for(SavedList.of_sample())}>"Load the sample"</menus.MenuItem>
+      <menus.MenuItem on.click={swap_for(SavedList(Party()))}>"Start an empty list"</menus.MenuItem>
     </menus.Menu>
   </div>
   if made_up_friendships(guest_list.party) is some(count) {
@@ -56,7 +57,7 @@ pub view ListTools() {
       } else {
         "This list still has {count} made-up friendships from the sample. "
       }
-      <button class="link" on.click={swap_for(Party())}>"Start your own"</button>
+      <button class="link" on.click={swap_for(SavedList(Party()))}>"Start your own"</button>
     </p>
   }
   if guest_list.is_unsaved { <AskBeforeLeaving/> }
@@ -64,7 +65,7 @@ pub view ListTools() {
 }
 
 // The history doesn't outlast a reload, so this asks before it drops the hosts' own work.
-action swap_for(next: Party) {
+action swap_for(next: SavedList) {
   skip if running
 
   if not guest_list.is_sample and guest_list.party.guest_count() > 0 {
@@ -86,10 +87,10 @@ action swap_for(next: Party) {
 }
 
 view TextEditor(on.close) {
-  var opened_with = guest_list.party
+  var opened_with = guest_list.current
   var text = write_party(guest_list.party)
   var problem = ""
-  live opened_text = write_party(@opened_with)
+  live opened_text = write_party(@opened_with.party())
 
   fn save() {
     edited = read_party(@text) catch line {
@@ -98,7 +99,8 @@ view TextEditor(on.close) {
     }
 
     // A saved list may have a name that doesn't read back the same, such as "Ben!".
-    next = if @text == @opened_text { @opened_with } else { edited }
+    is_unchanged = @text == @opened_text or edited == @opened_with.party()
+    next = if is_unchanged { @opened_with } else { SavedList(edited) }
     if guest_list.replace_seen_with(next) { on.close() }
   }
 
@@ -115,7 +117,7 @@ view TextEditor(on.close) {
       <p class="muted">"Put one sentence on each line. A name by itself invites that guest."</p>
       <code_view.CodeField aria-label="Sentences" value={edit @text}/>
       if not @problem.is_empty() { <p class="alert danger" role="alert">{@problem}</p> }
-      if guest_list.party != @opened_with {
+      if guest_list.current != @opened_with {
         <p class="alert warning" role="alert">
           "Another tab has changed the list. Saving replaces that."
         </p>

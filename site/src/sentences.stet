@@ -217,7 +217,7 @@ spec fn Sentence.is_true_of(self, party: Party) -> Bool {
     and every pair in @friendships { are_linked(party, pair.0, pair.1) }
 }
 
-spec fn loses_nothing(before: Party, after: Party) -> Bool {
+pub spec fn loses_nothing(before: Party, after: Party) -> Bool {
   (every x: Text {
     if before.has(x) { after.has(x) }
   })
