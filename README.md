@@ -13,8 +13,6 @@ been tried in Chromium. There's no server, and the list stays in your browser.
 
 ## Open questions for the owner
 
-- **Should the first sentence replace the sample?** It's added to it, so a visitor can play, but a
-  chain can then use made-up friendships. A notice says so while ten or more of them are left.
 - **Should the page refuse more English?** `Ana and Eve didn't know Ben` links Ana to Ben, and invites
   "Eve didn't". `Eve + 1` invites "1", `John Smith, Jr.` invites "Jr", and `Ben?` isn't Ben. Only the
   preview warns of these.
@@ -27,7 +25,7 @@ been tried in Chromium. There's no server, and the list stays in your browser.
 
 ## Using it
 
-It opens on a sample wedding. Press **Start your own**, and type or paste sentences, one to a line:
+It opens on a sample wedding. Type or paste sentences, one to a line, and they replace it:
 
 | Sentence | What it adds |
 |-|-|
@@ -62,6 +60,18 @@ are many.
   reload, or change the list in another tab. The browser asks before you leave with sentences that
   aren't added, text that isn't saved or changes that it couldn't store.
 
+### The sample, and your own list
+
+- The first text that's accepted in "Who knows whom?" replaces the sample, and gives just the list that
+  it would on an empty page. The preview says so. Refused or blank text leaves the sample alone, and one
+  Undo brings it back.
+- A sample that's only been changed on guests' cards is still the sample, even after a reload. So is one
+  that's loaded again from List. The page says "This is a sample wedding", and replaces it without asking.
+- Any other list is your own, and adding sentences never takes a guest or a friendship from it, even in
+  a tab that still shows the sample. That includes a sample whose guests or friendships were changed in
+  Edit as text, and a list from an earlier version that differs from the sample. While ten or more of
+  the sample's made-up friendships are on your own list, a notice counts them.
+
 ## The rules, and how they're checked
 
 ### Proved, for every party
@@ -83,6 +93,7 @@ These are proved too. Each proof stops somewhere, and what lies beyond it is onl
 | Adding or ending a friendship changes no other. Removing a guest changes only theirs (`party`). | That a card acts on its own guest, and on the friend who was picked. |
 | A guest who's renamed or merged takes their friendships along, and no other is made or lost. Two who are merged lose only the one between them (`party`). | Which names are accepted. |
 | Text that's accepted adds every guest and friendship that its lines were read as, adds no other, and loses none. A line with no "knows" or "know" adds no friendship (`sentences`). | Reading a line: its words, its names, its form and whether it's refused. That refused text changes nothing, and that a list reads back the same through Edit as text. |
+| Text that replaces the sample gives the list that it would on an empty page, unless it names nobody. Text that's added to your own list loses nothing, and leaves it yours (`saved_list`). | Which list is the sample after a card, Edit as text, Undo or a reload, and that text goes to the newest saved list. |
 | No text or renaming gives a list two names that differ only in case, if it had none (`party`, `sentences`). | Which names those are, which Stet's Unicode library decides. |
 | The names, links, circles and gold marks are all of one party (`gathering`, `web`). | That it's the list as it is now, unless the page says "Finding the circles…". The page tests check that after each event. That no chain or mark shows meanwhile. |
 | No circle is empty, or holds two guests whom no chain joins. The best fit is the first stage with the highest score (`partition`, `circles`). | Which links are cut, when the cutting stops, that the circles are the pieces left, and each stage's score. |

@@ -30,6 +30,7 @@ pub live can_redo = @history.can_redo()
 
 // Changes the list that's saved, which is newer than `current` if this tab has missed a save.
 fn change<R: Owned, E>(make_change: pure fn(edit SavedList) -> R fails E) -> R fails E {
+  @older.read_again()
   (before, outcome) = @saved.change(newest => {
     untouched = copy newest
     (untouched, make_change(edit newest))
@@ -49,8 +50,14 @@ fn change_on_card<R: Owned>(make_change: pure fn(edit Party) -> R) -> R {
   })
 }
 
-// Fails, and changes nothing, if a line is refused.
-pub fn add(text: Str) { change(list => list = list.with_text(text)) }
+// Returns whether the text replaced the sample. Fails, and changes nothing, if a line is refused.
+pub fn add(text: Str) -> Bool {
+  change(list => {
+    was_sample = list.is_sample()
+    list = list.with_text(text)
+    was_sample and not list.is_sample()
+  })
+}
 
 pub fn remove(name: Str) { change_on_card(list => list.remove(name)) }
 

@@ -1,5 +1,5 @@
 import json
-import test_tabs { BrowserTab, css, open_blank_tab, open_tab, wait }
+import test_tabs { BrowserTab, TabStorageArea, css, open_blank_tab, open_tab, wait }
 import ./pages { chain_shown, dot, enter, open_still, open_with, pick_pair, text_of }
 import ./sentences { read_party, write_party }
 
@@ -317,10 +317,15 @@ test "saving untouched text keeps the saved names that a sentence would shorten"
   expect text_of(tab, ".guest") == "Ana | Ana already | Ben!"
 }
 
-test "hosts who type into the sample are told that its friendships are still there" {
-  tab = open_still()
-  enter(tab, "Ana knows Tom\nBen knows Sam")
+test "a saved list that grew out of the sample is the hosts' own, and they're told what's in it" {
+  set_time_limit(120s)
+  area = each(TabStorageArea.local, TabStorageArea.unsent)
+  tab = open_tab("/")
+  tab.store(area, "party", json.encode(read_party("Ana knows Tom", onto: sample_party())))
   tab.reload()
+  expect text_of(tab, ".tally") == "41 guests, 89 friendships"
+  enter(tab, "Ben knows Sam")
+  expect text_of(tab, ".tally") == "42 guests, 90 friendships"
   pick_pair(tab, "Ana", "Ben")
   expect chain_shown(tab) == "Ana Tom Noor Sam Ben"
   expect text_of(tab, ".sample")
@@ -330,4 +335,46 @@ test "hosts who type into the sample are told that its friendships are still the
   tab.click("Replace")
   enter(tab, "Ana knows Tom\nTom knows Noor")
   expect text_of(tab, ".sample") == ""
+}
+
+test "two hosts who both begin on the sample keep each other's first sentence" {
+  first = open_tab("/")
+  second = open_tab("/")
+  first.type("Who knows whom?", "Ana knows Ben")
+  enter(second, "Cleo knows Tom")
+  expect text_of(first, "#sentence-hint") == "Adds 1 friendship, and invites Ana and Ben."
+  first.click("Add")
+  expect text_of(second, ".guest") == "Ana | Ben | Cleo | Tom"
+}
+
+test "a tab that still shows the sample adds to the list that it missed being started" {
+  area = each(TabStorageArea.unsent, TabStorageArea.local)
+  tab = open_tab("/")
+  tab.store(area, "party", json.encode(read_party("Cleo knows Tom")), is_heard: false)
+  enter(tab, "Ana knows Ben")
+  expect text_of(tab, ".guest") == "Ana | Ben | Cleo | Tom"
+  tab.click("Undo")
+  expect text_of(tab, ".guest") == "Cleo | Tom"
+}
+
+test "a list that replaced the sample is the hosts' own, even if it couldn't be saved" {
+  tab = open_tab("/")
+  for button in ["List", "Load the sample"] { tab.click(button) }
+  tab.set_storage_full(true)
+  for sentence in ["Ana", "Ben"] { enter(tab, sentence) }
+  expect text_of(tab, ".guest") == "Ana | Ben"
+}
+
+// Stet's storage goes on refusing such a tab's saves until it's reloaded.
+test "a tab that couldn't save its change to the sample doesn't erase a list that another started" {
+  set_time_limit(120s)
+  first = open_still()
+  first.set_storage_full(true)
+  first.click(dot("June"))
+  first.click("Remove from the list")
+  first.set_storage_full(false)
+  enter(open_tab("/"), "Cleo knows Tom")
+  enter(first, "Ana knows Ben")
+  expect first.is_visible("Your changes couldn't be saved on this device.")
+  expect asks_before_reload(first) and text_of(first, ".guest") == "Cleo | Tom"
 }

@@ -12,6 +12,13 @@ import ./sample { made_up_friendships }
 import ./saved_list { SavedList }
 import ./sentences { read_party, write_party }
 
+live sample_notice: Text? = if guest_list.is_sample {
+  "This is a sample wedding."
+} else {
+  made_up_friendships(guest_list.party)
+    .map(count => "This list still has {count} made-up friendships from the sample.")
+}
+
 pub view ListTools() {
   var is_editing = false
   live guests = guest_list.party.guest_count().with_noun("guest", "guests")
@@ -49,14 +56,10 @@ pub view ListTools() {
       <menus.MenuItem on.click={swap_for(SavedList(Party()))}>"Start an empty list"</menus.MenuItem>
     </menus.Menu>
   </div>
-  if made_up_friendships(guest_list.party) is some(count) {
+  if @sample_notice is some(notice) {
     <p class="sample">
       if guest_list.is_unreadable { "Your saved list couldn’t be read. " }
-      if guest_list.is_sample {
-        "This is a sample wedding. "
-      } else {
-        "This list still has {count} made-up friendships from the sample. "
-      }
+      "{notice} "
       <button class="link" on.click={swap_for(SavedList(Party()))}>"Start your own"</button>
     </p>
   }

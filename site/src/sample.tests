@@ -1,5 +1,7 @@
-import test_tabs { css }
+import json
+import test_tabs { BrowserTab, css, open_tab }
 import ./pages { chain_shown, dot, enter, open_on, open_still, pick_pair, text_of }
+import ./sentences { write_party }
 
 const nine_shared =
   "Priya, Tom, Mei and Jonas know each other\nOtto, Hazel and June know each other"
@@ -67,4 +69,87 @@ test "refused text, blank text, a card and a reload leave it the sample" with te
   expect text_of(tab, ".sample") == "This is a sample wedding. Start your own"
   enter(tab, "Ana knows Ben")
   expect text_of(tab, ".tally") == "2 guests, 1 friendship"
+}
+
+test "the sample's Tom being chosen or lifted out says nothing about the hosts' Tom"
+    with test_tabs {
+  tab = open_still()
+  tab.click(dot("Tom"))
+  tab.click("Lift out Tom")
+  enter(tab, "Tom knows Ana and Ben")
+  expect tab.value("First guest") == "" and tab.is_visible("Circles of friends")
+  pick_pair(tab, "Ana", "Ben")
+  expect chain_shown(tab) == "Ana Tom Ben"
+}
+
+// What may have happened to the sample, and whether that leaves it the sample.
+table Past                 | is_sample: Bool {
+  changed_on_cards         | true
+  nearly_all_removed       | true
+  replaced_and_undone      | true
+  loaded_again             | true
+  saved_by_older_version   | true
+  saved_as_the_same_text   | true
+  changed_as_text          | false
+  changed_as_text_and_back | false
+  pasted_over_itself       | false
+}
+
+fn save_as_text(tab: BrowserTab, added: Str) {
+  for button in ["List", "Edit as text"] { tab.click(button) }
+  tab.paste("Sentences", added)
+  tab.click("Save")
+}
+
+fn open_card(tab: BrowserTab, name: Str) { tab.click(css("#circles .name-tag", text: name)) }
+
+fn go_through(tab: BrowserTab, past: Past) {
+  match past {
+    :changed_on_cards => {
+      open_card(tab, "June")
+      tab.click("Remove: Otto")
+      tab.type("Name", "Jo")
+      tab.click("Rename")
+    }
+    :nearly_all_removed =>
+      tab.store(:unsent, "party", `{"guests":["June"],"friendships":[],"is_sample":true}`)
+    :replaced_and_undone => {
+      enter(tab, "Ana")
+      tab.click("Undo")
+    }
+    :loaded_again => {
+      enter(tab, "Ana")
+      for button in ["List", "Load the sample", "Replace"] { tab.click(button) }
+    }
+    :saved_by_older_version => tab.store(:unsent, "party", json.encode(sample_party()))
+    :saved_as_the_same_text => save_as_text(tab, "\n")
+    :changed_as_text => save_as_text(tab, "\nAna\n")
+    :changed_as_text_and_back => {
+      save_as_text(tab, "\nAna\n")
+      open_card(tab, "Ana")
+      tab.click("Remove from the list")
+    }
+    :pasted_over_itself => {
+      tab.paste("Who knows whom?", write_party(sample_party()))
+      tab.click("Add")
+    }
+  }
+}
+
+test "text replaces just the list that the page calls the sample" with test_tabs {
+  set_time_limit(300s)
+  past = each(Past.all)
+  tab = open_tab("/")
+  go_through(tab, past)
+  tab.reload()
+  notice = if past.is_sample {
+    "This is a sample wedding."
+  } else {
+    "This list still has 88 made-up friendships from the sample."
+  }
+
+  expect text_of(tab, ".sample") == "{notice} Start your own"
+  kept: List<Text> = if past.is_sample { [] } else { tab.texts(css(".guest")) }
+  enter(tab, "Zz")
+  expect tab.texts(css(".guest")).sorted() == (kept + ["Zz"]).sorted()
 }

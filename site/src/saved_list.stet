@@ -46,5 +46,7 @@ pub fn SavedList.with_text(self, text: Str) -> SavedList {
     }
   }
 
-  SavedList(read_party(text, onto: @party()))
+  if not @is_sample() { return SavedList(read_party(text, onto: @party())) }
+  fresh = read_party(text)
+  if fresh.guest_count() == 0 { self } else { SavedList(fresh) }
 }

@@ -1,25 +1,35 @@
 // The field in which the hosts type who knows whom.
+import ./findings
 import ./guest_list
 import ./leaving { AskBeforeLeaving }
 import ./party { Party }
-import ./sentences { BadLine, read_party }
+import ./pointing
+import ./saved_list { SavedList }
+import ./sentences { BadLine }
 import ./wording { describe_additions }
 
-type Reading = understood(Party) | mistaken(BadLine)
+type Reading = understood(SavedList) | mistaken(BadLine)
 
-fn read_draft(draft: Str, current: Party) -> Reading {
-  :understood(read_party(draft, onto: current) catch line { return :mistaken(line) })
+fn read_draft(draft: Str, current: SavedList) -> Reading {
+  :understood(current.with_text(draft) catch line { return :mistaken(line) })
 }
 
 pub view SentenceForm() {
   var draft = ""
   var was_refused = false
-  live reading = read_draft(@draft, guest_list.party)
+  live reading = read_draft(@draft, guest_list.current)
 
   fn add() {
-    guest_list.add(@draft) catch BadLine(_) {
+    has_replaced_sample = guest_list.add(@draft) catch BadLine(_) {
       @was_refused = true
       return
+    }
+
+    // The hosts' Tom isn't the sample's, who may have been chosen or lifted out.
+    if has_replaced_sample {
+      pointing.clear()
+      pointing.close_card()
+      findings.put_back()
     }
 
     @draft = ""
@@ -53,7 +63,9 @@ pub view SentenceForm() {
     >
       match @reading {
         _ if @draft.is_blank() => "For a group: “Ana, Ben and Cleo know each other”."
-        :understood(next) => "{describe_additions(guest_list.party, next)}"
+        :understood(next) if guest_list.is_sample and not next.is_sample() =>
+          "The sample will go. {describe_additions(Party(), next.party())}"
+        :understood(next) => "{describe_additions(guest_list.party, next.party())}"
         :mistaken(line) if @draft.has('\n') => "Line {line.number}: {line.mistake.advice()}"
         :mistaken(line) => "{line.mistake.advice()}"
       }
