@@ -63,8 +63,9 @@ pub view SentenceForm() {
     >
       match @reading {
         _ if @draft.is_blank() => "For a group: “Ana, Ben and Cleo know each other”."
-        :understood(next) if guest_list.is_sample and not next.is_sample() =>
-          "The sample will go. {describe_additions(Party(), next.party())}"
+        :understood(next)
+          if guest_list.is_sample
+            and not next.is_sample() => "The sample will go. {describe_additions(Party(), next.party())}"
         :understood(next) => "{describe_additions(guest_list.party, next.party())}"
         :mistaken(line) if @draft.has('\n') => "Line {line.number}: {line.mistake.advice()}"
         :mistaken(line) => "{line.mistake.advice()}"

@@ -83,3 +83,12 @@ test "a preview of 300 newcomers fits in the window with Add, even on a phone" {
   tab.press_in("Add", "tab")
   expect tab.is_focused(css("#sentence-hint"))
 }
+
+test "Pat O'Neil is one guest, whether the apostrophe was typed or pasted" {
+  tab = open_with("Ana knows Pat O'Neil")
+  enter(tab, "pat o’neil knows Ben")
+  expect text_of(tab, ".tally") == "3 guests, 2 friendships"
+  pick_pair(tab, "Ana", "Ben")
+  expect chain_shown(tab) == "Ana Pat O'Neil Ben"
+  expect text_of(tab, ".guest.indispensable") == "Pat O'Neil"
+}
