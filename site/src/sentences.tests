@@ -269,3 +269,54 @@ test "a word for no, nobody or everybody refuses its line, in any name" (
     expect read_party(text) fails BadLine { number: 1, text, mistake }
   }
 }
+
+// These are all different people, though some differ only by an accent or by having an apostrophe.
+const near_namesakes: List<Text> = [
+  "Pat O'Neil", "Pat ONeil", "Ra'is", "Ka'ahu D'Arcy", "'Iolani", "Zoe", "Zoë",
+]
+
+type Casing = as_it_is | lower | upper
+data Mention { person: u8, casing: Casing, apostrophes: [u8; 2] }
+
+fn Mention.who(self) -> Size { @person % near_namesakes.size }
+
+fn Mention.spelled(self) -> Text {
+  var name = ""
+  for position, part in near_namesakes[@who()].split('\'').list() {
+    if position > 0 {
+      name.add(pick(["'", "’", "‘", "ʼ"], @apostrophes[position - 1]))
+    }
+
+    name.add(part)
+  }
+
+  match @casing {
+    :as_it_is => name
+    :lower => unicode.lower(name)
+    :upper => unicode.upper(name)
+  }
+}
+
+test "each person is one guest, spelled as they first were, however they're typed" (
+  pairs: List<(Mention, Mention)>,
+  renamed: Mention,
+) {
+  var party = read_party("Ana"), first_spelling = Map<Size, Text>()
+  for (a, b) in pairs {
+    party = read_party("{a.spelled()} knows {b.spelled()}", onto: party)
+    first = copy first_spelling.get_or_insert(a.who(), a.spelled())
+    second = copy first_spelling.get_or_insert(b.who(), b.spelled())
+    expect party.are_friends(first, second) == (a.who() != b.who())
+  }
+
+  typed = read_name(renamed.spelled()) else panic("{renamed.spelled()} is refused")
+  expect party.rename("Ana", typed) == first_spelling.get_or_insert(renamed.who(), typed)
+  expect party.names().sorted() == first_spelling.values().sorted()
+}
+
+test "a name that's welcome with one apostrophe is welcome with any" {
+  apostrophe = each("'", "’", "‘", "ʼ")
+  for name in near_namesakes.map(name => name.replace("'", apostrophe)) {
+    expect read_name(name) == name
+  }
+}
