@@ -16,8 +16,7 @@ been tried in Chromium. There's no server, and the list stays in your browser.
 - **Should the page refuse more English?** `Ana and Eve didn't know Ben` links Ana to Ben, and invites
   "Eve didn't". `Eve + 1` invites "1", `John Smith, Jr.` invites "Jr", and `Ben?` isn't Ben. Only the
   preview warns of these.
-- **Which names are one guest?** O'Neil and O’Neil are two, and Strauß and Strauss are one. Names are
-  sorted by their characters' codes, so Émile comes after Zoë.
+- **How are names sorted?** By their characters' codes, so Émile comes after Zoë.
 - **Should deleting a line in Edit as text uninvite anyone?** It does if no other line names them.
   Giving each guest a line of their own would stop that, and make the text longer.
 - **Is the wait acceptable for a large party?** There's no chain or gold mark until the circles are
@@ -72,6 +71,15 @@ are many.
   Edit as text, and a list from an earlier version that differs from the sample. While ten or more of
   the sample's made-up friendships are on your own list, a notice counts them.
 
+### Names
+
+- Names that differ only in case, or in which of ' ’ ‘ ʼ they use, are one guest, in sentences and in
+  renaming. So two Sams need an initial, and Strauß and Strauss are one guest. Zoe and Zoë are two.
+- The spelling that's already on the list stays, unless that guest is renamed on their card.
+- A saved list with both Pat O'Neil and Pat O’Neil opens unchanged. A sentence then means the one that it
+  spells exactly, or else the one with the same apostrophe, and never invites a third. Renaming one to
+  the other merges them, and so does saving changed text.
+
 ## The rules, and how they're checked
 
 ### Proved, for every party
@@ -94,7 +102,7 @@ These are proved too. Each proof stops somewhere, and what lies beyond it is onl
 | A guest who's renamed or merged takes their friendships along, and no other is made or lost. Two who are merged lose only the one between them (`party`). | Which names are accepted. |
 | Text that's accepted adds every guest and friendship that its lines were read as, adds no other, and loses none. A line with no "knows" or "know" adds no friendship (`sentences`). | Reading a line: its words, its names, its form and whether it's refused. That refused text changes nothing, and that a list reads back the same through Edit as text. |
 | Text that replaces the sample gives the list that it would on an empty page, unless it names nobody. Text that's added to your own list loses nothing, and leaves it yours (`saved_list`). | Which list is the sample after a card, Edit as text, Undo or a reload, and that text goes to the newest saved list. |
-| No text or renaming gives a list two names that differ only in case, if it had none (`party`, `sentences`). | Which names those are, which Stet's Unicode library decides. |
+| No text or renaming gives a list two spellings of one name, if it had none (`party`, `sentences`). | Which spellings are one name. |
 | The names, links, circles and gold marks are all of one party (`gathering`, `web`). | That it's the list as it is now, unless the page says "Finding the circles…". The page tests check that after each event. That no chain or mark shows meanwhile. |
 | No circle is empty, or holds two guests whom no chain joins. The best fit is the first stage with the highest score (`partition`, `circles`). | Which links are cut, when the cutting stops, that the circles are the pieces left, and each stage's score. |
 | When a guest is lifted out, just those who were connected to them are put in groups, and two share a group just when a chain still joins them. A largest group stays, and the count of those kept in touch is everyone in the others. Someone drifts just when that guest is indispensable (`gathering`). | Which of two equal groups stays, and the advice on whom to introduce. |
@@ -126,8 +134,8 @@ browser's storage under `party.unread`, or stays where it is if an earlier versi
 
 ## What was decided where the brief is silent
 
-- Friendship goes both ways. Names that differ only in case are one guest, so two Sams need an initial.
-  A name can't hold a comma, or a word that the sentences use, such as "and" or "knows". But "All",
+- Friendship goes both ways.
+- A name can't hold a comma, or a word that the sentences use, such as "and" or "knows". But "All",
   "Both" and "Also", written just so, are surnames when they follow a name, as in Anna Both.
 - Invisible marks in pasted text, such as soft hyphens and marks of direction, are dropped.
 - A hyphen parts words, so "Ben-from-work" is refused. An apostrophe inside a word starts no new one,

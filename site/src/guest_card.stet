@@ -1,10 +1,10 @@
 // The panel's card for one guest, where their name and friends can be changed.
 import icons { Icon }
-import unicode
 import widgets/combobox { Option }
 import ./findings
 import ./guest_list
 import ./lifting { DriftingGroups, LiftButton }
+import ./party { key_of }
 import ./pointing
 import ./sentences { advice_on_name, read_name }
 import ./web { Guest }
@@ -48,7 +48,7 @@ view Friends(name: Str) {
   var search = ""
   live friends = guest_list.party.friends_of(name)
   live matches = guest_list.party.names()
-    .filter(other => other != name and unicode.name_key(other).contains(unicode.name_key(@search)))
+    .filter(other => other != name and key_of(other).contains(key_of(@search)))
 
   <div class="labeled">
     <label for="friends">"Knows"</label>
@@ -67,8 +67,11 @@ view Friends(name: Str) {
 view Rename(name: Str) {
   var typed: Text = name
   live new_name = read_name(@typed)
-  live spelling = guest_list.party.spelling(@new_name else name)
-  live is_merge = @spelling != name and guest_list.party.has(@spelling)
+  live partner = if @new_name is some(wanted) and wanted != name {
+    guest_list.party.merge_partner(name, wanted)
+  } else {
+    none
+  }
 
   fn rename() {
     wanted = copy (@new_name else return)
@@ -81,13 +84,13 @@ view Rename(name: Str) {
     <div class="entry">
       <input id="new-name" autocomplete="off" value={edit @typed}/>
       <button disabled={@new_name is none or @new_name == name}>
-        if @is_merge { "Merge" } else { "Rename" }
+        if @partner is none { "Rename" } else { "Merge" }
       </button>
     </div>
     if @new_name is none {
       <small>{advice_on_name(@typed)}</small>
-    } else if @is_merge {
-      <small>"{@spelling} is on the list already. The two will become one guest."</small>
+    } else if @partner is some(partner) {
+      <small>"{partner} is on the list already. The two will become one guest."</small>
     }
   </form>
 }

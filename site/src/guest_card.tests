@@ -1,5 +1,5 @@
 import test_tabs { css, role }
-import ./pages { chain_shown, dot, enter, open_with, pick_pair, text_of }
+import ./pages { chain_shown, dot, enter, open_on, open_with, pick_pair, text_of, two_pats }
 
 with test_tabs
 
@@ -70,4 +70,40 @@ test "real names that look like words are kept, but a guest can't be renamed to 
   tab.click("Save")
   expect tab.count(css(".editor")) == 0
   expect text_of(tab, ".guest") == guests and text_of(tab, ".tally") == "4 guests, 3 friendships"
+}
+
+test "two saved Pats stay apart until one is renamed to the other" {
+  tab = open_on(two_pats())
+  expect text_of(tab, ".tally") == "4 guests, 2 friendships"
+  enter(tab, "Cleo knows Pat O’Neil")
+  expect text_of(tab, ".tally") == "5 guests, 3 friendships"
+  pick_pair(tab, "Cleo", "Ben")
+  expect chain_shown(tab) == "Cleo Pat O’Neil Ben"
+  pick_pair(tab, "Cleo", "Ana")
+  expect text_of(tab, ".verdict").starts_with("No chain of friends joins Cleo to Ana.")
+
+  tab.click(css("#circles .name-tag", text: "Pat O’Neil"))
+  expect tab.is_disabled("Rename")
+  for typed in ["PAT O’NEIL", "Pat O'Neil"] {
+    tab.type("Name", typed)
+    expect text_of(tab, "#guest-card form small")
+      == "Pat O'Neil is on the list already. The two will become one guest."
+  }
+
+  tab.click("Merge")
+  expect text_of(tab, ".tally") == "4 guests, 3 friendships"
+  expect chain_shown(tab) == "Cleo Pat O'Neil Ana"
+}
+
+test "a card finds a friend by any apostrophe, and renaming changes which one they have" {
+  tab = open_with("Ana, Pat O’Neil")
+  tab.click(dot("Ana"))
+  tab.type("Knows", "o'n")
+  tab.click(css("[role=option]", text: "Pat O’Neil"))
+  tab.click("All guests")
+  tab.click(css("#circles .name-tag", text: "Pat O’Neil"))
+  tab.type("Name", "Pat O'Neil")
+  tab.click("Rename")
+  expect text_of(tab, ".guest") == "Ana | Pat O'Neil"
+  expect text_of(tab, ".tally") == "2 guests, 1 friendship"
 }

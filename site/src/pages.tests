@@ -21,6 +21,15 @@ pub fn open_on(list: Party) -> BrowserTab {
   tab
 }
 
+// No sentence gives two Pats now, but an earlier version may have saved them.
+pub fn two_pats() -> Party {
+  saved = """
+    \{"guests":["Ana","Pat O'Neil","Pat O’Neil","Ben"],"friendships":[
+    \{"first":"Ana","second":"Pat O'Neil"},\{"first":"Ben","second":"Pat O’Neil"}]}
+    """
+  json.decode<Party>(saved)
+}
+
 pub fn dot(name: Str) -> Text { css(".guest[data-name='{name}'] .dot") }
 
 pub fn rest_on(tab: BrowserTab, name: Str) {

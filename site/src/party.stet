@@ -54,9 +54,15 @@ pub fn Party.names(self) -> List<Text> {
   names.sorted_by(name => (unicode.name_key(name), name))
 }
 
-pub spec fn is_same_name(a: Str, b: Str) -> Bool { unicode.name_key(a) == unicode.name_key(b) }
+// Names that differ only in case, or in which apostrophe they use, have the same key.
+pub fn key_of(name: Str) -> Text {
+  unicode.name_key(name).replace("’", "'").replace("‘", "'").replace("ʼ", "'")
+}
 
-// This isn't a claim of the type, since a list has to stay readable if Unicode's cases change.
+pub spec fn is_same_name(a: Str, b: Str) -> Bool { key_of(a) == key_of(b) }
+
+// This isn't a claim of the type, since a saved list may have both O'Neil and O’Neil, and has to
+// stay readable if Unicode's cases change.
 pub spec fn Party.has_no_doubles(self) -> Bool {
   every x: Text, y: Text {
     if @has(x) and @has(y) and is_same_name(x, y) { x == y }
@@ -69,12 +75,12 @@ pub fn Party.spelling(self, typed: Str) -> Text {
   claim @has(result) or every name in @guests { not is_same_name(name, typed) }
 
   if @has(typed) { return typed }
-  key = unicode.name_key(typed)
-  for name in @guests {
-    if unicode.name_key(name) == key { return name }
-  }
+  key = key_of(typed)
+  namesakes = @guests.keys().filter(name => key_of(name) == key)
 
-  typed
+  // Where a saved list has several, the one with the same apostrophes is the likeliest.
+  closest = namesakes.first_where(name => unicode.name_key(name) == unicode.name_key(typed))
+  closest else namesakes.first() else typed
 }
 
 // Adds a guest who isn't on the list yet, and returns the name as the list spells it.
@@ -154,6 +160,14 @@ pub fn Party.friends_of(self, name: Str) -> List<Text> {
   @names().filter(other => @are_friends(name, other))
 }
 
+// The other guest, if any, with whom `rename` would merge this one.
+pub fn Party.merge_partner(self, name: Str, typed: Str) -> Text? {
+  var others = copy self
+  others.remove(name)
+  spelling = others.spelling(typed)
+  if others.has(spelling) { spelling } else { none }
+}
+
 // If another guest has the new name, the two become one, which is how a misspelling is mended.
 // Returns the name that the guest now goes by.
 pub fn Party.rename(edit self, name: Str, typed: Str) -> Text {
@@ -162,6 +176,7 @@ pub fn Party.rename(edit self, name: Str, typed: Str) -> Text {
   claim if before.has_no_doubles() { @has_no_doubles() }
 
   // They take the name that was typed, unless another guest has it already.
+  claim if before.has(name) { result == (before.merge_partner(name, typed) else typed) }
   claim if before.has(name) and result != typed {
     result != name and before.has(result) and is_same_name(result, typed)
   }

@@ -1,3 +1,5 @@
+import ./pages { two_pats }
+
 fn party_of(pairs: [(Str, Str)]) -> Party {
   var party = Party()
   for (a, b) in pairs {
@@ -57,4 +59,13 @@ test "a saved friendship has to join two different guests, in order" {
   expect saved_with("Abe", "Ben") is none
   expect saved_with("Ana", "Ana") is none
   expect saved_with("Ben", "Ana") is none
+}
+
+test "of two saved Pats, a name means the one that it's closest to, and never a third" {
+  party = two_pats()
+  for pat in ["Pat O'Neil", "Pat O’Neil"] {
+    expect party.spelling(pat) == pat and party.spelling(pat.lower_ascii()) == pat
+  }
+
+  expect party.spelling("Pat O‘Neil") == "Pat O'Neil"
 }

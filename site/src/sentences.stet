@@ -194,7 +194,7 @@ pub fn advice_on_name(text: Str) -> Text {
   "Type one name, with no comma, “and” or “knows” in it."
 }
 
-// The sentence says that these two know each other, though it may spell them in another case.
+// The sentence says that these two know each other, though it may spell them another way.
 spec fn Sentence.links(self, x: Text, y: Text) -> Bool {
   any pair in @friendships {
     (is_same_name(x, pair.0) and is_same_name(y, pair.1))

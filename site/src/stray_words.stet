@@ -19,7 +19,7 @@ pub fn unpunctuated(word: Str) -> Str {
   unicode.trim_where(word, char => not unicode.is_word_char(char))
 }
 
-fn is_apostrophe(char: Char) -> Bool { char is '\'' | '’' }
+fn is_apostrophe(char: Char) -> Bool { char is '\'' | '’' | '‘' }
 
 fn parts_words(char: Char) -> Bool {
   char.is_space() or (unicode.is_punctuation_or_symbol(char) and not is_apostrophe(char))
