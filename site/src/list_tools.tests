@@ -1,5 +1,6 @@
+import json
 import test_tabs { BrowserTab, css }
-import ./pages { open_with, text_of }
+import ./pages { open_on, open_with, text_of, two_pats }
 
 with test_tabs
 
@@ -21,5 +22,47 @@ test "the editor names who would leave and who would be new, before Save" {
     expect text_of(tab, ".arriving") == "1 guest would be new: Finn."
     tab.click(button)
     expect text_of(tab, ".guest") == guests
+  }
+}
+
+fn named_in(tab: BrowserTab, selector: Str) -> List<Text> {
+  names = text_of(tab, selector).cut(':').1 else return []
+  names.replace(" and ", ",").replace(".", "").split(',').list().map(name => Text(name.trim()))
+}
+
+fn saved_names(tab: BrowserTab) -> List<Text> {
+  json.decode<Party>(tab.stored(:unsent, "party") else never).names()
+}
+
+type OtherTab = idle | heard | missed
+
+test "Save removes and invites just those whom the editor named, whatever another tab has done" {
+  set_time_limit(300s)
+  other_tab = each(OtherTab.all)
+  var ours = two_pats()
+  _ = ours.invite("Eve!")
+  untouched = write_party(ours)
+  tab = open_on(Party())
+  for text in [untouched, "{untouched}\n", "ana knows PAT O‘NEIL\nBen, Finn", "\n"] {
+    tab.store(:unsent, "party", json.encode(ours))
+    edit_as_text(tab, text)
+    if other_tab != :idle {
+      theirs = read_party("Gia knows Finn", onto: ours)
+      tab.store(:unsent, "party", json.encode(theirs), is_heard: other_tab == :heard)
+    }
+
+    before = saved_names(tab)
+    if other_tab == :missed {
+      // The first press only brings the tab up to date.
+      tab.click("Save")
+      expect saved_names(tab) == before
+      if tab.count(css(".editor")) == 0 { continue }
+    }
+
+    (leaving, arriving) = (named_in(tab, ".leaving"), named_in(tab, ".arriving"))
+    tab.click("Save")
+    after = saved_names(tab)
+    expect before.filter(name => not after.has(name)) == leaving
+    expect after.filter(name => not before.has(name)) == arriving
   }
 }
