@@ -17,8 +17,6 @@ been tried in Chromium. There's no server, and the list stays in your browser.
   "Eve didn't". `Eve + 1` invites "1", `John Smith, Jr.` invites "Jr", and `Ben?` isn't Ben. Only the
   preview warns of these.
 - **How are names sorted?** By their characters' codes, so Émile comes after Zoë.
-- **Should deleting a line in Edit as text uninvite anyone?** It does if no other line names them.
-  Giving each guest a line of their own would stop that, and make the text longer.
 - **Is the wait acceptable for a large party?** There's no chain or gold mark until the circles are
   found, which can take 10 seconds for 300 guests. They could be worked out first.
 
@@ -79,6 +77,14 @@ are many.
 - A saved list with both Pat O'Neil and Pat O’Neil opens unchanged. A sentence then means the one that it
   spells exactly, or else the one with the same apostrophe, and never invites a third. Renaming one to
   the other merges them, and so does saving changed text.
+
+### Edit as text
+
+- The text is the whole list, so a guest whom no line names any more leaves it. To end a friendship and
+  keep both guests, leave their names on a line with no "knows".
+- Before you save, the editor names everyone who would leave and everyone who would be new, and Save
+  removes just those. It compares the text with the list as it is now, even if another tab has changed
+  that. A saved name that would be merged or shortened counts as leaving.
 
 ## The rules, and how they're checked
 

@@ -11,6 +11,7 @@ import ./pointing
 import ./sample { made_up_friendships }
 import ./saved_list { SavedList }
 import ./sentences { read_party, write_party }
+import ./wording { listed }
 
 live sample_notice: Text? = if guest_list.is_sample {
   "This is a sample wedding."
@@ -95,15 +96,21 @@ view TextEditor(on.close) {
   var problem = ""
   live opened_text = write_party(@opened_with.party())
 
+  // A saved list may have a name that doesn't read back the same, such as "Ben!".
+  fn list_to_save() -> SavedList {
+    edited = read_party(@text)
+    is_unchanged = @text == @opened_text or edited == @opened_with.party()
+    if is_unchanged { @opened_with } else { SavedList(edited) }
+  }
+
+  live outcome: SavedList? = list_to_save() catch _ { none }
+
   fn save() {
-    edited = read_party(@text) catch line {
+    next = list_to_save() catch line {
       @problem = "Line {line.number}, “{line.text}”: {line.mistake.advice()}"
       return
     }
 
-    // A saved list may have a name that doesn't read back the same, such as "Ben!".
-    is_unchanged = @text == @opened_text or edited == @opened_with.party()
-    next = if is_unchanged { @opened_with } else { SavedList(edited) }
     if guest_list.replace_seen_with(next) { on.close() }
   }
 
@@ -119,6 +126,11 @@ view TextEditor(on.close) {
       <h2>"The whole list"</h2>
       <p class="muted">"Put one sentence on each line. A name by itself invites that guest."</p>
       <code_view.CodeField aria-label="Sentences" value={edit @text}/>
+      <div class="changes" role="status">
+        if @outcome is some(next) {
+          <GuestChanges before={guest_list.party} after={next.party()}/>
+        }
+      </div>
       if not @problem.is_empty() { <p class="alert danger" role="alert">{@problem}</p> }
       if guest_list.current != @opened_with {
         <p class="alert warning" role="alert">
@@ -131,4 +143,23 @@ view TextEditor(on.close) {
       </footer>
     </form>
   </dialog.AlertDialog>
+}
+
+view GuestChanges(before: Party, after: Party) {
+  leaving = before.names_missing_from(after)
+  arriving = after.names_missing_from(before)
+
+  // A long list scrolls, so the keyboard has to be able to reach it.
+  if not leaving.is_empty() {
+    <p class="leaving" tabindex="0">
+      <strong>"{leaving.size.with_noun("guest", "guests")} would leave:"</strong>
+      " {listed(leaving)}."
+    </p>
+  }
+  if not arriving.is_empty() {
+    <p class="arriving" tabindex="0">
+      <strong>"{arriving.size.with_noun("guest", "guests")} would be new:"</strong>
+      " {listed(arriving)}."
+    </p>
+  }
 }

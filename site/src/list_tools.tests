@@ -66,3 +66,25 @@ test "Save removes and invites just those whom the editor named, whatever anothe
     expect after.filter(name => not before.has(name)) == arriving
   }
 }
+
+test "the editor names hundreds of guests, and Save stays in the window, even on a phone" {
+  set_time_limit(120s)
+  leaving = List.filled_by(120, number => "Old Guest {number.zero_pad(3)}")
+  arriving = List.filled_by(300, number => "New Guest {number.zero_pad(3)}")
+  tab = open_on(read_party(leaving.join("\n")))
+  edit_as_text(tab, arriving.join("\n"))
+  expect named_in(tab, ".leaving") == leaving and named_in(tab, ".arriving") == arriving
+  for (width, height) in [(1280, 720), (360, 640), (740, 360)] {
+    tab.resize(width, height)
+    editor = tab.bounding_box(css(".editor"))
+    expect editor.y >= 0.0 and editor.y + editor.height <= F64(height)
+    for target in [css(".leaving"), css(".arriving"), "Save"] {
+      box = tab.bounding_box(target)
+      expect box.y >= editor.y and box.y + box.height <= editor.y + editor.height
+    }
+  }
+
+  // The keyboard has to reach the names to scroll them.
+  tab.press_in("Cancel", "shift+tab")
+  expect tab.is_focused(css(".arriving"))
+}

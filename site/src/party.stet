@@ -54,6 +54,12 @@ pub fn Party.names(self) -> List<Text> {
   names.sorted_by(name => (unicode.name_key(name), name))
 }
 
+pub fn Party.names_missing_from(self, other: Party) -> List<Text> {
+  claim every name: Text { result.has(name) == (@has(name) and not other.has(name)) }
+
+  @names().filter(name => not other.has(name))
+}
+
 // Names that differ only in case, or in which apostrophe they use, have the same key.
 pub fn key_of(name: Str) -> Text {
   unicode.name_key(name).replace("’", "'").replace("‘", "'").replace("ʼ", "'")

@@ -2,7 +2,7 @@
 import ./gathering { Absence }
 import ./party { Party }
 
-fn listed(names: [Text]) -> Text {
+pub fn listed(names: [Text]) -> Text {
   if names.size < 2 { return names.join("") }
   "{names[..names.size - 1].join(", ")} and {names[names.size - 1]}"
 }
@@ -33,7 +33,7 @@ pub fn describe_absence(name: Str, absence: Absence) -> Text {
 
 // The newcomers are named, so that a misspelling is noticed before it becomes a guest.
 pub fn describe_additions(before: Party, after: Party) -> Text {
-  newcomers = after.names().filter(name => not before.has(name))
+  newcomers = after.names_missing_from(before)
   invited = listed(newcomers)
   added = after.friendship_count() - before.friendship_count()
   friendships = added.with_noun("friendship", "friendships")
