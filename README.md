@@ -73,7 +73,8 @@ are many.
 
 - Names that differ only in case, or in which of ' ’ ‘ ʼ they use, are one guest, in sentences and in
   renaming. So two Sams need an initial, and Strauß and Strauss are one guest. Zoe and Zoë are two.
-- The spelling that's already on the list stays, unless that guest is renamed on their card.
+- The spelling that's already on the list stays, even in Edit as text, unless that guest is renamed on
+  their card.
 - A saved list with both Pat O'Neil and Pat O’Neil opens unchanged. A sentence then means the one that it
   spells exactly, or else the one with the same apostrophe, and never invites a third. Renaming one to
   the other merges them, and so does saving changed text.

@@ -96,9 +96,11 @@ view TextEditor(on.close) {
   var problem = ""
   live opened_text = write_party(@opened_with.party())
 
-  // A saved list may have a name that doesn't read back the same, such as "Ben!".
   fn list_to_save() -> SavedList {
-    edited = read_party(@text)
+    var edited = read_party(@text)
+    edited.respell_as_in(guest_list.party)
+
+    // A saved list may have a name that doesn't read back the same, such as "Ben!".
     is_unchanged = @text == @opened_text or edited == @opened_with.party()
     if is_unchanged { @opened_with } else { SavedList(edited) }
   }

@@ -88,3 +88,25 @@ test "the editor names hundreds of guests, and Save stays in the window, even on
   tab.press_in("Cancel", "shift+tab")
   expect tab.is_focused(css(".arriving"))
 }
+
+test "a guest who's spelled another way in the text neither leaves nor changes their name" {
+  set_time_limit(120s)
+  tab = open_with("Ana knows Pat O'Neil")
+  edit_as_text(tab, "pat o’neil knows ANA and Ben")
+  expect text_of(tab, ".changes p") == "1 guest would be new: Ben."
+  tab.click("Save")
+  expect text_of(tab, ".guest") == "Ana | Ben | Pat O'Neil"
+  expect text_of(tab, ".tally") == "3 guests, 2 friendships"
+}
+
+test "two saved Pats are merged by changed text, but not by untouched text" {
+  set_time_limit(120s)
+  tab = open_on(two_pats())
+  for button in ["List", "Edit as text", "Save"] { tab.click(button) }
+  expect text_of(tab, ".tally") == "4 guests, 2 friendships"
+  edit_as_text(tab, "{write_party(two_pats())}Cleo")
+  expect text_of(tab, ".leaving") == "1 guest would leave: Pat O’Neil."
+  tab.click("Save")
+  expect text_of(tab, ".guest") == "Ana | Ben | Cleo | Pat O'Neil"
+  expect text_of(tab, ".guest.indispensable") == "Pat O'Neil"
+}

@@ -166,6 +166,14 @@ pub fn Party.friends_of(self, name: Str) -> List<Text> {
   @names().filter(other => @are_friends(name, other))
 }
 
+// Gives each guest the spelling that the other list has for them, if it has one.
+pub fn Party.respell_as_in(edit self, other: Party) {
+  for name in @names() {
+    spelling = other.spelling(name)
+    if spelling != name { _ = @rename(name, spelling) }
+  }
+}
+
 // The other guest, if any, with whom `rename` would merge this one.
 pub fn Party.merge_partner(self, name: Str, typed: Str) -> Text? {
   var others = copy self

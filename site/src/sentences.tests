@@ -320,3 +320,27 @@ test "a name that's welcome with one apostrophe is welcome with any" {
     expect read_name(name) == name
   }
 }
+
+type Mentions = List<(Mention, Mention)>
+
+fn as_sentences(pairs: Mentions) -> Text {
+  pairs.map(((a, b)) => "{a.spelled()} knows {b.spelled()}").join("\n")
+}
+
+test "edited text keeps the list's spellings, and just its own guests and friendships" (
+  before: Mentions,
+  after: Mentions,
+) {
+  var edited = read_party(as_sentences(after))
+  edited.respell_as_in(read_party(as_sentences(before)))
+
+  mentions = (before + after).flat_map(((a, b)) => [a, b])
+  var meant = Party()
+  for (a, b) in after {
+    first = meant.invite(mentions.first_where(it => it.who() == a.who())?.spelled() else never)
+    second = meant.invite(mentions.first_where(it => it.who() == b.who())?.spelled() else never)
+    meant.befriend(first, second)
+  }
+
+  expect edited == meant
+}
