@@ -1,5 +1,7 @@
 import test_tabs { css, wait }
-import ./pages { chain_shown, dot, open_still, place_of, rest_on, text_of }
+import ./pages {
+  chain_shown, dot, enter, open_still, open_with, pick_pair, place_of, rest_on, text_of,
+}
 
 with test_tabs
 
@@ -50,4 +52,16 @@ test "two guests can be picked by name" {
   expect text_of(tab, ".verdict") == "Ravi needs no introduction to Ravi."
   tab.click("Clear")
   expect tab.value("First guest") == "" and tab.value("Second guest") == ""
+}
+
+test "Émile comes under E, in the pickers and in a tie between two chains" {
+  tab = open_with("Zoë, Émile, Eve, Ana, Özil, Pat, Dev")
+  for picker in ["First guest", "Second guest"] {
+    expect text_of(tab, "select[aria-label='{picker}'] option")
+      == "someone | Ana | Dev | Émile | Eve | Özil | Pat | Zoë"
+  }
+
+  enter(tab, "Ana and Dev know Eve and Émile")
+  pick_pair(tab, "Ana", "Dev")
+  expect chain_shown(tab) == "Ana Émile Dev"
 }
