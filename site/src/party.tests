@@ -69,3 +69,26 @@ test "of two saved Pats, a name means the one that it's closest to, and never a 
 
   expect party.spelling("Pat O‘Neil") == "Pat O'Neil"
 }
+
+// Each letter as it may be typed, and the plain one that it counts as.
+const letters: List<(Text, Text)> = [
+  ("a", "a"), ("Å", "a"), ("ç", "c"), ("d", "d"), ("E", "e"), ("É", "e"), ("e\u{308}", "e"),
+  ("ễ", "e"), ("İ", "i"), ("ñ", "n"), ("o", "o"), ("Ö", "o"), ("ș", "s"), ("z", "z"), ("Ž", "z"),
+]
+
+type Spelled = List<u8> where 1 <= it.size <= 3
+
+test "names go by their plain letters, in whatever order they were typed" (names: List<Spelled>) {
+  var plain = Map<Text, Text>(), party = Party()
+  for numbers in names {
+    chosen = numbers.map(number => letters[number % letters.size])
+    name = party.invite(chosen.map(letter => letter.0).join(""))
+    plain[name] = chosen.map(letter => letter.1).join("")
+  }
+
+  expect party.names().filter_map(name => plain.get(name)) == plain.values().sorted()
+
+  var backward = Party()
+  for name in plain.keys().reversed() { _ = backward.invite(name) }
+  expect backward.names() == party.names()
+}
