@@ -16,7 +16,6 @@ been tried in Chromium. There's no server, and the list stays in your browser.
 - **Should the page refuse more English?** `Ana and Eve didn't know Ben` links Ana to Ben, and invites
   "Eve didn't". `Eve + 1` invites "1", `John Smith, Jr.` invites "Jr", and `Ben?` isn't Ben. Only the
   preview warns of these.
-- **How are names sorted?** By their characters' codes, so Émile comes after Zoë.
 - **Is the wait acceptable for a large party?** There's no chain or gold mark until the circles are
   found, which can take 10 seconds for 300 guests. They could be worked out first.
 
@@ -78,6 +77,10 @@ are many.
 - A saved list with both Pat O'Neil and Pat O’Neil opens unchanged. A sentence then means the one that it
   spells exactly, or else the one with the same apostrophe, and never invites a third. Renaming one to
   the other merges them, and so does saving changed text.
+- Wherever names go by the alphabet, ties included, an accented letter counts as its plain letter, so
+  Émile is between Dev and Eve. Ø, Ł and Đ count as O, L and D, and Æ as AE. No one language's order is
+  followed, so Ø and Å don't come last as they do in Danish. A letter with no plain form, such as Þ,
+  comes after Z, and so do other alphabets.
 
 ### Edit as text
 

@@ -1,5 +1,6 @@
 // What the hosts have entered: who is coming, and who knows whom. All else is worked out from this.
 import json { Json }
+import text_search
 import unicode
 
 // A friendship goes both ways, so it's kept just once, with its names in order.
@@ -45,13 +46,14 @@ pub spec fn lists_each_guest_once(party: Party, names: [Text]) -> Bool {
     }
 }
 
-// The names are sorted, so nothing that's worked out depends on the order they were typed in.
+// The names are sorted, so nothing that's worked out depends on the order they were typed in. An
+// accented letter counts as its plain one.
 pub fn Party.names(self) -> List<Text> {
   claim lists_each_guest_once(self, result)
 
   var names = List<Text>()
   for name in @guests { names.push(name) }
-  names.sorted_by(name => (unicode.name_key(name), name))
+  names.sorted_by(name => (text_search.fold(key_of(name)), key_of(name), name))
 }
 
 pub fn Party.names_missing_from(self, other: Party) -> List<Text> {

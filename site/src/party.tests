@@ -92,3 +92,14 @@ test "names go by their plain letters, in whatever order they were typed" (names
   for name in plain.keys().reversed() { _ = backward.invite(name) }
   expect backward.names() == party.names()
 }
+
+test "Zoe and Zoë are two guests, and letters such as Ø come where README.md says" {
+  names: List<Text> = [
+    "Ad", "Æsa", "Af", "Đorđe", "Eve", "Łukasz", "Mei", "Øystein", "Pat", "Zoe", "Zoë", "Zoë Ash",
+    "Zoe Young", "Þór", "Αθηνά", "Юля", "美咲",
+  ]
+
+  var party = Party()
+  for name in names.reversed() { _ = party.invite(name) }
+  expect party.names() == names
+}
