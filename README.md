@@ -11,14 +11,6 @@ been tried in Chromium. There's no server, and the list stays in your browser.
     stet prove          # proves the claims
     stet release        # writes the site to site/dist
 
-## Open questions for the owner
-
-- **Should the page refuse more English?** `Ana and Eve didn't know Ben` links Ana to Ben, and invites
-  "Eve didn't". `Eve + 1` invites "1", `John Smith, Jr.` invites "Jr", and `Ben?` isn't Ben. Only the
-  preview warns of these.
-- **Is the wait acceptable for a large party?** There's no chain or gold mark until the circles are
-  found, which can take 10 seconds for 300 guests. They could be worked out first.
-
 ## Using it
 
 It opens on a sample wedding. Type or paste sentences, one to a line, and they replace it:
@@ -42,8 +34,9 @@ A line is also refused if it says "not", "don't" or "doesn't", or if a name woul
 "everybody" or "everyone". But `Ana knows nobody` just invites Ana.
 
 The page understands no more English than that. `Ana likes Ben` or `Ben From Work` still invites one
-guest of that name, so read the preview before you add. It names every newcomer, and scrolls if there
-are many.
+guest of that name. `Ana and Eve didn't know Ben` links Ana to Ben, and invites "Eve didn't". `Eve + 1`
+invites "1", `John Smith, Jr.` invites "Jr", and `Ben?` isn't Ben. The preview is the only warning, so read
+it before you add. It names every newcomer, and scrolls if there are many.
 
 - **Rest the pointer on one guest and then on another** to light a chain of introductions. You can
   also tap them, or pick their names under the picture. Escape clears it.
@@ -113,7 +106,7 @@ These are proved too. Each proof stops somewhere, and what lies beyond it is onl
 | Text that's accepted adds every guest and friendship that its lines were read as, adds no other, and loses none. A line with no "knows" or "know" adds no friendship (`sentences`). | Reading a line: its words, its names, its form and whether it's refused. That refused text changes nothing, and that a list reads back the same through Edit as text. |
 | Text that replaces the sample gives the list that it would on an empty page, unless it names nobody. Text that's added to your own list loses nothing, and leaves it yours (`saved_list`). | Which list is the sample after a card, Edit as text, Undo or a reload, and that text goes to the newest saved list. |
 | No text or renaming gives a list two spellings of one name, if it had none (`party`, `sentences`). | Which spellings are one name. |
-| The names, links, circles and gold marks are all of one party (`gathering`, `web`). | That it's the list as it is now, unless the page says "Finding the circles…". The page tests check that after each event. That no chain or mark shows meanwhile. |
+| The names, links, circles and gold marks are all of one party (`gathering`, `web`). | That no chain or mark shows unless that party is the list as it is now. The page tests check that after each event. |
 | No circle is empty, or holds two guests whom no chain joins. The best fit is the first stage with the highest score (`partition`, `circles`). | Which links are cut, when the cutting stops, that the circles are the pieces left, and each stage's score. |
 | When a guest is lifted out, just those who were connected to them are put in groups, and two share a group just when a chain still joins them. A largest group stays, and the count of those kept in touch is everyone in the others. Someone drifts just when that guest is indispensable (`gathering`). | Which of two equal groups stays, and the advice on whom to introduce. |
 | The layouts are given each guest in exactly one cluster, with those of their circle who stay or drift with them (`clusters`). | All three layouts. |
@@ -168,8 +161,9 @@ browser's storage under `party.unread`, or stays where it is if an earlier versi
 - There's no limit on guests, but the circles are found afresh after each change. In Chromium, 150
   guests with 1,200 friendships took under a second, 300 with 3,300 took 10 seconds, and 600 with 6,500
   took 50. At such sizes you have to zoom in to read the names.
-- While the page says "Finding the circles…", it still draws the last list's guests, links and circles.
-  It shows no chain, gold mark, bridge or drifting group until it has finished.
+- The page says "Finding the circles…" whenever its findings aren't those of the list as it is now. It
+  still draws the last list's guests, links and circles, but shows no chain, gold mark, bridge or
+  drifting group until it has finished.
 
 ## The code
 

@@ -8,10 +8,9 @@ import ./web { Guest, Link }
 // This is replaced whole, so while a large party is being cut it's still about the one before. The
 // page's other vars therefore know guests by name, and never by position.
 pub var found = Gathering.of(Party())
-pub var is_working = false
 
-// Unless the page says that it's working, what it shows is about the list as it is now.
-tested claim @is_working or @found.party == guest_list.party
+// This follows from the list, so it's true wherever `find_circles` may pause.
+pub live is_working = @found.party != guest_list.party
 
 // With more friendships than this, the wait is long enough to notice.
 const many_friendships = 400
@@ -19,6 +18,7 @@ const many_friendships = 400
 task find_circles {
   restart on guest_list.party
 
+  if not @is_working { return }
   if guest_list.party.friendship_count() > many_friendships { await let_page_draw() }
   var inquiry = Inquiry(guest_list.party), last_pause = Clock.monotonic()
   while inquiry.cut_once() {
@@ -29,15 +29,11 @@ task find_circles {
   }
 
   @found = inquiry.finished()
-  @is_working = false
   show_best()
   if @lifted is none { put_back() }
 }
 
-fn let_page_draw() {
-  @is_working = true
-  await sleep(1ms)
-}
+fn let_page_draw() { await sleep(1ms) }
 
 pub live best_stage = @found.cutting.best_stage()
 pub live best_circles = @found.cutting.stages[@best_stage].circles
@@ -90,6 +86,9 @@ pub live shown_clusters = clusters_of(@shown_circles, @absence)
 pub live indispensable: List<Guest> = if @is_working { [] } else { @found.indispensable }
 pub live bridges: List<Guest> = if @is_working { [] } else { @found.bridges(@shown_circles) }
 pub live absence = if @is_working { none } else { @lifted.map(guest => @found.absence_of(guest)) }
+
+tested claim @found.party == guest_list.party
+  or (@indispensable.is_empty() and @bridges.is_empty() and @absence is none)
 
 pub fn caption_of(cluster: Cluster) -> Text {
   if cluster.fate is :drifts(_) { return "adrift" }

@@ -2,7 +2,7 @@
 import json
 import test_tabs { BrowserTab, css, wait }
 import ./models { OneOfFew, all_distances, few, party_of, unreachable, web_of }
-import ./pages { enter, open_on, open_with, pick_pair, text_of }
+import ./pages { chain_shown, enter, open_on, open_with, pick_pair, text_of }
 import ./sentences { read_party }
 import ./web { Guest, Web, everyone }
 
@@ -129,4 +129,32 @@ test "whatever the page marks in mid-work is true of the list as it is now" (
   if has_marks or text_of(tab, "#indispensable > p") != "One moment…" { check_marks(tab, web) }
   ringed = guests_in(tab, ".guest.bridge, #bridges .name-tag")
   expect ringed.all(bridge => groups_around(web, bridge).size == 1)
+}
+
+test "a chain in a ring of 300 never shows beside the count of a list that has lost its link" {
+  set_time_limit(300s)
+  ring = List.filled_by(300, seat => "G{seat + 1} knows G{(seat + 1) % 300 + 1}")
+  tab = open_on(read_party(ring.join("\n")))
+  tab.set_frame_rate(1)
+  pick_pair(tab, "G1", "G3")
+  expect chain_shown(tab) == "G1 G2 G3"
+  tab.click(css("#circles .name-tag", text: "G1"))
+  always(
+    () => text_of(tab, ".tally") == "300 guests, 300 friendships" or chain_shown(tab) != "G1 G2 G3",
+    () => {
+      tab.click("Remove: G2")
+      wait(100ms)
+    },
+  )
+
+  expect text_of(tab, ".tally") == "300 guests, 299 friendships"
+  expect text_of(tab, ".verdict").starts_with("298 steps")
+}
+
+test "a small change is worked out at once, so the panel keeps the focus" {
+  tab = open_with("Ben knows Ana and Cleo")
+  tab.focus("Lift out Ben")
+  tab.store(:unsent, "party", json.encode(read_party("Ben knows Ana, Cleo and Dev")))
+  expect text_of(tab, "#indispensable small") == "keeps 2 guests in touch"
+  expect tab.is_focused("Lift out Ben")
 }

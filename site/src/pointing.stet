@@ -1,6 +1,7 @@
 // Which two guests are to be introduced. They're the last two that the pointer rested on, and
 // whoever it's over just now stands in as the second.
 import ./findings
+import ./guest_list
 import ./web { Guest }
 
 // A name is empty until someone is chosen.
@@ -44,6 +45,8 @@ pub live chain: List<Guest> = if not findings.is_working and @ends is [from, to]
 } else {
   []
 }
+
+tested claim @chain.is_empty() or findings.found.party == guest_list.party
 
 // Passing over a guest on the way to another takes less time than this.
 const resting_time = 300ms
