@@ -82,6 +82,7 @@ it before you add. It names every newcomer, and scrolls if there are many.
 - Before you save, the editor names everyone who would leave and everyone who would be new, and Save
   removes just those. It compares the text with the list as it is now, even if another tab has changed
   that. A saved name that would be merged or shortened counts as leaving.
+- A text of over 8,000 bytes is read when you pause in your typing, and Save waits for that.
 
 ## The rules, and how they're checked
 

@@ -90,18 +90,31 @@ action swap_for(next: SavedList) {
   Window.focus("sentence")
 }
 
+// With more bytes than this, reading the text at each keystroke would hold up the typing.
+const long_text = 8000
+
 view TextEditor(on.close) {
   var opened_with = guest_list.current
   var text = write_party(guest_list.party)
   var problem = ""
   live opened_text = write_party(@opened_with.party())
 
+  // The text whose changes are on show. Save waits until that's the text in the field.
+  var settled_text = @text
+
+  task settle {
+    restart on @text
+
+    if @text.size > long_text { await sleep(300ms) }
+    @settled_text = @text
+  }
+
   fn list_to_save() -> SavedList {
-    var edited = read_party(@text)
+    var edited = read_party(@settled_text)
     edited.respell_as_in(guest_list.party)
 
     // A saved list may have a name that doesn't read back the same, such as "Ben!".
-    is_unchanged = @text == @opened_text or edited == @opened_with.party()
+    is_unchanged = @settled_text == @opened_text or edited == @opened_with.party()
     if is_unchanged { @opened_with } else { SavedList(edited) }
   }
 
@@ -141,7 +154,7 @@ view TextEditor(on.close) {
       }
       <footer>
         <button type="button" on.click={on.close()}>"Cancel"</button>
-        <button class="primary">"Save"</button>
+        <button class="primary" disabled={@settled_text != @text}>"Save"</button>
       </footer>
     </form>
   </dialog.AlertDialog>

@@ -1,5 +1,5 @@
 import json
-import test_tabs { BrowserTab, css }
+import test_tabs { BrowserTab, css, wait }
 import ./pages { open_on, open_with, text_of, two_pats }
 
 with test_tabs
@@ -109,4 +109,15 @@ test "two saved Pats are merged by changed text, but not by untouched text" {
   tab.click("Save")
   expect text_of(tab, ".guest") == "Ana | Ben | Cleo | Pat O'Neil"
   expect text_of(tab, ".guest.indispensable") == "Pat O'Neil"
+}
+
+test "a long text is read when the typing pauses, and can't be saved before that" {
+  set_time_limit(120s)
+  tab = open_with("Ana knows Ben")
+  edit_as_text(tab, "Ana knows Cleo\n".repeat(600))
+  expect tab.is_disabled("Save")
+  wait(1s)
+  expect named_in(tab, ".leaving") == ["Ben"] and named_in(tab, ".arriving") == ["Cleo"]
+  tab.click("Save")
+  expect text_of(tab, ".guest") == "Ana | Cleo"
 }
