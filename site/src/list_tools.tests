@@ -121,3 +121,12 @@ test "a long text is read when the typing pauses, and can't be saved before that
   tab.click("Save")
   expect text_of(tab, ".guest") == "Ana | Cleo"
 }
+
+test "Save doesn't drop a list that an earlier version started behind the editor" {
+  set_time_limit(120s)
+  tab = open_on(read_party("Ana"))
+  edit_as_text(tab, "Ana knows Ben")
+  tab.store(:local, "party", json.encode(read_party("Ana, Cleo")), is_heard: false)
+  tab.click("Save")
+  expect text_of(tab, ".leaving") == "1 guest would leave: Cleo."
+}
