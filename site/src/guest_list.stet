@@ -77,6 +77,7 @@ pub fn replace_with(next: SavedList) { change(list => list = copy next) }
 // Returns false, and shows the newer list instead, if this tab has missed a save.
 fn save_over_seen(next: SavedList) -> Bool {
   seen = copy @current
+  @older.read_again()
   @saved.change(newest => {
     if newest != seen { return false }
     newest = copy next
