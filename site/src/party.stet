@@ -178,6 +178,8 @@ pub fn Party.respell_as_in(edit self, other: Party) {
 
 // The other guest, if any, with whom `rename` would merge this one.
 pub fn Party.merge_partner(self, name: Str, typed: Str) -> Text? {
+  claim if result is some(other) { other != name and @has(other) and is_same_name(other, typed) }
+
   var others = copy self
   others.remove(name)
   spelling = others.spelling(typed)
