@@ -103,10 +103,11 @@ These are proved too. Each proof stops somewhere, and what lies beyond it is onl
 |-|-|
 | A friendship joins two different guests, and the names list each guest once (`party`). | The names' order, saving and undo. |
 | Adding or ending a friendship changes no other. Removing a guest changes only theirs (`party`). | That a card acts on its own guest, and on the friend who was picked. |
-| A guest who's renamed or merged takes their friendships along, and no other is made or lost. Two who are merged lose only the one between them (`party`). | Which names are accepted. |
-| Text that's accepted adds every guest and friendship that its lines were read as, adds no other, and loses none. A line with no "knows" or "know" adds no friendship (`sentences`). | Reading a line: its words, its names, its form and whether it's refused. That refused text changes nothing, and that a list reads back the same through Edit as text. |
+| A guest who's renamed or merged takes their friendships along, and no other is made or lost. Two who are merged lose only the one between them (`party`). | Which names are accepted, and that the card says when two will be merged. |
+| Text that's accepted adds every guest and friendship that its lines were read as, adds no other, and loses none. A line with no "knows" or "know" adds no friendship (`sentences`). | Reading a line: its words, its names, its form and whether it's refused. That refused text changes nothing, and that Edit as text reads a list back the same and keeps its spellings. |
 | Text that replaces the sample gives the list that it would on an empty page, unless it names nobody. Text that's added to your own list loses nothing, and leaves it yours (`saved_list`). | Which list is the sample after a card, Edit as text, Undo or a reload, and that text goes to the newest saved list. |
 | No text or renaming gives a list two spellings of one name, if it had none (`party`, `sentences`). | Which spellings are one name. |
+| Of two lists, the guests who are named as leaving or new are just those whom one has and the other lacks (`party`). | That the editor compares the list with what Save would make of it, and shows every name. |
 | The names, links, circles and gold marks are all of one party (`gathering`, `web`). | That no chain or mark shows unless that party is the list as it is now. The page tests check that after each event. |
 | No circle is empty, or holds two guests whom no chain joins. The best fit is the first stage with the highest score (`partition`, `circles`). | Which links are cut, when the cutting stops, that the circles are the pieces left, and each stage's score. |
 | When a guest is lifted out, just those who were connected to them are put in groups, and two share a group just when a chain still joins them. A largest group stays, and the count of those kept in touch is everyone in the others. Someone drifts just when that guest is indispensable (`gathering`). | Which of two equal groups stays, and the advice on whom to introduce. |
@@ -128,13 +129,14 @@ browser's storage under `party.unread`, or stays where it is if an earlier versi
 - The counts of routes, each cut, its ties and the choice of bridges are compared with a slow model on
   generated parties, and the circles with the known answer for Zachary's karate club.
 - Generated sentences are compared with what was meant, and names with odd characters are written out
-  and read back.
+  and read back. Generated names check which spellings are one guest, and the order of the alphabet.
 - No proof says what the page asks the proved code, or what it draws. On generated parties, page tests
   compare the chain, the gold marks, the counts and who drifts with a slow model. Others read back the
   lines, squares, lists and figures, and try a phone, two tabs and a party of 300.
 - Each way of changing the list is tried in a tab that has missed another's save.
 - Two things have only been tried by hand, in Chromium: that the list outlasts a killed browser, and
-  that "Finding the circles…" shows when 400 friendships or fewer are slow to cut.
+  that the page pauses to draw when 400 friendships or fewer are slow to cut, since a test's clock
+  stands still during the cutting.
 
 ## What was decided where the brief is silent
 
@@ -147,9 +149,14 @@ browser's storage under `party.unread`, or stays where it is if an earlier versi
 - Each change is made to the newest saved list, in Stet's storage area `:unsent`, which outlasts a crash.
   Until the first change, the page shows any list that an earlier version left in `:local`. That copy is
   never changed or erased, so it's what an earlier version would show.
+- The saved list says whether it's the sample only where its guests and friendships don't tell. An earlier
+  version can still read it, and if that one saves a changed sample, it becomes your own list.
+- When text replaces the sample, nobody stays chosen or lifted out, even if they share a name with a
+  guest of yours.
 - A list that the page saved opens unchanged, even with a name that would be refused, and that guest's
   card can rename, merge or remove them. Edit as text refuses a line with such a name until it's mended.
-  It reads a saved `Ana already knows Ben!` as Ana and Ben, but only once you've changed some of the text.
+  Once you've changed some of the text, it shortens a saved "Ana already" or "Ben!" to Ana or Ben, and
+  merges them with any guest of that name.
 - The circles come from Girvan and Newman's method. Equally short routes share their count, a tie
   goes by the alphabet, and a circle whose members all know one another isn't cut further. The page
   starts at the stage with the highest modularity, which it calls the best fit.
@@ -172,7 +179,7 @@ It's all in site/src, and the first two rows have no vars or views.
 
 | | Files |
 |-|-|
-| The rules | `party`, `sentences`, `stray_words`, `web`, `chains`, `indispensable`, `partition`, `traffic`, `circles`, `gathering`, `brief` and `promises`, with lemmas in proofs/ |
+| The rules | `party`, `sentences`, `stray_words`, `saved_list`, `web`, `chains`, `indispensable`, `partition`, `traffic`, `circles`, `gathering`, `brief` and `promises`, with lemmas in proofs/ |
 | Layout and words | `point`, `curves`, `clusters`, `packing`, `tables`, `ring`, `grid`, `labels`, `hues`, `wording`, `sample` |
 | State | `guest_list`, `findings`, `pointing`, `scene` |
 | Views | `app`, `leaving`, and the other files that have a style sheet beside them |
