@@ -65,6 +65,8 @@ test "the bridges and a guest's card follow the slider" {
 test "a change to the list brings back the circles that fit best" {
   tab = open_still()
   tab.type("Number of circles", "1")
-  enter(tab, "Ravi knows Finn")
+  tab.click(css("#circles .name-tag", text: "Ravi"))
+  tab.type("Knows", "Finn")
+  tab.click(css("[role=option]", text: "Finn"))
   expect text_of(tab, ".count") == "6 circles" and tab.is_visible("best fit")
 }
