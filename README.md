@@ -1,7 +1,7 @@
 # Who Can Introduce Us
 
 Before a wedding, type who already knows whom. The names swirl into circles of friends, and the few
-guests who hold those circles together light up in gold.
+guests who hold those circles together light up in gold. Then seat them at tables.
 
 It's a web page of HTML and SVG, written in Stet. Stet's pages are experimental, and this one has only
 been tried in Chromium. There's no server, and the list stays in your browser.
@@ -19,10 +19,11 @@ It opens on a sample wedding. Type or paste sentences, one to a line, and they r
 |-|-|
 | `Ana knows Ben and Cleo` | Ana–Ben and Ana–Cleo |
 | `Ana, Ben and Cleo know each other` | all three friendships |
+| `Ana comes with Ben and Cleo` | all three friendships, and ties that make the three a household |
 | `Ana, Ben, Cleo` | three guests, and no friendships |
 
-A lower-case "already" just before "knows" or "know" is passed over. A "!" that closes a line or a name
-counts as a full stop, and is dropped.
+A lower-case "already" just before "knows", "know", "comes with" or "come with" is passed over. A "!"
+that closes a line or a name counts as a full stop, and is dropped.
 
 Otherwise, **a line is refused if a name in it would hold** "each other" or "one another" in any case,
 or one of these whole words in lower case: already, is, are, was, were, knew, met, friend, friends,
@@ -41,13 +42,58 @@ it before you add. It names every newcomer, and scrolls if there are many.
 - **Rest the pointer on one guest and then on another** to light a chain of introductions. You can
   also tap them, or pick their names under the picture. Escape clears it.
 - **Web, Ring and Grid** are three views of the same party. In the grid, point at any square to
-  introduce its row to its column.
+  introduce its row to its column. **Tables** is the seating plan, and chains light there too.
 - **Lift out** a guest to see which groups would drift away. Chains then go round that guest.
 - **Watch the cuts** replays how the circles were found, and the slider stops sooner or later.
 - **Click a name** to lift that guest out, change their friends, rename, merge or remove them.
 - **List** edits or downloads the whole list as text. The last 100 changes can be undone until you
   reload, or change the list in another tab. The browser asks before you leave with sentences that
   aren't added, text that isn't saved or changes that it couldn't store.
+
+### Households
+
+- Guests who are joined through ties are a household, and so is a guest with none. Everyone in a
+  "comes with" sentence is tied to everyone else in it, on whichever side they're named.
+- A card shows its guest's ties. Untying two guests leaves them friends, and ending their friendship
+  ends their tie.
+- Ties go through renaming, merging, Edit as text and Download, as friendships do.
+
+### Tables
+
+- Until you change the plan, it has just enough empty tables of 8. A table has 2 to 20 seats, and a new
+  one has as many as the last. Tables are numbered in order, so removing one renumbers those after it.
+- Removing a table, or giving it fewer seats than it has guests, unseats them all.
+- A seated household is *stranded* if it has friends outside itself, seated or not, but none at its table.
+  A table's *introducer* has the most friends there, counting their own household. Of equals it's the first
+  in the alphabet, and if nobody has a friend there, there's none.
+- **Seat everyone** rearranges all who aren't pinned. It aims to seat the most guests, then to strand the
+  fewest households, and then to keep the most friendships within tables. If no household exceeds two
+  and everyone can fit, everyone does. It may miss the best plan, but no single move or swap of unpinned
+  households improves on it. The same list, tables and pins give the same plan.
+- "Not seated" says why, for each household that no table has room for.
+- **By hand,** you move, swap, pin, unpin or unseat a household. A move or swap that doesn't fit is
+  refused, with the reason. Placing a household pins it, so a swap pins both, unless one ends up waiting.
+- The plan downloads as text: each table's guests, and then every guest by the alphabet.
+
+When the list changes:
+
+- Newcomers wait, leavers free their seats, and a guest who's renamed on their card keeps seat and pin. A
+  merge keeps those of the guest whose name stays.
+- A household that forms or grows joins its seated members, if they share a table with room, and is pinned
+  if any was. Otherwise all of it is unseated, and the panel names them. If several want the same seats,
+  those that need fewest go first, and then it's by the alphabet.
+- A household that comes apart stays where it is, and each part keeps its pin.
+- The plan is saved with the list, under the same rules for Undo and other tabs. An older list opens with
+  nobody seated.
+- Seating the sample leaves it the sample. Replacing a list drops its plan, but Edit as text keeps it.
+  Lifting out and the slider don't affect it.
+
+### The look of the web
+
+- An indispensable guest glows if they keep two or more in touch. One who keeps just one in touch has a
+  small gold mark, and is folded under one line in the panel.
+- Names are kept apart, and the circles are drawn closer when there are many. Guests who know nobody are
+  gathered at an edge, and neighboring circles get unlike colors.
 
 ### The sample, and your own list
 
