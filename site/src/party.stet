@@ -1,4 +1,4 @@
-// What the hosts have entered: who is coming, and who knows whom. All else is worked out from this.
+// What the hosts have entered: who is coming, who knows whom, and who comes with whom.
 import json { Json }
 import text_search
 import unicode
@@ -11,11 +11,13 @@ fn between(a: Str, b: Str) -> Friendship {
   if a < b { Friendship { first: a, second: b } } else { Friendship { first: b, second: a } }
 }
 
-pub type Party { guests: Set<Text>, friendships: Set<Friendship> }
+// A tie is a friendship between two guests who come together.
+pub type Party { guests: Set<Text>, friendships: Set<Friendship>, ties: Set<Friendship> = Set() }
   // A friendship joins two different guests. A saved list is tested against this as it's read.
   claim every pair in @friendships {
     pair.first < pair.second and @guests.has(pair.first) and @guests.has(pair.second)
   }
+  claim every pair in @ties { @friendships.has(pair) }
 
 pub Party is Json
 
@@ -36,6 +38,14 @@ pub fn Party.are_friends(self, a: Str, b: Str) -> Bool {
   claim if result { @has(a) and @has(b) }
 
   a != b and @friendships.has(between(a, b))
+}
+
+pub fn Party.tie_count(self) -> Size { @ties.size }
+
+pub fn Party.are_tied(self, a: Str, b: Str) -> Bool {
+  claim if result { @are_friends(a, b) }
+
+  a != b and @ties.has(between(a, b))
 }
 
 pub spec fn lists_each_guest_once(party: Party, names: [Text]) -> Bool {
@@ -96,7 +106,7 @@ pub fn Party.invite(edit self, typed: Str) -> Text {
   claim @has(result) and result == (old self).spelling(typed)
   claim every x: Text { @has(x) == ((old self).has(x) or x == result) }
   claim if (old self).has_no_doubles() { @has_no_doubles() }
-  claim identical(@friendships, old @friendships)
+  claim identical(@friendships, old @friendships) and identical(@ties, old @ties)
 
   name = @spelling(typed)
   @guests.add(name)
@@ -109,7 +119,7 @@ spec fn is_same_pair(a: Str, b: Str, x: Str, y: Str) -> Bool {
 
 // Does nothing unless these are two different guests.
 pub fn Party.befriend(edit self, a: Str, b: Str) {
-  claim identical(@guests, old @guests)
+  claim identical(@guests, old @guests) and identical(@ties, old @ties)
   claim if a != b and @has(a) and @has(b) { @are_friends(a, b) }
   claim every x: Text, y: Text {
     is_same_pair(a, b, x, y) or @are_friends(x, y) == (old self).are_friends(x, y)
@@ -119,7 +129,7 @@ pub fn Party.befriend(edit self, a: Str, b: Str) {
 }
 
 fn Party.befriend_all(edit self, name: Str, friends: [Text]) {
-  claim identical(@guests, old @guests)
+  claim identical(@guests, old @guests) and identical(@ties, old @ties)
   claim has_gained(old self, self, name, friends)
 
   for done, friend in friends {
@@ -149,7 +159,53 @@ pub fn Party.unfriend(edit self, a: Str, b: Str) {
     @are_friends(x, y) == ((old self).are_friends(x, y) and not is_same_pair(a, b, x, y))
   }
 
+  claim every x: Text, y: Text {
+    @are_tied(x, y) == ((old self).are_tied(x, y) and not is_same_pair(a, b, x, y))
+  }
+
+  @untie(a, b)
   _ = @friendships.swap_remove(between(a, b))
+}
+
+// Does nothing unless these two are friends.
+pub fn Party.tie(edit self, a: Str, b: Str) {
+  claim identical(@guests, old @guests) and identical(@friendships, old @friendships)
+  claim every x: Text, y: Text {
+    @are_tied(x, y)
+      == ((old self).are_tied(x, y) or (is_same_pair(a, b, x, y) and @are_friends(x, y)))
+  }
+
+  if @are_friends(a, b) { @ties.add(between(a, b)) }
+}
+
+fn Party.tie_all(edit self, name: Str, partners: [Text]) {
+  claim identical(@guests, old @guests) and identical(@friendships, old @friendships)
+  claim has_gained_ties(old self, self, name, partners)
+
+  for done, partner in partners {
+    invariant identical(@guests, old @guests) and identical(@friendships, old @friendships)
+    invariant has_gained_ties(old self, self, name, partners[..done])
+
+    @tie(name, partner)
+  }
+}
+
+spec fn has_gained_ties(before: Party, after: Party, name: Str, partners: [Text]) -> Bool {
+  every x: Text, y: Text {
+    after.are_tied(x, y)
+      == (before.are_tied(x, y)
+        or (before.are_friends(x, y) and joins(before, name, partners, x, y)))
+  }
+}
+
+// The two stay friends.
+pub fn Party.untie(edit self, a: Str, b: Str) {
+  claim identical(@guests, old @guests) and identical(@friendships, old @friendships)
+  claim every x: Text, y: Text {
+    @are_tied(x, y) == ((old self).are_tied(x, y) and not is_same_pair(a, b, x, y))
+  }
+
+  _ = @ties.swap_remove(between(a, b))
 }
 
 pub fn Party.remove(edit self, name: Str) {
@@ -158,6 +214,11 @@ pub fn Party.remove(edit self, name: Str) {
     @are_friends(x, y) == ((old self).are_friends(x, y) and x != name and y != name)
   }
 
+  claim every x: Text, y: Text {
+    @are_tied(x, y) == ((old self).are_tied(x, y) and x != name and y != name)
+  }
+
+  @ties.retain(pair => pair.first != name and pair.second != name)
   @friendships.retain(pair => pair.first != name and pair.second != name)
   _ = @guests.swap_remove(name)
 }
@@ -166,6 +227,13 @@ pub fn Party.friends_of(self, name: Str) -> List<Text> {
   claim every other: Text { result.has(other) == @are_friends(name, other) }
 
   @names().filter(other => @are_friends(name, other))
+}
+
+// Those to whom this guest is tied.
+pub fn Party.partners_of(self, name: Str) -> List<Text> {
+  claim every other: Text { result.has(other) == @are_tied(name, other) }
+
+  @names().filter(other => @are_tied(name, other))
 }
 
 // Gives each guest the spelling that the other list has for them, if it has one.
@@ -213,10 +281,22 @@ pub fn Party.rename(edit self, name: Str, typed: Str) -> Text {
     }
   }
 
+  // So do their ties.
+  claim every x: Text, y: Text {
+    if x != y and @has(x) and @has(y) {
+      @are_tied(x, y)
+        == (before.are_tied(x, y)
+          or (x == result and before.are_tied(name, y))
+          or (y == result and before.are_tied(name, x)))
+    }
+  }
+
   if not @has(name) { return name }
   friends = @friends_of(name)
+  partners = @partners_of(name)
   @remove(name)
   new_name = @invite(typed)
   @befriend_all(new_name, friends)
+  @tie_all(new_name, partners)
   new_name
 }

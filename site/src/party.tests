@@ -48,6 +48,35 @@ test "renaming a guest to another's name merges the two" {
   expect party.friendship_count() == 2
 }
 
+test "a tie needs a friendship, and ends with it" {
+  var party = party_of([("Ana", "Ben"), ("Ben", "Cleo"), ("Ben", "Dev"), ("Ben", "Eve")])
+  party.tie("Ana", "Cleo")
+  for name in ["Ana", "Cleo", "Dev", "Eve"] { party.tie(name, "Ben") }
+  expect party.partners_of("Ana") == ["Ben"] and party.tie_count() == 4
+
+  party.untie("Ben", "Ana")
+  party.unfriend("Ben", "Cleo")
+  party.befriend("Ben", "Cleo")
+  party.remove("Dev")
+  expect party.partners_of("Ben") == ["Eve"] and party.friends_of("Ben") == ["Ana", "Cleo", "Eve"]
+}
+
+test "ties go with a guest who's renamed or merged" {
+  var party = party_of([("Ana", "Bem"), ("Ben", "Cleo"), ("Bem", "Dev")])
+  party.tie("Ana", "Bem")
+  party.tie("Ben", "Cleo")
+  _ = party.rename("Ana", "Zoë")
+  _ = party.rename("Bem", "Ben")
+  expect party.partners_of("Ben") == ["Cleo", "Zoë"] and party.tie_count() == 2
+}
+
+test "a saved tie has to be one of the friendships" {
+  saved = `{"guests":["Ana","Ben"],"friendships":[PAIR],"ties":[{"first":"Ana","second":"Ben"}]}`
+  expect json.try_decode<Party>(saved.replace("PAIR", "")) is none
+  sound = json.decode<Party>(saved.replace("PAIR", `{"first":"Ana","second":"Ben"}`))
+  expect sound.are_tied("Ben", "Ana")
+}
+
 fn saved_with(first: Str, second: Str) -> Party? {
   template = `{"guests":["Ana","Ben"],"friendships":[{"first":"FIRST","second":"SECOND"}]}`
   json.try_decode<Party>(template.replace("FIRST", first).replace("SECOND", second))
