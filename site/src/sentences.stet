@@ -1,7 +1,8 @@
-// The three sentences in which the hosts say who knows whom:
+// The four sentences in which the hosts say who knows whom:
 //
 //     Ana knows Ben and Cleo
 //     Ana, Ben and Cleo know each other
+//     Ana comes with Ben and Cleo
 //     Ana, Ben, Cleo
 //
 // The last one only invites them, so that pasting a plain guest list never invents a friendship.
@@ -15,6 +16,7 @@ pub type Mistake =
   | no_name
   | no_subject
   | no_friend
+  | no_companion
   | too_few
   | two_verbs
   | vague
@@ -25,9 +27,10 @@ pub fn Mistake.advice(self) -> Text {
   match self {
     :no_name => "Type a name, or a sentence such as “Ana knows Ben”."
     :no_subject => "Put a name before “knows”."
+    :no_companion => "Put a name on each side of “comes with”."
     :no_friend => "Say who it is that they know."
     :too_few => "It takes two or more to know each other."
-    :two_verbs => "Use “knows” just once in each sentence."
+    :two_verbs => "Use “knows” or “comes with” just once in each sentence."
     :vague => "Name each person, since only those you name are linked."
     :negative => "Only say who does know whom. Everyone else is a stranger."
     :not_a_name(phrase) =>
@@ -35,7 +38,12 @@ pub fn Mistake.advice(self) -> Text {
   }
 }
 
-pub type Sentence { names: List<Text>, friendships: List<(Text, Text)> = [] }
+// If it `is_household`, each of its friendships is a tie too.
+pub type Sentence {
+  names: List<Text>,
+  friendships: List<(Text, Text)> = [],
+  is_household: Bool = false,
+}
   // Everyone whom it links is also invited.
   claim every pair in @friendships { @names.has(pair.0) and @names.has(pair.1) }
 
@@ -113,35 +121,75 @@ fn names_in(words: [Text]) -> List<Text> {
   names
 }
 
+// Either word alone may be part of a name, as in Anna Comes.
+fn is_comes_with(words: [Text], at: Size) -> Bool {
+  words[at..] is [first, second, ..]
+    and first.lower_ascii() is "comes" | "come"
+    and without_full_stop(second).lower_ascii() == "with"
+}
+
+fn subjects_in(words: [Text]) -> List<Text> {
+  // With a capital, "Already" is the end of someone's name.
+  names_in(if words.last() == "already" { words[..words.size - 1] } else { words })
+}
+
+fn phrase_of(words: [Text]) -> Phrase {
+  meaning_of(without_full_stop(words.join(" ")).lower_ascii())
+}
+
+spec fn says_comes_with(line: Str) -> Bool {
+  any at in 0..words_of(line).size { is_comes_with(words_of(line), at) }
+}
+
 pub fn read_sentence(line: Str) -> Sentence {
-  // A plain guest list never invents a friendship.
+  // A plain guest list never invents a friendship, and only "comes with" makes a tie.
   claim if succeeds and not result.friendships.is_empty() {
-    any word in words_of(line) { is_word(word, :verb) }
+    says_comes_with(line) or any word in words_of(line) { is_word(word, :verb) }
   }
+
+  claim if succeeds and result.is_household { says_comes_with(line) }
 
   words = words_of(line)
   if words.any(word => is_word(unpunctuated(word), :negation)) { fail Mistake.negative }
-  if words.count(word => is_word(word, :verb)) > 1 { fail Mistake.two_verbs }
+  comings = List.filled_by(words.size, at => Size(at)).filter(at => is_comes_with(words, at))
+  if words.count(word => is_word(word, :verb)) + comings.size > 1 { fail Mistake.two_verbs }
+  if comings is [at] {
+    return coming_together(subjects_in(words[..at]), words[at + 2..])
+  }
+
   verb = words.find_where(word => is_word(word, :verb)) else {
     names = names_in(words)
     if names.is_empty() { fail Mistake.no_name }
     return Sentence { names }
   }
 
-  // With a capital, "Already" is the end of someone's name.
-  subjects_end = if words[..verb].last() == "already" { verb - 1 } else { verb }
-  subjects = names_in(words[..subjects_end])
+  subjects = subjects_in(words[..verb])
   if subjects.is_empty() { fail Mistake.no_subject }
   rest = words[verb + 1..]
-  match meaning_of(without_full_stop(rest.join(" ")).lower_ascii()) {
+  match phrase_of(rest) {
     :each_other => all_acquainted(subjects)
     :nobody => Sentence { names: subjects }
     else => acquainted_with(subjects, names_in(rest))
   }
 }
 
+fn coming_together(subjects: [Text], rest: [Text]) -> Sentence {
+  if subjects.is_empty() { fail Mistake.no_companion }
+  companions: List<Text> = match phrase_of(rest) {
+    :nobody => return Sentence { names: subjects }
+    :each_other if subjects.size > 1 => []
+    else => {
+      names = names_in(rest)
+      if names.is_empty() { fail Mistake.no_companion }
+      names
+    }
+  }
+
+  Sentence { ..all_acquainted(subjects + companions), is_household: true }
+}
+
 fn all_acquainted(names: [Text]) -> Sentence {
-  claim succeeds == (names.size >= 2)
+  claim succeeds == (names.size >= 2) and if succeeds { not result.is_household }
   claim if succeeds {
     result.names == names and every later in 0..names.size {
       every earlier in 0..later { result.friendships.has((names[earlier], names[later])) }
@@ -162,7 +210,7 @@ fn all_acquainted(names: [Text]) -> Sentence {
 }
 
 fn acquainted_with(subjects: [Text], friends: [Text]) -> Sentence {
-  claim succeeds == (friends.size > 0)
+  claim succeeds == (friends.size > 0) and if succeeds { not result.is_household }
 
   // "Ana knows Ben and Cleo" says nothing about whether Ben knows Cleo.
   claim if succeeds {
@@ -212,17 +260,29 @@ spec fn are_linked(party: Party, a: Text, b: Text) -> Bool {
   }
 }
 
+spec fn come_together(party: Party, a: Text, b: Text) -> Bool {
+  is_same_name(a, b) or any x: Text, y: Text {
+    party.are_tied(x, y) and is_same_name(x, a) and is_same_name(y, b)
+  }
+}
+
 spec fn Sentence.is_true_of(self, party: Party) -> Bool {
   (every name in @names { is_invited(party, name) })
-    and every pair in @friendships { are_linked(party, pair.0, pair.1) }
+    and (every pair in @friendships { are_linked(party, pair.0, pair.1) })
+    and if @is_household {
+      every pair in @friendships { come_together(party, pair.0, pair.1) }
+    }
 }
 
 pub spec fn loses_nothing(before: Party, after: Party) -> Bool {
   (every x: Text {
     if before.has(x) { after.has(x) }
   })
-    and every x: Text, y: Text {
+    and (every x: Text, y: Text {
       if before.are_friends(x, y) { after.are_friends(x, y) }
+    })
+    and every x: Text, y: Text {
+      if before.are_tied(x, y) { after.are_tied(x, y) }
     }
 }
 
@@ -236,6 +296,12 @@ pub fn Sentence.add_to(self, edit party: Party) {
 
   claim every x: Text, y: Text {
     if party.are_friends(x, y) { (old party).are_friends(x, y) or @links(x, y) }
+  }
+
+  claim every x: Text, y: Text {
+    if party.are_tied(x, y) {
+      (old party).are_tied(x, y) or (@is_household and @links(x, y))
+    }
   }
 
   @invite_to(edit party)
@@ -254,6 +320,7 @@ fn Sentence.invite_to(self, edit party: Party) {
   }
 
   claim every x: Text, y: Text { party.are_friends(x, y) == (old party).are_friends(x, y) }
+  claim every x: Text, y: Text { party.are_tied(x, y) == (old party).are_tied(x, y) }
 
   for name in @names { _ = party.invite(name) }
 }
@@ -267,12 +334,28 @@ fn Sentence.befriend_in(self, edit party: Party) {
     if party.are_friends(x, y) { (old party).are_friends(x, y) or @links(x, y) }
   }
 
+  claim if @is_household {
+    every pair in @friendships { come_together(party, pair.0, pair.1) }
+  }
+
+  claim every x: Text, y: Text {
+    if party.are_tied(x, y) {
+      (old party).are_tied(x, y) or (@is_household and @links(x, y))
+    }
+  }
+
   for done, (a, b) in @friendships {
+    invariant if @is_household {
+      every i in 0..done { come_together(party, @friendships[i].0, @friendships[i].1) }
+    }
+
     invariant every i in 0..done { are_linked(party, @friendships[i].0, @friendships[i].1) }
     invariant every x: Text { party.has(x) == (old party).has(x) }
     invariant loses_nothing(old party, party)
 
-    party.befriend(party.spelling(a), party.spelling(b))
+    (first, second) = (party.spelling(a), party.spelling(b))
+    party.befriend(first, second)
+    if @is_household { party.tie(first, second) }
   }
 }
 
@@ -284,6 +367,14 @@ spec fn line_names(line: Str, x: Text) -> Bool {
 
 spec fn line_links(line: Str, x: Text, y: Text) -> Bool {
   if read_sentence(line) returns sentence { sentence.links(x, y) } else { false }
+}
+
+spec fn line_ties(line: Str, x: Text, y: Text) -> Bool {
+  if read_sentence(line) returns sentence {
+    sentence.is_household and sentence.links(x, y)
+  } else {
+    false
+  }
 }
 
 spec fn is_understood(line: Str) -> Bool {
@@ -302,7 +393,13 @@ spec fn invents_nothing(lines: [Str], before: Party, after: Party) -> Bool {
     }
   }
 
-  guests_were_named and every x: Text, y: Text {
+  ties_were_named = every x: Text, y: Text {
+    if after.are_tied(x, y) {
+      before.are_tied(x, y) or any line in lines { line_ties(line, x, y) }
+    }
+  }
+
+  guests_were_named and ties_were_named and every x: Text, y: Text {
     if after.are_friends(x, y) {
       before.are_friends(x, y) or any line in lines { line_links(line, x, y) }
     }
@@ -348,9 +445,13 @@ pub fn read_party(text: Str, take onto: Party = Party()) -> Party {
 // Each friendship is written once, so that deleting it there really does end it.
 pub fn write_party(party: Party) -> Text {
   names = party.names()
-  var text = ""
+  var text = "", unwritten = copy party
   for position, name in names {
-    later_friends = names[position..].filter(other => party.are_friends(name, other))
+    while take_companions(edit unwritten, name, names[position..]) is some(companions) {
+      text.add("{name} comes with {companions.join(", ")}\n")
+    }
+
+    later_friends = names[position..].filter(other => unwritten.are_friends(name, other))
     if not later_friends.is_empty() {
       text.add("{name} knows {later_friends.join(", ")}\n")
     } else if not names.any(other => party.are_friends(name, other)) {
@@ -359,4 +460,18 @@ pub fn write_party(party: Party) -> Text {
   }
 
   text
+}
+
+// Finds guests who are tied to this one and to each other, as one sentence would have it, and takes
+// those ties off the list.
+fn take_companions(edit unwritten: Party, name: Str, others: [Text]) -> List<Text>? {
+  if unwritten.tie_count() == 0 { return none }
+  var group: List<Text> = [name]
+  for other in others {
+    if not group.all(member => unwritten.are_tied(member, other)) { continue }
+    for member in group { unwritten.unfriend(member, other) }
+    group.push(other)
+  }
+
+  if group.size == 1 { none } else { group[1..] }
 }

@@ -30,6 +30,28 @@ expect read_sentence("already, Ana") fails Mistake.not_a_name("already")
 expect read_sentence("Ana already already knows Ben") fails Mistake.not_a_name("Ana already")
 expect read_party("Ana\n\nBen knows") fails BadLine { number: 3, .. }
 
+expect tidied("Cleo comes with Ben and Ana") == "Ana comes with Ben, Cleo\n"
+expect tidied("Ana and Ben both already COME WITH Cleo!") == "Ana comes with Ben, Cleo\n"
+expect tidied("Ana and Ben come with each other") == "Ana comes with Ben\n"
+expect tidied("Ana comes with nobody") == "Ana\n"
+expect tidied("Ben With comes with Anna Comes") == "Anna Comes comes with Ben With\n"
+
+expect tidied("Ana knows Ben and Cleo\nAna comes with Ben")
+  == "Ana comes with Ben\nAna knows Cleo\n"
+
+expect tidied("Ana comes with Ben\nAna comes with Cleo")
+  == "Ana comes with Ben\nAna comes with Cleo\n"
+
+expect read_sentence("comes with Ben") fails Mistake.no_companion
+expect read_sentence("Ana and Ben come with.") fails Mistake.no_companion
+expect read_sentence("Ana comes with everyone") fails Mistake.vague
+expect read_sentence("Ana doesn't come with Ben") fails Mistake.negative
+expect read_sentence("Ana knows Ben and comes with Cleo") fails Mistake.two_verbs
+expect read_sentence("Ana comes with Ben, Cleo comes with Dev") fails Mistake.two_verbs
+expect read_sentence("Ana comes with her son") fails Mistake.not_a_name("her son")
+expect read_sentence("Ana knows Ben with Cleo") fails Mistake.not_a_name("Ben with Cleo")
+expect read_name("Ana comes with Ben") is none
+
 test "no way of saying no makes a friendship" {
   negation = each("does not", "do NOT", "doesn't", "doesn’t", "don't", "Don’t")
   expect read_sentence("Ana {negation} know Ben") fails Mistake.negative
@@ -97,6 +119,9 @@ const pieces: List<Text> = [
   "!",
   "Zoë!",
   "Both",
+  "comes with",
+  "Comes",
+  "With",
 ]
 
 test "whatever was entered reads back the same once it's written" (lines: List<List<u8>>) {
@@ -118,7 +143,7 @@ const scraps: List<Text> = [
 type Scraps = List<u8> where it.size <= 5
 
 test "any name that renaming accepts survives Edit as text, and saving" (names: List<Scraps>) {
-  var party = read_party("Ana knows Ben\nBen knows Cleo\nDev")
+  var party = read_party("Ana knows Ben\nBen knows Cleo\nDev\nAna comes with Eve")
   for turn, numbers in names {
     name = read_name(numbers.map(number => pick(scraps, number)).join("")) else continue
     guest = party.names()[turn % party.guest_count()]
@@ -152,7 +177,7 @@ const strays: List<Text> = [
 
 fn pick(choices: [Text], number: u8) -> Text { choices[number % choices.size] }
 
-type Form = invitation | knows | know_each_other
+type Form = invitation | knows | know_each_other | comes_with
 
 type Guests = List<u8> where 2 <= it.size <= 5
 data Meant { form: Form, guests: Guests, says_already: Bool, ending: u8 }
@@ -167,6 +192,7 @@ fn Meant.worded(self, names: [Text]) -> Text {
     :invitation => "{names[0]} and {others}"
     :knows => "{names[0]} {already}knows {others}"
     :know_each_other => "{names[0]} and {others} {already}know each other"
+    :comes_with => "{names[0]} {already}comes with {others}"
   }
 
   sentence + pick(["", ".", "!", " !!"], @ending)
@@ -182,6 +208,10 @@ test "the list gets just the guests and friendships that were meant" (lines: Lin
         :invitation => {}
         :knows => meant.befriend(names[0], name)
         :know_each_other => for earlier in names[..position] { meant.befriend(earlier, name) }
+        :comes_with => for earlier in names[..position] {
+          meant.befriend(earlier, name)
+          meant.tie(earlier, name)
+        }
       }
     }
   }

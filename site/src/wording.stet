@@ -36,11 +36,17 @@ pub fn describe_additions(before: Party, after: Party) -> Text {
   newcomers = after.names_missing_from(before)
   invited = listed(newcomers)
   added = after.friendship_count() - before.friendship_count()
-  friendships = added.with_noun("friendship", "friendships")
-  match (added, newcomers.size) {
+  tied = after.tie_count() - before.tie_count()
+  links = listed(
+    [
+      (added, added.with_noun("friendship", "friendships")),
+      (tied, tied.with_noun("tie", "ties")),
+    ].filter_map(((count, words)) => if count > 0 { words } else { none })
+  )
+  match (added + tied, newcomers.size) {
     (0, 0) => "That’s on the list already."
     (0, _) => "Invites {invited}."
-    (_, 0) => "Adds {friendships}."
-    else => "Adds {friendships}, and invites {invited}."
+    (_, 0) => "Adds {links}."
+    else => "Adds {links}, and invites {invited}."
   }
 }

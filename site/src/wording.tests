@@ -1,3 +1,5 @@
+import ./sentences { read_party }
+
 test "the preview names just the newcomers, however many" (invited: u8, new: u8) {
   var before = Party()
   for number in 0..invited % 10 { _ = before.invite("Old{number}") }
@@ -8,4 +10,14 @@ test "the preview names just the newcomers, however many" (invited: u8, new: u8)
   words = describe_additions(before, after).replace(",", "").replace(".", "").words().list()
   named = words.filter(word => word.starts_with("New") or word.starts_with("Old"))
   expect named.join(" ") == newcomers.join(" ")
+}
+
+test "the preview counts ties, even between guests who were friends already" {
+  friends = read_party("Ana knows Ben")
+  for (text, preview) in [
+    ("Ana comes with Ben", "Adds 1 tie."),
+    ("Ana comes with Ben and Cleo", "Adds 2 friendships and 3 ties, and invites Cleo."),
+  ] {
+    expect describe_additions(friends, read_party(text, onto: friends)) == preview
+  }
 }
