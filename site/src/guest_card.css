@@ -7,7 +7,11 @@ h2 { font-size: 1.8rem; font-weight: 400; overflow-wrap: anywhere }
 .standing { margin-top: -0.7rem; color: var(--muted-foreground) }
 
 .labeled { display: grid; gap: 0.4rem }
-label { font-weight: 600 }
+label, h3 { font: inherit; font-weight: 600 }
 .entry { display: flex; gap: 0.5rem }
 .entry input { flex: 1; min-width: 0 }
 small { overflow-wrap: anywhere }
+
+.ties { display: grid; gap: 0.3rem; margin: 0; padding: 0 }
+.ties li { display: flex; align-items: center; justify-content: space-between; gap: 0.5rem; margin: 0; overflow-wrap: anywhere }
+.ties button { flex: none }

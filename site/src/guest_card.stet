@@ -1,4 +1,4 @@
-// The panel's card for one guest, where their name and friends can be changed.
+// The panel's card for one guest, where their name, friends and ties can be changed.
 import icons { Icon }
 import widgets/combobox { Option }
 import ./findings
@@ -35,6 +35,7 @@ pub view GuestCard(guest: Guest, name: Str) {
     </p>
     <DriftingGroups guest={guest}/>
     <Friends name={name}/>
+    <Ties name={name}/>
     <Rename name={name}/>
     <button class="link danger" on.click={remove()}>"Remove from the list"</button>
   </section>
@@ -61,6 +62,29 @@ view Friends(name: Str) {
       on.search={@search = value}
       on.change={guest_list.set_friends(name, value.map(option => option.value))}
     />
+  </div>
+}
+
+view Ties(name: Str) {
+  live partners = guest_list.party.partners_of(name)
+
+  if @partners.is_empty() { return }
+  <div class="labeled">
+    <h3>"Comes with"</h3>
+    <ul class="ties">
+      for partner in @partners {
+        <li>
+          <span>{partner}</span>
+          <button
+            class="small"
+            aria-label="Untie {partner}"
+            on.click={guest_list.untie(name, partner)}
+          >
+            <Icon name={icons.unlink}/>"Untie"
+          </button>
+        </li>
+      }
+    </ul>
   </div>
 }
 

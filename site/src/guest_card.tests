@@ -107,3 +107,20 @@ test "a card finds a friend by any apostrophe, and renaming changes which one th
   expect text_of(tab, ".guest") == "Ana | Pat O'Neil"
   expect text_of(tab, ".tally") == "2 guests, 1 friendship"
 }
+
+test "a card shows its guest's ties, which end by themselves or with the friendship" {
+  tab = open_with("Ana comes with Ben and Cleo\nDev comes with Ana\nAna knows Eve")
+  tab.click(css("#circles .name-tag", text: "Ana"))
+  expect text_of(tab, ".ties span") == "Ben | Cleo | Dev"
+  tab.click("Untie Ben")
+  expect text_of(tab, ".ties span") == "Cleo | Dev"
+    and text_of(tab, ".tally") == "5 guests, 5 friendships"
+  tab.click("Remove: Dev")
+  expect text_of(tab, ".ties span") == "Cleo"
+    and text_of(tab, ".tally") == "5 guests, 4 friendships"
+
+  tab.reload()
+  for button in ["List", "Download"] { tab.click(button) }
+  expect tab.downloads().map(file => file.text())
+    == ["Ana comes with Cleo\nAna knows Ben, Eve\nBen comes with Cleo\nDev\n"]
+}

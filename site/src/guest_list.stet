@@ -72,6 +72,8 @@ pub fn set_friends(name: Str, friends: [Text]) {
   })
 }
 
+pub fn untie(name: Str, partner: Str) { change_on_card(list => list.untie(name, partner)) }
+
 pub fn replace_with(next: SavedList) { change(list => list = copy next) }
 
 // Returns false, and shows the newer list instead, if this tab has missed a save.
