@@ -4,15 +4,15 @@ import text_search
 import unicode
 
 // A friendship goes both ways, so it's kept just once, with its names in order.
-data Friendship { first: Text, second: Text }
-Friendship is Json
+pub data Friendship { first: Text, second: Text }
+pub Friendship is Json
 
 fn between(a: Str, b: Str) -> Friendship {
   if a < b { Friendship { first: a, second: b } } else { Friendship { first: b, second: a } }
 }
 
 // A tie is a friendship between two guests who come together.
-pub type Party { guests: Set<Text>, friendships: Set<Friendship>, ties: Set<Friendship> = Set() }
+pub type Party { guests: Set<Text>, pub readonly friendships: Set<Friendship>, pub readonly ties: Set<Friendship> = Set() }
   // A friendship joins two different guests. A saved list is tested against this as it's read.
   claim every pair in @friendships {
     pair.first < pair.second and @guests.has(pair.first) and @guests.has(pair.second)
