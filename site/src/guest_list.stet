@@ -1,4 +1,5 @@
-// The party that the page is about. It's saved in the browser, and every change can be undone.
+// The party that the page is about, and its plan. They're saved in the browser, and every change
+// can be undone.
 import storage
 import extra/undo { History }
 import ./party { Party }
@@ -41,12 +42,11 @@ fn change<R: Owned, E>(make_change: pure fn(edit SavedList) -> R fails E) -> R f
 }
 
 // What's done on a guest's card leaves the sample the sample, and the hosts' own list their own.
-fn change_on_card<R: Owned>(make_change: pure fn(edit Party) -> R) -> R {
+fn change_on_card(make_change: pure fn(edit Party)) {
   change(list => {
     var changed = copy list.party()
-    outcome = make_change(edit changed)
-    list = SavedList(changed, is_sample: list.is_sample())
-    outcome
+    make_change(edit changed)
+    list = list.edited_to(changed, list.is_sample())
   })
 }
 
@@ -61,7 +61,7 @@ pub fn add(text: Str) -> Bool {
 
 pub fn remove(name: Str) { change_on_card(list => list.remove(name)) }
 
-pub fn rename(name: Str, typed: Str) -> Text { change_on_card(list => list.rename(name, typed)) }
+pub fn rename(name: Str, typed: Str) -> Text { change(list => list.rename(name, typed)) }
 
 // Only the friendships that differ from those on show are made or ended.
 pub fn set_friends(name: Str, friends: [Text]) {
@@ -87,13 +87,16 @@ fn save_over_seen(next: SavedList) -> Bool {
   })
 }
 
-// For an edited copy of the list. Returns false if `save_over_seen` refuses it.
+// For an edited copy of the list, which takes on the newest plan. Returns false, and shows the
+// newer list instead, if this tab has missed a change to the list.
 pub fn replace_seen_with(next: SavedList) -> Bool {
   seen = copy @current
-  if next == seen { return true }
-  if not save_over_seen(next) { return false }
-  @history.record(seen)
-  true
+  if next.is_same_list_as(seen) { return true }
+  change(list => {
+    if not list.is_same_list_as(seen) { return false }
+    list = list.edited_to(next.party(), next.is_sample())
+    true
+  })
 }
 
 pub fn undo_change() {

@@ -147,7 +147,7 @@ view TextEditor(on.close) {
         }
       </div>
       if not @problem.is_empty() { <p class="alert danger" role="alert">{@problem}</p> }
-      if guest_list.current != @opened_with {
+      if not guest_list.current.is_same_list_as(@opened_with) {
         <p class="alert warning" role="alert">
           "Another tab has changed the list. Saving replaces that."
         </p>

@@ -12,7 +12,11 @@ fn between(a: Str, b: Str) -> Friendship {
 }
 
 // A tie is a friendship between two guests who come together.
-pub type Party { guests: Set<Text>, pub readonly friendships: Set<Friendship>, pub readonly ties: Set<Friendship> = Set() }
+pub type Party {
+  guests: Set<Text>,
+  pub readonly friendships: Set<Friendship>,
+  pub readonly ties: Set<Friendship> = Set(),
+}
   // A friendship joins two different guests. A saved list is tested against this as it's read.
   claim every pair in @friendships {
     pair.first < pair.second and @guests.has(pair.first) and @guests.has(pair.second)

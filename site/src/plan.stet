@@ -133,3 +133,15 @@ pub fn Plan.seat(edit self, group: Set<Text>, place: Place) -> Bool {
 
   true
 }
+
+// The guest's place goes by their new name.
+pub fn Plan.rename(edit self, name: Str, new_name: Str) {
+  proved require not @places.has(new_name)
+  claim identical(@tables, old @tables) and @places.get(new_name) == (old @places).get(name)
+  claim every other: Text {
+    other == new_name
+      or @places.get(other) == if other == name { none } else { (old @places).get(other) }
+  }
+
+  if @places.swap_remove(name) is some(place) { @places[new_name] = place }
+}

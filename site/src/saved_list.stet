@@ -1,18 +1,27 @@
-// The list as it's saved. It's either the sample, which the hosts' first text replaces, or their
-// own.
+// The list as it's saved, with its seating plan. It's either the sample, which the hosts' first
+// text replaces, or their own.
 import format { Flat }
 import json { Json }
+import ./following { follow, leaves_settled_alone }
 import ./party { Party }
+import ./plan { Plan }
 import ./sample { sample_party }
 import ./sentences { loses_nothing, read_party }
 
-// The two are saved as one value, so no tab can find one without the other. Earlier versions saved
+// These are saved as one value, so no tab can find one without the others. Earlier versions saved
 // just the party, and `is_sample` is still left out wherever the party alone gives the answer.
-pub type SavedList { list: Flat<Party>, marked_as_sample: Bool? = none }
-pub SavedList is Json { marked_as_sample as "is_sample" }
+// There's no plan until the hosts change the one that they start with.
+pub type SavedList { list: Flat<Party>, marked_as_sample: Bool? = none, changed_plan: Plan? = none }
+  claim if @changed_plan is some(plan) { plan.suits(@list.value) }
+
+pub SavedList is Json {
+  marked_as_sample as "is_sample"
+  changed_plan as "plan"
+}
 
 pub fn SavedList.new(party: Party, is_sample: Bool = false) -> SavedList {
   claim identical(result.party(), party) and result.is_sample() == is_sample
+  claim result.changed_plan is none
 
   needs_mark = is_sample != (party == sample_party())
   SavedList { list: Flat(party), marked_as_sample: if needs_mark { is_sample } else { none } }
@@ -26,6 +35,50 @@ pub fn SavedList.unmarked(party: Party) -> SavedList { SavedList { list: Flat(pa
 pub fn SavedList.party(self) -> read Party { @list.value }
 
 pub fn SavedList.is_sample(self) -> Bool { @marked_as_sample else (@party() == sample_party()) }
+
+// They may have different plans.
+pub fn SavedList.is_same_list_as(self, other: SavedList) -> Bool {
+  @party() == other.party() and @is_sample() == other.is_sample()
+}
+
+pub fn SavedList.plan(self) -> Plan {
+  claim result.suits(@party())
+
+  @changed_plan else Plan(@party())
+}
+
+pub fn SavedList.with_plan(self, plan: Plan) -> SavedList {
+  proved require plan.suits(@party())
+  claim identical(result.party(), @party()) and result.is_sample() == @is_sample()
+  claim result.plan() == plan
+
+  if plan == @plan() { self } else { SavedList { ..self, changed_plan: plan } }
+}
+
+// An edit of the list, which keeps the plan where a new list would drop it.
+pub fn SavedList.edited_to(self, party: Party, is_sample: Bool) -> SavedList {
+  claim identical(result.party(), party) and result.is_sample() == is_sample
+  claim leaves_settled_alone(@plan(), result.plan(), party)
+  claim if @changed_plan is some(plan) { identical(result.plan().tables, plan.tables) }
+
+  with_plan_following(SavedList(party, is_sample: is_sample), @changed_plan)
+}
+
+fn with_plan_following(list: SavedList, earlier: Plan?) -> SavedList {
+  var plan = copy earlier else return list
+  follow(edit plan, list.party())
+  SavedList { ..list, changed_plan: plan }
+}
+
+// A renamed guest keeps their place, and two who are merged keep that of the one whose name stays.
+// Returns the name that the guest now goes by.
+pub fn SavedList.rename(edit self, name: Str, typed: Str) -> Text {
+  var party = copy @party(), changed_plan = copy @changed_plan
+  new_name = party.rename(name, typed)
+  if not @party().has(new_name) and edit changed_plan is some(plan) { plan.rename(name, new_name) }
+  self = with_plan_following(SavedList(party, is_sample: @is_sample()), changed_plan)
+  new_name
+}
 
 // The list once this text has been entered in "Who knows whom?".
 pub fn SavedList.with_text(self, text: Str) -> SavedList {
@@ -42,11 +95,14 @@ pub fn SavedList.with_text(self, text: Str) -> SavedList {
     if fresh.guest_count() == 0 {
       succeeds and identical(result, self)
     } else {
-      succeeds and not result.is_sample() and identical(result.party(), fresh)
+      succeeds
+        and not result.is_sample()
+        and identical(result.party(), fresh)
+        and result.changed_plan is none
     }
   }
 
-  if not @is_sample() { return SavedList(read_party(text, onto: @party())) }
+  if not @is_sample() { return @edited_to(read_party(text, onto: @party()), false) }
   fresh = read_party(text)
   if fresh.guest_count() == 0 { self } else { SavedList(fresh) }
 }

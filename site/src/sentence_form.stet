@@ -62,7 +62,8 @@ pub view SentenceForm() {
       class.refused={@was_refused}
     >
       match @reading {
-        _ if @draft.is_blank() => "For a group: “Ana, Ben and Cleo know each other”. For a household: “Ana comes with Ben”."
+        _
+          if @draft.is_blank() => "For a group: “Ana, Ben and Cleo know each other”. For a household: “Ana comes with Ben”."
         :understood(next)
           if guest_list.is_sample
             and not next.is_sample() => "The sample will go. {describe_additions(Party(), next.party())}"

@@ -1,0 +1,96 @@
+import json
+import ./plan { Seats }
+import ./saved_list { SavedList }
+import ./sentences { read_party }
+
+// Each table is its guests' names. A * pins one.
+fn seated(sentences: Str, seats: Seats, tables: [Str]) -> SavedList {
+  party = read_party(sentences)
+  var plan = Plan(Party())
+  for position, guests in tables {
+    plan.add_table()
+    plan.set_seats(position + 1, seats)
+    for word in guests.words() {
+      place = Place { table: position + 1, is_pinned: word.ends_with("*") }
+      expect plan.seat(household_of(party, word.replace("*", "")), place)
+    }
+  }
+
+  if plan.suits(party) { SavedList(party).with_plan(plan) } else { never }
+}
+
+fn shown(list: SavedList) -> Text {
+  (names, plan) = (list.party().names(), list.plan())
+  plan.table_ids()
+    .map(
+      id => names
+        .filter(name => plan.table_of(name) == id)
+        .map(name => if plan.places[name].is_pinned { "{name}*" } else { name })
+        .join(" ")
+    )
+    .join(" | ")
+}
+
+test "a household that grows joins its seated members, if they share a table with room" {
+  list = seated("Ana, Ben, Cleo, Dev, Eve", 4, ["Ana* Ben Cleo", "Dev"])
+  for (text, tables, unseated) in [
+    ("Ivy knows Ana", "Ana* Ben Cleo | Dev", ""),
+    ("Ivy comes with Eve", "Ana* Ben Cleo | Dev", ""),
+    ("Ivy comes with Ben", "Ana* Ben Cleo Ivy | Dev", ""),
+    ("Eve comes with Ben and Ana", "Ana* Ben* Cleo Eve* | Dev", ""),
+    ("Ivy comes with Ben and Eve", "Ana* Cleo | Dev", "Ben Eve Ivy"),
+    ("Ana comes with Dev", "Ben Cleo | ", "Ana Dev"),
+    // The seats of those who have to go are free for the others.
+    ("Ben comes with Ivy and Jo\nCleo comes with Dev", "Ana* Ben Ivy Jo | ", "Cleo Dev"),
+    ("Ben comes with Ivy and Jo\nCleo comes with Eve", "Ana* Cleo Eve | Dev", "Ben Ivy Jo"),
+    ("Cleo comes with Jo\nBen comes with Ivy", "Ana* Ben Ivy | Dev", "Cleo Jo"),
+  ] {
+    after = list.with_text(text)
+    expect shown(after) == tables
+    expect unseated_households(list.plan(), after.plan(), after.party()).join(" ") == unseated
+  }
+}
+
+test "a renamed guest keeps their place, and a merge keeps that of the name that stays" {
+  for (name, typed, tables) in [
+    ("Ana", "Zoë", "Ben Zoë* | Cleo Dev"),
+    ("Ana", "ANA", "ANA* Ben | Cleo Dev"),
+    ("Cleo", "Cy", "Ana* Ben | Cy Dev"),
+    ("Ana", "ben", "Ben | Cleo Dev"),
+    ("Ben", "Ana", "Ana* | Cleo Dev"),
+    ("Ana", "Eve", "Ben | Cleo Dev"),
+    ("Eve", "Ana", "Ana* Ben | Cleo Dev"),
+    ("Ana", "Cleo", "Ben | Cleo Dev"),
+    ("Cleo", "Eve", "Ana* Ben | Dev Eve"),
+    ("Cleo", "Ana", "Ben | "),
+    ("Nobody", "Ana", "Ana* Ben | Cleo Dev"),
+  ] {
+    var list = seated("Ana, Ben, Eve\nCleo comes with Dev", 2, ["Ana* Ben", "Cleo"])
+    _ = list.rename(name, typed)
+    expect shown(list) == tables
+  }
+}
+
+test "a leaver's seat is free at once, and a household that comes apart stays put" {
+  list = seated("Ana comes with Ben\nCleo", 3, ["Ana* Cleo"])
+  expect shown(list.edited_to(read_party("Ana comes with Ben and Dev"), false)) == "Ana* Ben* Dev*"
+  expect shown(list.edited_to(read_party("Ana, Ben, Cleo"), false)) == "Ana* Ben* Cleo"
+}
+
+test "a plan that's never been changed grows with the list, and one that has doesn't" {
+  untouched = SavedList(read_party("A, B, C, D, E, F, G, H"))
+  expect untouched.with_text("I").plan().tables.size == 2
+  expect seated("A, B, C, D, E, F, G, H", 8, ["A"]).with_text("I").plan().tables.size == 1
+}
+
+test "a plan is saved with its list, and can't seat a stranger or split a household" {
+  list = seated("Ana comes with Ben", 2, ["Ana*", ""])
+  saved = json.encode(list)
+  expect json.try_decode<SavedList>(saved) == list
+  for damage in [`"Bo":{"table":1`, `"Ben":{"table":2`] {
+    expect json.try_decode<SavedList>(saved.replace(`"Ben":{"table":1`, damage)) is none
+  }
+
+  older = json.decode<SavedList>(`{"guests":["Ana"],"friendships":[]}`)
+  expect older.party().names() == ["Ana"] and shown(older) == ""
+}
