@@ -2,6 +2,7 @@
 // text replaces, or their own.
 import format { Flat }
 import json { Json }
+import ./arranging { Step, arranged }
 import ./following { follow, leaves_settled_alone }
 import ./party { Party }
 import ./plan { Plan }
@@ -53,6 +54,13 @@ pub fn SavedList.with_plan(self, plan: Plan) -> SavedList {
   claim result.plan() == plan
 
   if plan == @plan() { self } else { SavedList { ..self, changed_plan: plan } }
+}
+
+// Seating never changes a guest, a friendship or a tie, and leaves the sample the sample.
+pub fn SavedList.after(self, step: Step) -> SavedList {
+  claim if succeeds { identical(result.party(), @party()) and result.is_sample() == @is_sample() }
+
+  @with_plan(arranged(@plan(), @party(), step))
 }
 
 // An edit of the list, which keeps the plan where a new list would drop it.
