@@ -2,6 +2,7 @@
 import ./households { household_of }
 import ./party { Party }
 import ./plan { Place, Plan, Seats, TableId, has_moved }
+import ./seat_everyone { keeps_pins, seat_everyone }
 
 // A name stands for that guest's whole household.
 pub type Step =
@@ -14,6 +15,7 @@ pub type Step =
   | unseat(Text)
   | pin(Text)
   | unpin(Text)
+  | seat_everyone
 
 pub data NoRoom { table_number: Int, household: List<Text>, room: Int }
 
@@ -40,6 +42,7 @@ pub fn arranged(before: Plan, party: Party, step: Step) -> Plan {
     :unseat(name) => place(edit plan, party, name, none)
     :pin(name) => place(edit plan, party, name, pinned_at(before.table_of(name)))
     :unpin(name) => place(edit plan, party, name, loose_at(before.table_of(name)))
+    :seat_everyone => seat_everyone(edit plan, party)
   }
 
   plan
@@ -61,6 +64,7 @@ spec fn does_just_that(before: Plan, after: Plan, party: Party, step: Step) -> B
           before.places.get(name)
         }
     }
+    :seat_everyone => keeps_pins(before, after)
     else => true
   }
 }

@@ -40,11 +40,11 @@ pub fn Chart.new(party: Party, plan: Plan) -> Chart {
 
   all = List.filled_by(households.members.size, number => {
     members = households.members[number]
-    place = plan.places.get(members[0])
+    is_seated = plan.places.has(members[0])
     Household {
       members,
-      is_pinned: place?.is_pinned else false,
-      is_stranded: place is not none and has_friends.has(number) and not has_company.has(number),
+      is_pinned: plan.is_pinned(members[0]),
+      is_stranded: is_seated and has_friends.has(number) and not has_company.has(number),
     }
   })
 

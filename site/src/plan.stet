@@ -43,6 +43,8 @@ pub fn Plan.table_ids(self) -> List<TableId> { @tables.keys().sorted() }
 
 pub fn Plan.table_of(self, name: Str) -> TableId? { @places.get(name)?.table }
 
+pub fn Plan.is_pinned(self, name: Str) -> Bool { @places.get(name)?.is_pinned else false }
+
 pub fn Plan.count_at(self, id: TableId) -> Int { @places.count((_, place) => place.table == id) }
 
 // The new table is like the last one.
@@ -99,6 +101,14 @@ pub fn Plan.unseat(edit self, group: Set<Text>) {
   claim has_moved(old self, self, group, none)
 
   @places.retain((name, _) => not group.has(name))
+}
+
+pub fn Plan.unseat_unpinned(edit self) {
+  claim identical(@tables, old @tables) and every name: Text {
+    @places.get(name) == if (old self).is_pinned(name) { (old @places).get(name) } else { none }
+  }
+
+  @places.retain((_, place) => place.is_pinned)
 }
 
 // How many seats a table has for this group, counting those that it has already.

@@ -40,13 +40,21 @@ pub type FewSeats = Int where 2 <= it <= 5
 pub type FewTables = List<FewSeats> where it.size <= 4
 
 // A small party with its tables. Each of the `placed` is pinned at a table, if there's room.
-pub data Wedding { friendships: Pairs, ties: FewTies, tables: FewTables, placed: List<(OneOfFew, u8)> }
+pub data Wedding {
+  friendships: Pairs,
+  ties: FewTies,
+  tables: FewTables,
+  placed: List<(OneOfFew, u8)>,
+}
 
 pub fn Wedding.list(self) -> SavedList {
   var party = party_of(few, @friendships + @ties)
   for (a, b) in @ties { party.tie("{a}", "{b}") }
   var list = SavedList(party).after(:remove_table(1)).after(:remove_table(2))
-  for position, seats in @tables { list = list.after(:add_table).after(:set_seats(position + 1, seats)) }
+  for position, seats in @tables {
+    list = list.after(:add_table).after(:set_seats(position + 1, seats))
+  }
+
   for (guest, table) in @placed {
     list = list.after(:move("{guest}", table % 4 + 1)) catch _ { continue }
   }
@@ -75,16 +83,18 @@ pub fn plain_households(party: Party) -> List<List<Text>> {
 }
 
 pub fn friends_at_table(party: Party, seated: Seated, name: Str) -> List<Text> {
-  seated.keys().filter(other => seated.get(name) == seated[other] and party.are_friends(name, other))
+  seated.keys()
+    .filter(other => seated.get(name) == seated[other] and party.are_friends(name, other))
 }
 
 pub fn is_stranded(party: Party, seated: Seated, household: [Text]) -> Bool {
   table = seated.get(household[0]) else return false
-  outsiders = party.friendships.keys().filter_map(pair => match (household.has(pair.first), household.has(pair.second)) {
-    (true, false) => some(pair.second)
-    (false, true) => some(pair.first)
-    else => none
-  })
+  outsiders = party.friendships.keys()
+    .filter_map(pair => match (household.has(pair.first), household.has(pair.second)) {
+      (true, false) => some(pair.second)
+      (false, true) => some(pair.first)
+      else => none
+    })
 
   not outsiders.is_empty() and outsiders.all(name => seated.get(name) != table)
 }
@@ -94,6 +104,8 @@ pub fn plain_totals(party: Party, households: [List<Text>], seated: Seated) -> (
   (
     seated.size,
     -Int(households.count(household => is_stranded(party, seated, household))),
-    party.friendships.count(pair => seated.has(pair.first) and seated.get(pair.first) == seated.get(pair.second)),
+    party.friendships.count(
+      pair => seated.has(pair.first) and seated.get(pair.first) == seated.get(pair.second)
+    ),
   )
 }

@@ -58,7 +58,9 @@ pub fn SavedList.with_plan(self, plan: Plan) -> SavedList {
 
 // Seating never changes a guest, a friendship or a tie, and leaves the sample the sample.
 pub fn SavedList.after(self, step: Step) -> SavedList {
-  claim if succeeds { identical(result.party(), @party()) and result.is_sample() == @is_sample() }
+  claim if succeeds {
+    identical(result.party(), @party()) and result.is_sample() == @is_sample()
+  }
 
   @with_plan(arranged(@plan(), @party(), step))
 }
