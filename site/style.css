@@ -10,6 +10,7 @@
   --starlight: #f4eefb;
   --dusk: #bfb3d6;
   --gold: #ffd479;
+  --worry: #ffab9e;
   --paper: #fbf7f0;
 }
 

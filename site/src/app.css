@@ -50,6 +50,8 @@ aside {
 
 .banner :global(p) { font: 1.15rem var(--font-heading); color: var(--gold) }
 
+.has-plan .banner { min-height: 0 }
+
 .frame { position: relative; flex: 1; min-height: 0 }
 
 .welcome { position: absolute; inset: 0; display: grid; place-content: center; gap: 0.5rem; padding: 2rem; text-align: center }
@@ -86,6 +88,7 @@ aside {
   main { grid-template: "header" "stage" "panel" / minmax(0, 1fr); height: auto }
   header, aside { padding: 1.25rem 1rem }
   .frame { flex: none; aspect-ratio: 1040 / 680 }
+  .has-plan .frame { aspect-ratio: auto }
 }
 
 @media (max-width: 639px) {

@@ -2,9 +2,13 @@
 // can be undone.
 import storage
 import extra/undo { History }
+import widgets/toasts
+import ./arranging { Refusal }
+import ./chart { Chart }
 import ./party { Party }
 import ./sample { sample_party }
 import ./saved_list { SavedList }
+import ./wording { describe_refusal }
 
 var history = History<SavedList>.new(max_steps: 100)
 
@@ -23,6 +27,7 @@ live saved = storage.slot(
 
 pub live current = @saved.value
 pub live party: Party = @current.party()
+pub live chart = Chart(@party, @current.plan())
 pub live is_sample = @current.is_sample()
 pub live is_unreadable = @saved.is_unreadable or (@saved.found is none and @older.is_unreadable)
 pub live is_unsaved = @saved.has_failed
@@ -73,6 +78,16 @@ pub fn set_friends(name: Str, friends: [Text]) {
 }
 
 pub fn untie(name: Str, partner: Str) { change_on_card(list => list.untie(name, partner)) }
+
+// Returns why the step was refused, if it was.
+pub fn try_to_arrange(step: arranging.Step) -> Refusal? {
+  change(list => list = list.after(step)) catch refusal { return refusal }
+  none
+}
+
+pub fn arrange(step: arranging.Step) {
+  if try_to_arrange(step) is some(refusal) { toasts.show(describe_refusal(refusal), kind: :error) }
+}
 
 pub fn replace_with(next: SavedList) { change(list => list = copy next) }
 

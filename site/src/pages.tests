@@ -69,3 +69,34 @@ pub fn pick_pair(tab: BrowserTab, from: Str, to: Str) {
   tab.type("First guest", from)
   tab.type("Second guest", to)
 }
+
+// Opens Tables on a new list, with this many tables of this size.
+pub fn open_tables(sentences: Str, tables: Size, seats: Size) -> BrowserTab {
+  tab = open_with(sentences)
+  tab.click("Tables")
+  while tab.count(css(".table-card")) < tables { tab.click("Add a table") }
+  tab.type("Seats at all tables", "{seats} seats")
+  tab
+}
+
+// The guests at each table, in order.
+pub fn tables_shown(tab: BrowserTab) -> List<Text> {
+  List.filled_by(tab.count(css(".table-card")), position => {
+    tab.texts(css(".table-card:nth-child({position + 1}) .member")).sorted().join(" ")
+  })
+}
+
+pub fn waiting_shown(tab: BrowserTab) -> Text { tab.texts(css("#waiting .member")).join(" ") }
+
+// Guests seated, households stranded, and friendships within tables.
+pub fn totals_shown(tab: BrowserTab) -> Text { tab.texts(css(".totals strong")).join(", ") }
+
+pub const two_groups =
+  "Ana, Ben, Cleo and Dev know each other\nEve, Finn, Gia and Hal know each other\nDev knows Eve"
+
+// The two groups, seated at two tables of 5.
+pub fn open_seated() -> BrowserTab {
+  tab = open_tables(two_groups, 2, 5)
+  tab.click("Seat everyone")
+  tab
+}

@@ -53,7 +53,7 @@ pub fn SavedList.with_plan(self, plan: Plan) -> SavedList {
   claim identical(result.party(), @party()) and result.is_sample() == @is_sample()
   claim result.plan() == plan
 
-  if plan == @plan() { self } else { SavedList { ..self, changed_plan: plan } }
+  if plan == @plan() { self } else { SavedList { ..copy self, changed_plan: plan } }
 }
 
 // Seating never changes a guest, a friendship or a tie, and leaves the sample the sample.

@@ -14,7 +14,18 @@ pub type Shape = web | ring | grid
 
 pub var shape = Shape.web
 
-pub fn fold_into(next: Shape) { @shape = next }
+// The seating plan takes the picture's place while it's on show.
+pub var shows_plan = false
+
+pub fn fold_into(next: Shape) {
+  @shape = next
+  @shows_plan = false
+}
+
+pub fn show_plan() {
+  findings.stop_replay()
+  @shows_plan = true
+}
 
 pub var canvas = canvas_for(Window.size().0)
 

@@ -1,13 +1,18 @@
 // The controls above the picture.
 import icons { Icon }
+import ./guest_list
+import ./plan_tools { PlanTools }
 import ./replay { CircleSlider, ReplayButton }
 import ./scene { Shape }
 
 pub view Toolbar() {
   <div class="toolbar">
-    <div class="segmented" role="group" aria-label="Shape">
+    <div class="segmented" role="group" aria-label="View">
       for shape in Shape.all {
-        <button aria-pressed={scene.shape == shape} on.click={scene.fold_into(shape)}>
+        <button
+          aria-pressed={scene.shape == shape and not scene.shows_plan}
+          on.click={scene.fold_into(shape)}
+        >
           match shape {
             :web => { <Icon name={icons.waypoints}/> "Web" }
             :ring => { <Icon name={icons.circle_dashed}/> "Ring" }
@@ -15,8 +20,15 @@ pub view Toolbar() {
           }
         </button>
       }
+      <button aria-pressed={scene.shows_plan} on.click={scene.show_plan()}>
+        <Icon name={icons.utensils}/>"Tables"
+      </button>
     </div>
-    <CircleSlider/>
-    <ReplayButton/>
+    if not scene.shows_plan {
+      <CircleSlider/>
+      <ReplayButton/>
+    } else if guest_list.party.guest_count() > 0 {
+      <PlanTools/>
+    }
   </div>
 }

@@ -1,4 +1,6 @@
 // Puts the findings into sentences.
+import ./arranging { NoRoom, Refusal }
+import ./chart { Chart, Table }
 import ./gathering { Absence }
 import ./party { Party }
 
@@ -49,4 +51,37 @@ pub fn describe_additions(before: Party, after: Party) -> Text {
     (_, 0) => "Adds {links}."
     else => "Adds {links}, and invites {invited}."
   }
+}
+
+pub fn describe_free_seats(table: Table) -> Text {
+  if table.free_seats() == 0 { "Full" } else { "{table.free_seats()} free" }
+}
+
+// Why those who wait can't just sit down. What holds for many is said once.
+pub fn describe_obstacles(chart: Chart) -> List<Text> {
+  var reasons = Set<Text>()
+  for household in chart.waiting {
+    obstacle = chart.obstacle_for(household) else continue
+    (names, size) = (listed(household.members), household.members.size)
+    reasons.add(match obstacle {
+      :no_tables => "There are no tables. Add one."
+      :all_full => "Every seat is taken. Add a table, or more seats."
+      :too_large => "No table is large enough for {names}, who need {size} seats."
+      :no_room_together => "No table has room for {names} together."
+    })
+  }
+
+  reasons.keys()
+}
+
+pub fn describe_refusal(refusal: Refusal) -> Text {
+  :no_room(NoRoom { table_number, household, room }) =
+    refusal else return "Another tab has removed that guest or table."
+
+  names = listed(household)
+  if room == 0 {
+    return "Table {table_number} is full, so there’s no room for {names}."
+  }
+
+  "Table {table_number} has only {room.with_noun("seat", "seats")} for {names}, who need {household.size}."
 }

@@ -1,0 +1,38 @@
+// One household in the plan. Its names light chains, as they do in the picture.
+import ./chart { Household }
+import ./findings
+import ./hues { hue_of }
+import ./pointing
+
+pub view HouseholdRow(household: Household) {
+  <li class="household" class.pinned={household.is_pinned} class.stranded={household.is_stranded}>
+    <div class="members">
+      for name in household.members { <Member name={name}/> }
+      if household.is_stranded { <small>"stranded"</small> }
+    </div>
+  </li>
+}
+
+view Member(name: Str) {
+  // A newcomer has no circle until the circles have been found.
+  live guest = findings.found.find(name)
+  live step = if @guest is some(known) { pointing.chain.find(known) } else { none }
+  live is_lit = @step is not none or (@guest is some(known) and pointing.ends.has(known))
+
+  <span
+    class="member"
+    role="presentation"
+    class.lit={@is_lit}
+    style.--hue={@guest.map(known => hue_of(findings.shown_circles.group_of[known]))}
+    data-step={@step.map(position => position + 1)}
+    data-name={name}
+    on.pointerenter={if not event.touch { pointing.hover(:guest(name)) }}
+    on.pointerleave={pointing.leave()}
+    on.click={
+      pointing.choose(name)
+      pointing.open_card(name)
+    }
+  >
+    {name}
+  </span>
+}

@@ -1,0 +1,128 @@
+import json
+import test_tabs { css, open_blank_tab, wait }
+import ./pages {
+  chain_shown, enter, open_on, open_seated, open_still, open_tables, open_with, pick_pair,
+  tables_shown, text_of, totals_shown, two_groups, waiting_shown,
+}
+import ./weddings { wedding_of }
+
+with test_tabs
+
+test "two groups get a table each, and the plan downloads" {
+  set_time_limit(120s)
+  tab = open_with(two_groups)
+  tab.click("Tables")
+  expect tables_shown(tab) == [""] and text_of(tab, ".free") == "8 free"
+  expect waiting_shown(tab) == "Ana Ben Cleo Dev Eve Finn Gia Hal"
+
+  tab.click("Add a table")
+  tab.type("Seats at all tables", "5 seats")
+  tab.click("Seat everyone")
+  expect tables_shown(tab) == ["Ana Ben Cleo Dev", "Eve Finn Gia Hal"] and waiting_shown(tab) == ""
+  expect text_of(tab, ".totals p")
+    == "8 of 8 seated | 0 households stranded | 12 of 13 friendships within tables"
+  expect text_of(tab, ".introducer strong") == "Ana | Eve"
+    and text_of(tab, ".free") == "1 free | 1 free"
+
+  tab.click("Download the plan")
+  expect tab.downloads().map(file => file.text()) == [
+    """
+      Table 1: Ana, Ben, Cleo, Dev
+      Table 2: Eve, Finn, Gia, Hal
+
+      Ana: Table 1
+      Ben: Table 1
+      Cleo: Table 1
+      Dev: Table 1
+      Eve: Table 2
+      Finn: Table 2
+      Gia: Table 2
+      Hal: Table 2
+
+      """,
+  ]
+}
+
+test "nine friends sit as 7 and 2, and a table that shrinks or goes unseats just its own" {
+  set_time_limit(120s)
+  tab = open_tables("A, B, C, D, E, F, G, H and I know each other", 2, 8)
+  tab.click("Seat everyone")
+  tables = tables_shown(tab)
+  sizes = tables.map(guests => guests.words().list().size)
+  expect sizes.sorted() == [2, 7] and totals_shown(tab) == "9 of 9, 0, 22 of 36"
+
+  larger = sizes.find(7) else never
+  tab.type("Seats at table {larger + 1}", "7 seats")
+  expect tables_shown(tab) == tables
+  tab.type("Seats at table {larger + 1}", "6 seats")
+  expect waiting_shown(tab) == tables[larger]
+    and tables_shown(tab).sorted() == ["", tables[1 - larger]]
+  tab.click("Remove table {2 - larger}")
+  expect text_of(tab, ".table-card h2") == "Table 1" and totals_shown(tab) == "0 of 9, 0, 0 of 36"
+}
+
+test "a couple waits, and is told why, until a table has room for both" {
+  set_time_limit(120s)
+  tab = open_tables("Ana comes with Ben\nCleo comes with Dev\nEve comes with Finn", 2, 3)
+  expect text_of(tab, ".obstacles p") == ""
+  tab.click("Seat everyone")
+  expect totals_shown(tab) == "4 of 6, 0, 2 of 3"
+  expect text_of(tab, ".obstacles p") == "No table has room for Eve and Finn together."
+  tab.type("Seats at table 2", "4 seats")
+  tab.click("Seat everyone")
+  expect totals_shown(tab) == "6 of 6, 0, 3 of 3" and text_of(tab, ".obstacles p") == ""
+}
+
+test "the sample is seated, stays the sample, and takes its plan with it" {
+  set_time_limit(120s)
+  tab = open_still()
+  tab.click("Tables")
+  expect tab.texts(css(".free")) == List.filled(5, "8 free")
+  tab.click("Seat everyone")
+  plan = tables_shown(tab)
+  expect [66, 67, 68, 69, 70].any(kept => totals_shown(tab) == "40 of 40, 0, {kept} of 88")
+
+  tab.reload()
+  tab.click("Tables")
+  expect tables_shown(tab) == plan
+    and text_of(tab, ".sample").starts_with("This is a sample wedding.")
+  enter(tab, "Ana knows Ben")
+  expect waiting_shown(tab) == "Ana Ben" and text_of(tab, ".free") == "8 free"
+  tab.click("Undo")
+  expect tables_shown(tab) == plan
+    and text_of(tab, ".sample").starts_with("This is a sample wedding.")
+  for button in ["List", "Load the sample"] { tab.click(button) }
+  expect totals_shown(tab) == "0 of 40, 0, 0 of 88"
+}
+
+test "a chain lights across the tables, and lifting out and the slider leave the plan alone" {
+  set_time_limit(120s)
+  tab = open_seated()
+  for name in ["Hal", "Ana"] {
+    tab.hover(css(".member", text: name))
+    wait(400ms)
+  }
+
+  expect chain_shown(tab) == "Hal Eve Dev Ana" and tab.count(css(".member.lit")) == 4
+  expect [1, 2, 3, 4].map(step => text_of(tab, "[data-step='{step}']"))
+    == ["Hal", "Eve", "Dev", "Ana"]
+
+  tab.click("Web")
+  tab.type("Number of circles", "0")
+  tab.click("Lift out Dev")
+  tab.click("Tables")
+  tab.click("Seat everyone")
+  expect tables_shown(tab) == ["Ana Ben Cleo Dev", "Eve Finn Gia Hal"]
+  expect totals_shown(tab) == "8 of 8, 0, 12 of 13" and chain_shown(tab) == ""
+}
+
+test "on a phone, every name at the tables is whole and of full size" {
+  set_time_limit(300s)
+  tab = open_on(wedding_of(40, 1, has_surnames: true))
+  tab.resize(360, 740)
+  for button in ["Tables", "Seat everyone"] { tab.click(button) }
+  expect not tab.overflows_horizontally(css("html, #room, .table-card"))
+  for name in tab.texts(css(".member")) {
+    expect tab.bounding_box(css(".member", text: name)).height >= 24.0
+  }
+}
