@@ -8,6 +8,7 @@ import ./guest_list
 import ./introduction { Introduction }
 import ./lifting { AbsenceBanner }
 import ./list_tools { ListTools }
+import ./move_dialog { MoveDialog }
 import ./overview { Overview }
 import ./picture { Picture }
 import ./pointing
@@ -69,6 +70,7 @@ view Page() {
         <Overview/>
       }
     </aside>
+    <MoveDialog/>
     <dialog.ConfirmDialog/>
     <toasts.ToastList/>
     <tooltips.Tooltips/>

@@ -31,3 +31,11 @@
   color: var(--gold);
   background: var(--night);
 }
+
+.handle { flex: none; width: 1.6rem; min-height: 1.6rem; height: 1.6rem; color: var(--dusk) }
+.pinned .handle { color: var(--starlight) }
+.pinned .handle :global(svg) { fill: currentColor }
+
+@media (pointer: coarse) {
+  .handle { width: 2.1rem; height: 2.1rem }
+}

@@ -1,8 +1,11 @@
 // One household in the plan. Its names light chains, as they do in the picture.
+import icons { Icon }
 import ./chart { Household }
 import ./findings
 import ./hues { hue_of }
+import ./move_dialog
 import ./pointing
+import ./wording { listed }
 
 pub view HouseholdRow(household: Household) {
   <li class="household" class.pinned={household.is_pinned} class.stranded={household.is_stranded}>
@@ -10,6 +13,18 @@ pub view HouseholdRow(household: Household) {
       for name in household.members { <Member name={name}/> }
       if household.is_stranded { <small>"stranded"</small> }
     </div>
+    <button
+      id={move_dialog.button_id(household.head())}
+      class="ghost icon handle"
+      aria-label="Move {listed(household.members)}{if household.is_pinned { ", pinned" } else { "" }}"
+      aria-haspopup="dialog"
+      data-tip={
+        if household.is_pinned { "Pinned. Move, swap or unpin" } else { "Move, swap or pin" }
+      }
+      on.click={move_dialog.open_for(household.head())}
+    >
+      <Icon name={if household.is_pinned { icons.pin } else { icons.move }}/>
+    </button>
   </li>
 }
 

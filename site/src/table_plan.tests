@@ -1,4 +1,3 @@
-import json
 import test_tabs { css, open_blank_tab, wait }
 import ./pages {
   chain_shown, enter, open_on, open_seated, open_still, open_tables, open_with, pick_pair,
