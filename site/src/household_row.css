@@ -1,4 +1,6 @@
 .household { display: flex; align-items: center; max-width: 100%; margin: 0; border-radius: 0.5rem; background: rgb(255 255 255 / 0.09) }
+.household { user-select: none; -webkit-touch-callout: none }
+.held { opacity: 0.4 }
 .stranded { box-shadow: inset 0 0 0 1px var(--worry) }
 
 .members { display: flex; flex: 1; flex-wrap: wrap; align-items: center; min-width: 0 }

@@ -1,5 +1,6 @@
 // One household in the plan. Its names light chains, as they do in the picture.
 import icons { Icon }
+import ./carrying
 import ./chart { Household }
 import ./findings
 import ./hues { hue_of }
@@ -8,7 +9,13 @@ import ./pointing
 import ./wording { listed }
 
 pub view HouseholdRow(household: Household) {
-  <li class="household" class.pinned={household.is_pinned} class.stranded={household.is_stranded}>
+  <li
+    class="household"
+    class.pinned={household.is_pinned}
+    class.stranded={household.is_stranded}
+    class.held={carrying.held == household}
+    on.pointerdown={carrying.drag.begin(household, event.handle)}
+  >
     <div class="members">
       for name in household.members { <Member name={name}/> }
       if household.is_stranded { <small>"stranded"</small> }

@@ -1,5 +1,6 @@
 // One of the plan's tables.
 import icons { Icon }
+import ./carrying
 import ./chart { Table }
 import ./guest_list
 import ./household_row { HouseholdRow }
@@ -7,7 +8,13 @@ import ./plan_tools { SeatsPicker }
 import ./wording { describe_free_seats }
 
 pub view TableCard(table: Table) {
-  <section id="table-{table.id}" class="table-card" aria-label="Table {table.number}">
+  <section
+    id="table-{table.id}"
+    class="table-card"
+    class.aimed-at={carrying.spot == some(:at_table(table.id))}
+    data-spot={table.id}
+    aria-label="Table {table.number}"
+  >
     <header>
       <h2>"Table {table.number}"</h2>
       <button

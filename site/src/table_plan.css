@@ -6,6 +6,8 @@
 
 .room { position: relative; display: grid; align-content: start; gap: 0.75rem; min-height: 0; padding: 0 1rem 1rem; overflow-y: auto }
 
+.room :global(.aimed-at) { outline: 2px solid var(--starlight); outline-offset: -2px }
+
 .table-cards { display: grid; grid-template-columns: repeat(auto-fill, minmax(min(10.25rem, 100%), 1fr)); gap: 0.5rem; outline: none }
 
 .waiting { display: grid; gap: 0.3rem; padding: 0.5rem 0.75rem; border: 1px dashed rgb(255 255 255 / 0.25); border-radius: var(--radius) }

@@ -1,4 +1,5 @@
 // The fourth view, which has the plan's totals, those who wait, and the tables.
+import ./carrying { Carried }
 import ./chart { Household }
 import ./guest_list
 import ./household_row { HouseholdRow }
@@ -8,12 +9,17 @@ import ./wording { describe_obstacles }
 pub view TablePlan() {
   <div class="plan">
     <Totals/>
-    <div id="room" class="room">
+    <div
+      id="room"
+      class="room"
+      on.touchmove={if carrying.drag.is_lifted { event.prevent_default() }}
+    >
       <Waiting households={guest_list.chart.waiting}/>
       <div class="table-cards" tabindex="-1">
         for table in guest_list.chart.tables { <TableCard table={table}/> }
       </div>
     </div>
+    <Carried/>
   </div>
 }
 
@@ -37,7 +43,13 @@ view Totals() {
 }
 
 view Waiting(households: [Household]) {
-  <section id="waiting" class="waiting" aria-label="Not seated">
+  <section
+    id="waiting"
+    class="waiting"
+    class.aimed-at={carrying.spot is some(:waiting)}
+    data-spot="waiting"
+    aria-label="Not seated"
+  >
     <h2>"Not seated" <small>" · {households.sum(household => household.members.size)}"</small></h2>
     <div class="queue">
       <div class="obstacles" role="status">
