@@ -46,6 +46,25 @@ fn change<R: Owned, E>(make_change: pure fn(edit SavedList) -> R fails E) -> R f
   outcome
 }
 
+data Unseating { names: List<Text>, in_list: SavedList }
+
+var last_unseating: Unseating? = none
+
+// Those whom the last edit unseated, for as long as nothing else has changed.
+pub live unseated: List<Text> = if @last_unseating is some(last) and last.in_list == @current { last.names } else { [] }
+
+// A change to the guests, which the plan follows.
+fn edit_guests<R: Owned, E>(make_change: pure fn(edit SavedList) -> R fails E) -> R fails E {
+  (outcome, names) = change(list => {
+    earlier = copy list
+    made = make_change(edit list)
+    (made, list.unseated_since(earlier))
+  })
+
+  if not names.is_empty() { @last_unseating = Unseating { names, in_list: @current } }
+  outcome
+}
+
 // What's done on a guest's card leaves the sample the sample, and the hosts' own list their own.
 fn change_on_card(make_change: pure fn(edit Party)) {
   change(list => {
@@ -57,7 +76,7 @@ fn change_on_card(make_change: pure fn(edit Party)) {
 
 // Returns whether the text replaced the sample. Fails, and changes nothing, if a line is refused.
 pub fn add(text: Str) -> Bool {
-  change(list => {
+  edit_guests(list => {
     was_sample = list.is_sample()
     list = list.with_text(text)
     was_sample and not list.is_sample()
@@ -66,7 +85,7 @@ pub fn add(text: Str) -> Bool {
 
 pub fn remove(name: Str) { change_on_card(list => list.remove(name)) }
 
-pub fn rename(name: Str, typed: Str) -> Text { change(list => list.rename(name, typed)) }
+pub fn rename(name: Str, typed: Str) -> Text { edit_guests(list => list.rename(name, typed)) }
 
 // Only the friendships that differ from those on show are made or ended.
 pub fn set_friends(name: Str, friends: [Text]) {
@@ -107,7 +126,7 @@ fn save_over_seen(next: SavedList) -> Bool {
 pub fn replace_seen_with(next: SavedList) -> Bool {
   seen = copy @current
   if next.is_same_list_as(seen) { return true }
-  change(list => {
+  edit_guests(list => {
     if not list.is_same_list_as(seen) { return false }
     list = list.edited_to(next.party(), next.is_sample())
     true

@@ -64,6 +64,11 @@ pub view ListTools() {
       <button class="link" on.click={swap_for(SavedList(Party()))}>"Start your own"</button>
     </p>
   }
+  if not guest_list.unseated.is_empty() {
+    <p class="unseated alert warning" role="alert">
+      "{listed(guest_list.unseated)} are now under “Not seated”. A household sits together, and theirs couldn’t where it was."
+    </p>
+  }
   if guest_list.is_unsaved { <AskBeforeLeaving/> }
   if @is_editing { <TextEditor on.close={@is_editing = false}/> }
 }

@@ -3,7 +3,7 @@
 import format { Flat }
 import json { Json }
 import ./arranging { Step, arranged }
-import ./following { follow, leaves_settled_alone }
+import ./following { follow, leaves_settled_alone, unseated_households }
 import ./party { Party }
 import ./plan { Plan }
 import ./sample { sample_party }
@@ -63,6 +63,13 @@ pub fn SavedList.after(self, step: Step) -> SavedList {
   }
 
   @with_plan(arranged(@plan(), @party(), step))
+}
+
+// Who waits because their household formed or grew in an edit of the earlier list. A list that
+// replaced that one has no plan yet, and so has unseated nobody.
+pub fn SavedList.unseated_since(self, earlier: SavedList) -> List<Text> {
+  (some(before), some(after)) = (earlier.changed_plan, @changed_plan) else return []
+  unseated_households(before, after, @party())
 }
 
 // An edit of the list, which keeps the plan where a new list would drop it.

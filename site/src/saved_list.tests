@@ -1,0 +1,120 @@
+// The plan on the page, as the list changes and as other tabs save.
+import json
+import test_tabs { BrowserTab, css, open_tab }
+import ./pages {
+  chain_shown, enter, open_seated, open_still, open_with, pick_pair, tables_shown, text_of,
+  waiting_shown,
+}
+import ./plans { seated, shown }
+
+with test_tabs
+
+fn open_card(tab: BrowserTab, name: Str) { tab.click(css(".member", text: name)) }
+
+test "the plan follows newcomers, new households, a rename and a removal" {
+  set_time_limit(120s)
+  tab = open_seated()
+  for sentence in ["Ana comes with Ivy", "Jo knows Ben"] { enter(tab, sentence) }
+  with_ivy: List<Text> = ["Ana Ben Cleo Dev Ivy", "Eve Finn Gia Hal"]
+  expect tables_shown(tab) == with_ivy
+    and waiting_shown(tab) == "Jo"
+    and text_of(tab, ".unseated") == ""
+
+  enter(tab, "Dev comes with Eve")
+  expect waiting_shown(tab) == "Dev Eve Jo"
+  expect text_of(tab, ".unseated").starts_with("Dev and Eve are now under “Not seated”.")
+  tab.click("Undo")
+  expect tables_shown(tab) == with_ivy and text_of(tab, ".unseated") == ""
+
+  open_card(tab, "Ben")
+  tab.type("Name", "Bo")
+  tab.click("Rename")
+  open_card(tab, "Cleo")
+  tab.click("Remove from the list")
+  tab.reload()
+  tab.click("Tables")
+  expect tables_shown(tab) == ["Ana Bo Dev Ivy", "Eve Finn Gia Hal"] and waiting_shown(tab) == "Jo"
+}
+
+fn add_as_text(tab: BrowserTab, line: Str) {
+  for button in ["List", "Edit as text"] { tab.click(button) }
+  tab.type("Sentences", "{tab.value("Sentences")}{line}")
+  tab.click("Save")
+}
+
+test "a household keeps its ties and table through Edit as text, and comes apart on a card" {
+  set_time_limit(120s)
+  tab = open_with("Ana comes with Ben\nBen comes with Cleo")
+  pick_pair(tab, "Ana", "Cleo")
+  expect text_of(tab, ".tally") == "3 guests, 2 friendships" and chain_shown(tab) == "Ana Ben Cleo"
+  for button in ["Tables", "Seat everyone"] { tab.click(button) }
+  expect tab.count(css(".household")) == 1
+
+  add_as_text(tab, "Dev")
+  expect tab.count(css("#table-1 .household")) == 1 and tables_shown(tab) == ["Ana Ben Cleo"]
+  expect text_of(tab, ".tally") == "4 guests, 2 friendships" and waiting_shown(tab) == "Dev"
+
+  open_card(tab, "Ben")
+  tab.click("Remove: Cleo")
+  expect tables_shown(tab) == ["Ana Ben Cleo"]
+  for button in ["Move Cleo", "Unseat"] { tab.click(button) }
+  expect tables_shown(tab) == ["Ana Ben"] and waiting_shown(tab) == "Cleo Dev"
+  enter(tab, "Ana knows Ben with Cleo")
+  expect text_of(tab, ".refused").starts_with("“Ben with Cleo” doesn’t look like a name.")
+}
+
+test "the page names those whom Edit as text or a merge unseats, but not the sample's Tom" {
+  set_time_limit(120s)
+  tab = open_still()
+  for button in ["Tables", "Seat everyone"] { tab.click(button) }
+  enter(tab, "Tom knows Ana")
+  expect waiting_shown(tab) == "Ana Tom" and text_of(tab, ".unseated") == ""
+
+  tab.store(:unsent, "party", json.encode(seated("Ana comes with Ben\nCleo, Dev", 2, [
+    "Ana", "Cleo Dev",
+  ])))
+  add_as_text(tab, "Dev comes with Eve")
+  expect text_of(tab, ".unseated").starts_with("Dev and Eve are")
+  open_card(tab, "Ben")
+  tab.type("Name", "Cleo")
+  tab.click("Merge")
+  expect text_of(tab, ".unseated").starts_with("Ana and Cleo are")
+}
+
+test "two hosts arrange one plan, and neither can undo the other's work" {
+  set_time_limit(120s)
+  (first, second) = (open_seated(), open_tab("/"))
+  for button in ["Move Ana", "Pin", "Move Ben"] { first.click(button) }
+  for button in ["Tables", "Move Hal", "Unseat", "List", "Edit as text"] { second.click(button) }
+  expect first.is_disabled("Undo")
+  first.click("Unseat")
+  second.type("Sentences", "{second.value("Sentences")}Ivy")
+  expect second.count(css(".editor .alert")) == 0
+  second.click("Save")
+  for tab in [first, second] {
+    expect waiting_shown(tab) == "Ben Hal Ivy" and text_of(tab, ".pinned .member") == "Ana"
+  }
+}
+
+// The other tab has removed the first table, and seated Eve at the last.
+test "a tab that missed another's save arranges the newest plan, and means the table that it showed" {
+  set_time_limit(300s)
+  ours = seated("Ana, Ben, Cleo, Dev, Eve", 2, ["Ana", "Ben", "Cleo"])
+  theirs = ours.after(:remove_table(1)).after(:move("Eve", 3))
+  cases: List<(List<Text>, Text)> = [
+    (["Remove table 2"], "Cleo Eve*"),
+    (["Move Dev", css(".destinations button", showing: "Table 1")], "Ben | Cleo Eve*"),
+    (["Move Dev", css(".destinations button", showing: "Table 2")], "Ben Dev* | Cleo Eve*"),
+    (["Move Dev", css(".destinations button", showing: "Table 3")], "Ben | Cleo Eve*"),
+    (["Move Ben", "Pin", "Undo"], "Ben | Cleo Eve*"),
+  ]
+
+  for (buttons, tables) in cases {
+    tab = open_tab("/", browser: buttons.join(" "))
+    tab.store(:unsent, "party", json.encode(ours))
+    tab.click("Tables")
+    tab.store(:unsent, "party", json.encode(theirs), is_heard: false)
+    for button in buttons { tab.click(button) }
+    expect shown(json.decode<SavedList>(tab.stored(:unsent, "party") else never)) == tables
+  }
+}
