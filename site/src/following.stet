@@ -45,7 +45,11 @@ spec fn has_changed(before: Plan, party: Party, household: Set<Text>) -> Bool {
 pub fn follow(edit plan: Plan, party: Party) {
   claim plan.suits(party) and leaves_settled_alone(old plan, plan, party)
   claim identical(plan.tables, old plan.tables)
+  claim if (old plan).suits(party) {
+    every name: Text { plan.places.get(name) == (old plan).places.get(name) }
+  }
 
+  if plan.suits(party) { return }
   plan.unseat(Set.of(plan.places.keys().filter(name => not party.has(name))))
   var wishes = List<Wish>()
   ties = party.ties.keys()

@@ -1,5 +1,6 @@
 import json
-import ./plans { seated, shown }
+import ./models { OneOfFew }
+import ./plans { FewTies, Wedding, plain_households, seated, shown }
 import ./saved_list { SavedList }
 import ./sentences { read_party }
 
@@ -65,4 +66,36 @@ test "a plan is saved with its list, and can't seat a stranger or split a househ
 
   older = json.decode<SavedList>(`{"guests":["Ana"],"friendships":[]}`)
   expect older.party().names() == ["Ana"] and shown(older) == ""
+}
+
+test "after any edit, each household is where the rules say" (
+  wedding: Wedding,
+  unpinned: List<OneOfFew>,
+  tied: FewTies,
+  leaver: OneOfFew,
+) {
+  var list = wedding.list()
+  for guest in unpinned { list = list.after(:unpin("{guest}")) }
+  var party = copy list.party()
+  party.remove("{leaver}")
+  for (a, b) in tied { party = read_party("{a} comes with {b}", onto: party) }
+  (before, after) = (list.plan(), list.edited_to(party, false).plan())
+
+  var unseated = List<Text>()
+  for household in plain_households(party) {
+    places = household.filter_map(name => before.places.get(name))
+    var wanted: Place? = none
+    if places is [first, ..] and places.all(place => place.table == first.table) {
+      others =
+        party.names().count(name => after.table_of(name) == first.table and not household.has(name))
+      if places.size == household.size or others + household.size <= after.tables[first.table] {
+        wanted = Place { table: first.table, is_pinned: places.any(place => place.is_pinned) }
+      }
+    }
+
+    expect household.all(name => after.places.get(name) == wanted)
+    if wanted is none and not places.is_empty() { unseated.extend(household) }
+  }
+
+  expect list.edited_to(party, false).unseated_since(list) == unseated.sorted()
 }

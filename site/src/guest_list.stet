@@ -51,7 +51,11 @@ data Unseating { names: List<Text>, in_list: SavedList }
 var last_unseating: Unseating? = none
 
 // Those whom the last edit unseated, for as long as nothing else has changed.
-pub live unseated: List<Text> = if @last_unseating is some(last) and last.in_list == @current { last.names } else { [] }
+pub live unseated: List<Text> = if @last_unseating is some(last) and last.in_list == @current {
+  last.names
+} else {
+  []
+}
 
 // A change to the guests, which the plan follows.
 fn edit_guests<R: Owned, E>(make_change: pure fn(edit SavedList) -> R fails E) -> R fails E {

@@ -1,5 +1,6 @@
 // A household is the guests who are joined through ties. A guest with no tie is a household of one.
 import ./party { Party }
+import ./plan { Plan }
 
 // No tie leads out of this group, so it's made of whole households.
 pub spec fn is_closed(party: Party, group: Set<Text>) -> Bool {
@@ -15,9 +16,18 @@ spec fn are_inseparable(party: Party, name: Str, members: Set<Text>) -> Bool {
   }
 }
 
+spec fn sit_together(party: Party, name: Str, members: Set<Text>) -> Bool {
+  every plan: Plan {
+    if plan.suits(party) {
+      every member in members { plan.places.get(member) == plan.places.get(name) }
+    }
+  }
+}
+
 pub fn household_of(party: Party, name: Str) -> Set<Text> {
   claim result.has(name) and is_closed(party, result) and are_inseparable(party, name, result)
   claim every member in result { member == name or party.has(member) }
+  claim sit_together(party, name, result)
 
   var members = Set<Text>()
   members.add(name)

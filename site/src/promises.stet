@@ -2,8 +2,11 @@
 // way from the list to an answer, so it would catch two modules whose own claims didn't fit
 // together.
 import ./chains { shortest_chain }
+import ./following
+import ./households { household_of }
 import ./indispensable { is_indispensable }
 import ./party { Party }
+import ./saved_list { SavedList }
 import ./web { Guest, Web }
 
 pub proof fn nobody_is_asked_to_introduce_a_stranger(
@@ -31,4 +34,40 @@ pub proof fn friends_are_never_given_a_go_between(web: Web, from: Guest, to: Gue
 pub proof fn a_guest_with_one_friend_is_never_indispensable(web: Web, guest: Guest) {
   require guest < web.size() and web.friends[guest].size <= 1
   claim not is_indispensable(web, guest)
+}
+
+pub proof fn no_seated_guest_lacks_a_chair(list: SavedList) {
+  spec plan = list.plan()
+  claim every name, place in plan.places {
+    list.party().has(name)
+      and plan.tables.has(place.table)
+      and plan.count_at(place.table) <= plan.tables[place.table]
+  }
+}
+
+pub proof fn a_household_is_never_split(list: SavedList, name: Str) {
+  spec places = list.plan().places
+  claim every member in household_of(list.party(), name) { places.get(member) == places.get(name) }
+}
+
+pub proof fn seat_everyone_moves_no_pinned_guest(list: SavedList, name: Str) {
+  require list.plan().is_pinned(name)
+  claim if list.after(:seat_everyone) returns seated {
+    seated.plan().places.get(name) == list.plan().places.get(name)
+  }
+}
+
+pub proof fn an_edit_moves_no_guest_whose_household_is_unchanged(
+  list: SavedList,
+  edited: Party,
+  is_sample: Bool,
+  name: Str,
+) {
+  require edited.has(name) and household_of(edited, name) == household_of(list.party(), name)
+  claim if list.edited_to(edited, is_sample) returns after {
+    after.plan().places.get(name) == list.plan().places.get(name)
+  }
+
+  a_household_is_never_split(list, name)
+  prove following.is_settled(list.plan(), edited, household_of(edited, name))
 }

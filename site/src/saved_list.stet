@@ -90,9 +90,27 @@ fn with_plan_following(list: SavedList, earlier: Plan?) -> SavedList {
 // A renamed guest keeps their place, and two who are merged keep that of the one whose name stays.
 // Returns the name that the guest now goes by.
 pub fn SavedList.rename(edit self, name: Str, typed: Str) -> Text {
+  spec before = (old self).plan()
+  spec is_merge = (old self).party().has(result)
+  claim if is_merge { leaves_settled_alone(before, @plan(), @party()) }
+  claim if not is_merge {
+    @plan().places.get(result) == before.places.get(name) and every other: Text {
+      other == name or other == result or @plan().places.get(other) == before.places.get(other)
+    }
+  }
+
   var party = copy @party(), changed_plan = copy @changed_plan
   new_name = party.rename(name, typed)
-  if not @party().has(new_name) and edit changed_plan is some(plan) { plan.rename(name, new_name) }
+  if not @party().has(new_name) and edit changed_plan is some(plan) {
+    plan.rename(name, new_name)
+    prove every tie in party.ties { party.are_tied(tie.first, tie.second) }
+    prove every a: Text, b: Text {
+      if @party().are_tied(a, b) { before.places.get(a) == before.places.get(b) }
+    }
+
+    prove plan.suits(party)
+  }
+
   self = with_plan_following(SavedList(party, is_sample: @is_sample()), changed_plan)
   new_name
 }
@@ -105,6 +123,7 @@ pub fn SavedList.with_text(self, text: Str) -> SavedList {
       and loses_nothing(@party(), result.party())
       and read_party(text, onto: @party()) returns added
       and identical(result.party(), added)
+      and leaves_settled_alone(@plan(), result.plan(), added)
   }
 
   // The sample gives way to just what an empty page would get, unless that's nobody.
