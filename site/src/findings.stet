@@ -87,6 +87,15 @@ pub live indispensable: List<Guest> = if @is_working { [] } else { @found.indisp
 pub live bridges: List<Guest> = if @is_working { [] } else { @found.bridges(@shown_circles) }
 pub live absence = if @is_working { none } else { @lifted.map(guest => @found.absence_of(guest)) }
 
+// Each indispensable guest, and how many they keep in touch, with the most first.
+pub live keeping_in_touch = @indispensable
+  .map(guest => (guest, @found.absence_of(guest).cut_off()))
+  .sorted_by(((_, cut_off)) => -cut_off)
+
+// So many keep just one in touch, such as a partner, that they'd outshine the rest.
+pub live glowing =
+  @keeping_in_touch.filter(((_, cut_off)) => cut_off > 1).map(((guest, _)) => guest)
+
 tested claim @found.party == guest_list.party
   or (@indispensable.is_empty() and @bridges.is_empty() and @absence is none)
 

@@ -44,6 +44,8 @@ fn groups_around(web: Web, absent: Guest) -> List<List<Guest>> {
   Set.of(groups).keys().sorted_by(members => (-Int(members.size), members[0]))
 }
 
+fn unfold(tab: BrowserTab) { tab.click(css("#indispensable summary")) }
+
 fn check_marks(tab: BrowserTab, web: Web) {
   var needed = List<(Guest, Int)>()
   for guest in 0..few {
@@ -54,6 +56,11 @@ fn check_marks(tab: BrowserTab, web: Web) {
   }
 
   expect guests_in(tab, ".guest.indispensable") == needed.map(((guest, _)) => guest)
+  major = needed.filter(((_, count)) => count > 1).map(((guest, _)) => guest)
+  expect guests_in(tab, ".guest.glowing") == major and tab.count(css(".halo")) == major.size
+  expect tab.count(css(".guest .pip")) == needed.size - major.size
+  expect guests_in(tab, "#indispensable .name-tag").sorted() == major
+  if major.size < needed.size { unfold(tab) }
   needed.sort_by(((_, count)) => -count)
   expect guests_in(tab, "#indispensable .name-tag") == needed.map(((guest, _)) => guest)
   expect tab.texts(css("#indispensable small"))
@@ -94,6 +101,7 @@ fn crowd() -> Text {
 test "a guest who's no longer needed isn't marked while the circles are being found" {
   set_time_limit(120s)
   tab = open_with("Ben knows Ana and Cleo")
+  unfold(tab)
   tab.click("Lift out Ben")
   expect text_of(tab, ".guest.indispensable") == "Ben" and text_of(tab, ".guest.adrift") == "Cleo"
 
@@ -152,9 +160,23 @@ test "a chain in a ring of 300 never shows beside the count of a list that has l
 }
 
 test "a small change is worked out at once, so the panel keeps the focus" {
-  tab = open_with("Ben knows Ana and Cleo")
+  tab = open_with("Ben knows Ana, Cleo and Dev")
   tab.focus("Lift out Ben")
-  tab.store(:unsent, "party", json.encode(read_party("Ben knows Ana, Cleo and Dev")))
-  expect text_of(tab, "#indispensable small") == "keeps 2 guests in touch"
+  tab.store(:unsent, "party", json.encode(read_party("Ben knows Ana, Cleo, Dev and Eve")))
+  expect text_of(tab, "#indispensable small") == "keeps 3 guests in touch"
   expect tab.is_focused("Lift out Ben")
+}
+
+test "those who keep just one guest in touch have a small mark, and are folded under one line" {
+  tab = open_with(
+    "Ana, Ben and Cleo know each other\nCleo comes with Dev\nBen knows Eve\nEve comes with Finn"
+  )
+  expect text_of(tab, ".guest.indispensable") == "Ben | Cleo | Eve"
+  expect text_of(tab, ".guest:has(.halo)") == "Ben"
+    and text_of(tab, ".guest:has(.pip)") == "Cleo | Eve"
+  expect text_of(tab, "#indispensable .name-tag") == "Ben"
+  expect text_of(tab, "#indispensable small") == "keeps 2 guests in touch"
+  expect text_of(tab, "#indispensable summary") == "2 guests each keep just one in touch"
+  unfold(tab)
+  expect text_of(tab, "#indispensable .name-tag") == "Ben | Cleo | Eve"
 }

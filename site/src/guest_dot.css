@@ -10,7 +10,8 @@
 
 .rim { fill: none; stroke-width: 1.5 }
 .bridge .rim { stroke: var(--starlight) }
-.indispensable .rim { stroke: var(--gold); stroke-width: 3 }
+.glowing .rim { stroke: var(--gold); stroke-width: 3 }
+.pip { fill: var(--gold); stroke: var(--night); stroke-width: 1.2 }
 
 text {
   font-size: 14px;
@@ -25,4 +26,4 @@ text {
 
 text.long { font-size: 11.5px }
 .lit text { font-weight: 700; stroke-opacity: 1; stroke-width: 4 }
-.indispensable text { fill: var(--gold); font-weight: 700 }
+.glowing text { fill: var(--gold); font-weight: 700 }

@@ -9,6 +9,7 @@ import ./web { Guest }
 
 pub view GuestDot(guest: Guest, name: Str) {
   live is_indispensable = findings.indispensable.has(guest)
+  live is_glowing = findings.glowing.has(guest)
   live is_lit = pointing.ends.has(guest) or pointing.chain.has(guest)
   live popularity = F64(findings.found.web.friends[guest].size).sqrt()
   live radius = if scene.shape is :grid { 3.5 } else { min(4.0 + 1.7 * @popularity, 10.0) }
@@ -24,6 +25,7 @@ pub view GuestDot(guest: Guest, name: Str) {
     class="guest"
     role="presentation"
     class.indispensable={@is_indispensable}
+    class.glowing={@is_glowing}
     class.bridge={findings.bridges.has(guest)}
     class.lifted={findings.lifted == guest}
     class.adrift={fate_of(guest, findings.absence) is :drifts(_)}
@@ -39,12 +41,15 @@ pub view GuestDot(guest: Guest, name: Str) {
       pointing.open_card(name)
     }
   >
-    if @is_indispensable {
+    if @is_glowing {
       <circle class="halo" r={4.0 * @radius + 4.0} fill="url(#glow)"/>
     }
     <circle class="reach" r={@radius + if scene.shape is :web { 10.0 } else { 5.0 }}/>
     <circle class="rim" r={@radius + 3.5}/>
     <circle class="dot" r={@radius}/>
+    if @is_indispensable and not @is_glowing {
+      <circle class="pip" cx={0.8 * @radius} cy={-0.8 * @radius} r="3.8"/>
+    }
     <Name name={name} label={scene.label_for(guest)}/>
   </g>
 }

@@ -5,6 +5,10 @@ ul { margin: 0; padding: 0; list-style: none }
 
 .mark { width: 0.9rem; height: 0.9rem; border: 1.5px solid var(--foreground); border-radius: 50% }
 .mark.gold { border-color: #c98f14; background: var(--gold); box-shadow: 0 0 8px 2px var(--gold) }
+.mark.pip { display: inline-block; width: 0.5rem; height: 0.5rem; margin-right: 0.4rem; border: 0; background: #d9a021 }
+
+details { margin: 0; padding: 0; border: 0 }
+summary { padding-block: 0.3rem; font-size: 0.875rem; font-weight: 400 }
 
 .key-guest {
   display: grid;

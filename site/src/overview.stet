@@ -13,26 +13,36 @@ pub view Overview() {
 }
 
 view Indispensable() {
-  live ranked = findings.indispensable
-    .map(guest => (guest, findings.found.absence_of(guest).cut_off()))
-    .sorted_by(((_, cut_off)) => -cut_off)
+  live major = findings.keeping_in_touch.filter(((guest, _)) => findings.glowing.has(guest))
+  live minor = findings.indispensable.filter(guest => not findings.glowing.has(guest))
 
   <section id="indispensable">
     <h2><span class="mark gold"></span>"Indispensable"</h2>
     <p>
       if findings.is_working {
         "One moment…"
-      } else if @ranked.is_empty() {
+      } else if findings.indispensable.is_empty() {
         "Nobody. No one guest’s absence would part any others."
       } else {
         "Lose one, and some guests can’t reach the rest."
       }
     </p>
     <ul>
-      for (guest, cut_off) in @ranked key guest {
-        <KeyGuest guest={guest} note="keeps {cut_off.with_noun("guest", "guests")} in touch"/>
+      for (guest, cut_off) in @major key guest {
+        <KeyGuest guest={guest} note="keeps {cut_off} guests in touch"/>
       }
     </ul>
+    if not @minor.is_empty() {
+      <details>
+        <summary>
+          <span class="mark pip"></span>
+          "{@minor.size.with_noun("guest keeps", "guests each keep")} just one in touch"
+        </summary>
+        <ul>
+          for guest in @minor { <KeyGuest guest={guest} note="keeps 1 guest in touch"/> }
+        </ul>
+      </details>
+    }
   </section>
 }
 
