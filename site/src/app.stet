@@ -30,7 +30,9 @@ view Page() {
   <main class="light" on.keydown.escape={let_go()}>
     <header>
       <h1>"Who Can " <em>"Introduce"</em> " Us"</h1>
-      <p>"Say who already knows whom, and see the few guests who hold your wedding together."</p>
+      <p>
+        "Say who already knows whom, and see the few guests who hold your wedding together. Leave yourselves out, since you know everyone."
+      </p>
     </header>
     <section
       id="stage"

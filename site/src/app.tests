@@ -79,6 +79,25 @@ test "on a phone the page fits, and two taps light a chain" {
   expect not tab.overflows_horizontally(css("html"))
 }
 
+test "a phone's pickers have room for their word" {
+  set_time_limit(120s)
+  tab = open_still()
+  for width in [320, 360, 600] {
+    tab.resize(width, 740)
+    (first, second) = (tab.bounding_box("First guest"), tab.bounding_box("Second guest"))
+    expect first.width >= 120.0 and second.width >= 120.0 and first.y == second.y
+  }
+}
+
+test "the hosts are always told to leave themselves out, and an empty page counts no circles" {
+  tab = open_tab("/")
+  expect tab.has_text(css("main > header"), "Leave yourselves out") and tab.is_visible("best fit")
+  tab.click("Start your own")
+  expect not tab.is_visible("best fit") and tab.count(css(".count")) == 0
+  enter(tab, "Ana")
+  expect tab.has_text(css("main > header"), "Leave yourselves out") and tab.is_visible("best fit")
+}
+
 test "a very long name is wrapped wherever a phone shows it" {
   set_time_limit(120s)
   long = "wolfgang_wolfeschlegelsteinhausenbergerdorff@example.com"

@@ -7,7 +7,7 @@ import ./wording { describe_chain }
 
 pub view Introduction() {
   <div class="ask">
-    "Introduce"
+    <span class="lead">"Introduce"</span>
     <GuestPicker
       label="First guest"
       name={pointing.pair.from}

@@ -1,5 +1,6 @@
 // The controls above the picture.
 import icons { Icon }
+import ./findings
 import ./guest_list
 import ./plan_tools { PlanTools }
 import ./replay { CircleSlider, ReplayButton }
@@ -25,7 +26,7 @@ pub view Toolbar() {
       </button>
     </div>
     if not scene.shows_plan {
-      <CircleSlider/>
+      if not findings.found.names.is_empty() { <CircleSlider/> }
       <ReplayButton/>
     } else if guest_list.party.guest_count() > 0 {
       <PlanTools/>
