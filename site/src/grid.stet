@@ -3,7 +3,7 @@
 import ./clusters { Cluster }
 import ./packing { Canvas }
 import ./point { Point }
-import ./tables { Seating }
+import ./web_layout { Layout }
 import ./web { Guest }
 
 // `corner` is the top left of the squares, and `square` is the width of each.
@@ -45,9 +45,9 @@ pub fn Grid.guest_at(self, share: F64) -> Guest? {
 }
 
 // The guests stand at the start of their rows.
-pub fn Grid.seating(self) -> Seating {
+pub fn Grid.layout(self) -> Layout {
   left = @corner.x - 11.0 * @scale
-  Seating {
+  Layout {
     places: List.filled_by(@order.size, guest => Point { x: left, y: @middle_of(guest, guest).y }),
     scale: @scale,
   }

@@ -16,7 +16,7 @@ pub view GuestDot(guest: Guest, name: Str) {
 
   // In a large party's web the names are tiny, so those that are lit are enlarged.
   live boost = if @is_lit and scene.shape is :web {
-    (0.9 / scene.seating.scale).clamp(1.0, 1.6)
+    (0.9 / scene.layout.scale).clamp(1.0, 1.6)
   } else {
     1.0
   }
@@ -31,7 +31,7 @@ pub view GuestDot(guest: Guest, name: Str) {
     class.adrift={fate_of(guest, findings.absence) is :drifts(_)}
     class.lit={@is_lit}
     class.faded={pointing.ends.size == 2 and not @is_lit}
-    transform="translate({scene.places[guest].svg()}) scale({@boost * scene.seating.scale})"
+    transform="translate({scene.places[guest].svg()}) scale({@boost * scene.layout.scale})"
     style.--hue={hue_of(findings.shown_circles.group_of[guest])}
     data-name={name}
     on.pointerenter={if not event.touch { pointing.hover(:guest(name)) }}

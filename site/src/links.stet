@@ -8,7 +8,7 @@ import ./web { Guest, Link }
 pub view Links() {
   live links = findings.found.web.links()
 
-  <g class="links" stroke-width={1.3 * scene.seating.scale} class.faded={pointing.ends.size == 2}>
+  <g class="links" stroke-width={1.3 * scene.layout.scale} class.faded={pointing.ends.size == 2}>
     for position, link in @links key position {
       <path
         class="friendship"

@@ -8,7 +8,7 @@ import ./hues { hue_of }
 import ./links { Links, LitChain, Snip }
 import ./ring_arcs { RingArc }
 import ./scene
-import ./tables { table_round }
+import ./web_layout { disc_round }
 
 pub view Picture() {
   <svg
@@ -36,7 +36,7 @@ view Backdrops() {
     for position, cluster in findings.shown_clusters key position {
       if cluster.fate is :lifted { continue }
       match scene.shape {
-        :web => <RoundTable number={position} cluster={cluster}/>
+        :web => <CircleDisc number={position} cluster={cluster}/>
         :ring => <RingArc number={position} cluster={cluster}/>
         :grid => <GridBlock cluster={cluster}/>
       }
@@ -45,13 +45,13 @@ view Backdrops() {
   </g>
 }
 
-view RoundTable(number: Size, cluster: Cluster) {
+view CircleDisc(number: Size, cluster: Cluster) {
   live title = findings.caption_of(cluster)
-  live disc = table_round(cluster.members.map(guest => scene.places[guest]), scene.seating.scale)
-  live title_radius = @disc.radius + 6.0 * scene.seating.scale
+  live disc = disc_round(cluster.members.map(guest => scene.places[guest]), scene.layout.scale)
+  live title_radius = @disc.radius + 6.0 * scene.layout.scale
 
   // A long title is shrunk until it fits over the top of its table.
-  live title_size = min(17.0 * scene.seating.scale, 5.0 * @title_radius / F64(@title.char_count()))
+  live title_size = min(17.0 * scene.layout.scale, 5.0 * @title_radius / F64(@title.char_count()))
 
   <g transform="translate({@disc.center.svg()})" style.--hue={hue_of(cluster.circle)}>
     <circle class="round-table" class.adrift={cluster.fate is :drifts(_)} r={@disc.radius}/>

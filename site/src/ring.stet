@@ -4,7 +4,7 @@ import ./clusters { Cluster }
 import ./labels { Label }
 import ./packing { Canvas }
 import ./point { Point, full_turn, polar }
-import ./tables { Seating }
+import ./web_layout { Layout }
 import ./web { Guest }
 
 pub data Ring { center: Point, radius: F64, title_radius: F64, angles: List<F64?>, scale: F64 }
@@ -42,9 +42,9 @@ fn gap(a: Cluster, b: Cluster) -> F64 {
   if a.members.size == 1 and b.members.size == 1 { 0.4 } else { 1.0 }
 }
 
-pub fn Ring.seating(self) -> Seating {
+pub fn Ring.layout(self) -> Layout {
   places = @angles.map(angle => @center.plus(angle.map(it => polar(@radius, it)) else Point {}))
-  Seating { places, scale: @scale }
+  Layout { places, scale: @scale }
 }
 
 // Names point outward, and those on the left are turned over so that they aren't upside down.

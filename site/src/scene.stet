@@ -7,14 +7,14 @@ import ./labels { Label, room_for }
 import ./packing { Canvas }
 import ./point { Point, full_turn, sunflower }
 import ./ring { Ring }
-import ./tables { Seating, seat_at_tables }
+import ./web_layout { Layout, lay_out_web }
 import ./web { Guest, Link }
 
 pub type Shape = web | ring | grid
 
 pub var shape = Shape.web
 
-// The seating plan takes the picture's place while it's on show.
+// The layout plan takes the picture's place while it's on show.
 pub var shows_plan = false
 
 pub fn fold_into(next: Shape) {
@@ -46,25 +46,25 @@ task follow_window {
 }
 
 live usual_clusters = clusters_of(findings.best_circles, none)
-live usual_seating = seat_at_tables(findings.found.web, @usual_clusters, @canvas)
+live usual_layout = lay_out_web(findings.found.web, @usual_clusters, @canvas)
 
-live at_tables = if findings.shown_clusters == @usual_clusters {
-  @usual_seating
+live as_web = if findings.shown_clusters == @usual_clusters {
+  @usual_layout
 } else {
-  seat_at_tables(findings.found.web, findings.shown_clusters, @canvas, before: @usual_seating)
+  lay_out_web(findings.found.web, findings.shown_clusters, @canvas, before: @usual_layout)
 }
 
 live name_room = room_for(findings.found.names)
 pub live as_ring = Ring(findings.shown_clusters, @canvas, @name_room)
 pub live as_grid = Grid(findings.shown_clusters, @canvas, @name_room)
 
-pub live seating = match @shape {
-  :web => @at_tables
-  :ring => @as_ring.seating()
-  :grid => @as_grid.seating()
+pub live layout = match @shape {
+  :web => @as_web
+  :ring => @as_ring.layout()
+  :grid => @as_grid.layout()
 }
 
-live far_side = Set.of(findings.shown_clusters.flat_map(cluster => @at_tables.far_side_of(cluster)))
+live far_side = Set.of(findings.shown_clusters.flat_map(cluster => @as_web.far_side_of(cluster)))
 
 pub fn label_for(guest: Guest) -> Label {
   match @shape {
@@ -79,7 +79,7 @@ pub fn label_for(guest: Guest) -> Label {
 
 // Links within a table are straight, so these are just for those that leave one.
 live bends = {
-  Seating { places: seats, scale } = @at_tables
+  Layout { places: seats, scale } = @as_web
   leaving = findings.found.web.links()
     .filter(link => not findings.shown_circles.holds(link) or link.touches(findings.lifted))
   Map.of(leaving, link => (link, bend_around(seats, seats[link.a], seats[link.b], 20.0 * scale)))
@@ -95,7 +95,7 @@ pub fn curve_between(a: Guest, b: Guest) -> Curve {
 // This goes from 0 to 1 as the links take on the ring's curves.
 var roundness = 0.0
 
-// Where each guest has got to, on the way to their place in the seating.
+// Where each guest has got to, on the way to their place in the layout.
 var reached = Map<Text, Point>()
 
 // Newcomers start out scattered across the middle of the canvas.
@@ -113,7 +113,7 @@ const flight_ms = 1000.0
 data Start { places: List<Point>, roundness: F64 }
 
 task fly {
-  restart on @seating, findings.found.names
+  restart on @layout, findings.found.names
 
   start = Start { places: @places, roundness: @roundness }
   if not Window.matches_media("(prefers-reduced-motion: reduce)") {
@@ -134,7 +134,7 @@ fn move_guests(start: Start, progress: F64) {
 
   var moved = Map<Text, Point>()
   for guest, name in findings.found.names {
-    moved[name] = swirl(start.places[guest], @seating.places[guest], eased)
+    moved[name] = swirl(start.places[guest], @layout.places[guest], eased)
   }
 
   @reached = moved

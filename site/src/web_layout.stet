@@ -9,16 +9,16 @@ pub const elbow_room = 62.0
 pub const table_margin = 38.0
 
 // Where each guest is drawn. `scale` is how much the whole picture was enlarged to fill the canvas.
-pub data Seating { places: List<Point>, scale: F64 }
+pub data Layout { places: List<Point>, scale: F64 }
 
 // If the guests were seated `before`, each table starts from where its guests were then, so that
 // the eye can follow the change.
-pub fn seat_at_tables(
+pub fn lay_out_web(
   web: Web,
   clusters: [Cluster],
   canvas: Canvas,
-  before: Seating? = none,
-) -> Seating {
+  before: Layout? = none,
+) -> Layout {
   bonds = bonds_between(clusters, web)
   var discs = clusters.map(cluster => Disc {
     center: Point {},
@@ -49,13 +49,13 @@ pub fn seat_at_tables(
   }
 
   fitting = fit(discs, canvas)
-  Seating { places: places.map(place => fitting.apply(place)), scale: fitting.scale }
+  Layout { places: places.map(place => fitting.apply(place)), scale: fitting.scale }
 }
 
 const most_in_one_ring = 10
 
 // The guests whose names are best put above them, clear of the links across their table.
-pub fn Seating.far_side_of(self, cluster: Cluster) -> List<Guest> {
+pub fn Layout.far_side_of(self, cluster: Cluster) -> List<Guest> {
   if cluster.members.size > most_in_one_ring { return [] }
   middle = middle_of(cluster.members.map(guest => @places[guest]))
   cluster.members.filter(guest => @places[guest].y < middle.y - 15.0 * @scale)
@@ -74,7 +74,7 @@ fn seats(count: Size) -> List<Point> {
 }
 
 // Each guest takes the free seat that's most like the one they had before.
-fn first_seats(members: [Guest], before: Seating?) -> List<Point> {
+fn first_seats(members: [Guest], before: Layout?) -> List<Point> {
   var free = seats(members.size), taken = List<Point>()
   earlier = before else return free
   middle = middle_of(members.map(guest => earlier.places[guest]))
@@ -87,10 +87,10 @@ fn first_seats(members: [Guest], before: Seating?) -> List<Point> {
   taken
 }
 
-fn table_radius(count: Size) -> F64 { table_round(seats(count), 1.0).radius }
+fn table_radius(count: Size) -> F64 { disc_round(seats(count), 1.0).radius }
 
 // The table that's drawn round guests who are at these places.
-pub fn table_round(places: [Point], scale: F64) -> Disc {
+pub fn disc_round(places: [Point], scale: F64) -> Disc {
   center = middle_of(places)
   reach = places.map(place => place.distance_to(center)).max() else never
   Disc { center, radius: reach + table_margin * scale }

@@ -6,18 +6,18 @@ const canvas = Canvas { width: 1000.0, height: 600.0 }
 
 type OneOfMany = Size where it < 24
 
-fn check_is_clear(seating: Seating, clusters: [Cluster]) {
-  for b, place in seating.places {
+fn check_is_clear(layout: Layout, clusters: [Cluster]) {
+  for b, place in layout.places {
     expect 0.0 < place.x < canvas.width and 0.0 < place.y < canvas.height
-    expect seating.places[..b].all(
-      other => other.distance_to(place) > 0.9 * elbow_room * seating.scale
+    expect layout.places[..b].all(
+      other => other.distance_to(place) > 0.9 * elbow_room * layout.scale
     )
   }
 
   // Nobody appears to sit at a table that isn't their own.
   for cluster in clusters {
-    table = table_round(cluster.members.map(guest => seating.places[guest]), seating.scale)
-    for guest, place in seating.places {
+    table = disc_round(cluster.members.map(guest => layout.places[guest]), layout.scale)
+    for guest, place in layout.places {
       expect (place.distance_to(table.center) < table.radius) == cluster.members.has(guest)
     }
   }
@@ -35,11 +35,11 @@ test "everyone has room, at their own table" (
   circles = gathering.cutting.stages[gathering.cutting.best_stage()].circles
 
   together = clusters_of(circles, none)
-  before = seat_at_tables(gathering.web, together, canvas)
+  before = lay_out_web(gathering.web, together, canvas)
   check_is_clear(before, together)
 
   apart = clusters_of(circles, gathering.absence_of(lifted))
-  check_is_clear(seat_at_tables(gathering.web, apart, canvas, before: before), apart)
+  check_is_clear(lay_out_web(gathering.web, apart, canvas, before: before), apart)
 }
 
 test "a crowd of tables that all pull on each other still ends up clear" {
@@ -56,5 +56,5 @@ test "a crowd of tables that all pull on each other still ends up clear" {
     fate: :stays,
   })
 
-  check_is_clear(seat_at_tables(Web(party, party.names()), clusters, canvas), clusters)
+  check_is_clear(lay_out_web(Web(party, party.names()), clusters, canvas), clusters)
 }
