@@ -24,6 +24,5 @@ text {
   paint-order: stroke;
 }
 
-text.long { font-size: 11.5px }
 .lit text { font-weight: 700; stroke-opacity: 1; stroke-width: 4 }
 .glowing text { fill: var(--gold); font-weight: 700 }

@@ -1,8 +1,9 @@
 // One guest in the picture.
 import ./clusters { fate_of }
 import ./findings
+import ./footprints { dot_radius }
 import ./hues { hue_of }
-import ./labels { Label, shortened, stacked }
+import ./labels { Label, line_height, shortened, stacked }
 import ./pointing
 import ./scene
 import ./web { Guest }
@@ -11,8 +12,7 @@ pub view GuestDot(guest: Guest, name: Str) {
   live is_indispensable = findings.indispensable.has(guest)
   live is_glowing = findings.glowing.has(guest)
   live is_lit = pointing.ends.has(guest) or pointing.chain.has(guest)
-  live popularity = F64(findings.found.web.friends[guest].size).sqrt()
-  live radius = if scene.shape is :grid { 3.5 } else { min(4.0 + 1.7 * @popularity, 10.0) }
+  live radius = if scene.shape is :grid { 3.5 } else { dot_radius(findings.found.web.friends[guest].size) }
 
   // In a large party's web the names are tiny, so those that are lit are enlarged.
   live boost = if @is_lit and scene.shape is :web {
@@ -58,15 +58,14 @@ view Name(name: Str, label: Label) {
   live lines: List<Text> = if label.anchor is :middle { stacked(name) } else { [shortened(name)] }
 
   <text
-    class.long={label.anchor is :middle and name.char_count() > 9}
     transform="rotate({label.degrees}) translate({label.offset.svg()})"
     text-anchor={label.anchor.name}
   >
     if @lines is [first, second] {
-      <tspan x="0" y={if label.offset.y < 0.0 { -10 } else { -2 }}>
+      <tspan x="0" y={-line_height / 2.0}>
         "{first} "
       </tspan>
-      <tspan x="0" dy="12">{second}</tspan>
+      <tspan x="0" dy={line_height}>{second}</tspan>
     } else {
       "{@lines[0]}"
     }

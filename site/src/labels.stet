@@ -24,7 +24,26 @@ pub fn room_for(names: [Text]) -> F64 {
   22.0 + letter_width * F64(min(names.map(name => name.char_count()).max() else 0, longest_line))
 }
 
-// At a table, a long name goes on two lines so as not to run into its neighbors.
+pub const line_height = 14.0
+
+// A little more than this line takes in the usual fonts, even in bold.
+pub fn width_of(line: Str) -> F64 {
+  var width = 0.0
+  for char in line.chars {
+    width += match char {
+      'i' | 'j' | 'l' | 'I' | ' ' | '.' | '\'' | '’' => 4.0
+      'f' | 'r' | 't' | '-' => 5.4
+      'm' | 'w' | 'M' | 'W' | '@' | '…' => 13.2
+      'a'..='z' | '0'..='9' | 'à'..='ÿ' => 8.3
+      ' '..='\u{2e7f}' => 10.6
+      else => 16.0
+    }
+  }
+
+  width
+}
+
+// In the web, a long name goes on two lines so as not to run into its neighbors.
 pub fn stacked(name: Str) -> List<Text> {
   match name.cut_last(' ') {
     (first, some(last)) if name.char_count() > 9 => [

@@ -7,6 +7,8 @@
 
 .picture :global(.circle-title) { font-family: var(--font-heading); font-style: italic; fill: oklch(82% 0.1 var(--hue)) }
 
+.loners { font: italic 16px var(--font-heading); text-anchor: middle; fill: var(--dusk) }
+
 .adrift { fill-opacity: 0.4; stroke: oklch(82% 0.12 var(--hue)); stroke-width: 1.5; stroke-dasharray: 6 7 }
 
 @media (prefers-reduced-motion: no-preference) {

@@ -6,9 +6,9 @@ import ./grid_squares { GridBlock, GridSquares }
 import ./guest_dot { GuestDot }
 import ./hues { hue_of }
 import ./links { Links, LitChain, Snip }
+import ./loners { knows_nobody }
 import ./ring_arcs { RingArc }
 import ./scene
-import ./web_layout { disc_round }
 
 pub view Picture() {
   <svg
@@ -36,21 +36,25 @@ view Backdrops() {
     for position, cluster in findings.shown_clusters key position {
       if cluster.fate is :lifted { continue }
       match scene.shape {
+        :web if knows_nobody(cluster, findings.found.web) => {}
         :web => <CircleDisc number={position} cluster={cluster}/>
         :ring => <RingArc number={position} cluster={cluster}/>
         :grid => <GridBlock cluster={cluster}/>
       }
     }
     if scene.shape is :grid { <GridSquares/> }
+    if scene.shape is :web and scene.as_web.caption is some(place) {
+      <text class="loners" transform="translate({place.svg()}) scale({scene.layout.scale})" y="12">"Know nobody yet:"</text>
+    }
   </g>
 }
 
 view CircleDisc(number: Size, cluster: Cluster) {
   live title = findings.caption_of(cluster)
-  live disc = disc_round(cluster.members.map(guest => scene.places[guest]), scene.layout.scale)
+  live disc = scene.as_web.disc_in_flight(number, cluster.members, scene.places)
   live title_radius = @disc.radius + 6.0 * scene.layout.scale
 
-  // A long title is shrunk until it fits over the top of its table.
+  // A long title is shrunk until it fits over the top of its disc.
   live title_size = min(17.0 * scene.layout.scale, 5.0 * @title_radius / F64(@title.char_count()))
 
   <g transform="translate({@disc.center.svg()})" style.--hue={hue_of(cluster.circle)}>

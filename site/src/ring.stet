@@ -49,7 +49,7 @@ pub fn Ring.layout(self) -> Layout {
 
 // Names point outward, and those on the left are turned over so that they aren't upside down.
 pub fn Ring.label(self, guest: Guest) -> Label {
-  angle = @angles[guest] else return Label { offset: Point { y: 24.0 }, anchor: :middle }
+  angle = @angles[guest] else return Label { offset: Point { y: 28.0 }, anchor: :middle }
   if angle.cos() > -0.01 {
     Label { offset: Point { x: 19.0 }, anchor: :start, degrees: angle.to_degrees() }
   } else {

@@ -46,12 +46,18 @@ task follow_window {
 }
 
 live usual_clusters = clusters_of(findings.best_circles, none)
-live usual_layout = lay_out_web(findings.found.web, @usual_clusters, @canvas)
+live usual_layout = lay_out_web(findings.found.web, findings.found.names, @usual_clusters, @canvas)
 
-live as_web = if findings.shown_clusters == @usual_clusters {
+pub live as_web = if findings.shown_clusters == @usual_clusters {
   @usual_layout
 } else {
-  lay_out_web(findings.found.web, findings.shown_clusters, @canvas, before: @usual_layout)
+  lay_out_web(
+    findings.found.web,
+    findings.found.names,
+    findings.shown_clusters,
+    @canvas,
+    before: @usual_layout,
+  )
 }
 
 live name_room = room_for(findings.found.names)
@@ -59,27 +65,22 @@ pub live as_ring = Ring(findings.shown_clusters, @canvas, @name_room)
 pub live as_grid = Grid(findings.shown_clusters, @canvas, @name_room)
 
 pub live layout = match @shape {
-  :web => @as_web
+  :web => @as_web.layout()
   :ring => @as_ring.layout()
   :grid => @as_grid.layout()
 }
 
-live far_side = Set.of(findings.shown_clusters.flat_map(cluster => @as_web.far_side_of(cluster)))
-
 pub fn label_for(guest: Guest) -> Label {
   match @shape {
-    :web => Label {
-      offset: Point { y: if @far_side.has(guest) { -22.0 } else { 22.0 } },
-      anchor: :middle,
-    }
+    :web => @as_web.footprints[guest].label()
     :ring => @as_ring.label(guest)
     :grid => Label { offset: Point { x: -12.0 }, anchor: :end }
   }
 }
 
-// Links within a table are straight, so these are just for those that leave one.
+// Links within a disc are straight, so these are just for those that leave one.
 live bends = {
-  Layout { places: seats, scale } = @as_web
+  Layout { places: seats, scale } = @as_web.layout()
   leaving = findings.found.web.links()
     .filter(link => not findings.shown_circles.holds(link) or link.touches(findings.lifted))
   Map.of(leaving, link => (link, bend_around(seats, seats[link.a], seats[link.b], 20.0 * scale)))

@@ -1,5 +1,7 @@
 import test_tabs { css, wait }
-import ./pages { chain_shown, open_still, pick_pair, place_of, point_of }
+import ./labels { stacked }
+import ./pages { chain_shown, open_on, open_still, pick_pair, place_of, point_of }
+import ./weddings { wedding_of }
 
 with test_tabs
 
@@ -41,4 +43,20 @@ test "a fold that's interrupted ends where it should, with the chain still lit" 
   tab.click("Web")
   wait(2s)
   expect place_of(tab, "Tom") == home and chain_shown(tab) == "Tom Marco Nonna"
+}
+
+test "in a window of 1280 by 800, the names of 118 guests are apart, and large enough to read" {
+  set_time_limit(300s)
+  (has_surnames, least_height) = each((false, 12.0), (true, 10.0))
+  tab = open_on(wedding_of(118, 1, has_surnames: has_surnames))
+  tab.resize(1280, 800)
+  tab.set_frame_rate(1)
+  wait(3s)
+  var taken = ["Zoom in", "Zoom out", "Show all"].map(button => tab.bounding_box(button))
+  for name in tab.texts(css(".guest")) {
+    box = tab.bounding_box(css(".guest[data-name='{name}'] text"))
+    expect box.height / F64(stacked(name).size) >= least_height
+    expect not taken.any(other => other.overlaps(box))
+    taken.push(box)
+  }
 }

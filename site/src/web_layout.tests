@@ -1,48 +1,78 @@
 import ./clusters { clusters_of }
+import ./footprints { Patch }
 import ./gathering { Gathering }
 import ./party { Party }
+import ./weddings { wedding_of }
 
 const canvas = Canvas { width: 1000.0, height: 600.0 }
 
 type OneOfMany = Size where it < 24
 
-fn check_is_clear(layout: Layout, clusters: [Cluster]) {
-  for b, place in layout.places {
-    expect 0.0 < place.x < canvas.width and 0.0 < place.y < canvas.height
-    expect layout.places[..b].all(
-      other => other.distance_to(place) > 0.9 * elbow_room * layout.scale
-    )
+fn patches_of(layout: WebLayout, guest: Guest) -> List<Patch> {
+  layout.footprints[guest].at(layout.places[guest].times(1.0 / layout.scale))
+}
+
+fn check_is_clear(layout: WebLayout, web: Web, clusters: [Cluster]) {
+  var taken = List<Patch>()
+  for guest in 0..web.size() {
+    patches = patches_of(layout, guest)
+    for patch in patches {
+      expect not taken.any(other => other.overlaps(patch))
+      for corner in patch.corners().map(it => it.times(layout.scale)) {
+        expect 0.0 < corner.x < canvas.width and 0.0 < corner.y < canvas.height
+      }
+    }
+
+    taken.extend(patches)
   }
 
-  // Nobody appears to sit at a table that isn't their own.
-  for cluster in clusters {
-    table = disc_round(cluster.members.map(guest => layout.places[guest]), layout.scale)
+  // Nobody appears to be in a disc that isn't their own, and those who know nobody are below them
+  // all.
+  for number, cluster in clusters {
+    if knows_nobody(cluster, web) { continue }
+    disc = layout.discs[number]
     for guest, place in layout.places {
-      expect (place.distance_to(table.center) < table.radius) == cluster.members.has(guest)
+      expect (place.distance_to(disc.center) < disc.radius) == cluster.members.has(guest)
+      if clusters.any(it => it.members == [guest] and knows_nobody(it, web)) {
+        expect place.y > disc.center.y + disc.radius
+      }
     }
   }
 }
 
-test "everyone has room, at their own table" (
-  pairs: List<(OneOfMany, OneOfMany)>,
-  lifted: OneOfMany,
-) {
-  set_time_limit(120s)
-  var party = Party()
-  for guest in 0..24 { _ = party.invite("{guest}") }
-  for (a, b) in pairs { party.befriend("{a}", "{b}") }
+fn check_party(party: Party, lifted: Guest) -> WebLayout {
   gathering = Gathering.of(party)
+  (web, names) = (gathering.web, gathering.names)
   circles = gathering.cutting.stages[gathering.cutting.best_stage()].circles
 
   together = clusters_of(circles, none)
-  before = lay_out_web(gathering.web, together, canvas)
-  check_is_clear(before, together)
+  before = lay_out_web(web, names, together, canvas)
+  check_is_clear(before, web, together)
 
   apart = clusters_of(circles, gathering.absence_of(lifted))
-  check_is_clear(lay_out_web(gathering.web, apart, canvas, before: before), apart)
+  check_is_clear(lay_out_web(web, names, apart, canvas, before: before), web, apart)
+  before
 }
 
-test "a crowd of tables that all pull on each other still ends up clear" {
+test "every name has room, in its own disc" (
+  pairs: List<(OneOfMany, OneOfMany)>,
+  lifted: OneOfMany,
+  lengths: [u8; 24],
+) {
+  set_time_limit(120s)
+  names = List.filled_by(24, guest => Text("{guest} {"Wm".repeat(lengths[guest] % 8)}".trim()))
+  var party = Party()
+  for name in names { _ = party.invite(name) }
+  for (a, b) in pairs { party.befriend(names[a], names[b]) }
+  _ = check_party(party, lifted)
+}
+
+test "a wedding of 118 is closed up, and its names still have room" {
+  set_time_limit(120s)
+  expect check_party(wedding_of(118, each(1, 2), has_surnames: each(false, true)), 0).is_crowded
+}
+
+test "a crowd of discs that all pull on each other still ends up clear" {
   set_time_limit(120s)
   var party = Party()
   for guest in 0..200 { _ = party.invite(guest.zero_pad(3)) }
@@ -56,5 +86,6 @@ test "a crowd of tables that all pull on each other still ends up clear" {
     fate: :stays,
   })
 
-  check_is_clear(lay_out_web(Web(party, party.names()), clusters, canvas), clusters)
+  web = Web(party, party.names())
+  check_is_clear(lay_out_web(web, party.names(), clusters, canvas), web, clusters)
 }
