@@ -13,10 +13,20 @@ pub fn Patch.overlaps(self, other: Patch) -> Bool {
 pub fn Patch.corners(self) -> [Point; 4] {
   (left, right) = (@center.x - @half_width, @center.x + @half_width)
   (top, bottom) = (@center.y - @half_height, @center.y + @half_height)
-  [Point { x: left, y: top }, Point { x: right, y: top }, Point { x: left, y: bottom }, Point { x: right, y: bottom }]
+  [
+    Point { x: left, y: top },
+    Point { x: right, y: top },
+    Point { x: left, y: bottom },
+    Point { x: right, y: bottom },
+  ]
 }
 
-pub data Footprint { dot_radius: F64, name_width: F64, name_height: F64, is_name_above: Bool = false }
+pub data Footprint {
+  dot_radius: F64,
+  name_width: F64,
+  name_height: F64,
+  is_name_above: Bool = false,
+}
 
 pub fn Footprint.new(name: Str, friends: Size) -> Footprint {
   lines = stacked(name)
@@ -46,7 +56,11 @@ pub fn Footprint.width(self) -> F64 { max(2.0 * @half_dot(), @name_width) }
 pub fn Footprint.at(self, place: Point) -> [Patch; 2] {
   [
     Patch { center: place, half_width: @half_dot(), half_height: @half_dot() },
-    Patch { center: place.plus(@name_offset()), half_width: @name_width / 2.0, half_height: @name_height / 2.0 },
+    Patch {
+      center: place.plus(@name_offset()),
+      half_width: @name_width / 2.0,
+      half_height: @name_height / 2.0,
+    },
   ]
 }
 
@@ -59,7 +73,11 @@ pub fn Footprint.is_clear(self, place: Point, taken: [Patch]) -> Bool {
 pub fn Footprint.reach(self, place: Point) -> F64 {
   var farthest = 0.0
   for patch in @at(place) {
-    corner = Point { x: patch.center.x.abs() + patch.half_width, y: patch.center.y.abs() + patch.half_height }
+    corner = Point {
+      x: patch.center.x.abs() + patch.half_width,
+      y: patch.center.y.abs() + patch.half_height,
+    }
+
     farthest = max(farthest, corner.distance_to(Point {}))
   }
 
@@ -101,17 +119,31 @@ const directions = 24
 // if that costs little.
 pub fn close_up(footprints: [Footprint], wanted: [Point]) -> Huddle {
   var places = List.filled(footprints.size, Point {}), taken = List<Patch>()
-  turns = List.filled_by(footprints.size, who => who).sorted_by(who => wanted[who].distance_to(Point {}).to_int_clamped())
+  turns = List
+    .filled_by(footprints.size, who => who)
+    .sorted_by(who => wanted[who].distance_to(Point {}).to_int_clamped())
   for who in turns {
     footprint = footprints[who]
-    choices = List.filled_by(directions, way => first_clear(footprint, full_turn * F64(way) / F64(directions) + F64(who) * golden_angle, taken))
-    places[who] = choices.min_by(place => footprint.reach(place) + 0.1 * place.distance_to(wanted[who])) else never
+    choices = List.filled_by(
+      directions,
+      way => first_clear(
+        footprint,
+        full_turn * F64(way) / F64(directions) + F64(who) * golden_angle,
+        taken,
+      ),
+    )
+    places[who] = choices.min_by(
+      place => footprint.reach(place) + 0.1 * place.distance_to(wanted[who])
+    ) else never
     taken.extend(footprint.at(places[who]))
   }
 
   middle = middle_round(taken.flat_map(patch => patch.corners()))
   for edit place in places { place = place.minus(middle) }
-  Huddle { places, radius: (turns.map(who => footprints[who].reach(places[who])).max() else never) + 1.0 }
+  Huddle {
+    places,
+    radius: (turns.map(who => footprints[who].reach(places[who])).max() else never) + 1.0,
+  }
 }
 
 // It skips the middle, which is full once many have been placed.
@@ -125,7 +157,8 @@ fn first_clear(footprint: Footprint, angle: F64, taken: [Patch]) -> Point {
 fn middle_round(points: [Point]) -> Point {
   var middle = middle_of(points)
   for round in 10..70 {
-    middle = middle.toward(points.max_by(point => point.distance_to(middle)) else never, 1.0 / F64(round))
+    middle =
+      middle.toward(points.max_by(point => point.distance_to(middle)) else never, 1.0 / F64(round))
   }
 
   middle

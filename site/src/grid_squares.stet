@@ -1,7 +1,6 @@
 // The grid, which has a square wherever a row's guest knows a column's.
 import ./clusters { Cluster }
 import ./findings
-import ./hues { hue_of }
 import ./labels { shortened }
 import ./point { Point }
 import ./pointing { Pair }
@@ -15,7 +14,7 @@ pub view GridBlock(cluster: Cluster) {
   corner = @board.corner_of(cluster.members[0], cluster.members[0])
   width = @board.width_of(cluster.members.size)
 
-  <g style.--hue={hue_of(cluster.circle)}>
+  <g style.--hue={scene.hue_of(cluster.circle)}>
     <rect
       class="block"
       class.adrift={cluster.fate is :drifts(_)}
@@ -103,7 +102,7 @@ view Square(link: Link) {
     class="square"
     class.crossing={not findings.shown_circles.holds(link)}
     class.severed={findings.is_severed(link)}
-    style.--hue={hue_of(findings.shown_circles.group_of[link.a])}
+    style.--hue={scene.hue_of(findings.shown_circles.group_of[link.a])}
     transform="translate({corner.svg()}) scale({@board.square})"
     x="0.08"
     y="0.08"

@@ -2,7 +2,6 @@
 import ./clusters { fate_of }
 import ./findings
 import ./footprints { dot_radius }
-import ./hues { hue_of }
 import ./labels { Label, line_height, shortened, stacked }
 import ./pointing
 import ./scene
@@ -12,7 +11,11 @@ pub view GuestDot(guest: Guest, name: Str) {
   live is_indispensable = findings.indispensable.has(guest)
   live is_glowing = findings.glowing.has(guest)
   live is_lit = pointing.ends.has(guest) or pointing.chain.has(guest)
-  live radius = if scene.shape is :grid { 3.5 } else { dot_radius(findings.found.web.friends[guest].size) }
+  live radius = if scene.shape is :grid {
+    3.5
+  } else {
+    dot_radius(findings.found.web.friends[guest].size)
+  }
 
   // In a large party's web the names are tiny, so those that are lit are enlarged.
   live boost = if @is_lit and scene.shape is :web {
@@ -32,7 +35,7 @@ pub view GuestDot(guest: Guest, name: Str) {
     class.lit={@is_lit}
     class.faded={pointing.ends.size == 2 and not @is_lit}
     transform="translate({scene.places[guest].svg()}) scale({@boost * scene.layout.scale})"
-    style.--hue={hue_of(findings.shown_circles.group_of[guest])}
+    style.--hue={scene.hue_of(findings.shown_circles.group_of[guest])}
     data-name={name}
     on.pointerenter={if not event.touch { pointing.hover(:guest(name)) }}
     on.pointerleave={pointing.leave()}
@@ -62,9 +65,7 @@ view Name(name: Str, label: Label) {
     text-anchor={label.anchor.name}
   >
     if @lines is [first, second] {
-      <tspan x="0" y={-line_height / 2.0}>
-        "{first} "
-      </tspan>
+      <tspan x="0" y={-line_height / 2.0}>"{first} "</tspan>
       <tspan x="0" dy={line_height}>{second}</tspan>
     } else {
       "{@lines[0]}"

@@ -3,9 +3,9 @@ import icons { Icon }
 import ./carrying
 import ./chart { Household }
 import ./findings
-import ./hues { hue_of }
 import ./move_dialog
 import ./pointing
+import ./scene
 import ./wording { listed }
 
 pub view HouseholdRow(household: Household) {
@@ -45,7 +45,7 @@ view Member(name: Str) {
     class="member"
     role="presentation"
     class.lit={@is_lit}
-    style.--hue={@guest.map(known => hue_of(findings.shown_circles.group_of[known]))}
+    style.--hue={@guest.map(known => scene.hue_of(findings.shown_circles.group_of[known]))}
     data-step={@step.map(position => position + 1)}
     data-name={name}
     on.pointerenter={if not event.touch { pointing.hover(:guest(name)) }}

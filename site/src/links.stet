@@ -1,6 +1,5 @@
 // The friendships in the picture, and the chain that's lit along them.
 import ./findings
-import ./hues { hue_of }
 import ./pointing
 import ./scene
 import ./web { Guest, Link }
@@ -16,7 +15,7 @@ pub view Links() {
         class.lit={pointing.ends is [one] and link.touches(one)}
         class.severed={findings.is_severed(link)}
         d={scene.curve_between(link.a, link.b).svg()}
-        style.--hue={hue_of(findings.shown_circles.group_of[link.a])}
+        style.--hue={scene.hue_of(findings.shown_circles.group_of[link.a])}
       />
     }
   </g>

@@ -1,6 +1,6 @@
 import ./findings
-import ./hues { hue_of }
 import ./pointing
+import ./scene
 import ./web { Guest }
 
 // A guest's name, in the color of their circle. It opens their card.
@@ -9,7 +9,7 @@ pub view NameTag(guest: Guest) {
 
   <button
     class="name-tag"
-    style.--hue={hue_of(findings.shown_circles.group_of[guest])}
+    style.--hue={scene.hue_of(findings.shown_circles.group_of[guest])}
     on.click={
       pointing.open_card(@name)
       Window.focus("guest-card")

@@ -73,8 +73,8 @@ fn gap(a: Fate, b: Fate) -> F64 {
   if a == b or a is :lifted or b is :lifted { 26.0 } else { 170.0 }
 }
 
-// The discs' centers are from the middle of their room, and `scale` is how much they can be enlarged
-// in it.
+// The discs' centers are from the middle of their room, and `scale` is how much they can be
+// enlarged in it.
 pub data Packing { discs: List<Disc>, scale: F64 }
 
 // Settles the discs from several scattered starts, and keeps the clearest outcome. `height_at` is
@@ -102,7 +102,8 @@ fn clutter(packing: Packing, bonds: [Bond]) -> F64 {
   discs = packing.discs
   length = bonds.sum(((a, b)) => discs[a].center.distance_to(discs[b].center))
   obstacles = bonds.sum(bond => obstacles_on(bond, discs))
-  (length + 500.0 * F64(obstacles + 1)) / packing.scale.powi(if packing.scale < 1.0 { 5 } else { 1 })
+  (length + 500.0 * F64(obstacles + 1))
+    / packing.scale.powi(if packing.scale < 1.0 { 5 } else { 1 })
 }
 
 fn obstacles_on(bond: Bond, discs: [Disc]) -> Size {
@@ -127,7 +128,8 @@ pub const buttons = Canvas { width: 150.0, height: 52.0 }
 pub fn squeeze(take discs: List<Disc>, canvas: Canvas, height_at: fn(F64) -> F64) -> Packing {
   center(edit discs)
   var scale = largest_scale
-  while height_at(scale) < 0.0 or discs.any(disc => walled_in(disc, canvas, height_at(scale), scale) != disc.center) {
+  while height_at(scale) < 0.0
+      or discs.any(disc => walled_in(disc, canvas, height_at(scale), scale) != disc.center) {
     scale *= 0.95
   }
 
@@ -176,8 +178,16 @@ fn walled_in(disc: Disc, canvas: Canvas, height: F64, scale: F64) -> Point? {
   across = (canvas.width / 2.0 - margin) / scale - disc.radius
   down = (height / 2.0 - margin) / scale - disc.radius
   if across < 0.0 or down < title_room / 2.0 { return none }
-  inside = Point { x: disc.center.x.clamp(-across, across), y: disc.center.y.clamp(title_room - down, down) }
-  corner = Point { x: canvas.width / 2.0 - buttons.width, y: canvas.height - buttons.height - height / 2.0 }.times(1.0 / scale)
+  inside = Point {
+    x: disc.center.x.clamp(-across, across),
+    y: disc.center.y.clamp(title_room - down, down),
+  }
+
+  corner = Point {
+    x: canvas.width / 2.0 - buttons.width,
+    y: canvas.height - buttons.height - height / 2.0,
+  }.times(1.0 / scale)
+
   nearest = Point { x: max(inside.x, corner.x), y: max(inside.y, corner.y) }
   distance = inside.distance_to(nearest)
   if distance >= disc.radius { return inside }

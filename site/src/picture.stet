@@ -4,7 +4,6 @@ import ./clusters { Cluster }
 import ./findings
 import ./grid_squares { GridBlock, GridSquares }
 import ./guest_dot { GuestDot }
-import ./hues { hue_of }
 import ./links { Links, LitChain, Snip }
 import ./loners { knows_nobody }
 import ./ring_arcs { RingArc }
@@ -44,7 +43,9 @@ view Backdrops() {
     }
     if scene.shape is :grid { <GridSquares/> }
     if scene.shape is :web and scene.as_web.caption is some(place) {
-      <text class="loners" transform="translate({place.svg()}) scale({scene.layout.scale})" y="12">"Know nobody yet:"</text>
+      <text class="loners" transform="translate({place.svg()}) scale({scene.layout.scale})" y="12">
+        "Know nobody yet:"
+      </text>
     }
   </g>
 }
@@ -57,7 +58,7 @@ view CircleDisc(number: Size, cluster: Cluster) {
   // A long title is shrunk until it fits over the top of its disc.
   live title_size = min(17.0 * scene.layout.scale, 5.0 * @title_radius / F64(@title.char_count()))
 
-  <g transform="translate({@disc.center.svg()})" style.--hue={hue_of(cluster.circle)}>
+  <g transform="translate({@disc.center.svg()})" style.--hue={scene.hue_of(cluster.circle)}>
     <circle class="round-table" class.adrift={cluster.fate is :drifts(_)} r={@disc.radius}/>
     if not @title.is_empty() {
       <path id="rim-{number}" d="M{-@title_radius} 0 A1 1 0 0 1 {@title_radius} 0" fill="none"/>

@@ -1,7 +1,6 @@
 // The colored arcs behind the guests in the ring.
 import ./clusters { Cluster }
 import ./findings
-import ./hues { hue_of }
 import ./labels { letter_width }
 import ./point { full_turn, polar }
 import ./scene
@@ -15,7 +14,7 @@ pub view RingArc(number: Size, cluster: Cluster) {
   has_room =
     (last - first + 0.15) * ring.title_radius > F64(title.char_count()) * letter_width * ring.scale
 
-  <g transform="translate({ring.center.svg()})" style.--hue={hue_of(cluster.circle)}>
+  <g transform="translate({ring.center.svg()})" style.--hue={scene.hue_of(cluster.circle)}>
     <path
       class="arc"
       class.adrift={cluster.fate is :drifts(_)}

@@ -1,8 +1,9 @@
-// Where the guests are drawn, and how they get there.
+// Where the guests are drawn, in what colors, and how they get there.
 import ./clusters { clusters_of }
 import ./curves { Curve, bend_around }
 import ./findings
 import ./grid { Grid }
+import ./hues { hues_for }
 import ./labels { Label, room_for }
 import ./packing { Canvas }
 import ./point { Point, full_turn, sunflower }
@@ -59,6 +60,16 @@ pub live as_web = if findings.shown_clusters == @usual_clusters {
     before: @usual_layout,
   )
 }
+
+live usual_hues = hues_for(findings.best_circles.count(), @usual_clusters, @usual_layout)
+
+live shown_hues = if findings.shown_clusters == @usual_clusters {
+  @usual_hues
+} else {
+  hues_for(findings.shown_circles.count(), findings.shown_clusters, @as_web, usual: @usual_hues)
+}
+
+pub fn hue_of(circle: Size) -> Int { @shown_hues[circle] }
 
 live name_room = room_for(findings.found.names)
 pub live as_ring = Ring(findings.shown_clusters, @canvas, @name_room)
