@@ -113,8 +113,6 @@ pub fn spread_out(footprints: [Footprint]) -> Huddle {
   Huddle { places, radius: (places.map(it => it.distance_to(Point {})).max() else never) + margin }
 }
 
-const directions = 24
-
 // Each guest in turn stands as near the middle as they can, and toward the place that they `wanted`
 // if that costs little.
 pub fn close_up(footprints: [Footprint], wanted: [Point]) -> Huddle {
@@ -122,6 +120,9 @@ pub fn close_up(footprints: [Footprint], wanted: [Point]) -> Huddle {
   turns = List
     .filled_by(footprints.size, who => who)
     .sorted_by(who => wanted[who].distance_to(Point {}).to_int_clamped())
+
+  // The work grows with the square of the number of guests, so a huge circle gets fewer tries.
+  directions = (1500 / footprints.size).clamp(6, 24)
   for who in turns {
     footprint = footprints[who]
     choices = List.filled_by(
@@ -149,8 +150,20 @@ pub fn close_up(footprints: [Footprint], wanted: [Point]) -> Huddle {
 // It skips the middle, which is full once many have been placed.
 fn first_clear(footprint: Footprint, angle: F64, taken: [Patch]) -> Point {
   var distance = max(13.0 * F64(taken.size).sqrt() - 50.0, 0.0)
-  while not footprint.is_clear(polar(distance, angle), taken) { distance += 3.0 }
-  polar(distance, angle)
+  heading = polar(1.0, angle)
+  loop {
+    [dot, name] = footprint.at(heading.times(distance))
+    blocker = taken.last_where(patch => patch.overlaps(name) or patch.overlaps(dot)) else return dot.center
+    distance += way_past(if blocker.overlaps(name) { name } else { dot }, blocker, heading) + 0.5
+  }
+}
+
+// How far a patch has to go, with this heading, to be clear of one that it overlaps.
+fn way_past(patch: Patch, blocker: Patch, heading: Point) -> F64 {
+  ahead = blocker.center.minus(patch.center)
+  across = patch.half_width + blocker.half_width + if heading.x < 0.0 { -ahead.x } else { ahead.x }
+  down = patch.half_height + blocker.half_height + if heading.y < 0.0 { -ahead.y } else { ahead.y }
+  min(across / heading.x.abs(), down / heading.y.abs())
 }
 
 // Near enough the middle of the smallest disc that holds these, by Bădoiu and Clarkson's method.

@@ -197,7 +197,7 @@ fn swap_toward_friends(
 
 // Guests who were closed up step away from their neighbors, into whatever room their disc has left.
 fn ease_apart(edit places: List<Point>, members: [Guest], footprints: [Footprint], disc: Disc) {
-  for round in 0..24 {
+  for round in 0..min(600 / members.size, 24) {
     for guest in members {
       from = copy places[guest]
       var push = Point {}
