@@ -18,7 +18,7 @@ fn neighbors_of(circles: Size, clusters: [Cluster], layout: WebLayout) -> List<S
     for a, earlier in layout.discs[..b] {
       gap = earlier.center.distance_to(later.center) - earlier.radius - later.radius
       is_beside =
-        gap < min(min(earlier.radius, later.radius), 70.0 * layout.scale) + 10.0 * layout.scale
+        gap < min(min(earlier.radius, later.radius), 130.0 * layout.scale) + 10.0 * layout.scale
       is_next = a == b - 1 or (a == 0 and b == clusters.size - 1)
       (one, other) = (clusters[a].circle, clusters[b].circle)
       if one != other and (is_beside or is_next) {
@@ -55,7 +55,7 @@ pub fn hues_for(
         hue => (
           nearby.sum(other => max(unlike - degrees_between(hue, other), 0)),
           in_use.has(hue),
-          4 * likeness(hue, nearby) + likeness(hue, in_use),
+          30 * likeness(hue, nearby) + likeness(hue, in_use),
         )
       )
     }

@@ -13,7 +13,7 @@ fn check_differ(hues: [Int], clusters: [Cluster], layout: WebLayout) {
       reach = earlier.radius + later.radius + 30.0 * layout.scale
       if earlier.center.distance_to(later.center) < reach or a == b - 1 {
         apart = (hues[clusters[a].circle] - hues[clusters[b].circle]).abs()
-        expect 40 <= apart <= 320
+        expect 50 <= apart <= 310
       }
     }
   }
