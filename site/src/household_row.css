@@ -35,6 +35,7 @@
 }
 
 .handle { flex: none; width: 1.6rem; min-height: 1.6rem; height: 1.6rem; color: var(--dusk) }
+.handle :global(svg) { width: 0.85rem; height: 0.85rem }
 .pinned .handle { color: var(--starlight) }
 .pinned .handle :global(svg) { fill: currentColor }
 

@@ -66,7 +66,7 @@ pub view ListTools() {
   }
   if not guest_list.unseated.is_empty() {
     <p class="unseated alert warning" role="alert">
-      "{listed(guest_list.unseated)} are now under “Not seated”. A household sits together, and theirs couldn’t where it was."
+      "{listed(guest_list.unseated)} are now under “Not seated”. Their household sat apart, or outgrew its table."
     </p>
   }
   if guest_list.is_unsaved { <AskBeforeLeaving/> }

@@ -4,9 +4,11 @@
 .totals strong { font: 1.25rem var(--font-heading); color: var(--starlight) }
 .has-stranded, .has-stranded strong { color: var(--worry) }
 
-.room { position: relative; display: grid; align-content: start; gap: 0.75rem; min-height: 0; padding: 0 1rem 1rem; overflow-y: auto }
+.room { position: relative; display: grid; align-content: start; gap: 0.4rem; min-height: 0; padding: 0 1rem 1rem; overflow-y: auto }
 
 .room :global(.aimed-at) { outline: 2px solid var(--starlight); outline-offset: -2px }
+
+.hint { font-size: 0.8rem; text-align: center; color: var(--dusk) }
 
 .table-cards { display: grid; grid-template-columns: repeat(auto-fill, minmax(min(10.25rem, 100%), 1fr)); gap: 0.5rem; outline: none }
 

@@ -15,6 +15,7 @@ pub view TablePlan() {
       on.touchmove={if carrying.drag.is_lifted { event.prevent_default() }}
     >
       <Waiting households={guest_list.chart.waiting}/>
+      <p class="hint">"Drag a household, or press its button to move, swap or pin it."</p>
       <div class="table-cards" tabindex="-1">
         for table in guest_list.chart.tables { <TableCard table={table}/> }
       </div>
