@@ -153,7 +153,8 @@ fn first_clear(footprint: Footprint, angle: F64, taken: [Patch]) -> Point {
   heading = polar(1.0, angle)
   loop {
     [dot, name] = footprint.at(heading.times(distance))
-    blocker = taken.last_where(patch => patch.overlaps(name) or patch.overlaps(dot)) else return dot.center
+    blocker =
+      taken.last_where(patch => patch.overlaps(name) or patch.overlaps(dot)) else return dot.center
     distance += way_past(if blocker.overlaps(name) { name } else { dot }, blocker, heading) + 0.5
   }
 }

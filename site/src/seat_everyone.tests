@@ -127,3 +127,10 @@ test "the sample keeps at least 66 friendships within tables, and strands nobody
   plan = SavedList(party).after(:seat_everyone).plan()
   expect plain_totals(party, plain_households(party), seated_in(plan)) is (40, 0, 66..=88)
 }
+
+test "a wedding of 200 fills 25 tables, and strands nobody" {
+  set_time_limit(120s)
+  party = wedding_of(200, 1)
+  chart = Chart(party, SavedList(party).after(:seat_everyone).plan())
+  expect (chart.tables.size, chart.seated_count(), chart.stranded_count()) == (25, 200, 0)
+}

@@ -125,3 +125,10 @@ test "on a phone, every name at the tables is whole and of full size" {
     expect tab.bounding_box(css(".member", text: name)).height >= 24.0
   }
 }
+
+test "no run of clicks and keys breaks the tables" {
+  set_time_limit(120s)
+  tab = open_seated()
+  enter(tab, "Ana comes with Ivy")
+  tab.run_random_steps(100)
+}
