@@ -71,8 +71,10 @@ it before you add. It names every newcomer, and scrolls if there are many.
   and everyone can fit, everyone does. It may miss the best plan, but no single move or swap of unpinned
   households improves on it. The same list, tables and pins give the same plan.
 - "Not seated" says why, for each household that no table has room for.
-- **By hand,** you move, swap, pin, unpin or unseat a household. A move or swap that doesn't fit is
-  refused, with the reason. Placing a household pins it, so a swap pins both, unless one ends up waiting.
+- **By hand,** a household's button moves, swaps, pins, unpins or unseats it. You can also drag it to a
+  table or to "Not seated", but a drag never swaps. A move or swap that doesn't fit is refused, with the
+  reason. Placing a household pins it, so a swap pins both, unless one ends up waiting.
+- A chain lights its guests' names, and numbers them in order.
 - The plan downloads as text: each table's guests, and then every guest by the alphabet.
 
 When the list changes:
@@ -92,8 +94,9 @@ When the list changes:
 
 - An indispensable guest glows if they keep two or more in touch. One who keeps just one in touch has a
   small gold mark, and is folded under one line in the panel.
-- Names are kept apart, and the circles are drawn closer when there are many. Guests who know nobody are
-  gathered at an edge, and neighboring circles get unlike colors.
+- Names are kept apart. Each circle is a ring while there's room, and otherwise its guests stand as close
+  as their names allow. Guests who know nobody stand along the bottom.
+- Neighboring circles get unlike colors, so a circle may change color when the picture is rearranged.
 
 ### The sample, and your own list
 
@@ -103,7 +106,7 @@ When the list changes:
 - A sample that's only been changed on guests' cards is still the sample, even after a reload. So is one
   that's loaded again from List. The page says "This is a sample wedding", and replaces it without asking.
 - Any other list is your own, and adding sentences never takes a guest or a friendship from it, even in
-  a tab that still shows the sample. That includes a sample whose guests or friendships were changed in
+  a tab that still shows the sample. That includes a sample whose guests, friendships or ties were changed in
   Edit as text, and a list from an earlier version that differs from the sample. While ten or more of
   the sample's made-up friendships are on your own list, a notice counts them.
 
@@ -123,6 +126,8 @@ When the list changes:
 
 ### Edit as text
 
+- A tie is written as "comes with", and that line is also its friendship. A name that's changed here is one
+  guest leaving and another arriving, so rename on the card to keep a seat.
 - The text is the whole list, so a guest whom no line names any more leaves it. To end a friendship and
   keep both guests, leave their names on a line with no "knows".
 - Before you save, the editor names everyone who would leave and everyone who would be new, and Save
@@ -143,32 +148,46 @@ includes any that came from the sample, or from a line that was misread.
 - **A guest is indispensable if, and only if, removing them disconnects two other people who were
   connected before.**
 
+So are the plan's three, for every list and plan that the page can hold (`plan`, `saved_list`, `promises`).
+
+- **Every guest is at one table or waiting, no table is overfull, and a household is never split.**
+- **Seat everyone never moves a pinned guest, and seating never changes a friendship,** a tie or a guest.
+- **Editing the list moves no remaining guest whose household is unchanged.**
+
 These are proved too. Each proof stops somewhere, and what lies beyond it is only tested.
 
 | Proved | Only tested |
 |-|-|
 | A friendship joins two different guests, and the names list each guest once (`party`). | The names' order, saving and undo. |
 | Adding or ending a friendship changes no other. Removing a guest changes only theirs (`party`). | That a card acts on its own guest, and on the friend who was picked. |
-| A guest who's renamed or merged takes their friendships along, and no other is made or lost. Two who are merged lose only the one between them (`party`). | Which names are accepted, and that the card says when two will be merged. |
-| Text that's accepted adds every guest and friendship that its lines were read as, adds no other, and loses none. A line with no "knows" or "know" adds no friendship (`sentences`). | Reading a line: its words, its names, its form and whether it's refused. That refused text changes nothing, and that Edit as text reads a list back the same and keeps its spellings. |
-| Text that replaces the sample gives the list that it would on an empty page, unless it names nobody. Text that's added to your own list loses nothing, and leaves it yours (`saved_list`). | Which list is the sample after a card, Edit as text, Undo or a reload, and that text goes to the newest saved list. |
+| Every tie is a friendship, and ends with it. Tying or untying two guests changes nothing else (`party`). A guest's household is the smallest group round them that no tie leads out of (`households`). | That a card shows its guest's ties, and that the tables show each household once, in the right place. |
+| A guest who's renamed or merged takes their friendships and ties along, and no other is made or lost. Two who are merged lose only the one between them (`party`). | Which names are accepted, and that the card says when two will be merged. |
+| Text that's accepted adds every guest, friendship and tie that its lines were read as, adds no other, and loses none. A line with no "knows", "know" or "come(s) with" adds no friendship, and only the last adds a tie (`sentences`). | Reading a line: its words, its names, its form and whether it's refused. That refused text changes nothing, and that Edit as text reads a list back the same and keeps its spellings. |
+| Text that replaces the sample gives the list that it would on an empty page, with no plan, unless it names nobody. Text that's added to your own list loses nothing, and leaves it yours (`saved_list`). | Which list is the sample after a card, Edit as text, Undo or a reload, and that text goes to the newest saved list. |
 | No text or renaming gives a list two spellings of one name, if it had none (`party`, `sentences`). | Which spellings are one name. |
 | Of two lists, the guests who are named as leaving or new are just those whom one has and the other lacks (`party`). | That the editor compares the list with what Save would make of it, and shows every name. |
 | The names, links, circles and gold marks are all of one party (`gathering`, `web`). | That no chain or mark shows unless that party is the list as it is now. The page tests check that after each event. |
 | No circle is empty, or holds two guests whom no chain joins. The best fit is the first stage with the highest score (`partition`, `circles`). | Which links are cut, when the cutting stops, that the circles are the pieces left, and each stage's score. |
 | When a guest is lifted out, just those who were connected to them are put in groups, and two share a group just when a chain still joins them. A largest group stays, and the count of those kept in touch is everyone in the others. Someone drifts just when that guest is indispensable (`gathering`). | Which of two equal groups stays, and the advice on whom to introduce. |
+| A move, swap or unseating that's accepted puts just those households where they were sent, pinned if they're seated (`arranging`). Removing a table, or giving it too few seats, unseats just its guests (`plan`). | That a step is refused only if it doesn't fit, and its reason. Pinning, unpinning and setting all the tables' seats. |
+| A renamed guest keeps seat and pin, and nobody else moves (`saved_list`). | Where a household goes when it forms or grows, that newcomers wait, and who's named as unseated. That each card and the editor pass the plan on. |
+| Seat everyone leaves the tables and pins as they are (`seat_everyone`). | Its three aims, that no move or swap improves its plan, and that it's the same each time. The totals, who's stranded, the introducers, why anyone waits, and the download. |
 | The layouts are given each guest in exactly one cluster, with those of their circle who stay or drift with them (`clusters`). | All three layouts. |
 
 Finding a chain, who's indispensable and who drifts is proved to finish without a panic, given enough
-memory. The other proofs are about the answers that the code gives, so that the cutting and the
-reading of text always finish, and never panic, is only tested.
+memory. The other proofs are about the answers that the code gives, so that the cutting, the
+seating and the reading of text always finish, and never panic, is only tested.
 
 ### Checked as the page runs
 
 A saved list is checked each time it's read. If a friendship in it doesn't join two different guests,
-in the order that the page writes them, the page says that the list couldn't be read and shows the
+in the order that the page writes them, or a tie isn't a friendship, or its plan breaks the first of the
+plan's rules, the page says that the list couldn't be read and shows the
 sample. The page itself never saves such a list. At the next save, the damaged text is kept in the
 browser's storage under `party.unread`, or stays where it is if an earlier version saved it.
+
+Seat everyone's search only proposes tables. That each household fits is checked on every call, and if
+one didn't, the page would report an error and keep the plan that it had.
 
 ### How the rest is tested
 
@@ -179,15 +198,21 @@ browser's storage under `party.unread`, or stays where it is if an earlier versi
 - No proof says what the page asks the proved code, or what it draws. On generated parties, page tests
   compare the chain, the gold marks, the counts and who drifts with a slow model. Others read back the
   lines, squares, lists and figures, and try a phone, two tabs and a party of 300.
-- Each way of changing the list is tried in a tab that has missed another's save.
-- Two things have only been tried by hand, in Chromium: that the list outlasts a killed browser, and
-  that the page pauses to draw when 400 friendships or fewer are slow to cut, since a test's clock
+- On generated weddings, a slow model checks the totals, who's stranded, the introducers and where each
+  household is after an edit. It also tries every move and swap on Seat everyone's plan, and every way of
+  fitting the households in.
+- With 118 guests, Chromium measures that no two names in the web meet. The layout only estimates a name's
+  width, so an unusually wide font could still make two touch.
+- Each way of changing the list is tried in a tab that has missed another's save, and so are moving,
+  pinning and removing a table.
+- Three things have only been tried by hand, in Chromium: that Seat everyone takes under a second for 200
+  guests, and for 600, that the list outlasts a killed browser, and that the page pauses to draw when 400 friendships or fewer are slow to cut, since a test's clock
   stands still during the cutting.
 
 ## What was decided where the brief is silent
 
 - Friendship goes both ways.
-- A name can't hold a comma, or a word that the sentences use, such as "and" or "knows". But "All",
+- A name can't hold a comma, or a word that the sentences use, such as "and" or "knows", or "comes with". But "All",
   "Both" and "Also", written just so, are surnames when they follow a name, as in Anna Both.
 - Invisible marks in pasted text, such as soft hyphens and marks of direction, are dropped.
 - A hyphen parts words, so "Ben-from-work" is refused. An apostrophe inside a word starts no new one,
@@ -196,7 +221,8 @@ browser's storage under `party.unread`, or stays where it is if an earlier versi
   Until the first change, the page shows any list that an earlier version left in `:local`. That copy is
   never changed or erased, so it's what an earlier version would show.
 - The saved list says whether it's the sample only where its guests and friendships don't tell. An earlier
-  version can still read it, and if that one saves a changed sample, it becomes your own list.
+  version can still read it, and if that one saves a changed sample, it becomes your own list. Whatever
+  it saves has no ties or plan.
 - When text replaces the sample, nobody stays chosen or lifted out, even if they share a name with a
   guest of yours.
 - A list that the page saved opens unchanged, even with a name that would be refused, and that guest's
@@ -221,21 +247,24 @@ browser's storage under `party.unread`, or stays where it is if an earlier versi
 
 ## The code
 
-It's all in site/src, and the first two rows have no vars or views.
+It's all in site/src, and the first three rows have no vars or views.
 
 | | Files |
 |-|-|
 | The rules | `party`, `sentences`, `stray_words`, `saved_list`, `web`, `chains`, `indispensable`, `partition`, `traffic`, `circles`, `gathering`, `brief` and `promises`, with lemmas in proofs/ |
-| Layout and words | `point`, `curves`, `clusters`, `packing`, `tables`, `ring`, `grid`, `labels`, `hues`, `wording`, `sample` |
+| The plan's rules | `households`, `plan`, `arranging`, `following`, `seat_everyone`, `search`, `draft`, `chart` |
+| Layout and words | `point`, `curves`, `clusters`, `packing`, `footprints`, `loners`, `web_layout`, `ring`, `grid`, `labels`, `hues`, `wording`, `sample` |
 | State | `guest_list`, `findings`, `pointing`, `scene` |
 | Views | `app`, `leaving`, and the other files that have a style sheet beside them |
 
-The page uses Stet's look, icons, zoomable, undo, code_view, dialog, menus, tooltips and combobox's
-MultiSelect. It leaves out these parts:
+The page uses Stet's look, icons, zoomable, undo, code_view, dialog, menus, toasts, tooltips,
+combobox's MultiSelect and sortable's dragging. It leaves out these parts:
 
 - **data_table,** since the grid is a picture that the guests fly into, with nothing to sort or filter.
+- **sortable's board** for the tables. It puts rows in order, which means nothing at a table, and it can't
+  refuse a move or swap two rows.
 - **combobox** for the two pickers under the picture. They follow the pointer, and a plain select can
   never hold half a name.
-- **tabs,** since the three shapes are one picture and not three panels.
+- **tabs,** since the three shapes are one picture and not three panels, and Tables shares their chain.
 - **panes,** since the panel has to go under the picture on a phone.
-- **shortcuts,** since Escape is the only key, and **toasts,** since Undo is always there to press.
+- **shortcuts,** since Escape is the only key.
