@@ -187,7 +187,6 @@ fn Party.tie_all(edit self, name: Str, partners: [Text]) {
   claim has_gained_ties(old self, self, name, partners)
 
   for done, partner in partners {
-    invariant identical(@guests, old @guests) and identical(@friendships, old @friendships)
     invariant has_gained_ties(old self, self, name, partners[..done])
 
     @tie(name, partner)

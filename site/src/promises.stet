@@ -68,6 +68,7 @@ pub proof fn an_edit_moves_no_guest_whose_household_is_unchanged(
     after.plan().places.get(name) == list.plan().places.get(name)
   }
 
+  // The household was all in one place, so the edit finds it settled.
   a_household_is_never_split(list, name)
   prove following.is_settled(list.plan(), edited, household_of(edited, name))
 }
