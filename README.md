@@ -106,9 +106,9 @@ When the list changes:
 - A sample that's only been changed on guests' cards is still the sample, even after a reload. So is one
   that's loaded again from List. The page says "This is a sample wedding", and replaces it without asking.
 - Any other list is your own, and adding sentences never takes a guest or a friendship from it, even in
-  a tab that still shows the sample. That includes a sample whose guests, friendships or ties were changed in
-  Edit as text, and a list from an earlier version that differs from the sample. While ten or more of
-  the sample's made-up friendships are on your own list, a notice counts them.
+  a tab that still shows the sample. That includes a sample whose guests, friendships or ties were
+  changed in Edit as text, and a list from an earlier version that differs from the sample. While ten or
+  more of the sample's made-up friendships are on your own list, a notice counts them.
 
 ### Names
 
@@ -205,15 +205,16 @@ one didn't, the page would report an error and keep the plan that it had.
   width, so an unusually wide font could still make two touch.
 - Each way of changing the list is tried in a tab that has missed another's save, and so are moving,
   pinning and removing a table.
-- Three things have only been tried by hand, in Chromium: that Seat everyone takes under a second for 200
-  guests, and for 600, that the list outlasts a killed browser, and that the page pauses to draw when 400 friendships or fewer are slow to cut, since a test's clock
-  stands still during the cutting.
+- Three things have only been tried by hand, in Chromium: that Seat everyone takes under a second for
+  200 guests, and for 600, that the list outlasts a killed browser, and that the page pauses to draw
+  when 400 friendships or fewer are slow to cut, since a test's clock stands still during the cutting.
 
 ## What was decided where the brief is silent
 
 - Friendship goes both ways.
-- A name can't hold a comma, or a word that the sentences use, such as "and" or "knows", or "comes with". But "All",
-  "Both" and "Also", written just so, are surnames when they follow a name, as in Anna Both.
+- A name can't hold a comma, or a word that the sentences use, such as "and" or "knows", or "comes
+  with". But "All", "Both" and "Also", written just so, are surnames when they follow a name, as in Anna
+  Both.
 - Invisible marks in pasted text, such as soft hyphens and marks of direction, are dropped.
 - A hyphen parts words, so "Ben-from-work" is refused. An apostrophe inside a word starts no new one,
   so "friend's wife" is refused, and Ra'is isn't.
