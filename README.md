@@ -20,6 +20,7 @@ It opens on a sample wedding. Type or paste sentences, one to a line, and they r
 | `Ana knows Ben and Cleo` | Ana–Ben and Ana–Cleo |
 | `Ana, Ben and Cleo know each other` | all three friendships |
 | `Ana comes with Ben and Cleo` | all three friendships, and ties that make the three a household |
+| `Ana comes with a guest` | the same as `Ana comes with Ana’s guest` |
 | `Ana, Ben, Cleo` | three guests, and no friendships |
 
 A lower-case "already" just before "knows", "know", "comes with" or "come with" is passed over. A "!"
@@ -58,6 +59,22 @@ it before you add. It names every newcomer, and scrolls if there are many.
   ends their tie.
 - Ties go through renaming, merging, Edit as text and Download, as friendships do.
 
+### Plus-ones
+
+- After "comes with" or "come with", a whole name of "a guest" or "a plus-one", in any case, is short for
+  the sentence's first name, as the list spells it, and "’s guest". It works in Edit as text too. Anywhere
+  else, those words are a name like any other, so `Ana knows a guest` invites "a guest".
+- Ana’s guest is then an ordinary guest, to rename on their card. Renaming or removing Ana leaves their name
+  alone, and while they have it, `Ana comes with a guest` means them and not a second guest.
+- A *plus-one* is any newcomer, named or not, who comes with someone already on the list. They sit down at
+  that guest's table at once, and are pinned if that guest is. If that guest is waiting, they wait too.
+- **Nobody loses their seat for bringing a plus-one.** So if the table has no room for them, the text is
+  refused, in Edit as text too. The page names the table, keeps your text and adds none of it. Give the table
+  more seats, or move or unseat someone, and add it again. The page never adds a chair by itself.
+- Text is also refused if a plus-one would have to sit at two tables, or would take a seat that another of
+  its lines needs to keep someone seated. Guests who'd be unseated anyway, by being tied to each other, are
+  unseated as usual, and their plus-one waits with them.
+
 ### Tables
 
 - Until you change the plan, it has just enough empty tables of 8. A table has 2 to 20 seats, and a new
@@ -79,11 +96,11 @@ it before you add. It names every newcomer, and scrolls if there are many.
 
 When the list changes:
 
-- Newcomers wait, leavers free their seats, and a guest who's renamed on their card keeps seat and pin. A
-  merge keeps those of the guest whose name stays.
+- Newcomers wait unless they're plus-ones, leavers free their seats, and a guest who's renamed on their card
+  keeps seat and pin. A merge keeps those of the guest whose name stays.
 - A household that forms or grows joins its seated members, if they share a table with room, and is pinned
-  if any was. Otherwise all of it is unseated, and the panel names them. If several want the same seats,
-  those that need fewest go first, and then it's by the alphabet.
+  if any was. Otherwise all of it is unseated, and the panel names them, unless a plus-one is the cause. If
+  several want the same seats, those that need fewest go first, and then it's by the alphabet.
 - A household that comes apart stays where it is, and each part keeps its pin.
 - The plan is saved with the list, under the same rules for Undo and other tabs. An older list opens with
   nobody seated.
