@@ -115,7 +115,7 @@ view TextEditor(on.close) {
   }
 
   fn list_to_save() -> SavedList {
-    var edited = read_party(@settled_text)
+    var edited = read_party(@settled_text, replacing: guest_list.party)
     edited.respell_as_in(guest_list.party)
 
     // A saved list may have a name that doesn't read back the same, such as "Ben!".

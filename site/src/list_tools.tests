@@ -130,3 +130,29 @@ test "Save doesn't drop a list that an earlier version started behind the editor
   tab.click("Save")
   expect text_of(tab, ".leaving") == "1 guest would leave: Cleo."
 }
+
+test "a plus-one can be added as text, and keeps their name when their guest's changes" {
+  set_time_limit(120s)
+  tab = open_with("Ana comes with a guest\nBen comes with a plus-one")
+  for button in ["List", "Edit as text"] { tab.click(button) }
+  tab.type("Sentences", "{tab.value("Sentences")}Cleo comes with a guest")
+  expect text_of(tab, ".changes p") == "2 guests would be new: Cleo and Cleo’s guest."
+  tab.click("Save")
+  expect text_of(tab, ".tally") == "6 guests, 3 friendships"
+
+  for button in ["Tables", css(".member", text: "Ben")] { tab.click(button) }
+  tab.type("Name", "Bo")
+  tab.click("Rename")
+  expect text_of(tab, "#guest-card h2") == "Bo" and text_of(tab, ".ties span") == "Ben’s guest"
+  tab.click("Remove from the list")
+  expect saved_names(tab) == ["Ana", "Ana’s guest", "Ben’s guest", "Cleo", "Cleo’s guest"]
+}
+
+test "a plus-one is named as the list spells their guest, and not as the edited text does" {
+  set_time_limit(120s)
+  tab = open_with("Pat O'Neil")
+  edit_as_text(tab, "pat o’neil comes with a guest")
+  expect text_of(tab, ".changes p") == "1 guest would be new: Pat O'Neil’s guest."
+  tab.click("Save")
+  expect saved_names(tab) == ["Pat O'Neil", "Pat O'Neil’s guest"]
+}

@@ -1,4 +1,4 @@
-import test_tabs { css, wait }
+import test_tabs { BrowserTab, css, wait }
 import ./pages { chain_shown, enter, open_with, pick_pair, text_of }
 
 with test_tabs
@@ -91,4 +91,40 @@ test "Pat O'Neil is one guest, whether the apostrophe was typed or pasted" {
   pick_pair(tab, "Ana", "Ben")
   expect chain_shown(tab) == "Ana Pat O'Neil Ben"
   expect text_of(tab, ".guest.indispensable") == "Pat O'Neil"
+}
+
+fn households_shown(tab: BrowserTab) -> List<Text> {
+  tab.click("Tables")
+  List.filled_by(tab.count(css(".household")), position => {
+    tab.texts(css(".household:nth-child({position + 1}) .member")).join(", ")
+  })
+}
+
+test "each guest's plus-one is their own, and is the same guest when they're named again" {
+  set_time_limit(120s)
+  tab = open_with("")
+  tab.type("Who knows whom?", "Ana comes with a guest\nBen comes with a plus-one")
+  expect text_of(tab, "#sentence-hint")
+    == "Adds 2 friendships and 2 ties, and invites Ana, Ana’s guest, Ben and Ben’s guest."
+  tab.click("Add")
+  expect text_of(tab, ".tally") == "4 guests, 2 friendships"
+  expect households_shown(tab) == ["Ana, Ana’s guest", "Ben, Ben’s guest"]
+  pick_pair(tab, "Ana", "Ben")
+  expect text_of(tab, ".verdict").starts_with("No chain")
+
+  enter(tab, "ana comes with A Guest\nAna's guest knows Ben")
+  expect text_of(tab, ".tally") == "4 guests, 3 friendships"
+  expect households_shown(tab) == ["Ana, Ana’s guest", "Ben, Ben’s guest"]
+  pick_pair(tab, "Ana", "Ben’s guest")
+  expect chain_shown(tab) == "Ana Ana’s guest Ben Ben’s guest"
+}
+
+test "a plus-one is named after the sentence's first guest, and Anna Guest isn't one" {
+  set_time_limit(120s)
+  tab = open_with(
+    "Ana comes with Ben and a guest\nCleo and Dev come with a guest\nEve comes with Anna Guest"
+  )
+  expect text_of(tab, ".tally") == "8 guests, 7 friendships"
+  expect households_shown(tab)
+    == ["Ana, Ana’s guest, Ben", "Anna Guest, Eve", "Cleo, Cleo’s guest, Dev"]
 }

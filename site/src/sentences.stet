@@ -6,6 +6,7 @@
 //     Ana, Ben, Cleo
 //
 // The last one only invites them, so that pasting a plain guest list never invents a friendship.
+// "Ana comes with a guest" is short for "Ana comes with Ana’s guest".
 import unicode
 import ./party { Party, is_same_name }
 import ./stray_words { bare_words, has_stray_words, unpunctuated }
@@ -113,12 +114,16 @@ fn names_in(words: [Text]) -> List<Text> {
 
   names =
     runs.map(run => Text(without_full_stop(run.join(" ")))).filter(name => not name.is_empty())
+  refuse_phrases(names)
+  names
+}
+
+fn refuse_phrases(names: [Text]) {
   if names.first_where(name => has_stray_words(name)) is some(phrase) {
     fail Mistake.not_a_name(phrase)
   }
 
   if names.any(name => is_vague(name)) { fail Mistake.vague }
-  names
 }
 
 // Either word alone may be part of a name, as in Anna Comes.
@@ -141,7 +146,8 @@ spec fn says_comes_with(line: Str) -> Bool {
   any at in 0..words_of(line).size { is_comes_with(words_of(line), at) }
 }
 
-pub fn read_sentence(line: Str) -> Sentence {
+// The two lists only say how to spell a plus-one's name, as `read_party` explains.
+pub fn read_sentence(line: Str, onto: Party = Party(), replacing: Party = Party()) -> Sentence {
   // A plain guest list never invents a friendship, and only "comes with" makes a tie.
   claim if succeeds and not result.friendships.is_empty() {
     says_comes_with(line) or any word in words_of(line) { is_word(word, :verb) }
@@ -154,7 +160,7 @@ pub fn read_sentence(line: Str) -> Sentence {
   comings = List.filled_by(words.size, at => Size(at)).filter(at => is_comes_with(words, at))
   if words.count(word => is_word(word, :verb)) + comings.size > 1 { fail Mistake.two_verbs }
   if comings is [at] {
-    return coming_together(subjects_in(words[..at]), words[at + 2..])
+    return coming_together(subjects_in(words[..at]), words[at + 2..], onto, replacing)
   }
 
   verb = words.find_where(word => is_word(word, :verb)) else {
@@ -173,7 +179,7 @@ pub fn read_sentence(line: Str) -> Sentence {
   }
 }
 
-fn coming_together(subjects: [Text], rest: [Text]) -> Sentence {
+fn coming_together(subjects: [Text], rest: [Text], onto: Party, replacing: Party) -> Sentence {
   if subjects.is_empty() { fail Mistake.no_companion }
   companions: List<Text> = match phrase_of(rest) {
     :nobody => return Sentence { names: subjects }
@@ -181,11 +187,22 @@ fn coming_together(subjects: [Text], rest: [Text]) -> Sentence {
     else => {
       names = names_in(rest)
       if names.is_empty() { fail Mistake.no_companion }
-      names
+      spelled_out(names, subjects[0], onto, replacing)
     }
   }
 
   Sentence { ..all_acquainted(subjects + companions), is_household: true }
+}
+
+fn is_unnamed(companion: Str) -> Bool { companion.lower_ascii() is "a guest" | "a plus-one" }
+
+fn spelled_out(companions: [Text], first: Str, onto: Party, replacing: Party) -> List<Text> {
+  if not companions.any(name => is_unnamed(name)) { return companions }
+  plus_one = "{replacing.spelling(onto.spelling(first))}’s guest"
+
+  // An older list may spell the first name in a way that's now refused.
+  refuse_phrases([plus_one])
+  companions.map(name => if is_unnamed(name) { plus_one } else { name })
 }
 
 fn all_acquainted(names: [Text]) -> Sentence {
@@ -406,8 +423,9 @@ spec fn invents_nothing(lines: [Str], before: Party, after: Party) -> Bool {
   }
 }
 
-// Reads a whole list, which has a sentence on each line.
-pub fn read_party(text: Str, take onto: Party = Party()) -> Party {
+// Reads a whole list, which has a sentence on each line. A plus-one is named after a guest as the
+// list so far spells them, unless the text is `replacing` a list whose spellings will be kept.
+pub fn read_party(text: Str, take onto: Party = Party(), replacing: Party = Party()) -> Party {
   spec lines = text.lines()
   claim if fails {
     any line in lines { not is_understood(line) }
@@ -428,7 +446,7 @@ pub fn read_party(text: Str, take onto: Party = Party()) -> Party {
     invariant if (old onto).has_no_doubles() { party.has_no_doubles() }
 
     if trimmed(line).is_empty() { continue }
-    sentence = read_sentence(line) catch mistake {
+    sentence = read_sentence(line, onto: party, replacing: replacing) catch mistake {
       fail BadLine { number: position + 1, text: line, mistake }
     }
 
@@ -448,7 +466,14 @@ pub fn write_party(party: Party) -> Text {
   var text = "", unwritten = copy party
   for position, name in names {
     while take_companions(edit unwritten, name, names[position..]) is some(companions) {
-      text.add("{name} comes with {companions.join(", ")}\n")
+      // A guest who's really called "a guest" can't be named after "comes with".
+      text.add(
+        if companions.any(companion => is_unnamed(companion)) {
+          "{name}, {companions.join(", ")} come with each other\n"
+        } else {
+          "{name} comes with {companions.join(", ")}\n"
+        }
+      )
     }
 
     later_friends = names[position..].filter(other => unwritten.are_friends(name, other))

@@ -1,4 +1,5 @@
 import json
+import ./party { key_of }
 
 fn tidied(text: Str) -> Text { write_party(read_party(text)) }
 
@@ -51,6 +52,28 @@ expect read_sentence("Ana comes with Ben, Cleo comes with Dev") fails Mistake.tw
 expect read_sentence("Ana comes with her son") fails Mistake.not_a_name("her son")
 expect read_sentence("Ana knows Ben with Cleo") fails Mistake.not_a_name("Ben with Cleo")
 expect read_name("Ana comes with Ben") is none
+
+expect tidied("Ana comes with a guest.") == "Ana comes with Ana’s guest\n"
+expect tidied("Ben and Ana already come with A PLUS-ONE!") == "Ana comes with Ben, Ben’s guest\n"
+expect tidied("Ana comes with a guest and a plus-one") == "Ana comes with Ana’s guest\n"
+expect tidied("Ana\nANA comes with a guest") == "Ana comes with Ana’s guest\n"
+expect tidied("Ana comes with a guest star") == "a guest star comes with Ana\n"
+expect tidied("Ana knows a guest\na plus-one") == "a guest knows Ana\na plus-one\n"
+expect tidied("a guest comes with a guest") == "a guest comes with a guest’s guest\n"
+expect read_name("a guest") == "a guest"
+
+test "guests who are really called “a guest” or “a plus-one” keep their ties through the text" {
+  text = "1, a guest, A Plus-One, Ana come with each other\n"
+  expect tidied(text) == text and read_party(text).tie_count() == 6
+}
+
+test "a plus-one isn't given a name that would be refused if it were spelled out" {
+  var older = Party()
+  _ = older.invite("mai her")
+  expect read_sentence("Mai Her comes with a guest", onto: older) fails Mistake.not_a_name(
+    "mai her’s guest"
+  )
+}
 
 test "no way of saying no makes a friendship" {
   negation = each("does not", "do NOT", "doesn't", "doesn’t", "don't", "Don’t")
@@ -122,6 +145,8 @@ const pieces: List<Text> = [
   "comes with",
   "Comes",
   "With",
+  "a guest",
+  "A Plus-One",
 ]
 
 test "whatever was entered reads back the same once it's written" (lines: List<List<u8>>) {
@@ -373,4 +398,44 @@ test "edited text keeps the list's spellings, and just its own guests and friend
   }
 
   expect edited == meant
+}
+
+// Some are one guest in two spellings, and some look like a plus-one.
+const bringers: List<Text> = [
+  "Ana", "ANA", "Pat O'Neil", "pat o’neil", "Anna Both", "Ben?", "ana's guest", "a guest",
+  "A Plus-One", "Anna Guest",
+]
+
+type Side = List<u8> where 1 <= it.size <= 3
+data Coming { subjects: Side, is_tie: Bool, others: Side }
+type Comings = List<Coming> where it.size <= 5
+
+test "“a guest” gives just the list that the plus-one's name would, added or edited as text" (
+  listed: List<u8>,
+  lines: Comings,
+  is_editing: Bool,
+) {
+  names = listed.map(number => pick(bringers, number))
+  var short = "", long = "", mentioned = copy names
+  for line in lines {
+    subjects = line.subjects.map(number => pick(bringers, number))
+    others = line.others.map(number => pick(bringers, number))
+    mentioned.extend(subjects)
+    first = mentioned.first_where(name => key_of(name) == key_of(subjects[0])) else never
+    full = others.map(name => match name {
+      "a guest" | "A Plus-One" if line.is_tie => "{first}’s guest"
+      else => name
+    })
+
+    mentioned.extend(full)
+    opening = "{subjects.join(" and ")} {if line.is_tie { "come with" } else { "know" }}"
+    short.add("{opening} {others.join(", ")}\n")
+    long.add("{opening} {full.join(", ")}\n")
+  }
+
+  (list, empty) = (read_party(names.join("\n")), Party())
+  (onto, replacing) = if is_editing { (empty, list) } else { (list, empty) }
+  party = read_party(short, onto: onto, replacing: replacing)
+  expect party == read_party(long, onto: onto)
+  expect read_party(write_party(party)) == party
 }
