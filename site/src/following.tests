@@ -5,18 +5,18 @@ import ./saved_list { SavedList }
 import ./sentences { read_party }
 
 test "a household that grows joins its seated members, if they share a table with room" {
-  list = seated("Ana, Ben, Cleo, Dev, Eve", 4, ["Ana* Ben Cleo", "Dev"])
+  list = seated("Ana, Ben, Cleo, Dev, Eve, Finn, Gia", 4, ["Ana* Ben Cleo", "Dev"])
   for (text, tables, unseated) in [
     ("Ivy knows Ana", "Ana* Ben Cleo | Dev", ""),
     ("Ivy comes with Eve", "Ana* Ben Cleo | Dev", ""),
     ("Ivy comes with Ben", "Ana* Ben Cleo Ivy | Dev", ""),
     ("Eve comes with Ben and Ana", "Ana* Ben* Cleo Eve* | Dev", ""),
-    ("Ivy comes with Ben and Eve", "Ana* Cleo | Dev", "Ben Eve Ivy"),
+    ("Ben comes with Eve and Finn", "Ana* Cleo | Dev", "Ben Eve Finn"),
     ("Ana comes with Dev", "Ben Cleo | ", "Ana Dev"),
     // The seats of those who have to go are free for the others.
     ("Ben comes with Ivy and Jo\nCleo comes with Dev", "Ana* Ben Ivy Jo | ", "Cleo Dev"),
-    ("Ben comes with Ivy and Jo\nCleo comes with Eve", "Ana* Cleo Eve | Dev", "Ben Ivy Jo"),
-    ("Cleo comes with Jo\nBen comes with Ivy", "Ana* Ben Ivy | Dev", "Cleo Jo"),
+    ("Ben comes with Finn and Gia\nCleo comes with Eve", "Ana* Cleo Eve | Dev", "Ben Finn Gia"),
+    ("Cleo comes with Gia\nBen comes with Finn", "Ana* Ben Finn | Dev", "Cleo Gia"),
   ] {
     after = list.with_text(text)
     expect shown(after) == tables

@@ -74,11 +74,12 @@ fn change_on_card(make_change: pure fn(edit Party)) {
   change(list => {
     var changed = copy list.party()
     make_change(edit changed)
-    list = list.edited_to(changed, list.is_sample())
+    list = list.edited_to(changed, list.is_sample()) catch _ { panic("a card brought a plus-one") }
   })
 }
 
-// Returns whether the text replaced the sample. Fails, and changes nothing, if a line is refused.
+// Returns whether the text replaced the sample. Fails, and changes nothing, if a line is refused, or
+// a plus-one has no seat.
 pub fn add(text: Str) -> Bool {
   edit_guests(list => {
     was_sample = list.is_sample()
@@ -126,7 +127,7 @@ fn save_over_seen(next: SavedList) -> Bool {
 }
 
 // For an edited copy of the list, which takes on the newest plan. Returns false, and shows the
-// newer list instead, if this tab has missed a change to the list.
+// newer list instead, if this tab has missed a change to the list. Fails if a plus-one has no seat.
 pub fn replace_seen_with(next: SavedList) -> Bool {
   seen = copy @current
   if next.is_same_list_as(seen) { return true }

@@ -11,7 +11,7 @@ import ./pointing
 import ./sample { made_up_friendships }
 import ./saved_list { SavedList }
 import ./sentences { read_party, write_party }
-import ./wording { listed }
+import ./wording { describe_no_seat, listed }
 
 live sample_notice: Text? = if guest_list.is_sample {
   "This is a sample wedding."
@@ -131,7 +131,12 @@ view TextEditor(on.close) {
       return
     }
 
-    if guest_list.replace_seen_with(next) { on.close() }
+    is_saved = guest_list.replace_seen_with(next) catch refusal {
+      @problem = describe_no_seat(refusal)
+      return
+    }
+
+    if is_saved { on.close() }
   }
 
   if @text != @opened_text { <AskBeforeLeaving/> }

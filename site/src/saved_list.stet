@@ -6,6 +6,7 @@ import ./arranging { Step, arranged }
 import ./following { follow, leaves_settled_alone, unseated_households }
 import ./party { Party }
 import ./plan { Plan }
+import ./plus_ones { Seating, check_plus_ones }
 import ./sample { sample_party }
 import ./sentences { loses_nothing, read_party }
 
@@ -72,13 +73,22 @@ pub fn SavedList.unseated_since(self, earlier: SavedList) -> List<Text> {
   unseated_households(before, after, @party())
 }
 
-// An edit of the list, which keeps the plan where a new list would drop it.
+// An edit of the list, which keeps the plan where a new list would drop it. Fails if its plus-ones
+// would cost anyone their seat.
 pub fn SavedList.edited_to(self, party: Party, is_sample: Bool) -> SavedList {
-  claim identical(result.party(), party) and result.is_sample() == is_sample
-  claim leaves_settled_alone(@plan(), result.plan(), party)
-  claim if @changed_plan is some(plan) { identical(result.plan().tables, plan.tables) }
+  claim if succeeds {
+    identical(result.party(), party) and result.is_sample() == is_sample
+  }
 
-  with_plan_following(SavedList(party, is_sample: is_sample), @changed_plan)
+  claim if succeeds { leaves_settled_alone(@plan(), result.plan(), party) }
+  claim if succeeds and @changed_plan is some(plan) { identical(result.plan().tables, plan.tables) }
+
+  edited = with_plan_following(SavedList(party, is_sample: is_sample), @changed_plan)
+  if (@changed_plan, edited.changed_plan) is (some(before), some(after)) {
+    check_plus_ones(Seating { party: @party(), plan: before }, Seating { party, plan: after })
+  }
+
+  edited
 }
 
 fn with_plan_following(list: SavedList, earlier: Plan?) -> SavedList {

@@ -70,7 +70,7 @@ test "the page names those whom Edit as text or a merge unseats, but not the sam
   enter(tab, "Tom knows Ana")
   expect waiting_shown(tab) == "Ana Tom" and text_of(tab, ".unseated") == ""
 
-  tab.store(:unsent, "party", json.encode(seated("Ana comes with Ben\nCleo, Dev", 2, [
+  tab.store(:unsent, "party", json.encode(seated("Ana comes with Ben\nCleo, Dev, Eve", 2, [
     "Ana", "Cleo Dev",
   ])))
   add_as_text(tab, "Dev comes with Eve")

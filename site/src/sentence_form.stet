@@ -3,15 +3,21 @@ import ./findings
 import ./guest_list
 import ./leaving { AskBeforeLeaving }
 import ./party { Party }
+import ./plus_ones { NoSeat }
 import ./pointing
 import ./saved_list { SavedList }
 import ./sentences { BadLine }
-import ./wording { describe_additions }
+import ./wording { describe_additions, describe_no_seat }
 
-type Reading = understood(SavedList) | mistaken(BadLine)
+type Reading = understood(SavedList) | mistaken(BadLine) | crowded(NoSeat)
 
 fn read_draft(draft: Str, current: SavedList) -> Reading {
-  :understood(current.with_text(draft) catch line { return :mistaken(line) })
+  :understood(current.with_text(draft) catch problem {
+    return match problem {
+      BadLine(line) => :mistaken(line)
+      NoSeat(refusal) => :crowded(refusal)
+    }
+  })
 }
 
 pub view SentenceForm() {
@@ -19,8 +25,11 @@ pub view SentenceForm() {
   var was_refused = false
   live reading = read_draft(@draft, guest_list.current)
 
+  // Making room for a plus-one ends a refusal, with no change to the text.
+  live is_refused = @was_refused and @reading is not :understood(_)
+
   fn add() {
-    has_replaced_sample = guest_list.add(@draft) catch BadLine(_) {
+    has_replaced_sample = guest_list.add(@draft) catch _ {
       @was_refused = true
       return
     }
@@ -47,7 +56,7 @@ pub view SentenceForm() {
         placeholder="Ana knows Ben and Cleo"
         spellcheck="false"
         aria-describedby="sentence-hint"
-        aria-invalid={@was_refused}
+        aria-invalid={@is_refused}
         value={edit @draft}
         on.input={@was_refused = false}
         on.keydown.enter.prevent={add()}
@@ -59,7 +68,7 @@ pub view SentenceForm() {
       id="sentence-hint"
       role="status"
       tabindex={if @draft.is_blank() { -1 } else { 0 }}
-      class.refused={@was_refused}
+      class.refused={@is_refused}
     >
       match @reading {
         _
@@ -70,6 +79,7 @@ pub view SentenceForm() {
         :understood(next) => "{describe_additions(guest_list.party, next.party())}"
         :mistaken(line) if @draft.has('\n') => "Line {line.number}: {line.mistake.advice()}"
         :mistaken(line) => "{line.mistake.advice()}"
+        :crowded(refusal) => "{describe_no_seat(refusal)}"
       }
     </p>
   </form>

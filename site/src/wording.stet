@@ -3,6 +3,7 @@ import ./arranging { NoRoom, Refusal }
 import ./chart { Chart, Table }
 import ./gathering { Absence }
 import ./party { Party }
+import ./plus_ones { NoSeat }
 
 pub fn listed(names: [Text]) -> Text {
   if names.size < 2 { return names.join("") }
@@ -84,4 +85,13 @@ pub fn describe_refusal(refusal: Refusal) -> Text {
   }
 
   "Table {table_number} has only {room.with_noun("seat", "seats")} for {names}, who need {household.size}."
+}
+
+pub fn describe_no_seat(refusal: NoSeat) -> Text {
+  names = listed(refusal.plus_ones)
+  if refusal.table_number is some(number) {
+    "Table {number} has no room for {names}. First give it more seats, or move someone, in Tables."
+  } else {
+    "{names} would come with guests at different tables. First seat those together, in Tables."
+  }
 }
