@@ -1,9 +1,10 @@
 import json
 import test_tabs { BrowserTab, css, open_tab }
+import ./models { OneOfFew }
 import ./pages {
   enter, open_tables, tables_shown, text_of, totals_shown, two_groups, waiting_shown,
 }
-import ./plans { seated, shown }
+import ./plans { FewTies, Wedding, seated, shown }
 import ./saved_list { SavedList }
 import ./sentences { read_party }
 
@@ -45,6 +46,57 @@ test "a plus-one takes a leaver's seat, and a full table is named by its number 
   list = seated("Ana, Ben", 2, ["", "Ana Ben"]).after(:remove_table(1))
   expect shown(list.edited_to(read_party("Ana comes with Bo"), false)) == "Ana Bo"
   expect list.with_text("Ana comes with Bo") fails NoSeat { table_number: 1, .. }
+}
+
+type Bringers = List<OneOfFew> where it.size <= 4
+
+test "plus-ones are refused just when a table lacks the seats, and otherwise move nobody" (
+  wedding: Wedding,
+  unpinned: List<OneOfFew>,
+  bringers: Bringers,
+) {
+  var list = wedding.list()
+  for guest in unpinned { list = list.after(:unpin("{guest}")) }
+  before = list.plan()
+  var text = "", wanted = copy before.places
+  for position, guest in bringers {
+    text.add("{guest} comes with New {position}\n")
+    if before.places.get("{guest}") is some(place) { wanted["New {position}"] = place }
+  }
+
+  if before.tables.all((id, seats) => wanted.count((_, place) => place.table == id) <= seats) {
+    expect list.with_text(text).plan().places == wanted
+  } else {
+    expect list.with_text(text) fails NoSeat { .. }
+  }
+}
+
+test "amid any other edit, newcomers change no seated guest's table" (
+  wedding: Wedding,
+  tied: FewTies,
+  leaver: OneOfFew,
+  bringers: Bringers,
+) {
+  list = wedding.list()
+  var without = copy list.party()
+  for (a, b) in tied { without = read_party("{a} comes with {b}", onto: without) }
+  without.remove("{leaver}")
+  var party = copy without
+  for position, guest in bringers {
+    if guest != leaver {
+      party = read_party("{guest} comes with New {position % 3}", onto: party)
+    }
+  }
+
+  (before, plain) = (list.plan(), list.edited_to(without, false).plan())
+  kept = before.places.keys().filter(name => plain.places.has(name))
+  after = list.edited_to(party, false).plan() catch refusal {
+    expect not refusal.plus_ones.is_empty() and not kept.is_empty()
+    expect refusal.plus_ones.all(name => party.has(name) and not without.has(name))
+    return
+  }
+
+  expect kept.all(name => after.table_of(name) == before.table_of(name))
 }
 
 test "plus-ones sit down at once, and one Undo takes them back" with test_tabs {
