@@ -40,6 +40,16 @@ spec fn has_changed(before: Plan, party: Party, household: Set<Text>) -> Bool {
   }
 }
 
+pub spec fn splits_no_tie(plan: Plan, party: Party) -> Bool {
+  every tie in party.ties { plan.places.get(tie.first) == plan.places.get(tie.second) }
+}
+
+pub spec fn moves_no_guest(before: Plan, after: Plan, party: Party) -> Bool {
+  every name: Text {
+    if party.has(name) { after.places.get(name) == before.places.get(name) }
+  }
+}
+
 // Leavers free their seats. A household that has formed or grown joins its seated members if it
 // can, and otherwise waits.
 pub fn follow(edit plan: Plan, party: Party) {
@@ -48,6 +58,8 @@ pub fn follow(edit plan: Plan, party: Party) {
   claim if (old plan).suits(party) {
     every name: Text { plan.places.get(name) == (old plan).places.get(name) }
   }
+
+  claim if splits_no_tie(old plan, party) { moves_no_guest(old plan, plan, party) }
 
   if plan.suits(party) { return }
   plan.unseat(Set.of(plan.places.keys().filter(name => not party.has(name))))
@@ -61,6 +73,9 @@ pub fn follow(edit plan: Plan, party: Party) {
 
     invariant leaves_settled_alone(old plan, plan, party)
     invariant every wish in wishes { has_changed(old plan, party, wish.household) }
+    invariant if splits_no_tie(old plan, party) {
+      wishes.is_empty() and moves_no_guest(old plan, plan, party)
+    }
 
     if plan.places.get(tie.first) == plan.places.get(tie.second) { continue }
     household = household_of(party, tie.first)
@@ -71,6 +86,7 @@ pub fn follow(edit plan: Plan, party: Party) {
 
   for wish in in_turn(wishes, party) {
     invariant plan.suits(party) and leaves_settled_alone(old plan, plan, party)
+    invariant if splits_no_tie(old plan, party) { moves_no_guest(old plan, plan, party) }
 
     _ = plan.seat(wish.household, wish.place)
   }

@@ -78,8 +78,8 @@ fn change_on_card(make_change: pure fn(edit Party)) {
   })
 }
 
-// Returns whether the text replaced the sample. Fails, and changes nothing, if a line is refused, or
-// a plus-one has no seat.
+// Returns whether the text replaced the sample. Fails, and changes nothing, if a line is refused,
+// or a plus-one has no seat.
 pub fn add(text: Str) -> Bool {
   edit_guests(list => {
     was_sample = list.is_sample()

@@ -6,6 +6,7 @@ import ./following
 import ./households { household_of }
 import ./indispensable { is_indispensable }
 import ./party { Party }
+import ./plus_ones { ties_only_newcomers }
 import ./saved_list { SavedList }
 import ./web { Guest, Web }
 
@@ -71,4 +72,23 @@ pub proof fn an_edit_moves_no_guest_whose_household_is_unchanged(
   // The household was all in one place, so the edit finds it settled.
   a_household_is_never_split(list, name)
   prove following.is_settled(list.plan(), edited, household_of(edited, name))
+}
+
+// Whoever arrives or leaves, only tying two guests who were already on the list can cost a seat.
+pub proof fn nobody_loses_their_seat_for_a_plus_one(
+  list: SavedList,
+  edited: Party,
+  is_sample: Bool,
+  name: Str,
+) {
+  require edited.has(name) and list.plan().places.has(name)
+  require ties_only_newcomers(list.party(), edited)
+    and not edited.names_missing_from(list.party()).is_empty()
+  claim if list.edited_to(edited, is_sample) returns after {
+    after.plan().table_of(name) == list.plan().table_of(name) and every plus_one: Text {
+      if edited.are_tied(name, plus_one) {
+        after.plan().places.get(plus_one) == after.plan().places.get(name)
+      }
+    }
+  }
 }

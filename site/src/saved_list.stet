@@ -83,6 +83,11 @@ pub fn SavedList.edited_to(self, party: Party, is_sample: Bool) -> SavedList {
   claim if succeeds { leaves_settled_alone(@plan(), result.plan(), party) }
   claim if succeeds and @changed_plan is some(plan) { identical(result.plan().tables, plan.tables) }
 
+  // Only a newcomer is ever refused.
+  claim if fails {
+    any name: Text { party.has(name) and not @party().has(name) }
+  }
+
   edited = with_plan_following(SavedList(party, is_sample: is_sample), @changed_plan)
   if (@changed_plan, edited.changed_plan) is (some(before), some(after)) {
     check_plus_ones(Seating { party: @party(), plan: before }, Seating { party, plan: after })

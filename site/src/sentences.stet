@@ -197,6 +197,18 @@ fn coming_together(subjects: [Text], rest: [Text], onto: Party, replacing: Party
 fn is_unnamed(companion: Str) -> Bool { companion.lower_ascii() is "a guest" | "a plus-one" }
 
 fn spelled_out(companions: [Text], first: Str, onto: Party, replacing: Party) -> List<Text> {
+  claim if companions.all(name => not is_unnamed(name)) { succeeds and result == companions }
+  claim if succeeds {
+    result.size == companions.size and every i in 0..companions.size {
+      result[i]
+        == if is_unnamed(companions[i]) {
+          "{replacing.spelling(onto.spelling(first))}’s guest"
+        } else {
+          companions[i]
+        }
+    }
+  }
+
   if not companions.any(name => is_unnamed(name)) { return companions }
   plus_one = "{replacing.spelling(onto.spelling(first))}’s guest"
 
@@ -378,29 +390,45 @@ fn Sentence.befriend_in(self, edit party: Party) {
 
 pub data BadLine { number: Size, text: Text, mistake: Mistake }
 
+// A line's reading depends on the lists only for how a plus-one's name is spelled.
+spec fn is_read_as(line: Str, sentence: Sentence) -> Bool {
+  any onto: Party, replacing: Party {
+    read_sentence(line, onto: onto, replacing: replacing) returns reading
+      and identical(reading, sentence)
+  }
+}
+
+pub proof fn lists_affect_only_a_plus_one(line: Str, onto: Party, replacing: Party) {
+  claim if read_sentence(line) returns plain
+      and plain.names.all(name => not name.ends_with("’s guest")) {
+    read_sentence(line, onto: onto, replacing: replacing) returns reading
+      and identical(reading, plain)
+  }
+}
+
 spec fn line_names(line: Str, x: Text) -> Bool {
-  if read_sentence(line) returns sentence { sentence.names.has(x) } else { false }
+  any sentence: Sentence { is_read_as(line, sentence) and sentence.names.has(x) }
 }
 
 spec fn line_links(line: Str, x: Text, y: Text) -> Bool {
-  if read_sentence(line) returns sentence { sentence.links(x, y) } else { false }
+  any sentence: Sentence { is_read_as(line, sentence) and sentence.links(x, y) }
 }
 
 spec fn line_ties(line: Str, x: Text, y: Text) -> Bool {
-  if read_sentence(line) returns sentence {
-    sentence.is_household and sentence.links(x, y)
-  } else {
-    false
+  any sentence: Sentence {
+    is_read_as(line, sentence) and sentence.is_household and sentence.links(x, y)
   }
 }
 
 spec fn is_understood(line: Str) -> Bool {
-  trimmed(line).is_empty() or read_sentence(line) succeeds
+  trimmed(line).is_empty() or every onto: Party, replacing: Party {
+    read_sentence(line, onto: onto, replacing: replacing) succeeds
+  }
 }
 
 spec fn is_taken_in(line: Str, party: Party) -> Bool {
   trimmed(line).is_empty()
-    or if read_sentence(line) returns sentence { sentence.is_true_of(party) } else { false }
+    or any sentence: Sentence { is_read_as(line, sentence) and sentence.is_true_of(party) }
 }
 
 spec fn invents_nothing(lines: [Str], before: Party, after: Party) -> Bool {
