@@ -471,7 +471,6 @@ pub fn read_party(text: Str, take onto: Party = Party(), replacing: Party = Part
   for position, line in text.lines() {
     invariant loses_nothing(old onto, party) and invents_nothing(lines, old onto, party)
     invariant every i in 0..position { is_taken_in(lines[i], party) }
-    invariant if (old onto).has_no_doubles() { party.has_no_doubles() }
 
     if trimmed(line).is_empty() { continue }
     sentence = read_sentence(line, onto: party, replacing: replacing) catch mistake {

@@ -72,6 +72,7 @@ proof fn in_touch_means_connected(found: Gathering, lifted: Guest?, a: Guest, b:
       are_connected(web, a, b)
     }
   } by {
+    // The names along the way have positions in the web.
     chain_in_positions(found, lifted, way.names, a, b)
 
     // Those positions are the route that connects the two.
