@@ -145,6 +145,8 @@ When the list changes:
 
 - A tie is written as "comes with", and that line is also its friendship. A name that's changed here is one
   guest leaving and another arriving, so rename on the card to keep a seat.
+- A household with a guest who's really called "a guest" may be written as "… come with each other", so that
+  it reads back the same. An older list keeps such a guest, and their ties, until you change them on the card.
 - The text is the whole list, so a guest whom no line names any more leaves it. To end a friendship and
   keep both guests, leave their names on a line with no "knows".
 - Before you save, the editor names everyone who would leave and everyone who would be new, and Save
@@ -182,12 +184,14 @@ These are proved too. Each proof stops somewhere, and what lies beyond it is onl
 | Text that's accepted adds every guest, friendship and tie that its lines were read as, adds no other, and loses none. A line with no "knows", "know" or "come(s) with" adds no friendship, and only the last adds a tie (`sentences`). | Reading a line: its words, its names, its form and whether it's refused. That refused text changes nothing, and that Edit as text reads a list back the same and keeps its spellings. |
 | Text that replaces the sample gives the list that it would on an empty page, with no plan, unless it names nobody. Text that's added to your own list loses nothing, and leaves it yours (`saved_list`). | Which list is the sample after a card, Edit as text, Undo or a reload, and that text goes to the newest saved list. |
 | No text or renaming gives a list two spellings of one name, if it had none (`party`, `sentences`). | Which spellings are one name. |
+| After "comes with", each name that's short for a plus-one becomes the first name as the list spells it and "’s guest", and no other name changes (`sentences`). | Which words are short for one, and that the text then gives the same list as with the name spelled out. |
 | Of two lists, the guests who are named as leaving or new are just those whom one has and the other lacks (`party`). | That the editor compares the list with what Save would make of it, and shows every name. |
 | The names, links, circles and gold marks are all of one party (`gathering`, `web`). | That no chain or mark shows unless that party is the list as it is now. The page tests check that after each event. |
 | No circle is empty, or holds two guests whom no chain joins. The best fit is the first stage with the highest score (`partition`, `circles`). | Which links are cut, when the cutting stops, that the circles are the pieces left, and each stage's score. |
 | When a guest is lifted out, just those who were connected to them are put in groups, and two share a group just when a chain still joins them. A largest group stays, and the count of those kept in touch is everyone in the others. Someone drifts just when that guest is indispensable (`gathering`). | Which of two equal groups stays, and the advice on whom to introduce. |
 | A move, swap or unseating that's accepted puts just those households where they were sent, pinned if they're seated (`arranging`). Removing a table, or giving it too few seats, unseats just its guests (`plan`). | That a step is refused only if it doesn't fit, and its reason. Pinning, unpinning and setting all the tables' seats. |
 | A renamed guest keeps seat and pin, and nobody else moves (`saved_list`). | Where a household goes when it forms or grows, that newcomers wait, and who's named as unseated. That each card and the editor pass the plan on. |
+| An accepted edit that brings newcomers, and newly ties no two guests who were on the list, leaves every remaining seated guest at their table. Their plus-ones are there too, and pinned just if they are (`promises`). That rests on a check of each edit, as below. An edit with no newcomer is never refused (`saved_list`). | That plus-ones are refused only when they don't fit, and the reason. That a guest keeps their pin, and that nobody loses a seat to a plus-one in an edit that also ties others. |
 | Seat everyone leaves the tables and pins as they are (`seat_everyone`). | Its three aims, that no move or swap improves its plan, and that it's the same each time. The totals, who's stranded, the introducers, why anyone waits, and the download. |
 | The layouts are given each guest in exactly one cluster, with those of their circle who stay or drift with them (`clusters`). | All three layouts. |
 
@@ -206,6 +210,9 @@ browser's storage under `party.unread`, or stays where it is if an earlier versi
 Seat everyone's search only proposes tables. That each household fits is checked on every call, and if
 one didn't, the page would report an error and keep the plan that it had.
 
+That nobody loses their seat for a plus-one is checked on every edit, by comparing its plan with the one that
+it would give without its newcomers.
+
 ### How the rest is tested
 
 - The counts of routes, each cut, its ties and the choice of bridges are compared with a slow model on
@@ -217,7 +224,7 @@ one didn't, the page would report an error and keep the plan that it had.
   lines, squares, lists and figures, and try a phone, two tabs and a party of 300.
 - On generated weddings, a slow model checks the totals, who's stranded, the introducers and where each
   household is after an edit. It also tries every move and swap on Seat everyone's plan, and every way of
-  fitting the households in.
+  fitting the households in. Another counts seats, to say which plus-ones should be refused.
 - With 118 guests, Chromium measures that no two names in the web meet. The layout only estimates a name's
   width, so an unusually wide font could still make two touch.
 - Each way of changing the list is tried in a tab that has missed another's save, and so are moving,
@@ -270,7 +277,7 @@ It's all in site/src, and the first three rows have no vars or views.
 | | Files |
 |-|-|
 | The rules | `party`, `sentences`, `stray_words`, `saved_list`, `web`, `chains`, `indispensable`, `partition`, `traffic`, `circles`, `gathering`, `brief` and `promises`, with lemmas in proofs/ |
-| The plan's rules | `households`, `plan`, `arranging`, `following`, `seat_everyone`, `search`, `draft`, `chart` |
+| The plan's rules | `households`, `plan`, `arranging`, `following`, `plus_ones`, `seat_everyone`, `search`, `draft`, `chart` |
 | Layout and words | `point`, `curves`, `clusters`, `packing`, `footprints`, `loners`, `web_layout`, `ring`, `grid`, `labels`, `hues`, `wording`, `sample` |
 | State | `guest_list`, `findings`, `pointing`, `scene` |
 | Views | `app`, `leaving`, and the other files that have a style sheet beside them |
