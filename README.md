@@ -171,33 +171,37 @@ So are the plan's three, for every list and plan that the page can hold (`plan`,
 
 - **Every guest is at one table or waiting, no table is overfull, and a household is never split.**
 - **Seat everyone never moves a pinned guest, and seating never changes a friendship,** a tie or a guest.
-- **Editing the list moves no remaining guest whose household is unchanged.**
+- **Editing the list moves no remaining guest whose household is unchanged.** Replacing the list, or the
+  sample, isn't an edit, and drops the plan.
 
-These are proved too. Each proof stops somewhere, and what lies beyond it is only tested.
+**Every proof is about a rule, and not about the page that uses it.** It's only tested that each field, card
+and button uses the right rule on the right guest or table, and saves and draws its answer. So are Undo,
+reloading and other tabs.
+
+These are proved too, each as far as the first column goes.
 
 | Proved | Only tested |
 |-|-|
-| A friendship joins two different guests, and the names list each guest once (`party`). | The names' order, saving and undo. |
-| Adding or ending a friendship changes no other. Removing a guest changes only theirs (`party`). | That a card acts on its own guest, and on the friend who was picked. |
-| Every tie is a friendship, and ends with it. Tying or untying two guests changes nothing else (`party`). A guest's household is the smallest group round them that no tie leads out of (`households`). | That a card shows its guest's ties, and that the tables show each household once, in the right place. |
+| A friendship joins two different guests, and each guest is listed once (`party`). | The order of the names. |
+| Adding or ending a friendship changes no other. Removing a guest ends only theirs (`party`). | |
+| Every tie is a friendship, and ends with it. Tying or untying two guests changes nothing else (`party`). A household is just those who are joined through ties (`households`). | That Tables lists each household once, in the right place. |
 | A guest who's renamed or merged takes their friendships and ties along, and no other is made or lost. Two who are merged lose only the one between them (`party`). | Which names are accepted, and that the card says when two will be merged. |
-| Text that's accepted adds every guest, friendship and tie that its lines were read as, adds no other, and loses none. A line with no "knows", "know" or "come(s) with" adds no friendship, and only the last adds a tie (`sentences`). | Reading a line: its words, its names, its form and whether it's refused. That refused text changes nothing, and that Edit as text reads a list back the same and keeps its spellings. |
-| Text that replaces the sample gives the list that it would on an empty page, with no plan, unless it names nobody. Text that's added to your own list loses nothing, and leaves it yours (`saved_list`). | Which list is the sample after a card, Edit as text, Undo or a reload, and that text goes to the newest saved list. |
-| No text or renaming gives a list two spellings of one name, if it had none (`party`, `sentences`). | Which spellings are one name. |
-| After "comes with", each name that's short for a plus-one becomes the first name as the list spells it and "’s guest", and no other name changes (`sentences`). | Which words are short for one, and that the text then gives the same list as with the name spelled out. |
-| Of two lists, the guests who are named as leaving or new are just those whom one has and the other lacks (`party`). | That the editor compares the list with what Save would make of it, and shows every name. |
-| The names, links, circles and gold marks are all of one party (`gathering`, `web`). | That no chain or mark shows unless that party is the list as it is now. The page tests check that after each event. |
-| No circle is empty, or holds two guests whom no chain joins. The best fit is the first stage with the highest score (`partition`, `circles`). | Which links are cut, when the cutting stops, that the circles are the pieces left, and each stage's score. |
-| When a guest is lifted out, just those who were connected to them are put in groups, and two share a group just when a chain still joins them. A largest group stays, and the count of those kept in touch is everyone in the others. Someone drifts just when that guest is indispensable (`gathering`). | Which of two equal groups stays, and the advice on whom to introduce. |
-| A move, swap or unseating that's accepted puts just those households where they were sent, pinned if they're seated (`arranging`). Removing a table, or giving it too few seats, unseats just its guests (`plan`). | That a step is refused only if it doesn't fit, and its reason. Pinning, unpinning and setting all the tables' seats. |
-| A renamed guest keeps seat and pin, and nobody else moves (`saved_list`). | Where a household goes when it forms or grows, that newcomers wait, and who's named as unseated. That each card and the editor pass the plan on. |
-| An accepted edit that brings newcomers, and newly ties no two guests who were on the list, leaves every remaining seated guest at their table. Their plus-ones are there too, and pinned just if they are (`promises`). That rests on a check of each edit, as below. An edit with no newcomer is never refused (`saved_list`). | That plus-ones are refused only when they don't fit, and the reason. That a guest keeps their pin, and that nobody loses a seat to a plus-one in an edit that also ties others. |
+| Adding sentences adds just the guests, friendships and ties that they were read as, and loses none. Only "comes with" makes a tie, and only that or "knows" makes a friendship (`sentences`). | How a line is read, whether it's refused, and that refused text changes nothing. That Edit as text reads a list back the same. |
+| Text that replaces the sample gives the list that it would on an empty page, with no plan. Text that's added to your own list leaves it yours (`saved_list`). | Whether a list is still the sample after any other change. |
+| Adding sentences or renaming never gives a list two spellings of one name, if it had none (`party`, `sentences`). | Which spellings are one name, and that Edit as text keeps the list's spellings. |
+| Spelling out "a guest" changes no other name in the sentence (`sentences`). | Which words are short for a plus-one, whom they're named after, and that the list is the same as if you'd typed the name. |
+| Comparing two lists finds everyone who'd leave or be new, and nobody else (`party`). | That the editor compares the list with what Save would make of it. |
+| The names, links, circles and gold marks are all worked out from the same list (`gathering`, `web`). | That no chain or mark shows once that list has changed. |
+| No circle is empty, or holds two guests whom no chain joins. The best fit is the first stage of the cutting with the highest score (`partition`, `circles`). | Which links are cut, when the cutting stops, that the circles are the pieces left, and each stage's score. |
+| Lifting a guest out sorts those who were connected to them into groups. Two share a group just when a chain still joins them. A largest group stays, and the rest drift and are counted as kept in touch. Someone drifts just when that guest is indispensable (`gathering`). | Which of two equal groups stays, and the advice on whom to introduce. |
+| A move, swap or unseating that's accepted puts those households where they were sent, pins those that it seats, and moves nobody else (`arranging`). Removing a table, or giving it too few seats, unseats just its guests (`plan`). | That a move or swap is refused only if it doesn't fit, and the reason given. Pinning, unpinning and setting all the tables' seats. |
+| A rename that isn't a merge keeps the guest's seat and pin, and moves nobody else (`saved_list`). | Where a household goes when it forms or grows, by a merge too. That newcomers wait unless they're plus-ones, and who's named as unseated. |
+| If an edit with newcomers is accepted, seated guests who remain keep their tables, and their plus-ones share their table and pin. This leaves out an edit that also ties two guests who were on the list. It rests on a check of each edit, as below (`promises`). Only an edit with newcomers can be refused over seats (`saved_list`). | That the form and the editor make that check. That plus-ones who fit are accepted, and the reason given when they don't. That guests keep their pins, and that a plus-one costs nobody a seat in an edit that also ties others. |
 | Seat everyone leaves the tables and pins as they are (`seat_everyone`). | Its three aims, that no move or swap improves its plan, and that it's the same each time. The totals, who's stranded, the introducers, why anyone waits, and the download. |
-| The layouts are given each guest in exactly one cluster, with those of their circle who stay or drift with them (`clusters`). | All three layouts. |
+| For drawing, each guest is put in just one group, with those of their circle who stay or drift with them (`clusters`). | Where anything is drawn, in the web, the ring and the grid. |
 
-Finding a chain, who's indispensable and who drifts is proved to finish without a panic, given enough
-memory. The other proofs are about the answers that the code gives, so that the cutting, the
-seating and the reading of text always finish, and never panic, is only tested.
+Finding a chain, who's indispensable and who drifts is proved to finish without an error, given enough
+memory. For the cutting, the seating and the reading of text, that's only tested.
 
 ### Checked as the page runs
 
@@ -219,9 +223,9 @@ it would give without its newcomers.
   generated parties, and the circles with the known answer for Zachary's karate club.
 - Generated sentences are compared with what was meant, and names with odd characters are written out
   and read back. Generated names check which spellings are one guest, and the order of the alphabet.
-- No proof says what the page asks the proved code, or what it draws. On generated parties, page tests
-  compare the chain, the gold marks, the counts and who drifts with a slow model. Others read back the
-  lines, squares, lists and figures, and try a phone, two tabs and a party of 300.
+- On generated parties, page tests compare the chain, the gold marks, the counts and who drifts with a
+  slow model. Others read back the lines, squares, lists and figures, and try a phone, two tabs and a party
+  of 300. After each event, they check that no chain or mark shows for a list that has changed.
 - On generated weddings, a slow model checks the totals, who's stranded, the introducers and where each
   household is after an edit. It also tries every move and swap on Seat everyone's plan, and every way of
   fitting the households in. Another counts seats, to say which plus-ones should be refused.
