@@ -66,3 +66,71 @@ README.md allows each of these. I saw each, and each could hurt a host.
 In a scratch copy I planted three slips together, and all 223 claims were still proved. A plus-one was named after
 the wrong guest, Remove took the wrong table, and "Who knows whom?" skipped the check on plus-ones' seats.
 README.md now says that these are only tested.
+
+## 2027-01-08, of 3770bf0 (issue 26)
+
+I drove the built page in Chromium, mostly where the review above didn't go: the card, the picture, the circles
+and names in other languages. I found three bugs. The code hasn't changed since that review, so its two stand.
+
+### Bugs, worst first
+
+**1. Typing a friend's whole name on a card can link somebody else.**
+
+- *Input.* Enter `Adriana knows Ben`, `Ana knows Dev` and `Cleo`. Open Cleo's card, type `Ana` under "Knows",
+  and press Enter.
+- *Right answer.* Cleo knows Ana. That's exactly one guest's name, and a chain should use only friendships that
+  the hosts entered.
+- *What it did.* Cleo knows Adriana, who is listed and highlighted above Ana. The page then offers Adriana to
+  introduce Cleo to Ben, and says that no chain joins Cleo to Dev. Only the list and the new chip show the slip.
+- *Also seen.* `Ian` links Brian, `Ella` links Bella, and `Tina` links Christina. If Cleo already knows Ben,
+  `Ben` links Reuben.
+
+**2. In a large party, a rename or a removal can be dropped without a word.**
+
+- *Input.* Enter `G1, G2, …, G70 know each other` and `G51, G52, …, G120 know each other`, with the names written
+  out, and `Jon knows Ben`. When the circles are found, rename Jon to `Jonh`. "Finding the circles…" shows for
+  about 8 seconds, and the picture still has Jon. In that time, click him and rename him `John`.
+- *Right answer.* He's called John, or else the page withholds the card or says that it changed nothing.
+  README.md lets it draw the last list meanwhile, but not ignore an edit.
+- *What it did.* It opened a card for Jon, took the rename with no message, and left him as Jonh. "Remove from
+  the list" on that card closes it as usual, and he stays invited.
+
+**3. A Turkish name in capitals is a second guest.**
+
+- *Input.* `Ayşe Yılmaz knows Ben`, and then `Ayşe YILMAZ knows Cleo`.
+- *Right answer.* Three guests, and the chain Ben, Ayşe Yılmaz, Cleo. README.md says that names that differ only
+  in case are one guest, and YILMAZ is Yılmaz in capitals. With `Yilmaz` it works.
+- *What it did.* Four guests, and "No chain of friends joins Ben to Cleo." The preview does name the newcomer.
+- *Also seen.* `İpek` and `ipek` are two guests, and typing `ipe` under "Knows" doesn't find İpek.
+
+The earlier bug 2 also reaches other words: `Ana knows friendʼs wife`, with ʼ (U+02BC), isn't refused.
+
+### For the owner to decide
+
+README.md allows each of these, or is silent. I saw each.
+
+1. **Couples written as on an envelope share a guest.** `Mr and Mrs Smith know Ana` and `Mr and Mrs Jones know
+   Ben` invite one "Mr", who is indispensable and introduces Ana to Ben. Only the preview warns.
+2. **Pasted lists keep their numbers and bullets.** `1.`, a tab and `Ana` invites "1" too, and `• Ana` isn't Ana.
+   `王伟，李娜、张敏`, with Chinese commas, is one guest.
+3. **Mending a name by a merge can lose a pinned seat, silently.** Seat and pin Jon, enter `John knows Ben`, and
+   merge Jon into John. John waits, and neither the card nor the panel says so.
+4. **Two long sentences can make every edit take 45 seconds.** Say that G1 to G100 know each other, and that G71
+   to G170 do. That's just 170 guests, but chains and gold marks are gone for 44 seconds, for 45 more after a
+   rename, and for 36 after a reload. Eight overlapping groups of 35, with 134 guests, take 18.
+5. **Escape doesn't cancel a drag.** Letting go afterwards still moves the household, and pins it.
+6. **A guest and their plus-one can have the same label.** In the ring and the grid, Christopher Anderson and
+   Christopher Anderson’s guest are both "Christopher Ander…".
+
+### What I tried, and found sound
+
+- The circles of 60 parties of 1 to 40 guests, at the best fit and at all 429 stages, against a model in exact
+  fractions that was written for this review. They included rings, trees and lattices, which have many ties.
+- 2,100 random steps on those parties, of folding, lifting out, replaying, sliding, resizing, clicking and
+  editing, many in mid-flight. None gave an error.
+- That the middle of each dot and name belongs to its own guest, in all three shapes with up to 200 guests, and
+  that the grid's squares mean the right pair when zoomed.
+- Seat everyone on 72 weddings of up to 200, built so that their families fit exactly. It always seated everyone,
+  and just once stranded a household needlessly, as README.md says it may.
+- Blocked storage, plain HTTP, going Back after another tab's change, dark mode, a phone on its side, and a double
+  click on Untie and on a table's Remove.
