@@ -26,13 +26,21 @@ pub fn arranged(before: Plan, party: Party, step: Step) -> Plan {
   proved require before.suits(party)
   claim if succeeds { result.suits(party) }
   claim if succeeds { does_just_that(before, result, party, step) }
+  claim if step is :set_seats(_, seats) | :set_all_seats(seats) {
+    succeeds and keeps_those_who_fit(before, result, seats)
+  }
 
   var plan = copy before
   match step {
     :add_table => plan.add_table()
     :remove_table(id) => plan.remove_table(id)
     :set_seats(id, seats) => plan.set_seats(id, seats)
-    :set_all_seats(seats) => for id in before.table_ids() { plan.set_seats(id, seats) }
+    :set_all_seats(seats) => for id in before.table_ids() {
+      invariant keeps_those_who_fit(before, plan, seats)
+      invariant every other: TableId { plan.count_at(other) <= before.count_at(other) }
+
+      plan.set_seats(id, seats)
+    }
     :move(name, id) => place(edit plan, party, name, pinned_at(id))
     :swap(a, b) => {
       place(edit plan, party, b, none)
@@ -66,6 +74,13 @@ spec fn does_just_that(before: Plan, after: Plan, party: Party, step: Step) -> B
     }
     :seat_everyone => keeps_pins(before, after)
     else => true
+  }
+}
+
+// Whoever's table has no more guests than this keeps their seat and their pin.
+spec fn keeps_those_who_fit(before: Plan, after: Plan, seats: Seats) -> Bool {
+  every name, place in before.places {
+    if before.count_at(place.table) <= seats { after.places.get(name) == place }
   }
 }
 

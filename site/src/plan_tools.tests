@@ -1,5 +1,8 @@
-import test_tabs { BrowserTab, css, wait }
+import json
+import test_tabs { BrowserTab, css, open_tab, wait }
 import ./pages { open_tables, tables_shown, text_of, totals_shown, two_groups }
+import ./plans { seated, shown }
+import ./saved_list { SavedList }
 
 with test_tabs
 
@@ -42,4 +45,66 @@ test "twelve guests keep their table at 14 seats, and the page says when 9 unsea
   tab.type("Seats at table 1", "9 seats")
   expect text_of(tab, ".free") == "9 free" and totals_shown(tab) == "0 of 12, 0, 0 of 66"
   expect tab.is_visible("Table 1 now has too few seats, so its 12 guests were unseated.")
+}
+
+fn stored_list(tab: BrowserTab) -> SavedList {
+  json.decode<SavedList>(tab.stored(:unsent, "party") else never)
+}
+
+// Table 1 has eleven guests and 18 seats, and Table 2 has three guests and 4 seats.
+fn open_uneven() -> BrowserTab {
+  list =
+    seated("A, B, C, D, E, F, G, H, I, J, K, X, Y, Z", 18, ["A* B C D E F G H I J K", "X* Y Z"])
+  tab = open_tab("/")
+  tab.store(:unsent, "party", json.encode(list.after(:set_seats(2, 4))))
+  tab.click("Tables")
+  tab
+}
+
+const pickers: List<Text> = [all_tables, "Seats at table 1"]
+
+// The plan is what that number alone would make it, and one Undo takes it back.
+fn expect_settled_on(tab: BrowserTab, picker: Str, seats: Int, before: SavedList) {
+  second_seats = if picker == all_tables { seats } else { 4 }
+  first = if seats >= 11 { "A* B C D E F G H I J K" } else { "" }
+  second = if second_seats >= 3 { "X* Y Z" } else { "" }
+  after = stored_list(tab)
+  expect after.plan().tables.values() == [seats, second_seats]
+  expect shown(after) == "{first} | {second}" and tab.value(picker) == "{seats}"
+  if after != before { tab.click("Undo") }
+  expect stored_list(tab) == before and tab.is_disabled("Undo")
+}
+
+test "whatever number is typed, the tables get just that one" {
+  set_time_limit(300s)
+  picker = each(pickers)
+  tab = open_uneven()
+  before = stored_list(tab)
+  for seats in fewest_seats..=most_seats {
+    tab.focus(picker)
+    for digit in "{seats}".chars { tab.press("{digit}") }
+    tab.press(if seats % 2 == 0 { "tab" } else { "enter" })
+    expect_settled_on(tab, picker, seats, before)
+  }
+}
+
+test "whatever keys led there, only the number that's showing at the end counts" {
+  set_time_limit(300s)
+  picker = each(pickers)
+  tab = open_uneven()
+  before = stored_list(tab)
+  for keys in [
+    "home down end",
+    "end up up",
+    "down home down down",
+    "5 up up end left",
+    "end pageup",
+  ] {
+    for ending in ["tab", "enter", "click"] {
+      press_keys(tab, picker, keys)
+      seats = tab.value(picker).to_int() else never
+      if ending == "click" { tab.click(css("h1")) } else { tab.press(ending) }
+      expect_settled_on(tab, picker, seats, before)
+    }
+  }
 }
