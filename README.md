@@ -79,7 +79,11 @@ it before you add. It names every newcomer, and scrolls if there are many.
 
 - Until you change the plan, it has just enough empty tables of 8. A table has 2 to 20 seats, and a new
   one has as many as the last. Tables are numbered in order, so removing one renumbers those after it.
-- Removing a table, or giving it fewer seats than it has guests, unseats them all.
+- Removing a table, or giving it fewer seats than it has guests, unseats them all. If it's for too few
+  seats, the page says so.
+- **Only the number of seats that you settle on counts,** as one change with one Undo. A choice from a
+  picker's open list counts at once. One that you type, or step to with the keys, waits until you press Enter
+  or leave the picker, and Escape gives it up. Typing a number that no table can have changes nothing.
 - A seated household is *stranded* if it has friends outside itself, seated or not, but none at its table.
   A table's *introducer* has the most friends there, counting their own household. Of equals it's the first
   in the alphabet, and if nobody has a friend there, there's none.
@@ -194,7 +198,8 @@ These are proved too, each as far as the first column goes.
 | The names, links, circles and gold marks are all worked out from the same list (`gathering`, `web`). | That no chain or mark shows once that list has changed. |
 | No circle is empty, or holds two guests whom no chain joins. The best fit is the first stage of the cutting with the highest score (`partition`, `circles`). | Which links are cut, when the cutting stops, that the circles are the pieces left, and each stage's score. |
 | Lifting a guest out sorts those who were connected to them into groups. Two share a group just when a chain still joins them. A largest group stays, and the rest drift and are counted as kept in touch. Someone drifts just when that guest is indispensable (`gathering`). | Which of two equal groups stays, and the advice on whom to introduce. |
-| A move, swap or unseating that's accepted puts those households where they were sent, pins those that it seats, and moves nobody else (`arranging`). Removing a table, or giving it too few seats, unseats just its guests (`plan`). | That a move or swap is refused only if it doesn't fit, and the reason given. Pinning, unpinning and setting all the tables' seats. |
+| A move, swap or unseating that's accepted puts those households where they were sent, pins those that it seats, and moves nobody else (`arranging`). Removing a table, or giving it too few seats, unseats just its guests (`plan`). | That a move or swap is refused only if it doesn't fit, and the reason given. Pinning and unpinning. |
+| Setting the seats of one table, or of all, moves and unpins nobody whose table's guests would fit in that many (`arranging`). | That a picker sets just the number that's settled on, that "All" sets every table, and what's said about those who are unseated. |
 | A rename that isn't a merge keeps the guest's seat and pin, and moves nobody else (`saved_list`). | Where a household goes when it forms or grows, by a merge too. That newcomers wait unless they're plus-ones, and who's named as unseated. |
 | If an edit with newcomers is accepted, seated guests who remain keep their tables, and their plus-ones share their table and pin. This leaves out an edit that also ties two guests who were on the list. It rests on a check of each edit, as below (`promises`). Only an edit with newcomers can be refused over seats (`saved_list`). | That the form and the editor make that check. That plus-ones who fit are accepted, and the reason given when they don't. That guests keep their pins, and that a plus-one costs nobody a seat in an edit that also ties others. |
 | Seat everyone leaves the tables and pins as they are (`seat_everyone`). | Its three aims, that no move or swap improves its plan, and that it's the same each time. The totals, who's stranded, the introducers, why anyone waits, and the download. |

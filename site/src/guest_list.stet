@@ -6,9 +6,10 @@ import widgets/toasts
 import ./arranging { Refusal }
 import ./chart { Chart }
 import ./party { Party }
+import ./plan { Seats, TableId }
 import ./sample { sample_party }
 import ./saved_list { SavedList }
-import ./wording { describe_refusal }
+import ./wording { describe_emptied_tables, describe_refusal }
 
 var history = History<SavedList>.new(max_steps: 100)
 
@@ -111,6 +112,18 @@ pub fn try_to_arrange(step: arranging.Step) -> Refusal? {
 
 pub fn arrange(step: arranging.Step) {
   if try_to_arrange(step) is some(refusal) { toasts.show(describe_refusal(refusal), kind: :error) }
+}
+
+// With no table, this sets the seats of them all.
+pub fn set_seats(seats: Seats, table: TableId? = none) {
+  step: arranging.Step = if table is some(id) { :set_seats(id, seats) } else { :set_all_seats(seats) }
+  warning = change(list => {
+    before = list.plan()
+    list = list.after(step) catch _ { panic("a number of seats was refused") }
+    describe_emptied_tables(before, list.plan())
+  })
+
+  if warning is some(text) { toasts.show(text, kind: :warning, duration: 10s) }
 }
 
 pub fn replace_with(next: SavedList) { change(list => list = copy next) }

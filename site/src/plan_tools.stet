@@ -22,7 +22,7 @@ pub view PlanTools() {
         <SeatsPicker
           label="Seats at all tables"
           seats={if @sizes is [only] { only } else { none }}
-          on.pick={guest_list.arrange(:set_all_seats(value))}
+          on.pick={guest_list.set_seats(value)}
         />
       </label>
     }
@@ -38,9 +38,71 @@ pub view PlanTools() {
   </div>
 }
 
+// After a longer pause than this, a digit starts a new number, unless it can finish the last.
+const typing_pause = 1s
+
+// A closed select changes at every key, and too few seats would empty a table. So a number that's
+// reached by keys only shows, until Enter is pressed or the focus leaves. A choice from the open
+// list counts at once.
 pub view SeatsPicker(label: Str, seats: Seats?, on.pick: Seats) {
-  <select aria-label={label} value={seats} on.change={if value is some(count) { on.pick(count) }}>
+  var unsettled: Seats? = none
+  var is_keying = false
+  var digits = ""
+  var typed_at = Clock.monotonic()
+
+  fn start_over() {
+    @unsettled = none
+    @is_keying = false
+    @digits = ""
+  }
+
+  fn settle() {
+    if @unsettled is some(count) { on.pick(count) }
+    start_over()
+  }
+
+  // The browser's own search would take 11 for two 1s, and might stop at 10, or at 3 for 30.
+  fn type_digit(digit: Str) {
+    longer = "{@digits}{digit}"
+    goes_on = read_seats(longer) is not none or Clock.monotonic() - @typed_at <= typing_pause
+    @digits = if goes_on { longer } else { digit }
+    @typed_at = Clock.monotonic()
+    @unsettled = read_seats(@digits)
+  }
+
+  fn press(event: KeyEvent) {
+    match event.key {
+      digit
+          if digit.parse_digits(10) is not none and not (event.ctrl or event.meta or event.alt) => {
+        event.prevent_default()
+        type_digit(digit)
+      }
+      "Enter" if @unsettled is not none or not @digits.is_empty() => {
+        event.prevent_default()
+        settle()
+      }
+      "Escape" => start_over()
+      // These open the list.
+      "Enter" | " " | "F4" => @is_keying = false
+      else => @is_keying = not event.alt
+    }
+  }
+
+  <select
+    aria-label={label}
+    value={if @unsettled is none { seats } else { @unsettled }}
+    on.keydown={press(event)}
+    on.pointerdown={@is_keying = false}
+    on.change={
+      @unsettled = value
+      @digits = ""
+      if not @is_keying { settle() }
+    }
+    on.blur={settle()}
+  >
     if seats is none { <option value="">"mixed"</option> }
     for count in fewest_seats..=most_seats { <option value={count}>"{count} seats"</option> }
   </select>
 }
+
+fn read_seats(digits: Str) -> Seats? { Seats.of(try digits.to_int()) }

@@ -108,3 +108,39 @@ test "whatever keys led there, only the number that's showing at the end counts"
     }
   }
 }
+
+test "a number that no table can have, or that's given up with Escape, changes nothing" {
+  set_time_limit(120s)
+  picker = each(pickers)
+  tab = open_uneven()
+  (before, at_first) = (stored_list(tab), tab.value(picker))
+  for keys in ["1 tab", "2 4 tab", "3 0 enter", "2 0 0 tab", "2 escape tab", "down escape tab"] {
+    press_keys(tab, picker, keys)
+    expect stored_list(tab) == before and tab.value(picker) == at_first
+  }
+}
+
+test "after a pause, a digit finishes the number if it can, and otherwise starts another" {
+  set_time_limit(120s)
+  tab = open_uneven()
+  before = stored_list(tab)
+  for (first, second, seats) in [("1", "4", 14), ("2", "5", 5)] {
+    tab.press_in(all_tables, first)
+    wait(2s)
+    press_keys(tab, all_tables, "{second} enter")
+    expect_settled_on(tab, all_tables, seats, before)
+  }
+}
+
+test "the page says which tables were emptied, by the newest plan, and only if any were" {
+  set_time_limit(120s)
+  tab = open_uneven()
+  uneven = stored_list(tab)
+  tab.type(all_tables, "11 seats")
+  expect not tab.screen().contains("unseated")
+
+  newer = uneven.after(:move("A", 2)).after(:unseat("B"))
+  tab.store(:unsent, "party", json.encode(newer), is_heard: false)
+  tab.type(all_tables, "3 seats")
+  expect tab.is_visible("Tables 1 and 2 now have too few seats, so their 13 guests were unseated.")
+}

@@ -28,7 +28,7 @@ pub view TableCard(table: Table) {
       <SeatsPicker
         label="Seats at table {table.number}"
         seats={table.seats}
-        on.pick={guest_list.arrange(:set_seats(table.id, value))}
+        on.pick={guest_list.set_seats(value, table: table.id)}
       />
       <p class="free">{describe_free_seats(table)}</p>
     </header>

@@ -3,6 +3,7 @@ import ./arranging { NoRoom, Refusal }
 import ./chart { Chart, Table }
 import ./gathering { Absence }
 import ./party { Party }
+import ./plan { Plan }
 import ./plus_ones { NoSeat }
 
 pub fn listed(names: [Text]) -> Text {
@@ -56,6 +57,21 @@ pub fn describe_additions(before: Party, after: Party) -> Text {
 
 pub fn describe_free_seats(table: Table) -> Text {
   if table.free_seats() == 0 { "Full" } else { "{table.free_seats()} free" }
+}
+
+// For a change in the number of seats. It's none if everyone has kept theirs.
+pub fn describe_emptied_tables(before: Plan, after: Plan) -> Text? {
+  var numbers = List<Text>()
+  for position, id in before.table_ids() {
+    if after.count_at(id) < before.count_at(id) { numbers.push("{position + 1}") }
+  }
+
+  guests = before.places.size - after.places.size
+  match numbers {
+    [] => none
+    [only] => "Table {only} now has too few seats, so its {guests} guests were unseated."
+    else => "Tables {listed(numbers)} now have too few seats, so their {guests} guests were unseated."
+  }
 }
 
 // Why those who wait can't just sit down. What holds for many is said once.
