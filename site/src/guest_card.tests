@@ -1,4 +1,4 @@
-import test_tabs { css, role }
+import test_tabs { BrowserTab, css, role }
 import ./pages { chain_shown, dot, enter, open_on, open_with, pick_pair, text_of, two_pats }
 
 with test_tabs
@@ -123,4 +123,26 @@ test "a card shows its guest's ties, which end by themselves or with the friends
   for button in ["List", "Download"] { tab.click(button) }
   expect tab.downloads().map(file => file.text())
     == ["Ana comes with Cleo\nAna knows Ben, Eve\nBen comes with Cleo\nDev\n"]
+}
+
+fn enter_friend(tab: BrowserTab, typed: Str) {
+  tab.type("Knows", typed)
+  tab.press_in("Knows", "enter")
+}
+
+test "a whole name links that guest or nobody, and part of a name still finds one" {
+  set_time_limit(120s)
+  tab = open_with("Adriana knows Ben\nAna knows Dev\nCleo")
+  tab.click(css("#circles .name-tag", text: "Cleo"))
+  enter_friend(tab, "ana")
+  pick_pair(tab, "Cleo", "Dev")
+  expect chain_shown(tab) == "Cleo Ana Dev"
+  pick_pair(tab, "Cleo", "Ben")
+  expect text_of(tab, ".verdict").starts_with("No chain of friends joins Cleo to Ben.")
+
+  enter_friend(tab, "Ana")
+  expect text_of(tab, ".tally") == "5 guests, 3 friendships"
+  enter_friend(tab, "adri")
+  expect chain_shown(tab) == "Cleo Adriana Ben"
+    and text_of(tab, ".tally") == "5 guests, 4 friendships"
 }
