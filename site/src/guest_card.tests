@@ -1,5 +1,9 @@
+import json
 import test_tabs { BrowserTab, css, role }
+import unicode
 import ./pages { chain_shown, dot, enter, open_on, open_with, pick_pair, text_of, two_pats }
+import ./party { Party }
+import ./sentences { read_party }
 
 with test_tabs
 
@@ -145,4 +149,49 @@ test "a whole name links that guest or nobody, and part of a name still finds on
   enter_friend(tab, "adri")
   expect chain_shown(tab) == "Cleo Adriana Ben"
     and text_of(tab, ".tally") == "5 guests, 4 friendships"
+}
+
+fn stored_party(tab: BrowserTab) -> Party {
+  json.decode<Party>(tab.stored(:unsent, "party") else never)
+}
+
+// Most of these are part of another, which comes before or after it in the alphabet.
+const nested_names: List<Text> = [
+  "Adriana", "Ana", "Ana K", "Diana K", "Al Pat O'Neil", "Pat O'Neil", "Pat O'Neill", "Strauß",
+  "Jo Strauss",
+]
+
+// A sentence would take each of these for that guest.
+fn spellings_of(name: Str) -> List<Text> {
+  [
+    name,
+    unicode.upper(name).replace("'", "ʼ"),
+    " {unicode.lower(name).replace(" ", "  ").replace("'", "’")} ",
+    "\u{200e}{name.replace(" ", "\u{a0}")}.",
+  ]
+}
+
+type Standing = stranger | friend | oneself
+
+test "Enter on any spelling of a whole name links that guest, and never another" {
+  set_time_limit(300s)
+  standing = each(Standing.all)
+  tab = open_on(Party())
+  for name in nested_names {
+    owner: Text = if standing == :oneself { name } else { "Zed" }
+    var before = read_party("Zed, {nested_names.join(", ")}")
+    if standing == :friend { before.befriend(owner, name) }
+    after = read_party("{owner} knows {name}", onto: before)
+    tab.store(:unsent, "party", json.encode(before))
+    tab.click(css("#circles .name-tag", text: owner))
+    for typed in spellings_of(name) {
+      tab.store(:unsent, "party", json.encode(before))
+      enter_friend(tab, typed)
+      expect stored_party(tab) == after
+      tab.press("enter")
+      expect stored_party(tab) == after
+    }
+
+    tab.click("All guests")
+  }
 }
