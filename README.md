@@ -47,6 +47,9 @@ it before you add. It names every newcomer, and scrolls if there are many.
 - **Lift out** a guest to see which groups would drift away. Chains then go round that guest.
 - **Watch the cuts** replays how the circles were found, and the slider stops sooner or later.
 - **Click a name** to lift that guest out, change their friends, rename, merge or remove them.
+- **Under "Knows" on a card,** type a whole name and press Enter to link that guest. Any spelling will do
+  that a sentence would take for theirs. If they're a friend already, or it's their own card, Enter changes
+  nothing. Part of a name lists everyone who has it, to pick from.
 - **List** edits or downloads the whole list as text. The last 100 changes can be undone until you
   reload, or change the list in another tab. The browser asks before you leave with sentences that
   aren't added, text that isn't saved or changes that it couldn't store.

@@ -6,7 +6,7 @@ import ./guest_list
 import ./lifting { DriftingGroups, LiftButton }
 import ./party { key_of }
 import ./pointing
-import ./sentences { advice_on_name, read_name }
+import ./sentences { advice_on_name, guest_named, read_name }
 import ./web { Guest }
 
 pub view GuestCard(guest: Guest, name: Str) {
@@ -45,24 +45,48 @@ fn as_options(names: [Text]) -> List<Option> {
   names.map(name => Option { value: name, label: name })
 }
 
+// Picking this changes nothing, and a screen reader then says "Added: nobody".
+const nobody = Option { value: "", label: "nobody" }
+
 view Friends(name: Str) {
   var search = ""
   live friends = guest_list.party.friends_of(name)
+  live named = guest_named(guest_list.party, @search)
   live matches = guest_list.party.names()
-    .filter(other => other != name and key_of(other).contains(key_of(@search)))
+    .filter(other => other != name and key_of(other).contains(key_of(@search)) and other != @named)
 
-  <div class="labeled">
+  // Enter picks the first option, so for a whole name that's the guest who has it, or else nobody.
+  live first: List<Option> = match @named {
+    none => []
+    some(other) if other == name or @friends.has(other) => [nobody]
+    some(other) => as_options([other])
+  }
+
+  fn choose(options: [Option]) {
+    guest_list.set_friends(name, options.filter(it => it != nobody).map(it => it.value))
+  }
+
+  // Enter sends the form only if the list is closed.
+  <form class="labeled" on.submit={choose(as_options(@friends) + @first)}>
     <label for="friends">"Knows"</label>
     <combobox.MultiSelect
       id="friends"
       placeholder="Add a friend"
       chosen={as_options(@friends)}
-      options={as_options(@matches)}
+      options={@first + as_options(@matches)}
       no_options="No other guest has that name."
       on.search={@search = value}
-      on.change={guest_list.set_friends(name, value.map(option => option.value))}
-    />
-  </div>
+      on.change={choose(value)}
+    >
+      view row(option) {
+        match @named {
+          some(other) if option == nobody and other == name => <em>"This is {name}’s own card"</em>
+          some(other) if option == nobody => <em>"Already knows {other}"</em>
+          else => "{option.label}"
+        }
+      }
+    </combobox.MultiSelect>
+  </form>
 }
 
 view Ties(name: Str) {

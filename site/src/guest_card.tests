@@ -177,6 +177,7 @@ test "Enter on any spelling of a whole name links that guest, and never another"
   set_time_limit(300s)
   standing = each(Standing.all)
   tab = open_on(Party())
+  tab.set_frame_rate(4)
   for name in nested_names {
     owner: Text = if standing == :oneself { name } else { "Zed" }
     var before = read_party("Zed, {nested_names.join(", ")}")
@@ -194,4 +195,28 @@ test "Enter on any spelling of a whole name links that guest, and never another"
 
     tab.click("All guests")
   }
+}
+
+test "a friend's whole name still finds the others who have it in theirs" {
+  set_time_limit(120s)
+  tab = open_with("Cleo knows Ben\nReuben, Benny, Cleopatra")
+  tab.click(css("#circles .name-tag", text: "Cleo"))
+  tab.type("Knows", "cleo")
+  expect text_of(tab, "[role=option]") == "This is Cleo’s own card | Cleopatra"
+  tab.type("Knows", "Ben")
+  expect text_of(tab, "[role=option]") == "Already knows Ben | Benny | Reuben"
+  for key in ["down", "down", "enter"] { tab.press(key) }
+  expect stored_party(tab).friends_of("Cleo") == ["Ben", "Reuben"]
+
+  tab.type("Knows", "benny")
+  for key in ["escape", "enter"] { tab.press(key) }
+  expect stored_party(tab).friends_of("Cleo") == ["Ben", "Benny", "Reuben"]
+}
+
+test "of two saved Pats, Enter links the one who's spelled that way" {
+  set_time_limit(120s)
+  tab = open_on(read_party("Cleo", onto: two_pats()))
+  tab.click(css("#circles .name-tag", text: "Cleo"))
+  enter_friend(tab, "pat o’neil")
+  expect stored_party(tab).friends_of("Cleo") == ["Pat O’Neil"]
 }

@@ -260,6 +260,16 @@ pub fn read_name(text: Str) -> Text? {
   name
 }
 
+// The guest whose whole name this is, in any spelling that a sentence would take for theirs. It's
+// first tried as it is, since a saved name such as "Ben!" doesn't read back the same.
+pub fn guest_named(party: Party, typed: Str) -> Text? {
+  claim if result is some(name) { party.has(name) }
+  claim if party.has(typed) { result == typed }
+
+  spellings: List<Text> = [typed, without_full_stop(words_of(typed).join(" "))]
+  spellings.map(name => party.spelling(name)).first_where(name => party.has(name))
+}
+
 // What to tell someone whose text `read_name` has refused.
 pub fn advice_on_name(text: Str) -> Text {
   _ = read_sentence(text) catch mistake {
