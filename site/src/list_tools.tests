@@ -156,3 +156,17 @@ test "a plus-one is named as the list spells their guest, and not as the edited 
   tab.click("Save")
   expect saved_names(tab) == ["Pat O'Neil", "Pat O'Neil’s guest"]
 }
+
+test "a saved guest who's called “a plus one” stays as they are, through Edit as text too" {
+  set_time_limit(120s)
+  pairs = `[{"first":"Ana","second":"a plus one"},{"first":"Ben","second":"a plus one"}]`
+  tab = open_on(Party())
+  saved = `{"guests":["Ana","a plus one","Ben"],"friendships":PAIRS,"ties":PAIRS}`
+  tab.store(:unsent, "party", saved.replace("PAIRS", pairs))
+  expect text_of(tab, ".tally") == "3 guests, 2 friendships"
+  for button in ["List", "Edit as text"] { tab.click(button) }
+  tab.type("Sentences", "{tab.value("Sentences")}Cleo")
+  expect text_of(tab, ".changes p") == "1 guest would be new: Cleo."
+  for button in ["Save", css("#circles .name-tag", text: "a plus one")] { tab.click(button) }
+  expect text_of(tab, ".ties span") == "Ana | Ben"
+}

@@ -1,4 +1,5 @@
 import json
+import ./households { Households }
 import ./party { key_of }
 
 fn tidied(text: Str) -> Text { write_party(read_party(text)) }
@@ -61,6 +62,24 @@ expect tidied("Ana comes with a guest star") == "a guest star comes with Ana\n"
 expect tidied("Ana knows a guest\na plus-one") == "a guest knows Ana\na plus-one\n"
 expect tidied("a guest comes with a guest") == "a guest comes with a guest’s guest\n"
 expect read_name("a guest") == "a guest"
+
+test "five guests who word a plus-one in five ways get one each" {
+  party = read_party("""
+    Ana comes with a plus one
+    Ben comes with guest
+    Cleo comes with a +1
+    Dev comes with Plus\u{2011}One
+    Eve comes with Anna Guest
+    """)
+  expect party.guest_count() == 10 and party.friendship_count() == 5
+  expect Households(party).members.map(members => members.join(", ")) == [
+    "Ana, Ana’s guest",
+    "Anna Guest, Eve",
+    "Ben, Ben’s guest",
+    "Cleo, Cleo’s guest",
+    "Dev, Dev’s guest",
+  ]
+}
 
 test "guests who are really called “a guest” or “a plus-one” keep their ties through the text" {
   text = "1, a guest, A Plus-One, Ana come with each other\n"
