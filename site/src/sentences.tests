@@ -166,6 +166,8 @@ const pieces: List<Text> = [
   "With",
   "a guest",
   "A Plus-One",
+  "guest",
+  "+1",
 ]
 
 test "whatever was entered reads back the same once it's written" (lines: List<List<u8>>) {
@@ -419,10 +421,45 @@ test "edited text keeps the list's spellings, and just its own guests and friend
   expect edited == meant
 }
 
+// Each name for a plus-one, with and without "a", in three cases.
+fn short_forms() -> List<Text> {
+  names: List<Text> = ["Guest", "Plus-One", "Plus\u{2010}One", "Plus\u{2011}One", "Plus One", "+1"]
+  (names + names.map(name => "a {name}")).flat_map(name => [
+    name,
+    unicode.lower(name),
+    unicode.upper(name),
+  ])
+}
+
+test "two guests never share a plus-one, however each words it" {
+  for first in short_forms() {
+    for second in short_forms() {
+      expect tidied("Ana comes with {first}\nBen and Cleo come with {second}.")
+        == "Ana comes with Ana’s guest\nBen comes with Ben’s guest, Cleo\n"
+    }
+  }
+}
+
+test "any other wording is a name" {
+  for name in [
+    "guests", "one guest", "the plus-one", "a a guest", "plusone", "plus 1", "+2", "a+1",
+  ] {
+    expect read_sentence("Ana comes with {name}").names == ["Ana", name]
+  }
+}
+
+test "a guest who's really called what a plus-one is keeps their ties through the text" {
+  for name in short_forms() {
+    party = read_party("1, {name} come with each other\n{name}, Ana, Zed come with each other")
+    expect party.partners_of(name) == ["1", "Ana", "Zed"]
+    expect read_party(write_party(party), replacing: party) == party
+  }
+}
+
 // Some are one guest in two spellings, and some look like a plus-one.
 const bringers: List<Text> = [
   "Ana", "ANA", "Pat O'Neil", "pat o’neil", "Anna Both", "Ben?", "ana's guest", "a guest",
-  "A Plus-One", "Anna Guest",
+  "A Plus-One", "Anna Guest", "plus one", "+1",
 ]
 
 type Side = List<u8> where 1 <= it.size <= 3
@@ -442,7 +479,7 @@ test "“a guest” gives just the list that the plus-one's name would, added or
     mentioned.extend(subjects)
     first = mentioned.first_where(name => key_of(name) == key_of(subjects[0])) else never
     full = others.map(name => match name {
-      "a guest" | "A Plus-One" if line.is_tie => "{first}’s guest"
+      "a guest" | "A Plus-One" | "plus one" | "+1" if line.is_tie => "{first}’s guest"
       else => name
     })
 
