@@ -64,9 +64,11 @@ it before you add. It names every newcomer, and scrolls if there are many.
 
 ### Plus-ones
 
-- After "comes with" or "come with", a whole name of "a guest" or "a plus-one", in any case, is short for
-  the sentence's first name, as the list spells it, and "’s guest". It works in Edit as text too. Anywhere
-  else, those words are a name like any other, so `Ana knows a guest` invites "a guest".
+- After "comes with" or "come with", a whole name of "guest", "plus-one", "plus one" or "+1" is short for
+  the sentence's first name, as the list spells it, and "’s guest". It may have "a" before it, be in any
+  case, and have an ordinary or a non-breaking hyphen. It works in Edit as text too.
+- **Any other wording is a name,** so two guests who each come with "a date" or "one guest" share one
+  companion. So are those four anywhere else: `Ana knows a guest` invites "a guest".
 - Ana’s guest is then an ordinary guest, to rename on their card. Renaming or removing Ana leaves their name
   alone, and while they have it, `Ana comes with a guest` means them and not a second guest.
 - A *plus-one* is any newcomer, named or not, who comes with someone already on the list. They sit down at
@@ -152,8 +154,9 @@ When the list changes:
 
 - A tie is written as "comes with", and that line is also its friendship. A name that's changed here is one
   guest leaving and another arriving, so rename on the card to keep a seat.
-- A household with a guest who's really called "a guest" may be written as "… come with each other", so that
-  it reads back the same. An older list keeps such a guest, and their ties, until you change them on the card.
+- A household with a guest who's really called "a guest", or another of those short forms, may be written as
+  "… come with each other", so that it reads back the same. An older list keeps such a guest, and their ties,
+  until you change them on the card.
 - The text is the whole list, so a guest whom no line names any more leaves it. To end a friendship and
   keep both guests, leave their names on a line with no "knows".
 - Before you save, the editor names everyone who would leave and everyone who would be new, and Save

@@ -194,7 +194,11 @@ fn coming_together(subjects: [Text], rest: [Text], onto: Party, replacing: Party
   Sentence { ..all_acquainted(subjects + companions), is_household: true }
 }
 
-fn is_unnamed(companion: Str) -> Bool { companion.lower_ascii() is "a guest" | "a plus-one" }
+// Unicode has a hyphen of its own, and one that doesn't break. Both look like "-".
+fn is_unnamed(companion: Str) -> Bool {
+  plain = companion.lower_ascii().replace("\u{2010}", "-").replace("\u{2011}", "-")
+  (plain.strip_prefix("a ") else plain) is "guest" | "plus-one" | "plus one" | "+1"
+}
 
 fn spelled_out(companions: [Text], first: Str, onto: Party, replacing: Party) -> List<Text> {
   claim if companions.all(name => not is_unnamed(name)) { succeeds and result == companions }
