@@ -171,3 +171,39 @@ test "a tab that missed another's taking the last seat refuses its plus-one" wit
   expect text_of(tab, ".refused, .editor .alert") == no_room
   expect stored_plan(tab) == "Ana* Ben Cleo Eve* | Dev"
 }
+
+const rename_first = "Ana’s guest already comes with someone else. Rename them on their card first."
+
+fn rename(tab: BrowserTab, name: Str, new_name: Str) {
+  tab.click(css(".member", text: name))
+  tab.type("Name", new_name)
+  tab.click("Rename")
+}
+
+test "a second Ana doesn't get the first one's guest, in the form or the editor" with test_tabs {
+  set_time_limit(120s)
+  tab = open_tables("Ana comes with a guest", 2, 4)
+  for button in ["Move Ana and Ana’s guest", css(".destinations button", showing: "Table 1")] {
+    tab.click(button)
+  }
+
+  rename(tab, "Ana", "Ana K")
+  enter(tab, "Ana")
+  for button in ["Move Ana", css(".destinations button", showing: "Table 2")] { tab.click(button) }
+  enter(tab, "Ana comes with a guest")
+  expect stored_plan(tab) == "Ana K* Ana’s guest* | Ana*"
+  expect text_of(tab, ".refused") == rename_first
+    and tab.value("Who knows whom?") == "Ana comes with a guest"
+
+  for button in ["List", "Edit as text"] { tab.click(button) }
+  text = "Jo\nAna comes with a guest\n{tab.value("Sentences")}"
+  tab.type("Sentences", text)
+  tab.click("Save")
+  expect text_of(tab, ".editor .alert") == "Line 2, “Ana comes with a guest”: {rename_first}"
+  expect tab.value("Sentences") == text and text_of(tab, ".tally") == "3 guests, 1 friendship"
+  tab.click("Cancel")
+
+  rename(tab, "Ana’s guest", "Max")
+  tab.click("Add")
+  expect stored_plan(tab) == "Ana K* Max* | Ana* Ana’s guest*"
+}
