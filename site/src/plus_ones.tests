@@ -4,9 +4,9 @@ import ./models { OneOfFew }
 import ./pages {
   enter, open_tables, tables_shown, text_of, totals_shown, two_groups, waiting_shown,
 }
-import ./plans { FewTies, Wedding, seated, shown }
+import ./plans { FewTies, Wedding, plain_households, seated, shown }
 import ./saved_list { SavedList }
-import ./sentences { read_party }
+import ./sentences { BadLine, read_party, write_party }
 
 // Table 1 has one free seat, and Eve waits.
 fn nearly_full() -> SavedList {
@@ -97,6 +97,54 @@ test "amid any other edit, newcomers change no seated guest's table" (
   }
 
   expect kept.all(name => after.table_of(name) == before.table_of(name))
+}
+
+// These bring someone, and those are their guests, as a list might spell them.
+const inviters: List<Text> = ["Ana", "Ben", "Pat O'Neil"]
+const their_guests: List<Text> = ["Ana’s guest", "ben's GUEST", "Pat O’Neil’s guest"]
+
+type Person = Size where it < 7
+type Inviter = Size where it < 3
+type Ties = List<(Person, Person)> where it.size <= 4
+type Asking = List<(Inviter, Person?)> where 1 <= it.size <= 3
+
+test "a short form is refused just when it would take another household's plus-one" (
+  ties: Ties,
+  friends: (Person, Person),
+  asking: Asking,
+  is_editing: Bool,
+) {
+  people = inviters + their_guests + ["Zed"]
+  var party = read_party("{people[friends.0]} knows {people[friends.1]}")
+  for (a, b) in ties {
+    party = read_party("{people[a]} comes with {people[b]}", onto: party)
+  }
+
+  households = plain_households(party)
+
+  var short = "", long = "", refused_line: Size? = none
+  for position, (who, also) in asking {
+    opening = "{inviters[who]}{also.map(other => " and {people[other]}") else ""} come with"
+    short.add("{opening.upper_ascii()} a guest\n")
+    long.add("{opening.upper_ascii()} {their_guests[who]}\n")
+    is_anothers =
+      households.any(it => it.size > 1 and it.has(their_guests[who]) and not it.has(inviters[who]))
+    if is_anothers and refused_line is none { refused_line = position + 1 }
+  }
+
+  spelled_out = entered(long, party, is_editing)
+  if refused_line is some(number) {
+    expect entered(short, party, is_editing) fails BadLine { number, .. }
+  } else {
+    var accepted = entered(short, party, is_editing)
+    accepted.respell_as_in(spelled_out)
+    expect accepted == spelled_out
+  }
+}
+
+fn entered(text: Str, party: Party, is_editing: Bool) -> Party {
+  if not is_editing { return SavedList(party).with_text(text).party() }
+  read_party(text + write_party(party), replacing: party)
 }
 
 test "plus-ones sit down at once, and one Undo takes them back" with test_tabs {

@@ -8,6 +8,7 @@
 // The last one only invites them, so that pasting a plain guest list never invents a friendship.
 // "Ana comes with a guest" is short for "Ana comes with Ana’s guest".
 import unicode
+import ./households { household_of }
 import ./party { Party, is_same_name }
 import ./stray_words { bare_words, has_stray_words, unpunctuated }
 
@@ -200,7 +201,21 @@ fn is_unnamed(companion: Str) -> Bool {
   (plain.strip_prefix("a ") else plain) is "guest" | "plus-one" | "plus one" | "+1"
 }
 
+// Everyone who comes with "Ana’s guest" is in Ana's own household.
+spec fn has_own_guest_or_none(party: Party, name: Text) -> Bool {
+  every other: Text {
+    if party.are_tied(party.spelling("{name}’s guest"), other) {
+      household_of(party, name).has(other)
+    }
+  }
+}
+
 fn spelled_out(companions: [Text], first: Str, onto: Party, replacing: Party) -> List<Text> {
+  // A short form never takes another household's plus-one.
+  claim if succeeds and companions.any(name => is_unnamed(name)) {
+    has_own_guest_or_none(replacing, replacing.spelling(onto.spelling(first)))
+  }
+
   claim if companions.all(name => not is_unnamed(name)) { succeeds and result == companions }
   claim if succeeds {
     result.size == companions.size and every i in 0..companions.size {
