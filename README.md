@@ -71,6 +71,10 @@ it before you add. It names every newcomer, and scrolls if there are many.
   companion. So are those four anywhere else: `Ana knows a guest` invites "a guest".
 - Ana’s guest is then an ordinary guest, to rename on their card. Renaming or removing Ana leaves their name
   alone, and while they have it, `Ana comes with a guest` means them and not a second guest.
+- **A short form never takes another household's plus-one.** It's refused, in Edit as text too, if the list
+  has an Ana’s guest who comes with somebody but isn't in Ana's household. The page names that guest, says to
+  rename them first, keeps your text and adds none of it. It goes by the list from before the text, and not
+  by the text's other lines. The name spelled out always means that guest.
 - A *plus-one* is any newcomer, named or not, who comes with someone already on the list. They sit down at
   that guest's table at once, and are pinned if that guest is. If that guest is waiting, they wait too.
 - **Nobody loses their seat for bringing a plus-one.** So if the table has no room for them, the text is
@@ -199,7 +203,7 @@ These are proved too, each as far as the first column goes.
 | Adding sentences adds just the guests, friendships and ties that they were read as, and loses none. Only "comes with" makes a tie, and only that or "knows" makes a friendship (`sentences`). | How a line is read, whether it's refused, and that refused text changes nothing. That Edit as text reads a list back the same. |
 | Text that replaces the sample gives the list that it would on an empty page, with no plan. Text that's added to your own list leaves it yours (`saved_list`). | Whether a list is still the sample after any other change. |
 | Adding sentences or renaming never gives a list two spellings of one name, if it had none (`party`, `sentences`). | Which spellings are one name, and that Edit as text keeps the list's spellings. |
-| Spelling out "a guest" changes no other name in the sentence (`sentences`). | Which words are short for a plus-one, whom they're named after, and that the list is the same as if you'd typed the name. |
+| Spelling out "a guest" changes no other name in the sentence. It's accepted only if everyone who already comes with Ana’s guest is in Ana's household (`sentences`). | Which words are short for a plus-one, whom they're named after, and that the list is the same as if you'd typed the name. That the form and the editor go by the list from before the text, and refuse no other plus-one as taken. |
 | Comparing two lists finds everyone who'd leave or be new, and nobody else (`party`). | That the editor compares the list with what Save would make of it. |
 | The names, links, circles and gold marks are all worked out from the same list (`gathering`, `web`). | That no chain or mark shows once that list has changed. |
 | No circle is empty, or holds two guests whom no chain joins. The best fit is the first stage of the cutting with the highest score (`partition`, `circles`). | Which links are cut, when the cutting stops, that the circles are the pieces left, and each stage's score. |

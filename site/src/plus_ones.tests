@@ -220,7 +220,8 @@ test "a tab that missed another's taking the last seat refuses its plus-one" wit
   expect stored_plan(tab) == "Ana* Ben Cleo Eve* | Dev"
 }
 
-const rename_first = "Ana’s guest already comes with someone else. Rename them on their card first."
+const rename_first =
+  "Ana’s guest already comes with someone else. Rename Ana’s guest on their card first."
 
 fn rename(tab: BrowserTab, name: Str, new_name: Str) {
   tab.click(css(".member", text: name))

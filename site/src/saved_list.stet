@@ -136,7 +136,7 @@ pub fn SavedList.with_text(self, text: Str) -> SavedList {
   claim if succeeds and not @is_sample() {
     not result.is_sample()
       and loses_nothing(@party(), result.party())
-      and read_party(text, onto: @party()) returns added
+      and read_party(text, onto: @party(), replacing: @party()) returns added
       and identical(result.party(), added)
       and leaves_settled_alone(@plan(), result.plan(), added)
   }
@@ -153,7 +153,7 @@ pub fn SavedList.with_text(self, text: Str) -> SavedList {
     }
   }
 
-  if not @is_sample() { return @edited_to(read_party(text, onto: @party()), false) }
+  if not @is_sample() { return @edited_to(read_party(text, onto: @party(), replacing: @party()), false) }
   fresh = read_party(text)
   if fresh.guest_count() == 0 { self } else { SavedList(fresh) }
 }

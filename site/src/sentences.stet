@@ -24,6 +24,7 @@ pub type Mistake =
   | vague
   | negative
   | not_a_name(Text)
+  | taken_plus_one(Text)
 
 pub fn Mistake.advice(self) -> Text {
   match self {
@@ -37,6 +38,8 @@ pub fn Mistake.advice(self) -> Text {
     :negative => "Only say who does know whom. Everyone else is a stranger."
     :not_a_name(phrase) =>
       "“{phrase}” doesn’t look like a name. Use just names, as in “Ana knows Ben and Cleo”."
+    :taken_plus_one(guest) =>
+      "{guest} already comes with someone else. Rename {guest} on their card first."
   }
 }
 
@@ -147,7 +150,7 @@ spec fn says_comes_with(line: Str) -> Bool {
   any at in 0..words_of(line).size { is_comes_with(words_of(line), at) }
 }
 
-// The two lists only say how to spell a plus-one's name, as `read_party` explains.
+// The two lists matter only for a plus-one's short form, as `read_party` explains.
 pub fn read_sentence(line: Str, onto: Party = Party(), replacing: Party = Party()) -> Sentence {
   // A plain guest list never invents a friendship, and only "comes with" makes a tie.
   claim if succeeds and not result.friendships.is_empty() {
@@ -229,11 +232,22 @@ fn spelled_out(companions: [Text], first: Str, onto: Party, replacing: Party) ->
   }
 
   if not companions.any(name => is_unnamed(name)) { return companions }
-  plus_one = "{replacing.spelling(onto.spelling(first))}’s guest"
+  bringer = replacing.spelling(onto.spelling(first))
+  plus_one = "{bringer}’s guest"
 
   // An older list may spell the first name in a way that's now refused.
   refuse_phrases([plus_one])
+  refuse_if_taken(replacing, plus_one, bringer)
   companions.map(name => if is_unnamed(name) { plus_one } else { name })
+}
+
+// A plus-one keeps their name when their guest is renamed, so it may be another Ana's.
+fn refuse_if_taken(party: Party, plus_one: Str, bringer: Str) {
+  guest = party.spelling(plus_one)
+  has_company = party.ties.any(tie => tie.first == guest or tie.second == guest)
+  if has_company and not household_of(party, bringer).has(guest) {
+    fail Mistake.taken_plus_one(guest)
+  }
 }
 
 fn all_acquainted(names: [Text]) -> Sentence {
@@ -419,7 +433,7 @@ fn Sentence.befriend_in(self, edit party: Party) {
 
 pub data BadLine { number: Size, text: Text, mistake: Mistake }
 
-// A line's reading depends on the lists only for how a plus-one's name is spelled.
+// A line's reading depends on the lists only for a plus-one's name, and whether that's taken.
 spec fn is_read_as(line: Str, sentence: Sentence) -> Bool {
   any onto: Party, replacing: Party {
     read_sentence(line, onto: onto, replacing: replacing) returns reading
@@ -480,8 +494,9 @@ spec fn invents_nothing(lines: [Str], before: Party, after: Party) -> Bool {
   }
 }
 
-// Reads a whole list, which has a sentence on each line. A plus-one is named after a guest as the
-// list so far spells them, unless the text is `replacing` a list whose spellings will be kept.
+// Reads a whole list, which has a sentence on each line. It's `replacing` the list from before this
+// text, whose households keep their plus-ones. A new one is named after a guest as that list spells
+// them, or else as the list so far does.
 pub fn read_party(text: Str, take onto: Party = Party(), replacing: Party = Party()) -> Party {
   spec lines = text.lines()
   claim if fails {
