@@ -1,5 +1,5 @@
 import json
-import test_tabs { BrowserTab, css, role }
+import test_tabs { BrowserTab, css, role, wait }
 import unicode
 import ./pages { chain_shown, dot, enter, open_on, open_with, pick_pair, text_of, two_pats }
 import ./party { Party }
@@ -219,4 +219,25 @@ test "of two saved Pats, Enter links the one who's spelled that way" {
   tab.click(css("#circles .name-tag", text: "Cleo"))
   enter_friend(tab, "pat o’neil")
   expect stored_party(tab).friends_of("Cleo") == ["Pat O’Neil"]
+}
+
+// They have enough friendships that the page draws itself before it has worked out each change.
+fn crowd() -> Text {
+  "{List.filled_by(29, number => "G{number}").join(", ")} know each other"
+}
+
+test "while the circles are being found, a renamed guest's old name opens no card" {
+  set_time_limit(120s)
+  tab = open_with("{crowd()}\nJon knows Ben")
+  tab.click(dot("Jon"))
+  tab.type("Name", "Jonh")
+  tab.click("Rename")
+  tab.click(dot("Jon"))
+  expect tab.is_visible("Finding the circles…") and tab.count(css("#guest-card")) == 0
+
+  wait(2s)
+  tab.click(dot("Jonh"))
+  tab.type("Name", "John")
+  tab.click("Rename")
+  expect stored_party(tab).friends_of("Ben") == ["John"]
 }
