@@ -1,5 +1,5 @@
 import json
-import test_tabs { BrowserTab, css, role, wait }
+import test_tabs { BrowserTab, css, open_tab, role, wait }
 import unicode
 import ./pages { chain_shown, dot, enter, open_on, open_with, pick_pair, text_of, two_pats }
 import ./party { Party }
@@ -240,4 +240,62 @@ test "while the circles are being found, a renamed guest's old name opens no car
   tab.type("Name", "John")
   tab.click("Rename")
   expect stored_party(tab).friends_of("Ben") == ["John"]
+}
+
+type CardEdit = rename | remove | befriend | unfriend | untie
+
+// On Jon's card, where he comes with Ben and doesn't know Cleo.
+fn make_edit(tab: BrowserTab, card_edit: CardEdit) {
+  match card_edit {
+    :rename => {
+      tab.type("Name", "John")
+      tab.click("Rename")
+    }
+    :remove => tab.click("Remove from the list")
+    :befriend => enter_friend(tab, "Cleo")
+    :unfriend => tab.click("Remove: Ben")
+    :untie => tab.click("Untie Ben")
+  }
+}
+
+test "whoever another tab renames unheard, a card makes its edit or says that it changed nothing" {
+  set_time_limit(300s)
+  card_edit = each(CardEdit.all)
+  ours = read_party("Jon comes with Ben\nCleo")
+  for renamed in ours.names() {
+    tab = open_tab("/", browser: renamed)
+    tab.store(:unsent, "party", json.encode(ours))
+    tab.click(css("#circles .name-tag", text: "Jon"))
+    var theirs = copy ours
+    _ = theirs.rename(renamed, "Zed")
+    tab.store(:unsent, "party", json.encode(theirs), is_heard: false)
+    make_edit(tab, card_edit)
+
+    is_about_them = match renamed {
+      "Ben" => card_edit is :unfriend | :untie
+      "Cleo" => card_edit is :befriend
+      else => true
+    }
+
+    expect (stored_party(tab) == theirs) == is_about_them
+    expect tab.is_visible(
+      "Nothing was changed, since another tab has renamed or removed {renamed}."
+    ) == is_about_them
+  }
+}
+
+test "a card that's open closes as soon as its guest leaves, though the circles aren't found yet" {
+  set_time_limit(120s)
+  is_undone = each(true, false)
+  tab = open_with(crowd())
+  enter(tab, "Jon")
+  wait(2s)
+  tab.click(css(".name-tag", text: "Jon"))
+  if is_undone {
+    tab.click("Undo")
+  } else {
+    tab.store(:unsent, "party", json.encode(read_party(crowd())))
+  }
+
+  expect tab.is_visible("Finding the circles…") and tab.count(css("#guest-card")) == 0
 }

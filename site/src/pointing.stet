@@ -77,6 +77,8 @@ var card_name: Text? = none
 // The guest whose card is open.
 pub live on_card = findings.found.find(@card_name)
 
+tested claim if @on_card is some(guest) { guest_list.party.has(findings.found.names[guest]) }
+
 pub fn open_card(name: Str) { @card_name = name }
 
 pub fn close_card() { @card_name = none }
