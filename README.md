@@ -47,6 +47,9 @@ it before you add. It names every newcomer, and scrolls if there are many.
 - **Lift out** a guest to see which groups would drift away. Chains then go round that guest.
 - **Watch the cuts** replays how the circles were found, and the slider stops sooner or later.
 - **Click a name** to lift that guest out, change their friends, rename, merge or remove them.
+- **A card never drops an edit silently.** A name that has left the list has no card, even while the picture
+  still shows it. If another tab has renamed or removed a guest without this one's hearing of it, an edit
+  that's about them changes nothing, and the page says so.
 - **Under "Knows" on a card,** type a whole name and press Enter to link that guest. Any spelling will do
   that a sentence would take for theirs. If they're a friend already, or it's their own card, Enter changes
   nothing. Part of a name lists everyone who has it, to pick from.

@@ -123,8 +123,7 @@ view Rename(name: Str) {
 
   fn rename() {
     wanted = copy (@new_name else return)
-    renamed = guest_list.rename(name, wanted)
-    pointing.open_card(renamed)
+    if guest_list.rename(name, wanted) is some(renamed) { pointing.open_card(renamed) }
   }
 
   <form class="labeled" on.submit={rename()}>

@@ -70,9 +70,23 @@ fn edit_guests<R: Owned, E>(make_change: pure fn(edit SavedList) -> R fails E) -
   outcome
 }
 
+// An edit on a card is about these guests. If a save that this tab missed has taken one of them off
+// the list, it changes nothing, and says so.
+fn edit_on_card<R: Owned>(names: [Text], make_change: pure fn(edit SavedList) -> R) -> R? {
+  edit_guests(list => {
+    if names.first_where(name => not list.party().has(name)) is some(name) { fail Gone { name } }
+    some(make_change(edit list))
+  }) catch gone {
+    toasts.show("Nothing was changed, since another tab has renamed or removed {gone.name}.", kind: :error)
+    none
+  }
+}
+
+data Gone { name: Text }
+
 // What's done on a guest's card leaves the sample the sample, and the hosts' own list their own.
-fn change_on_card(make_change: pure fn(edit Party)) {
-  change(list => {
+fn change_on_card(names: [Text], make_change: pure fn(edit Party)) {
+  _ = edit_on_card(names, list => {
     var changed = copy list.party()
     make_change(edit changed)
     list = list.edited_to(changed, list.is_sample()) catch _ { panic("a card brought a plus-one") }
@@ -89,20 +103,23 @@ pub fn add(text: Str) -> Bool {
   })
 }
 
-pub fn remove(name: Str) { change_on_card(list => list.remove(name)) }
+pub fn remove(name: Str) { change_on_card([name], list => list.remove(name)) }
 
-pub fn rename(name: Str, typed: Str) -> Text { edit_guests(list => list.rename(name, typed)) }
+// Returns the name that the guest now goes by, unless they've gone.
+pub fn rename(name: Str, typed: Str) -> Text? { edit_on_card([name], list => list.rename(name, typed)) }
 
 // Only the friendships that differ from those on show are made or ended.
 pub fn set_friends(name: Str, friends: [Text]) {
   seen = @party.friends_of(name)
-  change_on_card(list => {
-    for added in friends.filter(friend => not seen.has(friend)) { list.befriend(name, added) }
-    for dropped in seen.filter(friend => not friends.has(friend)) { list.unfriend(name, dropped) }
+  added = friends.filter(friend => not seen.has(friend))
+  dropped = seen.filter(friend => not friends.has(friend))
+  change_on_card([Text(name)] + added + dropped, list => {
+    for friend in added { list.befriend(name, friend) }
+    for friend in dropped { list.unfriend(name, friend) }
   })
 }
 
-pub fn untie(name: Str, partner: Str) { change_on_card(list => list.untie(name, partner)) }
+pub fn untie(name: Str, partner: Str) { change_on_card([name, partner], list => list.untie(name, partner)) }
 
 // Returns why the step was refused, if it was.
 pub fn try_to_arrange(step: arranging.Step) -> Refusal? {

@@ -74,8 +74,13 @@ pub fn clear() { choose_pair(Pair {}) }
 
 var card_name: Text? = none
 
-// The guest whose card is open.
-pub live on_card = findings.found.find(@card_name)
+// The guest whose card is open. The findings may still have one who has left the list, and who can't
+// be edited.
+pub live on_card = if @card_name is some(name) and guest_list.party.has(name) {
+  findings.found.find(name)
+} else {
+  none
+}
 
 tested claim if @on_card is some(guest) { guest_list.party.has(findings.found.names[guest]) }
 
