@@ -99,6 +99,21 @@ test "no way of saying no makes a friendship" {
   expect read_sentence("Ana {negation} know Ben") fails Mistake.negative
 }
 
+test "“don't” and “friend's” are refused with any apostrophe, and Ra'is with none" {
+  var party = Party()
+  for apostrophe in ["'", "’", "‘", "ʼ"] {
+    for line in ["Ana and Eve don{apostrophe}t know Ben", "Ana doesn{apostrophe}t know Ben"] {
+      expect read_party(line) fails BadLine { mistake: :negative, .. }
+    }
+
+    wife = "friend{apostrophe}s wife"
+    expect read_party("Ana knows {wife}") fails BadLine { mistake: :not_a_name(wife), .. }
+    party = read_party("Ana knows Ra{apostrophe}is", onto: party)
+  }
+
+  expect party.guest_count() == 2 and party.friendship_count() == 1
+}
+
 test "every separator parts two names" {
   separator = each(",", ";", "\t", " and ", " AND ", " & ", " + ", " and also ")
   expect tidied("Ana{separator}Ben") == "Ana\nBen\n"
