@@ -412,6 +412,28 @@ test "a name that's welcome with one apostrophe is welcome with any" {
   }
 }
 
+// A line's refusal, or else the list that it gives, with all its apostrophes made plain.
+fn outcome_of(line: Str, apostrophe: Str) -> Text {
+  outcome = tidied(line.replace("'", apostrophe)) catch bad { bad.mistake.advice() }
+  outcome.replace(apostrophe, "'").replace("’", "'")
+}
+
+test "which apostrophe is typed makes no difference to any word, wherever it stands" (
+  line: Meant,
+  place: u8,
+  setting: u8,
+) {
+  settings: List<Text> = ["WORD", "Eve WORD", "'WORD'", "WORD's wife", "(WORD')", "Ra'WORD"]
+  for word in strays + ["not", "don't", "DOESN'T", "nobody", "no one", "everyone", "knows"] {
+    var names = line.names()
+    names[place % names.size] = pick(settings, setting).replace("WORD", word)
+    text = line.worded(names).replace("’", "'")
+    for apostrophe in ["’", "‘", "ʼ"] {
+      expect outcome_of(text, apostrophe) == outcome_of(text, "'")
+    }
+  }
+}
+
 type Mentions = List<(Mention, Mention)>
 
 fn as_sentences(pairs: Mentions) -> Text {
