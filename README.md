@@ -33,7 +33,8 @@ difference, but a capital does, so Mai Her and Anna Friend are welcome. The refu
 name and keeps your text, and none of its lines is added. Edit as text and renaming follow the same rule.
 
 A line is also refused if it says "not", "don't" or "doesn't", or if a name would hold "nobody", "no one",
-"everybody" or "everyone". But `Ana knows nobody` just invites Ana.
+"everybody" or "everyone". But `Ana knows nobody` just invites Ana. All these refusals are the same with
+any of ' ’ ‘ ʼ.
 
 The page understands no more English than that. `Ana likes Ben` or `Ben From Work` still invites one
 guest of that name. `Ana and Eve didn't know Ben` links Ana to Ben, and invites "Eve didn't". `Eve + 1`

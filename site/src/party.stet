@@ -76,10 +76,13 @@ pub fn Party.names_missing_from(self, other: Party) -> List<Text> {
   @names().filter(name => not other.has(name))
 }
 
-// Names that differ only in case, or in which apostrophe they use, have the same key.
-pub fn key_of(name: Str) -> Text {
-  unicode.name_key(name).replace("’", "'").replace("‘", "'").replace("ʼ", "'")
+// All four apostrophes count as one, in a name or in any other word.
+pub fn with_plain_apostrophes(text: Str) -> Text {
+  text.replace("’", "'").replace("‘", "'").replace("ʼ", "'")
 }
+
+// Names that differ only in case, or in which apostrophe they use, have the same key.
+pub fn key_of(name: Str) -> Text { with_plain_apostrophes(unicode.name_key(name)) }
 
 pub spec fn is_same_name(a: Str, b: Str) -> Bool { key_of(a) == key_of(b) }
 

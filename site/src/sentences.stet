@@ -55,10 +55,10 @@ pub type Sentence {
 type Word = verb | separator | negation | part_of_name
 
 table kind_of(word: Str) -> Word {
-  "knows" or "know" => :verb
+  "knows" or "know"             => :verb
   "," or "and" or "&" or "+" or "all" or "both" or "also" => :separator
-  "not" or "doesn't" or "doesn’t" or "don't" or "don’t" => :negation
-  else              => :part_of_name
+  "not" or "doesn't" or "don't" => :negation
+  else                          => :part_of_name
 }
 
 type Phrase = each_other | nobody | everybody | someone

@@ -1,5 +1,6 @@
 // Tells a scrap of English, such as "his wife" or "Ben from work", from a name.
 import unicode
+import ./party { with_plain_apostrophes }
 
 // These count only in lower case, since Mai Her and Anna Friend are real names.
 const giveaways: List<Text> = [
@@ -15,20 +16,19 @@ pub fn has_stray_words(name: Str) -> Bool {
     or in_any_case.contains(" one another ")
 }
 
-pub fn unpunctuated(word: Str) -> Str {
-  unicode.trim_where(word, char => not unicode.is_word_char(char))
+// Unicode counts ʼ as a letter, so the apostrophes are made plain first.
+pub fn unpunctuated(word: Str) -> Text {
+  unicode.trim_where(with_plain_apostrophes(word), char => not unicode.is_word_char(char))
 }
 
-fn is_apostrophe(char: Char) -> Bool { char is '\'' | '’' | '‘' }
-
 fn parts_words(char: Char) -> Bool {
-  char.is_space() or (unicode.is_punctuation_or_symbol(char) and not is_apostrophe(char))
+  char.is_space() or (unicode.is_punctuation_or_symbol(char) and char != '\'')
 }
 
 // An apostrophe inside a word starts no new one, so "friend’s" holds "friend", but "Ra’is" no "is".
 pub fn bare_words(name: Str) -> List<Text> {
-  unicode.split_where(name, parts_words)
+  unicode.split_where(with_plain_apostrophes(name), parts_words)
     .map(part => unpunctuated(part))
     .filter(word => not word.is_empty())
-    .map(word => Text(unicode.split_where(word, is_apostrophe)[0]))
+    .map(word => Text(word.cut('\'').0))
 }
