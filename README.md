@@ -38,7 +38,9 @@ any of ' ’ ‘ ʼ.
 
 The page understands no more English than that. `Ana likes Ben` or `Ben From Work` still invites one
 guest of that name. `Ana and Eve didn't know Ben` links Ana to Ben, and invites "Eve didn't". `Eve + 1`
-invites "1", `John Smith, Jr.` invites "Jr", and `Ben?` isn't Ben. The preview is the only warning, so read
+invites "1", `John Smith, Jr.` invites "Jr", and `Ben?` isn't Ben. `Mr and Mrs Smith` invites "Mr", whom
+`Mr and Mrs Jones` then share. Pasted numbers and bullets are read as names or parts of them, so `1. Ana`
+and `• Ana` aren't Ana, and a number that a tab follows is a guest. The preview is the only warning, so read
 it before you add. It names every newcomer, and scrolls if there are many.
 
 - **Rest the pointer on one guest and then on another** to light a chain of introductions. You can
@@ -148,6 +150,7 @@ When the list changes:
 
 - Names that differ only in case, or in which of ' ’ ‘ ʼ they use, are one guest, in sentences and in
   renaming. So two Sams need an initial, and Strauß and Strauss are one guest. Zoe and Zoë are two.
+- Turkish capitals aren't followed, so Yılmaz and YILMAZ are two guests, and so are İpek and ipek.
 - The spelling that's already on the list stays, even in Edit as text, unless that guest is renamed on
   their card.
 - A saved list with both Pat O'Neil and Pat O’Neil opens unchanged. A sentence then means the one that it
@@ -248,6 +251,9 @@ it would give without its newcomers.
 - On generated weddings, a slow model checks the totals, who's stranded, the introducers and where each
   household is after an edit. It also tries every move and swap on Seat everyone's plan, and every way of
   fitting the households in. Another counts seats, to say which plus-ones should be refused.
+- In Chromium, every number of seats is typed into both kinds of picker, key by key. A card is given names
+  that are part of one another, in several spellings, and each of its edits is tried after another tab has
+  renamed each guest. After each event, page tests check that an open card's guest is on the list.
 - With 118 guests, Chromium measures that no two names in the web meet. The layout only estimates a name's
   width, so an unusually wide font could still make two touch.
 - Each way of changing the list is tried in a tab that has missed another's save, and so are moving,

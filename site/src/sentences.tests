@@ -130,6 +130,12 @@ test "a word for nobody, everybody or each other is never a guest" {
   }
 }
 
+// README.md warns of these.
+expect tidied("Yılmaz, YILMAZ") == "YILMAZ\nYılmaz\n"
+expect read_party("İpek, ipek").guest_count() == 2
+expect tidied("Mr and Mrs Smith\nMr and Mrs Jones") == "Mr\nMrs Jones\nMrs Smith\n"
+expect tidied("1. Ana\n2.\tAna\n• Ana") == "1. Ana\n2\nAna\n• Ana\n"
+
 expect read_name(" Dr. Ana  Ruiz ") == "Dr. Ana Ruiz"
 expect read_name("Ana \u{feff} .") == "Ana"
 expect read_name("Ana and Ben") is none
