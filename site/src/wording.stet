@@ -70,7 +70,7 @@ pub fn describe_emptied_tables(before: Plan, after: Plan) -> Text? {
   match numbers {
     [] => none
     [only] => "Table {only} now has too few seats, so its {guests} guests were unseated."
-    else => "Tables {listed(numbers)} now have too few seats, so their {guests} guests were unseated."
+    else => "Tables {briefly_listed(numbers)} now have too few seats, so their {guests} guests were unseated."
   }
 }
 

@@ -1,3 +1,4 @@
+import ./plans { seated }
 import ./sentences { read_party }
 
 test "the preview names just the newcomers, however many" (invited: u8, new: u8) {
@@ -20,4 +21,11 @@ test "the preview counts ties, even between guests who were friends already" {
   ] {
     expect describe_additions(friends, read_party(text, onto: friends)) == preview
   }
+}
+
+test "emptied tables go by their numbers as shown, and a long run of them is cut short" {
+  tables = ["", "A B", "C D E", "F G H", "I J K", "L M N"]
+  list = seated("A, B, C, D, E, F, G, H, I, J, K, L, M, N", 3, tables).after(:remove_table(1))
+  expect describe_emptied_tables(list.plan(), list.after(:set_all_seats(2)).plan())
+    == "Tables 2, 3 and 2 more now have too few seats, so their 12 guests were unseated."
 }
