@@ -72,15 +72,15 @@ it before you add. It names every newcomer, and scrolls if there are many.
 
 - After "comes with" or "come with", a whole name of "guest", "plus-one", "plus one" or "+1" is short for
   the sentence's first name, as the list spells it, and "’s guest". It may have "a" before it, be in any
-  case, and have an ordinary or a non-breaking hyphen. It works in Edit as text too.
-- **Any other wording is a name,** so two guests who each come with "a date" or "one guest" share one
-  companion. So are those four anywhere else: `Ana knows a guest` invites "a guest".
+  case, and have an ordinary or a non-breaking hyphen. It works in Edit as text too. Anywhere else, those
+  words are a name like any other, so `Ana knows a guest` invites "a guest".
 - Ana’s guest is then an ordinary guest, to rename on their card. Renaming or removing Ana leaves their name
   alone, and while they have it, `Ana comes with a guest` means them and not a second guest.
+- **Any other wording is still a name.** Two guests who each come with "a date" share one companion.
 - **A short form never takes another household's plus-one.** It's refused, in Edit as text too, if the list
   has an Ana’s guest who comes with somebody but isn't in Ana's household. The page names that guest, says to
-  rename them first, keeps your text and adds none of it. It goes by the list from before the text, and not
-  by the text's other lines. The name spelled out always means that guest.
+  rename them first, keeps your text and adds none of it. That goes by the list from before the text, so a
+  tie that another of its lines makes doesn't count. The name spelled out always means that guest.
 - A *plus-one* is any newcomer, named or not, who comes with someone already on the list. They sit down at
   that guest's table at once, and are pinned if that guest is. If that guest is waiting, they wait too.
 - **Nobody loses their seat for bringing a plus-one.** So if the table has no room for them, the text is

@@ -77,7 +77,10 @@ fn edit_on_card<R: Owned>(names: [Text], make_change: pure fn(edit SavedList) ->
     if names.first_where(name => not list.party().has(name)) is some(name) { fail Gone { name } }
     some(make_change(edit list))
   }) catch gone {
-    toasts.show("Nothing was changed, since another tab has renamed or removed {gone.name}.", kind: :error)
+    toasts.show(
+      "Nothing was changed, since another tab has renamed or removed {gone.name}.",
+      kind: :error,
+    )
     none
   }
 }
@@ -106,7 +109,9 @@ pub fn add(text: Str) -> Bool {
 pub fn remove(name: Str) { change_on_card([name], list => list.remove(name)) }
 
 // Returns the name that the guest now goes by, unless they've gone.
-pub fn rename(name: Str, typed: Str) -> Text? { edit_on_card([name], list => list.rename(name, typed)) }
+pub fn rename(name: Str, typed: Str) -> Text? {
+  edit_on_card([name], list => list.rename(name, typed))
+}
 
 // Only the friendships that differ from those on show are made or ended.
 pub fn set_friends(name: Str, friends: [Text]) {
@@ -119,7 +124,9 @@ pub fn set_friends(name: Str, friends: [Text]) {
   })
 }
 
-pub fn untie(name: Str, partner: Str) { change_on_card([name, partner], list => list.untie(name, partner)) }
+pub fn untie(name: Str, partner: Str) {
+  change_on_card([name, partner], list => list.untie(name, partner))
+}
 
 // Returns why the step was refused, if it was.
 pub fn try_to_arrange(step: arranging.Step) -> Refusal? {
@@ -133,7 +140,12 @@ pub fn arrange(step: arranging.Step) {
 
 // With no table, this sets the seats of them all.
 pub fn set_seats(seats: Seats, table: TableId? = none) {
-  step: arranging.Step = if table is some(id) { :set_seats(id, seats) } else { :set_all_seats(seats) }
+  step: arranging.Step = if table is some(id) {
+    :set_seats(id, seats)
+  } else {
+    :set_all_seats(seats)
+  }
+
   warning = change(list => {
     before = list.plan()
     list = list.after(step) catch _ { panic("a number of seats was refused") }

@@ -74,8 +74,8 @@ pub fn clear() { choose_pair(Pair {}) }
 
 var card_name: Text? = none
 
-// The guest whose card is open. The findings may still have one who has left the list, and who can't
-// be edited.
+// The guest whose card is open. The findings may still have one who has left the list, and who
+// can't be edited.
 pub live on_card = if @card_name is some(name) and guest_list.party.has(name) {
   findings.found.find(name)
 } else {

@@ -153,7 +153,10 @@ pub fn SavedList.with_text(self, text: Str) -> SavedList {
     }
   }
 
-  if not @is_sample() { return @edited_to(read_party(text, onto: @party(), replacing: @party()), false) }
+  if not @is_sample() {
+    return @edited_to(read_party(text, onto: @party(), replacing: @party()), false)
+  }
+
   fresh = read_party(text)
   if fresh.guest_count() == 0 { self } else { SavedList(fresh) }
 }
