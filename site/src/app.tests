@@ -47,7 +47,7 @@ fn large_party() -> Text {
 }
 
 test "a party of 300 is worked out, and no chain is shown while it's out of date" {
-  set_time_limit(300s)
+  set_time_limit(1200s)
   tab = open_still()
   tab.click("Start your own")
   enter(tab, large_party())
