@@ -299,3 +299,19 @@ test "a card that's open closes as soon as its guest leaves, though the circles 
 
   expect tab.is_visible("Finding the circles…") and tab.count(css("#guest-card")) == 0
 }
+
+test "a guest who knows nobody is a circle of one, and their card invites no stranger" {
+  set_time_limit(120s)
+  tab = open_with("Ana, Ben and Cleo know each other\nDev, Eve")
+  expect text_of(tab, ".count") == "3 circles" and text_of(tab, ".loners") == "Know nobody yet:"
+  expect text_of(tab, "#circles h3") == "Ana’s circle · 3 | Each in a circle of one"
+  expect text_of(tab, ".circle:last-child .name-tag") == "Dev | Eve"
+  expect text_of(tab, "#indispensable p") == "Nobody. No one guest’s absence would part any others."
+
+  tab.click(css("#circles .name-tag", text: "Dev"))
+  expect text_of(tab, ".standing") == "In a circle of one."
+  tab.type("Knows", "Zed")
+  expect tab.screen().contains("No other guest has that name.")
+  tab.press_in("Knows", "enter")
+  expect text_of(tab, ".tally") == "5 guests, 3 friendships"
+}

@@ -1,6 +1,6 @@
 import json
 import test_tabs { BrowserTab, css, wait }
-import ./pages { open_on, open_with, text_of, two_pats }
+import ./pages { enter, open_on, open_tables, open_with, text_of, two_pats, waiting_shown }
 
 with test_tabs
 
@@ -169,4 +169,20 @@ test "a saved guest who's called “a plus one” stays as they are, through Edi
   expect text_of(tab, ".changes p") == "1 guest would be new: Cleo."
   for button in ["Save", css("#circles .name-tag", text: "a plus one")] { tab.click(button) }
   expect text_of(tab, ".ties span") == "Ana | Ben"
+}
+
+test "the panel names those whom a new tie unseats, until the next change" {
+  set_time_limit(120s)
+  tab = open_tables("Ana comes with Ben\nCleo, Dev", 2, 4)
+  for (household, table) in [("Ana and Ben", 1), ("Cleo", 2)] {
+    tab.click("Move {household}")
+    tab.click(css(".destinations button", showing: "Table {table}"))
+  }
+
+  enter(tab, "Ben comes with Cleo")
+  expect waiting_shown(tab) == "Ana Ben Cleo Dev"
+  expect text_of(tab, ".unseated")
+    == "Ana, Ben and Cleo are now under “Not seated”. Their household sat apart, or outgrew its table."
+  tab.click("Add a table")
+  expect text_of(tab, ".unseated") == ""
 }

@@ -144,3 +144,28 @@ test "the page says which tables were emptied, by the newest plan, and only if a
   tab.type(all_tables, "3 seats")
   expect tab.is_visible("Tables 1 and 2 now have too few seats, so their 13 guests were unseated.")
 }
+
+test "a number that's typed over “mixed” waits for Enter, and one Undo brings back all it cost" {
+  set_time_limit(120s)
+  tab = open_tables(two_groups, 2, 4)
+  tab.type("Seats at table 1", "5 seats")
+  for button in ["Seat everyone", "Move Ana"] { tab.click(button) }
+  expect text_of(tab, ".move header p") == "At Table 2."
+  for button in ["Pin", "Move Ana, pinned"] { tab.click(button) }
+  expect text_of(tab, ".move header p") == "Pinned at Table 2, so Seat everyone leaves them there."
+  tab.click("Cancel")
+
+  before = stored_list(tab)
+  expect text_of(tab, ".plan-tools option:checked") == "mixed"
+  press_keys(tab, all_tables, "3")
+  expect stored_list(tab) == before and tab.value(all_tables) == "3"
+  tab.press("escape")
+  expect text_of(tab, ".plan-tools option:checked") == "mixed"
+
+  press_keys(tab, all_tables, "3 enter")
+  expect totals_shown(tab) == "0 of 8, 0, 0 of 13"
+  expect tab.is_visible("Tables 1 and 2 now have too few seats, so their 8 guests were unseated.")
+  tab.click("Undo")
+  expect stored_list(tab).plan().tables.values() == [5, 4]
+  expect shown(stored_list(tab)) == "Eve Finn Gia Hal | Ana* Ben Cleo Dev"
+}

@@ -256,3 +256,10 @@ test "a second Ana doesn't get the first one's guest, in the form or the editor"
   tab.click("Add")
   expect stored_plan(tab) == "Ana K* Max* | Ana* Ana’s guest*"
 }
+
+test "a short form is judged by the list from before its text, and not by that text's own ties" {
+  party =
+    SavedList(Party()).with_text("Ana K comes with Ana’s guest\nAna comes with a guest").party()
+  expect party.guest_count() == 3 and party.friendship_count() == 2
+  expect plain_households(party) == [["Ana", "Ana K", "Ana’s guest"]]
+}

@@ -70,3 +70,15 @@ test "a change to the list brings back the circles that fit best" {
   tab.click(css("[role=option]", text: "Finn"))
   expect text_of(tab, ".count") == "6 circles" and tab.is_visible("best fit")
 }
+
+test "skipping to the end, or going to Tables, ends a replay at the circles that fit best" {
+  tab = open_still()
+  ways_out: List<List<Text>> = [["Skip to the end"], ["Tables", "Web"]]
+  for buttons in ways_out {
+    tab.click("Watch the cuts")
+    expect text_of(tab, ".count") == "1 circle"
+    for button in buttons { tab.click(button) }
+    expect text_of(tab, ".count") == "6 circles" and tab.is_visible("best fit")
+    expect text_of(tab, ".banner p") == "" and tab.is_visible("Watch the cuts")
+  }
+}

@@ -128,3 +128,21 @@ test "a plus-one is named after the sentence's first guest, and Anna Guest isn't
   expect households_shown(tab)
     == ["Ana, Ana’s guest, Ben", "Anna Guest, Eve", "Cleo, Cleo’s guest, Dev"]
 }
+
+test "each kind of mistake gets its own advice, and adds nobody" {
+  tab = open_with("")
+  for (sentence, advice) in [
+    ("Ana comes with", "Put a name on each side of “comes with”."),
+    ("Ana know each other", "It takes two or more to know each other."),
+    (
+      "Ana knows Ben and comes with Cleo",
+      "Use “knows” or “comes with” just once in each sentence.",
+    ),
+    ("Ana knows everyone", "Name each person, since only those you name are linked."),
+    (",", "Type a name, or a sentence such as “Ana knows Ben”."),
+  ] {
+    enter(tab, sentence)
+    expect text_of(tab, ".refused") == advice
+      and text_of(tab, ".tally") == "0 guests, 0 friendships"
+  }
+}

@@ -132,3 +132,23 @@ test "no run of clicks and keys breaks the tables" {
   enter(tab, "Ana comes with Ivy")
   tab.run_random_steps(100)
 }
+
+test "“Not seated” gives every reason that holds, and none once a table has room" {
+  set_time_limit(120s)
+  tab = open_tables("Ana comes with Ben and Cleo\nDev, Eve, Finn", 1, 2)
+  tab.click("Seat everyone")
+  expect totals_shown(tab).starts_with("2 of 6, 0,") and tab.count(css(".introducer")) == 0
+  expect tab.texts(css(".obstacles p")) == [
+    "No table is large enough for Ana, Ben and Cleo, who need 3 seats.",
+    "Every seat is taken. Add a table, or more seats.",
+  ]
+
+  everyone = "Ana Ben Cleo Dev Eve Finn"
+  tab.click("Remove table 1")
+  expect waiting_shown(tab) == everyone and not tab.is_visible("Seats at all tables")
+  expect text_of(tab, ".obstacles p") == "There are no tables. Add one."
+
+  tab.click("Add a table")
+  expect text_of(tab, ".free") == "8 free" and tab.is_visible("Seats at all tables")
+  expect waiting_shown(tab) == everyone and text_of(tab, ".obstacles p") == ""
+}
