@@ -7,10 +7,10 @@
 //
 // The last one only invites them, so that pasting a plain guest list never invents a friendship.
 // "Ana comes with a guest" is short for "Ana comes with Ana’s guest".
-import unicode
 import ./households { household_of }
 import ./party { Party, is_same_name }
-import ./stray_words { bare_words, has_stray_words, unpunctuated }
+import ./vocabulary { has_stray_words, is_comes_with, is_vague, is_word, phrase_of }
+import ./words { trimmed, unpunctuated, without_full_stop, words_of }
 
 part proofs/sentences
 
@@ -52,59 +52,6 @@ pub type Sentence {
   // Everyone whom it links is also invited.
   claim every pair in @friendships { @names.has(pair.0) and @names.has(pair.1) }
 
-type Word = verb | separator | negation | part_of_name
-
-table kind_of(word: Str) -> Word {
-  "knows" or "know"             => :verb
-  "," or "and" or "&" or "+" or "all" or "both" or "also" => :separator
-  "not" or "doesn't" or "don't" => :negation
-  else                          => :part_of_name
-}
-
-type Phrase = each_other | nobody | everybody | someone
-
-table meaning_of(name: Str) -> Phrase {
-  "each other" or "eachother" or "one another" => :each_other
-  "nobody" or "no one"                         => :nobody
-  "everybody" or "everyone"                    => :everybody
-  else                                         => :someone
-}
-
-fn is_word(word: Str, kind: Word) -> Bool { kind_of(without_full_stop(word).lower_ascii()) == kind }
-
-// "!" counts as one. No name keeps either, since any name may end a line once the list is written.
-fn without_full_stop(text: Str) -> Str { text.trim_end_chars(ascii_set(".! ")) }
-
-// These come along with pasted text, and mark its direction or where it may be broken. Joiners and
-// variation selectors aren't among them, since they change how a name looks.
-fn is_invisible_mark(char: Char) -> Bool {
-  char is '\u{ad}' | '\u{61c}' | '\u{200b}' | '\u{200e}' | '\u{200f}' | '\u{feff}'
-    or char is '\u{202a}'..='\u{202e}' | '\u{2060}'..='\u{2069}'
-}
-
-fn trimmed(line: Str) -> Str {
-  unicode.trim_where(line, char => char.is_space() or is_invisible_mark(char))
-}
-
-fn words_of(line: Str) -> List<Text> {
-  var spaced = ""
-  for char in trimmed(line).chars {
-    if char is ',' | ';' | '\t' {
-      spaced.add(" , ")
-    } else if not is_invisible_mark(char) {
-      spaced.push_char(if char.is_space() { ' ' } else { char })
-    }
-  }
-
-  spaced.words().list().map(word => Text(word))
-}
-
-fn is_vague(name: Str) -> Bool {
-  words = bare_words(name.lower_ascii())
-  pairs = List.filled_by(max(words.size - 1, 0), i => "{words[i]} {words[i + 1]}")
-  (words + pairs).any(phrase => meaning_of(phrase) != :someone)
-}
-
 fn names_in(words: [Text]) -> List<Text> {
   var runs: List<List<Text>> = [[]]
   for word in words {
@@ -130,20 +77,9 @@ fn refuse_phrases(names: [Text]) {
   if names.any(name => is_vague(name)) { fail Mistake.vague }
 }
 
-// Either word alone may be part of a name, as in Anna Comes.
-fn is_comes_with(words: [Text], at: Size) -> Bool {
-  words[at..] is [first, second, ..]
-    and first.lower_ascii() is "comes" | "come"
-    and without_full_stop(second).lower_ascii() == "with"
-}
-
 fn subjects_in(words: [Text]) -> List<Text> {
   // With a capital, "Already" is the end of someone's name.
   names_in(if words.last() == "already" { words[..words.size - 1] } else { words })
-}
-
-fn phrase_of(words: [Text]) -> Phrase {
-  meaning_of(without_full_stop(words.join(" ")).lower_ascii())
 }
 
 spec fn says_comes_with(line: Str) -> Bool {

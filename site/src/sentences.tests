@@ -1,4 +1,5 @@
 import json
+import unicode
 import ./households { Households }
 import ./party { key_of }
 
