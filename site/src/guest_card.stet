@@ -1,12 +1,12 @@
 // The panel's card for one guest, where their name, friends and ties can be changed.
 import icons { Icon }
 import widgets/combobox { Option }
+import ./card_names { advice_on_name, guest_named, read_name }
 import ./findings
 import ./guest_list
 import ./lifting { DriftingGroups, LiftButton }
 import ./party { key_of }
 import ./pointing
-import ./sentences { advice_on_name, guest_named, read_name }
 import ./web { Guest }
 
 pub view GuestCard(guest: Guest, name: Str) {

@@ -1,7 +1,8 @@
 import json
 import test_tabs { BrowserTab, TabStorageArea, css, open_blank_tab, open_tab, wait }
 import ./pages { chain_shown, dot, enter, open_still, open_with, pick_pair, text_of }
-import ./sentences { read_party, write_party }
+import ./sentences { read_party }
+import ./writing { write_party }
 
 with test_tabs
 

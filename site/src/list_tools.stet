@@ -10,8 +10,9 @@ import ./party { Party }
 import ./pointing
 import ./sample { made_up_friendships }
 import ./saved_list { SavedList }
-import ./sentences { read_party, write_party }
+import ./sentences { read_party }
 import ./wording { describe_no_seat, listed }
+import ./writing { write_party }
 
 live sample_notice: Text? = if guest_list.is_sample {
   "This is a sample wedding."

@@ -6,7 +6,8 @@ import ./pages {
 }
 import ./plans { FewTies, Wedding, plain_households, seated, shown }
 import ./saved_list { SavedList }
-import ./sentences { BadLine, read_party, write_party }
+import ./sentences { BadLine, read_party }
+import ./writing { write_party }
 
 // Table 1 has one free seat, and Eve waits.
 fn nearly_full() -> SavedList {

@@ -1,7 +1,7 @@
 import json
 import test_tabs { BrowserTab, css, open_tab }
 import ./pages { chain_shown, dot, enter, open_on, open_still, pick_pair, text_of }
-import ./sentences { write_party }
+import ./writing { write_party }
 
 const nine_shared =
   "Priya, Tom, Mei and Jonas know each other\nOtto, Hazel and June know each other"

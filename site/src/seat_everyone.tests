@@ -3,8 +3,9 @@ import ./chart { Chart }
 import ./plans { FewTables, Seated, Wedding, plain_households, plain_totals, seated, seated_in }
 import ./sample { sample_party }
 import ./saved_list { SavedList }
-import ./sentences { read_party, write_party }
+import ./sentences { read_party }
 import ./weddings { wedding_of }
+import ./writing { write_party }
 
 fn fits(seated: Seated, plan: Plan) -> Bool {
   plan.tables.all((id, seats) => seated.values().count(table => table == id) <= seats)

@@ -45,7 +45,7 @@ pub fn Mistake.advice(self) -> Text {
 
 // If it `is_household`, each of its friendships is a tie too.
 pub type Sentence {
-  names: List<Text>,
+  pub readonly names: List<Text>,
   friendships: List<(Text, Text)> = [],
   is_household: Bool = false,
 }
@@ -135,7 +135,7 @@ fn coming_together(subjects: [Text], rest: [Text], onto: Party, replacing: Party
 }
 
 // Unicode has a hyphen of its own, and one that doesn't break. Both look like "-".
-fn is_unnamed(companion: Str) -> Bool {
+pub fn is_unnamed(companion: Str) -> Bool {
   plain = companion.lower_ascii().replace("\u{2010}", "-").replace("\u{2011}", "-")
   (plain.strip_prefix("a ") else plain) is "guest" | "plus-one" | "plus one" | "+1"
 }
@@ -220,34 +220,6 @@ fn acquainted_with(subjects: [Text], friends: [Text]) -> Sentence {
   if friends.is_empty() { fail Mistake.no_friend }
   friendships = subjects.flat_map(subject => friends.map(friend => (subject, friend)))
   Sentence { names: subjects + friends, friendships }
-}
-
-// Gives none unless the text is one name that a sentence could hold.
-pub fn read_name(text: Str) -> Text? {
-  sentence = read_sentence(text) catch _ { return none }
-  [name] = sentence.names else return none
-  name
-}
-
-// The guest whose whole name this is, in any spelling that a sentence would take for theirs. It's
-// first tried as it is, since a saved name such as "Ben!" doesn't read back the same.
-pub fn guest_named(party: Party, typed: Str) -> Text? {
-  claim if result is some(name) { party.has(name) }
-  claim if party.has(typed) { result == typed }
-
-  spellings: List<Text> = [typed, without_full_stop(words_of(typed).join(" "))]
-  spellings.map(name => party.spelling(name)).first_where(name => party.has(name))
-}
-
-// What to tell someone whose text `read_name` has refused.
-pub fn advice_on_name(text: Str) -> Text {
-  _ = read_sentence(text) catch mistake {
-    if mistake is :not_a_name(phrase) {
-      return "“{phrase}” doesn’t look like a name. Type one like those in “Ana knows Ben”."
-    }
-  }
-
-  "Type one name, with no comma, “and” or “knows” in it."
 }
 
 // The sentence says that these two know each other, though it may spell them another way.
@@ -465,45 +437,4 @@ pub fn read_party(text: Str, take onto: Party = Party(), replacing: Party = Part
   }
 
   party
-}
-
-// Each friendship is written once, so that deleting it there really does end it.
-pub fn write_party(party: Party) -> Text {
-  names = party.names()
-  var text = "", unwritten = copy party
-  for position, name in names {
-    while take_companions(edit unwritten, name, names[position..]) is some(companions) {
-      // A guest who's really called "a guest" can't be named after "comes with".
-      text.add(
-        if companions.any(companion => is_unnamed(companion)) {
-          "{name}, {companions.join(", ")} come with each other\n"
-        } else {
-          "{name} comes with {companions.join(", ")}\n"
-        }
-      )
-    }
-
-    later_friends = names[position..].filter(other => unwritten.are_friends(name, other))
-    if not later_friends.is_empty() {
-      text.add("{name} knows {later_friends.join(", ")}\n")
-    } else if not names.any(other => party.are_friends(name, other)) {
-      text.add("{name}\n")
-    }
-  }
-
-  text
-}
-
-// Finds guests who are tied to this one and to each other, as one sentence would have it, and takes
-// those ties off the list.
-fn take_companions(edit unwritten: Party, name: Str, others: [Text]) -> List<Text>? {
-  if unwritten.tie_count() == 0 { return none }
-  var group: List<Text> = [name]
-  for other in others {
-    if not group.all(member => unwritten.are_tied(member, other)) { continue }
-    for member in group { unwritten.unfriend(member, other) }
-    group.push(other)
-  }
-
-  if group.size == 1 { none } else { group[1..] }
 }

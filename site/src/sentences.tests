@@ -1,7 +1,9 @@
 import json
 import unicode
+import ./card_names { read_name }
 import ./households { Households }
 import ./party { key_of }
+import ./writing { write_party }
 
 fn tidied(text: Str) -> Text { write_party(read_party(text)) }
 
