@@ -2,13 +2,14 @@
 // text replaces, or their own.
 import format { Flat }
 import json { Json }
+import ./adding { loses_nothing }
 import ./arranging { Step, arranged }
 import ./following { follow, leaves_settled_alone, unseated_households }
 import ./party { Party }
 import ./plan { Plan }
 import ./plus_ones { Seating, check_plus_ones }
 import ./sample { sample_party }
-import ./sentences { loses_nothing, read_party }
+import ./sentences { read_party }
 
 // These are saved as one value, so no tab can find one without the others. Earlier versions saved
 // just the party, and `is_sample` is still left out wherever the party alone gives the answer.

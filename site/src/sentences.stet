@@ -7,8 +7,9 @@
 //
 // The last one only invites them, so that pasting a plain guest list never invents a friendship.
 // "Ana comes with a guest" is short for "Ana comes with Ana’s guest".
+import ./adding { add_sentence, is_true_of, links, loses_nothing }
 import ./households { household_of }
-import ./party { Party, is_same_name }
+import ./party { Party }
 import ./vocabulary { has_stray_words, is_comes_with, is_vague, is_word, phrase_of }
 import ./words { trimmed, unpunctuated, without_full_stop, words_of }
 
@@ -46,8 +47,8 @@ pub fn Mistake.advice(self) -> Text {
 // If it `is_household`, each of its friendships is a tie too.
 pub type Sentence {
   pub readonly names: List<Text>,
-  friendships: List<(Text, Text)> = [],
-  is_household: Bool = false,
+  pub readonly friendships: List<(Text, Text)> = [],
+  pub readonly is_household: Bool = false,
 }
   // Everyone whom it links is also invited.
   claim every pair in @friendships { @names.has(pair.0) and @names.has(pair.1) }
@@ -222,123 +223,6 @@ fn acquainted_with(subjects: [Text], friends: [Text]) -> Sentence {
   Sentence { names: subjects + friends, friendships }
 }
 
-// The sentence says that these two know each other, though it may spell them another way.
-spec fn Sentence.links(self, x: Text, y: Text) -> Bool {
-  any pair in @friendships {
-    (is_same_name(x, pair.0) and is_same_name(y, pair.1))
-      or (is_same_name(x, pair.1) and is_same_name(y, pair.0))
-  }
-}
-
-spec fn is_invited(party: Party, name: Text) -> Bool {
-  any x: Text { party.has(x) and is_same_name(x, name) }
-}
-
-spec fn are_linked(party: Party, a: Text, b: Text) -> Bool {
-  is_same_name(a, b) or any x: Text, y: Text {
-    party.are_friends(x, y) and is_same_name(x, a) and is_same_name(y, b)
-  }
-}
-
-spec fn come_together(party: Party, a: Text, b: Text) -> Bool {
-  is_same_name(a, b) or any x: Text, y: Text {
-    party.are_tied(x, y) and is_same_name(x, a) and is_same_name(y, b)
-  }
-}
-
-spec fn Sentence.is_true_of(self, party: Party) -> Bool {
-  (every name in @names { is_invited(party, name) })
-    and (every pair in @friendships { are_linked(party, pair.0, pair.1) })
-    and if @is_household {
-      every pair in @friendships { come_together(party, pair.0, pair.1) }
-    }
-}
-
-pub spec fn loses_nothing(before: Party, after: Party) -> Bool {
-  (every x: Text {
-    if before.has(x) { after.has(x) }
-  })
-    and (every x: Text, y: Text {
-      if before.are_friends(x, y) { after.are_friends(x, y) }
-    })
-    and every x: Text, y: Text {
-      if before.are_tied(x, y) { after.are_tied(x, y) }
-    }
-}
-
-// The party gains all that the sentence says, and nothing else.
-pub fn Sentence.add_to(self, edit party: Party) {
-  claim @is_true_of(party) and loses_nothing(old party, party)
-  claim if (old party).has_no_doubles() { party.has_no_doubles() }
-  claim every x: Text {
-    if party.has(x) { (old party).has(x) or @names.has(x) }
-  }
-
-  claim every x: Text, y: Text {
-    if party.are_friends(x, y) { (old party).are_friends(x, y) or @links(x, y) }
-  }
-
-  claim every x: Text, y: Text {
-    if party.are_tied(x, y) {
-      (old party).are_tied(x, y) or (@is_household and @links(x, y))
-    }
-  }
-
-  @invite_to(edit party)
-  @befriend_in(edit party)
-}
-
-fn Sentence.invite_to(self, edit party: Party) {
-  claim every name in @names { is_invited(party, name) }
-  claim if (old party).has_no_doubles() { party.has_no_doubles() }
-  claim every x: Text {
-    if (old party).has(x) { party.has(x) }
-  }
-
-  claim every x: Text {
-    if party.has(x) { (old party).has(x) or @names.has(x) }
-  }
-
-  claim every x: Text, y: Text { party.are_friends(x, y) == (old party).are_friends(x, y) }
-  claim every x: Text, y: Text { party.are_tied(x, y) == (old party).are_tied(x, y) }
-
-  for name in @names { _ = party.invite(name) }
-}
-
-fn Sentence.befriend_in(self, edit party: Party) {
-  proved require every name in @names { is_invited(party, name) }
-  claim every pair in @friendships { are_linked(party, pair.0, pair.1) }
-  claim every x: Text { party.has(x) == (old party).has(x) }
-  claim loses_nothing(old party, party)
-  claim every x: Text, y: Text {
-    if party.are_friends(x, y) { (old party).are_friends(x, y) or @links(x, y) }
-  }
-
-  claim if @is_household {
-    every pair in @friendships { come_together(party, pair.0, pair.1) }
-  }
-
-  claim every x: Text, y: Text {
-    if party.are_tied(x, y) {
-      (old party).are_tied(x, y) or (@is_household and @links(x, y))
-    }
-  }
-
-  for done, (a, b) in @friendships {
-    invariant if @is_household {
-      every i in 0..done { come_together(party, @friendships[i].0, @friendships[i].1) }
-    }
-
-    invariant every i in 0..done { are_linked(party, @friendships[i].0, @friendships[i].1) }
-    invariant every x: Text { party.has(x) == (old party).has(x) }
-    invariant loses_nothing(old party, party)
-
-    (first, second) = (party.spelling(a), party.spelling(b))
-    party.befriend(first, second)
-    if @is_household { party.tie(first, second) }
-  }
-}
-
 pub data BadLine { number: Size, text: Text, mistake: Mistake }
 
 // A line's reading depends on the lists only for a plus-one's name, and whether that's taken.
@@ -362,12 +246,12 @@ spec fn line_names(line: Str, x: Text) -> Bool {
 }
 
 spec fn line_links(line: Str, x: Text, y: Text) -> Bool {
-  any sentence: Sentence { is_read_as(line, sentence) and sentence.links(x, y) }
+  any sentence: Sentence { is_read_as(line, sentence) and links(sentence, x, y) }
 }
 
 spec fn line_ties(line: Str, x: Text, y: Text) -> Bool {
   any sentence: Sentence {
-    is_read_as(line, sentence) and sentence.is_household and sentence.links(x, y)
+    is_read_as(line, sentence) and sentence.is_household and links(sentence, x, y)
   }
 }
 
@@ -379,7 +263,7 @@ spec fn is_understood(line: Str) -> Bool {
 
 spec fn is_taken_in(line: Str, party: Party) -> Bool {
   trimmed(line).is_empty()
-    or any sentence: Sentence { is_read_as(line, sentence) and sentence.is_true_of(party) }
+    or any sentence: Sentence { is_read_as(line, sentence) and is_true_of(sentence, party) }
 }
 
 spec fn invents_nothing(lines: [Str], before: Party, after: Party) -> Bool {
@@ -430,7 +314,7 @@ pub fn read_party(text: Str, take onto: Party = Party(), replacing: Party = Part
     }
 
     spec before = party
-    sentence.add_to(edit party)
+    add_sentence(edit party, sentence)
     prove every i in 0..position { is_taken_in(lines[i], party) } by {
       stays_taken_in(lines[i], before, party)
     }

@@ -198,7 +198,7 @@ test "whatever was entered reads back the same once it's written" (lines: List<L
   var party = Party()
   for line in lines {
     sentence = read_sentence(line.map(n => pieces[n % pieces.size]).join(" ")) catch _ { continue }
-    sentence.add_to(edit party)
+    add_sentence(edit party, sentence)
   }
 
   expect read_party(write_party(party)) == party
