@@ -6,7 +6,7 @@ import ./following
 import ./households { household_of }
 import ./indispensable { is_indispensable }
 import ./party { Party }
-import ./plus_ones { ties_only_newcomers }
+import ./plus_one_seats { ties_only_newcomers }
 import ./saved_list { SavedList }
 import ./web { Guest, Web }
 

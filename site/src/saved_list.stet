@@ -7,7 +7,7 @@ import ./arranging { Step, arranged }
 import ./following { follow, leaves_settled_alone, unseated_households }
 import ./party { Party }
 import ./plan { Plan }
-import ./plus_ones { Seating, check_plus_ones }
+import ./plus_one_seats { Seating, check_plus_ones }
 import ./sample { sample_party }
 import ./sentences { read_party }
 

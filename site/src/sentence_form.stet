@@ -3,7 +3,7 @@ import ./findings
 import ./guest_list
 import ./leaving { AskBeforeLeaving }
 import ./party { Party }
-import ./plus_ones { NoSeat }
+import ./plus_one_seats { NoSeat }
 import ./pointing
 import ./saved_list { SavedList }
 import ./sentences { BadLine }

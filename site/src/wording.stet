@@ -4,7 +4,7 @@ import ./chart { Chart, Table }
 import ./gathering { Absence }
 import ./party { Party }
 import ./plan { Plan }
-import ./plus_ones { NoSeat }
+import ./plus_one_seats { NoSeat }
 
 pub fn listed(names: [Text]) -> Text {
   if names.size < 2 { return names.join("") }
