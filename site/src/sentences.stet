@@ -6,10 +6,9 @@
 //     Ana, Ben, Cleo
 //
 // The last one only invites them, so that pasting a plain guest list never invents a friendship.
-// "Ana comes with a guest" is short for "Ana comes with Ana’s guest".
 import ./adding { add_sentence, is_true_of, links, loses_nothing }
-import ./households { household_of }
 import ./party { Party }
+import ./plus_ones { with_plus_one_named }
 import ./vocabulary { has_stray_words, is_comes_with, is_vague, is_word, phrase_of }
 import ./words { trimmed, unpunctuated, without_full_stop, words_of }
 
@@ -44,14 +43,17 @@ pub fn Mistake.advice(self) -> Text {
   }
 }
 
-// If it `is_household`, each of its friendships is a tie too.
+// If it `is_household`, each of its friendships is a tie too. Its `companions` are the last of its
+// names: those that follow "comes with", which may be short for a plus-one.
 pub type Sentence {
   pub readonly names: List<Text>,
   pub readonly friendships: List<(Text, Text)> = [],
   pub readonly is_household: Bool = false,
+  pub readonly companions: List<Text> = [],
 }
   // Everyone whom it links is also invited.
   claim every pair in @friendships { @names.has(pair.0) and @names.has(pair.1) }
+  claim @companions.is_empty() or (@is_household and @companions.size < @names.size)
 
 fn names_in(words: [Text]) -> List<Text> {
   var runs: List<List<Text>> = [[]]
@@ -70,7 +72,7 @@ fn names_in(words: [Text]) -> List<Text> {
   names
 }
 
-fn refuse_phrases(names: [Text]) {
+pub fn refuse_phrases(names: [Text]) {
   if names.first_where(name => has_stray_words(name)) is some(phrase) {
     fail Mistake.not_a_name(phrase)
   }
@@ -87,8 +89,7 @@ spec fn says_comes_with(line: Str) -> Bool {
   any at in 0..words_of(line).size { is_comes_with(words_of(line), at) }
 }
 
-// The two lists matter only for a plus-one's short form, as `read_party` explains.
-pub fn read_sentence(line: Str, onto: Party = Party(), replacing: Party = Party()) -> Sentence {
+pub fn read_sentence(line: Str) -> Sentence {
   // A plain guest list never invents a friendship, and only "comes with" makes a tie.
   claim if succeeds and not result.friendships.is_empty() {
     says_comes_with(line) or any word in words_of(line) { is_word(word, :verb) }
@@ -101,7 +102,7 @@ pub fn read_sentence(line: Str, onto: Party = Party(), replacing: Party = Party(
   comings = List.filled_by(words.size, at => Size(at)).filter(at => is_comes_with(words, at))
   if words.count(word => is_word(word, :verb)) + comings.size > 1 { fail Mistake.two_verbs }
   if comings is [at] {
-    return coming_together(subjects_in(words[..at]), words[at + 2..], onto, replacing)
+    return coming_together(subjects_in(words[..at]), words[at + 2..])
   }
 
   verb = words.find_where(word => is_word(word, :verb)) else {
@@ -120,71 +121,29 @@ pub fn read_sentence(line: Str, onto: Party = Party(), replacing: Party = Party(
   }
 }
 
-fn coming_together(subjects: [Text], rest: [Text], onto: Party, replacing: Party) -> Sentence {
+fn coming_together(subjects: [Text], rest: [Text]) -> Sentence {
   if subjects.is_empty() { fail Mistake.no_companion }
-  companions: List<Text> = match phrase_of(rest) {
-    :nobody => return Sentence { names: subjects }
-    :each_other if subjects.size > 1 => []
+  match phrase_of(rest) {
+    :nobody => Sentence { names: subjects }
+    :each_other if subjects.size > 1 => one_household(subjects, [])
     else => {
-      names = names_in(rest)
-      if names.is_empty() { fail Mistake.no_companion }
-      spelled_out(names, subjects[0], onto, replacing)
-    }
-  }
-
-  Sentence { ..all_acquainted(subjects + companions), is_household: true }
-}
-
-// Unicode has a hyphen of its own, and one that doesn't break. Both look like "-".
-pub fn is_unnamed(companion: Str) -> Bool {
-  plain = companion.lower_ascii().replace("\u{2010}", "-").replace("\u{2011}", "-")
-  (plain.strip_prefix("a ") else plain) is "guest" | "plus-one" | "plus one" | "+1"
-}
-
-// Everyone who comes with "Ana’s guest" is in Ana's own household.
-spec fn has_own_guest_or_none(party: Party, name: Text) -> Bool {
-  every other: Text {
-    if party.are_tied(party.spelling("{name}’s guest"), other) {
-      household_of(party, name).has(other)
+      companions = names_in(rest)
+      if companions.is_empty() { fail Mistake.no_companion }
+      one_household(subjects, companions)
     }
   }
 }
 
-fn spelled_out(companions: [Text], first: Str, onto: Party, replacing: Party) -> List<Text> {
-  // A short form never takes another household's plus-one.
-  claim if succeeds and companions.any(name => is_unnamed(name)) {
-    has_own_guest_or_none(replacing, replacing.spelling(onto.spelling(first)))
-  }
+fn one_household(subjects: [Text], companions: [Text]) -> Sentence {
+  proved require not subjects.is_empty()
 
-  claim if companions.all(name => not is_unnamed(name)) { succeeds and result == companions }
-  claim if succeeds {
-    result.size == companions.size and every i in 0..companions.size {
-      result[i]
-        == if is_unnamed(companions[i]) {
-          "{replacing.spelling(onto.spelling(first))}’s guest"
-        } else {
-          companions[i]
-        }
-    }
-  }
-
-  if not companions.any(name => is_unnamed(name)) { return companions }
-  bringer = replacing.spelling(onto.spelling(first))
-  plus_one = "{bringer}’s guest"
-
-  // An older list may spell the first name in a way that's now refused.
-  refuse_phrases([plus_one])
-  refuse_if_taken(replacing, plus_one, bringer)
-  companions.map(name => if is_unnamed(name) { plus_one } else { name })
+  Sentence { ..all_acquainted(subjects + companions), is_household: true, companions }
 }
 
-// A plus-one keeps their name when their guest is renamed, so it may be another Ana's.
-fn refuse_if_taken(party: Party, plus_one: Str, bringer: Str) {
-  guest = party.spelling(plus_one)
-  has_company = party.ties.any(tie => tie.first == guest or tie.second == guest)
-  if has_company and not household_of(party, bringer).has(guest) {
-    fail Mistake.taken_plus_one(guest)
-  }
+pub fn Sentence.with_companions(self, companions: [Text]) -> Sentence {
+  proved require not @companions.is_empty()
+
+  one_household(@names[..@names.size - @companions.size], companions)
 }
 
 fn all_acquainted(names: [Text]) -> Sentence {
@@ -225,19 +184,21 @@ fn acquainted_with(subjects: [Text], friends: [Text]) -> Sentence {
 
 pub data BadLine { number: Size, text: Text, mistake: Mistake }
 
+fn read_line(line: Str, so_far: Party, before: Party) -> Sentence {
+  with_plus_one_named(read_sentence(line), so_far, before)
+}
+
 // A line's reading depends on the lists only for a plus-one's name, and whether that's taken.
 spec fn is_read_as(line: Str, sentence: Sentence) -> Bool {
-  any onto: Party, replacing: Party {
-    read_sentence(line, onto: onto, replacing: replacing) returns reading
-      and identical(reading, sentence)
+  any so_far: Party, before: Party {
+    read_line(line, so_far, before) returns reading and identical(reading, sentence)
   }
 }
 
-pub proof fn lists_affect_only_a_plus_one(line: Str, onto: Party, replacing: Party) {
-  claim if read_sentence(line) returns plain
+pub proof fn lists_affect_only_a_plus_one(line: Str, so_far: Party, before: Party) {
+  claim if read_line(line, Party(), Party()) returns plain
       and plain.names.all(name => not name.ends_with("’s guest")) {
-    read_sentence(line, onto: onto, replacing: replacing) returns reading
-      and identical(reading, plain)
+    read_line(line, so_far, before) returns reading and identical(reading, plain)
   }
 }
 
@@ -256,9 +217,8 @@ spec fn line_ties(line: Str, x: Text, y: Text) -> Bool {
 }
 
 spec fn is_understood(line: Str) -> Bool {
-  trimmed(line).is_empty() or every onto: Party, replacing: Party {
-    read_sentence(line, onto: onto, replacing: replacing) succeeds
-  }
+  trimmed(line).is_empty()
+    or every so_far: Party, before: Party { read_line(line, so_far, before) succeeds }
 }
 
 spec fn is_taken_in(line: Str, party: Party) -> Bool {
@@ -309,7 +269,7 @@ pub fn read_party(text: Str, take onto: Party = Party(), replacing: Party = Part
     invariant every i in 0..position { is_taken_in(lines[i], party) }
 
     if trimmed(line).is_empty() { continue }
-    sentence = read_sentence(line, onto: party, replacing: replacing) catch mistake {
+    sentence = read_line(line, party, replacing) catch mistake {
       fail BadLine { number: position + 1, text: line, mistake }
     }
 

@@ -92,7 +92,7 @@ test "guests who are really called “a guest” or “a plus-one” keep their 
 test "a plus-one isn't given a name that would be refused if it were spelled out" {
   var older = Party()
   _ = older.invite("mai her")
-  expect read_sentence("Mai Her comes with a guest", onto: older) fails Mistake.not_a_name(
+  expect read_line("Mai Her comes with a guest", older, Party()) fails Mistake.not_a_name(
     "mai her’s guest"
   )
 }
@@ -197,7 +197,8 @@ const pieces: List<Text> = [
 test "whatever was entered reads back the same once it's written" (lines: List<List<u8>>) {
   var party = Party()
   for line in lines {
-    sentence = read_sentence(line.map(n => pieces[n % pieces.size]).join(" ")) catch _ { continue }
+    text = line.map(n => pieces[n % pieces.size]).join(" ")
+    sentence = read_line(text, Party(), Party()) catch _ { continue }
     add_sentence(edit party, sentence)
   }
 
@@ -490,7 +491,7 @@ test "any other wording is a name" {
   for name in [
     "guests", "one guest", "the plus-one", "a a guest", "plusone", "plus 1", "+2", "a+1",
   ] {
-    expect read_sentence("Ana comes with {name}").names == ["Ana", name]
+    expect read_line("Ana comes with {name}", Party(), Party()).names == ["Ana", name]
   }
 }
 

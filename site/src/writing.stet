@@ -1,6 +1,6 @@
 // Writes a list out as sentences that read back the same, for Edit as text and Download.
 import ./party { Party }
-import ./sentences { is_unnamed }
+import ./plus_ones { is_short_form }
 
 // Each friendship is written once, so that deleting it there really does end it.
 pub fn write_party(party: Party) -> Text {
@@ -10,7 +10,7 @@ pub fn write_party(party: Party) -> Text {
     while take_companions(edit unwritten, name, names[position..]) is some(companions) {
       // A guest who's really called "a guest" can't be named after "comes with".
       text.add(
-        if companions.any(companion => is_unnamed(companion)) {
+        if companions.any(companion => is_short_form(companion)) {
           "{name}, {companions.join(", ")} come with each other\n"
         } else {
           "{name} comes with {companions.join(", ")}\n"
