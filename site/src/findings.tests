@@ -3,7 +3,7 @@ import json
 import test_tabs { BrowserTab, css, wait }
 import ./models { OneOfFew, all_distances, few, party_of, unreachable, web_of }
 import ./pages { chain_shown, enter, open_on, open_with, pick_pair, text_of }
-import ./sentences { read_party }
+import ./reading { read_addition, read_party }
 import ./web { Guest, Web, everyone }
 
 with test_tabs
@@ -123,7 +123,7 @@ test "whatever the page marks in mid-work is true of the list as it is now" (
   pick_pair(tab, "0", "1")
   tab.click(css("#circles .name-tag", text: "{absent}"))
   tab.click("Lift out {absent}")
-  tab.store(:unsent, "party", json.encode(read_party(crowd(), onto: party_of(few, after))))
+  tab.store(:unsent, "party", json.encode(read_addition(crowd(), party_of(few, after))))
   expect tab.is_visible("Finding the circles…")
 
   web = web_of(few, after)

@@ -1,8 +1,8 @@
 import json
 import ./models { OneOfFew }
 import ./plans { FewTies, Wedding, plain_households, seated, shown }
+import ./reading { read_addition, read_party }
 import ./saved_list { SavedList }
-import ./sentences { read_party }
 
 test "a household that grows joins its seated members, if they share a table with room" {
   list = seated("Ana, Ben, Cleo, Dev, Eve, Finn, Gia", 4, ["Ana* Ben Cleo", "Dev"])
@@ -78,7 +78,7 @@ test "after any edit, each household is where the rules say" (
   for guest in unpinned { list = list.after(:unpin("{guest}")) }
   var party = copy list.party()
   party.remove("{leaver}")
-  for (a, b) in tied { party = read_party("{a} comes with {b}", onto: party) }
+  for (a, b) in tied { party = read_addition("{a} comes with {b}", party) }
   (before, after) = (list.plan(), list.edited_to(party, false).plan())
 
   var unseated = List<Text>()

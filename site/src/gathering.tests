@@ -1,6 +1,6 @@
 import ./models { OneOfFew, all_traffic, few, party_of }
+import ./reading { read_party }
 import ./sample { sample_party }
-import ./sentences { read_party }
 
 fn best_circles(gathering: Gathering) -> Partition {
   gathering.cutting.stages[gathering.cutting.best_stage()].circles

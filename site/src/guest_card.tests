@@ -3,7 +3,7 @@ import test_tabs { BrowserTab, css, open_tab, role, wait }
 import unicode
 import ./pages { chain_shown, dot, enter, open_on, open_with, pick_pair, text_of, two_pats }
 import ./party { Party }
-import ./sentences { read_party }
+import ./reading { read_addition, read_party }
 
 with test_tabs
 
@@ -182,7 +182,7 @@ test "Enter on any spelling of a whole name links that guest, and never another"
     owner: Text = if standing == :oneself { name } else { "Zed" }
     var before = read_party("Zed, {nested_names.join(", ")}")
     if standing == :friend { before.befriend(owner, name) }
-    after = read_party("{owner} knows {name}", onto: before)
+    after = read_addition("{owner} knows {name}", before)
     tab.store(:unsent, "party", json.encode(before))
     tab.click(css("#circles .name-tag", text: owner))
     for typed in spellings_of(name) {
@@ -215,7 +215,7 @@ test "a friend's whole name still finds the others who have it in theirs" {
 
 test "of two saved Pats, Enter links the one who's spelled that way" {
   set_time_limit(120s)
-  tab = open_on(read_party("Cleo", onto: two_pats()))
+  tab = open_on(read_addition("Cleo", two_pats()))
   tab.click(css("#circles .name-tag", text: "Cleo"))
   enter_friend(tab, "pat o’neil")
   expect stored_party(tab).friends_of("Cleo") == ["Pat O’Neil"]

@@ -1,7 +1,7 @@
 import json
 import test_tabs { BrowserTab, TabStorageArea, css, open_blank_tab, open_tab, wait }
 import ./pages { chain_shown, dot, enter, open_still, open_with, pick_pair, text_of }
-import ./sentences { read_party }
+import ./reading { read_addition, read_party }
 import ./writing { write_party }
 
 with test_tabs
@@ -322,7 +322,7 @@ test "a saved list that grew out of the sample is the hosts' own, and they're to
   set_time_limit(120s)
   area = each(TabStorageArea.local, TabStorageArea.unsent)
   tab = open_tab("/")
-  tab.store(area, "party", json.encode(read_party("Ana knows Tom", onto: sample_party())))
+  tab.store(area, "party", json.encode(read_addition("Ana knows Tom", sample_party())))
   tab.reload()
   expect text_of(tab, ".tally") == "41 guests, 89 friendships"
   enter(tab, "Ben knows Sam")

@@ -1,5 +1,5 @@
 import ./models { OneOfFew, all_distances, few, party_of, unreachable, web_of }
-import ./sentences { read_party }
+import ./reading { read_party }
 
 test "ties join a household, and friendships don't" {
   party =

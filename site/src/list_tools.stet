@@ -8,9 +8,9 @@ import ./guest_list
 import ./leaving { AskBeforeLeaving }
 import ./party { Party }
 import ./pointing
+import ./reading { read_replacement }
 import ./sample { made_up_friendships }
 import ./saved_list { SavedList }
-import ./sentences { read_party }
 import ./wording { describe_no_seat, listed }
 import ./writing { write_party }
 
@@ -116,7 +116,7 @@ view TextEditor(on.close) {
   }
 
   fn list_to_save() -> SavedList {
-    var edited = read_party(@settled_text, replacing: guest_list.party)
+    var edited = read_replacement(@settled_text, guest_list.party)
     edited.respell_as_in(guest_list.party)
 
     // A saved list may have a name that doesn't read back the same, such as "Ben!".

@@ -1,6 +1,7 @@
 import json
 import test_tabs { BrowserTab, css, wait }
 import ./pages { enter, open_on, open_tables, open_with, text_of, two_pats, waiting_shown }
+import ./reading { read_addition, read_party }
 
 with test_tabs
 
@@ -47,7 +48,7 @@ test "Save removes and invites just those whom the editor named, whatever anothe
     tab.store(:unsent, "party", json.encode(ours))
     edit_as_text(tab, text)
     if other_tab != :idle {
-      theirs = read_party("Gia knows Finn", onto: ours)
+      theirs = read_addition("Gia knows Finn", ours)
       tab.store(:unsent, "party", json.encode(theirs), is_heard: other_tab == :heard)
     }
 

@@ -1,4 +1,4 @@
-import ./sentences { read_party }
+import ./reading { read_party }
 
 fn group(names: Str) -> Set<Text> { Set.of(names.words().list().map(name => Text(name))) }
 

@@ -3,8 +3,8 @@ import ./households { household_of }
 import ./models { OneOfFew, few, party_of }
 import ./party { Party }
 import ./plan { Place, Plan, Seats, TableId }
+import ./reading { read_party }
 import ./saved_list { SavedList }
-import ./sentences { read_party }
 
 // Each table is its guests' names. A * pins one.
 pub fn seated(sentences: Str, seats: Seats, tables: [Str]) -> SavedList {

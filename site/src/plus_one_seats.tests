@@ -5,8 +5,8 @@ import ./pages {
   enter, open_tables, tables_shown, text_of, totals_shown, two_groups, waiting_shown,
 }
 import ./plans { FewTies, Wedding, plain_households, seated, shown }
+import ./reading { BadLine, read_addition, read_party, read_replacement }
 import ./saved_list { SavedList }
-import ./sentences { BadLine, read_party }
 import ./writing { write_party }
 
 // Table 1 has one free seat, and Eve waits.
@@ -80,12 +80,12 @@ test "amid any other edit, newcomers change no seated guest's table" (
 ) {
   list = wedding.list()
   var without = copy list.party()
-  for (a, b) in tied { without = read_party("{a} comes with {b}", onto: without) }
+  for (a, b) in tied { without = read_addition("{a} comes with {b}", without) }
   without.remove("{leaver}")
   var party = copy without
   for position, guest in bringers {
     if guest != leaver {
-      party = read_party("{guest} comes with New {position % 3}", onto: party)
+      party = read_addition("{guest} comes with New {position % 3}", party)
     }
   }
 
@@ -118,7 +118,7 @@ test "a short form is refused just when it would take another household's plus-o
   people = inviters + their_guests + ["Zed"]
   var party = read_party("{people[friends.0]} knows {people[friends.1]}")
   for (a, b) in ties {
-    party = read_party("{people[a]} comes with {people[b]}", onto: party)
+    party = read_addition("{people[a]} comes with {people[b]}", party)
   }
 
   households = plain_households(party)
@@ -145,7 +145,7 @@ test "a short form is refused just when it would take another household's plus-o
 
 fn entered(text: Str, party: Party, is_editing: Bool) -> Party {
   if not is_editing { return SavedList(party).with_text(text).party() }
-  read_party(text + write_party(party), replacing: party)
+  read_replacement(text + write_party(party), party)
 }
 
 test "plus-ones sit down at once, and one Undo takes them back" with test_tabs {

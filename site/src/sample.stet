@@ -1,6 +1,6 @@
 // The party that a first visitor sees.
 import ./party { Party }
-import ./sentences { read_party }
+import ./reading { read_party }
 import ./web { Web }
 
 const sample_text = """

@@ -1,6 +1,7 @@
 import json
 import test_tabs { BrowserTab, css, open_tab }
 import ./pages { chain_shown, dot, enter, open_on, open_still, pick_pair, text_of }
+import ./reading { read_addition }
 import ./writing { write_party }
 
 const nine_shared =
@@ -22,7 +23,7 @@ test "however the sample has been played with, the page says that it's there" (c
     match change {
       :remove(number) => party.remove(pick(party, number))
       :rename(number) => _ = party.rename(pick(party, number), "New{turn}")
-      :befriend(number) => party = read_party("New{turn} knows {pick(party, number)}", onto: party)
+      :befriend(number) => party = read_addition("New{turn} knows {pick(party, number)}", party)
       :unfriend_all(number) => {
         name = pick(party, number)
         for friend in party.friends_of(name) { party.unfriend(name, friend) }

@@ -8,8 +8,8 @@ import ./following { follow, leaves_settled_alone, unseated_households }
 import ./party { Party }
 import ./plan { Plan }
 import ./plus_one_seats { Seating, check_plus_ones }
+import ./reading { read_addition, read_party }
 import ./sample { sample_party }
-import ./sentences { read_party }
 
 // These are saved as one value, so no tab can find one without the others. Earlier versions saved
 // just the party, and `is_sample` is still left out wherever the party alone gives the answer.
@@ -137,7 +137,7 @@ pub fn SavedList.with_text(self, text: Str) -> SavedList {
   claim if succeeds and not @is_sample() {
     not result.is_sample()
       and loses_nothing(@party(), result.party())
-      and read_party(text, onto: @party(), replacing: @party()) returns added
+      and read_addition(text, @party()) returns added
       and identical(result.party(), added)
       and leaves_settled_alone(@plan(), result.plan(), added)
   }
@@ -154,9 +154,7 @@ pub fn SavedList.with_text(self, text: Str) -> SavedList {
     }
   }
 
-  if not @is_sample() {
-    return @edited_to(read_party(text, onto: @party(), replacing: @party()), false)
-  }
+  if not @is_sample() { return @edited_to(read_addition(text, @party()), false) }
 
   fresh = read_party(text)
   if fresh.guest_count() == 0 { self } else { SavedList(fresh) }

@@ -1,9 +1,9 @@
 import random
 import ./chart { Chart }
 import ./plans { FewTables, Seated, Wedding, plain_households, plain_totals, seated, seated_in }
+import ./reading { read_party }
 import ./sample { sample_party }
 import ./saved_list { SavedList }
-import ./sentences { read_party }
 import ./weddings { wedding_of }
 import ./writing { write_party }
 

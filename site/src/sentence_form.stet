@@ -5,8 +5,8 @@ import ./leaving { AskBeforeLeaving }
 import ./party { Party }
 import ./plus_one_seats { NoSeat }
 import ./pointing
+import ./reading { BadLine }
 import ./saved_list { SavedList }
-import ./sentences { BadLine }
 import ./wording { describe_additions, describe_no_seat }
 
 type Reading = understood(SavedList) | mistaken(BadLine) | crowded(NoSeat)

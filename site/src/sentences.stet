@@ -1,4 +1,4 @@
-// The four sentences in which the hosts say who knows whom:
+// Reads one line as one of the four sentences in which the hosts say who knows whom:
 //
 //     Ana knows Ben and Cleo
 //     Ana, Ben and Cleo know each other
@@ -6,13 +6,8 @@
 //     Ana, Ben, Cleo
 //
 // The last one only invites them, so that pasting a plain guest list never invents a friendship.
-import ./adding { add_sentence, is_true_of, links, loses_nothing }
-import ./party { Party }
-import ./plus_ones { with_plus_one_named }
 import ./vocabulary { has_stray_words, is_comes_with, is_vague, is_word, phrase_of }
-import ./words { trimmed, unpunctuated, without_full_stop, words_of }
-
-part proofs/sentences
+import ./words { unpunctuated, without_full_stop, words_of }
 
 pub type Mistake =
   | no_name
@@ -180,105 +175,4 @@ fn acquainted_with(subjects: [Text], friends: [Text]) -> Sentence {
   if friends.is_empty() { fail Mistake.no_friend }
   friendships = subjects.flat_map(subject => friends.map(friend => (subject, friend)))
   Sentence { names: subjects + friends, friendships }
-}
-
-pub data BadLine { number: Size, text: Text, mistake: Mistake }
-
-fn read_line(line: Str, so_far: Party, before: Party) -> Sentence {
-  with_plus_one_named(read_sentence(line), so_far, before)
-}
-
-// A line's reading depends on the lists only for a plus-one's name, and whether that's taken.
-spec fn is_read_as(line: Str, sentence: Sentence) -> Bool {
-  any so_far: Party, before: Party {
-    read_line(line, so_far, before) returns reading and identical(reading, sentence)
-  }
-}
-
-pub proof fn lists_affect_only_a_plus_one(line: Str, so_far: Party, before: Party) {
-  claim if read_line(line, Party(), Party()) returns plain
-      and plain.names.all(name => not name.ends_with("’s guest")) {
-    read_line(line, so_far, before) returns reading and identical(reading, plain)
-  }
-}
-
-spec fn line_names(line: Str, x: Text) -> Bool {
-  any sentence: Sentence { is_read_as(line, sentence) and sentence.names.has(x) }
-}
-
-spec fn line_links(line: Str, x: Text, y: Text) -> Bool {
-  any sentence: Sentence { is_read_as(line, sentence) and links(sentence, x, y) }
-}
-
-spec fn line_ties(line: Str, x: Text, y: Text) -> Bool {
-  any sentence: Sentence {
-    is_read_as(line, sentence) and sentence.is_household and links(sentence, x, y)
-  }
-}
-
-spec fn is_understood(line: Str) -> Bool {
-  trimmed(line).is_empty()
-    or every so_far: Party, before: Party { read_line(line, so_far, before) succeeds }
-}
-
-spec fn is_taken_in(line: Str, party: Party) -> Bool {
-  trimmed(line).is_empty()
-    or any sentence: Sentence { is_read_as(line, sentence) and is_true_of(sentence, party) }
-}
-
-spec fn invents_nothing(lines: [Str], before: Party, after: Party) -> Bool {
-  guests_were_named = every x: Text {
-    if after.has(x) {
-      before.has(x) or any line in lines { line_names(line, x) }
-    }
-  }
-
-  ties_were_named = every x: Text, y: Text {
-    if after.are_tied(x, y) {
-      before.are_tied(x, y) or any line in lines { line_ties(line, x, y) }
-    }
-  }
-
-  guests_were_named and ties_were_named and every x: Text, y: Text {
-    if after.are_friends(x, y) {
-      before.are_friends(x, y) or any line in lines { line_links(line, x, y) }
-    }
-  }
-}
-
-// Reads a whole list, which has a sentence on each line. It's `replacing` the list from before this
-// text, whose households keep their plus-ones. A new one is named after a guest as that list spells
-// them, or else as the list so far does.
-pub fn read_party(text: Str, take onto: Party = Party(), replacing: Party = Party()) -> Party {
-  spec lines = text.lines()
-  claim if fails {
-    any line in lines { not is_understood(line) }
-  }
-
-  claim if succeeds and (old onto).has_no_doubles() { result.has_no_doubles() }
-
-  claim if succeeds {
-    loses_nothing(old onto, result)
-      and invents_nothing(lines, old onto, result)
-      and every line in lines { is_taken_in(line, result) }
-  }
-
-  var party = onto
-  for position, line in text.lines() {
-    invariant loses_nothing(old onto, party) and invents_nothing(lines, old onto, party)
-    invariant every i in 0..position { is_taken_in(lines[i], party) }
-
-    if trimmed(line).is_empty() { continue }
-    sentence = read_line(line, party, replacing) catch mistake {
-      fail BadLine { number: position + 1, text: line, mistake }
-    }
-
-    spec before = party
-    add_sentence(edit party, sentence)
-    prove every i in 0..position { is_taken_in(lines[i], party) } by {
-      stays_taken_in(lines[i], before, party)
-    }
-  }
-
-  party
 }

@@ -1,5 +1,5 @@
 import ./plans { seated }
-import ./sentences { read_party }
+import ./reading { read_addition, read_party }
 
 test "the preview names just the newcomers, however many" (invited: u8, new: u8) {
   var before = Party()
@@ -19,7 +19,7 @@ test "the preview counts ties, even between guests who were friends already" {
     ("Ana comes with Ben", "Adds 1 tie."),
     ("Ana comes with Ben and Cleo", "Adds 2 friendships and 3 ties, and invites Cleo."),
   ] {
-    expect describe_additions(friends, read_party(text, onto: friends)) == preview
+    expect describe_additions(friends, read_addition(text, friends)) == preview
   }
 }
 

@@ -111,7 +111,7 @@ test "“don't” and “friend's” are refused with any apostrophe, and Ra'is 
 
     wife = "friend{apostrophe}s wife"
     expect read_party("Ana knows {wife}") fails BadLine { mistake: :not_a_name(wife), .. }
-    party = read_party("Ana knows Ra{apostrophe}is", onto: party)
+    party = read_addition("Ana knows Ra{apostrophe}is", party)
   }
 
   expect party.guest_count() == 2 and party.friendship_count() == 1
@@ -404,7 +404,7 @@ test "each person is one guest, spelled as they first were, however they're type
 ) {
   var party = read_party("Ana"), first_spelling = Map<Size, Text>()
   for (a, b) in pairs {
-    party = read_party("{a.spelled()} knows {b.spelled()}", onto: party)
+    party = read_addition("{a.spelled()} knows {b.spelled()}", party)
     first = copy first_spelling.get_or_insert(a.who(), a.spelled())
     second = copy first_spelling.get_or_insert(b.who(), b.spelled())
     expect party.are_friends(first, second) == (a.who() != b.who())
@@ -499,7 +499,7 @@ test "a guest who's really called what a plus-one is keeps their ties through th
   for name in short_forms() {
     party = read_party("1, {name} come with each other\n{name}, Ana, Zed come with each other")
     expect party.partners_of(name) == ["1", "Ana", "Zed"]
-    expect read_party(write_party(party), replacing: party) == party
+    expect read_replacement(write_party(party), party) == party
   }
 }
 
@@ -536,9 +536,8 @@ test "“a guest” gives just the list that the plus-one's name would, added or
     long.add("{opening} {full.join(", ")}\n")
   }
 
-  (list, empty) = (read_party(names.join("\n")), Party())
-  (onto, replacing) = if is_editing { (empty, list) } else { (list, empty) }
-  party = read_party(short, onto: onto, replacing: replacing)
-  expect party == read_party(long, onto: onto)
+  list = read_party(names.join("\n"))
+  party = if is_editing { read_replacement(short, list) } else { read_addition(short, list) }
+  expect party == if is_editing { read_party(long) } else { read_addition(long, list) }
   expect read_party(write_party(party)) == party
 }
