@@ -2,6 +2,7 @@
 import ./households { household_of }
 import ./party { Party }
 import ./plan { Place, Plan, Seats, TableId, has_moved }
+import ./refusals { NoRoom, Refusal }
 import ./seat_everyone { keeps_pins, seat_everyone }
 
 // A name stands for that guest's whole household.
@@ -16,11 +17,6 @@ pub type Step =
   | pin(Text)
   | unpin(Text)
   | seat_everyone
-
-pub data NoRoom { table_number: Int, household: List<Text>, room: Int }
-
-// A guest or a table is `gone` if another tab has removed it.
-pub type Refusal = gone | no_room(NoRoom)
 
 pub fn arranged(before: Plan, party: Party, step: Step) -> Plan {
   proved require before.suits(party)
@@ -94,12 +90,12 @@ fn place(edit plan: Plan, party: Party, name: Str, wanted: Place?) {
   claim plan.suits(party)
   claim if succeeds { has_moved(old plan, plan, household_of(party, name), wanted) }
 
-  if not party.has(name) { fail Refusal.gone }
+  if not party.has(name) { fail Refusal.gone(none) }
   household = household_of(party, name)
   spot = wanted else return plan.unseat(household)
   if plan.seat(household, spot) { return }
   fail Refusal.no_room(NoRoom {
-    table_number: (plan.table_ids().find(spot.table) else fail Refusal.gone) + 1,
+    table_number: (plan.table_ids().find(spot.table) else fail Refusal.gone(none)) + 1,
     household: party.names().filter(guest => household.has(guest)),
     room: plan.room_for(household, spot.table),
   })

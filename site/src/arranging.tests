@@ -39,6 +39,6 @@ test "a move or a swap that doesn't fit is refused" {
     })
   }
 
-  expect list.after(:move("Zed", 3)) fails Refusal.gone
-  expect list.after(:remove_table(3)).after(:move("Ana", 3)) fails Refusal.gone
+  expect list.after(:move("Zed", 3)) fails Refusal.gone(none)
+  expect list.after(:remove_table(3)).after(:move("Ana", 3)) fails Refusal.gone(none)
 }

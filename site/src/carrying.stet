@@ -3,6 +3,7 @@ import browser
 import extra/sortable/dragging
 import ./chart { Household }
 import ./guest_list
+import ./notices { toast_if_refused }
 import ./plan { TableId }
 import ./wording { listed }
 
@@ -31,8 +32,8 @@ fn put_down() {
   match @spot {
     // A slip of the hand at its own table shouldn't pin it.
     some(:at_table(id)) if guest_list.current.plan().table_of(head) != id =>
-      guest_list.arrange(:move(head, id))
-    some(:waiting) => guest_list.arrange(:unseat(head))
+      toast_if_refused(() => guest_list.arrange(:move(head, id)))
+    some(:waiting) => toast_if_refused(() => guest_list.arrange(:unseat(head)))
     else => {}
   }
 

@@ -1,19 +1,25 @@
 // The panel's card for one guest, where their name, friends and ties can be changed.
 import icons { Icon }
 import widgets/combobox { Option }
+import ./card_edits { CardEdit }
 import ./card_names { advice_on_name, guest_named, read_name }
 import ./findings
 import ./guest_list
 import ./lifting { DriftingGroups, LiftButton }
+import ./notices { toast_if_refused }
 import ./party { key_of }
 import ./pointing
 import ./web { Guest }
+
+fn make_edit(name: Str, card_edit: CardEdit) {
+  toast_if_refused(() => guest_list.edit_card(name, card_edit))
+}
 
 pub view GuestCard(guest: Guest, name: Str) {
   live circle = findings.shown_circles.groups[findings.shown_circles.group_of[guest]]
 
   fn remove() {
-    guest_list.remove(name)
+    make_edit(name, :remove)
     pointing.close_card()
   }
 
@@ -63,7 +69,8 @@ view Friends(name: Str) {
   }
 
   fn choose(options: [Option]) {
-    guest_list.set_friends(name, options.filter(it => it != nobody).map(it => it.value))
+    chosen = options.filter(it => it != nobody).map(it => it.value)
+    make_edit(name, CardEdit.choosing_friends(@friends, chosen))
   }
 
   // Enter sends the form only if the list is closed.
@@ -102,7 +109,7 @@ view Ties(name: Str) {
           <button
             class="small"
             aria-label="Untie {partner}"
-            on.click={guest_list.untie(name, partner)}
+            on.click={make_edit(name, :untie(partner))}
           >
             <Icon name={icons.unlink}/>"Untie"
           </button>
@@ -123,7 +130,7 @@ view Rename(name: Str) {
 
   fn rename() {
     wanted = copy (@new_name else return)
-    if guest_list.rename(name, wanted) is some(renamed) { pointing.open_card(renamed) }
+    toast_if_refused(() => pointing.open_card(guest_list.rename(name, wanted)))
   }
 
   <form class="labeled" on.submit={rename()}>

@@ -242,10 +242,10 @@ test "while the circles are being found, a renamed guest's old name opens no car
   expect stored_party(tab).friends_of("Ben") == ["John"]
 }
 
-type CardEdit = rename | remove | befriend | unfriend | untie
+type JonsEdit = rename | remove | befriend | unfriend | untie
 
 // On Jon's card, where he comes with Ben and doesn't know Cleo.
-fn make_edit(tab: BrowserTab, card_edit: CardEdit) {
+fn edit_jon(tab: BrowserTab, card_edit: JonsEdit) {
   match card_edit {
     :rename => {
       tab.type("Name", "John")
@@ -260,7 +260,7 @@ fn make_edit(tab: BrowserTab, card_edit: CardEdit) {
 
 test "whoever another tab renames unheard, a card makes its edit or says that it changed nothing" {
   set_time_limit(300s)
-  card_edit = each(CardEdit.all)
+  card_edit = each(JonsEdit.all)
   ours = read_party("Jon comes with Ben\nCleo")
   for renamed in ours.names() {
     tab = open_tab("/", browser: renamed)
@@ -269,7 +269,7 @@ test "whoever another tab renames unheard, a card makes its edit or says that it
     var theirs = copy ours
     _ = theirs.rename(renamed, "Zed")
     tab.store(:unsent, "party", json.encode(theirs), is_heard: false)
-    make_edit(tab, card_edit)
+    edit_jon(tab, card_edit)
 
     is_about_them = match renamed {
       "Ben" => card_edit is :unfriend | :untie

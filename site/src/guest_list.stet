@@ -3,13 +3,14 @@
 import storage
 import extra/undo { History }
 import widgets/toasts
-import ./arranging { Refusal }
+import ./arranging { Step }
+import ./card_edits { CardEdit }
 import ./chart { Chart }
 import ./party { Party }
-import ./plan { Seats, TableId }
+import ./refusals { refuse_if_gone }
 import ./sample { sample_party }
 import ./saved_list { SavedList }
-import ./wording { describe_emptied_tables, describe_refusal }
+import ./wording { describe_emptied_tables }
 
 var history = History<SavedList>.new(max_steps: 100)
 
@@ -70,32 +71,6 @@ fn edit_guests<R: Owned, E>(make_change: pure fn(edit SavedList) -> R fails E) -
   outcome
 }
 
-// An edit on a card is about these guests. If a save that this tab missed has taken one of them off
-// the list, it changes nothing, and says so.
-fn edit_on_card<R: Owned>(names: [Text], make_change: pure fn(edit SavedList) -> R) -> R? {
-  edit_guests(list => {
-    if names.first_where(name => not list.party().has(name)) is some(name) { fail Gone { name } }
-    some(make_change(edit list))
-  }) catch gone {
-    toasts.show(
-      "Nothing was changed, since another tab has renamed or removed {gone.name}.",
-      kind: :error,
-    )
-    none
-  }
-}
-
-data Gone { name: Text }
-
-// What's done on a guest's card leaves the sample the sample, and the hosts' own list their own.
-fn change_on_card(names: [Text], make_change: pure fn(edit Party)) {
-  _ = edit_on_card(names, list => {
-    var changed = copy list.party()
-    make_change(edit changed)
-    list = list.edited_to(changed, list.is_sample()) catch _ { panic("a card brought a plus-one") }
-  })
-}
-
 // Returns whether the text replaced the sample. Fails, and changes nothing, if a line is refused,
 // or a plus-one has no seat.
 pub fn add(text: Str) -> Bool {
@@ -106,50 +81,27 @@ pub fn add(text: Str) -> Bool {
   })
 }
 
-pub fn remove(name: Str) { change_on_card([name], list => list.remove(name)) }
-
-// Returns the name that the guest now goes by, unless they've gone.
-pub fn rename(name: Str, typed: Str) -> Text? {
-  edit_on_card([name], list => list.rename(name, typed))
+pub fn edit_card(name: Str, card_edit: CardEdit) {
+  edit_guests(list => list = list.after_card_edit(name, card_edit))
 }
 
-// Only the friendships that differ from those on show are made or ended.
-pub fn set_friends(name: Str, friends: [Text]) {
-  seen = @party.friends_of(name)
-  added = friends.filter(friend => not seen.has(friend))
-  dropped = seen.filter(friend => not friends.has(friend))
-  change_on_card([Text(name)] + added + dropped, list => {
-    for friend in added { list.befriend(name, friend) }
-    for friend in dropped { list.unfriend(name, friend) }
+// Returns the name that the guest now goes by.
+pub fn rename(name: Str, typed: Str) -> Text {
+  edit_guests(list => {
+    refuse_if_gone(list.party(), [name])
+    list.rename(name, typed)
   })
 }
 
-pub fn untie(name: Str, partner: Str) {
-  change_on_card([name, partner], list => list.untie(name, partner))
-}
-
-// Returns why the step was refused, if it was.
-pub fn try_to_arrange(step: arranging.Step) -> Refusal? {
-  change(list => list = list.after(step)) catch refusal { return refusal }
-  none
-}
-
-pub fn arrange(step: arranging.Step) {
-  if try_to_arrange(step) is some(refusal) { toasts.show(describe_refusal(refusal), kind: :error) }
-}
-
-// With no table, this sets the seats of them all.
-pub fn set_seats(seats: Seats, table: TableId? = none) {
-  step: arranging.Step = if table is some(id) {
-    :set_seats(id, seats)
-  } else {
-    :set_all_seats(seats)
-  }
-
+pub fn arrange(step: Step) {
   warning = change(list => {
     before = list.plan()
-    list = list.after(step) catch _ { panic("a number of seats was refused") }
-    describe_emptied_tables(before, list.plan())
+    list = list.after(step)
+    if step is :set_seats(_, _) | :set_all_seats(_) {
+      describe_emptied_tables(before, list.plan())
+    } else {
+      none
+    }
   })
 
   if warning is some(text) { toasts.show(text, kind: :warning, duration: 10s) }

@@ -130,9 +130,9 @@ test "a tab that missed another's save doesn't erase it" {
   expect text_of(tab, ".guest") == "Ana | Ben | Cleo | Dev"
 }
 
-type Step = add | remove | rename | befriend | unfriend | undo | redo | edit_text | empty_and_undo
+type Change = add | remove | rename | befriend | unfriend | undo | redo | edit_text | empty_and_undo
 
-fn take_step(tab: BrowserTab, step: Step) {
+fn take_step(tab: BrowserTab, step: Change) {
   match step {
     :add => enter(tab, "Eve knows dev")
     :remove => tab.click("Remove from the list")
@@ -156,7 +156,7 @@ fn take_step(tab: BrowserTab, step: Step) {
 
 test "every change gives the same list, whether or not the tab had heard of the last save" {
   set_time_limit(300s)
-  step = each(Step.all)
+  step = each(Change.all)
   var saved_lists = List<Text>()
   for is_heard in [true, false] {
     tab = open_tab("/", browser: "heard {is_heard}")

@@ -38,12 +38,13 @@ view Choices(household: Household, table: Table?) {
   live other_tables = guest_list.chart.tables.filter(it => it.id != table?.id)
 
   fn take_step(step: arranging.Step) {
-    if guest_list.try_to_arrange(step) is some(reason) {
+    guest_list.arrange(step) catch reason {
       @refusal = describe_refusal(reason)
-    } else {
-      Window.focus(button_id(@head))
-      @opened_for = none
+      return
     }
+
+    Window.focus(button_id(@head))
+    @opened_for = none
   }
 
   <dialog.Dialog class="move" aria-labelledby="move-title" on.close={@opened_for = none}>

@@ -3,6 +3,7 @@ import browser
 import icons { Icon }
 import ./chart { write_chart }
 import ./guest_list
+import ./notices { toast_if_refused }
 import ./plan { Seats, fewest_seats, most_seats }
 
 pub view PlanTools() {
@@ -13,7 +14,7 @@ pub view PlanTools() {
   }
 
   <div class="plan-tools">
-    <button class="ghost" on.click={guest_list.arrange(:add_table)}>
+    <button class="ghost" on.click={toast_if_refused(() => guest_list.arrange(:add_table))}>
       <Icon name={icons.plus}/>"Add a table"
     </button>
     if not @sizes.is_empty() {
@@ -22,7 +23,7 @@ pub view PlanTools() {
         <SeatsPicker
           label="Seats at all tables"
           seats={if @sizes is [only] { only } else { none }}
-          on.pick={guest_list.set_seats(value)}
+          on.pick={toast_if_refused(() => guest_list.arrange(:set_all_seats(value)))}
         />
       </label>
     }
@@ -34,7 +35,9 @@ pub view PlanTools() {
     >
       <Icon name={icons.download}/>
     </button>
-    <button class="primary" on.click={guest_list.arrange(:seat_everyone)}>"Seat everyone"</button>
+    <button class="primary" on.click={toast_if_refused(() => guest_list.arrange(:seat_everyone))}>
+      "Seat everyone"
+    </button>
   </div>
 }
 

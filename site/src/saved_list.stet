@@ -4,6 +4,7 @@ import format { Flat }
 import json { Json }
 import ./adding { loses_nothing }
 import ./arranging { Step, arranged }
+import ./card_edits { CardEdit, edited_on_card }
 import ./following { follow, leaves_settled_alone, unseated_households }
 import ./party { Party }
 import ./plan { Plan }
@@ -95,6 +96,18 @@ pub fn SavedList.edited_to(self, party: Party, is_sample: Bool) -> SavedList {
   }
 
   edited
+}
+
+// What's done on a guest's card leaves the sample the sample, and the hosts' own list their own.
+pub fn SavedList.after_card_edit(self, name: Str, card_edit: CardEdit) -> SavedList {
+  // It's an edit like any other, and one that's never refused over seats.
+  claim if succeeds {
+    @edited_to(edited_on_card(@party(), name, card_edit), @is_sample()) returns edited
+      and identical(result, edited)
+  }
+
+  party = edited_on_card(@party(), name, card_edit)
+  with_plan_following(SavedList(party, is_sample: @is_sample()), @changed_plan)
 }
 
 fn with_plan_following(list: SavedList, earlier: Plan?) -> SavedList {

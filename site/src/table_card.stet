@@ -4,6 +4,7 @@ import ./carrying
 import ./chart { Table }
 import ./guest_list
 import ./household_row { HouseholdRow }
+import ./notices { toast_if_refused }
 import ./plan_tools { SeatsPicker }
 import ./wording { describe_free_seats }
 
@@ -21,14 +22,14 @@ pub view TableCard(table: Table) {
         class="ghost small icon"
         aria-label="Remove table {table.number}"
         data-tip="Remove this table"
-        on.click={guest_list.arrange(:remove_table(table.id))}
+        on.click={toast_if_refused(() => guest_list.arrange(:remove_table(table.id)))}
       >
         <Icon name={icons.x}/>
       </button>
       <SeatsPicker
         label="Seats at table {table.number}"
         seats={table.seats}
-        on.pick={guest_list.set_seats(value, table: table.id)}
+        on.pick={toast_if_refused(() => guest_list.arrange(:set_seats(table.id, value)))}
       />
       <p class="free">{describe_free_seats(table)}</p>
     </header>

@@ -1,10 +1,10 @@
 // Puts the findings into sentences.
-import ./arranging { NoRoom, Refusal }
 import ./chart { Chart, Table }
 import ./gathering { Absence }
 import ./party { Party }
 import ./plan { Plan }
 import ./plus_one_seats { NoSeat }
+import ./refusals { NoRoom, Refusal }
 
 pub fn listed(names: [Text]) -> Text {
   if names.size < 2 { return names.join("") }
@@ -92,9 +92,15 @@ pub fn describe_obstacles(chart: Chart) -> List<Text> {
 }
 
 pub fn describe_refusal(refusal: Refusal) -> Text {
-  :no_room(NoRoom { table_number, household, room }) =
-    refusal else return "Another tab has removed that guest or table."
+  match refusal {
+    :gone(some(name)) => "Nothing was changed, since another tab has renamed or removed {name}."
+    :gone(none) => "Another tab has removed that guest or table."
+    :no_room(no_room) => describe_no_room(no_room)
+  }
+}
 
+fn describe_no_room(refusal: NoRoom) -> Text {
+  NoRoom { table_number, household, room } = refusal
   names = listed(household)
   if room == 0 {
     return "Table {table_number} is full, so there’s no room for {names}."
