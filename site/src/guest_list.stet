@@ -1,5 +1,5 @@
 // The party that the page is about, and its plan. They're saved in the browser, and every change
-// can be undone.
+// can be undone. A change that's refused always fails, and changes nothing. Its caller says why.
 import storage
 import extra/undo { History }
 import widgets/toasts
@@ -7,7 +7,9 @@ import ./arranging { Step }
 import ./card_edits { CardEdit }
 import ./chart { Chart }
 import ./party { Party }
-import ./refusals { refuse_if_gone }
+import ./plus_one_seats { NoSeat }
+import ./reading { BadLine }
+import ./refusals { Refusal, refuse_if_gone }
 import ./sample { sample_party }
 import ./saved_list { SavedList }
 import ./wording { describe_emptied_tables }
@@ -36,18 +38,6 @@ pub live is_unsaved = @saved.has_failed
 pub live can_undo = @history.can_undo()
 pub live can_redo = @history.can_redo()
 
-// Changes the list that's saved, which is newer than `current` if this tab has missed a save.
-fn change<R: Owned, E>(make_change: pure fn(edit SavedList) -> R fails E) -> R fails E {
-  @older.read_again()
-  (before, outcome) = @saved.change(newest => {
-    untouched = copy newest
-    (untouched, make_change(edit newest))
-  })
-
-  if before != @current { @history.record(before) }
-  outcome
-}
-
 data Unseating { names: List<Text>, in_list: SavedList }
 
 var last_unseating: Unseating? = none
@@ -59,85 +49,86 @@ pub live unseated: List<Text> = if @last_unseating is some(last) and last.in_lis
   []
 }
 
-// A change to the guests, which the plan follows.
-fn edit_guests<R: Owned, E>(make_change: pure fn(edit SavedList) -> R fails E) -> R fails E {
-  (outcome, names) = change(list => {
-    earlier = copy list
-    made = make_change(edit list)
-    (made, list.unseated_since(earlier))
+// Every change but Undo and Redo is made here, and is one step to undo. It's made to the list
+// that's saved, which is newer than `current` if this tab has missed a save.
+fn change<R: Owned, E>(make_change: pure fn(edit SavedList) -> R fails E) -> R fails E {
+  @older.read_again()
+  (outcome, names, before) = @saved.change(newest => {
+    untouched = copy newest
+    made = make_change(edit newest)
+    (made, newest.unseated_since(untouched), untouched)
   })
 
+  if before != @current { @history.record(before) }
   if not names.is_empty() { @last_unseating = Unseating { names, in_list: @current } }
   outcome
 }
 
-// Returns whether the text replaced the sample. Fails, and changes nothing, if a line is refused,
-// or a plus-one has no seat.
-pub fn add(text: Str) -> Bool {
-  edit_guests(list => {
+// For "Who knows whom?". Returns whether the text replaced the sample.
+pub fn add(text: Str) -> Bool fails BadLine | NoSeat {
+  change(list => {
     was_sample = list.is_sample()
     list = list.with_text(text)
     was_sample and not list.is_sample()
   })
 }
 
-pub fn edit_card(name: Str, card_edit: CardEdit) {
-  edit_guests(list => list = list.after_card_edit(name, card_edit))
+// This tab had missed a change to the list, and now shows it.
+pub data OutOfDate {}
+
+// For Edit as text. The edited copy takes on the newest plan.
+pub fn save_edited(edited: SavedList) fails OutOfDate | NoSeat {
+  seen = copy @current
+  if edited.is_same_list_as(seen) { return }
+  was_up_to_date = change(list => {
+    if not list.is_same_list_as(seen) { return false }
+    list = list.edited_to(edited.party(), edited.is_sample())
+    true
+  })
+
+  if not was_up_to_date { fail OutOfDate {} }
+}
+
+// For loading the sample, or starting an empty list. The plan goes too.
+pub fn replace_with(next: SavedList) { change(list => list = copy next) }
+
+pub fn edit_card(name: Str, card_edit: CardEdit) fails Refusal {
+  change(list => list = list.after_card_edit(name, card_edit))
 }
 
 // Returns the name that the guest now goes by.
-pub fn rename(name: Str, typed: Str) -> Text {
-  edit_guests(list => {
+pub fn rename(name: Str, typed: Str) -> Text fails Refusal {
+  change(list => {
     refuse_if_gone(list.party(), [name])
     list.rename(name, typed)
   })
 }
 
-pub fn arrange(step: Step) {
+// For every step in the plan. If too few seats empty a table, the hosts are warned.
+pub fn arrange(step: Step) fails Refusal {
   warning = change(list => {
-    before = list.plan()
-    list = list.after(step)
-    if step is :set_seats(_, _) | :set_all_seats(_) {
-      describe_emptied_tables(before, list.plan())
-    } else {
-      none
-    }
+    before = replace(edit list, list.after(step))
+    sets_seats = step is :set_seats(_, _) | :set_all_seats(_)
+    if sets_seats { describe_emptied_tables(before.plan(), list.plan()) } else { none }
   })
 
   if warning is some(text) { toasts.show(text, kind: :warning, duration: 10s) }
 }
 
-pub fn replace_with(next: SavedList) { change(list => list = copy next) }
-
-// Returns false, and shows the newer list instead, if this tab has missed a save.
-fn save_over_seen(next: SavedList) -> Bool {
-  seen = copy @current
-  @older.read_again()
-  @saved.change(newest => {
-    if newest != seen { return false }
-    newest = copy next
-    true
-  })
-}
-
-// For an edited copy of the list, which takes on the newest plan. Returns false, and shows the
-// newer list instead, if this tab has missed a change to the list. Fails if a plus-one has no seat.
-pub fn replace_seen_with(next: SavedList) -> Bool {
-  seen = copy @current
-  if next.is_same_list_as(seen) { return true }
-  edit_guests(list => {
-    if not list.is_same_list_as(seen) { return false }
-    list = list.edited_to(next.party(), next.is_sample())
-    true
-  })
-}
-
 pub fn undo_change() {
   var earlier = copy @current
-  if @history.undo(edit earlier) { _ = save_over_seen(earlier) }
+  if @history.undo(edit earlier) { restore(earlier) }
 }
 
 pub fn redo_change() {
   var later = copy @current
-  if @history.redo(edit later) { _ = save_over_seen(later) }
+  if @history.redo(edit later) { restore(later) }
+}
+
+// Saves a list from the history, and adds no step to it. If this tab has missed a save, it shows
+// that list instead.
+fn restore(list: SavedList) {
+  seen = copy @current
+  @older.read_again()
+  @saved.change(newest => if newest == seen { newest = copy list })
 }

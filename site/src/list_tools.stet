@@ -4,9 +4,10 @@ import icons { Icon }
 import extra/code_view
 import widgets/dialog
 import widgets/menus
-import ./guest_list
+import ./guest_list { OutOfDate }
 import ./leaving { AskBeforeLeaving }
 import ./party { Party }
+import ./plus_one_seats { NoSeat }
 import ./pointing
 import ./reading { read_replacement }
 import ./sample { made_up_friendships }
@@ -132,12 +133,17 @@ view TextEditor(on.close) {
       return
     }
 
-    is_saved = guest_list.replace_seen_with(next) catch refusal {
-      @problem = describe_no_seat(refusal)
+    guest_list.save_edited(next) catch refusal {
+      match refusal {
+        NoSeat(no_seat) => @problem = describe_no_seat(no_seat)
+        // The editor now warns of the other tab's change, and Save can be pressed again.
+        OutOfDate(_) => {}
+      }
+
       return
     }
 
-    if is_saved { on.close() }
+    on.close()
   }
 
   if @text != @opened_text { <AskBeforeLeaving/> }

@@ -69,10 +69,11 @@ pub fn SavedList.after(self, step: Step) -> SavedList {
 }
 
 // Who waits because their household formed or grew in an edit of the earlier list. A list that
-// replaced that one has no plan yet, and so has unseated nobody.
+// replaced that one has no plan yet, and so has unseated nobody. Nor has a step in the plan, which
+// leaves the party as it was.
 pub fn SavedList.unseated_since(self, earlier: SavedList) -> List<Text> {
   (some(before), some(after)) = (earlier.changed_plan, @changed_plan) else return []
-  unseated_households(before, after, @party())
+  if @party() == earlier.party() { [] } else { unseated_households(before, after, @party()) }
 }
 
 // An edit of the list, which keeps the plan where a new list would drop it. Fails if its plus-ones
