@@ -1,5 +1,7 @@
 import test_tabs { css, open_blank_tab, open_tab, wait }
-import ./pages { chain_shown, dot, enter, open_still, open_with, pick_pair, place_of, text_of }
+import ./helpers/pages {
+  chain_shown, dot, enter, open_still, open_with, pick_pair, place_of, text_of,
+}
 
 with test_tabs
 

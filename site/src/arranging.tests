@@ -1,4 +1,4 @@
-import ./plans { seated, shown }
+import ./helpers/seatings { seated, shown }
 import ./saved_list { SavedList }
 
 fn three_tables() -> SavedList {

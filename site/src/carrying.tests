@@ -1,5 +1,5 @@
 import test_tabs { css, open_blank_tab, wait }
-import ./pages { open_seated, tables_shown, text_of, waiting_shown }
+import ./helpers/pages { open_seated, tables_shown, text_of, waiting_shown }
 
 with test_tabs
 

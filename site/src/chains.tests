@@ -1,4 +1,5 @@
-import ./models { OneOfFew, all_distances, few, unreachable, web_of }
+import ./helpers/parties { OneOfFew, few, web_of }
+import ./models/routes { all_distances, unreachable }
 
 test "a chain takes the short way round" {
   web = web_of(6, [(0, 1), (1, 2), (2, 3), (3, 4), (4, 0)])

@@ -1,6 +1,5 @@
-import ./plans {
-  Wedding, friends_at_table, is_stranded, plain_households, plain_totals, seated, seated_in,
-}
+import ./helpers/seatings { Wedding, seated }
+import ./models/seating { friends_at_table, is_stranded, plain_households, plain_totals, seated_in }
 import ./saved_list { SavedList }
 
 fn chart_of(list: SavedList) -> Chart { Chart(list.party(), list.plan()) }

@@ -1,4 +1,5 @@
-import ./models { OneOfFew, all_traffic, few, web_of }
+import ./helpers/parties { OneOfFew, few, web_of }
+import ./models/routes { all_traffic }
 
 fn best_circles(web: Web) -> List<List<Guest>> {
   cutting = Cutting(web).finished()

@@ -1,10 +1,11 @@
 // No claim says what a view draws, so these read the page back and compare it with the plain model.
 import json
 import test_tabs { BrowserTab, css, wait }
-import ./models { OneOfFew, all_distances, few, party_of, unreachable, web_of }
-import ./pages { chain_shown, enter, open_on, open_with, pick_pair, text_of }
+import ./helpers/pages { chain_shown, enter, open_on, open_with, pick_pair, text_of }
+import ./helpers/parties { OneOfFew, crowd, few, party_of, web_of }
+import ./models/routes { all_distances, unreachable }
 import ./reading { read_addition, read_party }
-import ./web { Guest, Web, everyone }
+import ./web { Web, everyone }
 
 with test_tabs
 
@@ -91,11 +92,6 @@ fn check_drifting(tab: BrowserTab, web: Web, absent: Guest) {
   expect guests_in(tab, ".drifting .name-tag") == adrift
   expect guests_in(tab, ".guest.adrift") == adrift.sorted()
   expect tab.texts(css(".drifting p")) == advice
-}
-
-// They have enough friendships that the page draws itself before it has worked out each change.
-fn crowd() -> Text {
-  "{List.filled_by(29, number => "G{number}").join(", ")} know each other"
 }
 
 test "a guest who's no longer needed isn't marked while the circles are being found" {

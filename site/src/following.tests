@@ -1,6 +1,7 @@
 import json
-import ./models { OneOfFew }
-import ./plans { FewTies, Wedding, plain_households, seated, shown }
+import ./helpers/parties { OneOfFew }
+import ./helpers/seatings { FewTies, Wedding, seated, shown }
+import ./models/seating { plain_households }
 import ./reading { read_addition, read_party }
 import ./saved_list { SavedList }
 

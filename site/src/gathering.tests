@@ -1,4 +1,5 @@
-import ./models { OneOfFew, all_traffic, few, party_of }
+import ./helpers/parties { OneOfFew, few, party_of }
+import ./models/routes { all_traffic }
 import ./reading { read_party }
 import ./sample { sample_party }
 

@@ -1,5 +1,5 @@
 import test_tabs { css, wait }
-import ./pages { chain_shown, open_with, point_of }
+import ./helpers/pages { chain_shown, open_with, point_of }
 
 with test_tabs
 

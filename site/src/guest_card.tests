@@ -1,7 +1,8 @@
 import json
-import test_tabs { BrowserTab, css, open_tab, role, wait }
+import test_tabs { BrowserTab, css, open_tab, wait }
 import unicode
-import ./pages { chain_shown, dot, enter, open_on, open_with, pick_pair, text_of, two_pats }
+import ./helpers/pages { chain_shown, dot, enter, open_on, open_with, pick_pair, text_of }
+import ./helpers/parties { crowd, two_pats }
 import ./party { Party }
 import ./reading { read_addition, read_party }
 
@@ -219,11 +220,6 @@ test "of two saved Pats, Enter links the one who's spelled that way" {
   tab.click(css("#circles .name-tag", text: "Cleo"))
   enter_friend(tab, "pat o’neil")
   expect stored_party(tab).friends_of("Cleo") == ["Pat O’Neil"]
-}
-
-// They have enough friendships that the page draws itself before it has worked out each change.
-fn crowd() -> Text {
-  "{List.filled_by(29, number => "G{number}").join(", ")} know each other"
 }
 
 test "while the circles are being found, a renamed guest's old name opens no card" {

@@ -1,6 +1,6 @@
 import json
 import test_tabs { BrowserTab, TabStorageArea, css, open_blank_tab, open_tab, wait }
-import ./pages { chain_shown, dot, enter, open_still, open_with, pick_pair, text_of }
+import ./helpers/pages { chain_shown, dot, enter, open_still, open_with, pick_pair, text_of }
 import ./reading { read_addition, read_party }
 import ./writing { write_party }
 

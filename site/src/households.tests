@@ -1,4 +1,5 @@
-import ./models { OneOfFew, all_distances, few, party_of, unreachable, web_of }
+import ./helpers/parties { OneOfFew, few, party_of, web_of }
+import ./models/routes { all_distances, unreachable }
 import ./reading { read_party }
 
 test "ties join a household, and friendships don't" {

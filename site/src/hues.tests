@@ -1,9 +1,9 @@
 import ./clusters { clusters_of }
 import ./gathering { Gathering }
+import ./helpers/weddings { wedding_of }
 import ./packing { Canvas }
 import ./sample { sample_party }
 import ./web_layout { lay_out_web }
-import ./weddings { wedding_of }
 
 expect palette.all(hue => not (50 < hue < 125))
 

@@ -1,4 +1,5 @@
-import ./models { OneOfFew, all_distances, few, unreachable, web_of }
+import ./helpers/parties { OneOfFew, few, web_of }
+import ./models/routes { all_distances, unreachable }
 import ./web { everyone }
 
 fn marked(web: Web) -> List<Guest> {

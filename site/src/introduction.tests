@@ -1,5 +1,5 @@
 import test_tabs { css, wait }
-import ./pages {
+import ./helpers/pages {
   chain_shown, dot, enter, open_still, open_with, pick_pair, place_of, rest_on, text_of,
 }
 

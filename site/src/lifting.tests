@@ -1,5 +1,5 @@
 import test_tabs { BrowserTab, css, wait }
-import ./pages { chain_shown, open_still, open_with, pick_pair, point_of, text_of }
+import ./helpers/pages { chain_shown, open_still, open_with, pick_pair, point_of, text_of }
 
 with test_tabs
 

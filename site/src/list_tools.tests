@@ -1,6 +1,7 @@
 import json
 import test_tabs { BrowserTab, css, wait }
-import ./pages { enter, open_on, open_tables, open_with, text_of, two_pats, waiting_shown }
+import ./helpers/pages { enter, open_on, open_tables, open_with, text_of, waiting_shown }
+import ./helpers/parties { two_pats }
 import ./reading { read_addition, read_party }
 
 with test_tabs

@@ -1,6 +1,6 @@
-import test_tabs { BrowserTab, css, open_blank_tab }
-import ./pages {
-  enter, open_seated, open_tables, tables_shown, text_of, totals_shown, two_groups, waiting_shown,
+import test_tabs { css, open_blank_tab }
+import ./helpers/pages {
+  open_seated, open_tables, tables_shown, text_of, totals_shown, waiting_shown,
 }
 
 with test_tabs

@@ -1,4 +1,4 @@
-import ./models { web_of }
+import ./helpers/parties { web_of }
 
 expect islands_of(web_of(0, [])).count() == 0
 

@@ -1,4 +1,4 @@
-import ./pages { two_pats }
+import ./helpers/parties { two_pats }
 
 fn party_of(pairs: [(Str, Str)]) -> Party {
   var party = Party()

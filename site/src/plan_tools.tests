@@ -1,7 +1,8 @@
 import json
 import test_tabs { BrowserTab, css, open_tab, wait }
-import ./pages { open_tables, tables_shown, text_of, totals_shown, two_groups }
-import ./plans { seated, shown }
+import ./helpers/pages { open_tables, tables_shown, text_of, totals_shown }
+import ./helpers/parties { two_groups }
+import ./helpers/seatings { seated, shown }
 import ./saved_list { SavedList }
 
 with test_tabs

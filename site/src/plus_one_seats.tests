@@ -1,10 +1,9 @@
 import json
 import test_tabs { BrowserTab, css, open_tab }
-import ./models { OneOfFew }
-import ./pages {
-  enter, open_tables, tables_shown, text_of, totals_shown, two_groups, waiting_shown,
-}
-import ./plans { FewTies, Wedding, plain_households, seated, shown }
+import ./helpers/pages { enter, open_tables, tables_shown, text_of, totals_shown, waiting_shown }
+import ./helpers/parties { OneOfFew, two_groups }
+import ./helpers/seatings { FewTies, Wedding, seated, shown }
+import ./models/seating { plain_households }
 import ./reading { BadLine, read_addition, read_party, read_replacement }
 import ./saved_list { SavedList }
 import ./writing { write_party }

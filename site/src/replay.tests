@@ -1,5 +1,5 @@
 import test_tabs { css, wait }
-import ./pages { chain_shown, enter, open_still, pick_pair, place_of, text_of }
+import ./helpers/pages { chain_shown, enter, open_still, pick_pair, place_of, text_of }
 
 with test_tabs
 

@@ -1,6 +1,6 @@
 import json
 import test_tabs { BrowserTab, css, open_tab }
-import ./pages { chain_shown, dot, enter, open_on, open_still, pick_pair, text_of }
+import ./helpers/pages { chain_shown, dot, enter, open_on, open_still, pick_pair, text_of }
 import ./reading { read_addition }
 import ./writing { write_party }
 

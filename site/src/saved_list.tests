@@ -1,11 +1,10 @@
 // The plan on the page, as the list changes and as other tabs save.
-import json
 import test_tabs { BrowserTab, css, open_tab }
-import ./pages {
+import ./helpers/pages {
   chain_shown, enter, open_seated, open_still, open_with, pick_pair, tables_shown, text_of,
   waiting_shown,
 }
-import ./plans { seated, shown }
+import ./helpers/seatings { seated, shown }
 
 with test_tabs
 

@@ -1,7 +1,7 @@
 import test_tabs { css, wait }
+import ./helpers/pages { chain_shown, open_on, open_still, pick_pair, place_of, point_of }
+import ./helpers/weddings { wedding_of }
 import ./labels { stacked }
-import ./pages { chain_shown, open_on, open_still, pick_pair, place_of, point_of }
-import ./weddings { wedding_of }
 
 with test_tabs
 

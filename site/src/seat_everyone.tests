@@ -1,10 +1,11 @@
 import random
 import ./chart { Chart }
-import ./plans { FewTables, Seated, Wedding, plain_households, plain_totals, seated, seated_in }
+import ./helpers/seatings { FewTables, Wedding, seated }
+import ./helpers/weddings { wedding_of }
+import ./models/seating { Seated, plain_households, plain_totals, seated_in }
 import ./reading { read_party }
 import ./sample { sample_party }
 import ./saved_list { SavedList }
-import ./weddings { wedding_of }
 import ./writing { write_party }
 
 fn fits(seated: Seated, plan: Plan) -> Bool {

@@ -1,5 +1,5 @@
 import test_tabs { BrowserTab, css, wait }
-import ./pages { chain_shown, enter, open_with, pick_pair, text_of }
+import ./helpers/pages { chain_shown, enter, open_with, pick_pair, text_of }
 
 with test_tabs
 

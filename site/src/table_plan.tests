@@ -1,9 +1,10 @@
-import test_tabs { css, open_blank_tab, wait }
-import ./pages {
-  chain_shown, enter, open_on, open_seated, open_still, open_tables, open_with, pick_pair,
-  tables_shown, text_of, totals_shown, two_groups, waiting_shown,
+import test_tabs { css, wait }
+import ./helpers/pages {
+  chain_shown, enter, open_on, open_seated, open_still, open_tables, open_with, tables_shown,
+  text_of, totals_shown, waiting_shown,
 }
-import ./weddings { wedding_of }
+import ./helpers/parties { two_groups }
+import ./helpers/weddings { wedding_of }
 
 with test_tabs
 

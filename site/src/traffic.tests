@@ -1,4 +1,5 @@
-import ./models { OneOfFew, all_traffic, few, web_of }
+import ./helpers/parties { OneOfFew, few, web_of }
+import ./models/routes { all_traffic }
 import ./web { everyone }
 
 // In a line of four, the middle link joins two guests to two, and each end link one to three.

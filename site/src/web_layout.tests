@@ -1,8 +1,8 @@
 import ./clusters { clusters_of }
 import ./footprints { Patch }
 import ./gathering { Gathering }
+import ./helpers/weddings { wedding_of }
 import ./party { Party }
-import ./weddings { wedding_of }
 
 const canvas = Canvas { width: 1000.0, height: 600.0 }
 

@@ -1,4 +1,4 @@
-import ./plans { seated }
+import ./helpers/seatings { seated }
 import ./reading { read_addition, read_party }
 
 test "the preview names just the newcomers, however many" (invited: u8, new: u8) {

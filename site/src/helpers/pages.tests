@@ -1,8 +1,9 @@
 // Steps and questions that the page tests share.
 import json
 import test_tabs { BrowserTab, css, open_blank_tab, open_tab, wait }
-import ./party { Party }
-import ./point { Point }
+import ../party { Party }
+import ../point { Point }
+import ./parties { two_groups }
 
 // Opens the page, and waits for the guests to reach their places.
 pub fn open_still() -> BrowserTab {
@@ -19,15 +20,6 @@ pub fn open_on(list: Party) -> BrowserTab {
   tab.store(:local, "party", json.encode(list))
   tab.visit("/")
   tab
-}
-
-// No sentence gives two Pats now, but an earlier version may have saved them.
-pub fn two_pats() -> Party {
-  saved = """
-    \{"guests":["Ana","Pat O'Neil","Pat O’Neil","Ben"],"friendships":[
-    \{"first":"Ana","second":"Pat O'Neil"},\{"first":"Ben","second":"Pat O’Neil"}]}
-    """
-  json.decode<Party>(saved)
 }
 
 pub fn dot(name: Str) -> Text { css(".guest[data-name='{name}'] .dot") }
@@ -90,9 +82,6 @@ pub fn waiting_shown(tab: BrowserTab) -> Text { tab.texts(css("#waiting .member"
 
 // Guests seated, households stranded, and friendships within tables.
 pub fn totals_shown(tab: BrowserTab) -> Text { tab.texts(css(".totals strong")).join(", ") }
-
-pub const two_groups =
-  "Ana, Ben, Cleo and Dev know each other\nEve, Finn, Gia and Hal know each other\nDev knows Eve"
 
 // The two groups, seated at two tables of 5.
 pub fn open_seated() -> BrowserTab {

@@ -1,6 +1,6 @@
 // Made-up weddings of a real one's size and shape.
 import random
-import ./party { Party }
+import ../party { Party }
 
 const first_names = """
   Abigail Adam Aisha Alejandro Alice Amara Andrew Anika Arjun Beatrice Ben Bianca Brendan Callum

@@ -1,23 +1,5 @@
-// Small webs for the tests, and slow, plain answers about them to compare the real ones with.
-import ./party { Party }
-import ./web { Guest, Web }
-
-// There are few enough guests that generated friendships often meet.
-pub const few = 9
-pub type OneOfFew = Size where it < few
-
-// Each guest's name is their position.
-pub fn party_of(size: Size, pairs: [(OneOfFew, OneOfFew)]) -> Party {
-  var party = Party()
-  for guest in 0..size { _ = party.invite("{guest}") }
-  for (a, b) in pairs { party.befriend("{a}", "{b}") }
-  party
-}
-
-pub fn web_of(size: Size, pairs: [(OneOfFew, OneOfFew)]) -> Web {
-  party = party_of(size, pairs)
-  Web(party, party.names())
-}
+// A slow, plain model of the routes through a web, to compare the real searches with.
+import ../web { Guest, Web }
 
 pub const unreachable = 1000
 
