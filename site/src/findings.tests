@@ -1,8 +1,8 @@
 // No claim says what a view draws, so these read the page back and compare it with the plain model.
-import json
 import test_tabs { BrowserTab, css, wait }
 import ./helpers/pages { chain_shown, enter, open_on, open_with, pick_pair, text_of }
 import ./helpers/parties { OneOfFew, crowd, few, party_of, web_of }
+import ./helpers/stored { save_list }
 import ./models/routes { all_distances, unreachable }
 import ./reading { read_addition, read_party }
 import ./web { Web, everyone }
@@ -119,7 +119,7 @@ test "whatever the page marks in mid-work is true of the list as it is now" (
   pick_pair(tab, "0", "1")
   tab.click(css("#circles .name-tag", text: "{absent}"))
   tab.click("Lift out {absent}")
-  tab.store(:unsent, "party", json.encode(read_addition(crowd(), party_of(few, after))))
+  save_list(tab, read_addition(crowd(), party_of(few, after)))
   expect tab.is_visible("Finding the circles…")
 
   web = web_of(few, after)
@@ -158,7 +158,7 @@ test "a chain in a ring of 300 never shows beside the count of a list that has l
 test "a small change is worked out at once, so the panel keeps the focus" {
   tab = open_with("Ben knows Ana, Cleo and Dev")
   tab.focus("Lift out Ben")
-  tab.store(:unsent, "party", json.encode(read_party("Ben knows Ana, Cleo, Dev and Eve")))
+  save_list(tab, read_party("Ben knows Ana, Cleo, Dev and Eve"))
   expect text_of(tab, "#indispensable small") == "keeps 3 guests in touch"
   expect tab.is_focused("Lift out Ben")
 }

@@ -1,8 +1,8 @@
-import json
 import test_tabs { BrowserTab, css, open_tab, wait }
 import unicode
 import ./helpers/pages { chain_shown, dot, enter, open_on, open_with, pick_pair, text_of }
 import ./helpers/parties { crowd, two_pats }
+import ./helpers/stored { save_list, save_unheard, stored_party }
 import ./party { Party }
 import ./reading { read_addition, read_party }
 
@@ -152,10 +152,6 @@ test "a whole name links that guest or nobody, and part of a name still finds on
     and text_of(tab, ".tally") == "5 guests, 4 friendships"
 }
 
-fn stored_party(tab: BrowserTab) -> Party {
-  json.decode<Party>(tab.stored(:unsent, "party") else never)
-}
-
 // Most of these are part of another, which comes before or after it in the alphabet.
 const nested_names: List<Text> = [
   "Adriana", "Ana", "Ana K", "Diana K", "Al Pat O'Neil", "Pat O'Neil", "Pat O'Neill", "Strauß",
@@ -184,10 +180,10 @@ test "Enter on any spelling of a whole name links that guest, and never another"
     var before = read_party("Zed, {nested_names.join(", ")}")
     if standing == :friend { before.befriend(owner, name) }
     after = read_addition("{owner} knows {name}", before)
-    tab.store(:unsent, "party", json.encode(before))
+    save_list(tab, before)
     tab.click(css("#circles .name-tag", text: owner))
     for typed in spellings_of(name) {
-      tab.store(:unsent, "party", json.encode(before))
+      save_list(tab, before)
       enter_friend(tab, typed)
       expect stored_party(tab) == after
       tab.press("enter")
@@ -260,11 +256,11 @@ test "whoever another tab renames unheard, a card makes its edit or says that it
   ours = read_party("Jon comes with Ben\nCleo")
   for renamed in ours.names() {
     tab = open_tab("/", browser: renamed)
-    tab.store(:unsent, "party", json.encode(ours))
+    save_list(tab, ours)
     tab.click(css("#circles .name-tag", text: "Jon"))
     var theirs = copy ours
     _ = theirs.rename(renamed, "Zed")
-    tab.store(:unsent, "party", json.encode(theirs), is_heard: false)
+    save_unheard(tab, theirs)
     edit_jon(tab, card_edit)
 
     is_about_them = match renamed {
@@ -287,11 +283,7 @@ test "a card that's open closes as soon as its guest leaves, though the circles 
   enter(tab, "Jon")
   wait(2s)
   tab.click(css(".name-tag", text: "Jon"))
-  if is_undone {
-    tab.click("Undo")
-  } else {
-    tab.store(:unsent, "party", json.encode(read_party(crowd())))
-  }
+  if is_undone { tab.click("Undo") } else { save_list(tab, read_party(crowd())) }
 
   expect tab.is_visible("Finding the circles…") and tab.count(css("#guest-card")) == 0
 }

@@ -1,6 +1,7 @@
 import json
 import test_tabs { BrowserTab, TabStorageArea, css, open_blank_tab, open_tab, wait }
 import ./helpers/pages { chain_shown, dot, enter, open_still, open_with, pick_pair, text_of }
+import ./helpers/stored { save_json, save_list, save_unheard, stored_json, stored_party }
 import ./reading { read_addition, read_party }
 import ./writing { write_party }
 
@@ -117,11 +118,6 @@ test "two hosts in two tabs add to one list, and neither can undo the other's wo
   expect second.is_visible("Another tab has changed the list. Saving replaces that.")
 }
 
-// A tab that's frozen misses a save like this, and so does one whose own last save failed.
-fn save_unheard(tab: BrowserTab, list: Party) {
-  tab.store(:unsent, "party", json.encode(list), is_heard: false)
-}
-
 test "a tab that missed another's save doesn't erase it" {
   tab = open_with("Ana knows Ben")
   save_unheard(tab, read_party("Ana knows Ben and Cleo"))
@@ -166,9 +162,9 @@ test "every change gives the same list, whether or not the tab had heard of the 
     tab.click(css("#circles .name-tag", text: "Ana"))
 
     theirs = read_party("Ana knows Ben and Dev\nCleo knows Dev\nFlo")
-    tab.store(:unsent, "party", json.encode(theirs), is_heard: is_heard)
+    save_list(tab, theirs, is_heard: is_heard)
     take_step(tab, step)
-    saved_lists.push(write_party(json.decode<Party>(tab.stored(:unsent, "party") else never)))
+    saved_lists.push(write_party(stored_party(tab)))
     while tab.is_enabled("Undo") { tab.click("Undo") }
     expect text_of(tab, ".tally") == "5 guests, 3 friendships"
   }
@@ -180,7 +176,7 @@ test "every change gives the same list, whether or not the tab had heard of the 
 // A test can't kill its browser, but only this area is written to the disk at once.
 test "the list is saved where it outlasts a crash" {
   tab = open_with("Ana knows Ben")
-  expect tab.stored(:unsent, "party") == json.encode(read_party("Ana knows Ben"))
+  expect stored_json(tab) == json.encode(read_party("Ana knows Ben"))
 }
 
 fn asks_before_reload(tab: BrowserTab) -> Bool {
@@ -219,14 +215,14 @@ test "the browser asks before it drops changes that couldn't be saved" {
 
 test "a saved list that can't be read is reported" {
   tab = open_still()
-  tab.store(:unsent, "party", "[")
+  save_json(tab, "[")
   tab.reload()
   expect text_of(tab, ".sample").starts_with("Your saved list couldn’t be read.")
 }
 
 fn open_after_earlier_version(saved_text: Str) -> BrowserTab {
   tab = open_blank_tab()
-  tab.store(:local, "party", saved_text)
+  save_json(tab, saved_text, area: :local)
   tab.visit("/")
   tab
 }
@@ -249,13 +245,13 @@ test "an earlier version's list that can't be read is reported, and kept" {
   expect text_of(tab, ".sample").starts_with("Your saved list couldn’t be read.")
   for button in ["Start your own", "Undo"] { tab.click(button) }
   expect text_of(tab, ".sample").starts_with("This is a sample wedding.")
-  expect tab.stored(:local, "party") == "["
+  expect stored_json(tab, area: :local) == "["
 }
 
 test "a saved friendship with someone who isn't invited never becomes a real one" {
   tab = open_still()
   damaged = `{"guests":["Ana"],"friendships":[{"first":"Ana","second":"Ben"}]}`
-  tab.store(:unsent, "party", damaged)
+  save_json(tab, damaged)
   tab.reload()
   expect text_of(tab, ".sample").starts_with("Your saved list couldn’t be read.")
 
@@ -285,7 +281,7 @@ fn open_with_saved_friends(first: Str, second: Str) -> BrowserTab {
   tab = open_still()
   template =
     `{"guests":["Ana","FIRST","SECOND"],"friendships":[{"first":"FIRST","second":"SECOND"}]}`
-  tab.store(:unsent, "party", template.replace("FIRST", first).replace("SECOND", second))
+  save_json(tab, template.replace("FIRST", first).replace("SECOND", second))
   tab.reload()
   wait(2s)
   tab
@@ -322,7 +318,7 @@ test "a saved list that grew out of the sample is the hosts' own, and they're to
   set_time_limit(120s)
   area = each(TabStorageArea.local, TabStorageArea.unsent)
   tab = open_tab("/")
-  tab.store(area, "party", json.encode(read_addition("Ana knows Tom", sample_party())))
+  save_list(tab, read_addition("Ana knows Tom", sample_party()), area: area)
   tab.reload()
   expect text_of(tab, ".tally") == "41 guests, 89 friendships"
   enter(tab, "Ben knows Sam")
@@ -351,7 +347,7 @@ test "two hosts who both begin on the sample keep each other's first sentence" {
 test "a tab that still shows the sample adds to the list that it missed being started" {
   area = each(TabStorageArea.unsent, TabStorageArea.local)
   tab = open_tab("/")
-  tab.store(area, "party", json.encode(read_party("Cleo knows Tom")), is_heard: false)
+  save_unheard(tab, read_party("Cleo knows Tom"), area: area)
   enter(tab, "Ana knows Ben")
   expect text_of(tab, ".guest") == "Ana | Ben | Cleo | Tom"
   tab.click("Undo")

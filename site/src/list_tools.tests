@@ -1,7 +1,7 @@
-import json
 import test_tabs { BrowserTab, css, wait }
 import ./helpers/pages { enter, open_on, open_tables, open_with, text_of, waiting_shown }
 import ./helpers/parties { two_pats }
+import ./helpers/stored { save_json, save_list, save_unheard, stored_party }
 import ./reading { read_addition, read_party }
 
 with test_tabs
@@ -32,10 +32,6 @@ fn named_in(tab: BrowserTab, selector: Str) -> List<Text> {
   names.replace(" and ", ",").replace(".", "").split(',').list().map(name => Text(name.trim()))
 }
 
-fn saved_names(tab: BrowserTab) -> List<Text> {
-  json.decode<Party>(tab.stored(:unsent, "party") else never).names()
-}
-
 type OtherTab = idle | heard | missed
 
 test "Save removes and invites just those whom the editor named, whatever another tab has done" {
@@ -46,24 +42,24 @@ test "Save removes and invites just those whom the editor named, whatever anothe
   untouched = write_party(ours)
   tab = open_on(Party())
   for text in [untouched, "{untouched}\n", "ana knows PAT O‘NEIL\nBen, Finn", "\n"] {
-    tab.store(:unsent, "party", json.encode(ours))
+    save_list(tab, ours)
     edit_as_text(tab, text)
     if other_tab != :idle {
       theirs = read_addition("Gia knows Finn", ours)
-      tab.store(:unsent, "party", json.encode(theirs), is_heard: other_tab == :heard)
+      save_list(tab, theirs, is_heard: other_tab == :heard)
     }
 
-    before = saved_names(tab)
+    before = stored_party(tab).names()
     if other_tab == :missed {
       // The first press only brings the tab up to date.
       tab.click("Save")
-      expect saved_names(tab) == before
+      expect stored_party(tab).names() == before
       if tab.count(css(".editor")) == 0 { continue }
     }
 
     (leaving, arriving) = (named_in(tab, ".leaving"), named_in(tab, ".arriving"))
     tab.click("Save")
-    after = saved_names(tab)
+    after = stored_party(tab).names()
     expect before.filter(name => not after.has(name)) == leaving
     expect after.filter(name => not before.has(name)) == arriving
   }
@@ -128,7 +124,7 @@ test "Save doesn't drop a list that an earlier version started behind the editor
   set_time_limit(120s)
   tab = open_on(read_party("Ana"))
   edit_as_text(tab, "Ana knows Ben")
-  tab.store(:local, "party", json.encode(read_party("Ana, Cleo")), is_heard: false)
+  save_unheard(tab, read_party("Ana, Cleo"), area: :local)
   tab.click("Save")
   expect text_of(tab, ".leaving") == "1 guest would leave: Cleo."
 }
@@ -147,7 +143,7 @@ test "a plus-one can be added as text, and keeps their name when their guest's c
   tab.click("Rename")
   expect text_of(tab, "#guest-card h2") == "Bo" and text_of(tab, ".ties span") == "Ben’s guest"
   tab.click("Remove from the list")
-  expect saved_names(tab) == ["Ana", "Ana’s guest", "Ben’s guest", "Cleo", "Cleo’s guest"]
+  expect stored_party(tab).names() == ["Ana", "Ana’s guest", "Ben’s guest", "Cleo", "Cleo’s guest"]
 }
 
 test "a plus-one is named as the list spells their guest, and not as the edited text does" {
@@ -156,7 +152,7 @@ test "a plus-one is named as the list spells their guest, and not as the edited 
   edit_as_text(tab, "pat o’neil comes with a guest")
   expect text_of(tab, ".changes p") == "1 guest would be new: Pat O'Neil’s guest."
   tab.click("Save")
-  expect saved_names(tab) == ["Pat O'Neil", "Pat O'Neil’s guest"]
+  expect stored_party(tab).names() == ["Pat O'Neil", "Pat O'Neil’s guest"]
 }
 
 test "a saved guest who's called “a plus one” stays as they are, through Edit as text too" {
@@ -164,7 +160,7 @@ test "a saved guest who's called “a plus one” stays as they are, through Edi
   pairs = `[{"first":"Ana","second":"a plus one"},{"first":"Ben","second":"a plus one"}]`
   tab = open_on(Party())
   saved = `{"guests":["Ana","a plus one","Ben"],"friendships":PAIRS,"ties":PAIRS}`
-  tab.store(:unsent, "party", saved.replace("PAIRS", pairs))
+  save_json(tab, saved.replace("PAIRS", pairs))
   expect text_of(tab, ".tally") == "3 guests, 2 friendships"
   for button in ["List", "Edit as text"] { tab.click(button) }
   tab.type("Sentences", "{tab.value("Sentences")}Cleo")

@@ -1,8 +1,8 @@
-import json
 import test_tabs { BrowserTab, css, open_tab, wait }
 import ./helpers/pages { open_tables, tables_shown, text_of, totals_shown }
 import ./helpers/parties { two_groups }
 import ./helpers/seatings { seated, shown }
+import ./helpers/stored { save_list, save_unheard, stored_list }
 import ./saved_list { SavedList }
 
 with test_tabs
@@ -48,16 +48,12 @@ test "twelve guests keep their table at 14 seats, and the page says when 9 unsea
   expect tab.is_visible("Table 1 now has too few seats, so its 12 guests were unseated.")
 }
 
-fn stored_list(tab: BrowserTab) -> SavedList {
-  json.decode<SavedList>(tab.stored(:unsent, "party") else never)
-}
-
 // Table 1 has eleven guests and 18 seats, and Table 2 has three guests and 4 seats.
 fn open_uneven() -> BrowserTab {
   list =
     seated("A, B, C, D, E, F, G, H, I, J, K, X, Y, Z", 18, ["A* B C D E F G H I J K", "X* Y Z"])
   tab = open_tab("/")
-  tab.store(:unsent, "party", json.encode(list.after(:set_seats(2, 4))))
+  save_list(tab, list.after(:set_seats(2, 4)))
   tab.click("Tables")
   tab
 }
@@ -141,7 +137,7 @@ test "the page says which tables were emptied, by the newest plan, and only if a
   expect not tab.screen().contains("unseated")
 
   newer = uneven.after(:move("A", 2)).after(:unseat("B"))
-  tab.store(:unsent, "party", json.encode(newer), is_heard: false)
+  save_unheard(tab, newer)
   tab.type(all_tables, "3 seats")
   expect tab.is_visible("Tables 1 and 2 now have too few seats, so their 13 guests were unseated.")
 }

@@ -1,8 +1,8 @@
-import json
 import test_tabs { BrowserTab, css, open_tab }
 import ./helpers/pages { enter, open_tables, tables_shown, text_of, totals_shown, waiting_shown }
 import ./helpers/parties { OneOfFew, two_groups }
 import ./helpers/seatings { FewTies, Wedding, seated, shown }
+import ./helpers/stored { save_list, save_unheard, stored_list }
 import ./models/seating { plain_households }
 import ./reading { BadLine, read_addition, read_party, read_replacement }
 import ./saved_list { SavedList }
@@ -198,15 +198,11 @@ test "at a full table, a plus-one is refused until the hosts have made room" wit
   expect waiting_shown(tab) == "Jo"
 }
 
-fn stored_plan(tab: BrowserTab) -> Text {
-  shown(json.decode<SavedList>(tab.stored(:unsent, "party") else never))
-}
-
 test "a tab that missed another's taking the last seat refuses its plus-one" with test_tabs {
   set_time_limit(120s)
   is_editing = each(false, true)
   tab = open_tab("/")
-  tab.store(:unsent, "party", json.encode(nearly_full()))
+  save_list(tab, nearly_full())
   if is_editing {
     for button in ["List", "Edit as text"] { tab.click(button) }
     tab.type("Sentences", "{tab.value("Sentences")}Ana comes with a guest")
@@ -214,10 +210,10 @@ test "a tab that missed another's taking the last seat refuses its plus-one" wit
     tab.type("Who knows whom?", "Ana comes with a guest")
   }
 
-  tab.store(:unsent, "party", json.encode(nearly_full().after(:move("Eve", 1))), is_heard: false)
+  save_unheard(tab, nearly_full().after(:move("Eve", 1)))
   tab.click(if is_editing { "Save" } else { "Add" })
   expect text_of(tab, ".refused, .editor .alert") == no_room
-  expect stored_plan(tab) == "Ana* Ben Cleo Eve* | Dev"
+  expect shown(stored_list(tab)) == "Ana* Ben Cleo Eve* | Dev"
 }
 
 const rename_first =
@@ -240,7 +236,7 @@ test "a second Ana doesn't get the first one's guest, in the form or the editor"
   enter(tab, "Ana")
   for button in ["Move Ana", css(".destinations button", showing: "Table 2")] { tab.click(button) }
   enter(tab, "Ana comes with a guest")
-  expect stored_plan(tab) == "Ana K* Ana’s guest* | Ana*"
+  expect shown(stored_list(tab)) == "Ana K* Ana’s guest* | Ana*"
   expect text_of(tab, ".refused") == rename_first
     and tab.value("Who knows whom?") == "Ana comes with a guest"
 
@@ -254,7 +250,7 @@ test "a second Ana doesn't get the first one's guest, in the form or the editor"
 
   rename(tab, "Ana’s guest", "Max")
   tab.click("Add")
-  expect stored_plan(tab) == "Ana K* Max* | Ana* Ana’s guest*"
+  expect shown(stored_list(tab)) == "Ana K* Max* | Ana* Ana’s guest*"
 }
 
 test "a short form is judged by the list from before its text, and not by that text's own ties" {

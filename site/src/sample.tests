@@ -1,6 +1,6 @@
-import json
 import test_tabs { BrowserTab, css, open_tab }
 import ./helpers/pages { chain_shown, dot, enter, open_on, open_still, pick_pair, text_of }
+import ./helpers/stored { save_json, save_list }
 import ./reading { read_addition }
 import ./writing { write_party }
 
@@ -112,8 +112,7 @@ fn go_through(tab: BrowserTab, past: Past) {
       tab.type("Name", "Jo")
       tab.click("Rename")
     }
-    :nearly_all_removed =>
-      tab.store(:unsent, "party", `{"guests":["June"],"friendships":[],"is_sample":true}`)
+    :nearly_all_removed => save_json(tab, `{"guests":["June"],"friendships":[],"is_sample":true}`)
     :replaced_and_undone => {
       enter(tab, "Ana")
       tab.click("Undo")
@@ -122,7 +121,7 @@ fn go_through(tab: BrowserTab, past: Past) {
       enter(tab, "Ana")
       for button in ["List", "Load the sample", "Replace"] { tab.click(button) }
     }
-    :saved_by_older_version => tab.store(:unsent, "party", json.encode(sample_party()))
+    :saved_by_older_version => save_list(tab, sample_party())
     :saved_as_the_same_text => save_as_text(tab, "\n")
     :changed_as_text => save_as_text(tab, "\nAna\n")
     :changed_as_text_and_back => {

@@ -5,6 +5,7 @@ import ./helpers/pages {
   waiting_shown,
 }
 import ./helpers/seatings { seated, shown }
+import ./helpers/stored { save_list, save_unheard, stored_list }
 
 with test_tabs
 
@@ -69,9 +70,7 @@ test "the page names those whom Edit as text or a merge unseats, but not the sam
   enter(tab, "Tom knows Ana")
   expect waiting_shown(tab) == "Ana Tom" and text_of(tab, ".unseated") == ""
 
-  tab.store(:unsent, "party", json.encode(seated("Ana comes with Ben\nCleo, Dev, Eve", 2, [
-    "Ana", "Cleo Dev",
-  ])))
+  save_list(tab, seated("Ana comes with Ben\nCleo, Dev, Eve", 2, ["Ana", "Cleo Dev"]))
   add_as_text(tab, "Dev comes with Eve")
   expect text_of(tab, ".unseated").starts_with("Dev and Eve are")
   open_card(tab, "Ben")
@@ -110,10 +109,10 @@ test "a tab that missed another's save arranges the newest plan, and means the t
 
   for (buttons, tables) in cases {
     tab = open_tab("/", browser: buttons.join(" "))
-    tab.store(:unsent, "party", json.encode(ours))
+    save_list(tab, ours)
     tab.click("Tables")
-    tab.store(:unsent, "party", json.encode(theirs), is_heard: false)
+    save_unheard(tab, theirs)
     for button in buttons { tab.click(button) }
-    expect shown(json.decode<SavedList>(tab.stored(:unsent, "party") else never)) == tables
+    expect shown(stored_list(tab)) == tables
   }
 }

@@ -1,9 +1,9 @@
 // Steps and questions that the page tests share.
-import json
 import test_tabs { BrowserTab, css, open_blank_tab, open_tab, wait }
 import ../party { Party }
 import ../point { Point }
 import ./parties { two_groups }
+import ./stored { save_list }
 
 // Opens the page, and waits for the guests to reach their places.
 pub fn open_still() -> BrowserTab {
@@ -17,7 +17,7 @@ pub fn open_still() -> BrowserTab {
 // earlier version would have.
 pub fn open_on(list: Party) -> BrowserTab {
   tab = open_blank_tab()
-  tab.store(:local, "party", json.encode(list))
+  save_list(tab, list, area: :local)
   tab.visit("/")
   tab
 }
