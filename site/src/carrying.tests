@@ -1,9 +1,7 @@
 import test_tabs { css, open_blank_tab, wait }
-import ./helpers/pages { open_seated, tables_shown, text_of, waiting_shown }
+import ./helpers/pages { member, open_seated, tables_shown, text_of, waiting_shown }
 
 with test_tabs
-
-fn member(name: Str) -> Text { css(".member", text: name) }
 
 test "a household is dragged to a table that has room, or off its own" {
   set_time_limit(120s)

@@ -1,6 +1,6 @@
 // No claim says what a view draws, so these read the page back and compare it with the plain model.
 import test_tabs { BrowserTab, css, wait }
-import ./helpers/pages { chain_shown, enter, open_on, open_with, pick_pair, text_of }
+import ./helpers/pages { chain_shown, enter, open_card, open_on, open_with, pick_pair, text_of }
 import ./helpers/parties { OneOfFew, crowd, few, party_of, web_of }
 import ./helpers/stored { save_list }
 import ./models/routes { all_distances, unreachable }
@@ -30,7 +30,7 @@ test "the page keeps the brief's rules, whoever is lifted out" (
   check_chain(tab, all_distances(web), from, to)
   expect guests_in(tab, "#circles .name-tag").sorted() == everyone(few)
 
-  tab.click(css("#circles .name-tag", text: "{absent}"))
+  open_card(tab, "{absent}")
   tab.click("Lift out {absent}")
   check_chain(tab, all_distances(web, absent: absent), from, to)
   check_drifting(tab, web, absent)
@@ -117,7 +117,7 @@ test "whatever the page marks in mid-work is true of the list as it is now" (
   set_time_limit(300s)
   tab = open_on(party_of(few, before))
   pick_pair(tab, "0", "1")
-  tab.click(css("#circles .name-tag", text: "{absent}"))
+  open_card(tab, "{absent}")
   tab.click("Lift out {absent}")
   save_list(tab, read_addition(crowd(), party_of(few, after)))
   expect tab.is_visible("Finding the circles…")
@@ -142,7 +142,7 @@ test "a chain in a ring of 300 never shows beside the count of a list that has l
   tab.set_frame_rate(1)
   pick_pair(tab, "G1", "G3")
   expect chain_shown(tab) == "G1 G2 G3"
-  tab.click(css("#circles .name-tag", text: "G1"))
+  open_card(tab, "G1")
   always(
     () => text_of(tab, ".tally") == "300 guests, 300 friendships" or chain_shown(tab) != "G1 G2 G3",
     () => {

@@ -1,6 +1,9 @@
 import test_tabs { BrowserTab, css, open_tab, wait }
 import unicode
-import ./helpers/pages { chain_shown, dot, enter, open_on, open_with, pick_pair, text_of }
+import ./helpers/pages {
+  chain_shown, dot, enter, open_card, open_editor, open_on, open_with, pick_pair, rename_to,
+  text_of,
+}
 import ./helpers/parties { crowd, two_pats }
 import ./helpers/stored { save_list, save_unheard, stored_party }
 import ./party { Party }
@@ -14,7 +17,7 @@ test "a guest's friends are changed on their card" {
   expect text_of(tab, ".standing") == "One of 3 in Ben’s circle. Indispensable."
 
   tab.click("All guests")
-  tab.click(css("#circles .name-tag", text: "Ana"))
+  open_card(tab, "Ana")
   expect text_of(tab, ".standing") == "One of 3 in Ben’s circle."
   tab.type("Knows", "cl")
   tab.click(css("[role=option]", text: "Cleo"))
@@ -62,7 +65,7 @@ test "real names that look like words are kept, but a guest can't be renamed to 
   tab = open_with("Mai Her knows Anna Friend, Chris Wells and Jan van der Berg")
   guests = "Anna Friend | Chris Wells | Jan van der Berg | Mai Her"
   expect text_of(tab, ".guest") == guests
-  tab.click(css("#circles .name-tag", text: "Chris Wells"))
+  open_card(tab, "Chris Wells")
   tab.type("Name", "Chris from work")
   expect tab.is_disabled("Rename")
   tab.press_in("Name", "enter")
@@ -70,8 +73,7 @@ test "real names that look like words are kept, but a guest can't be renamed to 
   expect text_of(tab, "#guest-card form small")
     == "“Chris from work” doesn’t look like a name. Type one like those in “Ana knows Ben”."
 
-  tab.click("List")
-  tab.click("Edit as text")
+  open_editor(tab)
   tab.click("Save")
   expect tab.count(css(".editor")) == 0
   expect text_of(tab, ".guest") == guests and text_of(tab, ".tally") == "4 guests, 3 friendships"
@@ -87,7 +89,7 @@ test "two saved Pats stay apart until one is renamed to the other" {
   pick_pair(tab, "Cleo", "Ana")
   expect text_of(tab, ".verdict").starts_with("No chain of friends joins Cleo to Ana.")
 
-  tab.click(css("#circles .name-tag", text: "Pat O’Neil"))
+  open_card(tab, "Pat O’Neil")
   expect tab.is_disabled("Rename")
   for typed in ["PAT O’NEIL", "Pat O'Neil"] {
     tab.type("Name", typed)
@@ -106,16 +108,15 @@ test "a card finds a friend by any apostrophe, and renaming changes which one th
   tab.type("Knows", "o'n")
   tab.click(css("[role=option]", text: "Pat O’Neil"))
   tab.click("All guests")
-  tab.click(css("#circles .name-tag", text: "Pat O’Neil"))
-  tab.type("Name", "Pat O'Neil")
-  tab.click("Rename")
+  open_card(tab, "Pat O’Neil")
+  rename_to(tab, "Pat O'Neil")
   expect text_of(tab, ".guest") == "Ana | Pat O'Neil"
   expect text_of(tab, ".tally") == "2 guests, 1 friendship"
 }
 
 test "a card shows its guest's ties, which end by themselves or with the friendship" {
   tab = open_with("Ana comes with Ben and Cleo\nDev comes with Ana\nAna knows Eve")
-  tab.click(css("#circles .name-tag", text: "Ana"))
+  open_card(tab, "Ana")
   expect text_of(tab, ".ties span") == "Ben | Cleo | Dev"
   tab.click("Untie Ben")
   expect text_of(tab, ".ties span") == "Cleo | Dev"
@@ -138,7 +139,7 @@ fn enter_friend(tab: BrowserTab, typed: Str) {
 test "a whole name links that guest or nobody, and part of a name still finds one" {
   set_time_limit(120s)
   tab = open_with("Adriana knows Ben\nAna knows Dev\nCleo")
-  tab.click(css("#circles .name-tag", text: "Cleo"))
+  open_card(tab, "Cleo")
   enter_friend(tab, "ana")
   pick_pair(tab, "Cleo", "Dev")
   expect chain_shown(tab) == "Cleo Ana Dev"
@@ -181,7 +182,7 @@ test "Enter on any spelling of a whole name links that guest, and never another"
     if standing == :friend { before.befriend(owner, name) }
     after = read_addition("{owner} knows {name}", before)
     save_list(tab, before)
-    tab.click(css("#circles .name-tag", text: owner))
+    open_card(tab, owner)
     for typed in spellings_of(name) {
       save_list(tab, before)
       enter_friend(tab, typed)
@@ -197,7 +198,7 @@ test "Enter on any spelling of a whole name links that guest, and never another"
 test "a friend's whole name still finds the others who have it in theirs" {
   set_time_limit(120s)
   tab = open_with("Cleo knows Ben\nReuben, Benny, Cleopatra")
-  tab.click(css("#circles .name-tag", text: "Cleo"))
+  open_card(tab, "Cleo")
   tab.type("Knows", "cleo")
   expect text_of(tab, "[role=option]") == "This is Cleo’s own card | Cleopatra"
   tab.type("Knows", "Ben")
@@ -213,7 +214,7 @@ test "a friend's whole name still finds the others who have it in theirs" {
 test "of two saved Pats, Enter links the one who's spelled that way" {
   set_time_limit(120s)
   tab = open_on(read_addition("Cleo", two_pats()))
-  tab.click(css("#circles .name-tag", text: "Cleo"))
+  open_card(tab, "Cleo")
   enter_friend(tab, "pat o’neil")
   expect stored_party(tab).friends_of("Cleo") == ["Pat O’Neil"]
 }
@@ -222,15 +223,13 @@ test "while the circles are being found, a renamed guest's old name opens no car
   set_time_limit(120s)
   tab = open_with("{crowd()}\nJon knows Ben")
   tab.click(dot("Jon"))
-  tab.type("Name", "Jonh")
-  tab.click("Rename")
+  rename_to(tab, "Jonh")
   tab.click(dot("Jon"))
   expect tab.is_visible("Finding the circles…") and tab.count(css("#guest-card")) == 0
 
   wait(2s)
   tab.click(dot("Jonh"))
-  tab.type("Name", "John")
-  tab.click("Rename")
+  rename_to(tab, "John")
   expect stored_party(tab).friends_of("Ben") == ["John"]
 }
 
@@ -239,10 +238,7 @@ type JonsEdit = rename | remove | befriend | unfriend | untie
 // On Jon's card, where he comes with Ben and doesn't know Cleo.
 fn edit_jon(tab: BrowserTab, card_edit: JonsEdit) {
   match card_edit {
-    :rename => {
-      tab.type("Name", "John")
-      tab.click("Rename")
-    }
+    :rename => rename_to(tab, "John")
     :remove => tab.click("Remove from the list")
     :befriend => enter_friend(tab, "Cleo")
     :unfriend => tab.click("Remove: Ben")
@@ -257,7 +253,7 @@ test "whoever another tab renames unheard, a card makes its edit or says that it
   for renamed in ours.names() {
     tab = open_tab("/", browser: renamed)
     save_list(tab, ours)
-    tab.click(css("#circles .name-tag", text: "Jon"))
+    open_card(tab, "Jon")
     var theirs = copy ours
     _ = theirs.rename(renamed, "Zed")
     save_unheard(tab, theirs)
@@ -296,7 +292,7 @@ test "a guest who knows nobody is a circle of one, and their card invites no str
   expect text_of(tab, ".circle:last-child .name-tag") == "Dev | Eve"
   expect text_of(tab, "#indispensable p") == "Nobody. No one guest’s absence would part any others."
 
-  tab.click(css("#circles .name-tag", text: "Dev"))
+  open_card(tab, "Dev")
   expect text_of(tab, ".standing") == "In a circle of one."
   tab.type("Knows", "Zed")
   expect tab.screen().contains("No other guest has that name.")

@@ -1,6 +1,9 @@
 import json
 import test_tabs { BrowserTab, TabStorageArea, css, open_blank_tab, open_tab, wait }
-import ./helpers/pages { chain_shown, dot, enter, open_still, open_with, pick_pair, text_of }
+import ./helpers/pages {
+  asks_before_reload, chain_shown, dot, enter, open_card, open_editor, open_still, open_with,
+  pick_pair, rename_to, text_of,
+}
 import ./helpers/stored { save_json, save_list, save_unheard, stored_json, stored_party }
 import ./reading { read_addition, read_party }
 import ./writing { write_party }
@@ -50,10 +53,7 @@ test "the last 100 changes can be undone, and an undo is saved" {
   set_time_limit(120s)
   tab = open_with("G0")
   tab.click(dot("G0"))
-  for number in 1..=101 {
-    tab.type("Name", "G{number}")
-    tab.click("Rename")
-  }
+  for number in 1..=101 { rename_to(tab, "G{number}") }
 
   for _ in 0..100 { tab.click("Undo") }
   expect tab.is_disabled("Undo")
@@ -76,8 +76,7 @@ test "work on a large party is dropped if the list changes before it's done" {
 
 test "the list is edited as text, and downloaded" {
   tab = open_with("Ben knows Ana and Cleo")
-  tab.click("List")
-  tab.click("Edit as text")
+  open_editor(tab)
   expect tab.value("Sentences") == "Ana knows Ben\nBen knows Cleo\n"
   tab.type("Sentences", "Ana\nknows Dev")
   tab.click("Save")
@@ -111,8 +110,7 @@ test "two hosts in two tabs add to one list, and neither can undo the other's wo
   enter(second, "Cleo knows Ben")
   expect first.is_disabled("Undo")
 
-  second.click("List")
-  second.click("Edit as text")
+  open_editor(second)
   first.click("Add")
   expect text_of(first, ".tally") == "4 guests, 3 friendships"
   expect second.is_visible("Another tab has changed the list. Saving replaces that.")
@@ -132,10 +130,7 @@ fn take_step(tab: BrowserTab, step: Change) {
   match step {
     :add => enter(tab, "Eve knows dev")
     :remove => tab.click("Remove from the list")
-    :rename => {
-      tab.type("Name", "Anna")
-      tab.click("Rename")
-    }
+    :rename => rename_to(tab, "Anna")
     :befriend => {
       tab.type("Knows", "cl")
       tab.click(css("[role=option]", text: "Cleo"))
@@ -159,7 +154,7 @@ test "every change gives the same list, whether or not the tab had heard of the 
     tab.click("Start your own")
     for sentence in ["Ana knows Ben and Flo", "Cleo", "Zed"] { enter(tab, sentence) }
     tab.click("Undo")
-    tab.click(css("#circles .name-tag", text: "Ana"))
+    open_card(tab, "Ana")
 
     theirs = read_party("Ana knows Ben and Dev\nCleo knows Dev\nFlo")
     save_list(tab, theirs, is_heard: is_heard)
@@ -179,11 +174,6 @@ test "the list is saved where it outlasts a crash" {
   expect stored_json(tab) == json.encode(read_party("Ana knows Ben"))
 }
 
-fn asks_before_reload(tab: BrowserTab) -> Bool {
-  tab.reload()
-  tab.browser_messages() == ["Leave site?"]
-}
-
 test "the browser asks before it drops sentences that weren't added" {
   is_added = each(false, true)
   tab = open_with("Ana")
@@ -196,8 +186,7 @@ test "the browser asks before it drops edited text" {
   set_time_limit(120s)
   is_edited = each(true, false)
   tab = open_with("Ana")
-  tab.click("List")
-  tab.click("Edit as text")
+  open_editor(tab)
   if is_edited { tab.type("Sentences", "Ana knows Ben") }
   expect asks_before_reload(tab) == is_edited
 }
@@ -295,7 +284,7 @@ test "a saved phantom is still there, and can be renamed, merged or removed" {
     ("his wife", "Remove from the list", "Ana | Cleo", "2 guests, 0 friendships"),
   ] {
     expect text_of(tab, ".guest") == "Ana | Cleo | his wife"
-    tab.click(css("#circles .name-tag", text: "his wife"))
+    open_card(tab, "his wife")
     tab.type("Name", typed)
     tab.click(button)
     expect text_of(tab, ".guest") == guests and text_of(tab, ".tally") == tally
@@ -307,8 +296,7 @@ test "a saved phantom is still there, and can be renamed, merged or removed" {
 test "saving untouched text keeps the saved names that a sentence would shorten" {
   set_time_limit(120s)
   tab = open_with_saved_friends("Ana already", "Ben!")
-  tab.click("List")
-  tab.click("Edit as text")
+  open_editor(tab)
   tab.click("Save")
   expect tab.count(css(".editor")) == 0
   expect text_of(tab, ".guest") == "Ana | Ana already | Ben!"

@@ -1,16 +1,13 @@
 import test_tabs { BrowserTab, css, wait }
-import ./helpers/pages { enter, open_on, open_tables, open_with, text_of, waiting_shown }
+import ./helpers/pages {
+  add_in_editor, enter, member, open_on, open_tables, open_with, rename_to, rewrite_in_editor,
+  table_button, text_of, waiting_shown,
+}
 import ./helpers/parties { two_pats }
 import ./helpers/stored { save_json, save_list, save_unheard, stored_party }
 import ./reading { read_addition, read_party }
 
 with test_tabs
-
-fn edit_as_text(tab: BrowserTab, text: Str) {
-  for button in ["List", "Edit as text"] { tab.click(button) }
-  tab.press_in("Sentences", "ctrl+a")
-  tab.paste("Sentences", text)
-}
 
 test "the editor names who would leave and who would be new, before Save" {
   set_time_limit(120s)
@@ -19,7 +16,7 @@ test "the editor names who would leave and who would be new, before Save" {
     ("Cancel", "Ana | Ben | Cleo | Dev | Eve"),
     ("Save", "Ana | Ben | Eve | Finn"),
   ] {
-    edit_as_text(tab, "Ana knows Ben\nEve knows Finn")
+    rewrite_in_editor(tab, "Ana knows Ben\nEve knows Finn")
     expect text_of(tab, ".leaving") == "2 guests would leave: Cleo and Dev."
     expect text_of(tab, ".arriving") == "1 guest would be new: Finn."
     tab.click(button)
@@ -43,7 +40,7 @@ test "Save removes and invites just those whom the editor named, whatever anothe
   tab = open_on(Party())
   for text in [untouched, "{untouched}\n", "ana knows PAT O‘NEIL\nBen, Finn", "\n"] {
     save_list(tab, ours)
-    edit_as_text(tab, text)
+    rewrite_in_editor(tab, text)
     if other_tab != :idle {
       theirs = read_addition("Gia knows Finn", ours)
       save_list(tab, theirs, is_heard: other_tab == :heard)
@@ -70,7 +67,7 @@ test "the editor names hundreds of guests, and Save stays in the window, even on
   leaving = List.filled_by(120, number => "Old Guest {number.zero_pad(3)}")
   arriving = List.filled_by(300, number => "New Guest {number.zero_pad(3)}")
   tab = open_on(read_party(leaving.join("\n")))
-  edit_as_text(tab, arriving.join("\n"))
+  rewrite_in_editor(tab, arriving.join("\n"))
   expect named_in(tab, ".leaving") == leaving and named_in(tab, ".arriving") == arriving
   for (width, height) in [(1280, 720), (360, 640), (740, 360)] {
     tab.resize(width, height)
@@ -90,7 +87,7 @@ test "the editor names hundreds of guests, and Save stays in the window, even on
 test "a guest who's spelled another way in the text neither leaves nor changes their name" {
   set_time_limit(120s)
   tab = open_with("Ana knows Pat O'Neil")
-  edit_as_text(tab, "pat o’neil knows ANA and Ben")
+  rewrite_in_editor(tab, "pat o’neil knows ANA and Ben")
   expect text_of(tab, ".changes p") == "1 guest would be new: Ben."
   tab.click("Save")
   expect text_of(tab, ".guest") == "Ana | Ben | Pat O'Neil"
@@ -102,7 +99,7 @@ test "two saved Pats are merged by changed text, but not by untouched text" {
   tab = open_on(two_pats())
   for button in ["List", "Edit as text", "Save"] { tab.click(button) }
   expect text_of(tab, ".tally") == "4 guests, 2 friendships"
-  edit_as_text(tab, "{write_party(two_pats())}Cleo")
+  rewrite_in_editor(tab, "{write_party(two_pats())}Cleo")
   expect text_of(tab, ".leaving") == "1 guest would leave: Pat O’Neil."
   tab.click("Save")
   expect text_of(tab, ".guest") == "Ana | Ben | Cleo | Pat O'Neil"
@@ -112,7 +109,7 @@ test "two saved Pats are merged by changed text, but not by untouched text" {
 test "a long text is read when the typing pauses, and can't be saved before that" {
   set_time_limit(120s)
   tab = open_with("Ana knows Ben")
-  edit_as_text(tab, "Ana knows Cleo\n".repeat(600))
+  rewrite_in_editor(tab, "Ana knows Cleo\n".repeat(600))
   expect tab.is_disabled("Save")
   wait(1s)
   expect named_in(tab, ".leaving") == ["Ben"] and named_in(tab, ".arriving") == ["Cleo"]
@@ -123,7 +120,7 @@ test "a long text is read when the typing pauses, and can't be saved before that
 test "Save doesn't drop a list that an earlier version started behind the editor" {
   set_time_limit(120s)
   tab = open_on(read_party("Ana"))
-  edit_as_text(tab, "Ana knows Ben")
+  rewrite_in_editor(tab, "Ana knows Ben")
   save_unheard(tab, read_party("Ana, Cleo"), area: :local)
   tab.click("Save")
   expect text_of(tab, ".leaving") == "1 guest would leave: Cleo."
@@ -132,15 +129,13 @@ test "Save doesn't drop a list that an earlier version started behind the editor
 test "a plus-one can be added as text, and keeps their name when their guest's changes" {
   set_time_limit(120s)
   tab = open_with("Ana comes with a guest\nBen comes with a plus-one")
-  for button in ["List", "Edit as text"] { tab.click(button) }
-  tab.type("Sentences", "{tab.value("Sentences")}Cleo comes with a guest")
+  add_in_editor(tab, "Cleo comes with a guest")
   expect text_of(tab, ".changes p") == "2 guests would be new: Cleo and Cleo’s guest."
   tab.click("Save")
   expect text_of(tab, ".tally") == "6 guests, 3 friendships"
 
-  for button in ["Tables", css(".member", text: "Ben")] { tab.click(button) }
-  tab.type("Name", "Bo")
-  tab.click("Rename")
+  for button in ["Tables", member("Ben")] { tab.click(button) }
+  rename_to(tab, "Bo")
   expect text_of(tab, "#guest-card h2") == "Bo" and text_of(tab, ".ties span") == "Ben’s guest"
   tab.click("Remove from the list")
   expect stored_party(tab).names() == ["Ana", "Ana’s guest", "Ben’s guest", "Cleo", "Cleo’s guest"]
@@ -149,7 +144,7 @@ test "a plus-one can be added as text, and keeps their name when their guest's c
 test "a plus-one is named as the list spells their guest, and not as the edited text does" {
   set_time_limit(120s)
   tab = open_with("Pat O'Neil")
-  edit_as_text(tab, "pat o’neil comes with a guest")
+  rewrite_in_editor(tab, "pat o’neil comes with a guest")
   expect text_of(tab, ".changes p") == "1 guest would be new: Pat O'Neil’s guest."
   tab.click("Save")
   expect stored_party(tab).names() == ["Pat O'Neil", "Pat O'Neil’s guest"]
@@ -162,8 +157,7 @@ test "a saved guest who's called “a plus one” stays as they are, through Edi
   saved = `{"guests":["Ana","a plus one","Ben"],"friendships":PAIRS,"ties":PAIRS}`
   save_json(tab, saved.replace("PAIRS", pairs))
   expect text_of(tab, ".tally") == "3 guests, 2 friendships"
-  for button in ["List", "Edit as text"] { tab.click(button) }
-  tab.type("Sentences", "{tab.value("Sentences")}Cleo")
+  add_in_editor(tab, "Cleo")
   expect text_of(tab, ".changes p") == "1 guest would be new: Cleo."
   for button in ["Save", css("#circles .name-tag", text: "a plus one")] { tab.click(button) }
   expect text_of(tab, ".ties span") == "Ana | Ben"
@@ -174,7 +168,7 @@ test "the panel names those whom a new tie unseats, until the next change" {
   tab = open_tables("Ana comes with Ben\nCleo, Dev", 2, 4)
   for (household, table) in [("Ana and Ben", 1), ("Cleo", 2)] {
     tab.click("Move {household}")
-    tab.click(css(".destinations button", showing: "Table {table}"))
+    tab.click(table_button(table))
   }
 
   enter(tab, "Ben comes with Cleo")

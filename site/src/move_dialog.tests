@@ -1,11 +1,9 @@
 import test_tabs { css, open_blank_tab }
 import ./helpers/pages {
-  open_seated, open_tables, tables_shown, text_of, totals_shown, waiting_shown,
+  open_seated, open_tables, table_button, tables_shown, text_of, totals_shown, waiting_shown,
 }
 
 with test_tabs
-
-fn table_button(number: Int) -> Text { css(".destinations button", showing: "Table {number}") }
 
 test "a guest who's moved is pinned, and Seat everyone works round the pins" {
   set_time_limit(120s)

@@ -1,5 +1,8 @@
-import test_tabs { BrowserTab, css, open_tab }
-import ./helpers/pages { enter, open_tables, tables_shown, text_of, totals_shown, waiting_shown }
+import test_tabs { open_tab }
+import ./helpers/pages {
+  add_in_editor, enter, member, open_editor, open_tables, rename_to, table_button, tables_shown,
+  text_of, totals_shown, waiting_shown,
+}
 import ./helpers/parties { OneOfFew, two_groups }
 import ./helpers/seatings { FewTies, Wedding, seated, shown }
 import ./helpers/stored { save_list, save_unheard, stored_list }
@@ -160,15 +163,14 @@ test "plus-ones sit down at once, and one Undo takes them back" with test_tabs {
   expect tables_shown(tab) == ["Ana Ben Cleo Dev", "Eve Finn Gia Hal"]
   expect text_of(tab, ".pinned .member") == "Ana" and totals_shown(tab) == "8 of 8, 0, 12 of 13"
 
-  for button in ["Redo", css(".member", text: "Ana’s guest")] { tab.click(button) }
-  tab.type("Name", "Max")
-  tab.click("Rename")
+  for button in ["Redo", member("Ana’s guest")] { tab.click(button) }
+  rename_to(tab, "Max")
   enter(tab, "Jo comes with a guest")
   tab.reload()
   tab.click("Tables")
   expect tables_shown(tab) == ["Ana Ben Cleo Dev Max", "Eve Finn Gia Hal Ivy"]
   expect text_of(tab, ".pinned .member") == "Ana | Max" and waiting_shown(tab) == "Jo Jo’s guest"
-  tab.click(css(".member", text: "Max"))
+  tab.click(member("Max"))
   expect text_of(tab, ".ties span") == "Ana"
 }
 
@@ -204,8 +206,7 @@ test "a tab that missed another's taking the last seat refuses its plus-one" wit
   tab = open_tab("/")
   save_list(tab, nearly_full())
   if is_editing {
-    for button in ["List", "Edit as text"] { tab.click(button) }
-    tab.type("Sentences", "{tab.value("Sentences")}Ana comes with a guest")
+    add_in_editor(tab, "Ana comes with a guest")
   } else {
     tab.type("Who knows whom?", "Ana comes with a guest")
   }
@@ -219,28 +220,21 @@ test "a tab that missed another's taking the last seat refuses its plus-one" wit
 const rename_first =
   "Ana’s guest already comes with someone else. Rename Ana’s guest on their card first."
 
-fn rename(tab: BrowserTab, name: Str, new_name: Str) {
-  tab.click(css(".member", text: name))
-  tab.type("Name", new_name)
-  tab.click("Rename")
-}
-
 test "a second Ana doesn't get the first one's guest, in the form or the editor" with test_tabs {
   set_time_limit(120s)
   tab = open_tables("Ana comes with a guest", 2, 4)
-  for button in ["Move Ana and Ana’s guest", css(".destinations button", showing: "Table 1")] {
-    tab.click(button)
-  }
+  for button in ["Move Ana and Ana’s guest", table_button(1)] { tab.click(button) }
 
-  rename(tab, "Ana", "Ana K")
+  tab.click(member("Ana"))
+  rename_to(tab, "Ana K")
   enter(tab, "Ana")
-  for button in ["Move Ana", css(".destinations button", showing: "Table 2")] { tab.click(button) }
+  for button in ["Move Ana", table_button(2)] { tab.click(button) }
   enter(tab, "Ana comes with a guest")
   expect shown(stored_list(tab)) == "Ana K* Ana’s guest* | Ana*"
   expect text_of(tab, ".refused") == rename_first
     and tab.value("Who knows whom?") == "Ana comes with a guest"
 
-  for button in ["List", "Edit as text"] { tab.click(button) }
+  open_editor(tab)
   text = "Jo\nAna comes with a guest\n{tab.value("Sentences")}"
   tab.type("Sentences", text)
   tab.click("Save")
@@ -248,7 +242,8 @@ test "a second Ana doesn't get the first one's guest, in the form or the editor"
   expect tab.value("Sentences") == text and text_of(tab, ".tally") == "3 guests, 1 friendship"
   tab.click("Cancel")
 
-  rename(tab, "Ana’s guest", "Max")
+  tab.click(member("Ana’s guest"))
+  rename_to(tab, "Max")
   tab.click("Add")
   expect shown(stored_list(tab)) == "Ana K* Max* | Ana* Ana’s guest*"
 }

@@ -1,5 +1,5 @@
 import test_tabs { css, wait }
-import ./helpers/pages { chain_shown, enter, open_still, pick_pair, place_of, text_of }
+import ./helpers/pages { chain_shown, enter, open_card, open_still, pick_pair, place_of, text_of }
 
 with test_tabs
 
@@ -58,14 +58,14 @@ test "the bridges and a guest's card follow the slider" {
   expect tab.count(css(".guest.bridge")) == 4
   tab.type("Number of circles", "0")
   expect tab.count(css(".guest.bridge")) == 0
-  tab.click(css("#circles .name-tag", text: "Tom"))
+  open_card(tab, "Tom")
   expect text_of(tab, ".standing").starts_with("One of 40 in ")
 }
 
 test "a change to the list brings back the circles that fit best" {
   tab = open_still()
   tab.type("Number of circles", "1")
-  tab.click(css("#circles .name-tag", text: "Ravi"))
+  open_card(tab, "Ravi")
   tab.type("Knows", "Finn")
   tab.click(css("[role=option]", text: "Finn"))
   expect text_of(tab, ".count") == "6 circles" and tab.is_visible("best fit")

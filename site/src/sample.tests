@@ -1,5 +1,8 @@
 import test_tabs { BrowserTab, css, open_tab }
-import ./helpers/pages { chain_shown, dot, enter, open_on, open_still, pick_pair, text_of }
+import ./helpers/pages {
+  add_in_editor, chain_shown, dot, enter, open_card, open_on, open_still, pick_pair, rename_to,
+  text_of,
+}
 import ./helpers/stored { save_json, save_list }
 import ./reading { read_addition }
 import ./writing { write_party }
@@ -96,21 +99,12 @@ table Past                 | is_sample: Bool {
   pasted_over_itself       | false
 }
 
-fn save_as_text(tab: BrowserTab, added: Str) {
-  for button in ["List", "Edit as text"] { tab.click(button) }
-  tab.paste("Sentences", added)
-  tab.click("Save")
-}
-
-fn open_card(tab: BrowserTab, name: Str) { tab.click(css("#circles .name-tag", text: name)) }
-
 fn go_through(tab: BrowserTab, past: Past) {
   match past {
     :changed_on_cards => {
       open_card(tab, "June")
       tab.click("Remove: Otto")
-      tab.type("Name", "Jo")
-      tab.click("Rename")
+      rename_to(tab, "Jo")
     }
     :nearly_all_removed => save_json(tab, `{"guests":["June"],"friendships":[],"is_sample":true}`)
     :replaced_and_undone => {
@@ -122,10 +116,16 @@ fn go_through(tab: BrowserTab, past: Past) {
       for button in ["List", "Load the sample", "Replace"] { tab.click(button) }
     }
     :saved_by_older_version => save_list(tab, sample_party())
-    :saved_as_the_same_text => save_as_text(tab, "\n")
-    :changed_as_text => save_as_text(tab, "\nAna\n")
+    :saved_as_the_same_text => {
+      add_in_editor(tab, "\n")
+      tab.click("Save")
+    }
+    :changed_as_text => {
+      add_in_editor(tab, "\nAna\n")
+      tab.click("Save")
+    }
     :changed_as_text_and_back => {
-      save_as_text(tab, "\nAna\n")
+      go_through(tab, :changed_as_text)
       open_card(tab, "Ana")
       tab.click("Remove from the list")
     }

@@ -1,15 +1,13 @@
 // The plan on the page, as the list changes and as other tabs save.
-import test_tabs { BrowserTab, css, open_tab }
+import test_tabs { css, open_tab }
 import ./helpers/pages {
-  chain_shown, enter, open_seated, open_still, open_with, pick_pair, tables_shown, text_of,
-  waiting_shown,
+  add_in_editor, chain_shown, enter, member, open_seated, open_still, open_with, pick_pair,
+  rename_to, table_button, tables_shown, text_of, waiting_shown,
 }
 import ./helpers/seatings { seated, shown }
 import ./helpers/stored { save_list, save_unheard, stored_list }
 
 with test_tabs
-
-fn open_card(tab: BrowserTab, name: Str) { tab.click(css(".member", text: name)) }
 
 test "the plan follows newcomers, new households, a rename and a removal" {
   set_time_limit(120s)
@@ -26,20 +24,13 @@ test "the plan follows newcomers, new households, a rename and a removal" {
   tab.click("Undo")
   expect tables_shown(tab) == with_ivy and text_of(tab, ".unseated") == ""
 
-  open_card(tab, "Ben")
-  tab.type("Name", "Bo")
-  tab.click("Rename")
-  open_card(tab, "Cleo")
+  tab.click(member("Ben"))
+  rename_to(tab, "Bo")
+  tab.click(member("Cleo"))
   tab.click("Remove from the list")
   tab.reload()
   tab.click("Tables")
   expect tables_shown(tab) == ["Ana Bo Dev Ivy", "Eve Finn Gia Hal"] and waiting_shown(tab) == "Jo"
-}
-
-fn add_as_text(tab: BrowserTab, line: Str) {
-  for button in ["List", "Edit as text"] { tab.click(button) }
-  tab.type("Sentences", "{tab.value("Sentences")}{line}")
-  tab.click("Save")
 }
 
 test "a household keeps its ties and table through Edit as text, and comes apart on a card" {
@@ -50,11 +41,12 @@ test "a household keeps its ties and table through Edit as text, and comes apart
   for button in ["Tables", "Seat everyone"] { tab.click(button) }
   expect tab.count(css(".household")) == 1
 
-  add_as_text(tab, "Dev")
+  add_in_editor(tab, "Dev")
+  tab.click("Save")
   expect tab.count(css("#table-1 .household")) == 1 and tables_shown(tab) == ["Ana Ben Cleo"]
   expect text_of(tab, ".tally") == "4 guests, 2 friendships" and waiting_shown(tab) == "Dev"
 
-  open_card(tab, "Ben")
+  tab.click(member("Ben"))
   tab.click("Remove: Cleo")
   expect tables_shown(tab) == ["Ana Ben Cleo"]
   for button in ["Move Cleo", "Unseat"] { tab.click(button) }
@@ -71,9 +63,10 @@ test "the page names those whom Edit as text or a merge unseats, but not the sam
   expect waiting_shown(tab) == "Ana Tom" and text_of(tab, ".unseated") == ""
 
   save_list(tab, seated("Ana comes with Ben\nCleo, Dev, Eve", 2, ["Ana", "Cleo Dev"]))
-  add_as_text(tab, "Dev comes with Eve")
+  add_in_editor(tab, "Dev comes with Eve")
+  tab.click("Save")
   expect text_of(tab, ".unseated").starts_with("Dev and Eve are")
-  open_card(tab, "Ben")
+  tab.click(member("Ben"))
   tab.type("Name", "Cleo")
   tab.click("Merge")
   expect text_of(tab, ".unseated").starts_with("Ana and Cleo are")
@@ -101,9 +94,9 @@ test "a tab that missed another's save arranges the newest plan, and means the t
   theirs = ours.after(:remove_table(1)).after(:move("Eve", 3))
   cases: List<(List<Text>, Text)> = [
     (["Remove table 2"], "Cleo Eve*"),
-    (["Move Dev", css(".destinations button", showing: "Table 1")], "Ben | Cleo Eve*"),
-    (["Move Dev", css(".destinations button", showing: "Table 2")], "Ben Dev* | Cleo Eve*"),
-    (["Move Dev", css(".destinations button", showing: "Table 3")], "Ben | Cleo Eve*"),
+    (["Move Dev", table_button(1)], "Ben | Cleo Eve*"),
+    (["Move Dev", table_button(2)], "Ben Dev* | Cleo Eve*"),
+    (["Move Dev", table_button(3)], "Ben | Cleo Eve*"),
     (["Move Ben", "Pin", "Undo"], "Ben | Cleo Eve*"),
   ]
 

@@ -1,5 +1,5 @@
 import test_tabs { BrowserTab, css, wait }
-import ./helpers/pages { chain_shown, enter, open_with, pick_pair, text_of }
+import ./helpers/pages { chain_shown, enter, open_editor, open_with, pick_pair, text_of }
 
 with test_tabs
 
@@ -47,8 +47,7 @@ test "one line that would invent a guest stops them all, whether pasted or edite
   expect text_of(tab, ".refused").starts_with("Line 2: “his wife” doesn’t look like a name.")
   expect tab.value("Who knows whom?") == lines
 
-  tab.click("List")
-  tab.click("Edit as text")
+  open_editor(tab)
   tab.type("Sentences", lines)
   tab.click("Save")
   expect text_of(tab, ".editor .alert")

@@ -1,7 +1,7 @@
 import test_tabs { css, wait }
 import ./helpers/pages {
-  chain_shown, enter, open_on, open_seated, open_still, open_tables, open_with, tables_shown,
-  text_of, totals_shown, waiting_shown,
+  chain_shown, enter, member, open_on, open_seated, open_still, open_tables, open_with,
+  tables_shown, text_of, totals_shown, waiting_shown,
 }
 import ./helpers/parties { two_groups }
 import ./helpers/weddings { wedding_of }
@@ -99,7 +99,7 @@ test "a chain lights across the tables, and lifting out and the slider leave the
   set_time_limit(120s)
   tab = open_seated()
   for name in ["Hal", "Ana"] {
-    tab.hover(css(".member", text: name))
+    tab.hover(member(name))
     wait(400ms)
   }
 
@@ -122,9 +122,7 @@ test "on a phone, every name at the tables is whole and of full size" {
   tab.resize(360, 740)
   for button in ["Tables", "Seat everyone"] { tab.click(button) }
   expect not tab.overflows_horizontally(css("html, #room, .table-card"))
-  for name in tab.texts(css(".member")) {
-    expect tab.bounding_box(css(".member", text: name)).height >= 24.0
-  }
+  for name in tab.texts(css(".member")) { expect tab.bounding_box(member(name)).height >= 24.0 }
 }
 
 test "no run of clicks and keys breaks the tables" {

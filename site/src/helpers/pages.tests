@@ -62,6 +62,42 @@ pub fn pick_pair(tab: BrowserTab, from: Str, to: Str) {
   tab.type("Second guest", to)
 }
 
+pub fn asks_before_reload(tab: BrowserTab) -> Bool {
+  tab.reload()
+  tab.browser_messages() == ["Leave site?"]
+}
+
+// By the guest's name in the panel, which shows while no card is open.
+pub fn open_card(tab: BrowserTab, name: Str) { tab.click(css("#circles .name-tag", text: name)) }
+
+// On the card that's open.
+pub fn rename_to(tab: BrowserTab, name: Str) {
+  tab.type("Name", name)
+  tab.click("Rename")
+}
+
+pub fn open_editor(tab: BrowserTab) {
+  for button in ["List", "Edit as text"] { tab.click(button) }
+}
+
+// This and `add_in_editor` leave it to the test to press Save.
+pub fn rewrite_in_editor(tab: BrowserTab, text: Str) {
+  open_editor(tab)
+  tab.press_in("Sentences", "ctrl+a")
+  tab.paste("Sentences", text)
+}
+
+pub fn add_in_editor(tab: BrowserTab, lines: Str) {
+  open_editor(tab)
+  tab.type("Sentences", "{tab.value("Sentences")}{lines}")
+}
+
+// A guest's name in Tables. A click on it opens their card.
+pub fn member(name: Str) -> Text { css(".member", text: name) }
+
+// In the dialog that moves a household.
+pub fn table_button(number: Int) -> Text { css(".destinations button", showing: "Table {number}") }
+
 // Opens Tables on a new list, with this many tables of this size.
 pub fn open_tables(sentences: Str, tables: Size, seats: Size) -> BrowserTab {
   tab = open_with(sentences)
