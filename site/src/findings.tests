@@ -176,3 +176,16 @@ test "those who keep just one guest in touch have a small mark, and are folded u
   unfold(tab)
   expect text_of(tab, "#indispensable .name-tag") == "Ben | Cleo | Eve"
 }
+
+test "work on a large party is dropped if the list changes before it's done" {
+  set_time_limit(120s)
+  tab = open_with("Ben knows Ana and Cleo")
+  pick_pair(tab, "Ana", "Cleo")
+  others = List.filled_by(28, number => "G{number}").join(", ")
+  enter(tab, "Ana, Cleo, {others} know each other")
+  expect tab.is_visible("Finding the circles…")
+  tab.click("Undo")
+  wait(2s)
+  expect not tab.is_visible("Finding the circles…")
+  expect chain_shown(tab) == "Ana Ben Cleo" and text_of(tab, ".guest.indispensable") == "Ben"
+}

@@ -1,9 +1,7 @@
-import json
 import ./helpers/parties { OneOfFew }
 import ./helpers/seatings { FewTies, Wedding, seated, shown }
 import ./models/seating { plain_households }
 import ./reading { read_addition, read_party }
-import ./saved_list { SavedList }
 
 test "a household that grows joins its seated members, if they share a table with room" {
   list = seated("Ana, Ben, Cleo, Dev, Eve, Finn, Gia", 4, ["Ana* Ben Cleo", "Dev"])
@@ -25,48 +23,10 @@ test "a household that grows joins its seated members, if they share a table wit
   }
 }
 
-test "a renamed guest keeps their place, and a merge keeps that of the name that stays" {
-  for (name, typed, tables) in [
-    ("Ana", "Zoë", "Ben Zoë* | Cleo Dev"),
-    ("Ana", "ANA", "ANA* Ben | Cleo Dev"),
-    ("Cleo", "Cy", "Ana* Ben | Cy Dev"),
-    ("Ana", "ben", "Ben | Cleo Dev"),
-    ("Ben", "Ana", "Ana* | Cleo Dev"),
-    ("Ana", "Eve", "Ben | Cleo Dev"),
-    ("Eve", "Ana", "Ana* Ben | Cleo Dev"),
-    ("Ana", "Cleo", "Ben | Cleo Dev"),
-    ("Cleo", "Eve", "Ana* Ben | Dev Eve"),
-    ("Cleo", "Ana", "Ben | "),
-    ("Nobody", "Ana", "Ana* Ben | Cleo Dev"),
-  ] {
-    var list = seated("Ana, Ben, Eve\nCleo comes with Dev", 2, ["Ana* Ben", "Cleo"])
-    _ = list.rename(name, typed)
-    expect shown(list) == tables
-  }
-}
-
 test "a leaver's seat is free at once, and a household that comes apart stays put" {
   list = seated("Ana comes with Ben\nCleo", 3, ["Ana* Cleo"])
   expect shown(list.edited_to(read_party("Ana comes with Ben and Dev"), false)) == "Ana* Ben* Dev*"
   expect shown(list.edited_to(read_party("Ana, Ben, Cleo"), false)) == "Ana* Ben* Cleo"
-}
-
-test "a plan that's never been changed grows with the list, and one that has doesn't" {
-  untouched = SavedList(read_party("A, B, C, D, E, F, G, H"))
-  expect untouched.with_text("I").plan().tables.size == 2
-  expect seated("A, B, C, D, E, F, G, H", 8, ["A"]).with_text("I").plan().tables.size == 1
-}
-
-test "a plan is saved with its list, and can't seat a stranger or split a household" {
-  list = seated("Ana comes with Ben", 2, ["Ana*", ""])
-  saved = json.encode(list)
-  expect json.try_decode<SavedList>(saved) == list
-  for damage in [`"Bo":{"table":1`, `"Ben":{"table":2`] {
-    expect json.try_decode<SavedList>(saved.replace(`"Ben":{"table":1`, damage)) is none
-  }
-
-  older = json.decode<SavedList>(`{"guests":["Ana"],"friendships":[]}`)
-  expect older.party().names() == ["Ana"] and shown(older) == ""
 }
 
 test "after any edit, each household is where the rules say" (

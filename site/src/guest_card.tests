@@ -1,8 +1,8 @@
 import test_tabs { BrowserTab, css, open_tab, wait }
 import unicode
 import ./helpers/pages {
-  chain_shown, dot, enter, open_card, open_editor, open_on, open_with, pick_pair, rename_to,
-  text_of,
+  chain_shown, dot, enter, open_card, open_editor, open_on, open_with, open_with_saved_friends,
+  pick_pair, rename_to, text_of,
 }
 import ./helpers/parties { crowd, two_pats }
 import ./helpers/stored { save_list, save_unheard, stored_party }
@@ -298,4 +298,21 @@ test "a guest who knows nobody is a circle of one, and their card invites no str
   expect tab.screen().contains("No other guest has that name.")
   tab.press_in("Knows", "enter")
   expect text_of(tab, ".tally") == "5 guests, 3 friendships"
+}
+
+test "a saved phantom is still there, and can be renamed, merged or removed" {
+  tab = open_with_saved_friends("Cleo", "his wife")
+  for (typed, button, guests, tally) in [
+    ("Eve", "Rename", "Ana | Cleo | Eve", "3 guests, 1 friendship"),
+    ("Ana", "Merge", "Ana | Cleo", "2 guests, 1 friendship"),
+    ("his wife", "Remove from the list", "Ana | Cleo", "2 guests, 0 friendships"),
+  ] {
+    expect text_of(tab, ".guest") == "Ana | Cleo | his wife"
+    open_card(tab, "his wife")
+    tab.type("Name", typed)
+    tab.click(button)
+    expect text_of(tab, ".guest") == guests and text_of(tab, ".tally") == tally
+    if tab.is_visible("All guests") { tab.click("All guests") }
+    tab.click("Undo")
+  }
 }

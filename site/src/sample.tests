@@ -1,4 +1,4 @@
-import test_tabs { BrowserTab, css, open_tab }
+import test_tabs { BrowserTab, TabStorageArea, css, open_tab }
 import ./helpers/pages {
   add_in_editor, chain_shown, dot, enter, open_card, open_on, open_still, pick_pair, rename_to,
   text_of,
@@ -152,4 +152,34 @@ test "text replaces just the list that the page calls the sample" with test_tabs
   kept: List<Text> = if past.is_sample { [] } else { tab.texts(css(".guest")) }
   enter(tab, "Zz")
   expect tab.texts(css(".guest")).sorted() == (kept + ["Zz"]).sorted()
+}
+
+test "a saved list that grew out of the sample is the hosts' own, and they're told what's in it"
+    with test_tabs {
+  set_time_limit(120s)
+  area = each(TabStorageArea.local, TabStorageArea.unsent)
+  tab = open_tab("/")
+  save_list(tab, read_addition("Ana knows Tom", sample_party()), area: area)
+  tab.reload()
+  expect text_of(tab, ".tally") == "41 guests, 89 friendships"
+  enter(tab, "Ben knows Sam")
+  expect text_of(tab, ".tally") == "42 guests, 90 friendships"
+  pick_pair(tab, "Ana", "Ben")
+  expect chain_shown(tab) == "Ana Tom Noor Sam Ben"
+  expect text_of(tab, ".sample")
+    == "This list still has 88 made-up friendships from the sample. Start your own"
+
+  tab.click("Start your own")
+  tab.click("Replace")
+  enter(tab, "Ana knows Tom\nTom knows Noor")
+  expect text_of(tab, ".sample") == ""
+}
+
+test "a list that replaced the sample is the hosts' own, even if it couldn't be saved"
+    with test_tabs {
+  tab = open_tab("/")
+  for button in ["List", "Load the sample"] { tab.click(button) }
+  tab.set_storage_full(true)
+  for sentence in ["Ana", "Ben"] { enter(tab, sentence) }
+  expect text_of(tab, ".guest") == "Ana | Ben"
 }

@@ -1,5 +1,7 @@
 import test_tabs { BrowserTab, css, wait }
-import ./helpers/pages { chain_shown, enter, open_editor, open_with, pick_pair, text_of }
+import ./helpers/pages {
+  asks_before_reload, chain_shown, enter, open_editor, open_with, pick_pair, text_of,
+}
 
 with test_tabs
 
@@ -144,4 +146,20 @@ test "each kind of mistake gets its own advice, and adds nobody" {
     expect text_of(tab, ".refused") == advice
       and text_of(tab, ".tally") == "0 guests, 0 friendships"
   }
+}
+
+test "half a sentence is kept for mending, and adds nobody" {
+  tab = open_with("Ana")
+  enter(tab, "Ben knows Cleo\nDev knows")
+  expect text_of(tab, ".refused") == "Line 2: Say who it is that they know."
+  expect tab.value("Who knows whom?") == "Ben knows Cleo\nDev knows"
+  expect text_of(tab, ".tally") == "1 guest, 0 friendships"
+}
+
+test "the browser asks before it drops sentences that weren't added" {
+  is_added = each(false, true)
+  tab = open_with("Ana")
+  tab.type("Who knows whom?", "Ben knows Cleo")
+  if is_added { tab.click("Add") }
+  expect asks_before_reload(tab) == not is_added
 }

@@ -1,9 +1,11 @@
 import test_tabs { css, wait }
 import ./helpers/pages {
-  chain_shown, enter, member, open_on, open_seated, open_still, open_tables, open_with,
-  tables_shown, text_of, totals_shown, waiting_shown,
+  add_in_editor, chain_shown, enter, member, open_on, open_seated, open_still, open_tables,
+  open_with, pick_pair, rename_to, tables_shown, text_of, totals_shown, waiting_shown,
 }
 import ./helpers/parties { two_groups }
+import ./helpers/seatings { seated }
+import ./helpers/stored { save_list }
 import ./helpers/weddings { wedding_of }
 
 with test_tabs
@@ -150,4 +152,67 @@ test "“Not seated” gives every reason that holds, and none once a table has 
   tab.click("Add a table")
   expect text_of(tab, ".free") == "8 free" and tab.is_visible("Seats at all tables")
   expect waiting_shown(tab) == everyone and text_of(tab, ".obstacles p") == ""
+}
+
+test "the plan follows newcomers, new households, a rename and a removal" {
+  set_time_limit(120s)
+  tab = open_seated()
+  for sentence in ["Ana comes with Ivy", "Jo knows Ben"] { enter(tab, sentence) }
+  with_ivy: List<Text> = ["Ana Ben Cleo Dev Ivy", "Eve Finn Gia Hal"]
+  expect tables_shown(tab) == with_ivy
+    and waiting_shown(tab) == "Jo"
+    and text_of(tab, ".unseated") == ""
+
+  enter(tab, "Dev comes with Eve")
+  expect waiting_shown(tab) == "Dev Eve Jo"
+  expect text_of(tab, ".unseated").starts_with("Dev and Eve are now under “Not seated”.")
+  tab.click("Undo")
+  expect tables_shown(tab) == with_ivy and text_of(tab, ".unseated") == ""
+
+  tab.click(member("Ben"))
+  rename_to(tab, "Bo")
+  tab.click(member("Cleo"))
+  tab.click("Remove from the list")
+  tab.reload()
+  tab.click("Tables")
+  expect tables_shown(tab) == ["Ana Bo Dev Ivy", "Eve Finn Gia Hal"] and waiting_shown(tab) == "Jo"
+}
+
+test "a household keeps its ties and table through Edit as text, and comes apart on a card" {
+  set_time_limit(120s)
+  tab = open_with("Ana comes with Ben\nBen comes with Cleo")
+  pick_pair(tab, "Ana", "Cleo")
+  expect text_of(tab, ".tally") == "3 guests, 2 friendships" and chain_shown(tab) == "Ana Ben Cleo"
+  for button in ["Tables", "Seat everyone"] { tab.click(button) }
+  expect tab.count(css(".household")) == 1
+
+  add_in_editor(tab, "Dev")
+  tab.click("Save")
+  expect tab.count(css("#table-1 .household")) == 1 and tables_shown(tab) == ["Ana Ben Cleo"]
+  expect text_of(tab, ".tally") == "4 guests, 2 friendships" and waiting_shown(tab) == "Dev"
+
+  tab.click(member("Ben"))
+  tab.click("Remove: Cleo")
+  expect tables_shown(tab) == ["Ana Ben Cleo"]
+  for button in ["Move Cleo", "Unseat"] { tab.click(button) }
+  expect tables_shown(tab) == ["Ana Ben"] and waiting_shown(tab) == "Cleo Dev"
+  enter(tab, "Ana knows Ben with Cleo")
+  expect text_of(tab, ".refused").starts_with("“Ben with Cleo” doesn’t look like a name.")
+}
+
+test "the page names those whom Edit as text or a merge unseats, but not the sample's Tom" {
+  set_time_limit(120s)
+  tab = open_still()
+  for button in ["Tables", "Seat everyone"] { tab.click(button) }
+  enter(tab, "Tom knows Ana")
+  expect waiting_shown(tab) == "Ana Tom" and text_of(tab, ".unseated") == ""
+
+  save_list(tab, seated("Ana comes with Ben\nCleo, Dev, Eve", 2, ["Ana", "Cleo Dev"]))
+  add_in_editor(tab, "Dev comes with Eve")
+  tab.click("Save")
+  expect text_of(tab, ".unseated").starts_with("Dev and Eve are")
+  tab.click(member("Ben"))
+  tab.type("Name", "Cleo")
+  tab.click("Merge")
+  expect text_of(tab, ".unseated").starts_with("Ana and Cleo are")
 }

@@ -3,7 +3,7 @@ import test_tabs { BrowserTab, css, open_blank_tab, open_tab, wait }
 import ../party { Party }
 import ../point { Point }
 import ./parties { two_groups }
-import ./stored { save_list }
+import ./stored { save_json, save_list }
 
 // Opens the page, and waits for the guests to reach their places.
 pub fn open_still() -> BrowserTab {
@@ -123,5 +123,16 @@ pub fn totals_shown(tab: BrowserTab) -> Text { tab.texts(css(".totals strong")).
 pub fn open_seated() -> BrowserTab {
   tab = open_tables(two_groups, 2, 5)
   tab.click("Seat everyone")
+  tab
+}
+
+// No sentence gives such names now, but a saved list may have them.
+pub fn open_with_saved_friends(first: Str, second: Str) -> BrowserTab {
+  tab = open_still()
+  template =
+    `{"guests":["Ana","FIRST","SECOND"],"friendships":[{"first":"FIRST","second":"SECOND"}]}`
+  save_json(tab, template.replace("FIRST", first).replace("SECOND", second))
+  tab.reload()
+  wait(2s)
   tab
 }
