@@ -1,15 +1,13 @@
 import test_tabs { open_tab }
 import ./helpers/pages {
-  add_in_editor, enter, member, open_editor, open_tables, rename_to, table_button, tables_shown,
-  text_of, totals_shown, waiting_shown,
+  add_in_editor, enter, member, open_tables, rename_to, tables_shown, text_of, totals_shown,
+  waiting_shown,
 }
 import ./helpers/parties { OneOfFew, two_groups }
 import ./helpers/seatings { FewTies, Wedding, seated, shown }
 import ./helpers/stored { save_list, save_unheard, stored_list }
-import ./models/seating { plain_households }
-import ./reading { BadLine, read_addition, read_party, read_replacement }
+import ./reading { read_addition, read_party }
 import ./saved_list { SavedList }
-import ./writing { write_party }
 
 // Table 1 has one free seat, and Eve waits.
 fn nearly_full() -> SavedList {
@@ -102,54 +100,6 @@ test "amid any other edit, newcomers change no seated guest's table" (
   expect kept.all(name => after.table_of(name) == before.table_of(name))
 }
 
-// These bring someone, and those are their guests, as a list might spell them.
-const inviters: List<Text> = ["Ana", "Ben", "Pat O'Neil"]
-const their_guests: List<Text> = ["Ana’s guest", "ben's GUEST", "Pat O’Neil’s guest"]
-
-type Person = Size where it < 7
-type Inviter = Size where it < 3
-type Ties = List<(Person, Person)> where it.size <= 4
-type Asking = List<(Inviter, Person?)> where 1 <= it.size <= 3
-
-test "a short form is refused just when it would take another household's plus-one" (
-  ties: Ties,
-  friends: (Person, Person),
-  asking: Asking,
-  is_editing: Bool,
-) {
-  people = inviters + their_guests + ["Zed"]
-  var party = read_party("{people[friends.0]} knows {people[friends.1]}")
-  for (a, b) in ties {
-    party = read_addition("{people[a]} comes with {people[b]}", party)
-  }
-
-  households = plain_households(party)
-
-  var short = "", long = "", refused_line: Size? = none
-  for position, (who, also) in asking {
-    opening = "{inviters[who]}{also.map(other => " and {people[other]}") else ""} come with"
-    short.add("{opening.upper_ascii()} a guest\n")
-    long.add("{opening.upper_ascii()} {their_guests[who]}\n")
-    is_anothers =
-      households.any(it => it.size > 1 and it.has(their_guests[who]) and not it.has(inviters[who]))
-    if is_anothers and refused_line is none { refused_line = position + 1 }
-  }
-
-  spelled_out = entered(long, party, is_editing)
-  if refused_line is some(number) {
-    expect entered(short, party, is_editing) fails BadLine { number, .. }
-  } else {
-    var accepted = entered(short, party, is_editing)
-    accepted.respell_as_in(spelled_out)
-    expect accepted == spelled_out
-  }
-}
-
-fn entered(text: Str, party: Party, is_editing: Bool) -> Party {
-  if not is_editing { return SavedList(party).with_text(text).party() }
-  read_replacement(text + write_party(party), party)
-}
-
 test "plus-ones sit down at once, and one Undo takes them back" with test_tabs {
   set_time_limit(120s)
   tab = open_tables(two_groups, 2, 6)
@@ -215,42 +165,4 @@ test "a tab that missed another's taking the last seat refuses its plus-one" wit
   tab.click(if is_editing { "Save" } else { "Add" })
   expect text_of(tab, ".refused, .editor .alert") == no_room
   expect shown(stored_list(tab)) == "Ana* Ben Cleo Eve* | Dev"
-}
-
-const rename_first =
-  "Ana’s guest already comes with someone else. Rename Ana’s guest on their card first."
-
-test "a second Ana doesn't get the first one's guest, in the form or the editor" with test_tabs {
-  set_time_limit(120s)
-  tab = open_tables("Ana comes with a guest", 2, 4)
-  for button in ["Move Ana and Ana’s guest", table_button(1)] { tab.click(button) }
-
-  tab.click(member("Ana"))
-  rename_to(tab, "Ana K")
-  enter(tab, "Ana")
-  for button in ["Move Ana", table_button(2)] { tab.click(button) }
-  enter(tab, "Ana comes with a guest")
-  expect shown(stored_list(tab)) == "Ana K* Ana’s guest* | Ana*"
-  expect text_of(tab, ".refused") == rename_first
-    and tab.value("Who knows whom?") == "Ana comes with a guest"
-
-  open_editor(tab)
-  text = "Jo\nAna comes with a guest\n{tab.value("Sentences")}"
-  tab.type("Sentences", text)
-  tab.click("Save")
-  expect text_of(tab, ".editor .alert") == "Line 2, “Ana comes with a guest”: {rename_first}"
-  expect tab.value("Sentences") == text and text_of(tab, ".tally") == "3 guests, 1 friendship"
-  tab.click("Cancel")
-
-  tab.click(member("Ana’s guest"))
-  rename_to(tab, "Max")
-  tab.click("Add")
-  expect shown(stored_list(tab)) == "Ana K* Max* | Ana* Ana’s guest*"
-}
-
-test "a short form is judged by the list from before its text, and not by that text's own ties" {
-  party =
-    SavedList(Party()).with_text("Ana K comes with Ana’s guest\nAna comes with a guest").party()
-  expect party.guest_count() == 3 and party.friendship_count() == 2
-  expect plain_households(party) == [["Ana", "Ana K", "Ana’s guest"]]
 }

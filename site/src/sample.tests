@@ -16,7 +16,7 @@ expect made_up_friendships(read_party("{nine_shared}\nTom knows Marco and Ana"))
 type Change = remove(u8) | rename(u8) | befriend(u8) | unfriend_all(u8)
 type Changes = List<Change> where it.size <= 8
 
-fn pick(party: Party, number: u8) -> Text { party.names()[number % party.guest_count()] }
+fn guest_at(party: Party, number: u8) -> Text { party.names()[number % party.guest_count()] }
 
 test "however the sample has been played with, the page says that it's there" (changes: Changes)
     with test_tabs {
@@ -24,11 +24,11 @@ test "however the sample has been played with, the page says that it's there" (c
   var party = sample_party()
   for turn, change in changes {
     match change {
-      :remove(number) => party.remove(pick(party, number))
-      :rename(number) => _ = party.rename(pick(party, number), "New{turn}")
-      :befriend(number) => party = read_addition("New{turn} knows {pick(party, number)}", party)
+      :remove(number) => party.remove(guest_at(party, number))
+      :rename(number) => _ = party.rename(guest_at(party, number), "New{turn}")
+      :befriend(number) => party = read_addition("New{turn} knows {guest_at(party, number)}", party)
       :unfriend_all(number) => {
-        name = pick(party, number)
+        name = guest_at(party, number)
         for friend in party.friends_of(name) { party.unfriend(name, friend) }
       }
     }
