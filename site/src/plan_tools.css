@@ -1,3 +1,2 @@
 .plan-tools { display: flex; flex-wrap: wrap; align-items: center; justify-content: center; gap: 0.4rem }
 label { display: flex; align-items: center; gap: 0.4rem; font-weight: 500 }
-select { width: auto; min-height: 1.9rem; padding-block: 0; background-color: #2b2140 }

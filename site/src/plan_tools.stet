@@ -4,7 +4,7 @@ import icons { Icon }
 import ./chart { write_chart }
 import ./guest_list
 import ./notices { toast_if_refused }
-import ./plan { Seats, fewest_seats, most_seats }
+import ./seats_picker { SeatsPicker }
 
 pub view PlanTools() {
   live sizes = Set.of(guest_list.chart.tables.map(table => table.seats)).keys()
@@ -40,72 +40,3 @@ pub view PlanTools() {
     </button>
   </div>
 }
-
-// After a longer pause than this, a digit starts a new number, unless it can finish the last.
-const typing_pause = 1s
-
-// A closed select changes at every key, and too few seats would empty a table. So a number that's
-// reached by keys only shows, until Enter is pressed or the focus leaves. A choice from the open
-// list counts at once.
-pub view SeatsPicker(label: Str, seats: Seats?, on.pick: Seats) {
-  var unsettled: Seats? = none
-  var is_keying = false
-  var digits = ""
-  var typed_at = Clock.monotonic()
-
-  fn start_over() {
-    @unsettled = none
-    @is_keying = false
-    @digits = ""
-  }
-
-  fn settle() {
-    if @unsettled is some(count) { on.pick(count) }
-    start_over()
-  }
-
-  // The browser's own search would take 11 for two 1s, and might stop at 10, or at 3 for 30.
-  fn type_digit(digit: Str) {
-    longer = "{@digits}{digit}"
-    goes_on = read_seats(longer) is not none or Clock.monotonic() - @typed_at <= typing_pause
-    @digits = if goes_on { longer } else { digit }
-    @typed_at = Clock.monotonic()
-    @unsettled = read_seats(@digits)
-  }
-
-  fn press(event: KeyEvent) {
-    match event.key {
-      digit
-          if digit.parse_digits(10) is not none and not (event.ctrl or event.meta or event.alt) => {
-        event.prevent_default()
-        type_digit(digit)
-      }
-      "Enter" if @unsettled is not none or not @digits.is_empty() => {
-        event.prevent_default()
-        settle()
-      }
-      "Escape" => start_over()
-      // These open the list.
-      "Enter" | " " | "F4" => @is_keying = false
-      else => @is_keying = not event.alt
-    }
-  }
-
-  <select
-    aria-label={label}
-    value={if @unsettled is none { seats } else { @unsettled }}
-    on.keydown={press(event)}
-    on.pointerdown={@is_keying = false}
-    on.change={
-      @unsettled = value
-      @digits = ""
-      if not @is_keying { settle() }
-    }
-    on.blur={settle()}
-  >
-    if seats is none { <option value="">"mixed"</option> }
-    for count in fewest_seats..=most_seats { <option value={count}>"{count} seats"</option> }
-  </select>
-}
-
-fn read_seats(digits: Str) -> Seats? { Seats.of(try digits.to_int()) }

@@ -5,7 +5,7 @@ import ./chart { Table }
 import ./guest_list
 import ./household_row { HouseholdRow }
 import ./notices { toast_if_refused }
-import ./plan_tools { SeatsPicker }
+import ./seats_picker { SeatsPicker }
 import ./wording { describe_free_seats }
 
 pub view TableCard(table: Table) {
