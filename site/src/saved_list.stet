@@ -9,8 +9,9 @@ import ./following { follow, leaves_settled_alone, unseated_households }
 import ./party { Party }
 import ./plan { Plan }
 import ./plus_one_seats { Seating, check_plus_ones }
-import ./reading { read_addition, read_party }
+import ./reading { read_addition, read_party, read_replacement }
 import ./sample { sample_party }
+import ./writing { write_party }
 
 // These are saved as one value, so no tab can find one without the others. Earlier versions saved
 // just the party, and `is_sample` is still left out wherever the party alone gives the answer.
@@ -172,4 +173,22 @@ pub fn SavedList.with_text(self, text: Str) -> SavedList {
 
   fresh = read_party(text)
   if fresh.guest_count() == 0 { self } else { SavedList(fresh) }
+}
+
+// A list as Edit as text opened it, and the text that it was written out as.
+pub type ListAsText { pub readonly list: SavedList, pub readonly text: Text }
+
+pub fn ListAsText.new(list: SavedList) -> ListAsText {
+  ListAsText { list, text: write_party(list.party()) }
+}
+
+// The list that Save in Edit as text makes of this text, before it's given this one's plan. Another
+// tab may have changed this list since the editor was `opened`.
+pub fn SavedList.rewritten_as(self, text: Str, opened: ListAsText) -> SavedList {
+  var edited = read_replacement(text, @party())
+  edited.respell_as_in(@party())
+
+  // A saved list may have a name that doesn't read back the same, such as "Ben!".
+  is_unchanged = text == opened.text or edited == opened.list.party()
+  if is_unchanged { opened.list } else { SavedList(edited) }
 }

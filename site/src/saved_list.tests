@@ -37,3 +37,14 @@ test "a plan is saved with its list, and can't seat a stranger or split a househ
   older = json.decode<SavedList>(`{"guests":["Ana"],"friendships":[]}`)
   expect older.party().names() == ["Ana"] and shown(older) == ""
 }
+
+test "text that says nothing new leaves the sample the sample, and any other makes it the hosts'" {
+  sample = SavedList.of_sample()
+  opened = ListAsText(sample)
+  for text in [opened.text, "\n{opened.text.upper_ascii()}"] {
+    expect sample.rewritten_as(text, opened) == sample
+  }
+
+  edited = sample.rewritten_as("TOM knows Ana", opened)
+  expect not edited.is_sample() and edited.party() == read_party("Ana knows Tom")
+}

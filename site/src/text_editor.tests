@@ -5,7 +5,6 @@ import ./helpers/pages {
 }
 import ./helpers/parties { two_pats }
 import ./helpers/stored { save_json, save_list, save_unheard, stored_party }
-import ./party { Party }
 import ./reading { read_addition, read_party }
 import ./writing { write_party }
 
