@@ -2,12 +2,11 @@
 import icons { Icon }
 import widgets/combobox { Option }
 import ./card_edits { CardEdit }
-import ./card_names { advice_on_name, guest_named, read_name }
+import ./card_names { Search, advice_on_name, read_name }
 import ./findings
 import ./guest_list
 import ./lifting { DriftingGroups, LiftButton }
 import ./notices { toast_if_refused }
-import ./party { key_of }
 import ./pointing
 import ./web { Guest }
 
@@ -51,25 +50,28 @@ fn as_options(names: [Text]) -> List<Option> {
   names.map(name => Option { value: name, label: name })
 }
 
-// Picking this changes nothing, and a screen reader then says "Added: nobody".
-const nobody = Option { value: "", label: "nobody" }
+// A row that says why Enter links nobody. MultiSelect shows only options, and reads out the label
+// of one that's picked, so a screen reader says "Added: nobody". A guest's label is always its
+// value.
+fn note(words: Str) -> Option { Option { value: words, label: "nobody" } }
+
+fn is_note(option: Option) -> Bool { option.label != option.value }
 
 view Friends(name: Str) {
-  var search = ""
+  var typed = ""
   live friends = guest_list.party.friends_of(name)
-  live named = guest_named(guest_list.party, @search)
-  live matches = guest_list.party.names()
-    .filter(other => other != name and key_of(other).contains(key_of(@search)) and other != @named)
+  live found = Search(guest_list.party, name, @typed)
 
-  // Enter picks the first option, so for a whole name that's the guest who has it, or else nobody.
-  live first: List<Option> = match @named {
+  // Enter picks the first row, so for a whole name that's the guest who has it, or else a note.
+  live first: List<Option> = match @found.whole_name {
     none => []
-    some(other) if other == name or @friends.has(other) => [nobody]
-    some(other) => as_options([other])
+    some(:stranger(other)) => as_options([other])
+    some(:friend(other)) => [note("Already knows {other}")]
+    some(:own) => [note("This is {name}’s own card")]
   }
 
   fn choose(options: [Option]) {
-    chosen = options.filter(it => it != nobody).map(it => it.value)
+    chosen = options.filter(option => not is_note(option)).map(option => option.value)
     make_edit(name, CardEdit.choosing_friends(@friends, chosen))
   }
 
@@ -80,17 +82,13 @@ view Friends(name: Str) {
       id="friends"
       placeholder="Add a friend"
       chosen={as_options(@friends)}
-      options={@first + as_options(@matches)}
+      options={@first + as_options(@found.others)}
       no_options="No other guest has that name."
-      on.search={@search = value}
+      on.search={@typed = value}
       on.change={choose(value)}
     >
       view row(option) {
-        match @named {
-          some(other) if option == nobody and other == name => <em>"This is {name}’s own card"</em>
-          some(other) if option == nobody => <em>"Already knows {other}"</em>
-          else => "{option.label}"
-        }
+        if is_note(option) { <em>{option.value}</em> } else { "{option.label}" }
       }
     </combobox.MultiSelect>
   </form>
