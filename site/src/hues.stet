@@ -12,13 +12,13 @@ const unlike = 50
 fn degrees_between(a: Int, b: Int) -> Int { min((a - b).floor_mod(360), (b - a).floor_mod(360)) }
 
 // For each circle, those that are beside it in the web, or next to it in the ring and the grid.
-fn neighbors_of(circles: Size, clusters: [Cluster], layout: WebLayout) -> List<Set<Size>> {
+fn neighbors_of(circles: Size, clusters: [Cluster], as_web: WebLayout) -> List<Set<Size>> {
   var neighbors = List.filled(circles, Set<Size>())
-  for b, later in layout.discs {
-    for a, earlier in layout.discs[..b] {
+  scale = as_web.layout.scale
+  for b, later in as_web.discs {
+    for a, earlier in as_web.discs[..b] {
       gap = earlier.center.distance_to(later.center) - earlier.radius - later.radius
-      is_beside =
-        gap < min(min(earlier.radius, later.radius), 130.0 * layout.scale) + 10.0 * layout.scale
+      is_beside = gap < min(min(earlier.radius, later.radius), 130.0 * scale) + 10.0 * scale
       is_next = a == b - 1 or (a == 0 and b == clusters.size - 1)
       (one, other) = (clusters[a].circle, clusters[b].circle)
       if one != other and (is_beside or is_next) {
@@ -35,10 +35,10 @@ fn neighbors_of(circles: Size, clusters: [Cluster], layout: WebLayout) -> List<S
 pub fn hues_for(
   circles: Size,
   clusters: [Cluster],
-  layout: WebLayout,
+  as_web: WebLayout,
   usual: [Int] = [],
 ) -> List<Int> {
-  neighbors = neighbors_of(circles, clusters, layout)
+  neighbors = neighbors_of(circles, clusters, as_web)
   var hues = List.filled_by(circles, circle => usual.get(circle))
   for _ in 0..6 {
     for circle in 0..circles {

@@ -7,10 +7,10 @@ import ./web_layout { lay_out_web }
 
 expect palette.all(hue => not (50 < hue < 125))
 
-fn check_differ(hues: [Int], clusters: [Cluster], layout: WebLayout) {
-  for b, later in layout.discs {
-    for a, earlier in layout.discs[..b] {
-      reach = earlier.radius + later.radius + 30.0 * layout.scale
+fn check_differ(hues: [Int], clusters: [Cluster], as_web: WebLayout) {
+  for b, later in as_web.discs {
+    for a, earlier in as_web.discs[..b] {
+      reach = earlier.radius + later.radius + 30.0 * as_web.layout.scale
       if earlier.center.distance_to(later.center) < reach or a == b - 1 {
         apart = (hues[clusters[a].circle] - hues[clusters[b].circle]).abs()
         expect 50 <= apart <= 310

@@ -8,8 +8,8 @@ import ./labels { Label, room_for }
 import ./packing { Canvas }
 import ./point { Point, full_turn, sunflower }
 import ./ring { Ring }
-import ./web_layout { Layout, lay_out_web }
 import ./web { Guest, Link }
+import ./web_layout { Layout, lay_out_web }
 
 pub type Shape = web | ring | grid
 
@@ -76,7 +76,7 @@ pub live as_ring = Ring(findings.shown_clusters, @canvas, @name_room)
 pub live as_grid = Grid(findings.shown_clusters, @canvas, @name_room)
 
 pub live layout = match @shape {
-  :web => @as_web.layout()
+  :web => @as_web.layout
   :ring => @as_ring.layout()
   :grid => @as_grid.layout()
 }
@@ -91,7 +91,7 @@ pub fn label_for(guest: Guest) -> Label {
 
 // Links within a disc are straight, so these are just for those that leave one.
 live bends = {
-  Layout { places: seats, scale } = @as_web.layout()
+  Layout { places: seats, scale } = @as_web.layout
   leaving = findings.found.web.links()
     .filter(link => not findings.shown_circles.holds(link) or link.touches(findings.lifted))
   Map.of(leaving, link => (link, bend_around(seats, seats[link.a], seats[link.b], 20.0 * scale)))

@@ -14,15 +14,12 @@ pub data Layout { places: List<Point>, scale: F64 }
 // as close as their names allow. `caption` is where the rows along the bottom begin, if there are
 // any.
 pub data WebLayout {
-  places: List<Point>,
-  scale: F64,
+  layout: Layout,
   discs: List<Disc>,
   footprints: List<Footprint>,
   is_crowded: Bool,
   caption: Point?,
 }
-
-pub fn WebLayout.layout(self) -> Layout { Layout { places: @places, scale: @scale } }
 
 // If the guests were laid out `before`, each disc starts from where its guests were then, so that
 // the eye can follow the change.
@@ -50,8 +47,8 @@ pub fn lay_out_web(
   in_rows = loners.map(guest => footprints[guest])
   packing = if before is some(earlier) {
     for number, cluster in linked {
-      middle = middle_of(cluster.members.map(guest => earlier.places[guest]))
-      discs[number].center = middle.minus(canvas.middle()).times(1.0 / earlier.scale)
+      middle = middle_of(cluster.members.map(guest => earlier.layout.places[guest]))
+      discs[number].center = middle.minus(canvas.middle()).times(1.0 / earlier.layout.scale)
     }
 
     settle(edit discs, bonds, canvas)
@@ -80,7 +77,7 @@ pub fn lay_out_web(
   middle = Point { x: canvas.width / 2.0, y: above_rows / 2.0 }
   for edit place in places { place = middle.plus(place.times(scale)) }
   rows_start = Point { y: if linked.is_empty() { above_rows / 2.0 } else { above_rows } }
-  for position, guest in loners { places[guest] = rows_start.plus(rows.places[position + 1]) }
+  for position, guest in loners { places[guest] = rows_start.plus(rows.places[position]) }
 
   var drawn = List<Disc>(), number = 0
   for cluster in clusters {
@@ -99,8 +96,8 @@ pub fn lay_out_web(
     }
   }
 
-  caption = rows.places.first().map(place => rows_start.plus(place))
-  WebLayout { places, scale, discs: drawn, footprints, is_crowded, caption }
+  caption = rows.caption.map(place => rows_start.plus(place))
+  WebLayout { layout: Layout { places, scale }, discs: drawn, footprints, is_crowded, caption }
 }
 
 fn places_in(
@@ -147,9 +144,9 @@ fn huddle_of(
   // Each guest takes the free place that's most like the one they had before.
   if before is some(earlier) {
     var free = replace(edit huddle.places, [])
-    middle = middle_of(members.map(guest => earlier.places[guest]))
+    middle = middle_of(members.map(guest => earlier.layout.places[guest]))
     for guest in members {
-      wanted = earlier.places[guest].minus(middle).times(1.0 / earlier.scale)
+      wanted = earlier.layout.places[guest].minus(middle).times(1.0 / earlier.layout.scale)
       free.sort_by(place => place.distance_to(wanted))
       huddle.places.push(free.remove(0))
     }
@@ -235,7 +232,7 @@ fn strain(places: [Point], guest: Guest, web: Web) -> F64 {
 pub fn WebLayout.disc_in_flight(self, number: Size, members: [Guest], reached: [Point]) -> Disc {
   (now, at_rest) = (
     spread_of(members.map(guest => reached[guest])),
-    spread_of(members.map(guest => @places[guest])),
+    spread_of(members.map(guest => @layout.places[guest])),
   )
   disc = @discs[number]
   Disc {

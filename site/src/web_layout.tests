@@ -8,17 +8,17 @@ const canvas = Canvas { width: 1000.0, height: 600.0 }
 
 type OneOfMany = Size where it < 24
 
-fn patches_of(layout: WebLayout, guest: Guest) -> List<Patch> {
-  layout.footprints[guest].at(layout.places[guest].times(1.0 / layout.scale))
+fn patches_of(as_web: WebLayout, guest: Guest) -> List<Patch> {
+  as_web.footprints[guest].at(as_web.layout.places[guest].times(1.0 / as_web.layout.scale))
 }
 
-fn check_is_clear(layout: WebLayout, web: Web, clusters: [Cluster]) {
+fn check_is_clear(as_web: WebLayout, web: Web, clusters: [Cluster]) {
   var taken = List<Patch>()
   for guest in 0..web.size() {
-    patches = patches_of(layout, guest)
+    patches = patches_of(as_web, guest)
     for patch in patches {
       expect not taken.any(other => other.overlaps(patch))
-      for corner in patch.corners().map(it => it.times(layout.scale)) {
+      for corner in patch.corners().map(it => it.times(as_web.layout.scale)) {
         expect 0.0 < corner.x < canvas.width and 0.0 < corner.y < canvas.height
       }
     }
@@ -30,8 +30,8 @@ fn check_is_clear(layout: WebLayout, web: Web, clusters: [Cluster]) {
   // all.
   for number, cluster in clusters {
     if knows_nobody(cluster, web) { continue }
-    disc = layout.discs[number]
-    for guest, place in layout.places {
+    disc = as_web.discs[number]
+    for guest, place in as_web.layout.places {
       expect (place.distance_to(disc.center) < disc.radius) == cluster.members.has(guest)
       if clusters.any(it => it.members == [guest] and knows_nobody(it, web)) {
         expect place.y > disc.center.y + disc.radius
