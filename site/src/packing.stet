@@ -18,7 +18,7 @@ const rounds = 160
 const most_quiet_rounds = 1000
 
 // Lets the discs settle from where they are.
-pub fn settle(edit discs: List<Disc>, bonds: [Bond], canvas: Canvas) {
+fn settle(edit discs: List<Disc>, bonds: [Bond], canvas: Canvas) {
   // The pull to the middle is weaker along the canvas's long side, so the discs take its shape.
   shape = canvas.width / canvas.height
   for round in 0..rounds {
@@ -77,9 +77,23 @@ fn gap(a: Fate, b: Fate) -> F64 {
 // enlarged in it.
 pub data Packing { discs: List<Disc>, scale: F64 }
 
-// Settles the discs from several scattered starts, and keeps the clearest outcome. `height_at` is
-// how much of the canvas, from the top, the discs may have at each scale.
-pub fn pack(discs: [Disc], bonds: [Bond], canvas: Canvas, height_at: fn(F64) -> F64) -> Packing {
+pub type Start = scattered | where_they_are
+
+// `height_at` is how much of the canvas, from the top, the discs may have at each scale.
+pub fn pack(
+  take discs: List<Disc>,
+  start: Start,
+  bonds: [Bond],
+  canvas: Canvas,
+  height_at: fn(F64) -> F64,
+) -> Packing {
+  if start is :scattered { return pack_afresh(discs, bonds, canvas, height_at) }
+  settle(edit discs, bonds, canvas)
+  squeeze(discs, canvas, height_at)
+}
+
+// Settles the discs from several scattered starts, and keeps the clearest outcome.
+fn pack_afresh(discs: [Disc], bonds: [Bond], canvas: Canvas, height_at: fn(F64) -> F64) -> Packing {
   var dice = random.new(1), attempts = List<Packing>()
 
   // An attempt's work grows with the square of the number of discs, so fewer discs get more tries.
@@ -125,7 +139,7 @@ const ample_scale = 1.25
 pub const buttons = Canvas { width: 150.0, height: 52.0 }
 
 // Enlarges the discs a little at a time, so that they shuffle into the corners, until they jam.
-pub fn squeeze(take discs: List<Disc>, canvas: Canvas, height_at: fn(F64) -> F64) -> Packing {
+fn squeeze(take discs: List<Disc>, canvas: Canvas, height_at: fn(F64) -> F64) -> Packing {
   center(edit discs)
   var scale = largest_scale
   while height_at(scale) < 0.0

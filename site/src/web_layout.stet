@@ -3,7 +3,7 @@
 import ./clusters { Cluster }
 import ./footprints { Footprint, Huddle, close_up, most_in_one_ring, spread_out }
 import ./loners { knows_nobody, rows_of }
-import ./packing { Bond, Canvas, Disc, pack, settle, squeeze }
+import ./packing { Bond, Canvas, Disc, pack }
 import ./point { Point, middle_of, polar }
 import ./web { Guest, Web }
 
@@ -35,92 +35,114 @@ pub fn lay_out_web(
   linked = clusters.filter(cluster => not knows_nobody(cluster, web))
   loners = clusters.filter(cluster => knows_nobody(cluster, web)).map(it => it.members[0]).sorted()
   is_crowded = before?.is_crowded else needs_closing_up(linked, footprints, canvas)
-  huddles = linked.map(cluster => huddle_of(cluster.members, footprints, is_crowded, before))
-
-  bonds = bonds_between(linked, web)
-  var discs = List.filled_by(linked.size, number => Disc {
-    center: Point {},
-    radius: huddles[number].radius,
-    fate: linked[number].fate,
-  })
-
+  huddles = Map.of(linked, it => (it, huddle_of(it.members, footprints, is_crowded, before)))
   in_rows = loners.map(guest => footprints[guest])
-  packing = if before is some(earlier) {
-    for number, cluster in linked {
-      middle = middle_of(cluster.members.map(guest => earlier.layout.places[guest]))
-      discs[number].center = middle.minus(canvas.middle()).times(1.0 / earlier.layout.scale)
-    }
 
-    settle(edit discs, bonds, canvas)
-    squeeze(discs, canvas, scale => canvas.height - rows_of(in_rows, canvas, scale).height)
-  } else {
-    pack(discs, bonds, canvas, scale => canvas.height - rows_of(in_rows, canvas, scale).height)
-  }
-
-  var places = places_in(packing.discs, linked, huddles, web, footprints)
-  if is_crowded {
-    for number, cluster in linked {
-      ease_apart(edit places, cluster.members, footprints, packing.discs[number])
+  // The discs are packed and filled at full size, and only then fitted to the canvas.
+  (discs, scale) = pack_discs(huddles, web, in_rows, canvas, before)
+  var places = places_in(discs, huddles, web, footprints)
+  for cluster, disc in discs {
+    if is_crowded {
+      ease_apart(edit places, cluster.members, footprints, disc)
+    } else {
+      raise_far_names(edit footprints, cluster.members, places, disc)
     }
   }
 
-  // On the far side of a ring, a name is best above its guest, clear of the links across it.
-  for number, cluster in linked {
-    if is_crowded or cluster.members.size > most_in_one_ring { continue }
-    for guest in cluster.members {
-      footprints[guest].is_name_above = places[guest].y < packing.discs[number].center.y - 15.0
-    }
-  }
-
-  (scale, rows) = (packing.scale, rows_of(in_rows, canvas, packing.scale))
+  rows = rows_of(in_rows, canvas, scale)
   above_rows = canvas.height - rows.height
   middle = Point { x: canvas.width / 2.0, y: above_rows / 2.0 }
-  for edit place in places { place = middle.plus(place.times(scale)) }
   rows_start = Point { y: if linked.is_empty() { above_rows / 2.0 } else { above_rows } }
+  for edit place in places { place = middle.plus(place.times(scale)) }
   for position, guest in loners { places[guest] = rows_start.plus(rows.places[position]) }
 
-  var drawn = List<Disc>(), number = 0
-  for cluster in clusters {
-    if knows_nobody(cluster, web) {
-      guest = cluster.members[0]
-      drawn.push(Disc { center: places[guest], radius: footprints[guest].width() / 2.0 * scale })
-    } else {
-      disc = packing.discs[number]
-      drawn.push(Disc {
-        ..disc,
-        center: middle.plus(disc.center.times(scale)),
-        radius: disc.radius * scale,
-      })
-
-      number += 1
-    }
-  }
+  layout = Layout { places, scale }
+  drawn = clusters.map(cluster => match discs.get(cluster) {
+    some(disc) => fitted(disc, middle, scale)
+    none => disc_round(cluster.members[0], footprints, layout)
+  })
 
   caption = rows.caption.map(place => rows_start.plus(place))
-  WebLayout { layout: Layout { places, scale }, discs: drawn, footprints, is_crowded, caption }
+  WebLayout { layout, discs: drawn, footprints, is_crowded, caption }
+}
+
+// Returns each cluster's disc, and the scale at which they all fit above the rows.
+fn pack_discs(
+  huddles: Map<Cluster, Huddle>,
+  web: Web,
+  in_rows: [Footprint],
+  canvas: Canvas,
+  before: WebLayout?,
+) -> (Map<Cluster, Disc>, F64) {
+  clusters = huddles.keys()
+  discs = clusters.map(cluster => Disc {
+    center: before.map(earlier => former_center(cluster.members, earlier.layout, canvas))
+      else Point {},
+    radius: huddles[cluster].radius,
+    fate: cluster.fate,
+  })
+
+  packing = pack(
+    discs,
+    if before is none { :scattered } else { :where_they_are },
+    bonds_between(clusters, web),
+    canvas,
+    scale => canvas.height - rows_of(in_rows, canvas, scale).height,
+  )
+
+  var packed = Map<Cluster, Disc>()
+  for number, disc in packing.discs { packed[clusters[number]] = disc }
+  (packed, packing.scale)
+}
+
+// Where these guests were, from the middle of the canvas and at full size.
+fn former_center(members: [Guest], earlier: Layout, canvas: Canvas) -> Point {
+  middle = middle_of(members.map(guest => earlier.places[guest]))
+  middle.minus(canvas.middle()).times(1.0 / earlier.scale)
 }
 
 fn places_in(
-  discs: [Disc],
-  clusters: [Cluster],
-  huddles: [Huddle],
+  discs: Map<Cluster, Disc>,
+  huddles: Map<Cluster, Huddle>,
   web: Web,
   footprints: [Footprint],
 ) -> List<Point> {
   var places = List.filled(web.size(), Point {})
-  for number, cluster in clusters {
-    for position, guest in cluster.members {
-      places[guest] = discs[number].center.plus(huddles[number].places[position])
+  for cluster, disc in discs {
+    for position, place in huddles[cluster].places {
+      places[cluster.members[position]] = disc.center.plus(place)
     }
   }
 
   for _ in 0..6 {
-    for number, cluster in clusters {
-      swap_toward_friends(edit places, cluster.members, web, footprints, discs[number])
+    for cluster, disc in discs {
+      swap_toward_friends(edit places, cluster.members, web, footprints, disc)
     }
   }
 
   places
+}
+
+// On the far side of a ring, a name is best above its guest, clear of the links across it.
+fn raise_far_names(
+  edit footprints: List<Footprint>,
+  members: [Guest],
+  places: [Point],
+  disc: Disc,
+) {
+  if members.size > most_in_one_ring { return }
+  for guest in members {
+    footprints[guest].is_name_above = places[guest].y < disc.center.y - 15.0
+  }
+}
+
+fn fitted(disc: Disc, middle: Point, scale: F64) -> Disc {
+  Disc { ..disc, center: middle.plus(disc.center.times(scale)), radius: disc.radius * scale }
+}
+
+// A loner's disc isn't drawn, but it tells which circles they're beside.
+fn disc_round(loner: Guest, footprints: [Footprint], layout: Layout) -> Disc {
+  Disc { center: layout.places[loner], radius: footprints[loner].width() / 2.0 * layout.scale }
 }
 
 // Rings are easier to read, but not once they'd make the names much smaller than their full size.
