@@ -10,7 +10,7 @@ test "a first visit shows the sample, in its circles, with its indispensable gue
   expect tab.count(css(".guest")) == 40
   expect tab.count(css(".friendship")) == 88
   expect tab.count(css(".friendship.crossing")) == 9
-  expect tab.count(css(".round-table")) == 6
+  expect tab.count(css(".circle-disc")) == 6
   expect tab.texts(css(".circle-title")).sorted()
     == ["Abby", "Bea", "Elsa", "Hannah", "Nonna", "Tom"].map(name => "{name}’s circle")
   expect tab.texts(css(".guest.indispensable")) == ["Priya", "Rosa", "Ruth"]
@@ -37,12 +37,12 @@ test "the lines that are drawn join just the guests who know each other" {
   expect joined == ["Ana Cleo", "Ben Cleo", "Ben Dev"]
 }
 
-// Thirty tables of ten stand in a row, and the last guest of each knows the first of the next.
+// Thirty circles of ten stand in a row, and the last guest of each knows the first of the next.
 fn large_party() -> Text {
   var text = ""
-  for table in 0..30 {
-    text.add("{List.filled_by(10, seat => "G{table}-{seat}").join(", ")} know each other\n")
-    if table > 0 { text.add("G{table - 1}-9 knows G{table}-0\n") }
+  for circle in 0..30 {
+    text.add("{List.filled_by(10, guest => "G{circle}-{guest}").join(", ")} know each other\n")
+    if circle > 0 { text.add("G{circle - 1}-9 knows G{circle}-0\n") }
   }
 
   text

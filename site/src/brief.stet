@@ -1,5 +1,6 @@
-// The brief's three rules, in terms of the names and friendships that the hosts entered. The
-// searches' own claims are about positions in a web, and these tie their answers to the list.
+// The three rules of the brief, SPEC.md, in terms of the names and friendships that the hosts
+// entered. The searches' own claims are about positions in a web, and these tie their answers to
+// the list. Any other promise to the hosts goes in `promises`.
 import ./chains { Route, are_connected, is_chain }
 import ./gathering { Gathering }
 import ./indispensable { separates }
@@ -60,7 +61,7 @@ pub proof fn a_chain_has_the_fewest_steps(
   chain_in_positions(found, lifted, other, from, to)
 }
 
-spec fn sits_in(found: Gathering, circles: Partition, circle: Int, name: Text) -> Bool {
+spec fn belongs_to(found: Gathering, circles: Partition, circle: Int, name: Text) -> Bool {
   0 <= circle < circles.count()
     and any guest in circles.groups[circle] { name_of(found, guest) == name }
 }
@@ -70,11 +71,14 @@ pub proof fn each_guest_is_in_exactly_one_circle(found: Gathering, stage: Size, 
 
   spec circles = found.cutting.stages[stage].circles
   claim any own in 0..circles.count() {
-    every circle in 0..circles.count() { sits_in(found, circles, circle, name) == (circle == own) }
+    every circle in 0..circles.count() {
+      belongs_to(found, circles, circle, name) == (circle == own)
+    }
   }
 
   prove every circle in 0..circles.count() {
-    sits_in(found, circles, circle, name) == (circle == circles.group_of[position_of(found, name)])
+    belongs_to(found, circles, circle, name)
+      == (circle == circles.group_of[position_of(found, name)])
   }
 }
 

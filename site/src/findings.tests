@@ -137,7 +137,7 @@ test "whatever the page marks in mid-work is true of the list as it is now" (
 
 test "a chain in a ring of 300 never shows beside the count of a list that has lost its link" {
   set_time_limit(300s)
-  ring = List.filled_by(300, seat => "G{seat + 1} knows G{(seat + 1) % 300 + 1}")
+  ring = List.filled_by(300, guest => "G{guest + 1} knows G{(guest + 1) % 300 + 1}")
   tab = open_on(read_party(ring.join("\n")))
   tab.set_frame_rate(1)
   pick_pair(tab, "G1", "G3")

@@ -1,6 +1,6 @@
 .picture { display: block; width: 100%; height: 100%; user-select: none }
 
-.round-table {
+.circle-disc {
   fill: oklch(70% 0.14 var(--hue) / 0.11);
   stroke: oklch(78% 0.12 var(--hue) / 0.35);
 }

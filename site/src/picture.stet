@@ -59,7 +59,7 @@ view CircleDisc(number: Size, cluster: Cluster) {
   live title_size = min(17.0 * scene.layout.scale, 5.0 * @title_radius / F64(@title.char_count()))
 
   <g transform="translate({@disc.center.svg()})" style.--hue={scene.hue_of(cluster.circle)}>
-    <circle class="round-table" class.adrift={cluster.fate is :drifts(_)} r={@disc.radius}/>
+    <circle class="circle-disc" class.adrift={cluster.fate is :drifts(_)} r={@disc.radius}/>
     if not @title.is_empty() {
       <path id="rim-{number}" d="M{-@title_radius} 0 A1 1 0 0 1 {@title_radius} 0" fill="none"/>
       <text class="circle-title" font-size={@title_size} text-anchor="middle">

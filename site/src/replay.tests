@@ -14,7 +14,7 @@ test "the cuts are replayed one at a time, and end at the circles that fit best"
   snip = tab.attribute(css(".snip"), "d") else never
   expect snip.starts_with("M{place_of(tab, "Dev")} ") and snip.ends_with(" {place_of(tab, "Gia")}")
   wait(2s)
-  expect tab.count(css(".round-table")) == 2
+  expect tab.count(css(".circle-disc")) == 2
 
   // A cut is only a way of finding circles, so its two guests are still friends.
   pick_pair(tab, "Tom", "Nonna")
@@ -44,7 +44,7 @@ test "wherever the slider is, each guest is in one circle" {
   for stage in [1, 4, 7] {
     tab.type("Number of circles", "{stage}")
     expect text_of(tab, ".count") == "{stage + 1} circles"
-    expect tab.count(css(".round-table")) == stage + 1
+    expect tab.count(css(".circle-disc")) == stage + 1
     expect tab.texts(css("#circles .name-tag")).sorted() == tab.texts(css(".guest"))
   }
 

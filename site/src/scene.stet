@@ -15,7 +15,7 @@ pub type Shape = web | ring | grid
 
 pub var shape = Shape.web
 
-// The layout plan takes the picture's place while it's on show.
+// The seating plan takes the picture's place while it's on show.
 pub var shows_plan = false
 
 pub fn fold_into(next: Shape) {
@@ -91,10 +91,13 @@ pub fn label_for(guest: Guest) -> Label {
 
 // Links within a disc are straight, so these are just for those that leave one.
 live bends = {
-  Layout { places: seats, scale } = @as_web.layout
+  Layout { places: at_rest, scale } = @as_web.layout
   leaving = findings.found.web.links()
     .filter(link => not findings.shown_circles.holds(link) or link.touches(findings.lifted))
-  Map.of(leaving, link => (link, bend_around(seats, seats[link.a], seats[link.b], 20.0 * scale)))
+  Map.of(
+    leaving,
+    link => (link, bend_around(at_rest, at_rest[link.a], at_rest[link.b], 20.0 * scale)),
+  )
 }
 
 pub fn curve_between(a: Guest, b: Guest) -> Curve {

@@ -81,7 +81,7 @@ test "a crowd of discs that all pull on each other still ends up clear" {
   }
 
   clusters = List.filled_by(25, circle => Cluster {
-    members: List.filled_by(8, seat => 8 * circle + seat),
+    members: List.filled_by(8, position => 8 * circle + position),
     circle,
     fate: :stays,
   })
