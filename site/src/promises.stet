@@ -1,6 +1,9 @@
-// What must never happen to the hosts, put from their side. Each of these follows a party all the
-// way from the list to an answer, so it would catch two modules whose own claims didn't fit
-// together.
+// What must never happen to the hosts, put from their side. Two promises are about any web, and the
+// rest are about any saved list and its plan.
+//
+// A new promise goes here, unless it's one of SPEC.md's rules, which are in `brief`. What just one
+// function does is a claim on that function.
+import ./card_edits { CardEdit }
 import ./chains { shortest_chain }
 import ./following
 import ./households { household_of }
@@ -9,23 +12,6 @@ import ./party { Party }
 import ./plus_one_seats { ties_only_newcomers }
 import ./saved_list { SavedList }
 import ./web { Guest, Web }
-
-pub proof fn nobody_is_asked_to_introduce_a_stranger(
-  party: Party,
-  names: [Text],
-  from: Guest,
-  to: Guest,
-) {
-  require from < names.size and to < names.size
-  claim if shortest_chain(Web(party, names), from, to) is some(chain) {
-    every i in 1..chain.size { party.are_friends(names[chain[i - 1]], names[chain[i]]) }
-  }
-}
-
-pub proof fn no_chain_relies_on_an_absent_guest(web: Web, absent: Guest, from: Guest, to: Guest) {
-  require from < web.size() and to < web.size() and from != to
-  claim if shortest_chain(web.without(absent), from, to) is some(chain) { not chain.has(absent) }
-}
 
 pub proof fn friends_are_never_given_a_go_between(web: Web, from: Guest, to: Guest) {
   require web.knows(from, to)
@@ -72,6 +58,26 @@ pub proof fn an_edit_moves_no_guest_whose_household_is_unchanged(
   // The household was all in one place, so the edit finds it settled.
   a_household_is_never_split(list, name)
   prove following.is_settled(list.plan(), edited, household_of(edited, name))
+}
+
+pub proof fn a_card_moves_no_guest_whose_household_is_unchanged(
+  list: SavedList,
+  owner: Str,
+  card_edit: CardEdit,
+  name: Str,
+) {
+  claim if list.after_card_edit(owner, card_edit) returns after
+      and after.party().has(name)
+      and household_of(after.party(), name) == household_of(list.party(), name) {
+    after.plan().places.get(name) == list.plan().places.get(name)
+  }
+
+  a_household_is_never_split(list, name)
+  prove if list.after_card_edit(owner, card_edit) returns after
+      and after.party().has(name)
+      and household_of(after.party(), name) == household_of(list.party(), name) {
+    following.is_settled(list.plan(), after.party(), household_of(after.party(), name))
+  }
 }
 
 // Whoever arrives or leaves, only tying two guests who were already on the list can cost a seat.

@@ -102,11 +102,14 @@ pub fn SavedList.edited_to(self, party: Party, is_sample: Bool) -> SavedList {
 
 // What's done on a guest's card leaves the sample the sample, and the hosts' own list their own.
 pub fn SavedList.after_card_edit(self, name: Str, card_edit: CardEdit) -> SavedList {
-  // It's an edit like any other, and one that's never refused over seats.
   claim if succeeds {
-    @edited_to(edited_on_card(@party(), name, card_edit), @is_sample()) returns edited
-      and identical(result, edited)
+    edited_on_card(@party(), name, card_edit) returns edited
+      and identical(result.party(), edited)
+      and result.is_sample() == @is_sample()
   }
+
+  claim if succeeds { leaves_settled_alone(@plan(), result.plan(), result.party()) }
+  claim if succeeds and @changed_plan is some(plan) { identical(result.plan().tables, plan.tables) }
 
   party = edited_on_card(@party(), name, card_edit)
   with_plan_following(SavedList(party, is_sample: @is_sample()), @changed_plan)
