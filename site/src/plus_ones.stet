@@ -16,6 +16,12 @@ pub fn with_plus_one_named(sentence: Sentence, so_far: Party, before: Party) -> 
   // Only a "comes with" sentence is ever changed.
   claim sentence.is_household or (succeeds and identical(result, sentence))
 
+  // No other name is changed, dropped or added.
+  claim if succeeds {
+    result.names.size == sentence.names.size
+      and every i, name in sentence.names { is_short_form(name) or result.names[i] == name }
+  }
+
   if not sentence.companions.any(name => is_short_form(name)) { return sentence }
   sentence.with_companions(spelled_out(sentence.companions, sentence.names[0], so_far, before))
 }

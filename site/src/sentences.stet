@@ -48,7 +48,10 @@ pub type Sentence {
 }
   // Everyone whom it links is also invited.
   claim every pair in @friendships { @names.has(pair.0) and @names.has(pair.1) }
-  claim @companions.is_empty() or (@is_household and @companions.size < @names.size)
+  claim @companions.is_empty()
+    or (@is_household
+      and @companions.size < @names.size
+      and @names[@names.size - @companions.size..] == @companions)
 
 fn names_in(words: [Text]) -> List<Text> {
   var runs: List<List<Text>> = [[]]
