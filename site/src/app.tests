@@ -1,6 +1,7 @@
 import test_tabs { css, open_blank_tab, open_tab, wait }
 import ./helpers/pages {
-  chain_shown, dot, enter, open_still, open_with, pick_pair, place_of, text_of,
+  chain_shown, dot, enter, open_still, open_with, pick_pair, place_of, rest_on, tables_shown,
+  text_of, totals_shown,
 }
 
 with test_tabs
@@ -15,6 +16,43 @@ test "a first visit shows the sample, in its circles, with its indispensable gue
     == ["Abby", "Bea", "Elsa", "Hannah", "Nonna", "Tom"].map(name => "{name}’s circle")
   expect tab.texts(css(".guest.indispensable")) == ["Priya", "Rosa", "Ruth"]
   expect tab.texts(css(".guest.bridge")) == ["Marco", "Noor", "Sam", "Tom"]
+}
+
+test "README.md's example runs as it's shown" {
+  set_time_limit(120s)
+  tab = open_still()
+  tab.paste(
+    "Who knows whom?",
+    """
+      Ana, Ben and Cleo know each other
+      Dev, Eve and Finn know each other
+      Cleo knows Dev
+      Finn comes with a guest
+      """,
+  )
+  tab.click("Add")
+  wait(2s)
+  expect text_of(tab, ".tally") == "7 guests, 8 friendships"
+  expect text_of(tab, "#circles h3") == "Finn’s circle · 4 | Ana’s circle · 3"
+  expect text_of(tab, "#circles .name-tag") == "Dev | Eve | Finn | Finn’s guest | Ana | Ben | Cleo"
+  expect text_of(tab, ".guest.glowing") == "Cleo | Dev"
+    and text_of(tab, ".guest:has(.pip)") == "Finn"
+  expect text_of(tab, "#indispensable .name-tag") == "Dev | Cleo"
+  expect text_of(tab, "#indispensable small") == "keeps 3 guests in touch | keeps 2 guests in touch"
+  tab.click("Lift out Dev")
+  expect text_of(tab, ".banner p") == "Without Dev, 3 guests drift away from 3 others."
+  tab.click("Put back")
+  wait(2s)
+
+  for name in ["Ana", "Eve"] { rest_on(tab, name) }
+  expect chain_shown(tab) == "Ana Cleo Dev Eve"
+  expect text_of(tab, ".verdict") == "3 steps, through 2 go-betweens. No chain is shorter."
+
+  for button in ["Tables", "Add a table"] { tab.click(button) }
+  tab.type("Seats at all tables", "4 seats")
+  tab.click("Seat everyone")
+  expect tables_shown(tab) == ["Dev Eve Finn Finn’s guest", "Ana Ben Cleo"]
+  expect totals_shown(tab) == "7 of 7, 0, 7 of 8"
 }
 
 test "guests have the same color just when they're in the same circle" {
