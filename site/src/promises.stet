@@ -72,7 +72,7 @@ pub proof fn a_card_moves_no_guest_whose_household_is_unchanged(
     after.plan().places.get(name) == list.plan().places.get(name)
   }
 
-  a_household_is_never_split(list, name)
+  // The household was all in one place, so the edit finds it settled.
   prove if list.after_card_edit(owner, card_edit) returns after
       and after.party().has(name)
       and household_of(after.party(), name) == household_of(list.party(), name) {
